@@ -1,0 +1,40 @@
+fn rules_of(pairs: [(Str, Str)]) -> Rules {
+  var rules = Rules()
+  for (from, to) in pairs { rules[from] = Rule { to } }
+  rules
+}
+
+test "an address with no rule is its own destination" {
+  expect follow(Rules(), "/a") == Chain { hops: [], end: "/a" }
+}
+
+test "a chain is followed to its end" {
+  rules = rules_of([("/b", "/c"), ("/a", "/b")])
+  expect follow(rules, "/a") == Chain { hops: ["/b", "/c"], end: "/c" }
+}
+
+test "a loop has no end, and nor does a chain that runs into one" {
+  rules = rules_of([("/in", "/a"), ("/a", "/b"), ("/b", "/a"), ("/self", "/self")])
+  expect follow(rules, "/in") == Chain { hops: ["/a", "/b", "/a"], end: none }
+  expect follow(rules, "/self") == Chain { hops: ["/self"], end: none }
+}
+
+test "shortening skips the hops between, and leaves out loops" {
+  rules = rules_of([("/a", "/b"), ("/x", "/x"), ("/b", "/c"), ("/c", "/d"), ("/y", "/x")])
+  expect shorten(rules) == rules_of([("/a", "/d"), ("/b", "/d"), ("/c", "/d")])
+}
+
+test "a shortcut is temporary if any of its hops was" {
+  var rules = rules_of([("/a", "/b"), ("/c", "/d")])
+  rules["/b"] = Rule { to: "/c", status: :found }
+  expect shorten(rules).map((from, rule) => "{from} {rule.status.code}")
+    == ["/a 302", "/c 301", "/b 302"]
+}
+
+test "a shortcut keeps the last query and the latest fragment" {
+  var rules = Rules()
+  rules["/a"] = Rule { to: "/b", fragment: "#first" }
+  rules["/b"] = Rule { to: "/c", fragment: "#second" }
+  rules["/c"] = Rule { to: "/d", query: "?from=c" }
+  expect shorten(rules).get("/a") == Rule { to: "/d", query: "?from=c", fragment: "#second" }
+}
