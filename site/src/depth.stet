@@ -1,0 +1,112 @@
+// Click depth, which is the fewest working links from the home page.
+import ./redirects { Address }
+import ./website { Exits, Website, are_exits, is_click, leads_to }
+
+// A shortest route to each page that can be reached. It lists every page on the way, from the home
+// page to that one, so it takes one click fewer than it has pages.
+pub type Routes = Map<Address, List<Address>>
+
+// Whether a visitor could start at home and get to `page` by clicking through these pages.
+pub spec fn is_route(site: Website, route: [Address], page: Address) -> Bool {
+  route.size > 0
+    and leads_to(site, site.home, route[0])
+    and route[route.size - 1] == page
+    and every i in 1..route.size { is_click(site, route[i - 1], route[i]) }
+}
+
+pub fn shortest_routes(site: Website) -> Routes {
+  claim every page, route in result { is_route(site, route, page) }
+
+  // No page that can be reached is left out, and there's no shorter way to any.
+  claim every page: Address {
+    every other: List<Address> {
+      if is_route(site, other, page) {
+        result.get(page) is some(route) and route.size <= other.size
+      }
+    }
+  }
+
+  :page(home) = site.landing(site.home) else return Routes()
+  exits = site.exits()
+  var ring = Routes()
+  ring[home] = [home]
+  var routes = copy ring
+  spec var size = 1
+  while not ring.is_empty() {
+    invariant routes.get(home) is some(first) and first.size == 1
+    invariant every page, route in ring { routes.get(page) == route and route.size == size }
+    invariant every page, route in routes { is_route(site, route, page) and route.size <= size }
+    invariant every page, _ in routes { ring.has(page) or is_explored(site, routes, page) }
+
+    ring = next_ring(exits, ring, routes)
+    add_all(edit routes, ring)
+    spec size += 1
+  }
+
+  prove every page: Address {
+    every other: List<Address> {
+      if is_route(site, other, page) {
+        routes.get(page) is some(route) and route.size <= other.size
+      }
+    }
+  } by {
+    none_is_shorter(site, routes, other, other.size - 1)
+  }
+
+  routes
+}
+
+// The routes to the new pages that are one click beyond a ring of pages.
+fn next_ring(exits: Exits, ring: Routes, known: Routes) -> Routes {
+  claim every page, route in result {
+    not known.has(page) and any from, start in ring {
+      route == start + [page] and exits.get(from) is some(pages) and pages.has(page)
+    }
+  }
+
+  claim every from, _ in ring {
+    if exits.get(from) is some(pages) {
+      every page in pages { known.has(page) or result.has(page) }
+    }
+  }
+
+  var next = Routes()
+  for from, route in ring {
+    pages = exits.get(from) else continue
+    for page in pages {
+      if not known.has(page) and not next.has(page) { next[page] = route + [page] }
+    }
+  }
+
+  next
+}
+
+fn add_all(edit routes: Routes, more: Routes) {
+  claim every page: Address {
+    routes.get(page) == if more.has(page) { more.get(page) } else { (old routes).get(page) }
+  }
+
+  for page, route in more { routes[page] = route }
+}
+
+// Whether every link from a page has been tried.
+spec fn is_explored(site: Website, routes: Routes, from: Address) -> Bool {
+  routes.get(from) is some(start) and every to: Address {
+    if is_click(site, from, to) {
+      routes.get(to) is some(route) and route.size <= start.size + 1
+    }
+  }
+}
+
+// Once every link has been tried, the known routes keep up with any other, page by page.
+proof fn none_is_shorter(site: Website, routes: Routes, other: [Address], at: Int) {
+  require 0 <= at < other.size and routes.get(other[0]) is some(first) and first.size == 1
+  require every i in 1..other.size { is_click(site, other[i - 1], other[i]) }
+  require every page, _ in routes { is_explored(site, routes, page) }
+  claim routes.get(other[at]) is some(route) and route.size <= at + 1
+
+  if at > 0 {
+    none_is_shorter(site, routes, other, at - 1)
+    prove is_explored(site, routes, other[at - 1]) and is_click(site, other[at - 1], other[at])
+  }
+}

@@ -1,0 +1,37 @@
+// Small sites for the rules' tests.
+import ./redirects { Rule }
+import ./website { Link, Website }
+
+// Builds a site from lists such as "/ /a /b" for its pages, and "/>/a /a>/b" for links or rules.
+pub fn site_of(pages: Str, links: Str, rules: Str = "") -> Website {
+  var site = Website {}
+  for page in pages.words() { site.pages[page] = "" }
+  for (from, to) in pairs(links) { site.links.push(Link { from, to }) }
+  for (from, to) in pairs(rules) { site.rules[from] = Rule { to } }
+  site
+}
+
+fn pairs(list: Str) -> List<(Text, Text)> {
+  var found = List<(Text, Text)>()
+  for pair in list.words() {
+    (from, some(to)) = pair.cut('>') else panic("a pair has a >")
+    found.push((from, to))
+  }
+
+  found
+}
+
+// With so few addresses, generated links and rules often meet. The first six are pages.
+pub type Spot = Int where 0 <= it <= 9
+
+pub fn address_of(spot: Int) -> Text {
+  if spot == 0 { "/" } else { "/{spot}" }
+}
+
+pub fn generated_site(links: [(Spot, Spot)], rules: [(Spot, Spot)]) -> Website {
+  site_of(
+    "/ /1 /2 /3 /4 /5",
+    links.map(((from, to)) => "{address_of(from % 6)}>{address_of(to)}").join(" "),
+    rules.map(((from, to)) => "{address_of(6 + from % 4)}>{address_of(to)}").join(" "),
+  )
+}

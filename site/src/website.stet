@@ -1,0 +1,96 @@
+// A site's pages, links and redirects, and what makes a link work.
+import ./redirects { Address, Rules, ends_at, loops }
+
+// Where on its page a link is.
+pub type Placement = menu | text
+
+pub data Link { from: Address, to: Address, placement: Placement = :text }
+
+pub data Website {
+  // What comes before each path, such as https://example.org, if the lists say.
+  origin: Text = "",
+  home: Address = "/",
+  // Each page's title, in the order that the pages were listed.
+  pages: Map<Address, Text> = Map(),
+  links: List<Link> = [],
+  rules: Rules = Map(),
+}
+
+// What a visitor gets for asking for an address, once its redirects have been followed.
+pub type Landing = page(Address) | missing(Address) | off_site(Address) | looping
+
+pub fn Landing.is_broken(self) -> Bool { self is :missing(_) | :looping }
+
+pub spec fn leads_to(site: Website, address: Address, page: Address) -> Bool {
+  site.pages.has(page) and ends_at(site.rules, address, page)
+}
+
+// Whether one click gets from one page to another, however many redirects it goes through.
+pub spec fn is_click(site: Website, from: Address, to: Address) -> Bool {
+  any link in site.links { link.from == from and leads_to(site, link.to, to) }
+}
+
+pub fn Website.landing(self, address: Address) -> Landing {
+  claim (result == :looping) == loops(@rules, address)
+  claim every page: Address { (result == :page(page)) == leads_to(self, address, page) }
+
+  end = redirects.follow(@rules, address).end else return :looping
+  if @pages.has(end) { return :page(end) }
+  if end.starts_with("/") { :missing(end) } else { :off_site(end) }
+}
+
+// The pages that are one click from each page.
+pub type Exits = Map<Address, Set<Address>>
+
+pub spec fn are_exits(site: Website, exits: Exits) -> Bool {
+  every from: Address {
+    every to: Address {
+      (exits.get(from) is some(pages) and pages.has(to)) == is_click(site, from, to)
+    }
+  }
+}
+
+pub fn Website.exits(self) -> Exits {
+  claim are_exits(self, result)
+
+  var exits = Exits()
+  for at, link in @links {
+    invariant every from: Address {
+      every to: Address {
+        (exits.get(from) is some(pages) and pages.has(to))
+          == any done in @links[..at] { done.from == from and leads_to(self, done.to, to) }
+      }
+    }
+
+    if @landing(link.to) is :page(page) { exits.get_or_insert(link.from, Set()).add(page) }
+  }
+
+  exits
+}
+
+// An address that loops is a link to no page at all.
+pub proof fn a_loop_never_works(site: Website, address: Address, page: Address) {
+  claim if loops(site.rules, address) { not leads_to(site, address, page) }
+}
+
+// The pages that have no working link to any other page of the site.
+pub fn Website.dead_ends(self) -> Set<Address> {
+  claim every page: Address {
+    result.has(page)
+      == (@pages.has(page) and every to: Address { to == page or not is_click(self, page, to) })
+  }
+
+  exits = @exits()
+  var dead_ends = Set<Address>()
+  for page, _ in @pages {
+    has_way_on = exits.get(page) is some(pages) and pages.any(to => to != page)
+    if not has_way_on { dead_ends.add(page) }
+  }
+
+  dead_ends
+}
+
+// A page that has no title goes by its address.
+pub fn Website.title(self, address: Str) -> Text {
+  if @pages.get(address) is some(title) and not title.is_empty() { title } else { address }
+}
