@@ -14,17 +14,20 @@ pub spec fn is_route(site: Website, route: [Address], page: Address) -> Bool {
     and every i in 1..route.size { is_click(site, route[i - 1], route[i]) }
 }
 
-pub fn shortest_routes(site: Website) -> Routes {
-  claim every page, route in result { is_route(site, route, page) }
-
-  // No page that can be reached is left out, and there's no shorter way to any.
-  claim every page: Address {
+// Each route works, no page that can be reached is left out, and there's no shorter way to any.
+pub spec fn are_shortest(site: Website, routes: Routes) -> Bool {
+  (every page, route in routes { is_route(site, route, page) }) and every page: Address {
     every other: List<Address> {
       if is_route(site, other, page) {
-        result.get(page) is some(route) and route.size <= other.size
+        routes.get(page) is some(route) and route.size <= other.size
       }
     }
   }
+}
+
+// Spreads out from home a ring of pages at a time, so the routes come out in order of depth.
+pub fn shortest_routes(site: Website) -> Routes {
+  claim are_shortest(site, result)
 
   :page(home) = site.landing(site.home) else return Routes()
   exits = site.exits()

@@ -1,0 +1,41 @@
+import ./helpers { site_of }
+
+const shop = site_of(
+  "/ /hub /only /below /both /side /far /orphan",
+  "/>/old-hub />/side /hub>/only /only>/below /below>/hub /hub>/both /side>/far /far>/both />/gone",
+  "/old-hub>/hub /lost>/gone",
+)
+
+fn impact_of(retired: [(Text, Text?)]) -> Impact {
+  Impact(Survey(shop), Survey(retire(shop, Map.of(retired, entry => entry))))
+}
+
+test "retiring a page reports the new harm, and not the old" {
+  expect impact_of([("/hub", none)]) == Impact {
+    stranded: ["/only", "/below"],
+    deeper: [Setback { page: "/both", before: 2, after: 3 }],
+    dead_ends: ["/below"],
+    broken_links: [Link { from: "/", to: "/old-hub" }, Link { from: "/below", to: "/hub" }],
+    broken_redirects: ["/old-hub"],
+  }
+}
+
+test "forwarding the retired address rescues the pages behind it" {
+  impact = impact_of([("/hub", "/only")])
+  expect impact.stranded == [] and impact.broken_links == [] and impact.broken_redirects == []
+}
+
+test "two retirements can strand a page that neither would alone" {
+  expect impact_of([("/far", none)]).stranded == []
+  expect impact_of([("/hub", none), ("/far", none)]).stranded == ["/only", "/below", "/both"]
+}
+
+test "retired pages that forward to each other are broken redirects" {
+  expect impact_of([("/far", "/side"), ("/side", "/far")]).broken_redirects == ["/far", "/side"]
+}
+
+test "a plan for pages that aren't listed changes nothing" {
+  var plan = Plan()
+  plan["/old-hub"] = "/side"
+  expect retire(shop, plan) == shop
+}

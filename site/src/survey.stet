@@ -1,0 +1,47 @@
+// A site with its measurements, which are taken once and then shared by every view.
+import ./depth { Routes, is_route }
+import ./redirects { Address }
+import ./website { Website }
+
+pub spec fn can_reach(site: Website, page: Address) -> Bool {
+  any route: List<Address> { is_route(site, route, page) }
+}
+
+pub type Survey {
+  pub readonly site: Website,
+  pub readonly routes: Routes,
+  pub readonly dead_ends: Set<Address>,
+}
+  claim depth.are_shortest(@site, @routes)
+
+pub fn Survey.new(take site: Website) -> Survey {
+  claim identical(result.site, site)
+
+  Survey { routes: depth.shortest_routes(site), dead_ends: site.dead_ends(), site }
+}
+
+// A page's click depth, or none if it can't be reached.
+pub fn Survey.clicks(self, page: Address) -> Int? {
+  claim (result is none) == not can_reach(@site, page)
+  claim if result is some(clicks) {
+    (any route: List<Address> { is_route(@site, route, page) and route.size - 1 == clicks })
+      and every route: List<Address> {
+        if is_route(@site, route, page) { route.size - 1 >= clicks }
+      }
+  }
+
+  (try @routes.get(page)).size - 1
+}
+
+pub fn Survey.unreachable(self) -> List<Address> {
+  claim every page: Address {
+    result.has(page) == (@site.pages.has(page) and not can_reach(@site, page))
+  }
+
+  @site.pages.keys().filter(page => not @routes.has(page))
+}
+
+// The page that the home address shows, which may be by a redirect.
+pub fn Survey.home_page(self) -> Address? {
+  if @site.landing(@site.home) is :page(page) { page } else { none }
+}
