@@ -1,0 +1,57 @@
+// Reads an address as it was pasted, so that two spellings of one address are the same.
+import url
+import ./redirects { Address }
+
+// The origin is empty for a bare path. The query and the fragment have their ? and #.
+pub data Written { origin: Text, path: Text, query: Text, fragment: Text }
+
+// Accepts a path or a web URL. Case and a final slash are kept, since servers tell those apart, and
+// many redirects exist only to correct them.
+pub fn parse(text: Str) -> Written? {
+  escaped = upper_escapes(try url.repair(text))
+  parts = try url.parse(escaped)
+  origin = try origin_of(parts)
+  if origin.is_empty() and not parts.path.starts_with("/") { return none }
+
+  Written {
+    origin,
+    path: if parts.path.is_empty() { "/" } else { parts.path },
+    query: parts.query.map(query => "?{query}") else "",
+    fragment: parts.fragment.map(fragment => "#{fragment}") else "",
+  }
+}
+
+fn origin_of(parts: url.Parts) -> Text? {
+  if parts.raw_scheme is none and parts.raw_host is none { return "" }
+  scheme = parts.normalized_scheme() else "https"
+  if scheme != "http" and scheme != "https" { return none }
+  port = parts.port.map(number => ":{number}") else ""
+  "{scheme}://{try parts.normalized_host()}{port}"
+}
+
+fn upper_escapes(text: Str) -> Text {
+  pieces = text.split('%').list()
+  var upper = Text(pieces[0])
+  for piece in pieces[1..] {
+    digits = piece.first_bytes(2)
+    upper.add("%{digits.upper_ascii()}{piece[digits.size..]}")
+  }
+
+  upper
+}
+
+// The address with no query. It's a path if it's on the site whose origin is given.
+pub fn Written.bare_address(self, site_origin: Str) -> Address {
+  // A path that begins with two slashes would be taken for a host if it stood alone.
+  if @origin == site_origin and not @path.starts_with("//") { @path } else { @origin + @path }
+}
+
+pub fn Written.address(self, site_origin: Str) -> Address { @bare_address(site_origin) + @query }
+
+// Whether two origins differ by no more than http or https, and www.
+pub fn is_same_site(origin: Str, other: Str) -> Bool { domain(origin) == domain(other) }
+
+pub fn domain(origin: Str) -> Str {
+  host = origin.cut_text("://").1 else origin
+  host.strip_prefix("www.") else host
+}
