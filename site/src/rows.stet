@@ -1,10 +1,15 @@
 // Splits a pasted list into rows and cells, whether it was typed or came from a spreadsheet.
 import csv
 
-pub data Row { line: Size, cells: List<Text> }
+pub data Row { line: Size, cells: List<Text>, is_words: Bool = false }
 
 // A cell that the row doesn't have is blank.
 pub fn Row.cell(self, column: Int) -> Text { @cells.get(column) else "" }
+
+// The second cell, or all the other words of a row that was split at its spaces.
+pub fn Row.label(self) -> Text {
+  if @is_words { @cells[1..].join(" ") } else { @cell(1) }
+}
 
 const headings: List<Text> = ["address", "from", "old", "page", "path", "source", "url"]
 
@@ -13,19 +18,27 @@ pub fn read_rows(text: Str) -> List<Row> {
   var rows = List<Row>()
   for index, line in (text.strip_prefix("\u{feff}") else text).lines() {
     if line.trim().starts_with("#") { continue }
-    cells = split_cells(line).map(cell => Text(cell.trim())).filter(cell => not is_arrow(cell))
-    if cells.any(cell => not cell.is_empty()) { rows.push(Row { line: index + 1, cells }) }
+    row = read_row(index + 1, line.replace("\u{a0}", " ").trim())
+    if row.cells.any(cell => not cell.is_empty()) { rows.push(row) }
   }
 
   if rows.first() is some(first) and is_heading(first) { _ = rows.remove(0) }
   rows
 }
 
-fn split_cells(line: Str) -> List<Text> {
-  trimmed = line.replace("\u{a0}", " ").trim()
-  if trimmed.has('\t') { return trimmed.split('\t').list().map(cell => Text(cell)) }
-  words = trimmed.words().list().map(word => Text(word))
-  if is_csv(words) { csv_cells(trimmed) } else { words }
+fn read_row(line: Size, text: Str) -> Row {
+  if text.has('\t') { return Row { line, cells: tidy(split_at(text, '\t')) } }
+  words = text.words().list().map(word => Text(word))
+  if is_csv(words) { return Row { line, cells: tidy(csv_cells(text)) } }
+  Row { line, cells: tidy(words), is_words: true }
+}
+
+fn split_at(text: Str, separator: u8) -> List<Text> {
+  text.split(separator).list().map(cell => Text(cell))
+}
+
+fn tidy(cells: [Text]) -> List<Text> {
+  cells.map(cell => Text(cell.trim())).filter(cell => not is_arrow(cell))
 }
 
 // An address can have a comma in it, so "/a,b /c" is two addresses with a space between them.
@@ -40,7 +53,7 @@ fn looks_like_address(word: Str) -> Bool { word.starts_with("/") or word.contain
 
 // A title that was typed may have stray quotes, which CSV doesn't allow.
 fn csv_cells(line: Str) -> List<Text> {
-  rows = csv.rows(line, ',') catch _ { return line.split(',').list().map(cell => Text(cell)) }
+  rows = csv.rows(line, ',') catch _ { return split_at(line, ',') }
   rows.flat_map(row => row)
 }
 

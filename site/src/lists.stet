@@ -1,0 +1,187 @@
+// Turns the three pasted lists into a site, with a note for each line that can't be taken as it is.
+import json { Json }
+import ./addresses { Written }
+import ./redirects { Address, Rule, Status }
+import ./rows { Row, read_rows }
+import ./website { Link, Placement, Website }
+
+pub data Lists { pages: Text = "", links: Text = "", redirects: Text = "" }
+pub Lists is Json
+
+pub table ListName | label: Str {
+  pages            | "Pages"
+  links            | "Links"
+  redirects        | "Redirects"
+}
+
+pub fn Lists.text_of(self, list: ListName) -> edit Text {
+  match list {
+    :pages => @pages
+    :links => @links
+    :redirects => @redirects
+  }
+}
+
+pub data Note { list: ListName, line: Size, message: Text }
+
+pub data Reading { site: Website, notes: List<Note> = [] }
+
+pub fn read_lists(lists: Lists) -> Reading {
+  (pages, links) = (read_rows(lists.pages), read_rows(lists.links))
+  origin = usual_origin(pages) else usual_origin(links) else ""
+  var reading = Reading { site: Website { origin } }
+
+  // The redirects come first, because a server applies them before it looks for a page.
+  for row in read_rows(lists.redirects) {
+    reading.add_redirect(row) catch remark { reading.note(:redirects, row, remark) }
+  }
+
+  for row in pages {
+    reading.add_page(row) catch remark { reading.note(:pages, row, remark) }
+  }
+
+  for row in links {
+    reading.add_link(row) catch remark { reading.note(:links, row, remark) }
+  }
+
+  reading.site.links = Set.of(reading.site.links).map(link => link)
+  reading.set_queries_aside()
+  if not reading.knows("/") {
+    reading.site.home = reading.site.pages.keys().first() else "/"
+  }
+
+  reading
+}
+
+// What's wrong with a row, and what was done about it.
+type Remark { message: Text }
+
+fn skipped(reason: Str) -> Remark { Remark { message: "Skipped. {reason}" } }
+
+fn Reading.note(edit self, list: ListName, row: Row, remark: Remark) {
+  @notes.push(Note { list, line: row.line, message: remark.message })
+}
+
+fn Reading.knows(self, address: Str) -> Bool {
+  @site.pages.has(address) or @site.rules.has(address)
+}
+
+// The origin that most rows begin with, or none if most are bare paths.
+fn usual_origin(rows: [Row]) -> Text? {
+  var counts = Map<Text, Int>()
+  for cell in Set.of(rows.map(row => row.cell(0))) {
+    if addresses.parse(cell) is some(written) { counts.get_or_insert(written.origin, 0) += 1 }
+  }
+
+  origin = try counts.keys().min_by(origin => -counts[origin])
+  if origin.is_empty() { none } else { origin }
+}
+
+fn parse(cell: Str) -> Written {
+  if cell.is_empty() { fail skipped("An address is missing.") }
+  addresses.parse(cell)
+    else fail skipped("“{cell}” isn't an address such as /about or https://example.org/about.")
+}
+
+fn Reading.add_page(edit self, row: Row) {
+  page = parse(row.cell(0)).address(@site.origin)
+  if @site.rules.has(page) {
+    fail skipped("A redirect forwards {page}, so nobody sees this page.")
+  }
+
+  if @site.pages.has(page) { fail skipped("{page} is already listed.") }
+  @site.pages[page] = row.label()
+}
+
+fn Reading.add_redirect(edit self, listed: Row) {
+  row = in_plain_order(listed)
+  (old_address, new_address) = (parse(row.cell(0)), parse(row.cell(1)))
+  from = old_address.address(@site.origin)
+  status = status_named(row.cell(2))
+    else fail skipped("“{row.cell(2)}” isn't a status such as 301 or 302.")
+  if not old_address.fragment.is_empty() { fail skipped("A server never sees the part after #.") }
+  if @site.rules.has(from) { fail skipped("An earlier rule already forwards {from}.") }
+
+  @site.rules[from] = Rule {
+    to: new_address.address(@site.origin),
+    fragment: new_address.fragment,
+    status,
+  }
+
+  if from.has('*') {
+    fail Remark { message: "The * is read as part of the address, and not as a pattern." }
+  }
+}
+
+// Apache writes "Redirect 301 /old /new", and takes a rule with no status to be temporary.
+fn in_plain_order(row: Row) -> Row {
+  if row.cell(0).lower_ascii() != "redirect" { return row }
+  if row.cells.size < 4 {
+    return Row { ..row, cells: [row.cell(1), row.cell(2), "302"] }
+  }
+
+  Row { ..row, cells: [row.cell(2), row.cell(3), row.cell(1)] }
+}
+
+fn status_named(word: Str) -> Status? {
+  match word.lower_ascii() {
+    "" | "permanent" => :moved_permanently
+    "temp" | "temporary" => :found
+    else => Status.all.first_where(status => "{status.code}" == word)
+  }
+}
+
+// A rule that forwards to /shop?from=old ends at the page /shop, unless that whole address is
+// listed.
+fn Reading.set_queries_aside(edit self) {
+  for from, rule in copy @site.rules {
+    (path, some(query)) = rule.to.cut('?') else continue
+    if @site.pages.has(path) and not @knows(rule.to) {
+      @site.rules[from] = Rule { ..rule, to: path, query: "?{query}" }
+    }
+  }
+}
+
+fn Reading.add_link(edit self, row: Row) {
+  // A crawler lists these with the rest, but they don't lead to a page.
+  if row.cell(1).lower_ascii().cut(':').0 is "mailto" | "tel" | "javascript" { return }
+
+  from = parse(row.cell(0)).address(@site.origin)
+  to = @link_target(parse(row.cell(1)))
+  if @site.rules.has(from) {
+    fail skipped("A redirect forwards {from}, so nobody sees its links.")
+  }
+
+  if not @site.pages.has(from) { fail skipped("{from} isn't in the list of pages.") }
+
+  placement = placement_named(row.cell(2).lower_ascii())
+  @site.links.push(Link { from, to, placement: placement else :text })
+  if placement is none {
+    fail Remark { message: "“{row.cell(2)}” isn't menu or text, so this counts as text." }
+  }
+}
+
+// A link is forgiven its query, http or www, unless the lists name it just as it's written.
+fn Reading.link_target(self, written: Written) -> Address {
+  origin = if addresses.is_same_site(written.origin, @site.origin) {
+    written.origin
+  } else {
+    @site.origin
+  }
+
+  spellings = [
+    written.address(@site.origin),
+    written.bare_address(@site.origin),
+    written.address(origin),
+    written.bare_address(origin),
+  ]
+  spellings.first_where(address => @knows(address)) else written.address(origin)
+}
+
+fn placement_named(word: Str) -> Placement? {
+  match word {
+    "menu" | "nav" | "navigation" | "header" | "footer" | "sidebar" => :menu
+    "" | "text" | "content" | "body" => :text
+    else => none
+  }
+}

@@ -1,0 +1,80 @@
+fn notes_of(lists: Lists) -> List<Text> {
+  read_lists(lists).notes.map(note => "{note.list.name} {note.line}: {note.message}")
+}
+
+test "three lists make a site" {
+  reading = read_lists(Lists {
+    pages: "/a  Tea and cake\n/,Home,200",
+    links: "/ /a Footer\n/a /old\n/a /old#again\n/a mailto:ann@example.org",
+    redirects: "/old / 302",
+  })
+
+  expect reading.notes == [] and reading.site.home == "/"
+  expect reading.site.pages.values() == ["Tea and cake", "Home"]
+  expect reading.site.links
+    == [Link { from: "/", to: "/a", placement: :menu }, Link { from: "/a", to: "/old" }]
+  expect reading.site.rules.values() == [Rule { to: "/", status: :found }]
+}
+
+test "the first page is home if nothing is at /" {
+  expect read_lists(Lists { pages: "/start\n/a" }).site.home == "/start"
+  expect read_lists(Lists { pages: "/start\n/a", redirects: "/ /a" }).site.home == "/"
+}
+
+test "whole URLs and paths can be mixed" {
+  site = read_lists(Lists {
+    pages: "https://shop.example.org/\nhttps://example.org/\nhttps://example.org/a",
+    links: "/ http://www.example.org/a?utm=1\n/ https://other.example/a\n/ http://example.org/b",
+    redirects: "http://example.org/b https://example.org/a",
+  }).site
+
+  expect site.pages.keys() == ["https://shop.example.org/", "/", "/a"]
+  expect site.links.map(link => link.to)
+    == ["/a", "https://other.example/a", "http://example.org/b"]
+  expect site.landing("http://example.org/b") == :page("/a")
+}
+
+test "a query only makes another page if it's listed as one" {
+  site = read_lists(Lists {
+    pages: "/news\n/news?page=2",
+    redirects: "/a /news?page=2\n/b /news?from=b",
+  }).site
+
+  expect site.landing("/a") == :page("/news?page=2") and site.landing("/b") == :page("/news")
+}
+
+test "Apache's rules are read too" {
+  rules = read_lists(Lists {
+    redirects: "Redirect 308 /a /b\nRedirect /c /d\nredirect permanent /e /f",
+  }).site.rules
+
+  expect rules.map((from, rule) => "{from} {rule.to} {rule.status.code}")
+    == ["/a /b 308", "/c /d 302", "/e /f 301"]
+}
+
+test "each line that can't be taken as it is gets a note" {
+  expect notes_of(Lists {
+    pages: "/\nabout\n/\n/old",
+    links: "/\n/nowhere /\n/old /\n/ / banner",
+    redirects: "/old /\n/old /other\n/a /b 200\n/#top /a\n/blog/* /",
+  })
+    == [
+      "redirects 2: Skipped. An earlier rule already forwards /old.",
+      "redirects 3: Skipped. “200” isn't a status such as 301 or 302.",
+      "redirects 4: Skipped. A server never sees the part after #.",
+      "redirects 5: The * is read as part of the address, and not as a pattern.",
+      "pages 2: Skipped. “about” isn't an address such as /about or https://example.org/about.",
+      "pages 3: Skipped. / is already listed.",
+      "pages 4: Skipped. A redirect forwards /old, so nobody sees this page.",
+      "links 1: Skipped. An address is missing.",
+      "links 2: Skipped. /nowhere isn't in the list of pages.",
+      "links 3: Skipped. A redirect forwards /old, so nobody sees its links.",
+      "links 4: “banner” isn't menu or text, so this counts as text.",
+    ]
+}
+
+test "whatever is pasted, links start on pages, and no page is forwarded" (lists: Lists) {
+  site = read_lists(lists).site
+  expect site.links.all(link => site.pages.has(link.from))
+  expect site.rules.all((from, _) => not site.pages.has(from))
+}
