@@ -1,0 +1,21 @@
+// The links into and out of a page, each with the redirects that it goes through.
+import ./redirects { Address }
+import ./website { Landing, Link, Website, leads_to }
+
+// The links on other pages that end up at this one, directly or by redirects.
+pub fn incoming(site: Website, page: Address) -> List<Link> {
+  claim result == site.links.filter(link => link.from != page and leads_to(site, link.to, page))
+
+  site.links.filter(link => link.from != page and site.landing(link.to) == :page(page))
+}
+
+pub fn outgoing(site: Website, page: Address) -> List<Link> {
+  site.links.filter(link => link.from == page)
+}
+
+// What happens to a visitor who asks for an address.
+pub data Journey { key start: Address, hops: List<Address>, landing: Landing }
+
+pub fn Journey.new(site: Website, start: Address) -> Journey {
+  Journey { start, hops: redirects.follow(site.rules, start).hops, landing: site.landing(start) }
+}

@@ -1,0 +1,110 @@
+// The page that the editor is standing on: its depth, its route from home, and its links.
+import icons { Icon }
+import ../connections { Journey }
+import ../website { Link, Placement }
+import ../workspace
+import ./parts { Count, Hops, LandingBadge, PageLink, ShortList }
+
+pub view PagePanel(address: Text) {
+  live journey = Journey(workspace.today.site, address)
+
+  <article class="panel" aria-label="Where you stand">
+    match @journey.landing {
+      :page(page) => <PageDetails page={page} arrival={@journey}/>
+      :missing(_) => <NoPage journey={@journey} title="There's no page here"/>
+      :off_site(_) => <NoPage journey={@journey} title="This leads to another site"/>
+      :looping => <NoPage journey={@journey} title="This address forwards forever"/>
+    }
+  </article>
+}
+
+view NoPage(journey: Journey, title: Str) {
+  <header><h2>{title}</h2><Hops journey={journey}/></header>
+  if workspace.today.home_page() is some(home) {
+    <p>"Start again from " <PageLink page={home}/> "."</p>
+  }
+}
+
+view PageDetails(page: Text, arrival: Journey) {
+  live incoming = connections.incoming(workspace.today.site, page)
+  live outgoing = connections.outgoing(workspace.today.site, page)
+
+  <header>
+    <h2>{workspace.today.site.title(page)}</h2>
+    <Hops journey={arrival}/>
+  </header>
+  <Depth page={page}/>
+  if workspace.today.dead_ends.has(page) {
+    <p class="alert warning">"This is a dead end. No working link leads on to another page."</p>
+  }
+  <div class="directions">
+    <Links id="incoming" title="Links in" links={@incoming}>
+      view row(link) { <IncomingLink link={link}/> }
+    </Links>
+    <Links id="outgoing" title="Links out" links={@outgoing}>
+      view row(link) { <OutgoingLink link={link}/> }
+    </Links>
+  </div>
+}
+
+view Depth(page: Text) {
+  if workspace.today.clicks(page) is some(clicks) {
+    <div class="depth">
+      <p>
+        <strong>"{clicks}"</strong> if clicks == 1 {
+          " click from home"
+        } else {
+          " clicks from home"
+        }
+      </p>
+      <ol class="route" aria-label="Shortest route">
+        for step in workspace.today.routes[page] { <li><PageLink page={step}/></li> }
+      </ol>
+    </div>
+  } else {
+    <div class="depth unreachable">
+      <p><strong>"Unreachable"</strong></p>
+      <small>"No chain of working links leads here from home."</small>
+    </div>
+  }
+}
+
+view Links(id: HtmlName, title: Str, links: [Link], row: view(Link)) {
+  <section id={id}>
+    <h3>{title}<Count of={links.size}/></h3>
+    for placement in [Placement.text, Placement.menu] {
+      group = links.filter(link => link.placement == placement)
+      <div class="links in-{placement.name}">
+        <h4>
+          match placement {
+            :text => { <Icon name={icons.pilcrow}/> "In the text" }
+            :menu => { <Icon name={icons.menu}/> "In menus" }
+          }
+          <Count of={group.size}/>
+        </h4>
+        <ShortList items={group} first={6} row={row}/>
+      </div>
+    }
+  </section>
+}
+
+view IncomingLink(link: Link) {
+  live journey = Journey(workspace.today.site, link.to)
+
+  <PageLink page={link.from}/>
+  if not workspace.today.routes.has(link.from) {
+    " " <span class="badge warning">"Unreachable"</span>
+  }
+  if not @journey.hops.is_empty() { " " <Hops journey={@journey}/> }
+}
+
+view OutgoingLink(link: Link) {
+  live journey = Journey(workspace.today.site, link.to)
+
+  if @journey.landing is :page(page) {
+    <PageLink page={page}/>
+    if not @journey.hops.is_empty() { " " <Hops journey={@journey}/> }
+  } else {
+    <LandingBadge landing={@journey.landing}/> " " <Hops journey={@journey}/>
+  }
+}

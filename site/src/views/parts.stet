@@ -1,0 +1,41 @@
+// Small pieces that several screens share.
+import ../connections { Journey }
+import ../navigation
+import ../website { Landing }
+import ../workspace
+
+pub view PageLink(page: Str) {
+  <a class="page-link" href={navigation.to_page(page)}>{workspace.today.site.title(page)}</a>
+}
+
+// A list that starts with its first few rows, since a menu's links can run to thousands.
+pub view ShortList<T: Copy + Equal + Owned>(items: [T], row: view(T), first: Size = 8) {
+  var limit = first
+  live more = min(items.size - @limit, 100)
+
+  <ul class="rows">
+    for i, item in items[..min(@limit, items.size)] key i { <li>row(item)</li> }
+  </ul>
+  if @more > 0 {
+    <button class="link" on.click={@limit += @more}>"Show {@more} more"</button>
+  }
+}
+
+// An address, and each one that it's forwarded to.
+pub view Hops(journey: Journey) {
+  <span class="hops">
+    <code>{journey.start}</code>
+    for i, hop in journey.hops key i { " → " <code>{hop}</code> }
+  </span>
+}
+
+pub view LandingBadge(landing: Landing) {
+  match landing {
+    :page(_) => {}
+    :missing(_) => <span class="badge danger">"No such page"</span>
+    :off_site(_) => <span class="badge">"Another site"</span>
+    :looping => <span class="badge danger">"Loops"</span>
+  }
+}
+
+pub view Count(of: Int) { " " <span class="count">{of.with_commas()}</span> }
