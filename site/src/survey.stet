@@ -45,3 +45,9 @@ pub fn Survey.unreachable(self) -> List<Address> {
 pub fn Survey.home_page(self) -> Address? {
   if @site.landing(@site.home) is :page(page) { page } else { none }
 }
+
+// The page that a shortest route makes its last click on.
+pub fn Survey.page_before(self, page: Address) -> Address? {
+  route = try @routes.get(page)
+  route.get(route.size - 2)
+}
