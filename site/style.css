@@ -50,8 +50,8 @@
   overflow-wrap: anywhere;
 }
 
-.panel h2 { font-size: 1.4rem }
-h3, h4 { font-family: var(--font-sans) }
+h1, h2, h3, h4, p { margin: 0 }
+h2 { font: 700 1.5rem/1.25 var(--font-heading) }
 h3 { font-size: 0.95rem }
 
 .count {
@@ -68,3 +68,14 @@ h3 { font-size: 0.95rem }
 
 .hops { display: block; color: var(--muted-foreground); font-size: 0.78rem }
 .hops code { display: inline-block; padding: 0; border: 0; background: none; font-size: inherit }
+
+.beside-map {
+  display: grid;
+  grid-template-columns: minmax(0, 1fr);
+  align-items: start;
+  gap: 1rem;
+}
+
+@media (min-width: 62rem) {
+  .beside-map { grid-template-columns: minmax(0, 1fr) clamp(22rem, 31vw, 34rem) }
+}

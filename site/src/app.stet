@@ -1,7 +1,7 @@
 import icons { Icon }
 import site
-import ./navigation
-import ./views/page_panel { PagePanel }
+import widgets/tooltips
+import ./views/explore { Explore }
 
 const config = site.Config { base: "./" }
 
@@ -11,7 +11,8 @@ view Page() {
       <h1><Icon name={icons.waypoints}/>"Clicks From Home"</h1>
     </header>
     <main tabindex="-1">
-      <PagePanel address={navigation.address} key={navigation.address}/>
+      <Explore/>
     </main>
+    <tooltips.Tooltips/>
   </div>
 }

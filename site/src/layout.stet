@@ -97,8 +97,8 @@ fn spread(take heights: List<Int>, top: Int, bottom: Int) -> List<Int> {
 }
 
 fn Layout.fill_tray(edit self, pages: [Address], wanted: Set<Address>) {
-  // The first cell of each row is kept for the tray's heading.
-  across = @width / cell_width - 1
+  // The first cell of each row is kept for the tray's heading, and the last for the zoom buttons.
+  across = @width / cell_width - 2
   shown = choose(pages, across * most_tray_rows, wanted)
   for index, page in shown {
     @points[page] = Point {
@@ -108,7 +108,7 @@ fn Layout.fill_tray(edit self, pages: [Address], wanted: Set<Address>) {
   }
 
   @tray = Group { pages: pages.size, left_out: pages.size - shown.size }
-  if not shown.is_empty() { @height += shown.size.ceil_div(across) * row_height + 20 }
+  @height += max(shown.size.ceil_div(across), 1) * row_height + 20
 }
 
 // An SVG path from one page to another. A `bow` bends it aside, to part it from other lines

@@ -31,7 +31,7 @@ test "a crowded map counts what it leaves out, and keeps the pages that are want
   links = numbers[..40].map(number => "/>/{number}").join(" ")
   layout = Layout(Survey(site_of("/ {pages}", links)), Set.of(["/39", "/59"]))
   expect layout.columns[1] == Group { pages: 40, left_out: 24 }
-  expect layout.tray == Group { pages: 20, left_out: 10 }
+  expect layout.tray == Group { pages: 20, left_out: 12 }
   expect layout.points.has("/39") and layout.points.has("/59")
   expect_room_for_each(layout)
 }

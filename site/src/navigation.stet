@@ -6,3 +6,5 @@ import ./workspace
 pub live address: Text = router.query("at") else workspace.today.site.home
 
 pub fn to_page(at: Str) -> Href { "?at={at}" }
+
+pub fn stand_on(at: Str) { router.step(to_page(at)) }

@@ -1,0 +1,122 @@
+// The map of the site, on which the water gets darker with each click from home.
+import extra/zoomable { Zoomable }
+import ../layout { Group, Layout, Point, cell_width, curve, last_column }
+import ../scene { Mark, Scene, Stroke }
+import ../website { Placement }
+import ../workspace
+
+const longest_label = 20
+
+// `verb` says what picking a page does, and the children are the map's legend.
+pub view DepthMap(scene: Scene, verb: Str, on.pick: Text, children: view()) {
+  live map = Layout(workspace.today, Set.of(scene.marks.keys()))
+
+  <figure class="map">
+    <Zoomable label="Map of the site">
+      <svg class="chart" viewBox="0 0 {@map.width} {@map.height}">
+        <Backdrop map={@map}/>
+        for i, line in scene.lines key i {
+          from = @map.points.get(line.from) else continue
+          to = @map.points.get(line.to) else continue
+          <path
+            class="line as-{line.stroke.name} in-{line.placement.name}"
+            d={curve(from, to, line.stroke.bow)}
+          />
+        }
+        for page in @map.points.keys() {
+          point = @map.points.get(page) else continue
+          <Stop
+            page={page}
+            point={point}
+            mark={scene.marks.get(page)}
+            verb={verb}
+            on.pick={on.pick(page)}
+          />
+        }
+      </svg>
+    </Zoomable>
+    <figcaption>children()</figcaption>
+  </figure>
+}
+
+view Backdrop(map: Layout) {
+  for clicks, column in map.columns key clicks {
+    <g class="column" transform="translate({clicks * map.column_width} 0)">
+      <rect width={map.column_width} height={map.tray_top} opacity="{2 + clicks * 4}%"/>
+      <Heading x={map.column_width / 2} title={column_title(clicks)} group={column}/>
+    </g>
+  }
+  <g class="tray" class.occupied={map.tray.pages > 0} transform="translate(0 {map.tray_top})">
+    <rect width={map.width} height={map.height - map.tray_top}/>
+    <Heading x={cell_width / 2} title="Unreachable" group={map.tray}/>
+  </g>
+}
+
+fn column_title(clicks: Int) -> Text {
+  if clicks == last_column { "{clicks}+ clicks" } else { clicks.with_noun("click", "clicks") }
+}
+
+view Heading(x: Int, title: Str, group: Group) {
+  <text class="heading" x={x} y="29">{title}</text>
+  <text class="tally" x={x} y="46">
+    if group.left_out > 0 { "{group.pages - group.left_out} of " }
+    {group.pages.with_noun("page", "pages")}
+  </text>
+}
+
+view Stop(page: Text, point: Point, mark: Mark?, verb: Str, on.pick) {
+  live title = workspace.today.site.title(page)
+
+  <g
+    class="stop"
+    data-mark={mark?.name}
+    transform="translate({point.x} {point.y})"
+    role="button"
+    tabindex="0"
+    aria-label="{verb} {@title}"
+    data-tip="{@title} · {page}"
+    on.click={on.pick()}
+    on.keydown.enter={on.pick()}
+    on.keydown.space.prevent={on.pick()}
+  >
+    <rect class="target" x="-60" y="-14" width="120" height="42" rx="8"/>
+    <circle class="halo" r="13"/>
+    <Dot is_dead_end={workspace.today.dead_ends.has(page)}/>
+    <text y="22">{shortened(@title)}</text>
+  </g>
+}
+
+view Dot(is_dead_end: Bool) {
+  if is_dead_end {
+    <rect class="dot dead-end" x="-5.5" y="-5.5" width="11" height="11"/>
+  } else {
+    <circle class="dot" r="6"/>
+  }
+}
+
+fn shortened(title: Str) -> Text {
+  if title.char_count() <= longest_label { return title }
+  var label = ""
+  for letter in title.chars {
+    if label.char_count() == longest_label - 1 { break }
+    label.push_char(letter)
+  }
+
+  "{label.trim()}…"
+}
+
+pub view LineKey(label: Str, stroke: Stroke, placement: Placement = :text) {
+  <span class="key">
+    <svg viewBox="-12 -8 24 16" aria-hidden="true">
+      <path class="line as-{stroke.name} in-{placement.name}" d="M-10 0 H10"/>
+    </svg>
+    {label}
+  </span>
+}
+
+pub view DeadEndKey() {
+  <span class="key">
+    <svg viewBox="-12 -8 24 16" aria-hidden="true"><Dot is_dead_end={true}/></svg>
+    "Dead end"
+  </span>
+}

@@ -1,0 +1,45 @@
+import test_tabs { BrowserTab, css, open_tab }
+
+with test_tabs
+
+// The titles of the pages that each of some lines joins, found from where they're drawn.
+fn ends_of(tab: BrowserTab, selector: Str) -> Text {
+  path = tab.attribute(css(selector), "d") else panic("a line has a path")
+  var from = "", to = ""
+  for title in tab.texts(css(".stop text")) {
+    transform = tab.attribute("Stand on {title}", "transform") else panic("a page has a place")
+    point = transform.replace("translate(", "").replace(")", "")
+    if path.starts_with("M{point} ") { from = title }
+    if path.ends_with(" {point}") { to = title }
+  }
+
+  "{from} to {to}"
+}
+
+test "the map counts the pages at each depth" {
+  tab = open_tab("/")
+  expect tab.texts(css(".heading"))
+    == ["0 clicks", "1 click", "2 clicks", "3 clicks", "4 clicks", "5 clicks", "Unreachable"]
+  expect tab.texts(css(".tally"))
+    == ["1 page", "6 pages", "10 pages", "9 pages", "4 pages", "1 page", "3 pages"]
+  expect tab.texts(css(".stop:has(.dead-end) text")) == ["Glow lab", "Tide pool guide"]
+}
+
+test "picking a page on the map draws its route and its links" {
+  tab = open_tab("/")
+  tab.click("Stand on The reef opens")
+  expect tab.texts(css(".panel h2")) == ["The reef opens"]
+  expect tab.texts(css("[data-mark=here] text")) == ["The reef opens"]
+  expect tab.texts(css("[data-mark=on_route] text"))
+    == ["Home", "News", "News archive", "News of 2021"]
+  expect tab.count(css(".chart .as-route")) == 4
+  expect ends_of(tab, ".chart .as-incoming") == "News of 2021 to The reef opens"
+  expect ends_of(tab, ".chart .as-outgoing.in-text") == "The reef opens to Moon jellies"
+  expect tab.count(css(".chart .as-outgoing.in-menu")) == 6
+}
+
+test "a link that loops isn't drawn" {
+  tab = open_tab("/")
+  tab.press_in("Stand on Glow lab", "enter")
+  expect tab.count(css("#outgoing li")) == 1 and tab.count(css(".chart .as-outgoing")) == 0
+}
