@@ -79,3 +79,13 @@ h3 { font-size: 0.95rem }
 @media (min-width: 62rem) {
   .beside-map { grid-template-columns: minmax(0, 1fr) clamp(22rem, 31vw, 34rem) }
 }
+
+.intro { display: flex; flex-wrap: wrap; align-items: center; gap: 0.5rem; margin-bottom: 1rem }
+.intro > :first-child { flex: 1 1 22rem }
+.intro p { color: var(--muted-foreground) }
+
+.cards {
+  display: grid;
+  grid-template-columns: repeat(auto-fit, minmax(min(100%, max(20rem, 30%)), 1fr));
+  gap: 1rem;
+}

@@ -1,7 +1,12 @@
 import icons { Icon }
 import site
+import widgets/tabs
+import widgets/toasts
 import widgets/tooltips
+import ./navigation { Screen }
 import ./views/explore { Explore }
+import ./views/lists_editor { ListsEditor }
+import ./workspace
 
 const config = site.Config { base: "./" }
 
@@ -9,10 +14,34 @@ view Page() {
   <div class="app">
     <header class="masthead">
       <h1><Icon name={icons.waypoints}/>"Clicks From Home"</h1>
+      <tabs.Tabs
+        id="screens"
+        aria-label="Screens"
+        items={Screen.all}
+        selected={navigation.screen}
+        on.select={navigation.show(value)}
+      >
+        view label(screen) { {screen.label} }
+      </tabs.Tabs>
     </header>
-    <main tabindex="-1">
-      <Explore/>
-    </main>
+    <main><tabs.Panel id="screens"><CurrentScreen/></tabs.Panel></main>
+    <toasts.ToastList/>
     <tooltips.Tooltips/>
+  </div>
+}
+
+view CurrentScreen() {
+  match navigation.screen {
+    :lists => <ListsEditor/>
+    _ if workspace.today.site.pages.is_empty() => <NoPages/>
+    :explore => <Explore/>
+  }
+}
+
+view NoPages() {
+  <div class="empty">
+    <h2>"There are no pages yet"</h2>
+    <p>"Paste a site's pages, links and redirects to see how far each page is from home."</p>
+    <a class="button primary" href={navigation.to_screen(:lists)}>"Paste your lists"</a>
   </div>
 }

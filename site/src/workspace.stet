@@ -1,7 +1,7 @@
 // What the editor has entered, which is kept in the browser, and what follows from it.
 import storage
 import ./example { example_lists }
-import ./lists { Lists, read_lists }
+import ./lists { ListName, Lists, Note, read_lists }
 import ./survey { Survey }
 
 live saved_lists = storage.slot("lists", example_lists)
@@ -11,3 +11,9 @@ live reading = read_lists(@pasted)
 
 // The site as the lists describe it.
 pub live today = Survey(@reading.site)
+pub live notes: List<Note> = @reading.notes
+pub live is_example = @pasted == example_lists
+
+pub fn set_list(list: ListName, text: Str) { @saved_lists.change(it => it.text_of(list) = text) }
+
+pub fn set_lists(lists: Lists) { @saved_lists.set(lists) }

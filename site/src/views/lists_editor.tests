@@ -1,0 +1,81 @@
+import test_tabs { css, open_tab }
+import ./steps { open_with }
+
+with test_tabs
+
+test "pasted lists are counted, explored and kept after a reload" {
+  tab = open_with("/start Start\n/a Apples\n/b Berries", "/start /old menu\n/a /b", "/old /a")
+  expect tab.texts(css(".panel h3")) == ["Pages 3", "Links 2", "Redirects 1"]
+  tab.reload()
+  tab.click("Explore this site")
+  tab.click("Stand on Berries")
+  expect tab.texts(css(".route li")) == ["Start", "Apples", "Berries"]
+}
+
+test "a bad line gets a note under its own list, until it's mended" {
+  tab = open_with("/ Home", "/ /a\n/a /")
+  expect tab.texts(css("#list-of-links .notes li"))
+    == ["Line 2: Skipped. /a isn't in the list of pages."]
+  tab.type("List of pages", "/ Home\n/a")
+  expect tab.count(css(".notes li")) == 0
+}
+
+test "clearing the lists can be undone" {
+  tab = open_with("/ Mine")
+  tab.click("Clear all")
+  expect tab.value("List of pages") == "" and tab.is_disabled("Clear all")
+  tab.click("Explore")
+  expect tab.is_visible("There are no pages yet")
+  tab.click("Undo")
+  expect tab.texts(css(".panel h2")) == ["Mine"]
+}
+
+test "Undo can't erase what was pasted after the lists were cleared" {
+  tab = open_tab("/?view=lists")
+  tab.click("Clear all")
+  expect tab.is_visible("Undo")
+  tab.type("List of pages", "/ Mine")
+  expect not tab.is_visible("Undo")
+}
+
+test "the example can be brought back" {
+  tab = open_with("/ Mine")
+  tab.click("Load the example")
+  expect tab.texts(css(".panel h3")) == ["Pages 34", "Links 217", "Redirects 14"]
+  expect tab.count(css(".notes li")) == 0
+}
+
+test "new lists are explored from their own home page" {
+  tab = open_tab("/?at=/visit")
+  tab.click("Your lists")
+  tab.type("List of pages", "/start Start")
+  tab.click("Explore")
+  expect tab.texts(css(".panel h2")) == ["Start"]
+}
+
+test "a dropped file replaces its list, unless it isn't text" {
+  tab = open_with("")
+  tab.add_file("pages.csv", "text/csv", "URL,Title\n/,Home\n".bytes)
+  tab.add_file("pages.xlsx", "application/zip", [0x50, 0xff, 0xfe])
+  tab.drop_files(css("#list-of-pages"), ["pages.csv"])
+  tab.drop_files(css("#list-of-pages"), ["pages.xlsx"])
+  expect tab.has_text(css(".toast"), "That file isn't text.")
+  expect tab.value("List of pages") == "URL,Title\n/,Home\n"
+}
+
+test "two tabs that edit different lists keep each other's work" {
+  first = open_with("/ Home")
+  second = open_tab("/?view=lists")
+  first.type("List of pages", "/ Home\n/a")
+  second.type("List of links", "/ /a")
+  expect first.value("List of links") == "/ /a" and second.value("List of pages") == "/ Home\n/a"
+}
+
+test "lists that are too large to save can still be explored" {
+  tab = open_with("/ Home")
+  tab.set_storage_full(true)
+  tab.type("List of pages", "/ Home\n/a Apples")
+  tab.type("List of links", "/ /a")
+  tab.click("Explore")
+  expect tab.texts(css("#outgoing li")) == ["Apples"]
+}
