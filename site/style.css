@@ -38,6 +38,10 @@
   color: var(--primary-text);
 }
 
+.masthead [role="tablist"] { max-width: 100%; border: 0; box-shadow: none }
+.masthead search { flex: 1 1 14rem; max-width: 24rem; margin-left: auto }
+.app [role="combobox"] { width: 100% }
+
 .panel {
   display: flex;
   flex-direction: column;

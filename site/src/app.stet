@@ -5,6 +5,7 @@ import widgets/toasts
 import widgets/tooltips
 import ./navigation { Screen }
 import ./views/explore { Explore }
+import ./views/finder { Finder }
 import ./views/lists_editor { ListsEditor }
 import ./workspace
 
@@ -23,6 +24,13 @@ view Page() {
       >
         view label(screen) { {screen.label} }
       </tabs.Tabs>
+      <search>
+        <Finder
+          label="Find a page or an old address"
+          among={workspace.today.site.pages.keys() + workspace.today.site.rules.keys()}
+          on.pick={navigation.stand_on(value)}
+        />
+      </search>
     </header>
     <main><tabs.Panel id="screens"><CurrentScreen/></tabs.Panel></main>
     <toasts.ToastList/>

@@ -1,0 +1,33 @@
+import test_tabs { css, open_tab, role }
+import ./steps { open_with }
+
+with test_tabs
+
+test "the search finds pages and old addresses" {
+  tab = open_tab("/")
+  tab.type("Find a page or an old address", "OTTERS")
+  expect tab.texts(role(:option))
+    == ["Sea otters /animals/otters", "/otters.html Redirect", "/exhibits/otters Redirect"]
+  tab.press("down")
+  tab.press("enter")
+  expect tab.texts(css(".panel header .hops"))
+    == ["/otters.html → /exhibits/otters → /animals/otters"]
+  expect tab.value("Find a page or an old address") == ""
+}
+
+test "a whole URL or an exact address picks that very page" {
+  tab = open_with(
+    "https://example.org/ Home\nhttps://example.org/a/b Bees\nhttps://example.org/a Ants"
+  )
+  tab.type("Find a page or an old address", each("https://example.org/a#top", "/a"))
+  tab.press("enter")
+  expect tab.texts(css(".panel h2")) == ["Ants"]
+}
+
+test "a search with no match goes nowhere" {
+  tab = open_tab("/")
+  tab.type("Find a page or an old address", "walrus")
+  expect tab.has_text(css("body"), "No page matches.")
+  tab.press("enter")
+  expect tab.texts(css(".panel h2")) == ["Home"]
+}
