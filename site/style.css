@@ -58,6 +58,12 @@ h1, h2, h3, h4, p { margin: 0 }
 h2 { font: 700 1.5rem/1.25 var(--font-heading) }
 h3 { font-size: 0.95rem }
 
+/* The one figure that a panel is about. */
+.verdict { padding: 0.7rem 0.9rem; border-radius: 0.6rem; background: var(--selected) }
+.verdict strong { color: var(--primary-text); font: 700 1.9rem/1.1 var(--font-heading) }
+.verdict.bad { background: var(--destructive-soft) }
+.verdict.bad strong { color: var(--destructive) }
+
 .count {
   color: var(--muted-foreground);
   font-family: var(--font-sans);

@@ -7,6 +7,7 @@ import ./navigation { Screen }
 import ./views/explore { Explore }
 import ./views/finder { Finder }
 import ./views/lists_editor { ListsEditor }
+import ./views/retire { Retire }
 import ./workspace
 
 const config = site.Config { base: "./" }
@@ -43,6 +44,7 @@ view CurrentScreen() {
     :lists => <ListsEditor/>
     _ if workspace.today.site.pages.is_empty() => <NoPages/>
     :explore => <Explore/>
+    :retire => <Retire/>
   }
 }
 

@@ -45,3 +45,9 @@ fn shared_gate(gates: [Int], first: Int, second: Int) -> Int {
 
   a
 }
+
+// The pages with the most dependents. The first count is home's, which is left out as no surprise.
+pub fn most_relied_on(counts: Map<Address, Int>, most: Size) -> List<Address> {
+  pages = counts.keys()[min(1, counts.size)..].filter(page => counts[page] > 0)
+  pages.sorted_by(page => -counts[page])[..min(most, pages.size)]
+}

@@ -4,6 +4,7 @@ import ./workspace
 
 pub table Screen | label: Str {
   explore        | "Explore"
+  retire         | "Retire"
   lists          | "Your lists"
 }
 

@@ -19,6 +19,8 @@ text { fill: var(--foreground); font-size: 13px; text-anchor: middle }
 .line { fill: none; stroke-linecap: round; stroke-width: 1.8 }
 .as-branch { stroke: var(--primary-text); stroke-width: 1.4; opacity: 0.35 }
 .as-route { stroke: var(--primary-text); stroke-width: 5 }
+.as-lost { stroke: var(--destructive); stroke-dasharray: 1 5; stroke-width: 2.2 }
+.as-detour { stroke: var(--warning-mark); stroke-width: 3 }
 .as-incoming { stroke: var(--incoming) }
 .as-outgoing { stroke: var(--outgoing) }
 .in-menu { stroke-dasharray: 3 5; stroke-width: 1.3 }
@@ -46,6 +48,14 @@ text { fill: var(--foreground); font-size: 13px; text-anchor: middle }
 [data-mark="here"] .halo { opacity: 0.25 }
 [data-mark="here"] .dot, [data-mark="on_route"] .dot { fill: var(--primary-text) }
 [data-mark="here"] text, [data-mark="on_route"] text { font-weight: 700 }
+
+[data-mark="retired"] .halo { fill: var(--foreground); opacity: 0.2 }
+[data-mark="retired"] .dot { fill: var(--foreground); stroke: var(--foreground) }
+[data-mark="retired"] text { stroke: none; text-decoration: line-through }
+[data-mark="stranded"] .halo { fill: var(--destructive); opacity: 0.2 }
+[data-mark="stranded"] .dot { fill: var(--destructive); stroke: var(--destructive) }
+[data-mark="stranded"] text { fill: var(--destructive); font-weight: 700 }
+[data-mark="deeper"] .dot { fill: var(--warning-mark); stroke: var(--warning-mark) }
 
 figcaption {
   display: flex;

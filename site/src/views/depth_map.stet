@@ -74,6 +74,8 @@ view Stop(page: Text, point: Point, mark: Mark?, verb: Str, on.pick) {
     role="button"
     tabindex="0"
     aria-label="{verb} {@title}"
+    aria-current={if mark == :here { "location" }}
+    aria-pressed={if mark == :retired { "true" }}
     data-tip="{@title} · {page}"
     on.click={on.pick()}
     on.keydown.enter={on.pick()}
@@ -118,5 +120,14 @@ pub view DeadEndKey() {
   <span class="key">
     <svg viewBox="-12 -8 24 16" aria-hidden="true"><Dot is_dead_end={true}/></svg>
     "Dead end"
+  </span>
+}
+
+pub view MarkKey(label: Str, mark: Mark) {
+  <span class="key">
+    <svg viewBox="-12 -8 24 16" aria-hidden="true" data-mark={mark.name}>
+      <Dot is_dead_end={false}/>
+    </svg>
+    {label}
   </span>
 }

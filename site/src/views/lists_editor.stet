@@ -5,6 +5,8 @@ import widgets/toasts
 import ../example { example_lists }
 import ../lists { ListName, Lists, Note }
 import ../navigation
+import ../preview
+import ../retirement { Plan }
 import ../workspace
 import ./parts { Count, ShortList }
 
@@ -20,15 +22,17 @@ table sample(list: ListName) -> Str {
   :redirects => "/about.html /about"
 }
 
-action replace_lists(lists: Lists, message: Text) {
+action replace_lists(lists: Lists, message: Text, plan: Plan = Map()) {
   restart if running
 
-  before = copy workspace.pasted
+  (old_lists, old_plan) = (copy workspace.pasted, copy preview.plan)
   workspace.set_lists(lists)
+  preview.set_plan(plan)
   navigation.forget_place()
   if not await toasts.show_with_button(message, "Undo") { return }
   if workspace.pasted == lists {
-    workspace.set_lists(before)
+    workspace.set_lists(old_lists)
+    preview.set_plan(old_plan)
   } else {
     toasts.show("The lists have since been changed in another tab, so nothing was undone.")
   }
@@ -41,7 +45,7 @@ action open_file(list: ListName, files: List<File>) {
   if await Files.read_text(file) is some(text) {
     var lists = copy workspace.pasted
     lists.text_of(list) = text
-    replace_lists(lists, "{Files.name(file)} is now the list of {list.name}.")
+    replace_lists(lists, "{Files.name(file)} is now the list of {list.name}.", plan: preview.plan)
   } else {
     toasts.show("That file isn't text. Save it as CSV in UTF-8, and try again.", kind: :error)
   }

@@ -1,13 +1,3 @@
-.depth {
-  padding: 0.7rem 0.9rem;
-  border-radius: 0.6rem;
-  background: var(--selected);
-}
-
-.depth strong { color: var(--primary-text); font: 700 2rem/1.1 var(--font-heading) }
-.depth.unreachable { background: var(--destructive-soft) }
-.depth.unreachable strong { color: var(--destructive); font-size: 1.4rem }
-
 .route { display: flex; flex-wrap: wrap; margin: 0.2rem 0 0; padding: 0; list-style: none }
 .route li { margin: 0 }
 .route li:not(:last-child)::after { content: "›"; margin: 0 0.45em; color: var(--muted-foreground) }
@@ -38,3 +28,6 @@ h4 {
   color: var(--muted-foreground);
   font-size: 0.78rem;
 }
+
+.what-if { display: flex; align-items: center; justify-content: space-between; gap: 0.75rem }
+.what-if button { flex: none }

@@ -1,6 +1,8 @@
 // The page that the editor is standing on: its depth, its route from home, and its links.
 import icons { Icon }
 import ../connections { Journey }
+import ../navigation
+import ../preview
 import ../website { Link, Placement }
 import ../workspace
 import ./parts { Count, Hops, LandingBadge, PageLink, ShortList }
@@ -37,6 +39,7 @@ view PageDetails(page: Text, arrival: Journey) {
   if workspace.today.dead_ends.has(page) {
     <p class="alert warning">"This is a dead end. No working link leads on to another page."</p>
   }
+  <WhatIf page={page}/>
   <div class="directions">
     <Links id="incoming" title="Links in" links={@incoming}>
       view row(link) { <IncomingLink link={link}/> }
@@ -49,7 +52,7 @@ view PageDetails(page: Text, arrival: Journey) {
 
 view Depth(page: Text) {
   if workspace.today.clicks(page) is some(clicks) {
-    <div class="depth">
+    <div class="depth verdict">
       <p>
         <strong>"{clicks}"</strong> if clicks == 1 {
           " click from home"
@@ -62,11 +65,31 @@ view Depth(page: Text) {
       </ol>
     </div>
   } else {
-    <div class="depth unreachable">
+    <div class="depth verdict bad">
       <p><strong>"Unreachable"</strong></p>
       <small>"No chain of working links leads here from home."</small>
     </div>
   }
+}
+
+view WhatIf(page: Text) {
+  live stranded = preview.strands.get(page) else 0
+
+  fn open_preview() {
+    if not preview.plan.has(page) { preview.retire(page) }
+    navigation.show(:retire)
+  }
+
+  <div class="what-if">
+    <p>"Retiring just this page would strand {@stranded.with_noun("page", "pages")}."</p>
+    <button class="primary" on.click={open_preview()}>
+      if preview.plan.is_empty() or preview.plan.has(page) {
+        "Preview"
+      } else {
+        "Add to the preview"
+      }
+    </button>
+  </div>
 }
 
 view Links(id: HtmlName, title: Str, links: [Link], row: view(Link)) {

@@ -1,0 +1,83 @@
+import test_tabs { css, open_tab }
+import ./steps { open_with }
+
+with test_tabs
+
+test "retiring a page shows what it strands, in the panel and on the map" {
+  tab = open_tab("/?at=/animals/deep-sea")
+  expect tab.is_visible("Retiring just this page would strand 2 pages.")
+  tab.click("Preview")
+  expect tab.texts(css("#stranded p")) == ["2 pages would be stranded"]
+  expect tab.texts(css("#stranded li")) == ["Anglerfish", "Glow lab"]
+  expect tab.texts(css("#deeper li")) == ["Moon jellies from 3 to 5 clicks"]
+  expect tab.texts(css("#broken-links li")) == ["Our animals to /exhibits/abyss"]
+  expect tab.texts(css("#broken-redirects li")) == ["/exhibits/abyss → /animals/deep-sea"]
+  expect tab.texts(css("[data-mark=retired] text")) == ["The deep sea"]
+  expect tab.texts(css("[data-mark=stranded] text")) == ["Anglerfish", "Glow lab"]
+  expect tab.texts(css("[data-mark=deeper] text")) == ["Moon jellies"]
+  expect tab.count(css(".chart .as-lost")) == 4 and tab.count(css(".chart .as-detour")) == 1
+}
+
+test "forwarding the address rescues pages, and previewing it again keeps that" {
+  tab = open_tab("/?view=retire&at=/news/archive")
+  tab.click("News archive strands 5")
+  tab.type("Forward News archive to", "2019")
+  tab.press("enter")
+  expect tab.texts(css("#stranded li")) == ["News of 2021", "The reef opens"]
+  tab.click("Explore")
+  tab.click("Preview")
+  expect tab.texts(css("#stranded p")) == ["2 pages would be stranded"]
+  tab.click("Don't forward News archive")
+  expect tab.texts(css("#stranded p")) == ["5 pages would be stranded"]
+}
+
+test "pages are retired together, and a second click keeps one" {
+  tab = open_tab("/?view=retire")
+  tab.click("Retire or keep Tickets")
+  expect tab.texts(css("#stranded p")) == ["0 pages would be stranded"]
+  tab.click("Retire or keep For schools")
+  tab.reload()
+  expect tab.texts(css("#stranded li")) == ["Group bookings", "Worksheets", "Tide pool guide"]
+  tab.click("Retire or keep Tickets")
+  expect tab.texts(css("#stranded li")) == ["Worksheets", "Tide pool guide"]
+  tab.click("Keep every page")
+  expect tab.texts(css(".suggestions button")) == [
+    "News strands 6",
+    "News archive strands 5",
+    "Learn strands 4",
+    "Plan a visit strands 3",
+    "Our animals strands 3",
+  ]
+}
+
+test "a preview leaves the site as it is" {
+  tab = open_tab("/?view=retire&at=/news/2019")
+  tab.click("Retire or keep Home")
+  expect tab.texts(css("#stranded p")) == ["30 pages would be stranded"]
+  tab.click("Explore")
+  expect tab.texts(css(".depth p")) == ["3 clicks from home"]
+  expect tab.is_visible("Add to the preview")
+}
+
+test "a new dead end is reported, and a page that's taken off the list leaves the preview" {
+  tab = open_with("/ Home\n/a Ants", "/ /a")
+  tab.click("Retire")
+  tab.type("Find a page to retire", "ants")
+  tab.press("enter")
+  expect tab.texts(css("#dead-ends li")) == ["Home"] and tab.count(css(".retiree")) == 1
+  tab.click("Your lists")
+  tab.type("List of pages", "/ Home")
+  tab.click("Retire")
+  expect tab.count(css(".retiree")) == 0
+}
+
+test "clearing the lists ends the preview, unless that's undone" {
+  (button, retirees) = each(("Undo", 1), ("Load the example", 0))
+  tab = open_tab("/?view=retire")
+  tab.click("Retire or keep News")
+  tab.click("Your lists")
+  tab.click("Clear all")
+  tab.click(button)
+  tab.click("Retire")
+  expect tab.count(css(".retiree")) == retirees
+}
