@@ -7,7 +7,9 @@ import ./navigation { Screen }
 import ./views/explore { Explore }
 import ./views/finder { Finder }
 import ./views/lists_editor { ListsEditor }
+import ./views/problems { Problems }
 import ./views/retire { Retire }
+import ./views/summary { Warnings }
 import ./workspace
 
 const config = site.Config { base: "./" }
@@ -40,11 +42,15 @@ view Page() {
 }
 
 view CurrentScreen() {
+  live has_pages = not workspace.today.site.pages.is_empty()
+
+  if @has_pages and navigation.screen != :lists { <Warnings/> }
   match navigation.screen {
     :lists => <ListsEditor/>
-    _ if workspace.today.site.pages.is_empty() => <NoPages/>
+    _ if not @has_pages => <NoPages/>
     :explore => <Explore/>
     :retire => <Retire/>
+    :problems => <Problems/>
   }
 }
 

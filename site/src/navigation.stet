@@ -5,6 +5,7 @@ import ./workspace
 pub table Screen | label: Str {
   explore        | "Explore"
   retire         | "Retire"
+  problems       | "Problems"
   lists          | "Your lists"
 }
 

@@ -1,6 +1,7 @@
 // What the editor has entered, which is kept in the browser, and what follows from it.
 import storage
 import ./example { example_lists }
+import ./findings { Findings }
 import ./lists { ListName, Lists, Note, read_lists }
 import ./survey { Survey }
 
@@ -11,6 +12,7 @@ live reading = read_lists(@pasted)
 
 // The site as the lists describe it.
 pub live today = Survey(@reading.site)
+pub live findings = Findings(@today)
 pub live notes: List<Note> = @reading.notes
 pub live is_example = @pasted == example_lists
 

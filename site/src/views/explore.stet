@@ -4,8 +4,10 @@ import ../scene
 import ../workspace
 import ./depth_map { DeadEndKey, DepthMap, LineKey }
 import ./page_panel { PagePanel }
+import ./summary { Summary }
 
 pub view Explore() {
+  <Summary/>
   <div class="beside-map">
     <DepthMap
       scene={scene.standing_on(workspace.today, navigation.address)}

@@ -1,0 +1,67 @@
+// Everything that's wrong with a site.
+import ./redirects { Address, Hops, Rules, after_hops, follow, loops }
+import ./survey { Survey }
+import ./website { Link }
+
+pub data Findings {
+  // The addresses that each loop catches, under one that's on its ring.
+  loops: Map<Address, List<Address>>,
+  unreachable: List<Address>,
+  dead_ends: List<Address>,
+  broken_links: List<Link>,
+  lost_redirects: List<Address>,
+  // These work, so they aren't counted as problems, but each costs a visitor some time.
+  forwarded_links: List<Link>,
+}
+
+pub fn Findings.new(survey: Survey) -> Findings {
+  // Every address that loops is reported, and no other is said to.
+  claim every address: Address {
+    loops(survey.site.rules, address) == any _, caught in result.loops { caught.has(address) }
+  }
+
+  site = survey.site
+  Findings {
+    loops: find_loops(site.rules),
+    unreachable: survey.unreachable(),
+    dead_ends: survey.dead_ends.map(page => page),
+    broken_links: site.links.filter(link => site.landing(link.to).is_broken()),
+    lost_redirects: site.rules.keys().filter(from => site.landing(from) is :missing(_)),
+    forwarded_links: site.links.filter(
+      link => site.rules.has(link.to) and not site.landing(link.to).is_broken()
+    ),
+  }
+}
+
+fn find_loops(rules: Rules) -> Map<Address, List<Address>> {
+  claim every address: Address {
+    loops(rules, address) == any _, caught in result { caught.has(address) }
+  }
+
+  var found = Map<Address, List<Address>>()
+  for address, _ in rules {
+    invariant every _, caught in found {
+      every other in caught { loops(rules, other) }
+    }
+
+    invariant every other, _ in rules {
+      _rest.has(other) or not loops(rules, other) or any _, caught in found { caught.has(other) }
+    }
+
+    if follow(rules, address).end is none {
+      found.get_or_insert(ring_name(rules, address), []).push(address)
+    }
+  }
+
+  prove every address: Address {
+    after_hops(rules, address, Hops { count: 0 }.count) == address
+  }
+
+  found
+}
+
+// A loop goes by whichever address on its ring sorts first, wherever a visitor comes into it.
+fn ring_name(rules: Rules, start: Address) -> Address {
+  on_ring = follow(rules, start).hops.last() else panic("a loop has a hop")
+  follow(rules, on_ring).hops.min() else panic("a loop has a hop")
+}

@@ -1,0 +1,48 @@
+import test_tabs { css, open_tab }
+import ./steps { open_with }
+
+with test_tabs
+
+test "the summary counts the example's problems, and leads to a list of each" {
+  tab = open_tab("/")
+  expect tab.has_text(css(".intro"), "34 pages, 217 links and 14 redirects.")
+  expect tab.texts(css(".figure"))
+    == ["3 unreachable pages", "2 dead ends", "2 forwarding loops", "5 broken links"]
+  tab.click("2 dead ends")
+  expect tab.texts(css("#loops li")) == ["/join → /members → /support → /join", "/lab → /lab"]
+  expect tab.texts(css("#unreachable a")) == ["Membership", "Winter gala", "Gala auction"]
+  expect tab.texts(css("#dead-ends a")) == ["Glow lab", "Tide pool guide"]
+  expect tab.texts(css("#broken-links li")) == [
+    "On Home Loops /join → /members → /support → /join",
+    "On Tickets Loops /members → /support → /join → /members",
+    "On The Galley café No such page /visit/menu-2022.pdf",
+    "On Glow lab Loops /lab → /lab",
+    "On Sleepovers No such page /sharks → /exhibits/sharks → /animals/sharks",
+  ]
+  expect tab.texts(css("#lost-redirects code:first-child")) == ["/sharks", "/exhibits/sharks"]
+  expect tab.texts(css("#forwarded-links a"))
+    == ["Home", "Plan a visit", "Our animals", "Sea otters", "Sleepovers", "A new otter pup"]
+}
+
+test "a loop is reported once, with the ways into it, even if nothing links to it" {
+  tab = open_with("/ Home", redirects: "/a /z\n/z /y\n/y /z\n/b /y")
+  tab.click("Problems")
+  expect tab.texts(css("#loops li")) == ["/y → /z → /y It also catches /a, /b"]
+}
+
+test "a sound site has no problems" {
+  tab = open_with("/ Home\n/a Ants", "/ /a\n/a /\n/a https://example.org/")
+  tab.click("Problems")
+  expect tab.texts(css(".panel p")) == List.filled(6, Text("There are none."))
+  expect tab.count(css(".alert")) == 0
+}
+
+test "a home address that loops, and skipped lines, are warned of" {
+  tab = open_with("/ Home\n/a Ants", "/ /a", "/ /")
+  tab.click("Explore")
+  expect tab.texts(css(".alert")) == [
+    "The home address doesn't lead to a listed page, so nothing can be reached.",
+    "2 lines couldn't be taken as written. See why",
+  ]
+  expect tab.is_visible("1 unreachable page") and tab.is_visible("This address forwards forever")
+}
