@@ -79,7 +79,7 @@ h3 { font-size: 0.95rem }
 .hops { display: block; color: var(--muted-foreground); font-size: 0.78rem }
 .hops code { display: inline-block; padding: 0; border: 0; background: none; font-size: inherit }
 
-.beside-map {
+.with-panel {
   display: grid;
   grid-template-columns: minmax(0, 1fr);
   align-items: start;
@@ -87,7 +87,7 @@ h3 { font-size: 0.95rem }
 }
 
 @media (min-width: 62rem) {
-  .beside-map { grid-template-columns: minmax(0, 1fr) clamp(22rem, 31vw, 34rem) }
+  .with-panel { grid-template-columns: minmax(0, 1fr) clamp(22rem, 31vw, 34rem) }
 }
 
 .intro { display: flex; flex-wrap: wrap; align-items: center; gap: 0.5rem; margin-bottom: 1rem }

@@ -8,6 +8,7 @@ import ./views/explore { Explore }
 import ./views/finder { Finder }
 import ./views/lists_editor { ListsEditor }
 import ./views/problems { Problems }
+import ./views/redirect_list { RedirectList }
 import ./views/retire { Retire }
 import ./views/summary { Warnings }
 import ./workspace
@@ -51,6 +52,7 @@ view CurrentScreen() {
     :explore => <Explore/>
     :retire => <Retire/>
     :problems => <Problems/>
+    :redirects => <RedirectList/>
   }
 }
 

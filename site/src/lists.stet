@@ -131,12 +131,12 @@ fn status_named(word: Str) -> Status? {
   }
 }
 
-// A rule that forwards to /shop?from=old ends at the page /shop, unless that whole address is
+// A rule that forwards to /shop?from=old goes by way of /shop, unless that whole address is
 // listed.
 fn Reading.set_queries_aside(edit self) {
   for from, rule in copy @site.rules {
     (path, some(query)) = rule.to.cut('?') else continue
-    if @site.pages.has(path) and not @knows(rule.to) {
+    if @knows(path) and not @knows(rule.to) {
       @site.rules[from] = Rule { ..rule, to: path, query: "?{query}" }
     }
   }

@@ -43,6 +43,11 @@ test "a query only makes another page if it's listed as one" {
   expect site.landing("/a") == :page("/news?page=2") and site.landing("/b") == :page("/news")
 }
 
+test "a query doesn't hide the next hop of a chain or a loop" {
+  site = read_lists(Lists { pages: "/c", redirects: "/a /b?x=1\n/b /c\n/y /z?x=1\n/z /y" }).site
+  expect site.landing("/a") == :page("/c") and site.landing("/y") == :looping
+}
+
 test "Apache's rules are read too" {
   rules = read_lists(Lists {
     redirects: "Redirect 308 /a /b\nRedirect /c /d\nredirect permanent /e /f",

@@ -6,6 +6,7 @@ pub table Screen | label: Str {
   explore        | "Explore"
   retire         | "Retire"
   problems       | "Problems"
+  redirects      | "Redirects"
   lists          | "Your lists"
 }
 

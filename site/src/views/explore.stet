@@ -8,7 +8,7 @@ import ./summary { Summary }
 
 pub view Explore() {
   <Summary/>
-  <div class="beside-map">
+  <div class="with-panel">
     <DepthMap
       scene={scene.standing_on(workspace.today, navigation.address)}
       verb="Stand on"

@@ -10,7 +10,7 @@ import ./impact_report { ImpactReport }
 import ./parts { PageLink }
 
 pub view Retire() {
-  <div class="beside-map">
+  <div class="with-panel">
     <DepthMap
       scene={scene.retiring(workspace.today, preview.planned, preview.impact)}
       verb="Retire or keep"

@@ -1,0 +1,35 @@
+import ./helpers { Spot }
+import ./lists { Lists, read_lists }
+
+fn site_with(redirects: Str) -> Website {
+  read_lists(Lists { pages: "https://example.org/\nhttps://example.org/new", redirects }).site
+}
+
+test "a rule for another host names the site's own" {
+  site = site_with("http://old.example/a https://example.org/b\n/b /new?from=b#top 302")
+  expect write(site, :plain)
+    == "http://old.example/a\thttps://example.org/new?from=b#top\t302\n/b\t/new?from=b#top\t302\n"
+}
+
+const spellings: List<Text> = [
+  "/", "/new", "/new?x=1", "/a,", "/a b", "/c#top", "https://example.org/c", "http://example.org/c",
+  "https://example.org//d", "/é",
+]
+
+test "the written list, read back in, sends everyone to the same place in one hop" (
+  pairs: List<(Spot, Spot)>,
+  format: Format,
+) {
+  before = site_with(pairs.map(((from, to)) => "{spellings[from]}\t{spellings[to]}").join("\n"))
+  after = site_with(write(before, format))
+  for from, _ in before.rules {
+    if before.landing(from) == :looping {
+      expect not after.rules.has(from)
+    } else {
+      expect after.landing(from) == before.landing(from)
+      expect redirects.follow(after.rules, from).hops.size == 1
+    }
+  }
+
+  expect write(after, format) == write(before, format)
+}

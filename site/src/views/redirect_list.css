@@ -1,0 +1,1 @@
+.panel { --code-max-height: 34rem }

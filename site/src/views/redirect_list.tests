@@ -1,0 +1,49 @@
+import test_tabs { BrowserTab, css }
+import ./steps { open_with }
+
+with test_tabs
+
+fn open_redirects() -> BrowserTab {
+  tab = open_with("/ Home\n/d Ducks", redirects: "/a /b\n/b /c 302\n/c /d\n/x /x\n/lost /gone")
+  tab.click("Redirects")
+  tab
+}
+
+test "each chain is shown with the hops that it skips" {
+  tab = open_redirects()
+  expect tab.texts(css("#changes")) == ["2 chains shortened, and 1 looping rule left out."]
+  expect tab.texts(css("tbody td")).chunks(4).list().map(row => row.join("|"))
+    == ["/a|/b → /c|/d|3", "/b|/c|/d|2", "/c||/d|1", "/x||Loops|", "/lost||/gone No such page|1"]
+}
+
+test "the cleaned list can be copied, or downloaded as CSV" {
+  tab = open_redirects()
+  tab.click("Copy code")
+  expect tab.copied() == "/a\t/d\t302\n/b\t/d\t302\n/c\t/d\t301\n/lost\t/gone\t301\n"
+  tab.click("CSV")
+  tab.click("Download")
+  [file] = tab.downloads() else panic("there's one download")
+  expect file.name == "redirects.csv"
+  expect file.text()
+    == "From,To,Status\r\n/a,/d,302\r\n/b,/d,302\r\n/c,/d,301\r\n/lost,/gone,301\r\n"
+}
+
+test "a preview's forwards only join the list on request" {
+  tab = open_redirects()
+  tab.click("Retire")
+  tab.click("Retire or keep Ducks")
+  tab.type("Forward Ducks to", "Home")
+  tab.press("enter")
+  tab.click("Redirects")
+  expect tab.texts(css("#changes")) == ["2 chains shortened, and 1 looping rule left out."]
+  tab.click("Add the forwards from the retirement preview")
+  tab.click("Copy code")
+  expect tab.copied() == "/a\t/\t302\n/b\t/\t302\n/c\t/\t301\n/lost\t/gone\t301\n/d\t/\t301\n"
+}
+
+test "a rule that couldn't be read isn't dropped in silence" {
+  tab = open_with("/ Home", redirects: "RewriteRule ^a$ /b")
+  tab.click("Redirects")
+  expect tab.is_visible("There are no redirects in your lists.")
+  expect tab.has_text(css(".panel .alert"), "A line that was skipped isn't in this list.")
+}
