@@ -7,6 +7,7 @@ import ./navigation { Screen }
 import ./views/explore { Explore }
 import ./views/finder { Finder }
 import ./views/lists_editor { ListsEditor }
+import ./views/page_table { PageTable }
 import ./views/problems { Problems }
 import ./views/redirect_list { RedirectList }
 import ./views/retire { Retire }
@@ -51,6 +52,7 @@ view CurrentScreen() {
     _ if not @has_pages => <NoPages/>
     :explore => <Explore/>
     :retire => <Retire/>
+    :pages => <PageTable/>
     :problems => <Problems/>
     :redirects => <RedirectList/>
   }

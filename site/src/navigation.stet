@@ -5,6 +5,7 @@ import ./workspace
 pub table Screen | label: Str {
   explore        | "Explore"
   retire         | "Retire"
+  pages          | "Pages"
   problems       | "Problems"
   redirects      | "Redirects"
   lists          | "Your lists"
