@@ -99,3 +99,7 @@ h3 { font-size: 0.95rem }
   grid-template-columns: repeat(auto-fit, minmax(min(100%, max(20rem, 30%)), 1fr));
   gap: 1rem;
 }
+
+@media (max-width: 30rem) {
+  .masthead [role="tablist"] { flex: 1 1 100%; justify-content: space-between; gap: 0.4rem }
+}

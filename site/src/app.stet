@@ -33,7 +33,7 @@ view Page() {
         <Finder
           label="Find a page or an old address"
           among={workspace.today.site.pages.keys() + workspace.today.site.rules.keys()}
-          on.pick={navigation.stand_on(value)}
+          on.pick={navigation.walk_to(value)}
         />
       </search>
     </header>

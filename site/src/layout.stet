@@ -114,6 +114,8 @@ fn Layout.fill_tray(edit self, pages: [Address], wanted: Set<Address>) {
 // An SVG path from one page to another. A `bow` bends it aside, to part it from other lines
 // between the same two pages.
 pub fn curve(from: Point, to: Point, bow: Int) -> Text {
-  middle = if from.x == to.x { from.x + 40 + 3 * bow } else { (from.x + to.x) / 2 }
+  // Within one column, it has to swing wide of the pages between.
+  swing = if bow < 0 { -90 } else { 90 }
+  middle = if from.x == to.x { from.x + swing } else { (from.x + to.x) / 2 }
   "M{from.x} {from.y} C{middle} {from.y + bow} {middle} {to.y + bow} {to.x} {to.y}"
 }

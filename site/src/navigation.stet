@@ -24,6 +24,12 @@ pub fn to_screen(next: Screen) -> Href {
 
 pub fn stand_on(at: Str) { router.step(to_page(at)) }
 
+// The same, but goes to the page's panel, which on a phone is below the map.
+pub fn walk_to(at: Str) {
+  stand_on(at)
+  Window.focus("here")
+}
+
 pub fn show(next: Screen) { router.step(to_screen(next)) }
 
 // Once the lists have changed, the page that they stood on may not be there to go back to.

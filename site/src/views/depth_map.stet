@@ -1,4 +1,4 @@
-// The map of the site, on which the water gets darker with each click from home.
+// The map of the site, whose color deepens with each click from home.
 import extra/zoomable { Zoomable }
 import ../layout { Group, Layout, Point, cell_width, curve, last_column }
 import ../scene { Mark, Scene, Stroke }

@@ -1,3 +1,5 @@
+#here { outline: none }
+
 .route { display: flex; flex-wrap: wrap; margin: 0.2rem 0 0; padding: 0; list-style: none }
 .route li { margin: 0 }
 .route li:not(:last-child)::after { content: "›"; margin: 0 0.45em; color: var(--muted-foreground) }

@@ -21,7 +21,7 @@ pub view PagePanel(address: Text) {
 }
 
 view NoPage(journey: Journey, title: Str) {
-  <header><h2>{title}</h2><Hops journey={journey}/></header>
+  <header><h2 id="here" tabindex="-1">{title}</h2><Hops journey={journey}/></header>
   if workspace.today.home_page() is some(home) {
     <p>"Start again from " <PageLink page={home}/> "."</p>
   }
@@ -32,7 +32,7 @@ view PageDetails(page: Text, arrival: Journey) {
   live outgoing = connections.outgoing(workspace.today.site, page)
 
   <header>
-    <h2>{workspace.today.site.title(page)}</h2>
+    <h2 id="here" tabindex="-1">{workspace.today.site.title(page)}</h2>
     <Hops journey={arrival}/>
   </header>
   <Depth page={page}/>

@@ -5,7 +5,17 @@ import ../website { Landing }
 import ../workspace
 
 pub view PageLink(page: Str) {
-  <a class="page-link" href={navigation.to_page(page)}>{workspace.today.site.title(page)}</a>
+  <a
+    class="page-link"
+    href={navigation.to_page(page)}
+    on.click={
+      if event.ctrl or event.meta or event.shift { return }
+      event.prevent_default()
+      navigation.walk_to(page)
+    }
+  >
+    {workspace.today.site.title(page)}
+  </a>
 }
 
 // A list that starts with its first few rows, since a menu's links can run to thousands.

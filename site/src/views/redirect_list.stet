@@ -35,7 +35,7 @@ fn row_for(journey: Journey) -> Row {
   last = journey.hops.size - 1
   Row {
     from: journey.start,
-    skipped: journey.hops[..last].join(" → "),
+    skipped: journey.hops[..last].join(", "),
     to: journey.hops[last],
     hops: journey.hops.size,
   }

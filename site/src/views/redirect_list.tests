@@ -13,7 +13,7 @@ test "each chain is shown with the hops that it skips" {
   tab = open_redirects()
   expect tab.texts(css("#changes")) == ["2 chains shortened, and 1 looping rule left out."]
   expect tab.texts(css("tbody td")).chunks(4).list().map(row => row.join("|"))
-    == ["/a|/b → /c|/d|3", "/b|/c|/d|2", "/c||/d|1", "/x||Loops|", "/lost||/gone No such page|1"]
+    == ["/a|/b, /c|/d|3", "/b|/c|/d|2", "/c||/d|1", "/x||Loops|", "/lost||/gone No such page|1"]
 }
 
 test "the cleaned list can be copied, or downloaded as CSV" {

@@ -15,3 +15,7 @@ nav { display: flex; flex-wrap: wrap; gap: 0.5rem }
 .clear strong { color: var(--success) }
 
 .alert { margin-bottom: 1rem }
+
+@media (max-width: 40rem) {
+  nav { display: grid; flex: 1; grid-template-columns: 1fr 1fr }
+}

@@ -10,8 +10,8 @@ pub view Summary() {
       <p>
         {sizes()}
         if workspace.is_example {
-          " This is an example, so "
-          <a href={navigation.to_screen(:lists)}>"paste your own lists"</a> "."
+          " This is an example. "
+          <a href={navigation.to_screen(:lists)}>"Paste your own lists"</a> "."
         }
       </p>
     </div>
