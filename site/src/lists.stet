@@ -28,7 +28,12 @@ pub data Reading { site: Website, notes: List<Note> = [] }
 
 pub fn read_lists(lists: Lists) -> Reading {
   (pages, links) = (read_rows(lists.pages), read_rows(lists.links))
-  origin = usual_origin(pages) else usual_origin(links) else ""
+
+  // Among pages that are bare paths, a whole URL for the first says which site they're on.
+  origin = usual_origin(pages)
+    else usual_origin(pages[..min(1, pages.size)])
+    else usual_origin(links)
+    else ""
   var reading = Reading { site: Website { origin } }
 
   // The redirects come first, because a server applies them before it looks for a page.
@@ -46,9 +51,7 @@ pub fn read_lists(lists: Lists) -> Reading {
 
   reading.site.links = Set.of(reading.site.links).map(link => link)
   reading.set_queries_aside()
-  if not reading.knows("/") {
-    reading.site.home = reading.site.pages.keys().first() else "/"
-  }
+  if not reading.knows("/") { reading.site.home = first_address(pages, origin) else "/" }
 
   reading
 }
@@ -75,6 +78,10 @@ fn usual_origin(rows: [Row]) -> Text? {
 
   origin = try counts.keys().min_by(origin => -counts[origin])
   if origin.is_empty() { none } else { origin }
+}
+
+fn first_address(rows: [Row], origin: Str) -> Address? {
+  rows.filter_map(row => addresses.parse(row.cell(0))).first()?.address(origin)
 }
 
 fn parse(cell: Str) -> Written {
@@ -106,6 +113,10 @@ fn Reading.add_redirect(edit self, listed: Row) {
     to: new_address.address(@site.origin),
     fragment: new_address.fragment,
     status,
+  }
+
+  if not row.cell(3).is_empty() {
+    fail Remark { message: "What follows the status is ignored, and isn't in the cleaned list." }
   }
 
   if from.has('*') {

@@ -21,6 +21,24 @@ test "the first page is home if nothing is at /" {
   expect read_lists(Lists { pages: "/start\n/a", redirects: "/ /a" }).site.home == "/"
 }
 
+test "the first page is still home if it's forwarded" {
+  expect read_lists(Lists { pages: "/start\n/a\n/b", redirects: "/start /b" }).site.home == "/start"
+}
+
+test "a whole URL for the first page says which site the paths are on" {
+  site = read_lists(Lists {
+    pages: "https://example.org/\n/a\n/b",
+    redirects: "/old https://example.org/a",
+  }).site
+
+  expect site.pages.keys() == ["/", "/a", "/b"] and site.landing("/old") == :page("/a")
+}
+
+test "a rule's conditions aren't dropped in silence" {
+  expect notes_of(Lists { redirects: "/a /b 302 Country=nz" })
+    == ["redirects 1: What follows the status is ignored, and isn't in the cleaned list."]
+}
+
 test "whole URLs and paths can be mixed" {
   site = read_lists(Lists {
     pages: "https://shop.example.org/\nhttps://example.org/\nhttps://example.org/a",

@@ -81,3 +81,11 @@ test "clearing the lists ends the preview, unless that's undone" {
   tab.click("Retire")
   expect tab.count(css(".retiree")) == retirees
 }
+
+test "pressing Enter twice retires only the page that was found" {
+  tab = open_tab("/?view=retire")
+  tab.type("Find a page to retire", "parking")
+  tab.press("enter")
+  tab.press("enter")
+  expect tab.texts(css(".retiree a")) == ["Parking"]
+}
