@@ -43,3 +43,18 @@ test "a link that loops isn't drawn" {
   tab.press_in("Stand on Glow lab", "enter")
   expect tab.count(css("#outgoing li")) == 1 and tab.count(css(".chart .as-outgoing")) == 0
 }
+
+test "a large site's map says what it leaves out, and still shows the whole route" {
+  set_time_limit(120s)
+  tab = open_tab("/?view=lists")
+  tab.click("Clear all")
+
+  // Each page links to two more, and the last 19 have no links to them.
+  tab.paste("List of pages", List.filled_by(400, n => "/{n}").join("\n"))
+  tab.paste("List of links", List.filled_by(380, n => "/{n / 2} /{n + 1}").join("\n"))
+  tab.visit("/?at=/370")
+  expect tab.texts(css(".depth p")) == ["8 clicks from home"]
+  expect tab.texts(css(".heading"))[5..] == ["5 clicks", "6+ clicks", "Unreachable"]
+  expect tab.texts(css(".tally"))[5..] == ["16 of 32 pages", "16 of 318 pages", "10 of 19 pages"]
+  expect tab.count(css(".chart .as-route")) == 8
+}
