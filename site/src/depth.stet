@@ -108,8 +108,5 @@ proof fn none_is_shorter(site: Website, routes: Routes, other: [Address], at: In
   require every page, _ in routes { is_explored(site, routes, page) }
   claim routes.get(other[at]) is some(route) and route.size <= at + 1
 
-  if at > 0 {
-    none_is_shorter(site, routes, other, at - 1)
-    prove is_explored(site, routes, other[at - 1]) and is_click(site, other[at - 1], other[at])
-  }
+  if at > 0 { none_is_shorter(site, routes, other, at - 1) }
 }

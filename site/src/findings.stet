@@ -1,5 +1,5 @@
 // Everything that's wrong with a site.
-import ./redirects { Address, Hops, Rules, after_hops, follow, loops }
+import ./redirects { Address, Rules, follow, loops }
 import ./survey { Survey }
 import ./website { Link }
 
@@ -51,10 +51,6 @@ fn find_loops(rules: Rules) -> Map<Address, List<Address>> {
     if follow(rules, address).end is none {
       found.get_or_insert(ring_name(rules, address), []).push(address)
     }
-  }
-
-  prove every address: Address {
-    after_hops(rules, address, Hops { count: 0 }.count) == address
   }
 
   found

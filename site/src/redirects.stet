@@ -96,10 +96,12 @@ pub fn shorten(rules: Rules) -> Rules {
 
   var shortened = Rules()
   for start, rule in rules {
+    // Each shortcut so far points at the end of its own chain.
     invariant every from, shortcut in shortened {
       rules.has(from) and ends_at(rules, from, shortcut.to)
     }
 
+    // The only rules that have been passed over are those that loop.
     invariant every from, _ in rules {
       _rest.has(from) or shortened.has(from) or loops(rules, from)
     }

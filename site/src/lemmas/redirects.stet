@@ -57,6 +57,4 @@ proof fn keeps_destination(rules: Rules, shortened: Rules, start: Address, end: 
 
   if not rules.has(start) { arrives(rules, start, Hops { count: 0 }) }
   prove after_hops(shortened, start, 1) == end
-
-  arrives(shortened, start, Hops { count: 1 })
 }
