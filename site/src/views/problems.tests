@@ -46,3 +46,10 @@ test "a home address that loops, and skipped lines, are warned of" {
   ]
   expect tab.is_visible("1 unreachable page") and tab.is_visible("This address forwards forever")
 }
+
+test "each of the summary's figures counts its own kind of problem" {
+  tab = open_with("/\n/a\n/b\n/c", "/ /a\n/ /x\n/ /1\n/ /2\n/ /3", "/x /x")
+  tab.click("Explore")
+  expect tab.texts(css(".figure"))
+    == ["2 unreachable pages", "3 dead ends", "1 forwarding loop", "4 broken links"]
+}

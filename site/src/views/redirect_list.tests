@@ -47,3 +47,15 @@ test "a rule that couldn't be read isn't dropped in silence" {
   expect tab.is_visible("There are no redirects in your lists.")
   expect tab.has_text(css(".panel .alert"), "A line that was skipped isn't in this list.")
 }
+
+test "a forward to a page that's also being retired is flagged" {
+  tab = open_with("/ Home\n/a Ants\n/b Bees")
+  tab.click("Retire")
+  tab.click("Retire or keep Ants")
+  tab.type("Forward Ants to", "Bees")
+  tab.press("enter")
+  tab.click("Retire or keep Bees")
+  tab.click("Redirects")
+  tab.click("Add the forwards from the retirement preview")
+  expect tab.texts(css("tbody td")) == ["/a", "", "/b No such page", "1"]
+}

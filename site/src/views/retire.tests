@@ -89,3 +89,10 @@ test "pressing Enter twice retires only the page that was found" {
   tab.press("enter")
   expect tab.texts(css(".retiree a")) == ["Parking"]
 }
+
+test "a link that would break says if it's in a menu" {
+  tab = open_with("/ Home\n/a Ants", "/ /a menu\n/ /a text")
+  tab.click("Retire")
+  tab.click("Retire or keep Ants")
+  expect tab.texts(css("#broken-links li")) == ["Home to /a, in a menu", "Home to /a"]
+}
