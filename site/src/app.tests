@@ -1,4 +1,5 @@
-import test_tabs { css, open_tab }
+import test_tabs { BrowserTab, css, open_tab }
+import ./views/steps { open_with }
 
 with test_tabs
 
@@ -34,4 +35,67 @@ test "dragging a zoomed map doesn't retire the page under the pointer" {
 test "nothing that's clicked or typed at random breaks the page" {
   set_time_limit(120s)
   open_tab("/?view={each(Screen.all).name}").run_random_steps(30)
+}
+
+const home_and_tickets = "https://example.org/ Home\nhttps://example.org/tickets Tickets"
+
+fn depth_of_tickets(tab: BrowserTab) -> Text {
+  tab.visit("/?at=/tickets")
+  tab.texts(css(".depth p"))[0]
+}
+
+fn cleaned_list(tab: BrowserTab) -> Text? {
+  tab.click("Redirects")
+  tab.click("Copy code")
+  tab.copied()
+}
+
+test "a redirect that says http or www stays on the site, on every screen" {
+  tab = open_with(
+    home_and_tickets,
+    "/ /prices.html\n/ /join",
+    """
+      /prices.html http://www.example.org/admission
+      /admission /tickets
+      /join http://example.org/members
+      /members /join
+      """,
+  )
+  expect depth_of_tickets(tab) == "1 click from home"
+  tab.click("Problems")
+  expect tab.texts(css("#loops li")) == ["/join → /members → /join"]
+  expect tab.texts(css("#broken-links li")) == ["On Home Loops /join → /members → /join"]
+  expect tab.texts(css("#forwarded-links li")) == ["On Home /prices.html → /admission → /tickets"]
+  expect cleaned_list(tab) == "/prices.html\t/tickets\t301\n/admission\t/tickets\t301\n"
+  tab.click("Retire")
+  tab.click("Retire or keep Tickets")
+  expect tab.texts(css("#broken-redirects li"))
+    == ["/prices.html → /admission → /tickets", "/admission → /tickets"]
+}
+
+test "a redirect to an old address with http goes by way of that address's rule" {
+  tab = open_with(
+    home_and_tickets,
+    "/ /old",
+    "/old http://example.org/tickets\nhttp://example.org/tickets https://example.org/tickets",
+  )
+  expect depth_of_tickets(tab) == "1 click from home"
+  expect cleaned_list(tab)
+    == "/old\t/tickets\t301\nhttp://example.org/tickets\thttps://example.org/tickets\t301\n"
+  expect tab.texts(css("tbody td"))[..4] == ["/old", "http://example.org/tickets", "/tickets", "2"]
+}
+
+test "a redirect with http to a missing page is broken" {
+  tab = open_with(home_and_tickets, "/ /old", "/old http://example.org/gone")
+  tab.click("Problems")
+  expect tab.texts(css("#broken-links li")) == ["On Home No such page /old → /gone"]
+  expect tab.texts(css("#lost-redirects li")) == ["/old → /gone"]
+}
+
+test "a subdomain is another site" {
+  tab = open_with(home_and_tickets, "/ /old", "/old https://shop.example.org/tickets")
+  expect tab.count(css(".notes li")) == 0
+  expect depth_of_tickets(tab) == "Unreachable"
+  expect cleaned_list(tab) == "/old\thttps://shop.example.org/tickets\t301\n"
+  expect tab.is_visible("Another site")
 }

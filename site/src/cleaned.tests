@@ -11,6 +11,16 @@ test "a rule for another host names the site's own" {
     == "http://old.example/a\thttps://example.org/new?from=b#top\t302\n/b\t/new?from=b#top\t302\n"
 }
 
+test "a destination with http or www is written as any other on the site" {
+  (rule, cleaned) = each(
+    ("/old https://www.example.org/new?from=old#prices 302", "/old\t/new?from=old#prices\t302\n"),
+    ("/old http://example.org/gone", "/old\t/gone\t301\n"),
+    ("/old http://example.org/gone?from=old#top", "/old\t/gone?from=old#top\t301\n"),
+    ("/old http://example.org/old", ""),
+  )
+  expect write(site_with(rule), :plain) == cleaned
+}
+
 const spellings: List<Text> = [
   "/", "/new", "/new?x=1", "/a,", "/a b", "/c#top", "https://example.org/c", "http://example.org/c",
   "https://example.org//d", "/é",
