@@ -1,9 +1,9 @@
-import ./helpers { Spot }
+import ./helpers { Spelling, Spot, pasted_pages, pasted_rules }
 import ./lists { Lists, read_lists }
 
-fn site_with(redirects: Str) -> Website {
-  read_lists(Lists { pages: "https://example.org/\nhttps://example.org/new", redirects }).site
-}
+const two_pages = "https://example.org/\nhttps://example.org/new"
+
+fn site_with(redirects: Str) -> Website { read_lists(Lists { pages: two_pages, redirects }).site }
 
 test "a rule for another host names the site's own" {
   site = site_with("http://old.example/a https://example.org/b\n/b /new?from=b#top 302")
@@ -26,12 +26,9 @@ const spellings: List<Text> = [
   "https://example.org//d", "/é",
 ]
 
-test "the written list, read back in, sends everyone to the same place in one hop" (
-  pairs: List<(Spot, Spot)>,
-  format: Format,
-) {
-  before = site_with(pairs.map(((from, to)) => "{spellings[from]}\t{spellings[to]}").join("\n"))
-  after = site_with(write(before, format))
+fn expect_to_read_back(lists: Lists, format: Format) {
+  before = read_lists(lists).site
+  after = read_lists(Lists { ..lists, redirects: write(before, format) }).site
   for from, _ in before.rules {
     if before.landing(from) == :looping {
       expect not after.rules.has(from)
@@ -42,4 +39,20 @@ test "the written list, read back in, sends everyone to the same place in one ho
   }
 
   expect write(after, format) == write(before, format)
+}
+
+test "the written list, read back in, sends everyone to the same place in one hop" (
+  pairs: List<(Spot, Spot)>,
+  format: Format,
+) {
+  rules = pairs.map(((from, to)) => "{spellings[from]}\t{spellings[to]}").join("\n")
+  expect_to_read_back(Lists { pages: two_pages, redirects: rules }, format)
+}
+
+test "it reads back however the lists spell the site's name" (
+  pages: [Spelling; 3],
+  rules: List<(Spelling, Spelling)>,
+  format: Format,
+) {
+  expect_to_read_back(Lists { pages: pasted_pages(pages), redirects: pasted_rules(rules) }, format)
 }

@@ -35,3 +35,35 @@ pub fn generated_site(links: [(Spot, Spot)], rules: [(Spot, Spot)]) -> Website {
     rules.map(((from, to)) => "{address_of(6 + from % 4)}>{address_of(to)}").join(" "),
   )
 }
+
+// The first five are ways to write the site https://example.org.
+pub table Host | origin: Str                | is_own: Bool {
+  unsaid       | ""                         | true
+  usual        | "https://example.org"      | true
+  http         | "http://example.org"       | true
+  www          | "https://www.example.org"  | true
+  http_www     | "http://www.example.org"   | true
+  shop         | "https://shop.example.org" | false
+}
+
+pub table Tail | text: Str {
+  a            | "/a"
+  a_with_query | "/a?x=1"
+  b            | "/b"
+  b_with_query | "/b?x=1"
+}
+
+// An address as someone might paste it. There are few, so that generated lines often meet.
+pub data Spelling { host: Host, tail: Tail }
+
+pub fn Spelling.text(self) -> Text { "{@host.origin}{@tail.text}" }
+
+// The first three pages settle which site the lists are on.
+pub fn pasted_pages(pages: [Spelling; 3]) -> Text {
+  "https://example.org/\nhttps://example.org/c\nhttps://example.org/d\n"
+    + pages.map(page => page.text()).join("\n")
+}
+
+pub fn pasted_rules(rules: [(Spelling, Spelling)]) -> Text {
+  rules.map(((from, to)) => "{from.text()} {to.text()}\n").join("")
+}

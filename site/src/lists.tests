@@ -1,3 +1,5 @@
+import ./helpers { Spelling, Tail, pasted_pages, pasted_rules }
+
 fn notes_of(lists: Lists) -> List<Text> {
   read_lists(lists).notes.map(note => "{note.list.name} {note.line}: {note.message}")
 }
@@ -100,4 +102,35 @@ test "whatever is pasted, links start on pages, and no page is forwarded" (lists
   site = read_lists(lists).site
   expect site.links.all(link => site.pages.has(link.from))
   expect site.rules.all((from, _) => not site.pages.has(from))
+}
+
+test "an address leads to the same place from a link and from a redirect" (
+  pages: [Spelling; 3],
+  rules: List<(Spelling, Spelling)>,
+  to: Spelling,
+) {
+  site = read_lists(Lists {
+    pages: pasted_pages(pages),
+    links: "/ {to.text()}",
+    redirects: "/old {to.text()}\n{pasted_rules(rules)}",
+  }).site
+
+  expect site.landing("/old") == site.landing(site.links[0].to)
+}
+
+test "how the hops spell the site's name doesn't change where they end, or whether they loop" (
+  hops: List<(Tail, Spelling)>,
+) {
+  var spelled = "", plain = ""
+  for (from, to) in hops {
+    spelled.add("{from.text} {to.text()}\n")
+    plain.add("{from.text} {if to.host.is_own { to.tail.text } else { to.text() }}\n")
+  }
+
+  pages = "https://example.org/\n/b"
+  site = read_lists(Lists { pages, redirects: spelled }).site
+  plain_site = read_lists(Lists { pages, redirects: plain }).site
+  for from in Tail.all {
+    expect site.landing(from.text) == plain_site.landing(from.text)
+  }
 }
