@@ -37,20 +37,24 @@ pub fn read_lists(lists: Lists) -> Reading {
   var reading = Reading { site: Website { origin } }
 
   // The redirects come first, because a server applies them before it looks for a page.
+  var new_addresses = List<NewAddress>()
   for row in read_rows(lists.redirects) {
-    reading.add_redirect(row) catch remark { reading.note(:redirects, row, remark) }
+    reading.add_redirect(row, edit new_addresses) catch remark {
+      reading.note(:redirects, row, remark)
+    }
   }
 
   for row in pages {
     reading.add_page(row) catch remark { reading.note(:pages, row, remark) }
   }
 
+  // Where a redirect or a link points depends on all of the pages and old addresses.
+  for new_address in new_addresses { reading.aim_redirect(new_address) }
   for row in links {
     reading.add_link(row) catch remark { reading.note(:links, row, remark) }
   }
 
   reading.site.links = Set.of(reading.site.links).map(link => link)
-  reading.set_queries_aside()
   if not reading.knows("/") { reading.site.home = first_address(pages, origin) else "/" }
 
   reading
@@ -100,7 +104,10 @@ fn Reading.add_page(edit self, row: Row) {
   @site.pages[page] = row.label()
 }
 
-fn Reading.add_redirect(edit self, listed: Row) {
+// The new address of the rule for `from`, as it was written.
+type NewAddress { from: Address, written: Written }
+
+fn Reading.add_redirect(edit self, listed: Row, edit new_addresses: List<NewAddress>) {
   row = in_plain_order(listed)
   (old_address, new_address) = (parse(row.cell(0)), parse(row.cell(1)))
   from = old_address.address(@site.origin)
@@ -114,6 +121,8 @@ fn Reading.add_redirect(edit self, listed: Row) {
     fragment: new_address.fragment,
     status,
   }
+
+  new_addresses.push(NewAddress { from, written: new_address })
 
   if not row.cell(3).is_empty() {
     fail Remark { message: "What follows the status is ignored, and isn't in the cleaned list." }
@@ -142,15 +151,13 @@ fn status_named(word: Str) -> Status? {
   }
 }
 
-// A rule that forwards to /shop?from=old goes by way of /shop, unless that whole address is
-// listed.
-fn Reading.set_queries_aside(edit self) {
-  for from, rule in copy @site.rules {
-    (path, some(query)) = rule.to.cut('?') else continue
-    if @knows(path) and not @knows(rule.to) {
-      @site.rules[from] = Rule { ..rule, to: path, query: "?{query}" }
-    }
-  }
+fn Reading.aim_redirect(edit self, new_address: NewAddress) {
+  to = @destination(new_address.written)
+  edit rule = @site.rules[new_address.from]
+
+  // A query that was forgiven is set aside for the cleaned list.
+  if not to.has('?') { rule.query = new_address.written.query }
+  rule.to = to
 }
 
 fn Reading.add_link(edit self, row: Row) {
@@ -158,7 +165,7 @@ fn Reading.add_link(edit self, row: Row) {
   if row.cell(1).lower_ascii().cut(':').0 is "mailto" | "tel" | "javascript" { return }
 
   from = parse(row.cell(0)).address(@site.origin)
-  to = @link_target(parse(row.cell(1)))
+  to = @destination(parse(row.cell(1)))
   if @site.rules.has(from) {
     fail skipped("A redirect forwards {from}, so nobody sees its links.")
   }
@@ -172,8 +179,9 @@ fn Reading.add_link(edit self, row: Row) {
   }
 }
 
-// A link is forgiven its query, http or www, unless the lists name it just as it's written.
-fn Reading.link_target(self, written: Written) -> Address {
+// Where a link or a redirect points. It's forgiven its query, http or www, unless the lists name it
+// just as it's written.
+fn Reading.destination(self, written: Written) -> Address {
   origin = if addresses.is_same_site(written.origin, @site.origin) {
     written.origin
   } else {
