@@ -134,3 +134,13 @@ test "how the hops spell the site's name doesn't change where they end, or wheth
     expect site.landing(from.text) == plain_site.landing(from.text)
   }
 }
+
+test "a doubled slash doesn't put an address on another site" {
+  site = read_lists(Lists {
+    pages: "https://example.org/",
+    redirects: "https://example.org//a http://example.org//a\n/old http://example.org//gone",
+  }).site
+
+  expect site.landing("https://example.org//a") == :looping
+  expect site.landing("/old") == :missing("https://example.org//gone")
+}

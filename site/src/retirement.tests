@@ -1,4 +1,5 @@
 import ./helpers { site_of }
+import ./lists { Lists, read_lists }
 
 const shop = site_of(
   "/ /hub /only /below /both /side /far /orphan",
@@ -38,4 +39,17 @@ test "a plan for pages that aren't listed changes nothing" {
   var plan = Plan()
   plan["/old-hub"] = "/side"
   expect retire(shop, plan) == shop
+}
+
+test "retiring a page that's listed with www breaks what points to it" {
+  site = read_lists(Lists {
+    pages: "https://example.org/\nhttps://www.example.org/a",
+    links: "/ /old",
+    redirects: "/old https://www.example.org/a",
+  }).site
+
+  var plan = Plan()
+  plan["https://www.example.org/a"] = none
+  impact = Impact(Survey(site), Survey(retire(site, plan)))
+  expect impact.broken_links == site.links and impact.broken_redirects == ["/old"]
 }
