@@ -51,12 +51,19 @@ pub table Tail | text: Str {
   a_with_query | "/a?x=1"
   b            | "/b"
   b_with_query | "/b?x=1"
+  doubled | "//a"
 }
 
 // An address as someone might paste it. There are few, so that generated lines often meet.
 pub data Spelling { host: Host, tail: Tail }
 
-pub fn Spelling.text(self) -> Text { "{@host.origin}{@tail.text}" }
+pub fn Spelling.text(self) -> Text {
+  // Without a host before it, a doubled slash would begin one.
+  host = if @host == :unsaid and @tail == :doubled { Host.usual } else { @host }
+  "{host.origin}{@tail.text}"
+}
+
+pub fn Tail.on_site(self) -> Text { Spelling { host: :unsaid, tail: self }.text() }
 
 // The first three pages settle which site the lists are on.
 pub fn pasted_pages(pages: [Spelling; 3]) -> Text {

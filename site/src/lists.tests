@@ -1,4 +1,5 @@
 import ./helpers { Spelling, Tail, pasted_pages, pasted_rules }
+import ./retirement { Plan, retire }
 
 fn notes_of(lists: Lists) -> List<Text> {
   read_lists(lists).notes.map(note => "{note.list.name} {note.line}: {note.message}")
@@ -123,15 +124,15 @@ test "how the hops spell the site's name doesn't change where they end, or wheth
 ) {
   var spelled = "", plain = ""
   for (from, to) in hops {
-    spelled.add("{from.text} {to.text()}\n")
-    plain.add("{from.text} {if to.host.is_own { to.tail.text } else { to.text() }}\n")
+    spelled.add("{from.on_site()} {to.text()}\n")
+    plain.add("{from.on_site()} {if to.host.is_own { to.tail.on_site() } else { to.text() }}\n")
   }
 
   pages = "https://example.org/\n/b"
   site = read_lists(Lists { pages, redirects: spelled }).site
   plain_site = read_lists(Lists { pages, redirects: plain }).site
   for from in Tail.all {
-    expect site.landing(from.text) == plain_site.landing(from.text)
+    expect site.landing(from.on_site()) == plain_site.landing(from.on_site())
   }
 }
 
@@ -143,4 +144,17 @@ test "a doubled slash doesn't put an address on another site" {
 
   expect site.landing("https://example.org//a") == :looping
   expect site.landing("/old") == :missing("https://example.org//gone")
+}
+
+test "just another host is another site, even once pages are retired" (
+  pages: [Spelling; 3],
+  unlisted: Spelling,
+) {
+  targets = [pages[0], pages[1], pages[2], unlisted]
+  for to in targets {
+    site = read_lists(Lists { pages: pasted_pages(pages), links: "/ {to.text()}" }).site
+    var plan = Plan()
+    for page, _ in site.pages { plan[page] = none }
+    expect (retire(site, plan).landing(site.links[0].to) is :off_site(_)) == not to.host.is_own
+  }
 }
