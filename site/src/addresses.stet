@@ -51,6 +51,12 @@ pub fn Written.address(self, site_origin: Str) -> Address { @bare_address(site_o
 // Whether two origins differ by no more than http or https, and www.
 pub fn is_same_site(origin: Str, other: Str) -> Bool { domain(origin) == domain(other) }
 
+// One of the site's own addresses is a whole URL if it's listed with http or www, or has a doubled
+// slash.
+pub fn is_on_site(address: Str, site_origin: Str) -> Bool {
+  address.starts_with("/") or domain(address).cut('/').0 == domain(site_origin)
+}
+
 pub fn domain(origin: Str) -> Str {
   host = origin.cut_text("://").1 else origin
   host.strip_prefix("www.") else host

@@ -182,19 +182,15 @@ fn Reading.add_link(edit self, row: Row) {
 // Where a link or a redirect points. It's forgiven its query, http or www, unless the lists name it
 // just as it's written.
 fn Reading.destination(self, written: Written) -> Address {
-  origin = if addresses.is_same_site(written.origin, @site.origin) {
-    written.origin
-  } else {
-    @site.origin
-  }
-
+  is_own = addresses.is_same_site(written.origin, @site.origin)
+  forgiven = Written { ..written, origin: if is_own { @site.origin } else { written.origin } }
   spellings = [
     written.address(@site.origin),
     written.bare_address(@site.origin),
-    written.address(origin),
-    written.bare_address(origin),
+    forgiven.address(@site.origin),
+    forgiven.bare_address(@site.origin),
   ]
-  spellings.first_where(address => @knows(address)) else written.address(origin)
+  spellings.first_where(address => @knows(address)) else forgiven.address(@site.origin)
 }
 
 fn placement_named(word: Str) -> Placement? {

@@ -1,4 +1,5 @@
 // A site's pages, links and redirects, and what makes a link work.
+import ./addresses
 import ./redirects { Address, Rules, ends_at, loops }
 
 // Where on its page a link is.
@@ -36,7 +37,7 @@ pub fn Website.landing(self, address: Address) -> Landing {
 
   end = redirects.follow(@rules, address).end else return :looping
   if @pages.has(end) { return :page(end) }
-  if end.starts_with("/") { :missing(end) } else { :off_site(end) }
+  if addresses.is_on_site(end, @origin) { :missing(end) } else { :off_site(end) }
 }
 
 // The pages that are one click from each page.
