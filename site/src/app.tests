@@ -99,3 +99,19 @@ test "a subdomain is another site" {
   expect cleaned_list(tab) == "/old\thttps://shop.example.org/tickets\t301\n"
   expect tab.is_visible("Another site")
 }
+
+test "among bare paths, a whole URL that may be the site's own gets a note" {
+  tab = open_with(
+    "/ Home\n/tickets Tickets",
+    "/ /old",
+    "Redirect 301 /old https://example.org/tickets",
+  )
+  expect tab.texts(css("#list-of-redirects .notes li")) == [
+    "Line 1: https://example.org/tickets was taken for another site. To name your own, write the first page as a whole URL.",
+  ]
+  expect depth_of_tickets(tab) == "Unreachable"
+  tab.click("See why")
+  tab.type("List of pages", "https://example.org/ Home\n/tickets Tickets")
+  expect tab.count(css(".notes li")) == 0
+  expect depth_of_tickets(tab) == "1 click from home"
+}

@@ -51,7 +51,7 @@ pub table Tail | text: Str {
   a_with_query | "/a?x=1"
   b            | "/b"
   b_with_query | "/b?x=1"
-  doubled | "//a"
+  doubled      | "//a"
 }
 
 // An address as someone might paste it. There are few, so that generated lines often meet.
