@@ -158,3 +158,51 @@ test "just another host is another site, even once pages are retired" (
     expect (retire(site, plan).landing(site.links[0].to) is :off_site(_)) == not to.host.is_own
   }
 }
+
+test "among bare paths, the note is on the first line that naming the site would bring home" (
+  pages: List<Tail>,
+  old_address: Tail,
+  destinations: List<Spelling>,
+) {
+  lists = Lists {
+    pages: "/\n/c\n" + pages.map(page => page.on_site()).join("\n"),
+    redirects: "{old_address.on_site()} /",
+  }
+
+  var links = "", redirects = "", lines = List<Int>()
+  for index, to in destinations {
+    link = "/ {to.text()}\n"
+    links.add(link)
+    redirects.add("/{index} {to.text()}\n")
+    unnamed = read_lists(Lists { ..lists, links: link })
+    named = read_lists(Lists { ..lists, links: link, pages: "{to.host.origin}{lists.pages}" })
+    if named.knows(named.site.links[0].to) and not unnamed.knows(unnamed.site.links[0].to) {
+      lines.push(index + 1)
+    }
+  }
+
+  expect doubted_lines(Lists { ..lists, links, redirects: redirects + lists.redirects })
+    == if lines.first() is some(line) { "redirects {line}, links {line}" } else { "" }
+}
+
+fn doubted_lines(lists: Lists) -> Text {
+  notes = read_lists(lists).notes.filter(note => note.message.contains("another site"))
+  notes.map(note => "{note.list.name} {note.line}").join(", ")
+}
+
+test "a whole URL gets no note if it's a front page, unlisted, listed whole, or on a skipped line" {
+  pages = "/\n/a\n/b\nhttps://example.org/b"
+  expect doubted_lines(Lists { pages, links: "/ https://example.org/a" }) == "links 1"
+  links = each(
+    "/ https://example.org/?x=1",
+    "/ https://example.org/c",
+    "/ https://example.org/b",
+    "/nowhere https://example.org/a",
+  )
+  expect doubted_lines(Lists { pages, links }) == ""
+}
+
+test "a whole URL gets a note for / if that's an old address" {
+  expect doubted_lines(Lists { pages: "/a", links: "/a https://example.org", redirects: "/ /a" })
+    == "links 1"
+}
