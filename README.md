@@ -51,7 +51,7 @@ These are only tested:
 - A redirect wins over a page at the same address, and the first rule for an address wins over later ones.
 - Capitals and a final slash matter in a path. A fragment doesn't, and a query matters only if the lists name it.
 - A link, or a redirect's new address, is forgiven `http` or `www`: it means your site's own address, unless the lists name it just as written, as a page or as an old address. The cleaned list writes it as any other on the site, with its query and fragment. Old addresses are read as written. Any other host, even a subdomain, is another site.
-- Paths and whole URLs can be mixed. If your pages are bare paths, write the first as a whole URL, so that URLs on that host aren't taken for another site's.
+- Paths and whole URLs can be mixed. If the lists don't say which site they're on, whole URLs in links and redirects count as another site's. To name your own, write the first page as a whole URL. A note says so on the first line of each list where such a URL's path is an old address, or a listed page other than `/`.
 - A shortened rule is temporary if any of its hops was. It keeps the last hop's query, and the latest fragment. A chain that ends at a missing page stays in the cleaned list, and is flagged.
 
 ## Limits

@@ -24,7 +24,12 @@ pub fn Lists.text_of(self, list: ListName) -> edit Text {
 
 pub data Note { list: ListName, line: Size, message: Text }
 
-pub data Reading { site: Website, notes: List<Note> = [] }
+pub type Reading {
+  pub site: Website,
+  pub notes: List<Note> = [],
+  // The lists that already have their one note about a URL that may be the site's own.
+  doubted: Set<ListName> = Set(),
+}
 
 pub fn read_lists(lists: Lists) -> Reading {
   (pages, links) = (read_rows(lists.pages), read_rows(lists.links))
@@ -105,7 +110,7 @@ fn Reading.add_page(edit self, row: Row) {
 }
 
 // The new address of the rule for `from`, as it was written.
-type NewAddress { from: Address, written: Written }
+type NewAddress { row: Row, from: Address, written: Written }
 
 fn Reading.add_redirect(edit self, listed: Row, edit new_addresses: List<NewAddress>) {
   row = in_plain_order(listed)
@@ -122,7 +127,7 @@ fn Reading.add_redirect(edit self, listed: Row, edit new_addresses: List<NewAddr
     status,
   }
 
-  new_addresses.push(NewAddress { from, written: new_address })
+  new_addresses.push(NewAddress { row, from, written: new_address })
 
   if not row.cell(3).is_empty() {
     fail Remark { message: "What follows the status is ignored, and isn't in the cleaned list." }
@@ -152,6 +157,7 @@ fn status_named(word: Str) -> Status? {
 }
 
 fn Reading.aim_redirect(edit self, new_address: NewAddress) {
+  @note_if_doubtful(:redirects, new_address.row, new_address.written)
   to = @destination(new_address.written)
   edit rule = @site.rules[new_address.from]
 
@@ -165,15 +171,16 @@ fn Reading.add_link(edit self, row: Row) {
   if row.cell(1).lower_ascii().cut(':').0 is "mailto" | "tel" | "javascript" { return }
 
   from = parse(row.cell(0)).address(@site.origin)
-  to = @destination(parse(row.cell(1)))
+  target = parse(row.cell(1))
   if @site.rules.has(from) {
     fail skipped("A redirect forwards {from}, so nobody sees its links.")
   }
 
   if not @site.pages.has(from) { fail skipped("{from} isn't in the list of pages.") }
 
+  @note_if_doubtful(:links, row, target)
   placement = placement_named(row.cell(2).lower_ascii())
-  @site.links.push(Link { from, to, placement: placement else :text })
+  @site.links.push(Link { from, to: @destination(target), placement: placement else :text })
   if placement is none {
     fail Remark { message: "“{row.cell(2)}” isn't menu or text, so this counts as text." }
   }
@@ -191,6 +198,21 @@ fn Reading.destination(self, written: Written) -> Address {
     forgiven.bare_address(@site.origin),
   ]
   spellings.first_where(address => @knows(address)) else forgiven.address(@site.origin)
+}
+
+// If the lists don't name their site, a whole URL is another site's, since anything else is a
+// guess. But a path that they list suggests otherwise, except for a page at /, which every site
+// has.
+fn Reading.note_if_doubtful(edit self, list: ListName, row: Row, written: Written) {
+  if not @site.origin.is_empty() or written.origin.is_empty() or @doubted.has(list) { return }
+  to = @destination(written)
+  paths = [written.address(written.origin), written.bare_address(written.origin)]
+  is_familiar = paths.any(path => @site.rules.has(path) or (path != "/" and @site.pages.has(path)))
+  if @knows(to) or not is_familiar { return }
+
+  @doubted.add(list)
+  advice = "To name your own, write the first page as a whole URL."
+  @note(list, row, Remark { message: "{to} was taken for another site. {advice}" })
 }
 
 fn placement_named(word: Str) -> Placement? {

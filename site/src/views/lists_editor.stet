@@ -87,7 +87,7 @@ pub view ListsEditor() {
 
 view ListEditor(list: ListName) {
   live saved: Text = workspace.pasted.text_of(list)
-  live notes = workspace.notes.filter(note => note.list == list)
+  live notes = workspace.notes.filter(note => note.list == list).sorted_by(note => note.line)
   var text = @saved
 
   task follow_saved {

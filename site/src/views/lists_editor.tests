@@ -20,6 +20,13 @@ test "a bad line gets a note under its own list, until it's mended" {
   expect tab.count(css(".notes li")) == 0
 }
 
+test "notes come in the lines' order, and a line that has two counts once" {
+  tab = open_with("/\n/a", redirects: "/old/* https://example.org/a\n/b")
+  expect tab.texts(css("#list-of-redirects .notes strong")) == ["Line 1:", "Line 1:", "Line 2:"]
+  tab.click("Problems")
+  expect tab.texts(css(".alert")) == ["2 lines couldn't be taken as written. See why"]
+}
+
 test "clearing the lists can be undone" {
   tab = open_with("/ Mine")
   tab.click("Clear all")

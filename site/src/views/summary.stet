@@ -49,6 +49,8 @@ view Figure(count: Int, one: Str, many: Str) {
 
 // What would make every figure misleading if it went unnoticed.
 pub view Warnings() {
+  live noted_lines = Set.of(workspace.notes.map(note => (note.list, note.line))).size
+
   if workspace.today.home_page() is none {
     <p class="alert danger">
       "The home address doesn't lead to a listed page, so nothing can be reached."
@@ -57,7 +59,7 @@ pub view Warnings() {
   if not workspace.notes.is_empty() {
     <p class="alert warning">
       <span>
-        "{workspace.notes.size.with_noun("line", "lines")} couldn't be taken as written. "
+        "{@noted_lines.with_noun("line", "lines")} couldn't be taken as written. "
         <a href={navigation.to_screen(:lists)}>"See why"</a>
       </span>
     </p>
