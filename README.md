@@ -41,13 +41,14 @@ These are only tested:
 - Reading the pasted text, including which spellings are the same address. On generated lists, an address leads to the same place from a link as from a redirect, and a loop is a loop however its hops spell the site's name.
 - Writing the cleaned rules as text, and their statuses, queries and fragments. Generated lists are written and read back, and then have no loop or chain, and end where they did.
 - The "would strand" count beside each page, which a faster method finds. It's compared with the proved preview on generated sites.
-- The lists of broken links, broken redirects, links to old addresses, new dead ends and pages that would lie deeper, and how looping addresses are grouped.
+- The lists of broken links, broken redirects, links to old addresses, new dead ends and pages that would lie deeper, and how looping addresses and menu links are grouped.
 - Everything that's drawn, searched or saved.
 
 ## Where the brief was silent
 
 - Home is `/`, or the first page listed if nothing is at `/`. If home is forwarded, clicks count from where it lands.
 - Menu links and text links both count as clicks. Repeats of a link count once, and `mailto:`, `tel:` and `javascript:` links are ignored. A link to another site isn't broken, but isn't a way out of a dead end.
+- In "Broken links", "Links to old addresses" and the preview's "Links that would break", menu links that point to the same address are one entry, which opens to list their pages. A menu link on just one page names that page. The totals count every link.
 - A redirect wins over a page at the same address, and the first rule for an address wins over later ones.
 - Capitals and a final slash matter in a path. A fragment doesn't, and a query matters only if the lists name it.
 - A link, or a redirect's new address, is forgiven `http` or `www`: it means your site's own address, unless the lists name it just as written, as a page or as an old address. The cleaned list writes it as any other on the site, with its query and fragment. Old addresses are read as written. Any other host, even a subdomain, is another site.

@@ -73,6 +73,9 @@ h3 { font-size: 0.95rem }
 .rows { margin: 0; padding: 0; list-style: none }
 .rows > li { margin: 0; padding: 0.2rem 0 }
 
+.link-entry, .link-entry > summary { min-height: 0; margin: 0; padding: 0; border: 0 }
+.link-entry > :not(summary) { margin: 0.2rem 0 0 1rem }
+
 .page-link { font-weight: 500; text-decoration: none }
 .page-link:hover { text-decoration: underline }
 

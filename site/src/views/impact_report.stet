@@ -1,8 +1,9 @@
 // What retiring the chosen pages would cost.
 import ../connections { Journey }
+import ../link_groups { group_links }
 import ../preview
 import ../retirement { Impact }
-import ./parts { Count, Hops, PageLink, ShortList }
+import ./parts { Count, Hops, LinkEntry, LinkSource, PageLink, ShortList }
 
 pub view ImpactReport(impact: Impact) {
   live stranded = impact.stranded.size
@@ -25,12 +26,14 @@ pub view ImpactReport(impact: Impact) {
   <Effect id="dead-ends" title="New dead ends" items={impact.dead_ends}>
     view row(page) { <PageLink page={page}/> }
   </Effect>
-  <Effect id="broken-links" title="Links that would break" items={impact.broken_links}>
-    view row(link) {
-      <PageLink page={link.from}/>
-      <span class="muted">
-        " to {link.to}" if link.placement == :menu { ", in a menu" }
-      </span>
+  <Effect id="broken-links" title="Links that would break" items={group_links(impact.broken_links)} total={impact.broken_links.size}>
+    view row(group) {
+      <LinkEntry group={group}>
+        <LinkSource group={group}/>
+        <span class="muted">
+          " to {group.to}" if group.placement == :menu { ", in a menu" }
+        </span>
+      </LinkEntry>
     }
   </Effect>
   <Effect id="broken-redirects" title="Redirects that would break" items={impact.broken_redirects}>
@@ -38,10 +41,10 @@ pub view ImpactReport(impact: Impact) {
   </Effect>
 }
 
-view Effect<T: Copy + Equal + Owned>(id: HtmlName, title: Str, items: [T], row: view(T)) {
+view Effect<T: Copy + Equal + Owned>(id: HtmlName, title: Str, items: [T], row: view(T), total: Int? = none) {
   if not items.is_empty() {
     <section id={id}>
-      <h3>{title}<Count of={items.size}/></h3>
+      <h3>{title}<Count of={total else items.size}/></h3>
       <ShortList items={items} first={4} row={row}/>
     </section>
   }

@@ -1,5 +1,6 @@
 // Small pieces that several screens share.
 import ../connections { Journey }
+import ../link_groups { LinkGroup }
 import ../navigation
 import ../website { Landing }
 import ../workspace
@@ -29,6 +30,25 @@ pub view ShortList<T: Copy + Equal + Owned>(items: [T], row: view(T), first: Siz
   if @more > 0 {
     <button class="link" on.click={@limit += @more}>"Show {@more} more"</button>
   }
+}
+
+// The children describe a link. If several pages have it, they open to list those.
+pub view LinkEntry(group: LinkGroup, children: view()) {
+  if group.pages.size == 1 {
+    children()
+  } else {
+    <details class="link-entry" key={group.to}>
+      <summary><span>children()</span></summary>
+      <ShortList items={group.pages}>
+        view row(page) { <PageLink page={page}/> }
+      </ShortList>
+    </details>
+  }
+}
+
+// The page that has a link, or how many do.
+pub view LinkSource(group: LinkGroup) {
+  if group.pages is [page] { <PageLink page={page}/> } else { "{group.pages.size.with_commas()} pages" }
 }
 
 // An address, and each one that it's forwarded to.

@@ -4,6 +4,6 @@
 h3 { display: flex; align-items: center; gap: 0.4rem; color: var(--tone) }
 .clear h3 { color: var(--success) }
 
-.panel :global(li) { padding: 0.4rem 0; border-top: 1px solid var(--border) }
+.panel > :global(.rows > li) { padding: 0.4rem 0; border-top: 1px solid var(--border) }
 .panel :global(button) { align-self: start }
 #loops :global(.hops), #lost-redirects :global(.hops) { color: inherit; font-size: 0.85rem }

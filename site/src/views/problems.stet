@@ -1,9 +1,9 @@
 // The site's faults, a card for each kind.
 import icons { Icon }
 import ../connections { Journey }
-import ../website { Link }
+import ../link_groups { LinkGroup, group_links }
 import ../workspace
-import ./parts { Count, Hops, LandingBadge, PageLink, ShortList }
+import ./parts { Count, Hops, LandingBadge, LinkEntry, LinkSource, PageLink, ShortList }
 
 pub view Problems() {
   <header class="intro">
@@ -38,7 +38,8 @@ pub view Problems() {
       id="broken-links"
       title="Broken links"
       about="These loop, or end at an address that isn't in the list of pages."
-      items={workspace.findings.broken_links}
+      items={group_links(workspace.findings.broken_links)}
+      total={workspace.findings.broken_links.size}
       row={LinkRow}
     />
     <Card
@@ -53,17 +54,25 @@ pub view Problems() {
       id="forwarded-links"
       title="Links to old addresses"
       about="These get there, but would be quicker if they pointed straight at the end."
-      items={workspace.findings.forwarded_links}
+      items={group_links(workspace.findings.forwarded_links)}
+      total={workspace.findings.forwarded_links.size}
       row={LinkRow}
     />
   </div>
 }
 
-view Card<T: Copy + Equal + Owned>(id: HtmlName, title: Str, about: Str, items: [T], row: view(T)) {
+view Card<T: Copy + Equal + Owned>(
+  id: HtmlName,
+  title: Str,
+  about: Str,
+  items: [T],
+  row: view(T),
+  total: Int? = none,
+) {
   <section class="panel" id={id} class.clear={items.is_empty()}>
     <h3>
       <Icon name={if items.is_empty() { icons.circle_check } else { icons.triangle_alert }}/>
-      {title}<Count of={items.size}/>
+      {title}<Count of={total else items.size}/>
     </h3>
     <p class="muted">
       if items.is_empty() { "There are none." } else { {about} }
@@ -85,10 +94,12 @@ view PageRow(page: Text) {
   <PageLink page={page}/> " " <span class="hops"><code>{page}</code></span>
 }
 
-view LinkRow(link: Link) {
-  live journey = Journey(workspace.today.site, link.to)
+view LinkRow(group: LinkGroup) {
+  live journey = Journey(workspace.today.site, group.to)
 
-  if link.placement == :menu { "In a menu on " } else { "On " }
-  <PageLink page={link.from}/> " " <LandingBadge landing={@journey.landing}/> " "
-  <Hops journey={@journey}/>
+  <LinkEntry group={group}>
+    if group.placement == :menu { "In a menu on " } else { "On " }
+    <LinkSource group={group}/> " " <LandingBadge landing={@journey.landing}/> " "
+    <Hops journey={@journey}/>
+  </LinkEntry>
 }

@@ -53,3 +53,30 @@ test "each of the summary's figures counts its own kind of problem" {
   expect tab.texts(css(".figure"))
     == ["2 unreachable pages", "3 dead ends", "1 forwarding loop", "4 broken links"]
 }
+
+test "a broken menu link is one entry, which opens to list its pages" {
+  tab = open_with("/\n/a\n/b", "/ /jobs menu\n/a /jobs menu\n/b /jobs menu\n/b /gone text")
+  tab.click("Explore")
+  tab.click("4 broken links")
+  expect tab.texts(css("#broken-links h3")) == ["Broken links 4"]
+  expect tab.texts(css("#broken-links li"))
+    == ["In a menu on 3 pages No such page /jobs", "On /b No such page /gone"]
+  tab.click(css("#broken-links summary"))
+  expect tab.texts(css("#broken-links details li")) == ["/", "/a", "/b"]
+}
+
+test "menu links to old addresses are grouped by where they point, and not where they end" {
+  tab = open_with(
+    "/\n/a",
+    "/ /old menu\n/ /older menu\n/ /old text\n/a /old menu\n/a /old text",
+    "/old /a\n/older /a",
+  )
+  tab.click("Problems")
+  expect tab.texts(css("#forwarded-links h3")) == ["Links to old addresses 5"]
+  expect tab.texts(css("#forwarded-links li")) == [
+    "In a menu on 2 pages /old → /a",
+    "In a menu on / /older → /a",
+    "On / /old → /a",
+    "On /a /old → /a",
+  ]
+}

@@ -96,3 +96,13 @@ test "a link that would break says if it's in a menu" {
   tab.click("Retire or keep Ants")
   expect tab.texts(css("#broken-links li")) == ["Home to /a, in a menu", "Home to /a"]
 }
+
+test "a menu link that would break is one entry, which opens to list the pages that are kept" {
+  tab = open_with("/ Home\n/a Ants\n/b Bees", "/ /a menu\n/a /a menu\n/b /a menu\n/b /a text")
+  tab.click("Retire")
+  tab.click("Retire or keep Ants")
+  expect tab.texts(css("#broken-links h3")) == ["Links that would break 3"]
+  expect tab.texts(css("#broken-links li")) == ["2 pages to /a, in a menu", "Bees to /a"]
+  tab.click(css("#broken-links summary"))
+  expect tab.texts(css("#broken-links details li")) == ["Home", "Bees"]
+}
