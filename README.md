@@ -59,6 +59,7 @@ These are only tested:
 
 - Each rule forwards one exact address. Patterns such as `/blog/*` aren't expanded, and Apache's `Redirect 301 /old /new` is read as a rule for `/old` alone.
 - The map draws up to 16 pages in a column, favoring those that concern the page you're on, and says how many it left out. On a phone it needs zooming.
+- A title on the map is cut to its column's width, or an unreachable page's to its cell's. That goes by an estimate of each letter's width, so a wide font may overrun a little.
 - With 2,000 pages and 30,000 links, pasting the links or opening the lists took about a second in Chromium, and every other step under half a second. Lists over the browser's 5 MB or so can be explored, but aren't saved.
 
 ## Stet's parts

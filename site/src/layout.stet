@@ -46,6 +46,11 @@ pub fn Layout.new(survey: Survey, wanted: Set<Address>) -> Layout {
   layout
 }
 
+// How wide the label of the page at a point may be.
+pub fn Layout.room_at(self, point: Point) -> Int {
+  if point.y < @tray_top { @column_width } else { cell_width }
+}
+
 fn pages_by_column(survey: Survey) -> List<List<Address>> {
   var columns = List<List<Address>>()
   for page, route in survey.routes {

@@ -1,11 +1,10 @@
 // The map of the site, whose color deepens with each click from home.
 import extra/zoomable { Zoomable }
+import ../labels
 import ../layout { Group, Layout, Point, cell_width, curve, last_column }
 import ../scene { Mark, Scene, Stroke }
 import ../website { Placement }
 import ../workspace
-
-const longest_label = 20
 
 // `verb` says what picking a page does, and the children are the map's legend.
 pub view DepthMap(scene: Scene, verb: Str, on.pick: Text, children: view()) {
@@ -28,6 +27,7 @@ pub view DepthMap(scene: Scene, verb: Str, on.pick: Text, children: view()) {
           <Stop
             page={page}
             point={point}
+            room={@map.room_at(point)}
             mark={scene.marks.get(page)}
             verb={verb}
             on.pick={on.pick(page)}
@@ -64,8 +64,10 @@ view Heading(x: Int, title: Str, group: Group) {
   </text>
 }
 
-view Stop(page: Text, point: Point, mark: Mark?, verb: Str, on.pick) {
+view Stop(page: Text, point: Point, room: Int, mark: Mark?, verb: Str, on.pick) {
   live title = workspace.today.site.title(page)
+  live label = labels.fitted(@title, room)
+  live width = max(labels.width_of(@label), 120.0)
 
   <g
     class="stop"
@@ -81,10 +83,10 @@ view Stop(page: Text, point: Point, mark: Mark?, verb: Str, on.pick) {
     on.keydown.enter={on.pick()}
     on.keydown.space.prevent={on.pick()}
   >
-    <rect class="target" x="-60" y="-14" width="120" height="42" rx="8"/>
+    <rect class="target" x={-@width / 2.0} y="-14" width={@width} height="42" rx="8"/>
     <circle class="halo" r="13"/>
     <Dot is_dead_end={workspace.today.dead_ends.has(page)}/>
-    <text y="22">{shortened(@title)}</text>
+    <text y="22">{@label}</text>
   </g>
 }
 
@@ -94,17 +96,6 @@ view Dot(is_dead_end: Bool) {
   } else {
     <circle class="dot" r="6"/>
   }
-}
-
-fn shortened(title: Str) -> Text {
-  if title.char_count() <= longest_label { return title }
-  var label = ""
-  for letter in title.chars {
-    if label.char_count() == longest_label - 1 { break }
-    label.push_char(letter)
-  }
-
-  "{label.trim()}…"
 }
 
 pub view LineKey(label: Str, stroke: Stroke, placement: Placement = :text) {

@@ -1,4 +1,5 @@
 import test_tabs { BrowserTab, css, open_tab }
+import ./steps { open_with }
 
 with test_tabs
 
@@ -57,4 +58,29 @@ test "a large site's map says what it leaves out, and still shows the whole rout
   expect tab.texts(css(".heading"))[5..] == ["5 clicks", "6+ clicks", "Unreachable"]
   expect tab.texts(css(".tally"))[5..] == ["16 of 32 pages", "16 of 318 pages", "10 of 19 pages"]
   expect tab.count(css(".chart .as-route")) == 8
+}
+
+test "a title is whole where its column has room, and cut in the tray's narrow cell" {
+  title = "Bin collection days in winter"
+  tab = open_with("/ Home\n/bins {title}\n/lost {title}", "/ /bins")
+  tab.resize(1400, 900)
+  tab.click("Explore")
+  expect tab.texts(css(".stop text")) == ["Home", title, "Bin collection days i…"]
+}
+
+test "a long title fills most of its column, and stays inside it" {
+  set_time_limit(120s)
+  words =
+    each("Bin collection days in winter ", "ANNUAL MEMBERS MEETING ", "Little trips to fill it ")
+  title = words.repeat(5)
+  tab = open_with("/ {title}\n/a {title}\n/b {title}", "/ /a\n/a /b")
+  tab.resize(1400, 900)
+  tab.click("Explore")
+  columns = tab.bounding_boxes(css(".column rect"))
+  labels = tab.bounding_boxes(css(".stop text"))
+  expect columns.size == 3 and labels.size == 3
+  for i, label in labels {
+    expect label.width > 0.8 * columns[i].width
+    expect columns[i].x <= label.x and label.x + label.width <= columns[i].x + columns[i].width
+  }
 }
