@@ -26,7 +26,12 @@ pub view ImpactReport(impact: Impact) {
   <Effect id="dead-ends" title="New dead ends" items={impact.dead_ends}>
     view row(page) { <PageLink page={page}/> }
   </Effect>
-  <Effect id="broken-links" title="Links that would break" items={group_links(impact.broken_links)} total={impact.broken_links.size}>
+  <Effect
+    id="broken-links"
+    title="Links that would break"
+    items={group_links(impact.broken_links)}
+    total={impact.broken_links.size}
+  >
     view row(group) {
       <LinkEntry group={group}>
         <LinkSource group={group}/>
@@ -41,7 +46,13 @@ pub view ImpactReport(impact: Impact) {
   </Effect>
 }
 
-view Effect<T: Copy + Equal + Owned>(id: HtmlName, title: Str, items: [T], row: view(T), total: Int? = none) {
+view Effect<T: Copy + Equal + Owned>(
+  id: HtmlName,
+  title: Str,
+  items: [T],
+  row: view(T),
+  total: Int? = none,
+) {
   if not items.is_empty() {
     <section id={id}>
       <h3>{title}<Count of={total else items.size}/></h3>

@@ -48,7 +48,11 @@ pub view LinkEntry(group: LinkGroup, children: view()) {
 
 // The page that has a link, or how many do.
 pub view LinkSource(group: LinkGroup) {
-  if group.pages is [page] { <PageLink page={page}/> } else { "{group.pages.size.with_commas()} pages" }
+  if group.pages is [page] {
+    <PageLink page={page}/>
+  } else {
+    "{group.pages.size.with_commas()} pages"
+  }
 }
 
 // An address, and each one that it's forwarded to.
