@@ -1,7 +1,7 @@
 // Everything that's wrong with a site.
 import ./redirects { Address, Rules, follow, loops }
-import ./survey { Survey }
-import ./website { Link }
+import ./survey { Survey, can_reach }
+import ./website { Link, is_dead_end }
 
 pub data Findings {
   // The addresses that each loop catches, under one that's on its ring.
@@ -19,6 +19,17 @@ pub fn Findings.new(survey: Survey) -> Findings {
   claim every address: Address {
     loops(survey.site.rules, address) == any _, caught in result.loops { caught.has(address) }
   }
+
+  claim every page: Address {
+    result.unreachable.has(page)
+      == (survey.site.pages.has(page) and not can_reach(survey.site, page))
+  }
+
+  claim every page: Address { result.dead_ends.has(page) == is_dead_end(survey.site, page) }
+
+  // No page is listed twice, so the lists' sizes are true counts.
+  claim result.unreachable.all_distinct(page => page)
+    and result.dead_ends.all_distinct(page => page)
 
   site = survey.site
   Findings {

@@ -1,7 +1,7 @@
 // A site with its measurements, which are taken once and then shared by every view.
 import ./depth { Routes, is_route }
 import ./redirects { Address }
-import ./website { Website }
+import ./website { Website, is_dead_end, leads_to }
 
 pub spec fn can_reach(site: Website, page: Address) -> Bool {
   any route: List<Address> { is_route(site, route, page) }
@@ -13,6 +13,7 @@ pub type Survey {
   pub readonly dead_ends: Set<Address>,
 }
   claim depth.are_shortest(@site, @routes)
+  claim every page: Address { @dead_ends.has(page) == is_dead_end(@site, page) }
 
 pub fn Survey.new(take site: Website) -> Survey {
   claim identical(result.site, site)
@@ -38,11 +39,15 @@ pub fn Survey.unreachable(self) -> List<Address> {
     result.has(page) == (@site.pages.has(page) and not can_reach(@site, page))
   }
 
+  claim result.all_distinct(page => page)
+
   @site.pages.keys().filter(page => not @routes.has(page))
 }
 
 // The page that the home address shows, which may be by a redirect.
 pub fn Survey.home_page(self) -> Address? {
+  claim every page: Address { (result == page) == leads_to(@site, @site.home, page) }
+
   if @site.landing(@site.home) is :page(page) { page } else { none }
 }
 

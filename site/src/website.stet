@@ -74,12 +74,13 @@ pub proof fn a_loop_never_works(site: Website, address: Address, page: Address) 
   claim if loops(site.rules, address) { not leads_to(site, address, page) }
 }
 
-// The pages that have no working link to any other page of the site.
+// Whether a page has no working link to any other page of the site.
+pub spec fn is_dead_end(site: Website, page: Address) -> Bool {
+  site.pages.has(page) and every to: Address { to == page or not is_click(site, page, to) }
+}
+
 pub fn Website.dead_ends(self) -> Set<Address> {
-  claim every page: Address {
-    result.has(page)
-      == (@pages.has(page) and every to: Address { to == page or not is_click(self, page, to) })
-  }
+  claim every page: Address { result.has(page) == is_dead_end(self, page) }
 
   exits = @exits()
   var dead_ends = Set<Address>()
