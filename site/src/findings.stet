@@ -1,7 +1,7 @@
 // Everything that's wrong with a site.
 import ./redirects { Address, Rules, follow, loops }
 import ./survey { Survey, can_reach }
-import ./website { Link, is_dead_end }
+import ./website { Link, is_broken, is_dead_end, leads_nowhere, leads_to }
 
 pub data Findings {
   // The addresses that each loop catches, under one that's on its ring.
@@ -30,6 +30,24 @@ pub fn Findings.new(survey: Survey) -> Findings {
   // No page is listed twice, so the lists' sizes are true counts.
   claim result.unreachable.all_distinct(page => page)
     and result.dead_ends.all_distinct(page => page)
+
+  claim result.broken_links == survey.site.links.filter(link => is_broken(survey.site, link.to))
+  claim result.lost_redirects
+    == survey.site.rules.keys().filter(from => leads_nowhere(survey.site, from))
+  claim result.forwarded_links == survey.site.links.filter(
+    link => survey.site.rules.has(link.to) and not is_broken(survey.site, link.to)
+  )
+
+  // The editor is never told that a looping link works, or sent to mend one that gets to a page.
+  claim every link in survey.site.links {
+    if loops(survey.site.rules, link.to) {
+      result.broken_links.has(link) and not result.forwarded_links.has(link)
+    }
+  }
+
+  claim every link in result.broken_links {
+    every page: Address { not leads_to(survey.site, link.to, page) }
+  }
 
   site = survey.site
   Findings {

@@ -31,9 +31,27 @@ pub spec fn is_click(site: Website, from: Address, to: Address) -> Bool {
   any link in site.links { link.from == from and leads_to(site, link.to, to) }
 }
 
+// Whether a visitor ends up at an address of the site's own that has no page.
+pub spec fn leads_nowhere(site: Website, address: Address) -> Bool {
+  any end: Address {
+    ends_at(site.rules, address, end)
+      and not site.pages.has(end)
+      and addresses.is_on_site(end, site.origin)
+  }
+}
+
+pub spec fn is_broken(site: Website, address: Address) -> Bool {
+  loops(site.rules, address) or leads_nowhere(site, address)
+}
+
 pub fn Website.landing(self, address: Address) -> Landing {
   claim (result == :looping) == loops(@rules, address)
   claim every page: Address { (result == :page(page)) == leads_to(self, address, page) }
+  claim (result is :missing(_)) == leads_nowhere(self, address)
+  claim if result is :missing(end) | :off_site(end) { ends_at(@rules, address, end) }
+
+  // A path with no page is never let off as another site's.
+  claim if result is :off_site(end) { not end.starts_with("/") }
 
   end = redirects.follow(@rules, address).end else return :looping
   if @pages.has(end) { return :page(end) }
