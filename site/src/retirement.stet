@@ -1,14 +1,14 @@
 // What the site would be like without some of its pages.
 import ./redirects { Address, Rule }
-import ./survey { Survey, can_reach }
-import ./website { Link, Website }
+import ./survey { Survey, can_reach, is_depth }
+import ./website { Link, Website, is_broken, is_dead_end }
 
 // The pages to retire, each with the page that its address would forward to, if there's one.
 pub type Plan = Map<Address, Address?>
 
 // A plan may outlast the lists that it was made for, so what isn't a page any more is ignored.
 pub fn retire(site: Website, plan: Plan) -> Website {
-  claim result.home == site.home
+  claim result.home == site.home and result.origin == site.origin
   claim every page: Address {
     result.pages.has(page) == (site.pages.has(page) and not plan.has(page))
   }
@@ -45,6 +45,17 @@ pub data Impact {
   broken_redirects: List<Address>,
 }
 
+spec fn is_setback(before: Website, after: Website, change: Setback) -> Bool {
+  opaque
+  is_depth(before, change.page, change.before)
+    and is_depth(after, change.page, change.after)
+    and change.after > change.before
+}
+
+spec fn is_newly_broken(before: Website, after: Website, address: Address) -> Bool {
+  is_broken(after, address) and not is_broken(before, address)
+}
+
 pub fn Impact.new(before: Survey, after: Survey) -> Impact {
   claim every page: Address {
     result.stranded.has(page)
@@ -52,6 +63,26 @@ pub fn Impact.new(before: Survey, after: Survey) -> Impact {
         and can_reach(before.site, page)
         and not can_reach(after.site, page))
   }
+
+  claim every change: Setback {
+    result.deeper.has(change)
+      == (after.site.pages.has(change.page) and is_setback(before.site, after.site, change))
+  }
+
+  claim every page: Address {
+    result.dead_ends.has(page)
+      == (is_dead_end(after.site, page) and not is_dead_end(before.site, page))
+  }
+
+  claim result.broken_links
+    == after.site.links.filter(link => is_newly_broken(before.site, after.site, link.to))
+  claim result.broken_redirects
+    == after.site.rules.keys().filter(from => is_newly_broken(before.site, after.site, from))
+
+  // No page is listed twice, so the lists' sizes are true counts.
+  claim result.stranded.all_distinct(page => page)
+    and result.deeper.all_distinct(change => change.page)
+    and result.dead_ends.all_distinct(page => page)
 
   pages = after.site.pages.keys()
   Impact {
@@ -64,6 +95,10 @@ pub fn Impact.new(before: Survey, after: Survey) -> Impact {
 }
 
 fn setback(before: Survey, after: Survey, page: Address) -> Setback? {
+  claim every change: Setback {
+    (result == change) == (change.page == page and is_setback(before.site, after.site, change))
+  }
+
   change = Setback { page, before: try before.clicks(page), after: try after.clicks(page) }
   if change.after > change.before { change } else { none }
 }

@@ -7,6 +7,14 @@ pub spec fn can_reach(site: Website, page: Address) -> Bool {
   any route: List<Address> { is_route(site, route, page) }
 }
 
+// Whether a page can be reached in this many clicks, and no fewer.
+pub spec fn is_depth(site: Website, page: Address, clicks: Int) -> Bool {
+  (any route: List<Address> { is_route(site, route, page) and route.size - 1 == clicks })
+    and every route: List<Address> {
+      if is_route(site, route, page) { route.size - 1 >= clicks }
+    }
+}
+
 pub type Survey {
   pub readonly site: Website,
   pub readonly routes: Routes,
@@ -24,12 +32,7 @@ pub fn Survey.new(take site: Website) -> Survey {
 // A page's click depth, or none if it can't be reached.
 pub fn Survey.clicks(self, page: Address) -> Int? {
   claim (result is none) == not can_reach(@site, page)
-  claim if result is some(clicks) {
-    (any route: List<Address> { is_route(@site, route, page) and route.size - 1 == clicks })
-      and every route: List<Address> {
-        if is_route(@site, route, page) { route.size - 1 >= clicks }
-      }
-  }
+  claim every clicks: Int { (result == clicks) == is_depth(@site, page, clicks) }
 
   (try @routes.get(page)).size - 1
 }
