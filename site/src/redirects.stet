@@ -44,19 +44,67 @@ pub spec fn loops(rules: Rules, start: Address) -> Bool {
   every hops: Hops { rules.has(after_hops(rules, start, hops.count)) }
 }
 
+// Whether these are the rules that a visitor meets, in order, from `start` to the end of its chain.
+pub spec fn is_chain(rules: Rules, start: Address, met: [Rule]) -> Bool {
+  met.size > 0
+    and rules.get(start) == met[0]
+    and (every i in 1..met.size { rules.get(met[i - 1].to) == met[i] })
+    and not rules.has(met[met.size - 1].to)
+}
+
+// Whether one rule does the work of several in a row.
+pub spec fn stands_for(shortcut: Rule, met: [Rule]) -> Bool {
+  last = met.last() else return false
+  shortcut.to == last.to
+    and shortcut.query == last.query
+    and is_latest_fragment(shortcut.fragment, met)
+    and suits(shortcut.status, met)
+}
+
+// A browser keeps a fragment until a later hop replaces it.
+spec fn is_latest_fragment(fragment: Text, met: [Rule]) -> Bool {
+  any i, rule in met {
+    rule.fragment == fragment
+      and (i == 0 or not fragment.is_empty())
+      and every later in i + 1..met.size { met[later].fragment.is_empty() }
+  }
+}
+
+// A shortcut mustn't be cached for good if one of its hops was temporary. Hops that agree on their
+// status keep it.
+spec fn suits(status: Status, met: [Rule]) -> Bool {
+  status.is_permanent == (every rule in met { rule.status.is_permanent }) and every other: Status {
+    other == status or any rule in met { rule.status != other }
+  }
+}
+
+pub spec fn is_shortcut(rules: Rules, start: Address, shortcut: Rule) -> Bool {
+  opaque
+  any met: List<Rule> { is_chain(rules, start, met) and stands_for(shortcut, met) }
+}
+
 // `hops` has each address that a visitor is sent on to. A loop has no end, and its hops stop at the
 // first address that comes round again.
 pub data Chain { hops: List<Address>, end: Address? }
+
+pub spec fn are_hops(rules: Rules, start: Address, hops: [Address]) -> Bool {
+  every i, hop in hops {
+    rules.get(if i == 0 { start } else { hops[i - 1] })?.to == hop
+  }
+}
 
 pub fn follow(rules: Rules, start: Address) -> Chain {
   claim terminates
   claim (result.end is none) == loops(rules, start)
   claim every end: Address { (result.end == end) == ends_at(rules, start, end) }
+  claim are_hops(rules, start, result.hops)
+  claim if result.end is some(end) { end == (result.hops.last() else start) }
 
   var hops = List<Address>(), passed = Set<Address>(), here = start
   while not passed.has(here) {
     decreases rules.keys().count(address => not passed.has(address))
     invariant here == after_hops(rules, start, hops.size)
+    invariant are_hops(rules, start, hops) and here == (hops.last() else start)
     invariant here == start or passed.has(start)
     invariant every address in passed {
       rules.get(address) is some(its) and (its.to == here or passed.has(its.to))
@@ -93,12 +141,13 @@ pub fn shorten(rules: Rules) -> Rules {
   }
 
   claim every _, rule in result { not result.has(rule.to) }
+  claim every start, shortcut in result { is_shortcut(rules, start, shortcut) }
 
   var shortened = Rules()
-  for start, rule in rules {
+  for start, _ in rules {
     // Each shortcut so far points at the end of its own chain.
     invariant every from, shortcut in shortened {
-      rules.has(from) and ends_at(rules, from, shortcut.to)
+      rules.has(from) and ends_at(rules, from, shortcut.to) and is_shortcut(rules, from, shortcut)
     }
 
     // The only rules that have been passed over are those that loop.
@@ -107,8 +156,9 @@ pub fn shorten(rules: Rules) -> Rules {
     }
 
     chain = follow(rules, start)
-    end = chain.end else continue
-    shortened[start] = Rule { ..merge(rules, rule, chain.hops), to: end }
+    if chain.end is not none {
+      shortened[start] = merge(rules_met(rules, start, chain.hops))
+    }
   }
 
   prove every start: Address {
@@ -122,12 +172,24 @@ pub fn shorten(rules: Rules) -> Rules {
   shortened
 }
 
-// Makes one rule that does the work of a chain. A browser keeps a fragment until a later hop
-// replaces it, and a shortcut mustn't be cached for good if one of its hops was temporary.
-fn merge(rules: Rules, first: Rule, hops: [Address]) -> Rule {
-  var merged = first
-  for hop in hops {
-    next = rules.get(hop) else break
+fn rules_met(rules: Rules, start: Address, hops: [Address]) -> List<Rule> {
+  proved require are_hops(rules, start, hops)
+  proved require hops.last() is some(end) and not rules.has(end)
+  claim is_chain(rules, start, result) and result.last()?.to == hops.last()
+
+  List.filled_by(hops.size, i => rules[if i == 0 { start } else { hops[i - 1] }])
+}
+
+fn merge(met: [Rule]) -> Rule {
+  require met.size > 0
+  claim stands_for(result, met)
+
+  var merged = met[0]
+  for at in 1..met.size {
+    invariant stands_for(merged, met[..at])
+
+    next = met[at]
+    merged.to = next.to
     merged.query = next.query
     if not next.fragment.is_empty() { merged.fragment = next.fragment }
     if merged.status.is_permanent and not next.status.is_permanent { merged.status = next.status }
