@@ -4,12 +4,14 @@ part lemmas/redirects
 // A path on the site, such as /visit, or the whole URL of something elsewhere.
 pub type Address = Text
 
-pub table Status    | code: Int | is_permanent: Bool {
-  moved_permanently | 301       | true
-  found             | 302       | false
-  see_other         | 303       | false
-  temporary         | 307       | false
-  permanent         | 308       | true
+// After a 307 or a 308, a browser posts a form again at the new address. After the others it only
+// asks for the page.
+pub table Status    | code: Int | is_permanent: Bool | resends_form: Bool {
+  moved_permanently | 301       | true               | false
+  found             | 302       | false              | false
+  see_other         | 303       | false              | false
+  temporary         | 307       | false              | true
+  permanent         | 308       | true               | true
 }
 
 // Where a rule sends its visitors. The query and the fragment, as in ?from=old and #prices, don't
@@ -70,12 +72,14 @@ spec fn is_latest_fragment(fragment: Text, met: [Rule]) -> Bool {
   }
 }
 
-// A shortcut mustn't be cached for good if one of its hops was temporary. Hops that agree on their
-// status keep it.
+// A shortcut mustn't be cached for good if one of its hops was temporary, or post a form to a page
+// that the chain never sent it to. Hops that agree on their status keep it.
 spec fn suits(status: Status, met: [Rule]) -> Bool {
-  status.is_permanent == (every rule in met { rule.status.is_permanent }) and every other: Status {
-    other == status or any rule in met { rule.status != other }
-  }
+  status.is_permanent == met.all(rule => rule.status.is_permanent)
+    and status.resends_form == met.all(rule => rule.status.resends_form)
+    and every other: Status {
+      if met.all(rule => rule.status == other) { status == other }
+    }
 }
 
 pub spec fn is_shortcut(rules: Rules, start: Address, shortcut: Rule) -> Bool {
@@ -192,8 +196,16 @@ fn merge(met: [Rule]) -> Rule {
     merged.to = next.to
     merged.query = next.query
     if not next.fragment.is_empty() { merged.fragment = next.fragment }
-    if merged.status.is_permanent and not next.status.is_permanent { merged.status = next.status }
+    merged.status = joint_status(merged.status, next.status)
   }
 
   merged
+}
+
+table joint_status(first: Status, next: Status) -> Status {
+  :permanent                       | _                    => next
+  :moved_permanently               | :temporary           => :found
+  :temporary                       | :moved_permanently   => :found
+  :moved_permanently or :temporary | :found or :see_other => next
+  _                                | _                    => first
 }

@@ -38,3 +38,24 @@ test "a shortcut keeps the last query and the latest fragment" {
   rules["/c"] = Rule { to: "/d", query: "?from=c" }
   expect shorten(rules).get("/a") == Rule { to: "/d", query: "?from=c", fragment: "#second" }
 }
+
+fn status_of(code: Int) -> Status {
+  Status.all.first_where(status => status.code == code) else panic("it's a redirect's status")
+}
+
+fn shortcut_code(first: Int, second: Int) -> Int {
+  var rules = Rules()
+  rules["/a"] = Rule { to: "/b", status: status_of(first) }
+  rules["/b"] = Rule { to: "/c", status: status_of(second) }
+  shorten(rules)["/a"].status.code
+}
+
+// A shortcut only sends a form on if every hop did.
+test shortcut_code {
+  307, 303 => 303
+  301, 307 => 302
+  307, 301 => 302
+  308, 301 => 301
+  308, 307 => 307
+  308, 308 => 308
+}
