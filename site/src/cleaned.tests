@@ -56,3 +56,56 @@ test "it reads back however the lists spell the site's name" (
 ) {
   expect_to_read_back(Lists { pages: pasted_pages(pages), redirects: pasted_rules(rules) }, format)
 }
+
+type Place = Int where 0 <= it <= 5
+type Choice = Int where 0 <= it <= 2
+type CodeChoice = Int where 0 <= it <= 4
+
+// The rule for one of /0 to /4, which between them make chains of every length, and loops.
+data Hop { to: Place, query: Choice, fragment: Choice, code: CodeChoice }
+
+fn line_for(from: Int, hop: Hop) -> List<Text> {
+  query = ["", "?from={from}", "?ids=1,2"][hop.query]
+  fragment = ["", "#part{from}", "#"][hop.fragment]
+  ["/{from}", "/{hop.to}{query}{fragment}", ["301", "302", "303", "307", "308"][hop.code]]
+}
+
+// What a browser has once it has followed some redirects.
+data Arrival { address_bar: Text, is_cached_for_good: Bool = true, has_form: Bool = true }
+
+// A browser and a server, which work from the lines' text and share no code with the page.
+fn browse(lines: [List<Text>], typed: Str) -> Arrival? {
+  var arrival = Arrival { address_bar: typed }
+  for _ in 0..20 {
+    (asked, fragment) = arrival.address_bar.cut('#')
+    line = lines.first_where(line => line[0] == asked.cut('?').0) else return arrival
+    kept = if fragment is some(name) and not line[1].has('#') { "#{name}" } else { "" }
+    arrival = Arrival {
+      address_bar: line[1] + kept,
+      is_cached_for_good: arrival.is_cached_for_good and line[2] is "301" | "308",
+      has_form: arrival.has_form and line[2] is "307" | "308",
+    }
+  }
+
+  none
+}
+
+test "a browser gets the same from the written list as from the pasted one" (
+  hops: [Hop; 5],
+  format: Format,
+) {
+  pasted = List.filled_by(5, from => line_for(from, hops[from]))
+  text = write(site_with(pasted.map(line => line.join(" ")).join("\n")), format)
+  written: List<List<Text>> = match format {
+    :plain => csv.rows(text, '\t')
+    :csv => csv.rows(text, ',')[1..]
+  }
+
+  working = pasted.map(line => line[0]).filter(from => browse(pasted, from) is not none)
+  expect written.map(line => line[0]) == working
+  for line in written {
+    for typed in [line[0], "{line[0]}#bookmark"] {
+      expect browse([line], typed) == browse(pasted, typed)
+    }
+  }
+}
