@@ -1,49 +1,94 @@
 // How many pages each page would strand if it alone were retired. Trying each in turn is too slow
 // for a large site, so this builds the tree of dominators instead.
+import ./gates { count_behind, is_tree, shared_gate }
 import ./redirects { Address }
 import ./survey { Survey }
+import ./website { is_click }
+
+part lemmas/dependents
+
+import ./depth { is_route }
 
 // A page that can't be reached strands nothing, and is left out.
 pub fn count_dependents(survey: Survey) -> Map<Address, Int> {
-  // The routes are in order of depth, so a page's number is higher than that of any on its route.
-  var numbers = Map<Address, Int>()
-  for page, _ in survey.routes { numbers[page] = numbers.size }
+  counts = count_behind(find_gates(survey))
+  Map.of(survey.routes.keys(), page => (page, counts[number_of(survey, page)]))
+}
 
-  gates = find_gates(survey, numbers)
-  var counts = List.filled(gates.size, 0)
-  for page in reverse 1..gates.size { counts[gates[page]] += counts[page] + 1 }
-  Map.of(numbers.keys(), page => (page, counts[numbers[page]]))
+// The routes are in order of depth, so a page's number is higher than that of any on its route.
+fn number_of(survey: Survey, page: Address) -> Int {
+  survey.routes.position(page) else panic("the page can be reached")
+}
+
+spec fn is_numbered_click(survey: Survey, from: Int, to: Int) -> Bool {
+  0 <= from < survey.routes.size
+    and 0 <= to < survey.routes.size
+    and is_click(survey.site, survey.routes.key_at(from), survey.routes.key_at(to))
 }
 
 // A page's gate is the last page that every route to it passes through. The first guess is the one
 // before it on its shortest route, and each link that gets round that moves the guess toward home.
-fn find_gates(survey: Survey, numbers: Map<Address, Int>) -> List<Int> {
-  clicks = numbered_clicks(survey, numbers)
-  var gates = survey.routes.map((_, route) => numbers[route[max(route.size - 2, 0)]])
+fn find_gates(survey: Survey) -> List<Int> {
+  claim is_tree(result) and result.size == survey.routes.size
+
+  clicks = numbered_clicks(survey)
+  var gates = List.filled_by(survey.routes.size, page => first_guess(survey, page))
   loop {
+    invariant is_tree(gates) and gates.size == survey.routes.size
+
     guesses = copy gates
-    for (from, to) in clicks { gates[to] = shared_gate(gates, from, gates[to]) }
+    for (from, to) in clicks {
+      invariant is_tree(gates) and gates.size == survey.routes.size
+
+      gates[to] = shared_gate(gates, from, gates[to])
+    }
+
     if gates == guesses { return gates }
   }
 }
 
-fn numbered_clicks(survey: Survey, numbers: Map<Address, Int>) -> List<(Int, Int)> {
+fn first_guess(survey: Survey, page: Int) -> Int {
+  require 0 <= page < survey.routes.size
+  claim if page == 0 {
+    result == 0
+  } else {
+    result < page and is_numbered_click(survey, result, page)
+  }
+
+  proof only_home_is_first(survey, page)
+  route = survey.routes.value_at(page)
+  if route.size == 1 { return 0 }
+  proof last_click_goes_deeper(survey, page)
+  number_of(survey, route[route.size - 2])
+}
+
+spec fn are_numbered_clicks(survey: Survey, clicks: [(Int, Int)]) -> Bool {
+  (every click in clicks { is_numbered_click(survey, click.0, click.1) })
+    and every from in 0..survey.routes.size {
+      every to in 0..survey.routes.size {
+        if is_numbered_click(survey, from, to) { clicks.has((from, to)) }
+      }
+    }
+}
+
+fn numbered_clicks(survey: Survey) -> List<(Int, Int)> {
+  claim are_numbered_clicks(survey, result)
+
+  exits = survey.site.exits()
   var clicks = List<(Int, Int)>()
-  for page, exits in survey.site.exits() {
-    from = numbers.get(page) else continue
-    for to in exits { clicks.push((from, numbers[to])) }
+  for from in 0..survey.routes.size {
+    invariant every click in clicks { is_numbered_click(survey, click.0, click.1) }
+    invariant every done in 0..from {
+      every to in 0..survey.routes.size {
+        if is_numbered_click(survey, done, to) { clicks.has((done, to)) }
+      }
+    }
+
+    pages = exits.get(survey.routes.key_at(from)) else continue
+    clicks.append(pages.map(to => (from, number_of(survey, to))))
   }
 
   clicks
-}
-
-fn shared_gate(gates: [Int], first: Int, second: Int) -> Int {
-  var a = first, b = second
-  while a != b {
-    if a > b { a = gates[a] } else { b = gates[b] }
-  }
-
-  a
 }
 
 // The pages with the most dependents. The first count is home's, which is left out as no surprise.

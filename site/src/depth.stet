@@ -25,9 +25,16 @@ pub spec fn are_shortest(site: Website, routes: Routes) -> Bool {
   }
 }
 
+pub spec fn are_in_order_of_depth(routes: Routes) -> Bool {
+  every later in 0..routes.size {
+    every earlier in 0..later { routes.value_at(earlier).size <= routes.value_at(later).size }
+  }
+}
+
 // Spreads out from home a ring of pages at a time, so the routes come out in order of depth.
 pub fn shortest_routes(site: Website) -> Routes {
   claim are_shortest(site, result)
+  claim are_in_order_of_depth(result)
 
   :page(home) = site.landing(site.home) else return Routes()
   exits = site.exits()
@@ -40,6 +47,7 @@ pub fn shortest_routes(site: Website) -> Routes {
     invariant every page, route in ring { routes.get(page) == route and route.size == size }
     invariant every page, route in routes { is_route(site, route, page) and route.size <= size }
     invariant every page, _ in routes { ring.has(page) or is_explored(site, routes, page) }
+    invariant are_in_order_of_depth(routes)
 
     ring = next_ring(exits, ring, routes)
     add_all(edit routes, ring)
@@ -85,6 +93,9 @@ fn next_ring(exits: Exits, ring: Routes, known: Routes) -> Routes {
 }
 
 fn add_all(edit routes: Routes, more: Routes) {
+  proved require every page, _ in more { not routes.has(page) }
+
+  claim routes.values() == (old routes).values() + more.values()
   claim every page: Address {
     routes.get(page) == if more.has(page) { more.get(page) } else { (old routes).get(page) }
   }

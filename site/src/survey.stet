@@ -21,6 +21,7 @@ pub type Survey {
   pub readonly dead_ends: Set<Address>,
 }
   claim depth.are_shortest(@site, @routes)
+  claim depth.are_in_order_of_depth(@routes)
   claim every page: Address { @dead_ends.has(page) == is_dead_end(@site, page) }
 
 pub fn Survey.new(take site: Website) -> Survey {

@@ -27,6 +27,17 @@ proof fn arrives(rules: Rules, start: Address, hops: Hops) {
   }
 }
 
+pub proof fn has_one_end(rules: Rules, start: Address, end: Address, other: Address) {
+  require ends_at(rules, start, end) and ends_at(rules, start, other)
+  claim end == other
+
+  prove every hops: Hops {
+    if after_hops(rules, start, hops.count) == end { end == other }
+  } by {
+    arrives(rules, start, hops)
+  }
+}
+
 // Nobody gets out of a set of addresses that all forward to each other.
 proof fn never_escapes(rules: Rules, start: Address, ring: Set<Address>, hops: Int) {
   require ring.has(start)
