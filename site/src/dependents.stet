@@ -1,17 +1,44 @@
 // How many pages each page would strand if it alone were retired. Trying each in turn is too slow
 // for a large site, so this builds the tree of dominators instead.
-import ./gates { count_behind, is_tree, shared_gate }
+import ./gates { count_behind, is_tree, passes, passes_on, shared_gate }
 import ./redirects { Address }
-import ./survey { Survey }
-import ./website { is_click }
+import ./survey { Survey, can_reach }
+import ./website { Website, is_click }
 
 part lemmas/dependents
 
 import ./depth { is_route }
 
+spec fn can_avoid(site: Website, gate: Address, page: Address) -> Bool {
+  opaque
+  any route: List<Address> { is_route(site, route, page) and not route.has(gate) }
+}
+
+// Whether a page can be reached, but only by way of another.
+spec fn depends_on(site: Website, page: Address, gate: Address) -> Bool {
+  page != gate and can_reach(site, page) and not can_avoid(site, gate, page)
+}
+
 // A page that can't be reached strands nothing, and is left out.
 pub fn count_dependents(survey: Survey) -> Map<Address, Int> {
-  counts = count_behind(find_gates(survey))
+  claim every gate: Address {
+    (result.get(gate) else 0)
+      == survey.routes.keys().count(page => depends_on(survey.site, page, gate))
+  }
+
+  gates = find_gates(survey)
+  counts = count_behind(gates)
+  prove every gate: Address {
+    survey.routes.keys().count(page => depends_on(survey.site, page, gate))
+      == if survey.routes.position(gate) is some(number) { counts[number] } else { 0 }
+  } by {
+    if survey.routes.position(gate) is some(number) {
+      counts_dependents(survey, gates, number, gate, survey.routes.keys())
+    } else {
+      unreached_has_none(survey, gate)
+    }
+  }
+
   Map.of(survey.routes.keys(), page => (page, counts[number_of(survey, page)]))
 }
 
@@ -29,18 +56,26 @@ spec fn is_numbered_click(survey: Survey, from: Int, to: Int) -> Bool {
 // A page's gate is the last page that every route to it passes through. The first guess is the one
 // before it on its shortest route, and each link that gets round that moves the guess toward home.
 fn find_gates(survey: Survey) -> List<Int> {
-  claim is_tree(result) and result.size == survey.routes.size
+  claim terminates
+  claim are_fair_guesses(survey, result) and are_settled(survey, result)
 
   clicks = numbered_clicks(survey)
   var gates = List.filled_by(survey.routes.size, page => first_guess(survey, page))
+  proof first_guesses_are_fair(survey, gates)
   loop {
-    invariant is_tree(gates) and gates.size == survey.routes.size
+    decreases gates.sum()
+    invariant are_fair_guesses(survey, gates)
 
     guesses = copy gates
-    for (from, to) in clicks {
-      invariant is_tree(gates) and gates.size == survey.routes.size
+    for at, (from, to) in clicks {
+      invariant are_fair_guesses(survey, gates)
+      invariant gates.sum() < guesses.sum()
+        or (gates == guesses
+          and every click in clicks[..at] { passes(guesses, click.0, guesses[click.1]) })
 
-      gates[to] = shared_gate(gates, from, gates[to])
+      gate = shared_gate(gates, from, gates[to])
+      proof moved_guess_is_fair(survey, gates, from, to, gate)
+      gates[to] = gate
     }
 
     if gates == guesses { return gates }

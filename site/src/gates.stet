@@ -14,6 +14,14 @@ pub spec fn passes(gates: [Int], page: Int, other: Int) -> Bool {
     or (0 < page < gates.size and 0 <= gates[page] < page and passes(gates, gates[page], other))
 }
 
+pub proof fn passes_on(gates: [Int], page: Int, between: Int, other: Int) {
+  require passes(gates, page, between) and passes(gates, between, other)
+  claim passes(gates, page, other)
+  decreases max(page, 0)
+
+  if page != between { passes_on(gates, gates[page], between, other) }
+}
+
 // The first page that two pages both pass on their way home.
 pub fn shared_gate(gates: [Int], first: Int, second: Int) -> Int {
   proved require is_tree(gates) and 0 <= first < gates.size and 0 <= second < gates.size
