@@ -2,8 +2,9 @@
 // for a large site, so this builds the tree of dominators instead.
 import ./gates { count_behind, is_tree, passes, passes_on, shared_gate }
 import ./redirects { Address }
+import ./retirement { Impact, Plan, is_stranded, retire }
 import ./survey { Survey, can_reach }
-import ./website { Website, is_click }
+import ./website { Link, Website, is_click }
 
 part lemmas/dependents
 
@@ -40,6 +41,21 @@ pub fn count_dependents(survey: Survey) -> Map<Address, Int> {
   }
 
   Map.of(survey.routes.keys(), page => (page, counts[number_of(survey, page)]))
+}
+
+// The count beside a page is the number that the preview strands if just that page is retired.
+pub proof fn agrees_with_the_preview(before: Survey, after: Survey, plan: Plan, gate: Address) {
+  require plan.has(gate) and every page, heir in plan { page == gate and heir is none }
+  require identical(after.site, retire(before.site, plan))
+  claim if count_dependents(before) returns counts and Impact(before, after) returns impact {
+    (counts.get(gate) else 0) == impact.stranded.size
+  }
+
+  prove is_without(before.site, after.site, gate)
+
+  if Impact(before, after) returns impact {
+    strands_its_dependents(before, after.site, gate, impact.stranded)
+  }
 }
 
 // The routes are in order of depth, so a page's number is higher than that of any on its route.

@@ -23,6 +23,8 @@ pub fn retire(site: Website, plan: Plan) -> Website {
       }
   }
 
+  claim if plan.all((_, heir) => heir is none) { identical(result.rules, site.rules) }
+
   var pages = copy site.pages, rules = copy site.rules
   pages.retain((page, _) => not plan.has(page))
   for page, heir in plan {
@@ -45,6 +47,10 @@ pub data Impact {
   broken_redirects: List<Address>,
 }
 
+pub spec fn is_stranded(before: Website, after: Website, page: Address) -> Bool {
+  after.pages.has(page) and can_reach(before, page) and not can_reach(after, page)
+}
+
 spec fn is_setback(before: Website, after: Website, change: Setback) -> Bool {
   opaque
   is_depth(before, change.page, change.before)
@@ -58,10 +64,7 @@ spec fn is_newly_broken(before: Website, after: Website, address: Address) -> Bo
 
 pub fn Impact.new(before: Survey, after: Survey) -> Impact {
   claim every page: Address {
-    result.stranded.has(page)
-      == (after.site.pages.has(page)
-        and can_reach(before.site, page)
-        and not can_reach(after.site, page))
+    result.stranded.has(page) == is_stranded(before.site, after.site, page)
   }
 
   claim every change: Setback {

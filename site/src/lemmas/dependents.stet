@@ -245,3 +245,76 @@ proof fn unreached_has_none(survey: Survey, gate: Address) {
     shows_way_round(survey.site, gate, route, page)
   }
 }
+
+spec fn is_without(before: Website, after: Website, gate: Address) -> Bool {
+  after.home == before.home
+    and identical(after.rules, before.rules)
+    and (every page: Address {
+      after.pages.has(page) == (before.pages.has(page) and page != gate)
+    })
+    and every link: Link {
+      after.links.has(link) == (before.links.has(link) and link.from != gate)
+    }
+}
+
+proof fn keeps_other_clicks(
+  before: Website,
+  after: Website,
+  gate: Address,
+  from: Address,
+  to: Address,
+) {
+  require is_without(before, after, gate)
+  claim is_click(after, from, to) == (is_click(before, from, to) and from != gate and to != gate)
+}
+
+// The routes that outlast a page are just those that went round it.
+proof fn keeps_ways_round(
+  before: Website,
+  after: Website,
+  gate: Address,
+  route: [Address],
+  page: Address,
+) {
+  require is_without(before, after, gate)
+  claim is_route(after, route, page) == (is_route(before, route, page) and not route.has(gate))
+
+  prove every i in 1..route.size {
+    is_click(after, route[i - 1], route[i])
+      == (is_click(before, route[i - 1], route[i]) and route[i - 1] != gate and route[i] != gate)
+  } by {
+    keeps_other_clicks(before, after, gate, route[i - 1], route[i])
+  }
+}
+
+proof fn is_stranded_if_dependent(before: Website, after: Website, gate: Address, page: Address) {
+  require is_without(before, after, gate)
+  claim is_stranded(before, after, page) == depends_on(before, page, gate)
+
+  prove every route: List<Address> {
+    is_route(after, route, page) == (is_route(before, route, page) and not route.has(gate))
+  } by {
+    keeps_ways_round(before, after, gate, route, page)
+  }
+
+  prove can_reach(after, page) == can_avoid(before, gate, page)
+}
+
+proof fn strands_its_dependents(
+  before: Survey,
+  after: Website,
+  gate: Address,
+  stranded: [Address],
+) {
+  require is_without(before.site, after, gate) and stranded.all_distinct(page => page)
+  require every page: Address { stranded.has(page) == is_stranded(before.site, after, page) }
+  claim stranded.size == before.routes.keys().count(page => depends_on(before.site, page, gate))
+
+  dependents = before.routes.keys().filter(page => depends_on(before.site, page, gate))
+  prove every page: Address { stranded.has(page) == dependents.has(page) } by {
+    is_stranded_if_dependent(before.site, after, gate, page)
+  }
+
+  pigeonhole(stranded, page => page, dependents)
+  pigeonhole(dependents, page => page, stranded)
+}
