@@ -49,6 +49,8 @@ These are only tested:
 - Home is `/`, or the first page listed if nothing is at `/`. If home is forwarded, clicks count from where it lands.
 - Menu links and text links both count as clicks. Repeats of a link count once, and `mailto:`, `tel:` and `javascript:` links are ignored. A link to another site isn't broken, but isn't a way out of a dead end.
 - In "Broken links", "Links to old addresses" and the preview's "Links that would break", menu links that point to the same address are one entry, which opens to list their pages. A menu link on just one page names that page. The totals count every link.
+- Each line is split in its own way. A title keeps its slashes and arrows, and a run of spaces in it is one space. An arrow just after an address only separates it from what follows.
+- Some lines could mean two things. Among pages, `/a,b Tea` is the page `/a`, and anywhere, `/a b.pdf` is two cells. For an address with a comma or a space, or a title that begins with an arrow, split the list by tabs, or write the line as CSV with quotes.
 - A redirect wins over a page at the same address, and the first rule for an address wins over later ones.
 - Capitals and a final slash matter in a path. A fragment doesn't, and a query matters only if the lists name it.
 - A link, or a redirect's new address, is forgiven `http` or `www`: it means your site's own address, unless the lists name it just as written, as a page or as an old address. The cleaned list writes it as any other on the site, with its query and fragment. Old addresses are read as written. Any other host, even a subdomain, is another site.

@@ -21,6 +21,11 @@ pub fn parse(text: Str) -> Written? {
   }
 }
 
+// A crawler lists these links with the rest, but they don't lead to a page.
+pub fn is_not_a_page(text: Str) -> Bool {
+  text.lower_ascii().cut(':').0 is "mailto" | "tel" | "javascript"
+}
+
 fn origin_of(parts: url.Parts) -> Text? {
   if parts.raw_scheme is none and parts.raw_host is none { return "" }
   scheme = parts.normalized_scheme() else "https"

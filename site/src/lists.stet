@@ -32,7 +32,7 @@ pub type Reading {
 }
 
 pub fn read_lists(lists: Lists) -> Reading {
-  (pages, links) = (read_rows(lists.pages), read_rows(lists.links))
+  (pages, links) = (read_rows(lists.pages, has_titles: true), read_rows(lists.links))
 
   // Among pages that are bare paths, a whole URL for the first says which site they're on.
   origin = usual_origin(pages)
@@ -167,8 +167,7 @@ fn Reading.aim_redirect(edit self, new_address: NewAddress) {
 }
 
 fn Reading.add_link(edit self, row: Row) {
-  // A crawler lists these with the rest, but they don't lead to a page.
-  if row.cell(1).lower_ascii().cut(':').0 is "mailto" | "tel" | "javascript" { return }
+  if addresses.is_not_a_page(row.cell(1)) { return }
 
   from = parse(row.cell(0)).address(@site.origin)
   target = parse(row.cell(1))

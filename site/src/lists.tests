@@ -1,4 +1,4 @@
-import ./helpers { Spelling, Tail, pasted_pages, pasted_rules }
+import ./helpers { Spelling, Spot, Tail, pasted_pages, pasted_rules }
 import ./retirement { Plan, retire }
 
 fn notes_of(lists: Lists) -> List<Text> {
@@ -205,4 +205,118 @@ test "a whole URL gets no note if it's a front page, unlisted, listed whole, or 
 test "a whole URL gets a note for / if that's an old address" {
   expect doubted_lines(Lists { pages: "/a", links: "/a https://example.org", redirects: "/ /a" })
     == "links 1"
+}
+
+// A spreadsheet pads its short rows, and some programs quote every cell.
+table Style     | separator: Str | padding: Str {
+  spaces        | " "            | ""
+  tabs          | "\t"           | ""
+  padded_tabs   | "\t"           | "\t\t"
+  commas        | ","            | ""
+  padded_commas | ","            | ",,"
+  quoted        | ","            | ""
+}
+
+fn Style.line(self, cells: [Text]) -> Text {
+  written = cells.map(cell => {
+    has_to_be = cell.has(',') or cell.has('"') or (cell.starts_with("/") and cell.has(' '))
+    if self == :quoted or (@separator == "," and has_to_be) {
+      `"` + cell.replace(`"`, `""`) + `"`
+    } else {
+      cell
+    }
+  })
+
+  "{written.join(@separator)}{@padding}\n"
+}
+
+// README.md asks for quotes where spaces would give a line two meanings.
+fn Style.unless_unclear(self, is_unclear: Bool) -> Style {
+  if self == :spaces and is_unclear { :quoted } else { self }
+}
+
+table Pasted | text: Str               | address: Str {
+  plain      | "/a"                    | "/a"
+  whole      | "https://example.org/b" | "/b"
+  accented   | "/café"                 | "/caf%C3%A9"
+  with_query | "/a?page=2"             | "/a?page=2"
+  with_comma | "/c,d"                  | "/c,d"
+  with_space | "/e f.pdf"              | "/e%20f.pdf"
+}
+
+const title_words: List<Text> = [
+  "Tea",
+  "cake,",
+  "/",
+  "→",
+  "->",
+  `12"`,
+  `"Hi"`,
+  "#1",
+  "https://a.example",
+  "",
+]
+
+fn page_lines(pages: [(Pasted, List<Spot>)], style: Style) -> Text {
+  var lines = style.line(["https://example.org/", "Home"])
+  for (page, words) in pages {
+    title = words.map(word => title_words[word]).join(" ")
+    is_unclear = page is :with_comma | :with_space or title.trim().cut(' ').0 is "→" | "->"
+    lines.add(style.unless_unclear(is_unclear).line([page.text, title]))
+  }
+
+  lines
+}
+
+test "pages and their titles are the same however they're split" (
+  pages: [(Pasted, List<Spot>); 3],
+  style: Style,
+) {
+  var titles = Map<Address, Text>()
+  titles["/"] = "Home"
+  for (page, words) in pages {
+    title = words.map(word => title_words[word]).filter(word => not word.is_empty()).join(" ")
+    if not titles.has(page.address) { titles[page.address] = title }
+  }
+
+  expect read_lists(Lists { pages: page_lines(pages, style) }).site.pages == titles
+}
+
+test "links are the same however they're split" (
+  links: List<(Pasted, Pasted?, Placement?)>,
+  style: Style,
+) {
+  var lines = "", expected = Set<Link>()
+  for (from, to, placement) in links {
+    cells: List<Text> = [from.text, to?.text else "mailto:ann@example.org", placement?.name else ""]
+    lines.add(style.unless_unclear(from == :with_space or to == :with_space).line(cells))
+    if to is some(page) {
+      expected.add(Link { from: from.address, to: page.address, placement: placement else :text })
+    }
+  }
+
+  pages = "https://example.org/\n" + Pasted.all.map(page => "{page.address}\tA page\n").join("")
+  reading = read_lists(Lists { pages, links: lines })
+  expect reading.site.links == expected.keys() and reading.notes == []
+}
+
+test "redirects are the same however they're split" (
+  rules: List<(Pasted, Pasted, Status?)>,
+  style: Style,
+  is_apache: Bool,
+) {
+  var lines = "", expected = Map<Address, Rule>()
+  for (from, to, status) in rules {
+    ends: List<Text> = [from.text, to.text]
+    code: List<Text> = if status is some(given) { ["{given.code}"] } else { [] }
+    cells = if is_apache { [Text("Redirect")] + code + ends } else { ends + code }
+    lines.add(style.unless_unclear(from == :with_space or to == :with_space).line(cells))
+    usual = if is_apache { Status.found } else { :moved_permanently }
+    if not expected.has(from.address) {
+      expected[from.address] = Rule { to: to.address, status: status else usual }
+    }
+  }
+
+  pages = "https://example.org/\n/x\n/y\n/a?page=2"
+  expect read_lists(Lists { pages, redirects: lines }).site.rules == expected
 }

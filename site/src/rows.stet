@@ -1,55 +1,75 @@
 // Splits a pasted list into rows and cells, whether it was typed or came from a spreadsheet.
 import csv
+import ./addresses
 
 pub data Row { line: Size, cells: List<Text>, is_words: Bool = false }
 
 // A cell that the row doesn't have is blank.
 pub fn Row.cell(self, column: Int) -> Text { @cells.get(column) else "" }
 
-// The second cell, or all the other words of a row that was split at its spaces.
+// The second cell's words, or all the other words of a row that was split at its spaces.
 pub fn Row.label(self) -> Text {
-  if @is_words { @cells[1..].join(" ") } else { @cell(1) }
+  if @is_words { @cells[1..].join(" ") } else { @cell(1).words().list().join(" ") }
 }
 
 const headings: List<Text> = ["address", "from", "old", "page", "path", "source", "url"]
 
-// Leaves out blank lines, comments, and a first row of column headings.
-pub fn read_rows(text: Str) -> List<Row> {
+// Leaves out blank lines, comments, and a first row of column headings. In a list that
+// `has_titles`, a slash or an arrow may be part of one.
+pub fn read_rows(text: Str, has_titles: Bool = false) -> List<Row> {
+  lines = (text.strip_prefix("\u{feff}") else text).lines()
+
+  // A tab at the end of a line is a stray, unless it's where a spreadsheet had an empty title.
+  keeps_last_tab = has_titles and lines.any(line => line.trim().has('\t'))
   var rows = List<Row>()
-  for index, line in (text.strip_prefix("\u{feff}") else text).lines() {
+  for index, line in lines {
     if line.trim().starts_with("#") { continue }
-    row = read_row(index + 1, line.replace("\u{a0}", " ").trim())
-    if row.cells.any(cell => not cell.is_empty()) { rows.push(row) }
+    spaced = line.replace("\u{a0}", " ")
+    is_tabbed = (if keeps_last_tab { spaced.trim_start() } else { spaced.trim() }).has('\t')
+    var row = read_row(index + 1, spaced.trim(), is_tabbed, has_titles)
+    tidy(edit row.cells, has_titles)
+    if not row.cells.is_empty() { rows.push(row) }
   }
 
   if rows.first() is some(first) and is_heading(first) { _ = rows.remove(0) }
   rows
 }
 
-fn read_row(line: Size, text: Str) -> Row {
-  if text.has('\t') { return Row { line, cells: tidy(split_at(text, '\t')) } }
+fn read_row(line: Size, text: Str, is_tabbed: Bool, has_titles: Bool) -> Row {
+  if is_tabbed { return Row { line, cells: split_at(text, '\t') } }
   words = text.words().list().map(word => Text(word))
-  if is_csv(words) { return Row { line, cells: tidy(csv_cells(text)) } }
-  Row { line, cells: tidy(words), is_words: true }
+  if is_csv(words, has_titles) { return Row { line, cells: csv_cells(text) } }
+  Row { line, cells: words, is_words: true }
 }
 
 fn split_at(text: Str, separator: u8) -> List<Text> {
   text.split(separator).list().map(cell => Text(cell))
 }
 
-fn tidy(cells: [Text]) -> List<Text> {
-  cells.map(cell => Text(cell.trim())).filter(cell => not is_arrow(cell))
+// Drops the empty cells that pad a row, and the arrows that only stand between its cells.
+fn tidy(edit cells: List<Text>, has_titles: Bool) {
+  cells = cells.map(cell => Text(cell.trim()))
+  while cells.last() == "" { _ = cells.pop() }
+  if not has_titles {
+    cells.retain(cell => not is_arrow(cell))
+  } else if cells.size > 2 and is_arrow(cells[1]) {
+    _ = cells.remove(1)
+  }
 }
 
-// An address can have a comma in it, so "/a,b /c" is two addresses with a space between them.
-fn is_csv(words: [Text]) -> Bool {
+// An address can have a comma in it, so "/a,b /c" is two addresses with a space between them. But
+// "/a,News / Events" is a page and its title.
+fn is_csv(words: [Text], has_titles: Bool) -> Bool {
   first = words.first() else return false
-  if first.starts_with(`"`) or first.ends_with(",") { return true }
-  first.has(',')
-    and not (words.get(1) is some(second) and (looks_like_address(second) or is_arrow(second)))
+  if first.starts_with(`"`) or first.contains(`,"`) or first.ends_with(",") { return true }
+  if not first.has(',') { return false }
+  has_titles
+    or not (words.get(1) is some(second) and (looks_like_address(second) or is_arrow(second)))
 }
 
-fn looks_like_address(word: Str) -> Bool { word.starts_with("/") or word.contains("://") }
+fn looks_like_address(word: Str) -> Bool {
+  word.starts_with("/") or word.contains("://") or addresses.is_not_a_page(word)
+}
 
 // A title that was typed may have stray quotes, which CSV doesn't allow.
 fn csv_cells(line: Str) -> List<Text> {

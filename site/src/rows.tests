@@ -21,3 +21,32 @@ test "headings, comments and blank lines are skipped, but still counted" {
 test "a mistyped first row isn't taken for headings" {
   expect cells_of("old-shop /shop") == ["old-shop|/shop"]
 }
+
+fn pages_in(text: Str) -> Text {
+  read_rows(text, has_titles: true).map(row => "{row.cell(0)}|{row.label()}").join(" and ")
+}
+
+test pages_in {
+  "/a,News / Events"    => "/a|News / Events"
+  "/a,Tea → cake"       => "/a|Tea → cake"
+  "/a Tea → cake"       => "/a|Tea → cake"
+  "/a → Tea"            => "/a|Tea"
+  "/a,→"                => "/a|→"
+  "/a\tTea  cake"       => "/a|Tea cake"
+  "/\tHome\n/e f.pdf\t" => "/|Home and /e f.pdf|"
+  "/ Home\n/a Tea\t"    => "/|Home and /a|Tea"
+  "/a,Green tea"        => "/a|Green tea"
+}
+
+test "a quoted cell makes a line CSV, even if it isn't the first" {
+  expect cells_of(`Redirect,"/e f.pdf",https://example.org/b`)
+    == ["Redirect|/e f.pdf|https://example.org/b"]
+}
+
+test "a spreadsheet's padding isn't counted as cells" {
+  expect cells_of("Redirect,/a,/b,,") == ["Redirect|/a|/b"]
+}
+
+test "an address with a comma can have a link that isn't to a page" {
+  expect cells_of("/c,d mailto:ann@example.org") == ["/c,d|mailto:ann@example.org"]
+}
