@@ -49,6 +49,7 @@ These are only tested:
 - Home is `/`, or the first page listed if nothing is at `/`. If home is forwarded, clicks count from where it lands.
 - Menu links and text links both count as clicks. Repeats of a link count once, and `mailto:`, `tel:` and `javascript:` links are ignored. A link to another site isn't broken, but isn't a way out of a dead end.
 - In "Broken links", "Links to old addresses" and the preview's "Links that would break", menu links that point to the same address are one entry, which opens to list their pages. A menu link on just one page names that page. The totals count every link.
+- Blank lines and those that begin with `#` are passed over without a note, and so is a first row of headings such as `Old URL`.
 - Each line is split in its own way. A title keeps its slashes and arrows, and a run of spaces in it is one space. An arrow just after an address only separates it from what follows.
 - Some lines could mean two things. Among pages, `/a,b Tea` is the page `/a`, and anywhere, `/a b.pdf` is two cells. For an address with a comma or a space, or a title that begins with an arrow, split the list by tabs, or write the line as CSV with quotes.
 - A redirect wins over a page at the same address, and the first rule for an address wins over later ones.

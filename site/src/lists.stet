@@ -35,8 +35,9 @@ pub fn read_lists(lists: Lists) -> Reading {
   (pages, links) = (read_rows(lists.pages, has_titles: true), read_rows(lists.links))
 
   // Among pages that are bare paths, a whole URL for the first says which site they're on.
+  first = pages.find_where(row => addresses.parse(row.cell(0)) is not none) else 0
   origin = usual_origin(pages)
-    else usual_origin(pages[..min(1, pages.size)])
+    else usual_origin(pages[..min(first + 1, pages.size)])
     else usual_origin(links)
     else ""
   var reading = Reading { site: Website { origin } }
@@ -129,7 +130,7 @@ fn Reading.add_redirect(edit self, listed: Row, edit new_addresses: List<NewAddr
 
   new_addresses.push(NewAddress { row, from, written: new_address })
 
-  if not row.cell(3).is_empty() {
+  if row.cells.size > 3 {
     fail Remark { message: "What follows the status is ignored, and isn't in the cleaned list." }
   }
 
@@ -145,7 +146,7 @@ fn in_plain_order(row: Row) -> Row {
     return Row { ..row, cells: [row.cell(1), row.cell(2), "302"] }
   }
 
-  Row { ..row, cells: [row.cell(2), row.cell(3), row.cell(1)] }
+  Row { ..row, cells: [row.cell(2), row.cell(3), row.cell(1)] + row.cells[4..] }
 }
 
 fn status_named(word: Str) -> Status? {

@@ -37,9 +37,27 @@ test "a whole URL for the first page says which site the paths are on" {
   expect site.pages.keys() == ["/", "/a", "/b"] and site.landing("/old") == :page("/a")
 }
 
+test "a skipped line isn't the first page" {
+  expect read_lists(Lists { pages: "Our site\nhttps://example.org/\n/a\n/b" }).site.pages.keys()
+    == ["/", "/a", "/b"]
+}
+
 test "a rule's conditions aren't dropped in silence" {
   expect notes_of(Lists { redirects: "/a /b 302 Country=nz" })
     == ["redirects 1: What follows the status is ignored, and isn't in the cleaned list."]
+}
+
+test "conditions get their note after an empty cell, or in Apache's order" {
+  redirects = each("/a,/b,302,,Country=nz", "Redirect 302 /a /b Country=nz")
+  expect notes_of(Lists { redirects })
+    == ["redirects 1: What follows the status is ignored, and isn't in the cleaned list."]
+}
+
+test "a first line that only begins like a heading, or a lone arrow, gets a note" {
+  expect notes_of(Lists { redirects: "old-shop new-shop\n->" }) == [
+    "redirects 1: Skipped. “old-shop” isn't an address such as /about or https://example.org/about.",
+    "redirects 2: Skipped. An address is missing.",
+  ]
 }
 
 test "whole URLs and paths can be mixed" {
@@ -319,4 +337,81 @@ test "redirects are the same however they're split" (
 
   pages = "https://example.org/\n/x\n/y\n/a?page=2"
   expect read_lists(Lists { pages, redirects: lines }).site.rules == expected
+}
+
+// These make good lines and bad ones, but no blank line, comment, heading or mailto: link.
+table Scrap | text: Str {
+  a         | "/a"
+  b         | "/b"
+  c         | "/c"
+  whole     | "https://example.org/c#top"
+  mistyped  | "old-shop"
+  numbered  | "page2"
+  arrow     | "->"
+  quote     | `"/a`
+  status    | "302"
+  menu      | "menu"
+  apache    | "Redirect"
+}
+
+table Ending | text: Str {
+  unix       | "\n"
+  windows    | "\r\n"
+  old_mac    | "\r"
+}
+
+type Scraps = List<Scrap> where 1 <= it.size <= 5
+
+fn read_as(list: ListName, lines: [Text]) -> Reading {
+  var lists = Lists { pages: "https://example.org/a\n/b" }
+  lists.text_of(list) = lines.join("")
+  read_lists(lists)
+}
+
+fn Reading.count_of(self, list: ListName) -> Int {
+  match list {
+    :pages => @site.pages.size
+    :links => @site.links.size
+    :redirects => @site.rules.size
+  }
+}
+
+test "each line adds to the site, or has one note that it was skipped" (
+  drawn: [(Scraps, Style); 5],
+  list: ListName,
+  ending: Ending,
+  has_preface: Bool,
+) {
+  var lines: List<Text> = if has_preface {
+    ["# Exported today{ending.text}", ending.text]
+  } else {
+    []
+  }
+
+  var skipped_lines = List<Int>()
+  for (scraps, style) in drawn {
+    before = read_as(list, lines)
+    line = style.line(scraps.map(scrap => Text(scrap.text))).replace("\n", ending.text)
+    lines.push(line)
+    after = read_as(list, lines)
+    is_repeat = read_as(list, [line]).site.links.any(link => before.site.links.has(link))
+    if after.count_of(list) == before.count_of(list) and not is_repeat {
+      skipped_lines.push(lines.size)
+    }
+
+    skips = after.notes.filter(note => note.list == list and note.message.starts_with("Skipped."))
+    expect skips.map(note => Int(note.line)) == skipped_lines
+  }
+}
+
+test "a rule has a note just when something follows its status" (
+  more: List<Bool>,
+  style: Style,
+  is_apache: Bool,
+) {
+  rule: List<Text> = if is_apache { ["Redirect", "302", "/c", "/a"] } else { ["/c", "/a", "302"] }
+  cells = rule + more.map(is_filled => Text(if is_filled { "Country=nz" } else { "" }))
+  reading = read_as(:redirects, [style.line(cells)])
+  expect reading.site.rules.get("/c") == Rule { to: "/a", status: :found }
+  expect reading.notes.size == Int(more.has(true))
 }

@@ -14,10 +14,15 @@ pub fn Row.label(self) -> Text {
 
 const headings: List<Text> = ["address", "from", "old", "page", "path", "source", "url"]
 
+// Some spreadsheets on a Mac end each line with just a carriage return.
+pub fn lines_of(text: Str) -> List<Text> {
+  text.replace("\r\n", "\n").replace("\r", "\n").lines().map(line => Text(line))
+}
+
 // Leaves out blank lines, comments, and a first row of column headings. In a list that
 // `has_titles`, a slash or an arrow may be part of one.
 pub fn read_rows(text: Str, has_titles: Bool = false) -> List<Row> {
-  lines = (text.strip_prefix("\u{feff}") else text).lines()
+  lines = lines_of(text)
 
   // A tab at the end of a line is a stray, unless it's where a spreadsheet had an empty title.
   keeps_last_tab = has_titles and lines.any(line => line.trim().has('\t'))
@@ -27,8 +32,10 @@ pub fn read_rows(text: Str, has_titles: Bool = false) -> List<Row> {
     spaced = line.replace("\u{a0}", " ")
     is_tabbed = (if keeps_last_tab { spaced.trim_start() } else { spaced.trim() }).has('\t')
     var row = read_row(index + 1, spaced.trim(), is_tabbed, has_titles)
-    tidy(edit row.cells, has_titles)
-    if not row.cells.is_empty() { rows.push(row) }
+    drop_padding(edit row.cells)
+    if row.cells.is_empty() { continue }
+    drop_arrows(edit row.cells, has_titles)
+    rows.push(row)
   }
 
   if rows.first() is some(first) and is_heading(first) { _ = rows.remove(0) }
@@ -46,10 +53,12 @@ fn split_at(text: Str, separator: u8) -> List<Text> {
   text.split(separator).list().map(cell => Text(cell))
 }
 
-// Drops the empty cells that pad a row, and the arrows that only stand between its cells.
-fn tidy(edit cells: List<Text>, has_titles: Bool) {
+fn drop_padding(edit cells: List<Text>) {
   cells = cells.map(cell => Text(cell.trim()))
   while cells.last() == "" { _ = cells.pop() }
+}
+
+fn drop_arrows(edit cells: List<Text>, has_titles: Bool) {
   if not has_titles {
     cells.retain(cell => not is_arrow(cell))
   } else if cells.size > 2 and is_arrow(cells[1]) {
@@ -79,8 +88,10 @@ fn csv_cells(line: Str) -> List<Text> {
 
 fn is_arrow(cell: Str) -> Bool { cell is "->" | "=>" | "→" }
 
+// "Old URL" is a heading, but "old-shop" is a mistyped address, which has to get its note.
 fn is_heading(row: Row) -> Bool {
   name = row.cell(0).lower_ascii()
-  headings.any(heading => name.starts_with(heading))
+  name.split_in(ascii_set(" _-"))
+      .all(word => headings.has(word) or headings.has(word.trim_suffix("s")))
     and not row.cells.any(cell => cell.has('/') or cell.has('.'))
 }

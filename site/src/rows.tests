@@ -50,3 +50,8 @@ test "a spreadsheet's padding isn't counted as cells" {
 test "an address with a comma can have a link that isn't to a page" {
   expect cells_of("/c,d mailto:ann@example.org") == ["/c,d|mailto:ann@example.org"]
 }
+
+test "headings may have several words" {
+  expect cells_of(each("Old URL,New URL", "source_url,target_url", "Pages", "Address\tTitle 1"))
+    == []
+}

@@ -7,6 +7,7 @@ import ../lists { ListName, Lists, Note }
 import ../navigation
 import ../preview
 import ../retirement { Plan }
+import ../rows { lines_of }
 import ../workspace
 import ./parts { Count, ShortList }
 
@@ -133,6 +134,6 @@ fn items_read(list: ListName) -> Int {
 }
 
 fn underlines(text: Str, notes: [Note]) -> List<Mark> {
-  lines = text.lines()
+  lines = lines_of(text)
   notes.map(note => Mark { line: note.line, start: 0, end: lines[note.line - 1].size })
 }

@@ -70,6 +70,14 @@ test "a dropped file replaces its list, unless it isn't text" {
   expect tab.value("List of pages") == "URL,Title\n/,Home\n"
 }
 
+test "a file whose lines end in carriage returns loses none of them" {
+  tab = open_with("")
+  tab.add_file("pages.csv", "text/csv", "# Exported\r/,Home\r/a,Ants\rbees,Bees\r".bytes)
+  tab.drop_files(css("#list-of-pages"), ["pages.csv"])
+  expect tab.texts(css("#list-of-pages h3")) == ["Pages 2"]
+  expect tab.texts(css(".notes strong")) == ["Line 4:"]
+}
+
 test "two tabs that edit different lists keep each other's work" {
   first = open_with("/ Home")
   second = open_tab("/?view=lists")
