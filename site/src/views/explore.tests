@@ -84,3 +84,12 @@ test "a long title fills most of its column, and stays inside it" {
     expect columns[i].x <= label.x and label.x + label.width <= columns[i].x + columns[i].width
   }
 }
+
+test "a link is drawn through its redirects, and as a menu's from either end" {
+  tab = open_with("/ Home\n/a Ants", "/ /old menu\n/ /", "/old /a")
+  tab.click("Explore")
+  expect ends_of(tab, ".chart .as-outgoing.in-menu") == "Home to Ants"
+  expect tab.count(css(".chart .as-outgoing")) == 1
+  tab.click("Stand on Ants")
+  expect ends_of(tab, ".chart .as-incoming.in-menu") == "Home to Ants"
+}

@@ -94,3 +94,23 @@ test "lists that are too large to save can still be explored" {
   tab.click("Explore")
   expect tab.texts(css("#outgoing li")) == ["Apples"]
 }
+
+test "Undo can't erase what another tab has pasted since" {
+  first = open_with("/ Mine")
+  second = open_tab("/?view=lists")
+  first.click("Clear all")
+  second.type("List of pages", "/ Theirs")
+  first.click("Undo")
+  expect first.value("List of pages") == "/ Theirs"
+}
+
+test "opening a file keeps the preview" {
+  tab = open_with("/ Home\n/a Ants")
+  tab.click("Retire")
+  tab.click("Retire or keep Ants")
+  tab.click("Your lists")
+  tab.add_file("links.csv", "text/csv", "/,/a\n".bytes)
+  tab.drop_files(css("#list-of-links"), ["links.csv"])
+  tab.click("Retire")
+  expect tab.texts(css("#broken-links li")) == ["Home to /a"]
+}

@@ -1,4 +1,5 @@
 import test_tabs { css, open_tab }
+import ./steps { open_with }
 
 with test_tabs
 
@@ -58,4 +59,24 @@ test "an old address is followed to wherever it leads" {
     ("/live", "This leads to another site"),
   )
   expect open_tab("/?at={address}").texts(css(".panel h2")) == [heading]
+}
+
+test "what a page would strand is the same by an old address, and nothing if it can't be reached" {
+  (address, pages) = each(("/exhibits/abyss", 2), ("/gala", 0))
+  expect open_tab("/?at={address}").texts(css(".what-if p"))
+    == ["Retiring just this page would strand {pages} pages."]
+}
+
+test "a list that's one too long doesn't hide its last link" {
+  tab = open_with("/ Home", List.filled_by(7, n => "/ /{n}").join("\n"))
+  tab.click("Explore")
+  tab.click("Show 1 more")
+  expect tab.count(css("#outgoing li")) == 7
+}
+
+test "a link opens the same page in a new tab" {
+  tab = open_tab("/")
+  href =
+    tab.attribute(css("#outgoing a", text: "Learn"), "href") else panic("a link has an address")
+  expect open_tab("/{href}").texts(css("#here")) == ["Learn"]
 }

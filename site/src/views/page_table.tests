@@ -19,3 +19,13 @@ test "the table has each page's figures, with the deepest first" {
   tab.click("Ants")
   expect tab.texts(css("#incoming .count")) == ["3", "2", "1"]
 }
+
+test "the columns are named in order, and a page whose links all break is a dead end" {
+  tab = open_with("/ Home", "/ /gone")
+  tab.click("Pages")
+  expect tab.texts(css("thead th")) == [
+    "Page", "Address", "Clicks from home", "Text links in", "Menu links in", "Links out",
+    "Would strand",
+  ]
+  expect tab.texts(css("tbody td")) == ["Home Dead end", "/", "0", "0", "0", "1", "0"]
+}

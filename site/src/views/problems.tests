@@ -79,4 +79,22 @@ test "menu links to old addresses are grouped by where they point, and not where
     "On / /old → /a",
     "On /a /old → /a",
   ]
+  tab.click(css("#forwarded-links summary"))
+  expect tab.texts(css("#forwarded-links details li")) == ["/", "/a"]
+}
+
+test "the summary names the site" {
+  expect open_tab("/").texts(css(".intro h2")) == ["Saltmarsh Aquarium"]
+  (home, name) = each(("/", "Your site"), ("https://www.example.org/", "example.org"))
+  tab = open_with(home)
+  tab.click("Explore")
+  expect tab.texts(css(".intro h2")) == [name]
+}
+
+test "each card has its own count, and a dead end is listed even if it can't be reached" {
+  tab = open_with("/\n/a\n/b\n/c", "/ /a\n/ /x\n/ /1\n/ /2\n/ /3", "/x /x")
+  tab.click("Problems")
+  expect tab.texts(css(".cards .count")) == ["1", "2", "3", "4", "0", "0"]
+  expect tab.texts(css("#dead-ends a")) == ["/a", "/b", "/c"]
+  expect tab.texts(css(".clear h3")) == ["Redirects to nothing 0", "Links to old addresses 0"]
 }

@@ -59,3 +59,25 @@ test "a forward to a page that's also being retired is flagged" {
   tab.click("Add the forwards from the retirement preview")
   expect tab.texts(css("tbody td")) == ["/a", "", "/b No such page", "1"]
 }
+
+test "every rule that runs into a loop is counted, and only notes on redirects are warned of" {
+  tab = open_with("/ Home\nants", redirects: "/in /x\n/x /y\n/y /x\n/old /")
+  tab.click("Redirects")
+  expect tab.texts(css("#changes")) == ["0 chains shortened, and 3 looping rules left out."]
+  expect tab.count(css(".panel .alert")) == 0
+}
+
+test "once the preview forwards nothing, the list is today's again" {
+  tab = open_with("/ Home\n/d Ducks", redirects: "/old /d")
+  tab.click("Retire")
+  tab.click("Retire or keep Ducks")
+  tab.type("Forward Ducks to", "Home")
+  tab.press("enter")
+  tab.click("Redirects")
+  tab.click("Add the forwards from the retirement preview")
+  tab.click("Retire")
+  tab.click("Don't forward Ducks")
+  tab.click("Redirects")
+  expect not tab.is_visible("Add the forwards from the retirement preview")
+  expect tab.texts(css("tbody td")) == ["/old", "", "/d", "1"]
+}

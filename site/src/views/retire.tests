@@ -1,4 +1,4 @@
-import test_tabs { css, open_tab }
+import test_tabs { BrowserTab, css, open_tab }
 import ./steps { open_with }
 
 with test_tabs
@@ -105,4 +105,38 @@ test "a menu link that would break is one entry, which opens to list the pages t
   expect tab.texts(css("#broken-links li")) == ["2 pages to /a, in a menu", "Bees to /a"]
   tab.click(css("#broken-links summary"))
   expect tab.texts(css("#broken-links details li")) == ["Home", "Bees"]
+}
+
+fn todays_figures(tab: BrowserTab) -> List<Text> {
+  var figures = List<Text>()
+  for place in ["at=/", "at=/a", "at=/b", "view=pages", "view=problems", "view=redirects"] {
+    tab.visit("/?{place}")
+    figures.append(tab.texts(css(".figure, .tally, .panel p, .panel li, tbody td")))
+  }
+
+  figures
+}
+
+test "a preview changes no figure or list on the other screens" {
+  tab = open_with("/ Home\n/a Ants\n/b Bees", "/ /old\n/a /b\n/b /", "/old /a")
+  before = todays_figures(tab)
+  expect before.has("Retiring just this page would strand 1 page.")
+  tab.click("Retire")
+  tab.click("Retire or keep Ants")
+  expect tab.texts(css("#stranded.bad p")) == ["1 page would be stranded"]
+  expect todays_figures(tab) == before
+}
+
+test "the preview follows a forward that fails, and leaves out the old dead ends" {
+  tab = open_with("/ Home\n/a Ants\n/b Bees\n/c Crows", "/ /a\n/ /b")
+  tab.click("Retire")
+  tab.click("Retire or keep Ants")
+  tab.type("Forward Ants to", "Bees")
+  tab.press("enter")
+  tab.click("Retire or keep Bees")
+  expect tab.texts(css("#broken-redirects li")) == ["/a → /b"]
+  expect tab.texts(css("#dead-ends li")) == ["Home"]
+  tab.click("Keep Bees")
+  expect tab.texts(css(".retiree p > span")) == ["Retiring Ants", "Forwarding it to Bees"]
+  expect tab.count(css("#broken-redirects, #dead-ends")) == 0
 }
