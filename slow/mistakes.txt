@@ -1,0 +1,87 @@
+# Mistakes in what the screens show, where no claim reaches. Each group names a file in site/src and
+# the tests that have to catch its mistakes. Each line under that is: right code ~> wrong code
+# Some are roundabout, since code that leaves a name unused doesn't compile.
+
+views/summary.stet: views/problems.tests views/lists_editor.tests
+  # The first here and in the next two groups are those that c62262c added tests for.
+  findings.dead_ends.size ~> findings.loops.size
+  findings.loops.size ~> findings.lost_redirects.size
+  findings.broken_links.size ~> findings.broken_links.count(link => link.placement == :text)
+  (note.list, note.line) ~> note.line
+  if origin.is_empty() { ~> if true or origin.is_empty() {
+  if workspace.is_example { return ~> if not workspace.is_example { return
+
+views/redirect_list.stet: views/redirect_list.tests
+  @source.landing(row.from) ~> workspace.today.site.landing(row.from)
+  cleaned.write(@source, ~> cleaned.write(workspace.today.site,
+  Journey(@source, from) ~> Journey(preview.planned.site, from)
+  @wants_plan and @can_use_plan ~> @can_use_plan
+  @wants_plan and @can_use_plan ~> @wants_plan
+  preview.plan.any((_, heir) => heir is not none) ~> not preview.plan.is_empty()
+  row => row.hops is none ~> row => row.hops == 2
+  note.list == :redirects ~> note.line > 0
+
+views/impact_report.stet: views/retire.tests
+  group.placement == :menu ~> group.pages.size > 1
+  from {setback.before} to {setback.after} ~> from {setback.after} to {setback.before}
+  items={impact.dead_ends} ~> items={preview.planned.dead_ends.keys()}
+  total={impact.broken_links.size} ~> total={none}
+  Journey(preview.planned.site, address) ~> Journey { ..Journey(preview.planned.site, address), hops: [] }
+  @stranded > 0 ~> @stranded > 1
+
+views/problems.stet: views/problems.tests
+  items={workspace.findings.unreachable} ~> items={workspace.findings.dead_ends}
+  items={workspace.findings.dead_ends} ~> items={workspace.findings.dead_ends.filter(page => workspace.today.routes.has(page))}
+  total={workspace.findings.broken_links.size} ~> total={none}
+  total={workspace.findings.forwarded_links.size} ~> total={none}
+  total else items.size ~> total else 0
+  not @journey.hops.has(address) ~> address != ring
+  class.clear={items.is_empty()} ~> class.clear={items.size < 2}
+
+views/page_panel.stet: views/page_panel.tests views/retire.tests
+  links={@incoming} ~> links={@incoming.filter(link => link.to == page)}
+  link.placement == placement ~> link.placement != placement
+  connections.incoming(workspace.today.site ~> connections.incoming(preview.planned.site
+  connections.outgoing(workspace.today.site ~> connections.outgoing(preview.planned.site
+  workspace.today.dead_ends ~> preview.planned.dead_ends
+  workspace.today.clicks(page) ~> preview.planned.clicks(page)
+  workspace.today.routes.has(link.from) ~> preview.planned.routes.has(link.from)
+  preview.strands.get(page) else 0 ~> preview.strands.get(page) else 1
+  preview.strands.get(page) ~> preview.strands.get(navigation.address)
+
+views/page_table.stet: views/page_table.tests views/retire.tests
+  take_inventory(workspace.today ~> take_inventory(if false { workspace.today } else { preview.planned }
+  "text_links_in", "Text links in" ~> "text_links_in", "Menu links in"
+  if entry.is_dead_end ~> if entry.links_out == 0
+  "-clicks" ~> "clicks"
+
+views/parts.stet: views/page_panel.tests views/problems.tests
+  if @more > 0 ~> if @more > 1
+  @limit += @more ~> @limit = @more
+  group.pages.size == 1 ~> group.pages.size <= 2
+  href={navigation.to_page(page)} ~> href={navigation.to_page("/")}
+
+views/retire.stet: views/retire.tests
+  scene.retiring(workspace.today, preview.planned ~> scene.retiring(preview.planned, workspace.today
+  <PageLink page={heir}/> ~> <PageLink page={if heir == "" { heir } else { page }}/>
+  on.click={preview.keep(page)} ~> on.click={preview.set_plan(Plan())}
+
+views/depth_map.stet: views/explore.tests
+  group.pages - group.left_out ~> group.left_out
+  curve(from, to, ~> curve(to, from,
+  workspace.today.dead_ends.has(page) ~> not workspace.today.routes.has(page)
+
+views/lists_editor.stet: views/lists_editor.tests
+  note.list == list ~> note.list != list
+  workspace.pasted == lists { ~> workspace.pasted == lists or true {
+  , plan: preview.plan) ~> )
+
+scene.stet: views/explore.tests views/retire.tests
+  stroke: :incoming, placement: link.placement ~> stroke: :incoming
+  is :page(to) and to != page ~> is :page(to) and to == link.to
+  add_last_click(planned, page, :detour) ~> add_last_click(today, page, :detour)
+
+preview.stet: views/retire.tests
+  count_dependents(workspace.today) ~> count_dependents(@planned)
+  Impact(workspace.today, @planned) ~> Impact(@planned, workspace.today)
+  other != page ~> other == page
