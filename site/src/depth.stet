@@ -100,7 +100,19 @@ fn add_all(edit routes: Routes, more: Routes) {
     routes.get(page) == if more.has(page) { more.get(page) } else { (old routes).get(page) }
   }
 
-  for page, route in more { routes[page] = route }
+  for at in 0..more.size {
+    invariant routes.values() == (old routes).values() + more.values()[..at]
+    invariant every page: Address {
+      routes.get(page)
+        == if more.position(page) is some(i) and i < at {
+          more.get(page)
+        } else {
+          (old routes).get(page)
+        }
+    }
+
+    routes[more.key_at(at)] = more.value_at(at)
+  }
 }
 
 // Whether every link from a page has been tried.
