@@ -15,23 +15,22 @@ pub fn Row.label(self) -> Text {
 const headings: List<Text> = ["address", "from", "old", "page", "path", "source", "url"]
 
 // Some spreadsheets on a Mac end each line with just a carriage return.
-pub fn lines_of(text: Str) -> List<Text> {
-  text.replace("\r\n", "\n").replace("\r", "\n").lines().map(line => Text(line))
-}
+pub fn with_line_feeds(text: Str) -> Text { text.replace("\r\n", "\n").replace("\r", "\n") }
 
 // Leaves out blank lines, comments, and a first row of column headings. In a list that
 // `has_titles`, a slash or an arrow may be part of one.
 pub fn read_rows(text: Str, has_titles: Bool = false) -> List<Row> {
-  lines = lines_of(text)
+  plain = with_line_feeds(text).replace("\u{a0}", " ")
+  lines = plain.lines()
 
   // A tab at the end of a line is a stray, unless it's where a spreadsheet had an empty title.
   keeps_last_tab = has_titles and lines.any(line => line.trim().has('\t'))
   var rows = List<Row>()
   for index, line in lines {
-    if line.trim().starts_with("#") { continue }
-    spaced = line.replace("\u{a0}", " ")
-    is_tabbed = (if keeps_last_tab { spaced.trim_start() } else { spaced.trim() }).has('\t')
-    var row = read_row(index + 1, spaced.trim(), is_tabbed, has_titles)
+    trimmed = line.trim()
+    if trimmed.starts_with("#") { continue }
+    is_tabbed = (if keeps_last_tab { line.trim_start() } else { trimmed }).has('\t')
+    var row = read_row(index + 1, trimmed, is_tabbed, has_titles)
     drop_padding(edit row.cells)
     if row.cells.is_empty() { continue }
     drop_arrows(edit row.cells, has_titles)
@@ -50,11 +49,10 @@ fn read_row(line: Size, text: Str, is_tabbed: Bool, has_titles: Bool) -> Row {
 }
 
 fn split_at(text: Str, separator: u8) -> List<Text> {
-  text.split(separator).list().map(cell => Text(cell))
+  text.split(separator).list().map(cell => Text(cell.trim()))
 }
 
 fn drop_padding(edit cells: List<Text>) {
-  cells = cells.map(cell => Text(cell.trim()))
   while cells.last() == "" { _ = cells.pop() }
 }
 
@@ -83,15 +81,14 @@ fn looks_like_address(word: Str) -> Bool {
 // A title that was typed may have stray quotes, which CSV doesn't allow.
 fn csv_cells(line: Str) -> List<Text> {
   rows = csv.rows(line, ',') catch _ { return split_at(line, ',') }
-  rows.flat_map(row => row)
+  rows.flat_map(row => row.map(cell => Text(cell.trim())))
 }
 
 fn is_arrow(cell: Str) -> Bool { cell is "->" | "=>" | "→" }
 
 // "Old URL" is a heading, but "old-shop" is a mistyped address, which has to get its note.
 fn is_heading(row: Row) -> Bool {
-  name = row.cell(0).lower_ascii()
-  name.split_in(ascii_set(" _-"))
-      .all(word => headings.has(word) or headings.has(word.trim_suffix("s")))
+  words = row.cell(0).split_in(ascii_set(" _-")).map(word => word.lower_ascii())
+  words.all(word => headings.has(word) or headings.has(word.trim_suffix("s")))
     and not row.cells.any(cell => cell.has('/') or cell.has('.'))
 }

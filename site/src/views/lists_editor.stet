@@ -7,7 +7,7 @@ import ../lists { ListName, Lists, Note }
 import ../navigation
 import ../preview
 import ../retirement { Plan }
-import ../rows { lines_of }
+import ../rows { with_line_feeds }
 import ../workspace
 import ./parts { Count, ShortList }
 
@@ -134,6 +134,7 @@ fn items_read(list: ListName) -> Int {
 }
 
 fn underlines(text: Str, notes: [Note]) -> List<Mark> {
-  lines = lines_of(text)
+  plain = with_line_feeds(text)
+  lines = plain.lines()
   notes.map(note => Mark { line: note.line, start: 0, end: lines[note.line - 1].size })
 }
