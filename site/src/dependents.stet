@@ -51,8 +51,6 @@ pub proof fn agrees_with_the_preview(before: Survey, after: Survey, plan: Plan, 
     (counts.get(gate) else 0) == impact.stranded.size
   }
 
-  prove is_without(before.site, after.site, gate)
-
   if Impact(before, after) returns impact {
     strands_its_dependents(before, after.site, gate, impact.stranded)
   }
@@ -80,11 +78,12 @@ fn find_gates(survey: Survey) -> List<Int> {
   proof first_guesses_are_fair(survey, gates)
   loop {
     decreases gates.sum()
+
+    // A guess never goes too far, so once no link gets round any, they're all right.
     invariant are_fair_guesses(survey, gates)
 
     guesses = copy gates
     for at, (from, to) in clicks {
-      invariant are_fair_guesses(survey, gates)
       invariant gates.sum() < guesses.sum()
         or (gates == guesses
           and every click in clicks[..at] { passes(guesses, click.0, guesses[click.1]) })

@@ -101,7 +101,6 @@ fn add_all(edit routes: Routes, more: Routes) {
   }
 
   for at in 0..more.size {
-    invariant routes.values() == (old routes).values() + more.values()[..at]
     invariant every page: Address {
       routes.get(page)
         == if more.position(page) is some(i) and i < at {

@@ -65,9 +65,6 @@ pub fn count_behind(gates: [Int]) -> List<Int> {
   }
 
   for page in reverse 1..gates.size {
-    invariant counts.size == gates.size
-    invariant every gate, count in counts { count == carried(gates, page, gate, gates.size) }
-
     counts[gates[page]] += counts[page] + 1
     prove every gate, count in counts { count == carried(gates, page, gate, gates.size) } by {
       carries_on(gates, page, gate, gates.size)

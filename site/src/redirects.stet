@@ -190,6 +190,7 @@ fn merge(met: [Rule]) -> Rule {
 
   var merged = met[0]
   for at in 1..met.size {
+    // The merged rule does the work of the hops so far.
     invariant stands_for(merged, met[..at])
 
     next = met[at]

@@ -6,11 +6,7 @@ proof fn only_home_is_first(survey: Survey, page: Int) {
 
   route = survey.routes.value_at(page)
   first = survey.routes.value_at(0)
-  prove is_route(survey.site, route, survey.routes.key_at(page))
-  prove is_route(survey.site, first, survey.routes.key_at(0))
   prove is_route(survey.site, route[..1], route[0])
-  prove survey.routes.get(route[0]) is some(home) and home.size == 1
-  prove first.size == 1
   redirects.has_one_end(survey.site.rules, survey.site.home, route[0], first[0])
 }
 
@@ -25,9 +21,7 @@ proof fn last_click_goes_deeper(survey: Survey, page: Int) {
     and from < page
     and is_numbered_click(survey, from, page)
 
-  prove is_route(survey.site, route, survey.routes.key_at(page))
   prove is_route(survey.site, route[..route.size - 1], route[route.size - 2])
-  prove survey.routes.get(route[route.size - 2]) is some(shorter) and shorter.size < route.size
 }
 
 // Whether every route to one numbered page goes through another.
@@ -117,14 +111,6 @@ proof fn home_needs_no_other(survey: Survey, gate: Int) {
   claim gate == 0
 
   only_home_is_first(survey, 0)
-  if gate != 0 {
-    shows_way_round(
-      survey.site,
-      survey.routes.key_at(gate),
-      survey.routes.value_at(0),
-      survey.routes.key_at(0),
-    )
-  }
 }
 
 proof fn first_guesses_are_fair(survey: Survey, gates: [Int]) {
@@ -160,7 +146,6 @@ proof fn moved_guess_is_fair(survey: Survey, gates: [Int], from: Int, to: Int, m
   claim is_fair(survey, to, moved)
 
   a_click_is_fair(survey, from, to)
-  prove is_fair(survey, to, gates[to])
   prove every gate in 0..gates.size {
     if gate != to and needs(survey, to, gate) { needs(survey, moved, gate) }
   } by {
@@ -181,7 +166,6 @@ proof fn no_way_round(survey: Survey, gates: [Int], route: [Address], page: Int,
   if route.size == 1 {
     only_home_is_first(survey, page)
   } else if page != gate and survey.routes.position(route[route.size - 2]) is some(from) {
-    prove is_numbered_click(survey, from, page)
     passes_on(gates, from, gates[page], gate)
     no_way_round(survey, gates, route[..route.size - 1], from, gate)
   }
@@ -202,8 +186,6 @@ proof fn gates_are_exact(survey: Survey, gates: [Int], page: Int, gate: Int) {
   require 0 <= page < gates.size and 0 <= gate < gates.size
   claim (page != gate and passes(gates, page, gate))
     == depends_on(survey.site, survey.routes.key_at(page), survey.routes.key_at(gate))
-
-  prove is_route(survey.site, survey.routes.value_at(page), survey.routes.key_at(page))
 
   if needs(survey, page, gate) { passes_what_it_needs(survey, gates, page, gate, gate) }
   prove every route: List<Address> {
@@ -242,7 +224,6 @@ proof fn unreached_has_none(survey: Survey, gate: Address) {
 
   prove every page, route in survey.routes { can_avoid(survey.site, gate, page) } by {
     reaches_each_step(survey, route, page)
-    shows_way_round(survey.site, gate, route, page)
   }
 }
 
@@ -255,17 +236,6 @@ spec fn is_without(before: Website, after: Website, gate: Address) -> Bool {
     and every link: Link {
       after.links.has(link) == (before.links.has(link) and link.from != gate)
     }
-}
-
-proof fn keeps_other_clicks(
-  before: Website,
-  after: Website,
-  gate: Address,
-  from: Address,
-  to: Address,
-) {
-  require is_without(before, after, gate)
-  claim is_click(after, from, to) == (is_click(before, from, to) and from != gate and to != gate)
 }
 
 // The routes that outlast a page are just those that went round it.
@@ -282,8 +252,6 @@ proof fn keeps_ways_round(
   prove every i in 1..route.size {
     is_click(after, route[i - 1], route[i])
       == (is_click(before, route[i - 1], route[i]) and route[i - 1] != gate and route[i] != gate)
-  } by {
-    keeps_other_clicks(before, after, gate, route[i - 1], route[i])
   }
 }
 
@@ -296,8 +264,6 @@ proof fn is_stranded_if_dependent(before: Website, after: Website, gate: Address
   } by {
     keeps_ways_round(before, after, gate, route, page)
   }
-
-  prove can_reach(after, page) == can_avoid(before, gate, page)
 }
 
 proof fn strands_its_dependents(
