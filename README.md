@@ -9,6 +9,8 @@ It's written in Stet, whose pages are experimental.
     stet prove          # proves the claims
     stet release        # writes the site to site/dist
 
+After changing a screen or its tests, run `slow/plant_mistakes.py`. It takes several minutes, and checks that the tests still catch each planted mistake.
+
 ## Using it
 
 It opens on an invented aquarium's site.
@@ -28,21 +30,33 @@ It opens on an invented aquarium's site.
 
 ## The rules
 
-These are proved for any set of pages, links and redirects, in the files of site/src that are named. Following a redirect is proved to finish. The other proofs are about the answers that are given.
+These are proved for any set of pages, links and redirects, in the files of site/src that are named.
 
-- **Click depth is the fewest working links from home, and redirects add no clicks.** A page's route works, and no route is shorter. A page is called unreachable just when it has no route (depth.stet, survey.stet).
+- **Click depth is the fewest working links from home, and redirects add no clicks.** A page's route works, and no route is shorter (depth.stet, survey.stet).
 - **Shortening a chain never changes its final destination.** Each cleaned rule gets there in one hop, and only the rules that loop are left out (redirects.stet).
-- **A looping redirect is reported, and never counts as a working link.** Nothing else is reported as a loop (findings.stet, website.stet).
-- A page is stranded just when it's kept, could be reached before, and can't be afterward (retirement.stet).
-- A dead end is just a page with no working link to another page (website.stet). A page's incoming links are just those on other pages that end up there (connections.stet).
+- **A looping redirect is reported, and never counts as a working link.** Nothing else is reported as a loop. A link that loops is always among the broken links, and never among those that get there (findings.stet, website.stet).
+- A shortened rule has its last hop's query, and the latest fragment. It's permanent just when every hop was, and sends a posted form on (307 or 308) just when every hop did. If its hops agree on a status, it has that one (redirects.stet). The cleaned list has a row for each such rule, with all of those in its cells (cleaned.stet).
+- The unreachable pages are just those with no route, and the dead ends are just those with no working link to another page. Neither list has a page twice (findings.stet).
+- The broken links are just those that loop, or end at an address on the site that has no page. The redirects to nothing are just those that end at such an address, and the links to old addresses are just the forwarded ones that aren't broken (findings.stet).
+- In a preview, a page is stranded just when it's kept, could be reached before, and can't be afterward. Its other lists have just the pages that would lie deeper, with both depths, and the dead ends, broken links and broken redirects that would be new (retirement.stet).
+- The "would strand" count beside a page, which a faster method finds, is the number that the preview strands if that page alone is retired and isn't forwarded (dependents.stet, gates.stet).
+- A page's incoming links are just those on other pages that end up there (connections.stet). The table has a row for each page, with its own depth and counts of links (inventory.stet).
+
+The proofs stop here:
+
+- They begin once the text has been read, and end at the values that the screens are given.
+- They're about the answers that are given, and don't rule out a panic. Following a redirect is proved to finish, and so is the search behind "would strand". The search for routes isn't.
+- The claims share two things with the code: whether a whole URL is on your site, and which statuses are permanent or send a form on. It's proved that a path is never taken for another site's.
 
 These are only tested:
 
-- Reading the pasted text, including which spellings are the same address. On generated lists, an address leads to the same place from a link as from a redirect, and a loop is a loop however its hops spell the site's name.
-- Writing the cleaned rules as text, and their statuses, queries and fragments. Generated lists are written and read back, and then have no loop or chain, and end where they did.
-- The "would strand" count beside each page, which a faster method finds. It's compared with the proved preview on generated sites.
-- The lists of broken links, broken redirects, links to old addresses, new dead ends and pages that would lie deeper, and how looping addresses and menu links are grouped.
-- Everything that's drawn, searched or saved.
+- Those two shared things, on generated lists.
+- Reading the pasted text. Generated lists give the site and titles that they were written from, whether they're split by spaces, tabs or commas. Each line adds to the site, repeats a link, or has a note that it was skipped. An address leads to the same place from a link as from a redirect, and a loop is a loop however its hops spell the site's name.
+- Joining the cleaned list's cells into plain text or CSV. A model of a browser gets the same address, query, fragment, caching and form from the written list as from the pasted one. Pasted back in, the list has no loop or chain, and each rule ends where it did.
+- How looping addresses and menu links are grouped, and so the number of loops. A page's list of links out, and the pages that are suggested for retiring.
+- Everything that's drawn, searched or saved, including whether a screen shows today's site or the preview's. slow/mistakes.txt has mistakes to plant in the screens, and their tests catch each one.
+
+No rule relies on a check at run time.
 
 ## Where the brief was silent
 
@@ -56,7 +70,7 @@ These are only tested:
 - Capitals and a final slash matter in a path. A fragment doesn't, and a query matters only if the lists name it.
 - A link, or a redirect's new address, is forgiven `http` or `www`: it means your site's own address, unless the lists name it just as written, as a page or as an old address. The cleaned list writes it as any other on the site, with its query and fragment. Old addresses are read as written. Any other host, even a subdomain, is another site.
 - Paths and whole URLs can be mixed. If the lists don't say which site they're on, whole URLs in links and redirects count as another site's. To name your own, write the first page as a whole URL. A note says so on the first line of each list where such a URL's path is an old address, or a listed page other than `/`.
-- A shortened rule is temporary if any of its hops was. It keeps the last hop's query, and the latest fragment. A chain that ends at a missing page stays in the cleaned list, and is flagged.
+- A shortened rule is temporary if any of its hops was, and doesn't send a form on unless they all did, so a 301 and a 307 make a 302. It keeps the last hop's query, and the latest fragment. A chain that ends at a missing page stays in the cleaned list, and is flagged.
 
 ## Limits
 
