@@ -415,3 +415,11 @@ test "a rule has a note just when something follows its status" (
   expect reading.site.rules.get("/c") == Rule { to: "/a", status: :found }
   expect reading.notes.size == Int(more.has(true))
 }
+
+test "the usual port, a dot segment or a needless escape doesn't hide a loop or a page" {
+  to = each("https://example.org:443/~ann", "http://example.org:80/~ann", "/a/../~ann", "/%7Eann")
+  looped = read_lists(Lists { pages: "https://example.org/", redirects: "/~ann {to}" }).site
+  expect looped.landing("/~ann") == :looping
+  linked = read_lists(Lists { pages: "https://example.org/\n/~ann", links: "/ {to}" }).site
+  expect linked.landing(linked.links[0].to) == :page("/~ann")
+}
