@@ -26,3 +26,55 @@ test "only paths and web URLs are addresses" {
 test "an address reads back as itself" (text: Text) {
   if address_in("/{text}") is some(address) { expect address_in(address) == address }
 }
+
+// These are the ways that RFC 3986 gives, in section 6.2, to write one address differently.
+type Escape = plain | upper | lower
+
+table Detour | text: Str {
+  direct     | ""
+  here       | "/."
+  and_back   | "/x/.."
+  escaped    | "/x/%2e%2E"
+}
+
+data Respelling { is_shouted: Bool, has_port: Bool, detour: Detour, escapes: [Escape; 5] }
+
+table Server | origin: Str                | implied_port: Str {
+  secure     | "https://example.org"      | ":443"
+  plain      | "http://example.org"       | ":80"
+  secure_80  | "https://example.org:80"   | ""
+  plain_443  | "http://example.org:443"   | ""
+  staging    | "https://example.org:8443" | ""
+}
+
+// A server can tell any of these from the others.
+const paths: List<Text> = [
+  "/", "/a", "/A", "/a/", "//a", "/a/b", "/a%2Fb", "/%2561", "/~a-1_.b", "/é",
+]
+
+fn respell(server: Server, path: Str, how: Respelling) -> Text {
+  var text: Text = if how.is_shouted { server.origin.upper_ascii() } else { server.origin }
+  if how.has_port { text.add(server.implied_port) }
+  for letter in path.chars {
+    if letter == '/' { text.add(how.detour.text) }
+    escape = if letter == '/' or path.has('%') { Escape.plain } else { how.escapes[text.size % 5] }
+    escaped = "{letter}".bytes.map(byte => "%{Int(byte).hex(2)}").join("")
+    text.add(match escape {
+      :plain => "{letter}"
+      :upper => escaped.upper_ascii()
+      :lower => escaped.lower_ascii()
+    })
+  }
+
+  text
+}
+
+test "every spelling of an address is read as that address, and no other" (
+  server: Server,
+  how: Respelling,
+) {
+  for path in paths {
+    address = server.origin + path.replace("é", "%C3%A9")
+    expect parse(respell(server, path, how))?.address("") == address
+  }
+}

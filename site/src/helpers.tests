@@ -36,13 +36,14 @@ pub fn generated_site(links: [(Spot, Spot)], rules: [(Spot, Spot)]) -> Website {
   )
 }
 
-// The first five are ways to write the site https://example.org.
+// The first six are ways to write the site https://example.org.
 pub table Host | origin: Str                | is_own: Bool {
   unsaid       | ""                         | true
   usual        | "https://example.org"      | true
   http         | "http://example.org"       | true
   www          | "https://www.example.org"  | true
   http_www     | "http://www.example.org"   | true
+  with_port    | "https://example.org:443"  | true
   shop         | "https://shop.example.org" | false
 }
 
