@@ -12,10 +12,12 @@ pub fn parse(text: Str) -> Written? {
   parts = try url.parse(escaped)
   origin = try origin_of(parts)
   if origin.is_empty() and not parts.path.starts_with("/") { return none }
+  path = url.remove_dot_segments(without_needless_escapes(parts.path))
+  if origin.is_empty() and path.starts_with("//") { return none }
 
   Written {
     origin,
-    path: if parts.path.is_empty() { "/" } else { parts.path },
+    path: if path.is_empty() { "/" } else { path },
     query: parts.query.map(query => "?{query}") else "",
     fragment: parts.fragment.map(fragment => "#{fragment}") else "",
   }
@@ -30,8 +32,32 @@ fn origin_of(parts: url.Parts) -> Text? {
   if parts.raw_scheme is none and parts.raw_host is none { return "" }
   scheme = parts.normalized_scheme() else "https"
   if scheme != "http" and scheme != "https" { return none }
-  port = parts.port.map(number => ":{number}") else ""
+  usual_port: u16 = if scheme == "http" { 80 } else { 443 }
+  port = if parts.port is some(number) and number != usual_port { ":{number}" } else { "" }
   "{scheme}://{try parts.normalized_host()}{port}"
+}
+
+// These mean the same whether or not they're escaped. Others may not, as %2F and a slash don't.
+const unreserved = ascii_set_where(c => c is 'a'..='z' | 'A'..='Z' | '0'..='9' | '-' | '.' | '_' | '~')
+
+fn without_needless_escapes(path: Str) -> Text {
+  pieces = path.split('%').list()
+  var plain = Text(pieces[0])
+  for piece in pieces[1..] {
+    if escaped_byte(piece) is some(byte) and unreserved.has(byte) {
+      plain.add("{Char(byte)}{piece[2..]}")
+    } else {
+      plain.add("%{piece}")
+    }
+  }
+
+  plain
+}
+
+// What an escape stands for, given the text after its %.
+fn escaped_byte(text: Str) -> u8? {
+  digits = text.first_bytes(2)
+  if digits.size < 2 { none } else { u8.of(try digits.parse_digits(16)) }
 }
 
 fn upper_escapes(text: Str) -> Text {
