@@ -109,3 +109,15 @@ test "a browser gets the same from the written list as from the pasted one" (
     }
   }
 }
+
+test "a stray % or a second # in a destination is left as it is" {
+  to = each("/new?code=50%off", "/new#50%off", "https://app.example/#/help#fees")
+  expect write(site_with("/old {to}"), :plain) == "/old\t{to}\t301\n"
+}
+
+test "a destination's user name and password aren't dropped in silence" {
+  reading =
+    read_lists(Lists { pages: two_pages, redirects: "/old https://guest:hi@files.example/" })
+  expect reading.notes.map(note => note.message)
+    == ["The user name or password before @ is ignored, and isn't in the cleaned list."]
+}
