@@ -121,3 +121,34 @@ test "a destination's user name and password aren't dropped in silence" {
   expect reading.notes.map(note => note.message)
     == ["The user name or password before @ is ignored, and isn't in the cleaned list."]
 }
+
+// Pieces of a query or a fragment. Only those that can't be sent as they are may change.
+table Piece | pasted: Str | sent: Str {
+  word      | "off"       | "off"
+  half_hex  | "aZ"        | "aZ"
+  percent   | "%"         | "%"
+  escape    | "%2F%41"    | "%2F%41"
+  question  | "?"         | "?"
+  hash      | "#"         | "#"
+  marks     | "&=+,;'@[]" | "&=+,;'@[]"
+  dots      | "/../"      | "/../"
+  host      | "//A.b:443" | "//A.b:443"
+  space     | "x y"       | "x%20y"
+  accent    | "é"         | "%C3%A9"
+}
+
+test "a rule with one hop is written as it was pasted, or has a note" (
+  place: Choice,
+  has_login: Bool,
+  has_query: Bool,
+  pieces: List<Piece>,
+) {
+  address = ["/new", "/Gone/", "http://www.other.example:8080/A%2Fb;c"][place]
+  mark = if has_query { "?" } else { "#" }
+  pasted = address.replace("//", if has_login { "//guest@" } else { "//" })
+  tail = pieces.map(piece => piece.pasted).join("")
+  reading = read_lists(Lists { pages: two_pages, redirects: "/old\t{pasted}{mark}{tail}" })
+  sent = pieces.map(piece => piece.sent).join("")
+  expect write(reading.site, :plain) == "/old\t{address}{mark}{sent}\t301\n"
+  expect reading.notes.size == Int(pasted != address)
+}
