@@ -52,7 +52,7 @@ These are only tested:
 
 - Those two shared things, on generated lists.
 - Reading the pasted text. Generated lists give the site and titles that they were written from, whether they're split by spaces, tabs or commas. Apart from those that are passed over, as said below, each line adds to the site, repeats a link, or has a note that it was skipped. An address leads to the same place from a link as from a redirect, and a loop is a loop however its hops spell the site's name.
-- Joining the cleaned list's cells into plain text or CSV. A model of a browser gets the same address, query, fragment, caching and form from the written list as from the pasted one. Pasted back in, the list has no loop or chain, and each rule ends where it did.
+- Joining the cleaned list's cells into plain text or CSV. A model of a browser gets the same address, query, fragment, caching and form from the written list as from the pasted one. A destination's query and fragment come out as they were pasted, apart from what has to be escaped. Pasted back in, the list has no loop or chain, and each rule ends where it did.
 - How looping addresses and menu links are grouped, and so the number of loops. A page's list of links out, and the pages that are suggested for retiring.
 - Everything that's drawn, searched or saved, including whether a screen shows today's site or the preview's. slow/mistakes.txt has mistakes to plant in the screens, and their tests catch each one.
 

@@ -3,7 +3,7 @@ import url
 import ./redirects { Address }
 
 // The origin is empty for a bare path. The query and the fragment have their ? and #.
-pub data Written { origin: Text, path: Text, query: Text, fragment: Text }
+pub data Written { origin: Text, path: Text, query: Text, fragment: Text, has_login: Bool }
 
 // Accepts a path or a web URL. Case and a final slash are kept, since servers tell those apart, and
 // many redirects exist only to correct them.
@@ -19,7 +19,8 @@ pub fn parse(text: Str) -> Written? {
     origin,
     path: if path.is_empty() { "/" } else { path },
     query: parts.query.map(query => "?{query}") else "",
-    fragment: parts.fragment.map(fragment => "#{fragment}") else "",
+    fragment: text.cut('#').1.map(fragment => "#{escape_fragment(fragment)}") else "",
+    has_login: parts.userinfo is not none,
   }
 }
 
@@ -64,11 +65,25 @@ fn upper_escapes(text: Str) -> Text {
   pieces = text.split('%').list()
   var upper = Text(pieces[0])
   for piece in pieces[1..] {
-    digits = piece.first_bytes(2)
+    digits = if escaped_byte(piece) is none { "" } else { piece[..2] }
     upper.add("%{digits.upper_ascii()}{piece[digits.size..]}")
   }
 
   upper
+}
+
+// A browser escapes only these, and a page's script would notice a %23 in place of a second #.
+fn escape_fragment(fragment: Str) -> Text {
+  var escaped = ""
+  for byte in fragment.bytes {
+    if byte is '!'..='~' and byte is not '"' | '<' | '>' | '`' {
+      escaped.push(byte)
+    } else {
+      escaped.add("%{byte.hex(2).upper_ascii()}")
+    }
+  }
+
+  escaped
 }
 
 // The address with no query. It's a path if it's on the site whose origin is given.

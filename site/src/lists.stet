@@ -130,6 +130,11 @@ fn Reading.add_redirect(edit self, listed: Row, edit new_addresses: List<NewAddr
 
   new_addresses.push(NewAddress { row, from, written: new_address })
 
+  if new_address.has_login {
+    message = "The user name or password before @ is ignored, and isn't in the cleaned list."
+    @note(:redirects, row, Remark { message })
+  }
+
   if row.cells.size > 3 {
     fail Remark { message: "What follows the status is ignored, and isn't in the cleaned list." }
   }
