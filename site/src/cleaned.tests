@@ -152,3 +152,23 @@ test "a rule with one hop is written as it was pasted, or has a note" (
   expect write(reading.site, :plain) == "/old\t{address}{mark}{sent}\t301\n"
   expect reading.notes.size == Int(pasted != address)
 }
+
+test "a host isn't taken for the site because it has more of the pages" {
+  first = each("https://example.org/", "/")
+  site = read_lists(Lists {
+    pages: "{first}\nhttps://cdn.example/1.pdf\nhttps://cdn.example/2.pdf",
+    redirects: "/old https://cdn.example/1.pdf",
+  }).site
+
+  expect write(site, :plain) == "/old\thttps://cdn.example/1.pdf\t301\n"
+}
+
+test "a host isn't taken for the site because it has more of the links" {
+  site = read_lists(Lists {
+    pages: "/\n/a\nhttps://shop.example/",
+    links: "https://shop.example/ /a",
+    redirects: "/old https://shop.example/",
+  }).site
+
+  expect write(site, :plain) == "/old\thttps://shop.example/\t301\n"
+}
