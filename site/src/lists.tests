@@ -423,3 +423,34 @@ test "the usual port, a dot segment or a needless escape doesn't hide a loop or 
   linked = read_lists(Lists { pages: "https://example.org/\n/~ann", links: "/ {to}" }).site
   expect linked.landing(linked.links[0].to) == :page("/~ann")
 }
+
+table Neighbor | origin: Str {
+  blog         | "https://blog.example.org"
+  files        | "https://cdn.example"
+  lookalike    | "https://ample.org"
+}
+
+test "however many pages other hosts have, they leave the site's own as they were" (
+  others: List<(Neighbor, Spot)>,
+  is_named_by_page: Bool,
+  is_named_by_link: Bool,
+) {
+  whole = "https://example.org/"
+  var lists = Lists {
+    pages: "{if is_named_by_page { whole } else { "/" }}\n/1\n",
+    links: "{if is_named_by_link { whole } else { "/" }} /1\n",
+  }
+
+  var pages = Set<Address>()
+  for (host, spot) in others {
+    page = host.origin + helpers.address_of(spot)
+    pages.add(page)
+    lists.pages.add("{page}\n")
+    lists.links.add("{page} {page}\n")
+  }
+
+  site = read_lists(lists).site
+  expect site.origin
+    == if is_named_by_page or is_named_by_link { "https://example.org" } else { "" }
+  expect site.home == "/" and site.pages.keys() == [Text("/"), "/1"] + pages.keys()
+}
