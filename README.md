@@ -69,7 +69,8 @@ No rule relies on a check at run time.
 - A redirect wins over a page at the same address, and the first rule for an address wins over later ones.
 - Capitals and a final slash matter in a path. A fragment doesn't, and a query matters only if the lists name it. The usual port (`:443`, or `:80` with `http`), a segment such as `/../` and a needless escape such as `%7E` for `~` don't make another address.
 - A link, or a redirect's new address, is forgiven `http` or `www`: it means your site's own address, unless the lists name it just as written, as a page or as an old address. The cleaned list writes it as any other on the site, with its query and fragment. Old addresses are read as written. Any other host, even a subdomain, is another site.
-- Paths and whole URLs can be mixed. If the lists don't say which site they're on, whole URLs in links and redirects count as another site's. To name your own, write the first page as a whole URL. A note says so on the first line of each list where such a URL's path is an old address, or a listed page other than `/`.
+- The site is the one that the first page is on, however many pages other hosts have. But if that's a subdomain, as in a sorted list, and its main domain has more of the pages, it's the main domain. If the first page is a path, the links name the site when most of the pages that they're on are written whole there, and listed as paths.
+- Paths and whole URLs can be mixed. If the lists don't say which site they're on, whole URLs in links and redirects count as another site's. To name your own, write the first page as a whole URL. A note says so on the first line of each list where such a URL's path is an old address, or a listed page other than `/`, and on the first page if most of the pages are on one such host.
 - A shortened rule is temporary if any of its hops was, and doesn't send a form on unless they all did, so a 301 and a 307 make a 302. It keeps the last hop's query, and the latest fragment. A chain that ends at a missing page stays in the cleaned list, and is flagged.
 
 ## Limits

@@ -97,6 +97,11 @@ pub fn Written.address(self, site_origin: Str) -> Address { @bare_address(site_o
 // Whether two origins differ by no more than http or https, and www.
 pub fn is_same_site(origin: Str, other: Str) -> Bool { domain(origin) == domain(other) }
 
+// Whether an origin is on another's site, or on a subdomain of it.
+pub fn is_within(origin: Str, other: Str) -> Bool {
+  is_same_site(origin, other) or domain(origin).ends_with(".{domain(other)}")
+}
+
 // One of the site's own addresses is a whole URL if it's listed with http or www, or has a doubled
 // slash.
 pub fn is_on_site(address: Str, site_origin: Str) -> Bool {

@@ -33,13 +33,8 @@ pub type Reading {
 
 pub fn read_lists(lists: Lists) -> Reading {
   (pages, links) = (read_rows(lists.pages, has_titles: true), read_rows(lists.links))
-
-  // Among pages that are bare paths, a whole URL for the first says which site they're on.
-  first = pages.find_where(row => addresses.parse(row.cell(0)) is not none) else 0
-  origin = usual_origin(pages)
-    else usual_origin(pages[..min(first + 1, pages.size)])
-    else usual_origin(links)
-    else ""
+  listed = leading_addresses(pages)
+  origin = origin_from_pages(listed) else origin_from_links(links, listed) else ""
   var reading = Reading { site: Website { origin } }
 
   // The redirects come first, because a server applies them before it looks for a page.
@@ -54,6 +49,11 @@ pub fn read_lists(lists: Lists) -> Reading {
     reading.add_page(row) catch remark { reading.note(:pages, row, remark) }
   }
 
+  // A host that has most of the pages may be the site, or may only keep its files.
+  if origin.is_empty() and usual_origin(listed) is some(host) {
+    reading.note(:pages, pages[0], taken_for_another_site(host))
+  }
+
   // Where a redirect or a link points depends on all of the pages and old addresses.
   for new_address in new_addresses { reading.aim_redirect(new_address) }
   for row in links {
@@ -61,7 +61,7 @@ pub fn read_lists(lists: Lists) -> Reading {
   }
 
   reading.site.links = Set.of(reading.site.links).map(link => link)
-  if not reading.knows("/") { reading.site.home = first_address(pages, origin) else "/" }
+  if not reading.knows("/") { reading.site.home = listed.first()?.address(origin) else "/" }
 
   reading
 }
@@ -79,19 +79,37 @@ fn Reading.knows(self, address: Str) -> Bool {
   @site.pages.has(address) or @site.rules.has(address)
 }
 
-// The origin that most rows begin with, or none if most are bare paths.
-fn usual_origin(rows: [Row]) -> Text? {
-  var counts = Map<Text, Int>()
-  for cell in Set.of(rows.map(row => row.cell(0))) {
-    if addresses.parse(cell) is some(written) { counts.get_or_insert(written.origin, 0) += 1 }
-  }
-
-  origin = try counts.keys().min_by(origin => -counts[origin])
-  if origin.is_empty() { none } else { origin }
+// The addresses that the rows begin with.
+fn leading_addresses(rows: [Row]) -> List<Written> {
+  Set.of(rows.map(row => row.cell(0))).keys().filter_map(cell => addresses.parse(cell))
 }
 
-fn first_address(rows: [Row], origin: Str) -> Address? {
-  rows.filter_map(row => addresses.parse(row.cell(0))).first()?.address(origin)
+// A whole URL for the first page names the site. The other pages can only settle whether that has
+// http or www, or show that the first is on a subdomain of it, as in a sorted list.
+fn origin_from_pages(pages: [Written]) -> Text? {
+  first = try pages.first()
+  if first.origin.is_empty() { return none }
+  own = pages.filter(
+    page => page.origin.is_empty() or addresses.is_within(first.origin, page.origin)
+  )
+  usual_origin(own) else first.origin
+}
+
+// The links name the site if they're on whole URLs for pages that are listed only as paths.
+fn origin_from_links(links: [Row], pages: [Written]) -> Text? {
+  listed = Set.of(pages.map(page => page.address("")))
+  usual_origin(leading_addresses(links).filter(from => {
+    is_listed_whole = not from.origin.is_empty() and listed.has(from.address(""))
+    listed.has(from.address(from.origin)) and not is_listed_whole
+  }))
+}
+
+// The commonest origin, or none if bare paths are commoner.
+fn usual_origin(among: [Written]) -> Text? {
+  var counts = Map<Text, Int>()
+  for written in among { counts.get_or_insert(written.origin, 0) += 1 }
+  origin = try counts.keys().min_by(origin => -counts[origin])
+  if origin.is_empty() { none } else { origin }
 }
 
 fn parse(cell: Str) -> Written {
@@ -216,8 +234,12 @@ fn Reading.note_if_doubtful(edit self, list: ListName, row: Row, written: Writte
   if @knows(to) or not is_familiar { return }
 
   @doubted.add(list)
+  @note(list, row, taken_for_another_site(to))
+}
+
+fn taken_for_another_site(address: Str) -> Remark {
   advice = "To name your own, write the first page as a whole URL."
-  @note(list, row, Remark { message: "{to} was taken for another site. {advice}" })
+  Remark { message: "{address} was taken for another site. {advice}" }
 }
 
 fn placement_named(word: Str) -> Placement? {

@@ -454,3 +454,15 @@ test "however many pages other hosts have, they leave the site's own as they wer
     == if is_named_by_page or is_named_by_link { "https://example.org" } else { "" }
   expect site.home == "/" and site.pages.keys() == [Text("/"), "/1"] + pages.keys()
 }
+
+test "a path above a list of whole URLs gets a note, until the site is named" {
+  rest = "https://example.org/a\nhttps://example.org/b"
+  expect doubted_lines(Lists { pages: "/\n{rest}" }) == "pages 1"
+  expect doubted_lines(Lists { pages: "https://example.org/\n{rest}" }) == ""
+}
+
+test "the site has http or www if most of its own pages do" {
+  own = "http://example.org/\nhttps://www.example.org/\nhttps://www.example.org/a\n"
+  files = List.filled_by(3, n => "https://cdn.example/{n}.pdf\n").join("")
+  expect read_lists(Lists { pages: own + files }).site.origin == "https://www.example.org"
+}
