@@ -53,3 +53,12 @@ test "retiring a page that's listed with www breaks what points to it" {
   impact = Impact(Survey(site), Survey(retire(site, plan)))
   expect impact.broken_links == site.links and impact.broken_redirects == ["/old"]
 }
+
+test "retiring a page that's listed on another host breaks what points to it" {
+  cart = "https://shop.example.org/cart"
+  site = site_of("/ {cart}", "/>{cart}", "/basket>{cart}")
+  var plan = Plan()
+  plan[cart] = none
+  impact = Impact(Survey(site), Survey(retire(site, plan)))
+  expect impact.broken_links == site.links and impact.broken_redirects == ["/basket"]
+}
