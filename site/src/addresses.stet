@@ -39,7 +39,8 @@ fn origin_of(parts: url.Parts) -> Text? {
 }
 
 // These mean the same whether or not they're escaped. Others may not, as %2F and a slash don't.
-const unreserved = ascii_set_where(c => c is 'a'..='z' | 'A'..='Z' | '0'..='9' | '-' | '.' | '_' | '~')
+const unreserved =
+  ascii_set_where(c => c is 'a'..='z' | 'A'..='Z' | '0'..='9' | '-' | '.' | '_' | '~')
 
 fn without_needless_escapes(path: Str) -> Text {
   pieces = path.split('%').list()

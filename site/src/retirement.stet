@@ -1,5 +1,5 @@
 // What the site would be like without some of its pages.
-import ./redirects { Address, Rule }
+import ./redirects { Address, Rule, ends_at }
 import ./survey { Survey, can_reach, is_depth }
 import ./website { Link, Website, is_broken, is_dead_end }
 
@@ -58,6 +58,13 @@ spec fn is_setback(before: Website, after: Website, change: Setback) -> Bool {
     and change.after > change.before
 }
 
+// Whether an address that worked would end where a page used to be, on whichever host.
+spec fn is_left_dangling(before: Website, after: Website, address: Address) -> Bool {
+  not is_broken(before, address) and any end: Address {
+    ends_at(after.rules, address, end) and before.pages.has(end) and not after.pages.has(end)
+  }
+}
+
 spec fn is_newly_broken(before: Website, after: Website, address: Address) -> Bool {
   is_broken(after, address) and not is_broken(before, address)
 }
@@ -81,6 +88,15 @@ pub fn Impact.new(before: Survey, after: Survey) -> Impact {
     == after.site.links.filter(link => is_newly_broken(before.site, after.site, link.to))
   claim result.broken_redirects
     == after.site.rules.keys().filter(from => is_newly_broken(before.site, after.site, from))
+
+  // The editor is told of each link and redirect that's left pointing at a page that has gone.
+  claim every link in after.site.links {
+    if is_left_dangling(before.site, after.site, link.to) { result.broken_links.has(link) }
+  }
+
+  claim every from, _ in after.site.rules {
+    if is_left_dangling(before.site, after.site, from) { result.broken_redirects.has(from) }
+  }
 
   // No page is listed twice, so the lists' sizes are true counts.
   claim result.stranded.all_distinct(page => page)
