@@ -60,13 +60,15 @@ spec fn is_setback(before: Website, after: Website, change: Setback) -> Bool {
 
 // Whether an address that worked would end where a page used to be, on whichever host.
 spec fn is_left_dangling(before: Website, after: Website, address: Address) -> Bool {
+  opaque
   not is_broken(before, address) and any end: Address {
     ends_at(after.rules, address, end) and before.pages.has(end) and not after.pages.has(end)
   }
 }
 
 spec fn is_newly_broken(before: Website, after: Website, address: Address) -> Bool {
-  is_broken(after, address) and not is_broken(before, address)
+  (is_broken(after, address) and not is_broken(before, address))
+    or is_left_dangling(before, after, address)
 }
 
 pub fn Impact.new(before: Survey, after: Survey) -> Impact {
@@ -123,5 +125,9 @@ fn setback(before: Survey, after: Survey, page: Address) -> Setback? {
 }
 
 fn breaks(before: Website, after: Website, address: Address) -> Bool {
-  after.landing(address).is_broken() and not before.landing(address).is_broken()
+  claim result == is_newly_broken(before, after, address)
+
+  landing = after.landing(address)
+  has_gone = landing is :off_site(end) and before.pages.has(end)
+  (landing.is_broken() or has_gone) and not before.landing(address).is_broken()
 }
