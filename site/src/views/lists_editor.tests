@@ -1,4 +1,4 @@
-import test_tabs { css, open_tab }
+import test_tabs { BrowserTab, css, open_tab }
 import ./steps { open_with }
 
 with test_tabs
@@ -113,4 +113,46 @@ test "opening a file keeps the preview" {
   tab.drop_files(css("#list-of-links"), ["links.csv"])
   tab.click("Retire")
   expect tab.texts(css("#broken-links li")) == ["Home to /a"]
+}
+
+const oldest_undo = css(".toast:first-child button", text: "Undo")
+
+fn plan_to_retire(page: Str) -> Text { `{"heirs":{"` + page + `":null}}` }
+
+fn drop_file(tab: BrowserTab, list: ListName, text: Str) {
+  tab.add_file("list.txt", "text/plain", text.bytes)
+  tab.drop_files(css("#list-of-{list.name}"), ["list.txt"])
+}
+
+test "opening the wrong file of pages, and then the right one, keeps the preview" {
+  tab = open_with("/ Home\n/a Ants")
+  tab.store(:local, "plan", plan_to_retire("/a"))
+  drop_file(tab, :pages, "/ Home")
+  drop_file(tab, :pages, "/ Home\n/a Ants")
+  expect tab.stored(:local, "plan") == plan_to_retire("/a")
+}
+
+test "undoing a file keeps the pages that have been retired since" {
+  tab = open_with("/ Home\n/a Ants")
+  drop_file(tab, :links, "/ /a")
+  tab.store(:local, "plan", plan_to_retire("/a"))
+  tab.click("Undo")
+  expect tab.value("List of links") == "" and tab.stored(:local, "plan") == plan_to_retire("/a")
+}
+
+test "a file that's dropped on the wrong list can be undone after it's dropped on the right one" {
+  tab = open_with("/ Mine")
+  drop_file(tab, :pages, "/ /a")
+  drop_file(tab, :links, "/ /a")
+  expect tab.count("Undo") == 2
+  tab.click(oldest_undo)
+  expect tab.value("List of pages") == "/ Mine" and tab.value("List of links") == "/ /a"
+}
+
+test "clearing the lists can be undone after the example is loaded" {
+  tab = open_with("/ Mine")
+  tab.click("Clear all")
+  tab.click("Load the example")
+  tab.click(oldest_undo)
+  expect tab.value("List of pages") == "/ Mine"
 }
