@@ -156,3 +156,47 @@ test "clearing the lists can be undone after the example is loaded" {
   tab.click(oldest_undo)
   expect tab.value("List of pages") == "/ Mine"
 }
+
+type Replacement = file(ListName) | clear | example
+
+// The three lists, and then the saved plan.
+fn work_in(tab: BrowserTab) -> List<Text?> {
+  ListName.all.map(list => some(tab.value("List of {list.name}"))) + [tab.stored(:local, "plan")]
+}
+
+test "any run of replacements can be undone a step at a time" (steps: [Replacement; 3]) {
+  set_time_limit(120s)
+  tab = open_with("/ Home\n/a Ants", "/ /a", "/old /a")
+  tab.store(:local, "plan", plan_to_retire("/a"))
+  var history = List<List<Text?>>()
+  for number, step in steps {
+    before = work_in(tab)
+    if step is :file(list) {
+      drop_file(tab, list, "/{number} /")
+    } else {
+      button = if step == :clear { "Clear all" } else { "Load the example" }
+      if tab.is_disabled(button) { continue }
+      tab.click(button)
+    }
+
+    history.push(before)
+  }
+
+  for before in reverse history {
+    tab.click(css(".toast:last-child button", text: "Undo"))
+    expect work_in(tab) == before
+  }
+}
+
+test "undoing a file keeps whatever has been typed or planned since" {
+  (opened, typed) = (each(ListName.all), each(ListName.all))
+  tab = open_with("/ Home", "/ /", "/old /")
+  var expected = work_in(tab)
+  drop_file(tab, opened, "/file /")
+  tab.type("List of {typed.name}", "/typed /")
+  tab.store(:local, "plan", plan_to_retire("/"))
+  tab.click("Undo")
+  expected[Int(typed)] = "/typed /"
+  expected[3] = plan_to_retire("/")
+  expect work_in(tab) == expected
+}
