@@ -20,7 +20,7 @@ It opens on an invented aquarium's site.
 - **Pages** is a table of every page's figures.
 - **Problems** lists forwarding loops, unreachable pages, dead ends and broken links.
 - **Redirects** has the cleaned list, to copy or download.
-- **Your lists** is where you paste or drop your own, one item to a line, split by spaces, tabs or commas. A line that can't be used gets a note that says why.
+- **Your lists** is where you paste or drop your own, one item to a line, split by spaces, tabs or commas. A line that can't be used gets a note that says why. Opening a file, clearing the lists and loading the example can each be undone for ten seconds.
 
 | List | A line has | For example |
 |-|-|-|

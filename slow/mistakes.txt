@@ -73,8 +73,9 @@ views/depth_map.stet: views/explore.tests
 
 views/lists_editor.stet: views/lists_editor.tests
   note.list == list ~> note.list != list
-  workspace.pasted == lists { ~> workspace.pasted == lists or true {
-  , plan: preview.plan) ~> )
+  or workspace.is_example { ~> or true {
+  text_of(list) == text { ~> text_of(list) == text or true {
+  preview.whole_plan ~> preview.plan
 
 scene.stet: views/explore.tests views/retire.tests
   stroke: :incoming, placement: link.placement ~> stroke: :incoming

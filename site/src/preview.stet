@@ -11,7 +11,9 @@ SavedPlan is Json
 
 live saved_plan = storage.slot("plan", SavedPlan {})
 
-pub live plan: Plan = still_listed(@saved_plan.value.heirs, workspace.today)
+// This keeps the pages that aren't listed just now, since they may be again.
+pub live whole_plan: Plan = @saved_plan.value.heirs
+pub live plan: Plan = still_listed(@whole_plan, workspace.today)
 
 // The site as it would be afterward.
 pub live planned = Survey(retirement.retire(workspace.today.site, @plan))

@@ -23,19 +23,33 @@ table sample(list: ListName) -> Str {
   :redirects => "/about.html /about"
 }
 
-action replace_lists(lists: Lists, message: Text, plan: Plan = Map()) {
-  restart if running
+action start_over(lists: Lists, message: Text) {
+  overlap if running
 
-  (old_lists, old_plan) = (copy workspace.pasted, copy preview.plan)
+  (old_lists, old_plan) = (copy workspace.pasted, copy preview.whole_plan)
   workspace.set_lists(lists)
-  preview.set_plan(plan)
+  preview.set_plan(Plan())
   navigation.forget_place()
   if not await toasts.show_with_button(message, "Undo") { return }
-  if workspace.pasted == lists {
+  if workspace.pasted == Lists {} or workspace.is_example {
     workspace.set_lists(old_lists)
     preview.set_plan(old_plan)
   } else {
-    toasts.show("The lists have since been changed in another tab, so nothing was undone.")
+    toasts.show("The lists have since been changed, so nothing was undone.")
+  }
+}
+
+action replace_list(list: ListName, text: Text, message: Text) {
+  overlap if running
+
+  old_text = copy workspace.pasted.text_of(list)
+  workspace.set_list(list, text)
+  navigation.forget_place()
+  if not await toasts.show_with_button(message, "Undo") { return }
+  if workspace.pasted.text_of(list) == text {
+    workspace.set_list(list, old_text)
+  } else {
+    toasts.show("That list has since been changed, so nothing was undone.")
   }
 }
 
@@ -44,17 +58,15 @@ action open_file(list: ListName, files: List<File>) {
 
   file = files.first() else return
   if await Files.read_text(file) is some(text) {
-    var lists = copy workspace.pasted
-    lists.text_of(list) = text
-    replace_lists(lists, "{Files.name(file)} is now the list of {list.name}.", plan: preview.plan)
+    replace_list(list, text, "{Files.name(file)} is now the list of {list.name}.")
   } else {
     toasts.show("That file isn't text. Save it as CSV in UTF-8, and try again.", kind: :error)
   }
 }
 
 fn change_list(list: ListName, text: Str) {
-  // This takes back any offer to undo, which would erase the new text.
-  replace_lists.stop()
+  // This takes back any offer to undo starting over, which would erase the new text.
+  start_over.stop()
   workspace.set_list(list, text)
   navigation.forget_place()
 }
@@ -69,13 +81,13 @@ pub view ListsEditor() {
     </div>
     <button
       disabled={workspace.pasted == Lists {}}
-      on.click={replace_lists(Lists {}, "The lists were cleared.")}
+      on.click={start_over(Lists {}, "The lists were cleared.")}
     >
       "Clear all"
     </button>
     <button
       disabled={workspace.is_example}
-      on.click={replace_lists(example_lists, "The example was loaded.")}
+      on.click={start_over(example_lists, "The example was loaded.")}
     >
       "Load the example"
     </button>

@@ -115,7 +115,8 @@ test "opening a file keeps the preview" {
   expect tab.texts(css("#broken-links li")) == ["Home to /a"]
 }
 
-const oldest_undo = css(".toast:first-child button", text: "Undo")
+const newest_undo = css(".toast:first-child button", text: "Undo")
+const oldest_undo = css(".toast:last-child button", text: "Undo")
 
 fn plan_to_retire(page: Str) -> Text { `{"heirs":{"` + page + `":null}}` }
 
@@ -157,6 +158,14 @@ test "clearing the lists can be undone after the example is loaded" {
   expect tab.value("List of pages") == "/ Mine"
 }
 
+test "undoing a clear keeps the plan for a page that isn't listed just now" {
+  tab = open_with("/ Home")
+  tab.store(:local, "plan", plan_to_retire("/a"))
+  tab.click("Clear all")
+  tab.click("Undo")
+  expect tab.stored(:local, "plan") == plan_to_retire("/a")
+}
+
 type Replacement = file(ListName) | clear | example
 
 // The three lists, and then the saved plan.
@@ -164,10 +173,7 @@ fn work_in(tab: BrowserTab) -> List<Text?> {
   ListName.all.map(list => some(tab.value("List of {list.name}"))) + [tab.stored(:local, "plan")]
 }
 
-test "any run of replacements can be undone a step at a time" (steps: [Replacement; 3]) {
-  set_time_limit(120s)
-  tab = open_with("/ Home\n/a Ants", "/ /a", "/old /a")
-  tab.store(:local, "plan", plan_to_retire("/a"))
+fn expect_to_undo(tab: BrowserTab, steps: [Replacement]) {
   var history = List<List<Text?>>()
   for number, step in steps {
     before = work_in(tab)
@@ -183,9 +189,18 @@ test "any run of replacements can be undone a step at a time" (steps: [Replaceme
   }
 
   for before in reverse history {
-    tab.click(css(".toast:last-child button", text: "Undo"))
+    tab.click(newest_undo)
     expect work_in(tab) == before
   }
+}
+
+test "any two replacements can be undone a step at a time" {
+  set_time_limit(120s)
+  tab = open_with("/ Home\n/a Ants", "/ /a", "/old /a")
+  tab.store(:local, "plan", plan_to_retire("/a"))
+  steps = ListName.all.map(list => Replacement.file(list)) + [Replacement.clear, :example]
+  first = each(steps)
+  for second in steps { expect_to_undo(tab, [first, second]) }
 }
 
 test "undoing a file keeps whatever has been typed or planned since" {
