@@ -466,3 +466,8 @@ test "the site has http or www if most of its own pages do" {
   files = List.filled_by(3, n => "https://cdn.example/{n}.pdf\n").join("")
   expect read_lists(Lists { pages: own + files }).site.origin == "https://www.example.org"
 }
+
+test "a page's address keeps its comma if a link points to it" {
+  site = read_lists(Lists { pages: "/ Home\n/a,b Tea\n/c?x=1,2", links: "/ /a,b\n/ /c?x=1,2" }).site
+  expect site.pages.map((page, title) => "{page}|{title}") == ["/|Home", "/a,b|Tea", "/c?x=1,2|"]
+}
