@@ -471,3 +471,29 @@ test "a page's address keeps its comma if a link points to it" {
   site = read_lists(Lists { pages: "/ Home\n/a,b Tea\n/c?x=1,2", links: "/ /a,b\n/ /c?x=1,2" }).site
   expect site.pages.map((page, title) => "{page}|{title}") == ["/|Home", "/a,b|Tea", "/c?x=1,2|"]
 }
+
+type Mention = link_from | link_to | tracked_link_to | redirect_to
+
+test "a page that the other lists mention is read whole, however the lists are split" (
+  page_style: Style,
+  other_style: Style,
+  mention: Mention,
+  is_whole_url: Bool,
+  word: Spot,
+) {
+  title = if word == 0 { "" } else { "Tea {title_words[word]}".trim() }
+  for page in ["/c", "/c,d", "/c,d,1.html", "/c?x=1,2", "/@51.5,-0.1/é"] {
+    listed = "{if is_whole_url { "https://example.org" } else { "" }}{page}"
+    var lists = Lists { pages: "https://example.org/\n{page_style.line([listed, title])}" }
+    tracked = if page.has('?') { "{page}#top" } else { "{page}?from=c,d" }
+    match mention {
+      :link_from => lists.links = other_style.line([page, "/"])
+      :link_to => lists.links = other_style.line(["/", page])
+      :tracked_link_to => lists.links = other_style.line(["/", tracked])
+      :redirect_to => lists.redirects = other_style.line(["/old", page])
+    }
+
+    reading = read_lists(lists)
+    expect reading.site.pages.get(page.replace("é", "%C3%A9")) == title and reading.notes == []
+  }
+}
