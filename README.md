@@ -65,7 +65,7 @@ No rule relies on a check at run time.
 - In "Broken links", "Links to old addresses" and the preview's "Links that would break", menu links that point to the same address are one entry, which opens to list their pages. A menu link on just one page names that page. The totals count every link.
 - Blank lines and those that begin with `#` are passed over without a note, and so is a first row of headings such as `Old URL`.
 - Each line is split in its own way. A title keeps its slashes and arrows, and a run of spaces in it is one space. An arrow just after an address only separates it from what follows.
-- Some lines could mean two things. Among pages, `/a,b Tea` is the page `/a`, and anywhere, `/a b.pdf` is two cells. For an address with a comma or a space, or a title that begins with an arrow, split the list by tabs, or write the line as CSV with quotes.
+- Some lines could mean two things. Among pages, `/a,b Tea` is the page `/a`, unless a link or a redirect mentions `/a,b`. Anywhere, `/a b.pdf` is two cells, and after a tab or a comma, `/b 302` is one address. For an address with a comma or a space, or a title that begins with an arrow, split the list by tabs, or write the line as CSV with quotes.
 - A redirect wins over a page at the same address, and the first rule for an address wins over later ones.
 - Capitals and a final slash matter in a path. A fragment doesn't, and a query matters only if the lists name it. The usual port (`:443`, or `:80` with `http`), a segment such as `/../` and a needless escape such as `%7E` for `~` don't make another address.
 - A link, or a redirect's new address, is forgiven `http` or `www`: it means your site's own address, unless the lists name it just as written, as a page or as an old address. The cleaned list writes it as any other on the site, with its query and fragment. Old addresses are read as written. Any other host, even a subdomain, is another site.

@@ -2,7 +2,7 @@
 import json { Json }
 import ./addresses { Written }
 import ./redirects { Address, Rule, Status }
-import ./rows { Row, read_rows }
+import ./rows { Row, addresses_with_commas, read_rows }
 import ./website { Link, Placement, Website }
 
 pub data Lists { pages: Text = "", links: Text = "", redirects: Text = "" }
@@ -32,14 +32,18 @@ pub type Reading {
 }
 
 pub fn read_lists(lists: Lists) -> Reading {
-  (pages, links) = (read_rows(lists.pages, has_titles: true), read_rows(lists.links))
+  (links, rules) = (read_rows(lists.links), read_rows(lists.redirects))
+
+  // Only the other lists can tell the page "/a,b" from the page "/a" and its title.
+  known = Set.of(addresses_with_commas(links) + addresses_with_commas(rules))
+  pages = read_rows(lists.pages, has_titles: true, known: known)
   listed = leading_addresses(pages)
   origin = origin_from_pages(listed) else origin_from_links(links, listed) else ""
   var reading = Reading { site: Website { origin } }
 
   // The redirects come first, because a server applies them before it looks for a page.
   var new_addresses = List<NewAddress>()
-  for row in read_rows(lists.redirects) {
+  for row in rules {
     reading.add_redirect(row, edit new_addresses) catch remark {
       reading.note(:redirects, row, remark)
     }

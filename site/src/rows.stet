@@ -18,8 +18,9 @@ const headings: List<Text> = ["address", "from", "old", "page", "path", "source"
 pub fn with_line_feeds(text: Str) -> Text { text.replace("\r\n", "\n").replace("\r", "\n") }
 
 // Leaves out blank lines, comments, and a first row of column headings. In a list that
-// `has_titles`, a slash or an arrow may be part of one.
-pub fn read_rows(text: Str, has_titles: Bool = false) -> List<Row> {
+// `has_titles`, a slash or an arrow may be part of one. A line that begins with a `known` address
+// isn't split at its commas.
+pub fn read_rows(text: Str, has_titles: Bool = false, known: Set<Text> = Set()) -> List<Row> {
   plain = with_line_feeds(text).replace("\u{a0}", " ")
   lines = plain.lines()
 
@@ -30,7 +31,7 @@ pub fn read_rows(text: Str, has_titles: Bool = false) -> List<Row> {
     trimmed = line.trim()
     if trimmed.starts_with("#") { continue }
     is_tabbed = (if keeps_last_tab { line.trim_start() } else { trimmed }).has('\t')
-    var row = read_row(index + 1, trimmed, is_tabbed, has_titles)
+    var row = read_row(index + 1, trimmed, is_tabbed, has_titles, known)
     drop_padding(edit row.cells)
     if row.cells.is_empty() { continue }
     drop_arrows(edit row.cells, has_titles)
@@ -41,10 +42,25 @@ pub fn read_rows(text: Str, has_titles: Bool = false) -> List<Row> {
   rows
 }
 
-fn read_row(line: Size, text: Str, is_tabbed: Bool, has_titles: Bool) -> Row {
+// The addresses in some rows that have a comma inside them, without their hosts.
+pub fn addresses_with_commas(rows: [Row]) -> List<Text> {
+  var found = List<Text>()
+  for row in rows {
+    for cell in row.cells {
+      if cell.has(',') and addresses.parse(cell) is some(written) {
+        found.extend([written.path, written.path + written.query])
+      }
+    }
+  }
+
+  // "/a," is how CSV writes a page with no title.
+  found.filter(address => address.has(',') and not address.ends_with(","))
+}
+
+fn read_row(line: Size, text: Str, is_tabbed: Bool, has_titles: Bool, known: Set<Text>) -> Row {
   if is_tabbed { return Row { line, cells: split_at(text, '\t') } }
   words = text.words().list().map(word => Text(word))
-  if is_csv(words, has_titles) { return Row { line, cells: csv_cells(text) } }
+  if is_csv(words, has_titles, known) { return Row { line, cells: csv_cells(text) } }
   Row { line, cells: words, is_words: true }
 }
 
@@ -66,12 +82,17 @@ fn drop_arrows(edit cells: List<Text>, has_titles: Bool) {
 
 // An address can have a comma in it, so "/a,b /c" is two addresses with a space between them. But
 // "/a,News / Events" is a page and its title.
-fn is_csv(words: [Text], has_titles: Bool) -> Bool {
+fn is_csv(words: [Text], has_titles: Bool, known: Set<Text>) -> Bool {
   first = words.first() else return false
   if first.starts_with(`"`) or first.contains(`,"`) or first.ends_with(",") { return true }
-  if not first.has(',') { return false }
+  if not first.has(',') or is_among(first, known) { return false }
   has_titles
     or not (words.get(1) is some(second) and (looks_like_address(second) or is_arrow(second)))
+}
+
+fn is_among(word: Str, known: Set<Text>) -> Bool {
+  if known.is_empty() { return false }
+  addresses.parse(word) is some(written) and known.has(written.path + written.query)
 }
 
 fn looks_like_address(word: Str) -> Bool {
