@@ -497,3 +497,10 @@ test "a page that the other lists mention is read whole, however the lists are s
     expect reading.site.pages.get(page.replace("é", "%C3%A9")) == title and reading.notes == []
   }
 }
+
+test "a link to “tel” isn't dropped in silence, and nor is a “menu” after two tabs" {
+  expect notes_of(Lists { pages: "/\n/a", links: "/\ttel\n/\t/a\t\tmenu" }) == [
+    "links 1: Skipped. “tel” isn't an address such as /about or https://example.org/about.",
+    "links 2: “menu” isn't in the third column, so this counts as text.",
+  ]
+}
