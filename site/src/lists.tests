@@ -504,3 +504,23 @@ test "a link to “tel” isn't dropped in silence, and nor is a “menu” afte
     "links 2: “menu” isn't in the third column, so this counts as text.",
   ]
 }
+
+type Gap = Int where 1 <= it <= 3
+
+test "a link is read as it was meant or has a note, unless it's a mailto:, tel: or javascript:" (
+  placement: Placement,
+  gaps: (Gap, Gap),
+  style: Style,
+) {
+  (first, second) = (style.separator.repeat(gaps.0), style.separator.repeat(gaps.1))
+  for word in ["mailto", "tel", "JavaScript"] {
+    for to in ["{word}:1", "{word}", "{word}.html", "x{word}:1", "/{word}", "/{word}:1"] {
+      reading = read_as(:links, ["/a{first}{to}{second}{placement.name}"])
+      if to == "{word}:1" and (gaps.0 == 1 or style == :spaces) {
+        expect reading.site.links == [] and reading.notes == []
+      } else {
+        expect (reading.site.links == [Link { from: "/a", to, placement }]) == (reading.notes == [])
+      }
+    }
+  }
+}
