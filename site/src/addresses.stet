@@ -26,7 +26,7 @@ pub fn parse(text: Str) -> Written? {
 
 // A crawler lists these links with the rest, but they don't lead to a page.
 pub fn is_not_a_page(text: Str) -> Bool {
-  text.lower_ascii().cut(':').0 is "mailto" | "tel" | "javascript"
+  text.has(':') and text.lower_ascii().cut(':').0 is "mailto" | "tel" | "javascript"
 }
 
 fn origin_of(parts: url.Parts) -> Text? {

@@ -211,6 +211,12 @@ fn Reading.add_link(edit self, row: Row) {
   if placement is none {
     fail Remark { message: "“{row.cell(2)}” isn't menu or text, so this counts as text." }
   }
+
+  // An empty cell may be a spreadsheet's, or may only line up the next.
+  word = row.cells[2..].first_where(cell => not cell.is_empty()) else return
+  if placement == :text and placement_named(word.lower_ascii()) == :menu {
+    fail Remark { message: "“{word}” isn't in the third column, so this counts as text." }
+  }
 }
 
 // Where a link or a redirect points. It's forgiven its query, http or www, unless the lists name it
