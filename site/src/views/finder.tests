@@ -31,3 +31,11 @@ test "a search with no match goes nowhere" {
   tab.press("enter")
   expect tab.texts(css(".panel h2")) == ["Home"]
 }
+
+test "a page is found by an accented word in its address, or a URL with www and a query" {
+  tab = open_with("https://example.org/ Home\n/café Lunch")
+  for typed in ["café", "https://www.example.org/café?from=mail"] {
+    tab.type("Find a page or an old address", typed)
+    expect tab.texts(role(:option)) == ["Lunch /caf%C3%A9"]
+  }
+}
