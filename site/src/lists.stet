@@ -65,7 +65,7 @@ pub fn read_lists(lists: Lists) -> Reading {
   }
 
   reading.site.links = Set.of(reading.site.links).map(link => link)
-  if not reading.knows("/") { reading.site.home = listed.first()?.address(origin) else "/" }
+  if not reading.site.knows("/") { reading.site.home = listed.first()?.address(origin) else "/" }
 
   reading
 }
@@ -77,10 +77,6 @@ fn skipped(reason: Str) -> Remark { Remark { message: "Skipped. {reason}" } }
 
 fn Reading.note(edit self, list: ListName, row: Row, remark: Remark) {
   @notes.push(Note { list, line: row.line, message: remark.message })
-}
-
-fn Reading.knows(self, address: Str) -> Bool {
-  @site.pages.has(address) or @site.rules.has(address)
 }
 
 // The addresses that the rows begin with.
@@ -186,7 +182,7 @@ fn status_named(word: Str) -> Status? {
 
 fn Reading.aim_redirect(edit self, new_address: NewAddress) {
   @note_if_doubtful(:redirects, new_address.row, new_address.written)
-  to = @destination(new_address.written)
+  to = @site.destination(new_address.written)
   edit rule = @site.rules[new_address.from]
 
   // A query that was forgiven is set aside for the cleaned list.
@@ -207,7 +203,7 @@ fn Reading.add_link(edit self, row: Row) {
 
   @note_if_doubtful(:links, row, target)
   placement = placement_named(row.cell(2).lower_ascii())
-  @site.links.push(Link { from, to: @destination(target), placement: placement else :text })
+  @site.links.push(Link { from, to: @site.destination(target), placement: placement else :text })
   if placement is none {
     fail Remark { message: "“{row.cell(2)}” isn't menu or text, so this counts as text." }
   }
@@ -219,29 +215,15 @@ fn Reading.add_link(edit self, row: Row) {
   }
 }
 
-// Where a link or a redirect points. It's forgiven its query, http or www, unless the lists name it
-// just as it's written.
-fn Reading.destination(self, written: Written) -> Address {
-  is_own = addresses.is_same_site(written.origin, @site.origin)
-  forgiven = Written { ..written, origin: if is_own { @site.origin } else { written.origin } }
-  spellings = [
-    written.address(@site.origin),
-    written.bare_address(@site.origin),
-    forgiven.address(@site.origin),
-    forgiven.bare_address(@site.origin),
-  ]
-  spellings.first_where(address => @knows(address)) else forgiven.address(@site.origin)
-}
-
 // If the lists don't name their site, a whole URL is another site's, since anything else is a
 // guess. But a path that they list suggests otherwise, except for a page at /, which every site
 // has.
 fn Reading.note_if_doubtful(edit self, list: ListName, row: Row, written: Written) {
   if not @site.origin.is_empty() or written.origin.is_empty() or @doubted.has(list) { return }
-  to = @destination(written)
+  to = @site.destination(written)
   paths = [written.address(written.origin), written.bare_address(written.origin)]
   is_familiar = paths.any(path => @site.rules.has(path) or (path != "/" and @site.pages.has(path)))
-  if @knows(to) or not is_familiar { return }
+  if @site.knows(to) or not is_familiar { return }
 
   @doubted.add(list)
   @note(list, row, taken_for_another_site(to))

@@ -9,13 +9,17 @@ const most_matches = 8
 // A whole URL that was copied from the browser finds its page too. Exact matches come first.
 pub fn best_matches(site: Website, among: [Address], typed: Str) -> List<Address> {
   words = typed.trim()
-  pasted = addresses.parse(words)?.address(site.origin)
+  pasted = addresses.parse(words).map(written => site.destination(written))
   found = among
-    .filter(
-      address => address == pasted or text_search.contains("{site.title(address)} {address}", words)
-    )
+    .filter(address => address == pasted or text_search.contains(names_of(site, address), words))
     .sorted_by(
       address => address != pasted and not text_search.equals_no_case(site.title(address), words)
     )
   found[..min(found.size, most_matches)]
+}
+
+// An address is shown with its escapes, but people type it without them.
+fn names_of(site: Website, address: Address) -> Text {
+  shown = "{site.title(address)} {address}"
+  if address.has('%') { "{shown} {address.percent_decode_lenient().utf8_lossy()}" } else { shown }
 }

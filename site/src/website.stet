@@ -1,5 +1,5 @@
 // A site's pages, links and redirects, and what makes a link work.
-import ./addresses
+import ./addresses { Written }
 import ./redirects { Address, Rules, ends_at, loops }
 
 // Where on its page a link is.
@@ -15,6 +15,24 @@ pub data Website {
   pages: Map<Address, Text> = Map(),
   links: List<Link> = [],
   rules: Rules = Map(),
+}
+
+pub fn Website.knows(self, address: Str) -> Bool {
+  @pages.has(address) or @rules.has(address)
+}
+
+// Where a link or a redirect points. It's forgiven its query, http or www, unless the lists name it
+// just as it's written.
+pub fn Website.destination(self, written: Written) -> Address {
+  is_own = addresses.is_same_site(written.origin, @origin)
+  forgiven = Written { ..written, origin: if is_own { @origin } else { written.origin } }
+  spellings = [
+    written.address(@origin),
+    written.bare_address(@origin),
+    forgiven.address(@origin),
+    forgiven.bare_address(@origin),
+  ]
+  spellings.first_where(address => @knows(address)) else forgiven.address(@origin)
 }
 
 // What a visitor gets for asking for an address, once its redirects have been followed.
