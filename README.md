@@ -40,12 +40,12 @@ These are proved for any set of pages, links and redirects, in the files of site
 - The broken links are just those that loop, or end at an address on the site that has no page. The redirects to nothing are just those that end at such an address, and the links to old addresses are just the forwarded ones that aren't broken (findings.stet).
 - In a preview, a page is stranded just when it's kept, could be reached before, and can't be afterward. Its other lists have just the pages that would lie deeper, with both depths, and the dead ends, broken links and broken redirects that would be new. A link or a redirect that's left pointing at a retired page counts as broken, even if that page was on another host (retirement.stet).
 - The "would strand" count beside a page, which a faster method finds, is the number that the preview strands if that page alone is retired and isn't forwarded (dependents.stet, gates.stet).
-- A page's incoming links are just those on other pages that end up there (connections.stet). The table has a row for each page, with its own depth and counts of links (inventory.stet).
+- A page's incoming links are just those on other pages that end up there, and its outgoing links are just those on it (connections.stet). The table has a row for each page, with its own depth and counts of links (inventory.stet).
 
 The proofs stop here:
 
 - They begin once the text has been read, and end at the values that the screens are given.
-- They're about the answers that are given, and don't rule out a panic. Following a redirect is proved to finish, and so is the search behind "would strand". The search for routes isn't.
+- They're about the answers that are given, and don't rule out a panic. Following a redirect is proved to finish, and so are the search for routes and the one behind "would strand".
 - The claims share two things with the code: whether a whole URL is on your site, and which statuses are permanent or send a form on. It's proved that a path is never taken for another site's.
 
 These are only tested:
@@ -53,7 +53,7 @@ These are only tested:
 - Those two shared things, on generated lists.
 - Reading the pasted text. Generated lists give the site and titles that they were written from, whether they're split by spaces, tabs or commas. Apart from those that are passed over, as said below, each line adds to the site, repeats a link, or has a note that it was skipped. An address leads to the same place from a link as from a redirect, and a loop is a loop however its hops spell the site's name.
 - Joining the cleaned list's cells into plain text or CSV. A model of a browser gets the same address, query, fragment, caching and form from the written list as from the pasted one. A destination's query and fragment come out as they were pasted, apart from what has to be escaped. Pasted back in, the list has no loop or chain, and each rule ends where it did.
-- How looping addresses and menu links are grouped, and so the number of loops. A page's list of links out, and the pages that are suggested for retiring.
+- How looping addresses and menu links are grouped, and so the number of loops. The order of the cleaned list, and the pages that are suggested for retiring.
 - Everything that's drawn, searched or saved, including whether a screen shows today's site or the preview's. slow/mistakes.txt has mistakes to plant in the screens, and their tests catch each one.
 
 No rule relies on a check at run time.

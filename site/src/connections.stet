@@ -10,6 +10,10 @@ pub fn incoming(site: Website, page: Address) -> List<Link> {
 }
 
 pub fn outgoing(site: Website, page: Address) -> List<Link> {
+  claim every link: Link {
+    result.has(link) == (site.links.has(link) and link.from == page)
+  }
+
   site.links.filter(link => link.from == page)
 }
 

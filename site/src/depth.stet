@@ -33,6 +33,7 @@ pub spec fn are_in_order_of_depth(routes: Routes) -> Bool {
 
 // Spreads out from home a ring of pages at a time, so the routes come out in order of depth.
 pub fn shortest_routes(site: Website) -> Routes {
+  claim terminates
   claim are_shortest(site, result)
   claim are_in_order_of_depth(result)
 
@@ -43,6 +44,7 @@ pub fn shortest_routes(site: Website) -> Routes {
   var routes = copy ring
   spec var size = 1
   while not ring.is_empty() {
+    decreases site.pages.keys().count(page => not routes.has(page)) + Int(not ring.is_empty())
     invariant routes.get(home) is some(first) and first.size == 1
     invariant every page, route in ring { routes.get(page) == route and route.size == size }
     invariant every page, route in routes { is_route(site, route, page) and route.size <= size }
@@ -50,7 +52,12 @@ pub fn shortest_routes(site: Website) -> Routes {
     invariant are_in_order_of_depth(routes)
 
     ring = next_ring(exits, ring, routes)
+    spec known = routes
     add_all(edit routes, ring)
+
+    // Each new ring takes at least one page from those that are left.
+    prove ring.is_empty() or site.pages.has(ring.key_at(0))
+    proof fewer_are_left(site.pages.keys(), known, routes)
     spec size += 1
   }
 
@@ -131,4 +138,14 @@ proof fn none_is_shorter(site: Website, routes: Routes, other: [Address], at: In
   claim routes.get(other[at]) is some(route) and route.size <= at + 1
 
   if at > 0 { none_is_shorter(site, routes, other, at - 1) }
+}
+
+proof fn fewer_are_left(pages: [Address], known: Routes, more: Routes) {
+  require every page, _ in known { more.has(page) }
+
+  spec has_grown = pages.any(page => more.has(page) and not known.has(page))
+  claim pages.count(page => not more.has(page)) + Int(has_grown)
+    <= pages.count(page => not known.has(page))
+
+  if pages.size > 0 { fewer_are_left(pages[..pages.size - 1], known, more) }
 }

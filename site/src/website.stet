@@ -17,9 +17,7 @@ pub data Website {
   rules: Rules = Map(),
 }
 
-pub fn Website.knows(self, address: Str) -> Bool {
-  @pages.has(address) or @rules.has(address)
-}
+pub fn Website.knows(self, address: Str) -> Bool { @pages.has(address) or @rules.has(address) }
 
 // Where a link or a redirect points. It's forgiven its query, http or www, unless the lists name it
 // just as it's written.
