@@ -11,6 +11,16 @@ It's written in Stet, whose pages are experimental.
 
 After changing a screen or its tests, run `slow/plant_mistakes.py`. It takes several minutes, and checks that the tests still catch each planted mistake.
 
+## Questions for the owner
+
+The first four decide where the cleaned list sends people, so settle them before it goes onto a server.
+
+1. **Does your server pass a query on?** `/ad /sale?id=5` and `/sale /shop` are cleaned to `/ad /shop`, with no note. A server that passes queries on, as Apache does, would have ended at `/shop?id=5`. The alternative is to keep the latest query, as is done for a fragment.
+2. **Do you rely on Apache's `Redirect` covering a whole folder?** `Redirect 301 /old /new` is read as a rule for `/old` alone, with no note. So a link to `/old/a` is called broken, the cleaned list doesn't forward it, and `Redirect /a /a/new` isn't seen to loop. The alternative is to add a rule for each address in the folder that the lists mention.
+3. **Should a rule with a condition be left out?** `/a /nz 302 Country=nz` gets a note, but the cleaned list then sends everyone to `/nz`, and drops a later rule for `/a`. The alternative is to skip the line.
+4. **Is a path always on your own site?** `https://shop.example.org/a /b` is cleaned to end at `https://example.org/b`, and a link from that host is read in the same way. A browser would stay on the shop, which is the alternative.
+5. **Should a mistake be undone for longer?** After ten seconds, replaced lists are gone, and "Keep every page" has no Undo. Nothing can download the lists, and a browser that's killed may lose its last minute of saves. The alternative is to save the previous lists too.
+
 ## Using it
 
 It opens on an invented aquarium's site.
@@ -51,7 +61,7 @@ The proofs stop here:
 These are only tested:
 
 - Those two shared things, on generated lists.
-- Reading the pasted text. Generated lists give the site and titles that they were written from, whether they're split by spaces, tabs or commas. Apart from those that are passed over, as said below, each line adds to the site, repeats a link, or has a note that it was skipped. An address leads to the same place from a link as from a redirect, and a loop is a loop however its hops spell the site's name.
+- Reading the pasted text. Generated lists give the site and titles that they were written from, whether they're split by spaces, tabs or commas. Apart from those that are passed over, as said below, each line adds to the site, repeats a link, or has a note that it was skipped. An address leads to the same place from a link as from a redirect, and a loop is a loop however its hops spell the site's name. The spellings of an address that are given below are read as one, and pages on your subdomains or on unrelated hosts don't change which site is yours.
 - Joining the cleaned list's cells into plain text or CSV. A model of a browser gets the same address, query, fragment, caching and form from the written list as from the pasted one. A destination's query and fragment come out as they were pasted, apart from what has to be escaped. Pasted back in, the list has no loop or chain, and each rule ends where it did.
 - How looping addresses and menu links are grouped, and so the number of loops. The order of the cleaned list, and the pages that are suggested for retiring.
 - Everything that's drawn, searched or saved, including whether a screen shows today's site or the preview's. slow/mistakes.txt has mistakes to plant in the screens, and their tests catch each one.
@@ -75,10 +85,11 @@ No rule relies on a check at run time.
 
 ## Limits
 
-- Each rule forwards one exact address. Patterns such as `/blog/*` aren't expanded, and Apache's `Redirect 301 /old /new` is read as a rule for `/old` alone.
+- Each rule forwards one exact address. Patterns such as `/blog/*` aren't expanded, and nor is `/blog/:slug`, which gets no note.
+- These are skipped with a note: a relative link such as `about.html`, a host with accents, quotes in an Apache rule, and a comment after a rule with no status. Semicolons don't split a line, and a CSV cell can't have a line break.
 - The map draws up to 16 pages in a column, favoring those that concern the page you're on, and says how many it left out. On a phone it needs zooming.
 - A title on the map is cut to its column's width, or an unreachable page's to its cell's. That goes by an estimate of each letter's width, so a wide font may overrun a little.
-- With 2,000 pages and 30,000 links, pasting the links or opening the lists took about a second in Chromium, and every other step under half a second. Lists over the browser's 5 MB or so can be explored, but aren't saved.
+- With 2,000 pages and 30,000 links, pasting the links or opening the lists took up to two seconds in Chromium, and every other step about half a second or less. Lists over the browser's 5 MB or so can be explored, but aren't saved.
 
 ## Stet's parts
 
