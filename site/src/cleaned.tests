@@ -1,5 +1,6 @@
 import ./helpers { Spelling, Spot, pasted_pages, pasted_rules }
 import ./lists { Lists, read_lists }
+import ./retirement { Plan, retire }
 
 const two_pages = "https://example.org/\nhttps://example.org/new"
 
@@ -171,4 +172,33 @@ test "a host isn't taken for the site because it has more of the links" {
   }).site
 
   expect write(site, :plain) == "/old\thttps://shop.example/\t301\n"
+}
+
+const five_pages = "https://example.org/ Home\n/shop Shop\n/b B\n/c C\n/nz NZ"
+
+fn cleaned_lines(site: Website) -> List<Text> {
+  write(site, :plain).lines().map(line => line.trim_suffix("\t301").replace("\t", " "))
+}
+
+fn clean(rules: [Str]) -> List<Text> {
+  cleaned_lines(read_lists(Lists { pages: five_pages, redirects: rules.join("\n") }).site)
+}
+
+test "a shortened rule keeps the latest query on its chain" {
+  expect clean(["/flyer /sale?utm_source=flyer", "/sale /shop", "/p /q?a=1#top", "/q /sale?b=2"])
+    == ["/flyer /shop?utm_source=flyer", "/sale /shop", "/p /shop?b=2#top", "/q /shop?b=2"]
+}
+
+test "a query isn't kept if a hop uses it up, or it would lead elsewhere" {
+  expect clean([
+    "/x /item?id=7", "/item?id=7 /shop", "/ad /sale?id=5", "/sale /shop", "/shop?id=5 /c",
+  ]) == ["/x /shop", "/item?id=7 /shop", "/ad /shop", "/sale /shop", "/shop?id=5 /c"]
+}
+
+test "a query is kept through the preview's forwards" {
+  site = read_lists(Lists { pages: five_pages, redirects: "/flyer /b?utm_source=flyer" }).site
+  var plan = Plan()
+  plan["/b"] = "/shop"
+  plan["/c"] = none
+  expect cleaned_lines(retire(site, plan)) == ["/flyer /shop?utm_source=flyer", "/b /shop"]
 }
