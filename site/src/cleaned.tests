@@ -79,10 +79,13 @@ fn browse(lines: [List<Text>], typed: Str) -> Arrival? {
   var arrival = Arrival { address_bar: typed }
   for _ in 0..20 {
     (asked, fragment) = arrival.address_bar.cut('#')
-    line = lines.first_where(line => line[0] == asked.cut('?').0) else return arrival
+    (path, query) = asked.cut('?')
+    line = lines.first_where(line => line[0] == path) else return arrival
+    to = line[1].cut('#').0
+    passed_on = if query is some(text) and not to.has('?') { "?{text}" } else { "" }
     kept = if fragment is some(name) and not line[1].has('#') { "#{name}" } else { "" }
     arrival = Arrival {
-      address_bar: line[1] + kept,
+      address_bar: "{to}{passed_on}{line[1][to.size..]}{kept}",
       is_cached_for_good: arrival.is_cached_for_good and line[2] is "301" | "308",
       has_form: arrival.has_form and line[2] is "307" | "308",
     }
@@ -105,7 +108,7 @@ test "a browser gets the same from the written list as from the pasted one" (
   working = pasted.map(line => line[0]).filter(from => browse(pasted, from) is not none)
   expect written.map(line => line[0]) == working
   for line in written {
-    for typed in [line[0], "{line[0]}#bookmark"] {
+    for typed in [line[0], "{line[0]}#bookmark", "{line[0]}?typed"] {
       expect browse([line], typed) == browse(pasted, typed)
     }
   }
@@ -201,4 +204,83 @@ test "a query is kept through the preview's forwards" {
   plan["/b"] = "/shop"
   plan["/c"] = none
   expect cleaned_lines(retire(site, plan)) == ["/flyer /shop?utm_source=flyer", "/b /shop"]
+}
+
+test "a query isn't kept if it would lead to a page that the preview retires" {
+  site = read_lists(Lists {
+    pages: "{five_pages}\n/shop?id=5",
+    redirects: "/ad /sale?id=5\n/sale /shop",
+  }).site
+
+  var plan = Plan()
+  plan["/shop?id=5"] = none
+  expect cleaned_lines(retire(site, plan)) == ["/ad /shop", "/sale /shop"]
+}
+
+// There are only twelve of these, so a query on a chain is often one that the lists name.
+data Queried { path: Int where 0 <= it <= 3, query: Choice }
+
+fn Queried.text(self) -> Text {
+  ["/a", "/b", "/c", "https://shop.example/d"][@path] + ["", "?x", "?y"][@query]
+}
+
+// Where the cleaned list should send `from`, or none if it loops. It works from the lines' text.
+fn expected_target(targets: Map<Text, Text>, named: [Text], from: Text) -> Text? {
+  var here = from, query = ""
+  for _ in 0..20 {
+    target = targets.get(here) else {
+      return if here.has('?') or named.has(here + query) { here } else { here + query }
+    }
+
+    if here.has('?') { query = "" }
+    (path, given) = target.cut('?')
+    if given is some(text) { query = "?{text}" }
+    here = if named.has(target) { target } else { path }
+  }
+
+  none
+}
+
+test "a query goes as far as it can without leading elsewhere, whatever is listed or retired" (
+  pages: List<Queried>,
+  hops: [Queried?; 4],
+  others: List<(Queried, Queried)>,
+  retired: List<(Spot, Spot?)>,
+) {
+  var targets = Map<Text, Text>()
+  for (from, to) in others { targets[from.text()] = to.text() }
+  for path, hop in hops {
+    if hop is some(to) { targets[Queried { path, query: 0 }.text()] = to.text() }
+  }
+
+  listed = pages.map(page => page.text())
+  named = listed + targets.keys()
+  lists = Lists {
+    pages: "{two_pages}\n{listed.join("\n")}",
+    redirects: targets.map((from, to) => "{from} {to}").join("\n"),
+  }
+
+  site = read_lists(lists).site
+  shown = site.pages.keys().reversed()
+  var plan = Plan()
+  for (page, heir) in retired {
+    plan[shown[page % shown.size]] = heir.map(spot => shown[spot % shown.size])
+  }
+
+  for page, heir in plan {
+    if heir is some(to) { targets[page] = to }
+  }
+
+  planned = retire(site, plan)
+  expected = targets.keys().filter_map(from => {
+    to = try expected_target(targets, named, from)
+    is_back_home = to.starts_with("/") and not from.starts_with("/")
+    "{from} {if is_back_home { "https://example.org" } else { "" }}{to}"
+  })
+
+  expect cleaned_lines(planned) == expected
+
+  pasted_back = read_lists(Lists { ..lists, redirects: write(planned, :plain) }).site
+  expect cleaned_lines(pasted_back) == expected
+  expect pasted_back.rules.all((_, rule) => not pasted_back.rules.has(rule.to))
 }

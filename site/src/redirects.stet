@@ -58,10 +58,22 @@ pub spec fn is_chain(rules: Rules, start: Address, met: [Rule]) -> Bool {
 pub spec fn stands_for(shortcut: Rule, met: [Rule]) -> Bool {
   last = met.last() else return false
   shortcut.to == last.to
-    and shortcut.query == last.query
+    and is_latest_query(shortcut.query, met)
     and is_latest_fragment(shortcut.fragment, met)
     and suits(shortcut.status, met)
 }
+
+// A server passes a query on until a later hop gives another. One that's part of a hop's `to` is
+// the final address's own, or else is used up by the next hop, whose old address names it.
+spec fn is_latest_query(query: Text, met: [Rule]) -> Bool {
+  any i, rule in met {
+    rule.query == query
+      and (i == 0 or gives_query(rule))
+      and every later in i + 1..met.size { not gives_query(met[later]) }
+  }
+}
+
+spec fn gives_query(rule: Rule) -> Bool { rule.to.has('?') or not rule.query.is_empty() }
 
 // A browser keeps a fragment until a later hop replaces it.
 spec fn is_latest_fragment(fragment: Text, met: [Rule]) -> Bool {
