@@ -11,16 +11,6 @@ It's written in Stet, whose pages are experimental.
 
 After changing a screen or its tests, run `slow/plant_mistakes.py`. It takes several minutes, and checks that the tests still catch each planted mistake.
 
-## Questions for the owner
-
-The first four decide where the cleaned list sends people, so settle them before it goes onto a server.
-
-1. **Does your server pass a query on?** `/ad /sale?id=5` and `/sale /shop` are cleaned to `/ad /shop`, with no note. A server that passes queries on, as Apache does, would have ended at `/shop?id=5`. The alternative is to keep the latest query, as is done for a fragment.
-2. **Do you rely on Apache's `Redirect` covering a whole folder?** `Redirect 301 /old /new` is read as a rule for `/old` alone, with no note. So a link to `/old/a` is called broken, the cleaned list doesn't forward it, and `Redirect /a /a/new` isn't seen to loop. The alternative is to add a rule for each address in the folder that the lists mention.
-3. **Should a rule with a condition be left out?** `/a /nz 302 Country=nz` gets a note, but the cleaned list then sends everyone to `/nz`, and drops a later rule for `/a`. The alternative is to skip the line.
-4. **Is a path always on your own site?** `https://shop.example.org/a /b` is cleaned to end at `https://example.org/b`, and a link from that host is read in the same way. A browser would stay on the shop, which is the alternative.
-5. **Should a mistake be undone for longer?** After ten seconds, replaced lists are gone, and "Keep every page" has no Undo. Nothing can download the lists, and a browser that's killed may lose its last minute of saves. The alternative is to save the previous lists too.
-
 ## Using it
 
 It opens on an invented aquarium's site.
@@ -45,7 +35,7 @@ These are proved for any set of pages, links and redirects, in the files of site
 - **Click depth is the fewest working links from home, and redirects add no clicks.** A page's route works, and no route is shorter (depth.stet, survey.stet).
 - **Shortening a chain never changes its final destination.** Each cleaned rule gets there in one hop, and only the rules that loop are left out (redirects.stet).
 - **A looping redirect is reported, and never counts as a working link.** Nothing else is reported as a loop. A link that loops is always among the broken links, and never among those that get there (findings.stet, website.stet).
-- A shortened rule has its last hop's query, and the latest fragment. It's permanent just when every hop was, and sends a posted form on (307 or 308) just when every hop did. If its hops agree on a status, it has that one (redirects.stet). The cleaned list has a row for each such rule, with all of those in its cells (cleaned.stet).
+- A shortened rule has the latest fragment on its chain, and the latest query, unless a hop whose old address names that query uses it up. It's permanent just when every hop was, and sends a posted form on (307 or 308) just when every hop did. If its hops agree on a status, it has that one (redirects.stet). The cleaned list has a row for each such rule, with all of those in its cells. It leaves out a query just when the lists name the final address with it as another page or an old address, even a page that the preview retires (cleaned.stet, retirement.stet).
 - The unreachable pages are just those with no route, and the dead ends are just those with no working link to another page. Neither list has a page twice (findings.stet).
 - The broken links are just those that loop, or end at an address on the site that has no page. The redirects to nothing are just those that end at such an address, and the links to old addresses are just the forwarded ones that aren't broken (findings.stet).
 - In a preview, a page is stranded just when it's kept, could be reached before, and can't be afterward. Its other lists have just the pages that would lie deeper, with both depths, and the dead ends, broken links and broken redirects that would be new. A link or a redirect that's left pointing at a retired page counts as broken, even if that page was on another host (retirement.stet).
@@ -62,7 +52,7 @@ These are only tested:
 
 - Those two shared things, on generated lists.
 - Reading the pasted text. Generated lists give the site and titles that they were written from, whether they're split by spaces, tabs or commas. Apart from those that are passed over, as said below, each line adds to the site, repeats a link, or has a note that it was skipped. An address leads to the same place from a link as from a redirect, and a loop is a loop however its hops spell the site's name. The spellings of an address that are given below are read as one, and pages on your subdomains or on unrelated hosts don't change which site is yours.
-- Joining the cleaned list's cells into plain text or CSV. A model of a browser gets the same address, query, fragment, caching and form from the written list as from the pasted one. A destination's query and fragment come out as they were pasted, apart from what has to be escaped. Pasted back in, the list has no loop or chain, and each rule ends where it did.
+- Joining the cleaned list's cells into plain text or CSV. A model of a browser, and of a server that passes queries on, gets the same address, query, fragment, caching and form from the written list as from the pasted one. A destination's query and fragment come out as they were pasted, apart from what has to be escaped. Two queries are never joined. Pasted back in, the list has no loop or chain, each rule ends where it did, and it cleans to itself.
 - How looping addresses and menu links are grouped, and so the number of loops. The order of the cleaned list, and the pages that are suggested for retiring.
 - Everything that's drawn, searched or saved, including whether a screen shows today's site or the preview's. slow/mistakes.txt has mistakes to plant in the screens, and their tests catch each one.
 
@@ -81,11 +71,12 @@ No rule relies on a check at run time.
 - A link, or a redirect's new address, is forgiven `http` or `www`: it means your site's own address, unless the lists name it just as written, as a page or as an old address. The cleaned list writes it as any other on the site, with its query and fragment. Old addresses are read as written. Any other host, even a subdomain, is another site.
 - The site is the one that the first page is on, however many pages other hosts have. But if that's a subdomain, as in a sorted list, and its main domain has more of the pages, it's the main domain. If the first page is a path, the links name the site when most of the pages that they're on are written whole there, and listed as paths.
 - Paths and whole URLs can be mixed. If the lists don't say which site they're on, whole URLs in links and redirects count as another site's. To name your own, write the first page as a whole URL. A note says so on the first line of each list where such a URL's path is an old address, or a listed page other than `/`, and on the first page if most of the pages are on one such host.
-- A shortened rule is temporary if any of its hops was, and doesn't send a form on unless they all did, so a 301 and a 307 make a 302. It keeps the last hop's query, and the latest fragment. A chain that ends at a missing page stays in the cleaned list, and is flagged.
+- A shortened rule is temporary if any of its hops was, and doesn't send a form on unless they all did, so a 301 and a 307 make a 302. A chain that ends at a missing page stays in the cleaned list, and is flagged. A query is passed on to a missing page or another site too.
 
 ## Limits
 
 - Each rule forwards one exact address. Patterns such as `/blog/*` aren't expanded, and nor is `/blog/:slug`, which gets no note.
+- A query that's passed on doesn't change which hops are followed. With `/ad /sale?id=5`, `/sale /shop` and `/shop?id=5 /c`, a server would end at `/c`, but `/ad` is cleaned to `/shop`.
 - These are skipped with a note: a relative link such as `about.html`, a host with accents, quotes in an Apache rule, and a comment after a rule with no status. Semicolons don't split a line, and a CSV cell can't have a line break.
 - The map draws up to 16 pages in a column, favoring those that concern the page you're on, and says how many it left out. On a phone it needs zooming.
 - A title on the map is cut to its column's width, or an unreachable page's to its cell's. That goes by an estimate of each letter's width, so a wide font may overrun a little.

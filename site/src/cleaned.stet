@@ -8,22 +8,34 @@ pub table Format | label: Str   | file_name: Str {
   csv            | "CSV"        | "redirects.csv"
 }
 
+// Whether a rule's query would take its visitors to another page, or to an old address.
+spec fn leads_elsewhere(site: Website, rule: Rule) -> Bool {
+  any other: Address {
+    site.is_listed(other) and other != rule.to and other.bytes == rule.to.bytes + rule.query.bytes
+  }
+}
+
 // A new address is written whole if its rule is for another host.
-spec fn new_address(origin: Str, from: Address, rule: Rule) -> [u8] {
-  address = rule.to.bytes + rule.query.bytes + rule.fragment.bytes
+spec fn new_address(site: Website, from: Address, rule: Rule) -> [u8] {
+  address = if leads_elsewhere(site, rule) {
+    rule.to.bytes + rule.fragment.bytes
+  } else {
+    rule.to.bytes + rule.query.bytes + rule.fragment.bytes
+  }
+
   if from.starts_with("/") or not rule.to.starts_with("/") {
     address
   } else {
-    origin.bytes + address
+    site.origin.bytes + address
   }
 }
 
 // Whether there's a row for each of some rules, with its old address, its new one and its status.
-spec fn are_rows(rows: [List<Text>], origin: Str, rules: Rules) -> Bool {
+spec fn are_rows(rows: [List<Text>], site: Website, rules: Rules) -> Bool {
   rows.size == rules.size and every i, entry in rules.entry_list() {
     rows[i] is [from, to, code]
       and from == entry.key
-      and to.bytes == new_address(origin, entry.key, entry.value)
+      and to.bytes == new_address(site, entry.key, entry.value)
       and code.bytes == signed_decimal(entry.value.status.code)
   }
 }
@@ -44,13 +56,16 @@ pub fn write(site: Website, format: Format) -> Text {
 }
 
 fn cleaned_rows(site: Website) -> List<List<Text>> {
-  claim are_rows(result, site.origin, shorten(site.rules))
+  claim are_rows(result, site, shorten(site.rules))
 
-  shorten(site.rules).map((from, rule) => cells(site.origin, from, rule))
+  shorten(site.rules).map((from, rule) => cells(site, from, rule))
 }
 
-fn cells(origin: Str, from: Address, rule: Rule) -> List<Text> {
+fn cells(site: Website, from: Address, rule: Rule) -> List<Text> {
   // In a rule for another host, a bare path would leave the visitor on that host.
-  host = if rule.to.starts_with("/") and not from.starts_with("/") { origin } else { "" }
-  [from, "{host}{rule.to}{rule.query}{rule.fragment}", "{rule.status.code}"]
+  host = if rule.to.starts_with("/") and not from.starts_with("/") { site.origin } else { "" }
+
+  // A query from an earlier hop may make the address of another page, or an old address.
+  query = if site.is_listed(rule.to + rule.query) { "" } else { rule.query }
+  [from, "{host}{rule.to}{query}{rule.fragment}", "{rule.status.code}"]
 }

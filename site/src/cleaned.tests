@@ -1,6 +1,7 @@
 import ./helpers { Spelling, Spot, pasted_pages, pasted_rules }
 import ./lists { Lists, read_lists }
 import ./retirement { Plan, retire }
+import ./website { Landing }
 
 const two_pages = "https://example.org/\nhttps://example.org/new"
 
@@ -27,6 +28,15 @@ const spellings: List<Text> = [
   "https://example.org//d", "/é",
 ]
 
+// An address with no page is shown with the query that was passed on to it, but is the same place.
+fn without_unlisted_query(landing: Landing) -> Landing {
+  match landing {
+    :missing(end) => :missing(end.cut('?').0)
+    :off_site(end) => :off_site(end.cut('?').0)
+    else => landing
+  }
+}
+
 fn expect_to_read_back(lists: Lists, format: Format) {
   before = read_lists(lists).site
   after = read_lists(Lists { ..lists, redirects: write(before, format) }).site
@@ -34,7 +44,8 @@ fn expect_to_read_back(lists: Lists, format: Format) {
     if before.landing(from) == :looping {
       expect not after.rules.has(from)
     } else {
-      expect after.landing(from) == before.landing(from)
+      landing = after.landing(from)
+      expect [landing, without_unlisted_query(landing)].has(before.landing(from))
       expect redirects.follow(after.rules, from).hops.size == 1
     }
   }
@@ -283,4 +294,14 @@ test "a query goes as far as it can without leading elsewhere, whatever is liste
   pasted_back = read_lists(Lists { ..lists, redirects: write(planned, :plain) }).site
   expect cleaned_lines(pasted_back) == expected
   expect pasted_back.rules.all((_, rule) => not pasted_back.rules.has(rule.to))
+}
+
+test "a query is passed on to a missing page or another site, but never joined to another" {
+  expect clean(["/p /q?a=1", "/q /gone"])[0] == "/p /gone?a=1"
+  expect clean(["/p /q?a=1", "/q https://cdn.example/"])[0] == "/p https://cdn.example/?a=1"
+  expect clean(["/p /q?a=1", "/q /gone?b=2"])[0] == "/p /gone?b=2"
+}
+
+test "a query that's passed on doesn't change which hops are followed" {
+  expect clean(["/p /q?a=1", "/q /r", "/r /shop", "/r?a=1 /c"])[0] == "/p /shop?a=1"
 }

@@ -207,7 +207,7 @@ fn merge(met: [Rule]) -> Rule {
 
     next = met[at]
     merged.to = next.to
-    merged.query = next.query
+    if next.to.has('?') or not next.query.is_empty() { merged.query = next.query }
     if not next.fragment.is_empty() { merged.fragment = next.fragment }
     merged.status = joint_status(merged.status, next.status)
   }

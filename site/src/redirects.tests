@@ -31,7 +31,7 @@ test "a shortcut is temporary if any of its hops was" {
     == ["/a 302", "/c 301", "/b 302"]
 }
 
-test "a shortcut keeps the last query and the latest fragment" {
+test "a shortcut keeps the latest query and fragment" {
   var rules = Rules()
   rules["/a"] = Rule { to: "/b", fragment: "#first" }
   rules["/b"] = Rule { to: "/c", fragment: "#second" }

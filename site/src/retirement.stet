@@ -24,15 +24,18 @@ pub fn retire(site: Website, plan: Plan) -> Website {
   }
 
   claim if plan.all((_, heir) => heir is none) { identical(result.rules, site.rules) }
+  claim every address: Address { result.is_listed(address) == site.is_listed(address) }
 
-  var pages = copy site.pages, rules = copy site.rules
+  var pages = copy site.pages, rules = copy site.rules, retired = copy site.retired
   pages.retain((page, _) => not plan.has(page))
   for page, heir in plan {
-    if site.pages.has(page) and heir is some(to) { rules[page] = Rule { to } }
+    if not site.pages.has(page) { continue }
+    retired.add(page)
+    if heir is some(to) { rules[page] = Rule { to } }
   }
 
   links = site.links.filter(link => not plan.has(link.from))
-  Website { origin: site.origin, home: site.home, pages, links, rules }
+  Website { origin: site.origin, home: site.home, pages, links, rules, retired }
 }
 
 // A page that could still be reached, but by more clicks.

@@ -15,9 +15,14 @@ pub data Website {
   pages: Map<Address, Text> = Map(),
   links: List<Link> = [],
   rules: Rules = Map(),
+  // The listed pages that a preview has taken away.
+  retired: Set<Address> = Set(),
 }
 
 pub fn Website.knows(self, address: Str) -> Bool { @pages.has(address) or @rules.has(address) }
+
+// Whether the lists have an address, which in a preview may be a page that has gone.
+pub fn Website.is_listed(self, address: Str) -> Bool { @knows(address) or @retired.has(address) }
 
 // Where a link or a redirect points. It's forgiven its query, http or www, unless the lists name it
 // just as it's written.
