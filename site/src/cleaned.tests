@@ -1,4 +1,4 @@
-import ./helpers { Spelling, Spot, pasted_pages, pasted_rules }
+import ./helpers { Spelling, Spot, cleaned_lines, five_pages, pasted_pages, pasted_rules }
 import ./lists { Lists, read_lists }
 import ./retirement { Plan, retire }
 import ./website { Landing }
@@ -186,12 +186,6 @@ test "a host isn't taken for the site because it has more of the links" {
   }).site
 
   expect write(site, :plain) == "/old\thttps://shop.example/\t301\n"
-}
-
-const five_pages = "https://example.org/ Home\n/shop Shop\n/b B\n/c C\n/nz NZ"
-
-fn cleaned_lines(site: Website) -> List<Text> {
-  write(site, :plain).lines().map(line => line.trim_suffix("\t301").replace("\t", " "))
 }
 
 fn clean(rules: [Str]) -> List<Text> {

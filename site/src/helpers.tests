@@ -1,4 +1,5 @@
 // Small sites for the rules' tests.
+import ./cleaned
 import ./redirects { Rule }
 import ./website { Link, Website }
 
@@ -74,4 +75,11 @@ pub fn pasted_pages(pages: [Spelling; 3]) -> Text {
 
 pub fn pasted_rules(rules: [(Spelling, Spelling)]) -> Text {
   rules.map(((from, to)) => "{from.text()} {to.text()}\n").join("")
+}
+
+pub const five_pages = "https://example.org/ Home\n/shop Shop\n/b B\n/c C\n/nz NZ"
+
+// The cleaned list, with spaces for its tabs and without the status 301.
+pub fn cleaned_lines(site: Website) -> List<Text> {
+  cleaned.write(site, :plain).lines().map(line => line.trim_suffix("\t301").replace("\t", " "))
 }

@@ -1,5 +1,6 @@
-import ./helpers { Spelling, Spot, Tail, pasted_pages, pasted_rules }
+import ./helpers { Spelling, Spot, Tail, cleaned_lines, five_pages, pasted_pages, pasted_rules }
 import ./retirement { Plan, retire }
+import ./survey { Survey }
 
 fn notes_of(lists: Lists) -> List<Text> {
   read_lists(lists).notes.map(note => "{note.list.name} {note.line}: {note.message}")
@@ -524,4 +525,26 @@ test "a link is read as it was meant or has a note, unless it's a mailto:, tel: 
       }
     }
   }
+}
+
+const condition_note = "Skipped. This rule has a condition, so it's only for some visitors. "
+  + "It isn't in the cleaned list, and has to be put back on the server by hand."
+
+const remark_note = "What follows the status is ignored, and isn't in the cleaned list."
+
+test "a rule with a condition is skipped, and a later rule for its address applies" {
+  lists = Lists {
+    pages: five_pages,
+    links: "/ /a",
+    redirects: "/ /nz 302 Language=mi\n/a /nz 302 Country=au,nz\n/a /b 302\n/d /b 301 moved in 2019",
+  }
+
+  survey = Survey(read_lists(lists).site)
+  expect cleaned_lines(survey.site) == ["/a /b 302", "/d /b"]
+  expect survey.clicks("/") == 0 and survey.clicks("/b") == 1 and survey.clicks("/nz") is none
+  expect notes_of(lists) == [
+    "redirects 1: {condition_note}",
+    "redirects 2: {condition_note}",
+    "redirects 4: {remark_note}",
+  ]
 }
