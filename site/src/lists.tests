@@ -548,3 +548,44 @@ test "a rule with a condition is skipped, and a later rule for its address appli
     "redirects 4: {remark_note}",
   ]
 }
+
+// What may follow a rule's status.
+table Extra | text: Str        | is_condition: Bool {
+  country   | "Country=nz"     | true
+  several   | "language=mi,en" | true
+  no_value  | "X="             | true
+  accented  | "Région=sud"     | true
+  blank     | ""               | false
+  word      | "moved"          | false
+  no_name   | "=nz"            | false
+  sum       | "a+1=2"          | false
+  address   | "/a?x=1"         | false
+}
+
+test "a rule with a condition changes nothing about the site, and always has a note" (
+  rules: List<(Pasted, Pasted, [Extra; 2], Bool)>,
+  style: Style,
+) {
+  var all = "", for_everyone = "", lines = List<Int>()
+  for index, (from, to, extras, is_apache) in rules {
+    ends: List<Text> = [from.text, to.text]
+    rule = if is_apache { [Text("Redirect"), "302"] + ends } else { ends + [Text("302")] }
+    cells = rule + extras.map(extra => Text(extra.text))
+    line = style.unless_unclear(from == :with_space or to == :with_space).line(cells)
+    all.add(line)
+    if extras.any(extra => extra.is_condition) {
+      lines.push(index + 1)
+    } else {
+      for_everyone.add(line)
+    }
+  }
+
+  // The last page is /c, unless a redirect mentions /c,d.
+  lists = Lists { pages: "https://example.org/\n/a\n/b\n/c,d Tea", links: "/ /a\n/a /b\n/b /c" }
+  reading = read_lists(Lists { ..lists, redirects: all })
+  expected = read_lists(Lists { ..lists, redirects: for_everyone }).site
+  expect reading.site.pages == expected.pages
+  expect reading.site == expected and cleaned_lines(reading.site) == cleaned_lines(expected)
+  noted = reading.notes.filter(note => note.message == condition_note)
+  expect noted.map(note => Int(note.line)) == lines
+}
