@@ -51,7 +51,7 @@ The proofs stop here:
 These are only tested:
 
 - Those two shared things, on generated lists.
-- Reading the pasted text. Generated lists give the site and titles that they were written from, whether they're split by spaces, tabs or commas. Apart from those that are passed over, as said below, each line adds to the site, repeats a link, or has a note that it was skipped. An address leads to the same place from a link as from a redirect, and a loop is a loop however its hops spell the site's name. The spellings of an address that are given below are read as one, and pages on your subdomains or on unrelated hosts don't change which site is yours.
+- Reading the pasted text. Generated lists give the site and titles that they were written from, whether they're split by spaces, tabs or commas. Apart from those that are passed over, as said below, each line adds to the site, repeats a link, or has a note that it was skipped. A rule with a condition always has one, and changes nothing about the site or the cleaned list. An address leads to the same place from a link as from a redirect, and a loop is a loop however its hops spell the site's name. The spellings of an address that are given below are read as one, and pages on your subdomains or on unrelated hosts don't change which site is yours.
 - Joining the cleaned list's cells into plain text or CSV. A model of a browser, and of a server that passes queries on, gets the same address, query, fragment, caching and form from the written list as from the pasted one. A destination's query and fragment come out as they were pasted, apart from what has to be escaped. Two queries are never joined. Pasted back in, the list has no loop or chain, each rule ends where it did, and it cleans to itself.
 - How looping addresses and menu links are grouped, and so the number of loops. The order of the cleaned list, and the pages that are suggested for retiring.
 - Everything that's drawn, searched or saved, including whether a screen shows today's site or the preview's. slow/mistakes.txt has mistakes to plant in the screens, and their tests catch each one.
@@ -67,6 +67,7 @@ No rule relies on a check at run time.
 - Each line is split in its own way. A title keeps its slashes and arrows, and a run of spaces in it is one space. An arrow just after an address only separates it from what follows.
 - Some lines could mean two things. Among pages, `/a,b Tea` is the page `/a`, unless a link or a redirect mentions `/a,b`. Anywhere, `/a b.pdf` is two cells, and after a tab or a comma, `/b 302` is one address. For an address with a comma or a space, or a title that begins with an arrow, split the list by tabs, or write the line as CSV with quotes.
 - A redirect wins over a page at the same address, and the first rule for an address wins over later ones.
+- A rule has a condition if a cell after its status begins with letters and then `=`, as `Language=mi` does. It's skipped with a note, and has to be put back on the server by hand. A later rule for its address then applies. Any other remark after a status is ignored, with a note.
 - Capitals and a final slash matter in a path. A fragment doesn't, and a query matters only if the lists name it. The usual port (`:443`, or `:80` with `http`), a segment such as `/../` and a needless escape such as `%7E` for `~` don't make another address.
 - A link, or a redirect's new address, is forgiven `http` or `www`: it means your site's own address, unless the lists name it just as written, as a page or as an old address. The cleaned list writes it as any other on the site, with its query and fragment. Old addresses are read as written. Any other host, even a subdomain, is another site.
 - The site is the one that the first page is on, however many pages other hosts have. But if that's a subdomain, as in a sorted list, and its main domain has more of the pages, it's the main domain. If the first page is a path, the links name the site when most of the pages that they're on are written whole there, and listed as paths.

@@ -1,5 +1,6 @@
 // Turns the three pasted lists into a site, with a note for each line that can't be taken as it is.
 import json { Json }
+import unicode
 import ./addresses { Written }
 import ./redirects { Address, Rule, Status }
 import ./rows { Row, addresses_with_commas, read_rows }
@@ -35,7 +36,8 @@ pub fn read_lists(lists: Lists) -> Reading {
   (links, rules) = (read_rows(lists.links), read_rows(lists.redirects))
 
   // Only the other lists can tell the page "/a,b" from the page "/a" and its title.
-  known = Set.of(addresses_with_commas(links) + addresses_with_commas(rules))
+  for_everyone = rules.filter(row => not has_condition(row))
+  known = Set.of(addresses_with_commas(links) + addresses_with_commas(for_everyone))
   pages = read_rows(lists.pages, has_titles: true, known: known)
   listed = leading_addresses(pages)
   origin = origin_from_pages(listed) else origin_from_links(links, listed) else ""
@@ -137,6 +139,11 @@ fn Reading.add_redirect(edit self, listed: Row, edit new_addresses: List<NewAddr
   from = old_address.address(@site.origin)
   status = status_named(row.cell(2))
     else fail skipped("“{row.cell(2)}” isn't a status such as 301 or 302.")
+  if has_condition(listed) {
+    advice = "It isn't in the cleaned list, and has to be put back on the server by hand."
+    fail skipped("This rule has a condition, so it's only for some visitors. {advice}")
+  }
+
   if not old_address.fragment.is_empty() { fail skipped("A server never sees the part after #.") }
   if @site.rules.has(from) { fail skipped("An earlier rule already forwards {from}.") }
 
@@ -170,6 +177,15 @@ fn in_plain_order(row: Row) -> Row {
   }
 
   Row { ..row, cells: [row.cell(2), row.cell(3), row.cell(1)] + row.cells[4..] }
+}
+
+// Whether a cell after the status is like Country=nz.
+fn has_condition(listed: Row) -> Bool {
+  cells = in_plain_order(listed).cells
+  cells.size > 3 and cells[3..].any(cell => {
+    (name, rest) = unicode.split_prefix_where(cell, unicode.is_letter)
+    not name.is_empty() and rest.starts_with("=")
+  })
 }
 
 fn status_named(word: Str) -> Status? {

@@ -44,14 +44,12 @@ test "a skipped line isn't the first page" {
 }
 
 test "a rule's conditions aren't dropped in silence" {
-  expect notes_of(Lists { redirects: "/a /b 302 Country=nz" })
-    == ["redirects 1: What follows the status is ignored, and isn't in the cleaned list."]
+  expect notes_of(Lists { redirects: "/a /b 302 Country=nz" }) == ["redirects 1: {condition_note}"]
 }
 
 test "conditions get their note after an empty cell, or in Apache's order" {
   redirects = each("/a,/b,302,,Country=nz", "Redirect 302 /a /b Country=nz")
-  expect notes_of(Lists { redirects })
-    == ["redirects 1: What follows the status is ignored, and isn't in the cleaned list."]
+  expect notes_of(Lists { redirects }) == ["redirects 1: {condition_note}"]
 }
 
 test "a first line that only begins like a heading, or a lone arrow, gets a note" {
@@ -406,13 +404,13 @@ test "each line adds to the site, or has one note that it was skipped" (
   }
 }
 
-test "a rule has a note just when something follows its status" (
+test "a rule has a note just when a remark follows its status" (
   more: List<Bool>,
   style: Style,
   is_apache: Bool,
 ) {
   rule: List<Text> = if is_apache { ["Redirect", "302", "/c", "/a"] } else { ["/c", "/a", "302"] }
-  cells = rule + more.map(is_filled => Text(if is_filled { "Country=nz" } else { "" }))
+  cells = rule + more.map(is_filled => Text(if is_filled { "moved" } else { "" }))
   reading = read_as(:redirects, [style.line(cells)])
   expect reading.site.rules.get("/c") == Rule { to: "/a", status: :found }
   expect reading.notes.size == Int(more.has(true))
