@@ -587,3 +587,23 @@ test "a rule with a condition changes nothing about the site, and always has a n
   noted = reading.notes.filter(note => note.message == condition_note)
   expect noted.map(note => Int(note.line)) == lines
 }
+
+test "a spreadsheet's remark isn't taken for a rule's destination" {
+  lists = Lists {
+    pages: five_pages,
+    redirects: """
+      /a,/b,301,was /c
+      https://example.org/d,https://example.org/b,302,was /c
+      /map/@1,2,3z /b
+      """,
+  }
+
+  expect cleaned_lines(read_lists(lists).site) == ["/a /b", "/d /b 302", "/map/@1,2,3z /b"]
+  expect notes_of(lists) == ["redirects 1: {remark_note}", "redirects 2: {remark_note}"]
+}
+
+test "a spreadsheet's link may have a slash in its wording" {
+  reading = read_lists(Lists { pages: five_pages, links: "/,/shop,menu,Food / Drink" })
+  expect reading.site.links == [Link { from: "/", to: "/shop", placement: :menu }]
+  expect reading.notes == []
+}
