@@ -607,3 +607,36 @@ test "a spreadsheet's link may have a slash in its wording" {
   expect reading.site.links == [Link { from: "/", to: "/shop", placement: :menu }]
   expect reading.notes == []
 }
+
+const remark_words: List<Text> = [
+  "was",
+  "/",
+  "/c",
+  "https://a.example",
+  "->",
+  "→",
+  "tel:1",
+  "cake,",
+  `"Hi"`,
+  "302",
+]
+
+test "a link or a rule is the same whatever remark follows it, however it's split" (
+  from: Pasted,
+  to: Pasted?,
+  words: List<Spot>,
+  style: Style,
+) {
+  pages = "https://example.org/\n" + Pasted.all.map(page => "{page.address}\tA page\n").join("")
+  clear = style.unless_unclear(from == :with_space or to == :with_space)
+  remark = words.map(word => remark_words[word]).join(" ")
+  for (list, third) in [(ListName.links, "menu"), (:redirects, "302")] {
+    cells: List<Text> = [from.text, to?.text else "mailto:ann@example.org", third]
+    var plain = Lists { pages }, remarked = Lists { pages }
+    plain.text_of(list) = cells.join("\t")
+    remarked.text_of(list) = clear.line(cells + [remark])
+    (site, expected) = (read_lists(remarked).site, read_lists(plain).site)
+    expect site.links == expected.links
+    expect site.rules == expected.rules
+  }
+}
