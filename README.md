@@ -51,7 +51,7 @@ The proofs stop here:
 These are only tested:
 
 - Those two shared things, on generated lists.
-- Reading the pasted text. Generated lists give the site and titles that they were written from, whether they're split by spaces, tabs or commas. Apart from those that are passed over, as said below, each line adds to the site, repeats a link, or has a note that it was skipped. A rule with a condition always has one, and changes nothing about the site or the cleaned list. An address leads to the same place from a link as from a redirect, and a loop is a loop however its hops spell the site's name. The spellings of an address that are given below are read as one, and pages on your subdomains or on unrelated hosts don't change which site is yours.
+- Reading the pasted text. Generated lists give the site and titles that they were written from, whether they're split by spaces, tabs or commas, and a remark after a link or a rule doesn't change it. Apart from those that are passed over, as said below, each line adds to the site, repeats a link, or has a note that it was skipped. A rule with a condition always has one, and changes nothing about the site or the cleaned list. An address leads to the same place from a link as from a redirect, and a loop is a loop however its hops spell the site's name. The spellings of an address that are given below are read as one, and pages on your subdomains or on unrelated hosts don't change which site is yours.
 - Joining the cleaned list's cells into plain text or CSV. A model of a browser, and of a server that passes queries on, gets the same address, query, fragment, caching and form from the written list as from the pasted one. A destination's query and fragment come out as they were pasted, apart from what has to be escaped. Two queries are never joined. Pasted back in, the list has no loop or chain, each rule ends where it did, and it cleans to itself.
 - How looping addresses and menu links are grouped, and so the number of loops. The order of the cleaned list, and the pages that are suggested for retiring.
 - Everything that's drawn, searched or saved, including whether a screen shows today's site or the preview's. slow/mistakes.txt has mistakes to plant in the screens, and their tests catch each one.
@@ -78,6 +78,7 @@ No rule relies on a check at run time.
 
 - Each rule forwards one exact address. Patterns such as `/blog/*` aren't expanded, and nor is `/blog/:slug`, which gets no note.
 - A query that's passed on doesn't change which hops are followed. With `/ad /sale?id=5`, `/sale /shop` and `/shop?id=5 /c`, a server would end at `/c`, but `/ad` is cleaned to `/shop`.
+- A link or a redirect with no tabs is split at its commas if the first comes before any space, and a path or a whole URL begins straight after it. So `/a,/b /c` is a rule from `/a` to `/b /c`, with no note, and an address such as `/a,/b` needs tabs or quotes. If anything else follows that comma, a remark can still be taken for the destination, as in `/a,b.html,301,was /c`.
 - These are skipped with a note: a relative link such as `about.html`, a host with accents, quotes in an Apache rule, and a comment after a rule with no status. Semicolons don't split a line, and a CSV cell can't have a line break.
 - The map draws up to 16 pages in a column, favoring those that concern the page you're on, and says how many it left out. On a phone it needs zooming.
 - A title on the map is cut to its column's width, or an unreachable page's to its cell's. That goes by an estimate of each letter's width, so a wide font may overrun a little.

@@ -1,5 +1,6 @@
 // Splits a pasted list into rows and cells, whether it was typed or came from a spreadsheet.
 import csv
+import unicode
 import ./addresses
 
 pub data Row { line: Size, cells: List<Text>, is_words: Bool = false }
@@ -81,18 +82,26 @@ fn drop_arrows(edit cells: List<Text>, has_titles: Bool) {
 }
 
 // An address can have a comma in it, so "/a,b /c" is two addresses with a space between them. But
-// "/a,News / Events" is a page and its title.
+// "/a,News / Events" is a page and its title, and "/a,/b,301,was /c" is a rule and its remark.
 fn is_csv(words: [Text], has_titles: Bool, known: Set<Text>) -> Bool {
   first = words.first() else return false
   if first.starts_with(`"`) or first.contains(`,"`) or first.ends_with(",") { return true }
-  if not first.has(',') or is_among(first, known) { return false }
+  after_comma = first.cut(',').1 else return false
+  if is_among(first, known) { return false }
   has_titles
+    or begins_with_address(after_comma)
     or not (words.get(1) is some(second) and (looks_like_address(second) or is_arrow(second)))
 }
 
 fn is_among(word: Str, known: Set<Text>) -> Bool {
   if known.is_empty() { return false }
   addresses.parse(word) is some(written) and known.has(written.path + written.query)
+}
+
+// A URL further on doesn't count, since it may be in the query of an address with a comma.
+fn begins_with_address(text: Str) -> Bool {
+  (scheme, rest) = unicode.split_prefix_where(text, unicode.is_letter)
+  rest.starts_with(if scheme.is_empty() { "/" } else { "://" }) or addresses.is_not_a_page(text)
 }
 
 fn looks_like_address(word: Str) -> Bool {

@@ -55,3 +55,17 @@ test "headings may have several words" {
   expect cells_of(each("Old URL,New URL", "source_url,target_url", "Pages", "Address\tTitle 1"))
     == []
 }
+
+test "a line is split at its commas if an address begins straight after the first" {
+  expect cells_of("/a,HTTP://example.org/b,301,was /c") == ["/a|HTTP://example.org/b|301|was /c"]
+  expect cells_of("/a,/b /c") == ["/a|/b /c"]
+}
+
+test "an address after a later comma, a space or some other text doesn't split a line there" {
+  from = each("/a,b,/c", "/a,b/c", "/a,b?to=https://example.org/", "/a")
+  expect cells_of("{from} /d,/e") == ["{from}|/d,/e"]
+}
+
+test "tabs or quotes keep an address whole when it has a slash after its comma" {
+  expect cells_of(each("/a,/b\t/c", `"/a,/b",/c`)) == ["/a,/b|/c"]
+}
