@@ -15,7 +15,7 @@ After changing a screen or its tests, run `slow/plant_mistakes.py`. It takes sev
 
 It opens on an invented aquarium's site.
 
-- **Explore** maps the pages by depth. Click one to stand on it, and see its shortest route and its links in and out, with menu links set apart from those in the text. Back retraces your steps.
+- **Explore** maps the pages by depth. Click one to stand on it, and see its shortest route and its links in and out, with menu links set apart from those in the text. Back retraces your steps. If this map or the preview's is zoomed, Tab brings each page into view.
 - **Retire** previews removing some pages, with or without forwarding their addresses. It shows what would be stranded, lie deeper or break.
 - **Pages** is a table of every page's figures.
 - **Problems** lists forwarding loops, unreachable pages, dead ends and broken links.

@@ -82,6 +82,9 @@ h3 { font-size: 0.95rem }
 .hops { display: block; color: var(--muted-foreground); font-size: 0.78rem }
 .hops code { display: inline-block; padding: 0; border: 0; background: none; font-size: inherit }
 
+/* The map follows the keyboard at once, so that the window can scroll to where a page ends up. */
+.zoomable-picture:has(:focus-visible) { transition: none }
+
 .with-panel {
   display: grid;
   grid-template-columns: minmax(0, 1fr);

@@ -71,6 +71,12 @@ views/depth_map.stet: views/explore.tests
   curve(from, to, ~> curve(to, from,
   workspace.today.dead_ends.has(page) ~> not workspace.today.routes.has(page)
 
+views/depth_map.stet: views/depth_map.tests
+  .stop:focus-visible ~> .stop:focus
+  scale: @zoom.scale ~> scale: 1.0
+  0.5 / @zoom.scale ~> 0.0
+  scroll_into_view(stop_id(point)) ~> scroll_into_view("here")
+
 views/lists_editor.stet: views/lists_editor.tests
   note.list == list ~> note.list != list
   or workspace.is_example { ~> or true {

@@ -1,5 +1,5 @@
 // The map of the site, whose color deepens with each click from home.
-import extra/zoomable { Zoomable }
+import extra/zoomable { Zoom, Zoomable }
 import ../labels
 import ../layout { Group, Layout, Point, cell_width, curve, last_column }
 import ../scene { Mark, Scene, Stroke }
@@ -9,9 +9,24 @@ import ../workspace
 // `verb` says what picking a page does, and the children are the map's legend.
 pub view DepthMap(scene: Scene, verb: Str, on.pick: Text, children: view()) {
   live map = Layout(workspace.today, Set.of(scene.marks.keys()))
+  var zoom = Zoom()
+
+  fn follow_keyboard(point: Point) {
+    // A press gives a page the focus too, but mustn't move it from under the pointer.
+    if Window.find(".stop:focus-visible", "").is_empty() { return }
+
+    // The page goes as near the middle as it can while the map still covers its frame.
+    margin = 0.5 / @zoom.scale
+    x = (F64(point.x) / F64(@map.width)).clamp(margin, 1.0 - margin)
+    y = (F64(point.y) / F64(@map.height)).clamp(margin, 1.0 - margin)
+    @zoom = Zoom(scale: @zoom.scale, x: x, y: y)
+
+    // The browser scrolls to where the page was before the map moved.
+    Window.scroll_into_view(stop_id(point))
+  }
 
   <figure class="map">
-    <Zoomable label="Map of the site">
+    <Zoomable label="Map of the site" zoom={edit @zoom}>
       <svg class="chart" viewBox="0 0 {@map.width} {@map.height}">
         <Backdrop map={@map}/>
         for i, line in scene.lines key i {
@@ -31,6 +46,7 @@ pub view DepthMap(scene: Scene, verb: Str, on.pick: Text, children: view()) {
             mark={scene.marks.get(page)}
             verb={verb}
             on.pick={on.pick(page)}
+            on.focus={follow_keyboard(point)}
           />
         }
       </svg>
@@ -64,12 +80,15 @@ view Heading(x: Int, title: Str, group: Group) {
   </text>
 }
 
-view Stop(page: Text, point: Point, room: Int, mark: Mark?, verb: Str, on.pick) {
+fn stop_id(point: Point) -> HtmlName { "stop-{point.x}-{point.y}" }
+
+view Stop(page: Text, point: Point, room: Int, mark: Mark?, verb: Str, on.pick, on.focus) {
   live title = workspace.today.site.title(page)
   live label = labels.fitted(@title, room)
   live width = max(labels.width_of(@label), 120.0)
 
   <g
+    id={stop_id(point)}
     class="stop"
     data-mark={mark?.name}
     transform="translate({point.x} {point.y})"
@@ -79,6 +98,7 @@ view Stop(page: Text, point: Point, room: Int, mark: Mark?, verb: Str, on.pick) 
     aria-current={if mark == :here { "location" }}
     aria-pressed={if mark == :retired { "true" }}
     data-tip="{@title} · {page}"
+    on.focus={on.focus()}
     on.click={on.pick()}
     on.keydown.enter={on.pick()}
     on.keydown.space.prevent={on.pick()}
