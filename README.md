@@ -16,7 +16,7 @@ After changing a screen or its tests, run `slow/plant_mistakes.py`. It takes sev
 It opens on an invented aquarium's site.
 
 - **Explore** maps the pages by depth. Click one to stand on it, and see its shortest route and its links in and out, with menu links set apart from those in the text. Back retraces your steps. If this map or the preview's is zoomed, Tab brings each page into view.
-- **Retire** previews removing some pages, with or without forwarding their addresses. It shows what would be stranded, lie deeper or break.
+- **Retire** previews removing some pages, with or without forwarding their addresses. It shows what would be stranded, lie deeper or break. "Keep every page" can be undone for ten seconds, which brings back each retired page with its forward.
 - **Pages** is a table of every page's figures.
 - **Problems** lists forwarding loops, unreachable pages, dead ends and broken links.
 - **Redirects** has the cleaned list, to copy or download.
@@ -72,6 +72,11 @@ No rule relies on a check at run time.
 - A link, or a redirect's new address, is forgiven `http` or `www`: it means your site's own address, unless the lists name it just as written, as a page or as an old address. The cleaned list writes it as any other on the site, with its query and fragment. Old addresses are read as written. Any other host, even a subdomain, is another site.
 - The site is the one that the first page is on, however many pages other hosts have. But if that's a subdomain, as in a sorted list, and its main domain has more of the pages, it's the main domain. If the first page is a path, the links name the site when most of the pages that they're on are written whole there, and listed as paths.
 - Paths and whole URLs can be mixed. If the lists don't say which site they're on, whole URLs in links and redirects count as another site's. To name your own, write the first page as a whole URL. A note says so on the first line of each list where such a URL's path is an old address, or a listed page other than `/`, and on the first page if most of the pages are on one such host.
+- Each of these gets one note, on the first line of each list that it concerns. A link or a rule that's skipped doesn't count.
+  - Apache's `Redirect` is a rule for one address, here and in the cleaned list, though Apache also forwards everything under it.
+  - A path means your own site, even in a rule or a link from another host. A whole URL would stay on that host. Your own site with `http` or `www` isn't another host.
+  - The first page names the site even if more than half of the pages are on one other host, with or without `http` or `www`.
+- Undoing "Keep every page" leaves any page that has been retired since, and any forward that has been chosen since. It does nothing, and says so, if the lists have since been cleared or replaced by the example.
 - A shortened rule is temporary if any of its hops was, and doesn't send a form on unless they all did, so a 301 and a 307 make a 302. A chain that ends at a missing page stays in the cleaned list, and is flagged. A query is passed on to a missing page or another site too.
 
 ## Limits
