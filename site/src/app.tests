@@ -106,12 +106,14 @@ test "among bare paths, a whole URL that may be the site's own gets a note" {
     "/ /old",
     "Redirect 301 /old https://example.org/tickets",
   )
+  apache_note = "Line 1: Apache's Redirect also forwards everything under /old. This page and the cleaned list don't, since they take each Redirect for one address."
   expect tab.texts(css("#list-of-redirects .notes li")) == [
+    apache_note,
     "Line 1: https://example.org/tickets was taken for another site. To name your own, write the first page as a whole URL.",
   ]
   expect depth_of_tickets(tab) == "Unreachable"
   tab.click("See why")
   tab.type("List of pages", "https://example.org/ Home\n/tickets Tickets")
-  expect tab.count(css(".notes li")) == 0
+  expect tab.texts(css(".notes li")) == [apache_note]
   expect depth_of_tickets(tab) == "1 click from home"
 }

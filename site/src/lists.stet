@@ -25,11 +25,13 @@ pub fn Lists.text_of(self, list: ListName) -> edit Text {
 
 pub data Note { list: ListName, line: Size, message: Text }
 
+// Each of these may concern many lines of a list, but only the first gets a note.
+type Caveat = doubtful_url | apache_folder | path_from_other_host
+
 pub type Reading {
   pub site: Website,
   pub notes: List<Note> = [],
-  // The lists that already have their one note about a URL that may be the site's own.
-  doubted: Set<ListName> = Set(),
+  noted: Set<(ListName, Caveat)> = Set(),
 }
 
 pub fn read_lists(lists: Lists) -> Reading {
@@ -79,6 +81,12 @@ fn skipped(reason: Str) -> Remark { Remark { message: "Skipped. {reason}" } }
 
 fn Reading.note(edit self, list: ListName, row: Row, remark: Remark) {
   @notes.push(Note { list, line: row.line, message: remark.message })
+}
+
+fn Reading.note_once(edit self, caveat: Caveat, list: ListName, row: Row, remark: Remark) {
+  if @noted.has((list, caveat)) { return }
+  @noted.add((list, caveat))
+  @note(list, row, remark)
 }
 
 // The addresses that the rows begin with.
@@ -155,6 +163,13 @@ fn Reading.add_redirect(edit self, listed: Row, edit new_addresses: List<NewAddr
 
   new_addresses.push(NewAddress { row, from, written: new_address })
 
+  @note_if_path_leaves_host(:redirects, row, old_address, new_address)
+  if is_apache(listed) {
+    message = "Apache's Redirect also forwards everything under {from}. "
+      + "This page and the cleaned list don't, since they take each Redirect for one address."
+    @note_once(:apache_folder, :redirects, row, Remark { message })
+  }
+
   if new_address.has_login {
     message = "The user name or password before @ is ignored, and isn't in the cleaned list."
     @note(:redirects, row, Remark { message })
@@ -169,9 +184,11 @@ fn Reading.add_redirect(edit self, listed: Row, edit new_addresses: List<NewAddr
   }
 }
 
+fn is_apache(row: Row) -> Bool { row.cell(0).lower_ascii() == "redirect" }
+
 // Apache writes "Redirect 301 /old /new", and takes a rule with no status to be temporary.
 fn in_plain_order(row: Row) -> Row {
-  if row.cell(0).lower_ascii() != "redirect" { return row }
+  if not is_apache(row) { return row }
   if row.cells.size < 4 {
     return Row { ..row, cells: [row.cell(1), row.cell(2), "302"] }
   }
@@ -209,8 +226,8 @@ fn Reading.aim_redirect(edit self, new_address: NewAddress) {
 fn Reading.add_link(edit self, row: Row) {
   if addresses.is_not_a_page(row.cell(1)) { return }
 
-  from = parse(row.cell(0)).address(@site.origin)
-  target = parse(row.cell(1))
+  (source, target) = (parse(row.cell(0)), parse(row.cell(1)))
+  from = source.address(@site.origin)
   if @site.rules.has(from) {
     fail skipped("A redirect forwards {from}, so nobody sees its links.")
   }
@@ -218,6 +235,7 @@ fn Reading.add_link(edit self, row: Row) {
   if not @site.pages.has(from) { fail skipped("{from} isn't in the list of pages.") }
 
   @note_if_doubtful(:links, row, target)
+  @note_if_path_leaves_host(:links, row, source, target)
   placement = placement_named(row.cell(2).lower_ascii())
   @site.links.push(Link { from, to: @site.destination(target), placement: placement else :text })
   if placement is none {
@@ -235,19 +253,36 @@ fn Reading.add_link(edit self, row: Row) {
 // guess. But a path that they list suggests otherwise, except for a page at /, which every site
 // has.
 fn Reading.note_if_doubtful(edit self, list: ListName, row: Row, written: Written) {
-  if not @site.origin.is_empty() or written.origin.is_empty() or @doubted.has(list) { return }
+  if not @site.origin.is_empty() or written.origin.is_empty() { return }
+  if @noted.has((list, :doubtful_url)) { return }
   to = @site.destination(written)
   paths = [written.address(written.origin), written.bare_address(written.origin)]
   is_familiar = paths.any(path => @site.rules.has(path) or (path != "/" and @site.pages.has(path)))
   if @site.knows(to) or not is_familiar { return }
 
-  @doubted.add(list)
-  @note(list, row, taken_for_another_site(to))
+  @note_once(:doubtful_url, list, row, taken_for_another_site(to))
 }
 
 fn taken_for_another_site(address: Str) -> Remark {
   advice = "To name your own, write the first page as a whole URL."
   Remark { message: "{address} was taken for another site. {advice}" }
+}
+
+// A browser would look for the path on the host that it came from.
+fn Reading.note_if_path_leaves_host(
+  edit self,
+  list: ListName,
+  row: Row,
+  from: Written,
+  to: Written,
+) {
+  if from.origin.is_empty() or not to.origin.is_empty() { return }
+  if addresses.is_same_site(from.origin, @site.origin) { return }
+
+  name = if @site.origin.is_empty() { "" } else { ", {addresses.domain(@site.origin)}" }
+  message = "{to.path} was taken for a path on your own site{name}. "
+    + "A whole URL, such as {from.origin}{to.path}, would stay on the other host."
+  @note_once(:path_from_other_host, list, row, Remark { message })
 }
 
 fn placement_named(word: Str) -> Placement? {

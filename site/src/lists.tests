@@ -1,4 +1,6 @@
-import ./helpers { Spelling, Spot, Tail, cleaned_lines, five_pages, pasted_pages, pasted_rules }
+import ./helpers {
+  Host, Spelling, Spot, Tail, cleaned_lines, five_pages, pasted_pages, pasted_rules,
+}
 import ./retirement { Plan, retire }
 import ./survey { Survey }
 
@@ -203,10 +205,7 @@ test "among bare paths, the note is on the first line that naming the site would
     == if lines.first() is some(line) { "redirects {line}, links {line}" } else { "" }
 }
 
-fn doubted_lines(lists: Lists) -> Text {
-  notes = read_lists(lists).notes.filter(note => note.message.contains("another site"))
-  notes.map(note => "{note.list.name} {note.line}").join(", ")
-}
+fn doubted_lines(lists: Lists) -> Text { lines_noted(lists, "another site") }
 
 test "a whole URL gets no note if it's a front page, unlisted, listed whole, or on a skipped line" {
   pages = "/\n/a\n/b\nhttps://example.org/b"
@@ -404,7 +403,7 @@ test "each line adds to the site, or has one note that it was skipped" (
   }
 }
 
-test "a rule has a note just when a remark follows its status" (
+test "a rule has a note just when a remark follows its status, and another if it's Apache's" (
   more: List<Bool>,
   style: Style,
   is_apache: Bool,
@@ -413,7 +412,8 @@ test "a rule has a note just when a remark follows its status" (
   cells = rule + more.map(is_filled => Text(if is_filled { "moved" } else { "" }))
   reading = read_as(:redirects, [style.line(cells)])
   expect reading.site.rules.get("/c") == Rule { to: "/a", status: :found }
-  expect reading.notes.size == Int(more.has(true))
+  expect reading.notes.count(note => note.message == remark_note) == Int(more.has(true))
+  expect reading.notes.size == Int(more.has(true)) + Int(is_apache)
 }
 
 test "the usual port, a dot segment or a needless escape doesn't hide a loop or a page" {
@@ -639,4 +639,63 @@ test "a link or a rule is the same whatever remark follows it, however it's spli
     expect site.links == expected.links
     expect site.rules == expected.rules
   }
+}
+
+test "the first of Apache's rules gets a note, and so does the first path from another host" {
+  lists = Lists {
+    pages: five_pages,
+    redirects: """
+      Redirect 301 /old /b
+      Redirect 301 /older /c
+      http://www.example.org/x /b
+      https://shop.example.org/a /b
+      """,
+  }
+
+  expect notes_of(lists) == [
+    "redirects 1: Apache's Redirect also forwards everything under /old. This page and the cleaned list don't, since they take each Redirect for one address.",
+    "redirects 4: /b was taken for a path on your own site, example.org. A whole URL, such as https://shop.example.org/b, would stay on the other host.",
+  ]
+  expect cleaned_lines(read_lists(lists).site) == [
+    "/old /b",
+    "/older /c",
+    "http://www.example.org/x https://example.org/b",
+    "https://shop.example.org/a https://example.org/b",
+  ]
+}
+
+fn lines_noted(lists: Lists, words: Str) -> Text {
+  notes = read_lists(lists).notes.filter(note => note.message.contains(words))
+  notes.map(note => "{note.list.name} {note.line}").join(", ")
+}
+
+test "a skipped line doesn't use up a list's one note, and nor does a note of another kind" {
+  lists = Lists {
+    pages: "/\n/b",
+    redirects: """
+      Redirect 200 https://shop.example/a /b
+      redirect https://shop.example/a /b
+      /c https://example.org/b
+      """,
+  }
+
+  expect lines_noted(lists, "Apache") == "redirects 2"
+  expect lines_noted(lists, "/b was taken for a path on your own site. A whole") == "redirects 2"
+  expect doubted_lines(lists) == "redirects 3"
+}
+
+test "each list has a note on just its first line from another host to a path" (
+  lines: List<(Host, Host)>,
+) {
+  var lists = Lists { pages: "https://example.org/\n" }, expected = ""
+  for index, (from, to) in lines {
+    lists.pages.add("https://example.org/own{index}\n{from.origin}/{index}\n")
+    lists.links.add("{from.origin}/{index} {to.origin}/b\n")
+    lists.redirects.add("{from.origin}/old{index} {to.origin}/b\n")
+    if expected.is_empty() and not from.is_own and to == :unsaid {
+      expected = "redirects {index + 1}, links {index + 1}"
+    }
+  }
+
+  expect lines_noted(lists, "") == expected
 }
