@@ -60,6 +60,8 @@ pub fn read_lists(lists: Lists) -> Reading {
   // A host that has most of the pages may be the site, or may only keep its files.
   if origin.is_empty() and usual_origin(listed) is some(host) {
     reading.note(:pages, pages[0], taken_for_another_site(host))
+  } else if not origin.is_empty() {
+    reading.note_if_outnumbered(pages)
   }
 
   // Where a redirect or a link points depends on all of the pages and old addresses.
@@ -266,6 +268,23 @@ fn Reading.note_if_doubtful(edit self, list: ListName, row: Row, written: Writte
 fn taken_for_another_site(address: Str) -> Remark {
   advice = "To name your own, write the first page as a whole URL."
   Remark { message: "{address} was taken for another site. {advice}" }
+}
+
+fn Reading.note_if_outnumbered(edit self, rows: [Row]) {
+  var counts = Map<Text, Int>()
+  for page, _ in @site.pages {
+    if not addresses.is_on_site(page, @site.origin) {
+      counts.get_or_insert(addresses.domain(page).cut('/').0, 0) += 1
+    }
+  }
+
+  host = counts.keys().first_where(host => 2 * counts[host] > @site.pages.size) else return
+  first = rows.first_where(row => addresses.parse(row.cell(0)) is not none)
+    else panic("each page has a row")
+  own = addresses.domain(@site.origin)
+  message = "{own} was taken for your site, but most of the pages are on {host}. "
+    + "If that's wrong, put one of your own pages first, as a whole URL."
+  @note(:pages, first, Remark { message })
 }
 
 // A browser would look for the path on the host that it came from.

@@ -699,3 +699,31 @@ test "each list has a note on just its first line from another host to a path" (
 
   expect lines_noted(lists, "") == expected
 }
+
+test "a first page that names the wrong site gets a note, until it's moved" {
+  (file, own) = ("https://cdn.example/1.pdf", "https://example.org/\nhttps://example.org/a")
+  expect notes_of(Lists { pages: "{file}\n{own}" }) == [
+    "pages 1: cdn.example was taken for your site, but most of the pages are on example.org. If that's wrong, put one of your own pages first, as a whole URL.",
+  ]
+  expect read_lists(Lists { pages: "{file}\n{own}" }).site.origin == "https://cdn.example"
+  expect notes_of(Lists { pages: "{own}\n{file}" }) == []
+  expect lines_noted(Lists { pages: "# All\nOur site\n{file}\n{own}" }, "for your site")
+    == "pages 3"
+}
+
+test "that note comes just when more than half of the pages are on one other host" (
+  own: List<Host>,
+  others: List<(Neighbor, Bool)>,
+) {
+  var pages = "https://example.org/\n"
+  for index, host in own { pages.add("{host.origin}/{index}\n") }
+  for index, (host, has_www) in others {
+    origin = host.origin.replace("https://", if has_www { "http://www." } else { "https://" })
+    pages.add("{origin}/{index}\n{origin}/{index}#again\n")
+  }
+
+  counts = Neighbor.all.map(host => others.count(other => other.0 == host))
+    + [own.count(host => not host.is_own)]
+  is_outnumbered = counts.any(count => count > 1 + own.size + others.size - count)
+  expect lines_noted(Lists { pages }, "taken for") == if is_outnumbered { "pages 1" } else { "" }
+}
