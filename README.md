@@ -39,6 +39,7 @@ These are proved for any set of pages, links and redirects, in the files of site
 - The unreachable pages are just those with no route, and the dead ends are just those with no working link to another page. Neither list has a page twice (findings.stet).
 - The broken links are just those that loop, or end at an address on the site that has no page. The redirects to nothing are just those that end at such an address, and the links to old addresses are just the forwarded ones that aren't broken (findings.stet).
 - In a preview, a page is stranded just when it's kept, could be reached before, and can't be afterward. Its other lists have just the pages that would lie deeper, with both depths, and the dead ends, broken links and broken redirects that would be new. A link or a redirect that's left pointing at a retired page counts as broken, even if that page was on another host (retirement.stet).
+- Bringing back a plan retires just its pages and those retired since. Each has its forward again, unless another has been chosen since (retirement.stet). Which plan Undo brings back is only tested.
 - The "would strand" count beside a page, which a faster method finds, is the number that the preview strands if that page alone is retired and isn't forwarded (dependents.stet, gates.stet).
 - A page's incoming links are just those on other pages that end up there, and its outgoing links are just those on it (connections.stet). The table has a row for each page, with its own depth and counts of links (inventory.stet).
 

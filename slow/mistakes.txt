@@ -65,6 +65,10 @@ views/retire.stet: views/retire.tests
   scene.retiring(workspace.today, preview.planned ~> scene.retiring(preview.planned, workspace.today
   <PageLink page={heir}/> ~> <PageLink page={if heir == "" { heir } else { page }}/>
   on.click={preview.keep(page)} ~> on.click={preview.set_plan(Plan())}
+  preview.whole_plan ~> preview.plan
+  preview.bring_back(old_plan) ~> preview.set_plan(old_plan)
+  workspace.is_fresh and ~> true and
+  workspace.is_fresh and ~> false and
 
 views/depth_map.stet: views/explore.tests
   group.pages - group.left_out ~> group.left_out
@@ -79,7 +83,7 @@ views/depth_map.stet: views/depth_map.tests
 
 views/lists_editor.stet: views/lists_editor.tests
   note.list == list ~> note.list != list
-  or workspace.is_example { ~> or true {
+  if workspace.is_fresh { ~> if workspace.is_fresh or true {
   text_of(list) == text { ~> text_of(list) == text or true {
   preview.whole_plan ~> preview.plan
 

@@ -40,3 +40,7 @@ pub fn toggle(page: Str) {
 }
 
 pub fn set_plan(heirs: Plan) { @saved_plan.set(SavedPlan { heirs }) }
+
+pub fn bring_back(earlier: Plan) {
+  @saved_plan.change(it => it.heirs = retirement.combine(earlier, it.heirs))
+}

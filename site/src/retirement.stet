@@ -6,6 +6,25 @@ import ./website { Link, Website, is_broken, is_dead_end }
 // The pages to retire, each with the page that its address would forward to, if there's one.
 pub type Plan = Map<Address, Address?>
 
+// Retires the pages of both plans. If both forward a page, the later one says where.
+pub fn combine(earlier: Plan, later: Plan) -> Plan {
+  claim every page: Address { result.has(page) == (earlier.has(page) or later.has(page)) }
+  claim every page, heir in later {
+    if heir is not none or not earlier.has(page) { result.get(page) == some(heir) }
+  }
+
+  claim every page, heir in earlier {
+    if later.get(page) is not some(some(_)) { result.get(page) == some(heir) }
+  }
+
+  var both = copy earlier
+  for page, heir in later {
+    if heir is not none or not earlier.has(page) { both[page] = heir }
+  }
+
+  both
+}
+
 // A plan may outlast the lists that it was made for, so what isn't a page any more is ignored.
 pub fn retire(site: Website, plan: Plan) -> Website {
   claim result.home == site.home and result.origin == site.origin

@@ -16,6 +16,9 @@ pub live findings = Findings(@today)
 pub live notes: List<Note> = @reading.notes
 pub live is_example = @pasted == example_lists
 
+// Whether the lists are as starting over leaves them.
+pub live is_fresh = @pasted == Lists {} or @is_example
+
 pub fn set_list(list: ListName, text: Str) { @saved_lists.change(it => it.text_of(list) = text) }
 
 pub fn set_lists(lists: Lists) { @saved_lists.set(lists) }

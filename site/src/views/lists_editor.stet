@@ -31,7 +31,7 @@ action start_over(lists: Lists, message: Text) {
   preview.set_plan(Plan())
   navigation.forget_place()
   if not await toasts.show_with_button(message, "Undo") { return }
-  if workspace.pasted == Lists {} or workspace.is_example {
+  if workspace.is_fresh {
     workspace.set_lists(old_lists)
     preview.set_plan(old_plan)
   } else {

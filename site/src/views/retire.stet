@@ -1,4 +1,5 @@
 // The preview of retiring pages, on the map and in words.
+import widgets/toasts
 import ../dependents
 import ../preview
 import ../retirement { Plan }
@@ -8,6 +9,19 @@ import ./depth_map { DepthMap, LineKey, MarkKey }
 import ./finder { Finder }
 import ./impact_report { ImpactReport }
 import ./parts { PageLink }
+
+action keep_every_page() {
+  overlap if running
+
+  (old_lists, old_plan) = (copy workspace.pasted, copy preview.whole_plan)
+  preview.set_plan(Plan())
+  if not await toasts.show_with_button("Every page is kept.", "Undo") { return }
+  if workspace.is_fresh and workspace.pasted != old_lists {
+    toasts.show("The lists have since been changed, so nothing was undone.")
+  } else {
+    preview.bring_back(old_plan)
+  }
+}
 
 pub view Retire() {
   <div class="with-panel">
@@ -38,7 +52,7 @@ pub view Retire() {
       } else {
         for page in preview.plan.keys() { <Retiree page={page}/> }
         <ImpactReport impact={preview.impact}/>
-        <button on.click={preview.set_plan(Plan())}>"Keep every page"</button>
+        <button on.click={keep_every_page()}>"Keep every page"</button>
       }
     </article>
   </div>

@@ -1,4 +1,5 @@
-import test_tabs { BrowserTab, css, open_tab }
+import test_tabs { BrowserTab, css, open_tab, wait }
+import ../helpers { five_pages }
 import ./steps { open_with }
 
 with test_tabs
@@ -139,4 +140,83 @@ test "the preview follows a forward that fails, and leaves out the old dead ends
   tab.click("Keep Bees")
   expect tab.texts(css(".retiree p > span")) == ["Retiring Ants", "Forwarding it to Bees"]
   expect tab.count(css("#broken-redirects, #dead-ends")) == 0
+}
+
+fn retire_to(tab: BrowserTab, title: Str, heir: Str) {
+  tab.click("Retire or keep {title}")
+  tab.type("Forward {title} to", heir)
+  tab.press("enter")
+}
+
+fn plan_in(tab: BrowserTab) -> List<Text> { tab.texts(css(".retiree p > span")) }
+
+test "keeping every page can be undone, with each page's forward" {
+  set_time_limit(120s)
+  tab = open_with(five_pages, redirects: "/flyer /b?utm_source=flyer")
+  tab.click("Retire")
+  retire_to(tab, "B", "Shop")
+  tab.click("Retire or keep C")
+  tab.click("Keep every page")
+  expect plan_in(tab) == []
+  tab.click("Undo")
+  expect plan_in(tab) == ["Retiring B", "Forwarding it to Shop", "Retiring C"]
+  tab.click("Redirects")
+  tab.click("Add the forwards from the retirement preview")
+  tab.click("Copy code")
+  expect tab.copied() == "/flyer\t/shop?utm_source=flyer\t301\n/b\t/shop\t301\n"
+}
+
+test "that Undo lasts ten seconds, even on another screen" {
+  (delay, retirees) = each((9s, 1), (11s, 0))
+  tab = open_tab("/?view=retire")
+  tab.click("Retire or keep News")
+  tab.click("Keep every page")
+  tab.click("Problems")
+  wait(delay)
+  expect tab.count("Undo") == retirees
+  if retirees > 0 { tab.click("Undo") }
+  tab.visit("/?view=retire")
+  expect tab.count(css(".retiree")) == retirees
+}
+
+test "that Undo keeps what has been retired or forwarded since" {
+  tab = open_with(five_pages)
+  tab.click("Retire")
+  retire_to(tab, "B", "Shop")
+  retire_to(tab, "C", "Shop")
+  tab.click("Keep every page")
+  tab.click("Retire or keep NZ")
+  tab.click("Retire or keep B")
+  retire_to(tab, "C", "Home")
+  tab.click("Undo")
+  expect plan_in(tab)
+    == ["Retiring B", "Forwarding it to Shop", "Retiring C", "Forwarding it to Home", "Retiring NZ"]
+}
+
+test "each plan has its own Undo, which covers a page that isn't listed just now" {
+  tab = open_with("/ Home\n/a Ants\n/b Bees")
+  tab.store(:local, "plan", `{"heirs":{"/a":null,"/c":"/"}}`)
+  tab.click("Retire")
+  tab.click("Keep every page")
+  tab.click("Retire or keep Bees")
+  tab.click("Keep every page")
+  other = open_tab("/?view=lists")
+  other.type("List of pages", "/ Home\n/a Ants\n/b Bees\n/c Crows")
+  tab.click(css(".toast:last-child button", text: "Undo"))
+  tab.click("Undo")
+  expect plan_in(tab)
+    == ["Retiring Bees", "Retiring Ants", "Retiring Crows", "Forwarding it to Home"]
+}
+
+test "that Undo doesn't put one site's plan on the example" {
+  tab = open_with("/ Home")
+  tab.click("Retire")
+  tab.click("Retire or keep Home")
+  tab.click("Keep every page")
+  tab.click("Your lists")
+  tab.click("Load the example")
+  tab.click(css(".toast:last-child button", text: "Undo"))
+  expect tab.is_visible("The lists have since been changed, so nothing was undone.")
+  tab.click("Retire")
+  expect plan_in(tab) == []
 }
