@@ -11,7 +11,9 @@ pub table Format | label: Str   | file_name: Str {
 // Whether a rule's query would take its visitors to another page, or to an old address.
 spec fn leads_elsewhere(site: Website, rule: Rule) -> Bool {
   any other: Address {
-    site.is_listed(other) and other != rule.to and other.bytes == rule.to.bytes + rule.query.bytes
+    (site.pages.has(other) or site.retired.has(other) or site.rules.has(other))
+      and other != rule.to
+      and other.bytes == rule.to.bytes + rule.query.bytes
   }
 }
 

@@ -43,7 +43,10 @@ pub fn retire(site: Website, plan: Plan) -> Website {
   }
 
   claim if plan.all((_, heir) => heir is none) { identical(result.rules, site.rules) }
-  claim every address: Address { result.is_listed(address) == site.is_listed(address) }
+  claim every page: Address {
+    result.retired.has(page)
+      == (site.retired.has(page) or (site.pages.has(page) and plan.has(page)))
+  }
 
   var pages = copy site.pages, rules = copy site.rules, retired = copy site.retired
   pages.retain((page, _) => not plan.has(page))
