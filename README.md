@@ -83,7 +83,7 @@ No rule relies on a check at run time.
 ## Limits
 
 - Each rule forwards one exact address. Patterns such as `/blog/*` aren't expanded, and nor is `/blog/:slug`, which gets no note.
-- A query that's passed on doesn't change which hops are followed. With `/ad /sale?id=5`, `/sale /shop` and `/shop?id=5 /c`, a server would end at `/c`, but `/ad` is cleaned to `/shop`.
+- A query that's passed on doesn't change which hops are followed. With `/ad /sale?id=5`, `/sale /shop` and `/shop?id=5 /c`, a server would end at `/c`, but `/ad` is cleaned to `/shop`. A page such as `/shop?ids=1,2` only holds a query back if it was read whole, so give it a tab or quotes.
 - A link or a redirect with no tabs is split at its commas if the first comes before any space, and a path or a whole URL begins straight after it. So `/a,/b /c` is a rule from `/a` to `/b /c`, with no note, and an address such as `/a,/b` needs tabs or quotes. If anything else follows that comma, a remark can still be taken for the destination, as in `/a,b.html,301,was /c`.
 - These are skipped with a note: a relative link such as `about.html`, a host with accents, quotes in an Apache rule, and a comment after a rule with no status. Semicolons don't split a line, and a CSV cell can't have a line break.
 - The map draws up to 16 pages in a column, favoring those that concern the page you're on, and says how many it left out. On a phone it needs zooming.
