@@ -28,6 +28,22 @@ It opens on an invented aquarium's site.
 | Links | the page that it's on, where it points, and `menu` or `text` | `/ /about menu` |
 | Redirects | the old address, the new one, and a status if it isn't 301 | `/about.html /about 302` |
 
+### Patterns
+
+An old address that ends in `/*`, with no query, is a pattern. It matches every path on its host that begins with what's before the `*`, whatever the query, so `/blog/*` matches `/blog/` and `/blog/a/b`, but not `/blog`.
+
+- If its new address ends in `/*` or `/:splat`, the rest of the path goes there. With neither, everything goes to that one address. With `*` or `:splat` anywhere else in it, even before a query or a fragment, the pattern is skipped with a note.
+- The first rule that matches wins, and a rule that one earlier pattern wholly covers is skipped with a note. A pattern wins over a page.
+- Every screen follows patterns, and the search finds any address that one matches. Counts and lists of redirects have each pattern once.
+- A visitor whom patterns forward more than 20 times is in a loop. Exact hops don't count. A pattern is reported as a loop if a made-up address under it would loop.
+- The cleaned list keeps the pasted order. An exact rule is shortened all the way. A pattern stays one rule, with its own `*` or `:splat`, and is shortened as far as all of its addresses take the same hops. If some would then be forwarded again, it's flagged "May take more hops".
+- A looping pattern is left out if all of its addresses loop. Otherwise it stays as written, flagged.
+- An unflagged pattern is a redirect to nothing if its cleaned new address is on your site and matches no page. The preview reports one that would become so.
+
+### Sections
+
+Typing `/news/*` in "Find a page to retire" offers the listed pages that it matches, with their number. Picking that retires them all, as one entry that opens to list them. You can keep the whole section, or forward it to one page outside it. You can still keep or forward any of its pages, and a page's own forward wins. The cleaned list gets an exact rule for each forwarded page. A section survives a reload, and Undo brings it back.
+
 ## The rules
 
 These are proved for any set of pages, links and redirects, in the files of site/src that are named.
@@ -63,7 +79,8 @@ No rule relies on a check at run time.
 
 - Home is `/`, or the first page listed if nothing is at `/`. If home is forwarded, clicks count from where it lands.
 - Menu links and text links both count as clicks. Repeats of a link count once, and `mailto:`, `tel:` and `javascript:` links are ignored. A link to another site isn't broken, but isn't a way out of a dead end.
-- In "Broken links", "Links to old addresses" and the preview's "Links that would break", menu links that point to the same address are one entry, which opens to list their pages. A menu link on just one page names that page. The totals count every link.
+- In "Broken links", "Links to old addresses" and the preview's "Links that would break", menu links that point to the same address are one entry, which opens to list their pages. All three word it as "In a menu on 2 pages", or name the page if there's just one. The totals count every link.
+- If more than half of the titles have the same ending after their last ` | `, the maps' labels leave it off. A page with no title isn't counted.
 - Blank lines and those that begin with `#` are passed over without a note, and so is a first row of headings such as `Old URL`.
 - Each line is split in its own way. A title keeps its slashes and arrows, and a run of spaces in it is one space. An arrow just after an address only separates it from what follows.
 - Some lines could mean two things. Among pages, `/a,b Tea` is the page `/a`, unless a link or a redirect mentions `/a,b`. Anywhere, `/a b.pdf` is two cells, and after a tab or a comma, `/b 302` is one address. For an address with a comma or a space, or a title that begins with an arrow, split the list by tabs, or write the line as CSV with quotes.
@@ -82,7 +99,7 @@ No rule relies on a check at run time.
 
 ## Limits
 
-- Each rule forwards one exact address. Patterns such as `/blog/*` aren't expanded, and nor is `/blog/:slug`, which gets no note.
+- Any other `*` in an old address is read as part of it, with a note. So is `/blog/:slug`, with none.
 - A query that's passed on doesn't change which hops are followed. With `/ad /sale?id=5`, `/sale /shop` and `/shop?id=5 /c`, a server would end at `/c`, but `/ad` is cleaned to `/shop`. A page such as `/shop?ids=1,2` only holds a query back if it was read whole, so give it a tab or quotes.
 - A link or a redirect with no tabs is split at its commas if the first comes before any space, and a path or a whole URL begins straight after it. So `/a,/b /c` is a rule from `/a` to `/b /c`, with no note, and an address such as `/a,/b` needs tabs or quotes. If anything else follows that comma, a remark can still be taken for the destination, as in `/a,b.html,301,was /c`.
 - These are skipped with a note: a relative link such as `about.html`, a host with accents, quotes in an Apache rule, and a comment after a rule with no status. Semicolons don't split a line, and a CSV cell can't have a line break.
