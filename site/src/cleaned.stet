@@ -1,5 +1,6 @@
 // Writes out the cleaned list of redirects.
 import csv
+import ./patterns { folder_of }
 import ./redirects { Address, Rule, Rules, shorten }
 import ./website { Website }
 
@@ -19,13 +20,19 @@ spec fn leads_elsewhere(site: Website, rule: Rule) -> Bool {
 
 // A new address is written whole if its rule is for another host.
 spec fn new_address(site: Website, from: Address, rule: Rule) -> [u8] {
-  address = if leads_elsewhere(site, rule) {
-    rule.to.bytes + rule.fragment.bytes
-  } else {
-    rule.to.bytes + rule.query.bytes + rule.fragment.bytes
+  to = match rule.splat {
+    none => rule.to.bytes
+    some(splat) if splat.named.is_empty() => folder_of(rule.to).bytes + splat.mark.bytes
+    some(splat) => splat.pasted_folder.bytes + splat.mark.bytes
   }
 
-  if from.starts_with("/") or not rule.to.starts_with("/") {
+  address = if leads_elsewhere(site, rule) {
+    to + rule.fragment.bytes
+  } else {
+    to + rule.query.bytes + rule.fragment.bytes
+  }
+
+  if from.starts_with("/") or not to.starts_with("/") {
     address
   } else {
     site.origin.bytes + address
@@ -64,10 +71,19 @@ fn cleaned_rows(site: Website) -> List<List<Text>> {
 }
 
 fn cells(site: Website, from: Address, rule: Rule) -> List<Text> {
+  to = spelled(rule)
+
   // In a rule for another host, a bare path would leave the visitor on that host.
-  host = if rule.to.starts_with("/") and not from.starts_with("/") { site.origin } else { "" }
+  host = if to.starts_with("/") and not from.starts_with("/") { site.origin } else { "" }
 
   // A query from an earlier hop may make the address of another page, or an old address.
   query = if site.is_listed(rule.to + rule.query) { "" } else { rule.query }
-  [from, "{host}{rule.to}{query}{rule.fragment}", "{rule.status.code}"]
+  [from, "{host}{to}{query}{rule.fragment}", "{rule.status.code}"]
+}
+
+// A rule's new address, with a pattern's own * or :splat. It keeps http or www if the lists name
+// anything under it that way.
+pub fn spelled(rule: Rule) -> Text {
+  splat = rule.splat else return rule.to
+  "{if splat.named.is_empty() { folder_of(rule.to) } else { splat.pasted_folder }}{splat.mark}"
 }

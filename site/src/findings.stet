@@ -15,9 +15,10 @@ pub data Findings {
 }
 
 pub fn Findings.new(survey: Survey) -> Findings {
-  // Every address that loops is reported, and no other is said to.
+  // Every rule that loops is reported, and no other is said to. A pattern is reported once.
   claim every address: Address {
-    loops(survey.site.rules, address) == any _, caught in result.loops { caught.has(address) }
+    (survey.site.rules.has(address) and loops(survey.site.rules, address))
+      == any _, caught in result.loops { caught.has(address) }
   }
 
   claim every page: Address {
@@ -35,7 +36,7 @@ pub fn Findings.new(survey: Survey) -> Findings {
   claim result.lost_redirects
     == survey.site.rules.keys().filter(from => leads_nowhere(survey.site, from))
   claim result.forwarded_links == survey.site.links.filter(
-    link => survey.site.rules.has(link.to) and not is_broken(survey.site, link.to)
+    link => survey.site.forwards(link.to) and not is_broken(survey.site, link.to)
   )
 
   // The editor is never told that a looping link works, or sent to mend one that gets to a page.
@@ -57,20 +58,21 @@ pub fn Findings.new(survey: Survey) -> Findings {
     broken_links: site.links.filter(link => site.landing(link.to).is_broken()),
     lost_redirects: site.rules.keys().filter(from => site.landing(from) is :missing(_)),
     forwarded_links: site.links.filter(
-      link => site.rules.has(link.to) and not site.landing(link.to).is_broken()
+      link => site.forwards(link.to) and not site.landing(link.to).is_broken()
     ),
   }
 }
 
 fn find_loops(rules: Rules) -> Map<Address, List<Address>> {
   claim every address: Address {
-    loops(rules, address) == any _, caught in result { caught.has(address) }
+    (rules.has(address) and loops(rules, address))
+      == any _, caught in result { caught.has(address) }
   }
 
   var found = Map<Address, List<Address>>()
   for address, _ in rules {
     invariant every _, caught in found {
-      every other in caught { loops(rules, other) }
+      every other in caught { rules.has(other) and loops(rules, other) }
     }
 
     invariant every other, _ in rules {

@@ -1,5 +1,6 @@
 // Small sites for the rules' tests.
 import ./cleaned
+import ./lists { Lists, read_lists }
 import ./redirects { Rule }
 import ./website { Link, Website }
 
@@ -82,4 +83,22 @@ pub const five_pages = "https://example.org/ Home\n/shop Shop\n/b B\n/c C\n/nz N
 // The cleaned list, with spaces for its tabs and without the status 301.
 pub fn cleaned_lines(site: Website) -> List<Text> {
   cleaned.write(site, :plain).lines().map(line => line.trim_suffix("\t301").replace("\t", " "))
+}
+
+pub const news_pages = """
+  https://example.org/ Home
+  /about About
+  /news News
+  /news/a A
+  /news/b B
+  /news/2019/c C
+  """
+
+// Those pages, with redirects and links whose lines are split by commas.
+pub fn news_lists(redirects: Str, links: Str = "") -> Lists {
+  Lists { pages: news_pages, links: links.replace(", ", "\n"), redirects: redirects.replace(", ", "\n") }
+}
+
+pub fn news_site(redirects: Str, links: Str = "") -> Website {
+  read_lists(news_lists(redirects, links)).site
 }

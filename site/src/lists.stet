@@ -2,6 +2,7 @@
 import json { Json }
 import unicode
 import ./addresses { Written }
+import ./patterns { Splat, folder_of, has_mark, is_pattern }
 import ./redirects { Address, Rule, Status }
 import ./rows { Row, addresses_with_commas, read_rows }
 import ./website { Link, Placement, Website }
@@ -71,7 +72,9 @@ pub fn read_lists(lists: Lists) -> Reading {
   }
 
   reading.site.links = Set.of(reading.site.links).map(link => link)
-  if not reading.site.knows("/") { reading.site.home = listed.first()?.address(origin) else "/" }
+  if not reading.site.knows("/") and listed.first() is some(first) {
+    reading.site.home = reading.site.destination(first)
+  }
 
   reading
 }
@@ -130,9 +133,14 @@ fn parse(cell: Str) -> Written {
     else fail skipped("“{cell}” isn't an address such as /about or https://example.org/about.")
 }
 
+// Whether a redirect hides a page that's listed at an address.
+fn Reading.is_hidden(self, page: Address) -> Bool {
+  @site.rules.has(page) or @site.pattern_over(page) is not none
+}
+
 fn Reading.add_page(edit self, row: Row) {
   page = parse(row.cell(0)).address(@site.origin)
-  if @site.rules.has(page) {
+  if @is_hidden(page) {
     fail skipped("A redirect forwards {page}, so nobody sees this page.")
   }
 
@@ -145,8 +153,12 @@ type NewAddress { row: Row, from: Address, written: Written }
 
 fn Reading.add_redirect(edit self, listed: Row, edit new_addresses: List<NewAddress>) {
   row = in_plain_order(listed)
-  (old_address, new_address) = (parse(row.cell(0)), parse(row.cell(1)))
-  from = old_address.address(@site.origin)
+  old_address = parse(row.cell(0))
+  var new_address = parse(row.cell(1)), from = old_address.address(@site.origin)
+
+  // Apache takes this * as it stands, so it's escaped to keep it from being a pattern here.
+  is_literal = is_apache(listed) and is_pattern(from)
+  if is_literal { from = "{folder_of(from)}%2A" }
   status = status_named(row.cell(2))
     else fail skipped("“{row.cell(2)}” isn't a status such as 301 or 302.")
   if has_condition(listed) {
@@ -156,11 +168,20 @@ fn Reading.add_redirect(edit self, listed: Row, edit new_addresses: List<NewAddr
 
   if not old_address.fragment.is_empty() { fail skipped("A server never sees the part after #.") }
   if @site.rules.has(from) { fail skipped("An earlier rule already forwards {from}.") }
+  if @site.pattern_over(from) is some(pattern) {
+    fail skipped("An earlier pattern, {pattern}, already forwards {from}.")
+  }
+
+  mark = if is_pattern(from) { final_mark(new_address) } else { none }
+  if mark is some(spelling) {
+    new_address.path = "{new_address.path.trim_suffix(spelling)}*"
+  }
 
   @site.rules[from] = Rule {
     to: new_address.address(@site.origin),
     fragment: new_address.fragment,
     status,
+    splat: mark.map(spelling => Splat { mark: spelling, site_origin: @site.origin }),
   }
 
   new_addresses.push(NewAddress { row, from, written: new_address })
@@ -181,9 +202,21 @@ fn Reading.add_redirect(edit self, listed: Row, edit new_addresses: List<NewAddr
     fail Remark { message: "What follows the status is ignored, and isn't in the cleaned list." }
   }
 
-  if from.has('*') {
+  if is_literal or (if is_pattern(from) { folder_of(from) } else { from }).has('*') {
     fail Remark { message: "The * is read as part of the address, and not as a pattern." }
   }
+}
+
+// The * or :splat that a pattern's new address ends in, if there's one.
+fn final_mark(new_address: Written) -> Text? {
+  whole = new_address.address("") + new_address.fragment
+  (folder, name) = whole.cut_last('/')
+  is_final = name is some("*" | ":splat") and whole == new_address.bare_address("")
+  if has_mark(if is_final { folder } else { whole }) {
+    fail skipped("A pattern's new address can only have * or :splat at its very end, after a /.")
+  }
+
+  if is_final { name } else { none }
 }
 
 fn is_apache(row: Row) -> Bool { row.cell(0).lower_ascii() == "redirect" }
@@ -218,11 +251,22 @@ fn status_named(word: Str) -> Status? {
 fn Reading.aim_redirect(edit self, new_address: NewAddress) {
   @note_if_doubtful(:redirects, new_address.row, new_address.written)
   to = @site.destination(new_address.written)
+  pasted = new_address.written.address(@site.origin)
+  is_forgiven = @site.rules[new_address.from].splat is not none and to != pasted
+  named = if is_forgiven { @named_under(pasted) } else { [] }
   edit rule = @site.rules[new_address.from]
+  if edit rule.splat is some(splat) and not named.is_empty() {
+    splat.pasted_folder = folder_of(pasted)
+    splat.named = named
+  }
 
   // A query that was forgiven is set aside for the cleaned list.
   if not to.has('?') { rule.query = new_address.written.query }
   rule.to = to
+}
+
+fn Reading.named_under(self, pattern: Address) -> List<Address> {
+  @site.pages_under(pattern) + @site.rules.keys().filter(from => patterns.matches(pattern, from))
 }
 
 fn Reading.add_link(edit self, row: Row) {
@@ -230,11 +274,13 @@ fn Reading.add_link(edit self, row: Row) {
 
   (source, target) = (parse(row.cell(0)), parse(row.cell(1)))
   from = source.address(@site.origin)
-  if @site.rules.has(from) {
-    fail skipped("A redirect forwards {from}, so nobody sees its links.")
-  }
+  if not @site.pages.has(from) {
+    if @is_hidden(from) {
+      fail skipped("A redirect forwards {from}, so nobody sees its links.")
+    }
 
-  if not @site.pages.has(from) { fail skipped("{from} isn't in the list of pages.") }
+    fail skipped("{from} isn't in the list of pages.")
+  }
 
   @note_if_doubtful(:links, row, target)
   @note_if_path_leaves_host(:links, row, source, target)
@@ -259,7 +305,11 @@ fn Reading.note_if_doubtful(edit self, list: ListName, row: Row, written: Writte
   if @noted.has((list, :doubtful_url)) { return }
   to = @site.destination(written)
   paths = [written.address(written.origin), written.bare_address(written.origin)]
-  is_familiar = paths.any(path => @site.rules.has(path) or (path != "/" and @site.pages.has(path)))
+  is_familiar = paths.any(path => {
+    if path == "/" or path == "/*" { return @site.forwards(path) }
+    @site.knows(path) or (is_pattern(path) and not @site.pages_under(path).is_empty())
+  })
+
   if @site.knows(to) or not is_familiar { return }
 
   @note_once(:doubtful_url, list, row, taken_for_another_site(to))

@@ -101,7 +101,7 @@ test "each line that can't be taken as it is gets a note" {
   expect notes_of(Lists {
     pages: "/\nabout\n/\n/old",
     links: "/\n/nowhere /\n/old /\n/ / banner",
-    redirects: "/old /\n/old /other\n/a /b 200\n/#top /a\n/blog/* /",
+    redirects: "/old /\n/old /other\n/a /b 200\n/#top /a\n/blog/*.html /",
   })
     == [
       "redirects 2: Skipped. An earlier rule already forwards /old.",

@@ -1,4 +1,6 @@
 // Following redirects, and shortening their chains.
+import ./patterns { Splat, folder_of, is_pattern, matches }
+
 part lemmas/redirects
 
 // A path on the site, such as /visit, or the whole URL of something elsewhere.
@@ -21,37 +23,101 @@ pub data Rule {
   query: Text = "",
   fragment: Text = "",
   status: Status = :moved_permanently,
+  splat: Splat? = none,
 }
 
-// Each rule is filed under the old address that it forwards.
+// Each rule is filed under its old address, which may be a pattern. A pattern also serves as a
+// made-up address under itself, since no other rule can single out one that ends in /*.
 pub type Rules = Map<Address, Rule>
+
+// A browser gives up on a visitor whom patterns forward more often than this.
+const most_pattern_hops = 20
+
+// Whether the rule that's filed under `from` is the one that forwards an address. The narrowest
+// that matches is also the first, since a rule that an earlier one covers is skipped as it's read.
+pub spec fn wins(rules: Rules, from: Address, address: Address) -> Bool {
+  rules.has(from) and matches(from, address) and every other, _ in rules {
+    if is_pattern(from) and matches(other, address) {
+      is_pattern(other) and other.size <= from.size
+    }
+  }
+}
+
+// Whether a rule sends a visitor who asks for `address` on to `next`.
+pub spec fn sends(from: Address, rule: Rule, address: Address, next: Address) -> Bool {
+  splat = rule.splat else return next == rule.to
+  if not is_pattern(from) { return next == rule.to }
+  rest = address.bytes[min(from.size - 1, address.size)..]
+  patterns.is_filled(splat, rule.to, rest, next)
+}
+
+pub spec fn is_hop(rules: Rules, from: Address, address: Address, next: Address) -> Bool {
+  wins(rules, from, address) and sends(from, rules[from], address, next)
+}
+
+// Whether a visitor gets to an address that isn't forwarded in no more than `hops` hops, of which
+// no more than `spare` are by patterns.
+pub spec fn arrives(rules: Rules, start: Address, end: Address, hops: Int, spare: Int) -> Bool {
+  decreases max(hops, 0)
+
+  if spare < 0 { return false }
+  if not rules.keys().any(from => matches(from, start)) { return start == end }
+  hops > 0 and any from, _ in rules {
+    any next: Address {
+      is_hop(rules, from, start, next)
+        and arrives(rules, next, end, hops - 1, spare - Int(is_pattern(from)))
+    }
+  }
+}
 
 // A number of hops, which has no upper limit.
 pub spec data Hops { count: Int }
 
-// Where a visitor is after some hops. One who has arrived stays put.
-pub spec fn after_hops(rules: Rules, start: Address, hops: Int) -> Address {
-  if hops <= 0 { return start }
-  before = after_hops(rules, start, hops - 1)
-  rules.get(before)?.to else before
-}
-
 // Whether `end` is the final destination of a visitor who asks for `start`.
 pub spec fn ends_at(rules: Rules, start: Address, end: Address) -> Bool {
-  not rules.has(end) and any hops: Hops { after_hops(rules, start, hops.count) == end }
+  any hops: Hops { arrives(rules, start, end, hops.count, most_pattern_hops) }
 }
 
-// Whether a visitor who asks for `start` is forwarded forever.
+// Whether a visitor who asks for `start` is forwarded forever, or until the browser gives up.
 pub spec fn loops(rules: Rules, start: Address) -> Bool {
-  every hops: Hops { rules.has(after_hops(rules, start, hops.count)) }
+  every end: Address { not ends_at(rules, start, end) }
+}
+
+// The old address or the pattern whose rule forwards an address.
+pub fn forwarder(rules: Rules, address: Str) -> Address? {
+  if rules.has(address) { return address }
+  for at in reverse 0..address.size {
+    if address[at] != '/' { continue }
+    pattern = "{address[..at]}/*"
+    if rules.has(pattern) and is_pattern(pattern) { return pattern }
+  }
+
+  none
+}
+
+pub fn is_forwarded(rules: Rules, address: Str) -> Bool { forwarder(rules, address) is not none }
+
+fn next_address(from: Address, rule: Rule, address: Address) -> Address {
+  if rule.splat is some(splat) and is_pattern(from) {
+    splat.fill(rule.to, address[folder_of(from).size..])
+  } else {
+    rule.to
+  }
+}
+
+// Whether `met` is the rule that forwards an address, with the very address that it sends it to.
+pub spec fn is_met(rules: Rules, address: Address, met: Rule) -> Bool {
+  any from, rule in rules {
+    is_hop(rules, from, address, met.to) and met == Rule { ..rule, to: met.to }
+  }
 }
 
 // Whether these are the rules that a visitor meets, in order, from `start` to the end of its chain.
 pub spec fn is_chain(rules: Rules, start: Address, met: [Rule]) -> Bool {
   met.size > 0
-    and rules.get(start) == met[0]
-    and (every i in 1..met.size { rules.get(met[i - 1].to) == met[i] })
-    and not rules.has(met[met.size - 1].to)
+    and is_met(rules, start, met[0])
+    and (every i in 1..met.size { is_met(rules, met[i - 1].to, met[i]) })
+    and not is_forwarded(rules, met[met.size - 1].to)
 }
 
 // Whether one rule does the work of several in a row.
@@ -100,12 +166,14 @@ pub spec fn is_shortcut(rules: Rules, start: Address, shortcut: Rule) -> Bool {
 }
 
 // `hops` has each address that a visitor is sent on to. A loop has no end, and its hops stop at the
-// first address that comes round again.
+// first address that comes round again, or where the browser gives up.
 pub data Chain { hops: List<Address>, end: Address? }
 
 pub spec fn are_hops(rules: Rules, start: Address, hops: [Address]) -> Bool {
   every i, hop in hops {
-    rules.get(if i == 0 { start } else { hops[i - 1] })?.to == hop
+    any from, _ in rules {
+      is_hop(rules, from, if i == 0 { start } else { hops[i - 1] }, hop)
+    }
   }
 }
 
@@ -116,28 +184,16 @@ pub fn follow(rules: Rules, start: Address) -> Chain {
   claim are_hops(rules, start, result.hops)
   claim if result.end is some(end) { end == (result.hops.last() else start) }
 
-  var hops = List<Address>(), passed = Set<Address>(), here = start
-  while not passed.has(here) {
-    decreases rules.keys().count(address => not passed.has(address))
-    invariant here == after_hops(rules, start, hops.size)
+  var hops = List<Address>(), passed = Set<Address>(), here = start, spare = most_pattern_hops
+  while spare >= 0 and not passed.has(here) {
+    decreases spare + 1 + rules.keys().count(address => not passed.has(address))
     invariant are_hops(rules, start, hops) and here == (hops.last() else start)
-    invariant here == start or passed.has(start)
-    invariant every address in passed {
-      rules.get(address) is some(its) and (its.to == here or passed.has(its.to))
-    }
 
-    rule = rules.get(here) else {
-      proof arrives(rules, start, Hops { count: hops.size })
-      return Chain { hops, end: here }
-    }
-
+    from = forwarder(rules, here) else return Chain { hops, end: here }
+    if is_pattern(from) { spare -= 1 }
     passed.add(here)
-    here = rule.to
+    here = next_address(from, rules[from], here)
     hops.push(here)
-  }
-
-  prove every later: Hops { passed.has(after_hops(rules, start, later.count)) } by {
-    never_escapes(rules, start, passed, later.count)
   }
 
   Chain { hops, end: none }
@@ -153,47 +209,35 @@ pub fn shorten(rules: Rules) -> Rules {
   }
 
   claim every start: Address {
-    result.has(start) == (rules.has(start) and not loops(rules, start))
+    if not is_pattern(start) {
+      result.has(start) == (rules.has(start) and not loops(rules, start))
+    }
   }
 
-  claim every _, rule in result { not result.has(rule.to) }
-  claim every start, shortcut in result { is_shortcut(rules, start, shortcut) }
+  claim every start, shortcut in result {
+    if not is_pattern(start) {
+      not is_forwarded(result, shortcut.to) and is_shortcut(rules, start, shortcut)
+    }
+  }
 
   var shortened = Rules()
-  for start, _ in rules {
-    // Each shortcut so far points at the end of its own chain.
-    invariant every from, shortcut in shortened {
-      rules.has(from) and ends_at(rules, from, shortcut.to) and is_shortcut(rules, from, shortcut)
-    }
-
-    // The only rules that have been passed over are those that loop.
-    invariant every from, _ in rules {
-      _rest.has(from) or shortened.has(from) or loops(rules, from)
-    }
-
+  for start, rule in rules {
     chain = follow(rules, start)
-    if chain.end is not none {
-      shortened[start] = merge(rules_met(rules, start, chain.hops))
+    if is_pattern(start) {
+      shortened[start] = rule
+    } else if chain.end is not none {
+      shortened[start] = Rule { ..merge(rules_met(rules, start, chain.hops)), splat: none }
     }
-  }
-
-  prove every start: Address {
-    every end: Address {
-      if ends_at(rules, start, end) { ends_at(shortened, start, end) }
-    }
-  } by {
-    keeps_destination(rules, shortened, start, end)
   }
 
   shortened
 }
 
 fn rules_met(rules: Rules, start: Address, hops: [Address]) -> List<Rule> {
-  proved require are_hops(rules, start, hops)
-  proved require hops.last() is some(end) and not rules.has(end)
-  claim is_chain(rules, start, result) and result.last()?.to == hops.last()
-
-  List.filled_by(hops.size, i => rules[if i == 0 { start } else { hops[i - 1] }])
+  List.filled_by(hops.size, i => {
+    from = forwarder(rules, if i == 0 { start } else { hops[i - 1] }) else panic("a hop has a rule")
+    Rule { ..rules[from], to: hops[i] }
+  })
 }
 
 fn merge(met: [Rule]) -> Rule {

@@ -1,5 +1,6 @@
 // A site's pages, links and redirects, and what makes a link work.
 import ./addresses { Written }
+import ./patterns
 import ./redirects { Address, Rules, ends_at, loops }
 
 // Where on its page a link is.
@@ -19,7 +20,22 @@ pub data Website {
   retired: Set<Address> = Set(),
 }
 
-pub fn Website.knows(self, address: Str) -> Bool { @pages.has(address) or @rules.has(address) }
+// A pattern doesn't name any query, so it only knows an address once that has been set aside.
+pub fn Website.knows(self, address: Str) -> Bool {
+  @pages.has(address) or if address.has('?') { @rules.has(address) } else { @forwards(address) }
+}
+
+pub fn Website.forwards(self, address: Str) -> Bool { redirects.is_forwarded(@rules, address) }
+
+// The narrowest pattern that matches an address, whatever its query.
+pub fn Website.pattern_over(self, address: Str) -> Address? {
+  (folder, _) = address.cut('?').0.cut_last('/')
+  redirects.forwarder(@rules, "{folder}/*")
+}
+
+pub fn Website.pages_under(self, pattern: Str) -> List<Address> {
+  @pages.keys().filter(page => patterns.matches(pattern, page))
+}
 
 // Whether the lists have an address, which in a preview may be a page that has gone.
 pub fn Website.is_listed(self, address: Str) -> Bool { @knows(address) or @retired.has(address) }
