@@ -35,7 +35,7 @@ views/problems.stet: views/problems.tests
   total={workspace.findings.broken_links.size} ~> total={none}
   total={workspace.findings.forwarded_links.size} ~> total={none}
   total else items.size ~> total else 0
-  not @journey.hops.has(address) ~> address != ring
+  not @shown.has(from) ~> from != ring or @shown.is_empty()
   class.clear={items.is_empty()} ~> class.clear={items.size < 2}
 
 views/page_panel.stet: views/page_panel.tests views/retire.tests

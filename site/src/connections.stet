@@ -23,3 +23,13 @@ pub data Journey { key start: Address, hops: List<Address>, landing: Landing }
 pub fn Journey.new(site: Website, start: Address) -> Journey {
   Journey { start, hops: redirects.follow(site.rules, start).hops, landing: site.landing(start) }
 }
+
+// Whether the browser gives up before any address comes round again.
+pub fn Journey.is_runaway(self) -> Bool {
+  @landing == :looping and Set.of([@start] + @hops).size > @hops.size
+}
+
+// A runaway's addresses may only get longer, so its first few are enough.
+pub fn Journey.shown_hops(self) -> List<Address> {
+  if @is_runaway() { @hops[..3] } else { @hops }
+}

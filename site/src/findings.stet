@@ -1,10 +1,10 @@
 // Everything that's wrong with a site.
-import ./redirects { Address, Rules, follow, loops }
+import ./redirects { Address, Rules, follow, forwarder, loops }
 import ./survey { Survey, can_reach }
 import ./website { Link, is_broken, is_dead_end, leads_nowhere, leads_to }
 
 pub data Findings {
-  // The addresses that each loop catches, under one that's on its ring.
+  // The old addresses and patterns that each loop catches, under one that's on its ring.
   loops: Map<Address, List<Address>>,
   unreachable: List<Address>,
   dead_ends: List<Address>,
@@ -69,6 +69,7 @@ fn find_loops(rules: Rules) -> Map<Address, List<Address>> {
       == any _, caught in result { caught.has(address) }
   }
 
+  onward = next_looping_rules(rules)
   var found = Map<Address, List<Address>>()
   for address, _ in rules {
     invariant every _, caught in found {
@@ -80,15 +81,31 @@ fn find_loops(rules: Rules) -> Map<Address, List<Address>> {
     }
 
     if follow(rules, address).end is none {
-      found.get_or_insert(ring_name(rules, address), []).push(address)
+      found.get_or_insert(ring_name(onward, address), []).push(address)
     }
   }
 
   found
 }
 
-// A loop goes by whichever address on its ring sorts first, wherever a visitor comes into it.
-fn ring_name(rules: Rules, start: Address) -> Address {
-  on_ring = follow(rules, start).hops.last() else panic("a loop has a hop")
-  follow(rules, on_ring).hops.min() else panic("a loop has a hop")
+// Each looping rule, with the next that its visitors meet. One that meets no other is its own next.
+// A pattern that's on a ring needn't loop itself, since the ring may be for just one address.
+fn next_looping_rules(rules: Rules) -> Map<Address, Address> {
+  looping = Set.of(rules.keys().filter(from => follow(rules, from).end is none))
+  Map.of(looping.keys(), from => {
+    met = follow(rules, from).hops.filter_map(hop => forwarder(rules, hop))
+    (from, met.first_where(next => looping.has(next)) else from)
+  })
+}
+
+// A loop goes by whichever rule on its ring sorts first, wherever a visitor comes into it.
+fn ring_name(onward: Map<Address, Address>, start: Address) -> Address {
+  var passed = Set<Address>(), here = start
+  while not passed.has(here) {
+    passed.add(here)
+    here = onward[here]
+  }
+
+  ring = passed.keys()[(passed.position(here) else panic("it has come round"))..]
+  ring.min() else panic("a ring has a rule")
 }

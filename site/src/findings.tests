@@ -1,4 +1,4 @@
-import ./helpers { Spot, address_of, site_of }
+import ./helpers { Spot, address_of, news_site, site_of }
 
 // The addresses that a visitor is still going round after more hops than there are rules.
 fn ring_from(rules: Rules, start: Address) -> Set<Address> {
@@ -18,4 +18,23 @@ test "each loop is one entry, named for its ring's first address" (targets: [Spo
     expect Set.of(caught).size == caught.size
     for address in caught { expect ring_from(site.rules, address).keys().min() == name }
   }
+}
+
+fn loops_of(redirects: Str) -> Text {
+  Findings(Survey(news_site(redirects))).loops.map((_, caught) => caught.join(" ")).join(", ")
+}
+
+test loops_of {
+  "/x/* /y/*, /y/* /x/*, /docs/* /docs/v2/*, /en/* /*" => "/x/* /y/*, /docs/*"
+  "/y/ok /about, /x/* /y/*, /y/* /x/*"             => "/x/* /y/*"
+  "/in /y/a, /x/* /y/*, /y/* /x/*, /too /x/b"      => "/in /x/* /y/* /too"
+  "/blog/* /old/*, /old/a /blog/a, /old/b /blog/b" => "/old/a, /old/b"
+  "/a/* /b/*, /b/c/* /a/c/*"                       => "/b/c/*"
+  "/a/* /a/b"                                      => "/a/*"
+}
+
+test "a ring or a chain of more than 20 patterns is one loop" {
+  chain = List.filled_by(23, n => "/{n}/* /{n + 1}/*, ").join("")
+  expect loops_of(chain) == "/0/* /1/* /2/*"
+  expect loops_of("{chain}/23/* /0/*") == List.filled_by(24, n => "/{n}/*").join(" ")
 }

@@ -59,7 +59,8 @@ pub view LinkSource(group: LinkGroup) {
 pub view Hops(journey: Journey) {
   <span class="hops">
     <code>{journey.start}</code>
-    for i, hop in journey.hops key i { " → " <code>{hop}</code> }
+    for i, hop in journey.shown_hops() key i { " → " <code>{hop}</code> }
+    if journey.is_runaway() { " → and on, until the browser gives up" }
   </span>
 }
 

@@ -83,8 +83,8 @@ view Card<T: Copy + Equal + Owned>(
 
 view Loop(ring: Text) {
   live journey = Journey(workspace.today.site, ring)
-  live ways_in =
-    (workspace.findings.loops.get(ring) else []).filter(address => not @journey.hops.has(address))
+  live shown = Set.of([ring] + @journey.shown_hops())
+  live ways_in = (workspace.findings.loops.get(ring) else []).filter(from => not @shown.has(from))
 
   <Hops journey={@journey}/>
   if not @ways_in.is_empty() { <small>" It also catches {@ways_in.join(", ")}"</small> }

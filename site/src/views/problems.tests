@@ -1,5 +1,5 @@
 import test_tabs { css, open_tab }
-import ./steps { open_with }
+import ./steps { open_news, open_with }
 
 with test_tabs
 
@@ -97,4 +97,19 @@ test "each card has its own count, and a dead end is listed even if it can't be 
   expect tab.texts(css(".cards .count")) == ["1", "2", "3", "4", "0", "0"]
   expect tab.texts(css("#dead-ends a")) == ["/a", "/b", "/c"]
   expect tab.texts(css(".clear h3")) == ["Redirects to nothing 0", "Links to old addresses 0"]
+}
+
+test "looping patterns are reported, and a link through them is broken" {
+  tab = open_news("/x/* /y/*, /y/* /x/*, /docs/* /docs/v2/*, /en/* /*", "/ /docs/a, / /en/en/about")
+  tab.visit("/?at=/about")
+  expect tab.texts(css(".depth p")) == ["1 click from home"]
+  tab.click("2 forwarding loops")
+  expect tab.texts(css("#loops li")) == [
+    "/x/* → /y/* → /x/*",
+    "/docs/* → /docs/v2/* → /docs/v2/v2/* → /docs/v2/v2/v2/* → and on, until the browser gives up",
+  ]
+  expect tab.texts(css("#broken-links li")) == [
+    "On Home Loops /docs/a → /docs/v2/a → /docs/v2/v2/a → /docs/v2/v2/v2/a → and on, until the browser gives up",
+  ]
+  expect tab.texts(css("#forwarded-links li")) == ["On Home /en/en/about → /en/about → /about"]
 }

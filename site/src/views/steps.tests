@@ -1,5 +1,6 @@
 // Steps that the page's tests share.
 import test_tabs { BrowserTab, open_tab }
+import ../helpers { news_lists }
 
 // Opens the page, pastes three lists, and stays on that screen.
 pub fn open_with(pages: Str, links: Str = "", redirects: Str = "") -> BrowserTab {
@@ -8,4 +9,9 @@ pub fn open_with(pages: Str, links: Str = "", redirects: Str = "") -> BrowserTab
   tab.type("List of links", links)
   tab.type("List of redirects", redirects)
   tab
+}
+
+pub fn open_news(redirects: Str, links: Str = "") -> BrowserTab {
+  lists = news_lists(redirects, links)
+  open_with(lists.pages, lists.links, lists.redirects)
 }
