@@ -1,5 +1,8 @@
-import ./helpers { Spelling, Spot, cleaned_lines, five_pages, pasted_pages, pasted_rules }
+import ./helpers {
+  Spelling, Spot, cleaned_lines, five_pages, news_site, pasted_pages, pasted_rules,
+}
 import ./lists { Lists, read_lists }
+import ./redirects { may_take_more_hops }
 import ./retirement { Plan, retire }
 import ./website { Landing }
 
@@ -298,4 +301,52 @@ test "a query is passed on to a missing page or another site, but never joined t
 
 test "a query that's passed on doesn't change which hops are followed" {
   expect clean(["/p /q?a=1", "/q /r", "/r /shop", "/r?a=1 /c"])[0] == "/p /shop?a=1"
+}
+
+// The cleaned list on one line, with a ! after each rule that's flagged.
+fn clean_news(redirects: Str) -> Text {
+  site = news_site(redirects)
+  flags = shorten(site.rules).map((_, rule) => may_take_more_hops(site.rules, rule))
+  lines = cleaned_lines(site)
+  List.filled_by(lines.size, i => lines[i] + if flags[i] { " !" } else { "" }).join(", ")
+}
+
+test "a pattern is shortened with its own spelling, and an exact rule through patterns" {
+  expect clean_news(
+    "/flyer /journal/a?utm=1#top, /journal/* /blog/* 302, /blog/* /news/:splat, /tags/* /blog/b, "
+      + "https://old.example/* http://www.example.org/journal/*"
+  )
+    == "/flyer /news/a?utm=1#top 302, /journal/* /news/* 302, /blog/* /news/:splat, "
+      + "/tags/* /news/b, https://old.example/* https://example.org/news/* 302"
+}
+
+test "a pattern is shortened only as far as all of its addresses go together" {
+  rest = "/blog/team /about, /blog/* /news/*, /old/* /nws/*"
+  pasted = "/log/* /journal/*, /journal/* /blog/*, {rest}"
+  expect clean_news(pasted) == "/log/* /blog/* !, /journal/* /blog/* !, {rest}"
+  for rules in [pasted, clean_news(pasted).replace(" !", "")] {
+    expect news_site(rules).landing("/log/team") == :page("/about")
+    expect news_site(rules).landing("/log/a") == :page("/news/a")
+  }
+}
+
+test "a looping pattern is left out, unless one of its addresses gets somewhere" {
+  pasted = "/x/* /y/*, /y/* /x/*, /docs/* /docs/v2/*, /en/* /*"
+  expect clean_news(pasted) == "/en/* /* !"
+  cleaned = clean_news("/y/ok /about, {pasted}")
+  expect cleaned == "/y/ok /about, /x/* /y/* !, /y/* /x/* !, /en/* /* !"
+  expect news_site(cleaned.replace(" !", "")).landing("/x/ok") == :page("/about")
+}
+
+test clean_news {
+  "/a/* /b/c/*, /b/* /news/:splat"                => "/a/* /news/c/*, /b/* /news/:splat"
+  "/a/:x/* /b/:splat, /b/* /c?x=1#top, /c /about" => "/a/:x/* /about?x=1#top, /b/* /about?x=1#top, /c /about"
+  "/a/ok /about, /a/* /b/*, /b/* /news/*"         => "/a/ok /about, /a/* /news/*, /b/* /news/*"
+  "/a/* /b/*, /b/c?x=1 /about, /b/* /news/*"      => "/a/* /b/* !, /b/c?x=1 /about, /b/* /news/*"
+  "/a/* /b, /b /news/*"                           => "/a/* /b !, /b /news/*"
+  "/a/* /en/*, /en/* /*"                          => "/a/* /* !, /en/* /* !"
+  "/docs/v2/* /docs/*, /docs/* /docs/v2/*"        => ""
+  "/y/a /x/b, /x/* /y/*, /y/* /x/*"               => ""
+  "/b/c/* /a/c/*, /a/* /b/*"                      => "/a/* /b/* !"
+  "/docs/ok /about, /docs/* /docs/v2/*"           => "/docs/ok /about, /docs/* /docs/v2/* !"
 }

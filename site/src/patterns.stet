@@ -47,3 +47,20 @@ pub fn Splat.fill(self, to: Address, rest: Str) -> Address {
   address = folder_of(to) + rest
   if address.starts_with("//") { @site_origin + address } else { address }
 }
+
+// Whether the rest of every path is just put after the folder that `to` is in.
+pub fn Splat.is_plain(self, to: Address) -> Bool {
+  is_pattern(to) and @named.is_empty() and not @may_double_slash(to)
+}
+
+fn Splat.may_double_slash(self, to: Address) -> Bool {
+  not @site_origin.is_empty() and (to == "/*" or to.starts_with("//"))
+}
+
+// Patterns that between them match every address that can be filled in.
+pub fn Splat.targets(self, to: Address) -> List<Address> {
+  var targets: List<Address> = [to]
+  if not @named.is_empty() { targets.push("{@pasted_folder}*") }
+  if @may_double_slash(to) { targets.push("{@site_origin}//*") }
+  targets
+}

@@ -1,5 +1,5 @@
 // Following redirects, and shortening their chains.
-import ./patterns { Splat, folder_of, is_pattern, matches }
+import ./patterns { Splat, folder_of, has_mark, is_pattern, matches }
 
 part lemmas/redirects
 
@@ -199,7 +199,8 @@ pub fn follow(rules: Rules, start: Address) -> Chain {
   Chain { hops, end: none }
 }
 
-// Points each rule straight at its final destination. A rule that loops has none, and is left out.
+// Points each rule as far along its chain as all of its visitors go together, which for an exact
+// rule is its final destination. A rule is left out if all of its visitors loop.
 pub fn shorten(rules: Rules) -> Rules {
   // Nobody who used to arrive somewhere now arrives anywhere else.
   claim every start: Address {
@@ -214,23 +215,94 @@ pub fn shorten(rules: Rules) -> Rules {
     }
   }
 
-  claim every start, shortcut in result {
+  claim every start, rule in result {
     if not is_pattern(start) {
-      not is_forwarded(result, shortcut.to) and is_shortcut(rules, start, shortcut)
+      not is_forwarded(result, rule.to) and is_shortcut(rules, start, rule)
     }
   }
 
+  doomed = doomed_rules(rules)
   var shortened = Rules()
   for start, rule in rules {
-    chain = follow(rules, start)
-    if is_pattern(start) {
-      shortened[start] = rule
-    } else if chain.end is not none {
-      shortened[start] = Rule { ..merge(rules_met(rules, start, chain.hops)), splat: none }
-    }
+    if not doomed.has(start) { shortened[start] = shortcut(rules, start) else rule }
   }
 
   shortened
+}
+
+// The cleaned rule for an old address or a pattern, or none if it loops.
+pub fn shortcut(rules: Rules, start: Address) -> Rule? {
+  require rules.has(start)
+
+  chain = follow(rules, start)
+  if chain.end is none { return none }
+  met = rules_met(rules, start, chain.hops)
+  if not is_pattern(start) { return Rule { ..merge(met), splat: none } }
+
+  shared = met[..count_shared_hops(rules, met)]
+  if shared.size == 1 { return rules[start] }
+  merged = Rule { ..merge(shared), splat: joint_splat(shared) }
+
+  // An exact rule's new address may have a *, which would mean something else in a pattern's.
+  is_misread = merged.splat is none and has_mark(merged.to + merged.query + merged.fragment)
+  if is_misread { rules[start] } else { merged }
+}
+
+// How many of the hops that a pattern's made-up address takes are taken by all of its addresses.
+fn count_shared_hops(rules: Rules, met: [Rule]) -> Int {
+  require met.size > 0
+
+  for at in 1..met.size {
+    // Without a splat, they've all come to one address.
+    splat = met[at - 1].splat else break
+    here = met[at - 1].to
+    if not splat.is_plain(here) or singles_out(rules, here, Set()) { return at }
+    if met[at].splat is some(next) and not next.named.is_empty() { return at }
+  }
+
+  met.size
+}
+
+// Whether some rule, apart from the exceptions, is for just a part of what a pattern matches.
+fn singles_out(rules: Rules, pattern: Address, exceptions: Set<Address>) -> Bool {
+  folder = folder_of(pattern)
+  rules.any((from, _) => from.starts_with(folder) and from != pattern and not exceptions.has(from))
+}
+
+// The rest of the path gets to the end only if every hop passes it on.
+fn joint_splat(met: [Rule]) -> Splat? {
+  if met.any(rule => rule.splat is none) { return none }
+  (first, last) = (try met.first()?.splat, try met.last()?.splat)
+  Splat { ..last, mark: first.mark }
+}
+
+// The rules that get nobody anywhere. A looping pattern is one, unless on the way round some of its
+// addresses may be singled out by a rule that isn't.
+fn doomed_rules(rules: Rules) -> Set<Address> {
+  var doomed = Set.of(rules.keys().filter(from => follow(rules, from).end is none))
+  loop {
+    spared = doomed.keys()
+      .filter(from => is_pattern(from) and not go_together(rules, from, doomed, most_pattern_hops))
+    if spared.is_empty() { return doomed }
+    for from in spared { _ = doomed.swap_remove(from) }
+  }
+}
+
+// Whether a pattern's addresses all go the way of its made-up one until a browser gives up, apart
+// from those that meet a doomed rule.
+fn go_together(rules: Rules, pattern: Address, doomed: Set<Address>, spare: Int) -> Bool {
+  if spare < 0 { return true }
+  if singles_out(rules, pattern, doomed) { return false }
+  from = forwarder(rules, pattern) else return false
+  splat = rules[from].splat else return true
+  next = next_address(from, rules[from], pattern)
+  splat.is_plain(next) and go_together(rules, next, doomed, spare - 1)
+}
+
+// Whether some of the addresses that a cleaned rule sends its visitors to may be forwarded again.
+pub fn may_take_more_hops(rules: Rules, rule: Rule) -> Bool {
+  splat = rule.splat else return is_forwarded(rules, rule.to)
+  splat.targets(rule.to).any(to => is_forwarded(rules, to) or singles_out(rules, to, Set()))
 }
 
 fn rules_met(rules: Rules, start: Address, hops: [Address]) -> List<Rule> {
