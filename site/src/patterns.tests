@@ -2,8 +2,10 @@ import ./connections { Journey }
 import ./findings { Findings }
 import ./helpers { cleaned_lines, news_lists, news_pages, news_site }
 import ./lists { Lists, read_lists }
+import ./redirects { may_take_more_hops, shorten }
 import ./survey { Survey }
-import ./website { Landing }
+import ./website { Landing, Website }
+import ./addresses
 
 fn notes_of(lists: Lists) -> List<Text> {
   read_lists(lists).notes.map(note => "{note.list.name} {note.line}: {note.message}")
@@ -109,4 +111,114 @@ test "among bare paths, a whole URL gets its note if a pattern is all that it ha
   )
   notes = notes_of(Lists { pages: "/\n/news/a", links, redirects })
   expect notes.count(note => note.contains("another site")) == count
+}
+
+// There are so few of these that generated rules often cover each other, chain and loop.
+const folders: List<Text> = [
+  "/a/", "/b/", "/c/", "/a/b/", "/b/a/", "/", "https://old.example/", "http://www.example.org/b/",
+]
+
+data Drawn { folder: Int where 0 <= it <= 7, name: Int where 0 <= it <= 3 }
+
+fn lines_of(rules: [(Drawn, Drawn)]) -> List<Text> {
+  rules.map(((from, to)) => {
+    old_name = ["*", "*", "*", "x"][from.name]
+    new_name =
+      ["*", ":splat", "x", "y"][to.name + if old_name == "x" and to.name < 2 { 2 } else { 0 }]
+    "{folders[from.folder]}{old_name} {folders[to.folder]}{new_name}"
+  })
+}
+
+const model_pages = "https://example.org/\n/c/x\n/a/y\nhttp://www.example.org/b/y"
+
+fn sample_addresses() -> List<Text> {
+  rests: List<Text> = ["", "x", "y", "z", "a/x", "a/z", "b/x", "b/z", "a/b/x", "b/a/x", "c/x"]
+  folders.flat_map(folder => rests.map(rest => folder + rest))
+}
+
+// A server, which works from the lines' text and shares no code with the page.
+fn first_match(lines: [Text], address: Str) -> Text? {
+  lines.first_where(line => {
+    from = line.cut(' ').0
+    from == address or (from.ends_with("*") and address.starts_with(from[..from.size - 1]))
+  })
+}
+
+fn as_served(lines: [Text], address: Str) -> Text {
+  is_named = model_pages.lines().has(address) or first_match(lines, address) is not none
+  path = address.replace("https://example.org", "")
+  if is_named { path } else { path.replace("http://www.example.org", "") }
+}
+
+// Where a browser ends up, and after how many hops. It's none if the browser gives up.
+fn visit(lines: [Text], start: Str) -> (Text, Int)? {
+  var here = as_served(lines, start), by_patterns = 0
+  for hops in 0..300 {
+    line = first_match(lines, here) else return (here, hops)
+    (from, some(to)) = line.cut(' ') else panic("a line has two addresses")
+    rest = if from.ends_with("*") { here[from.size - 1..] } else { "" }
+    here = as_served(lines, to.replace(":splat", "*").replace("*", rest))
+    by_patterns += Int(from.ends_with("*"))
+    if by_patterns > 20 { return none }
+  }
+
+  none
+}
+
+fn site_from(lines: [Text]) -> Website {
+  read_lists(Lists { pages: model_pages, redirects: lines.join("\n") }).site
+}
+
+test "every address ends where a server would send it, by the pasted list or the cleaned one" (
+  rules: [(Drawn, Drawn); 5],
+) {
+  pasted = lines_of(rules)
+  site = site_from(pasted)
+  cleaned = cleaned_lines(site)
+  for address in sample_addresses() {
+    end = visit(pasted, address)?.0
+    linked = site.destination(addresses.parse(address) else panic("it's an address"))
+    expect redirects.follow(site.rules, linked).end == end
+    if end is not none { expect visit(cleaned, address)?.0 == end }
+  }
+}
+
+test "a cleaned rule that isn't flagged takes one hop, and cleans to itself" (
+  rules: [(Drawn, Drawn); 5],
+) {
+  site = site_from(lines_of(rules))
+  (kept, cleaned) = (shorten(site.rules), cleaned_lines(site))
+  pasted_back = site_from(cleaned)
+  expect kept.keys() == site.rules.keys().filter(from => kept.has(from))
+  expect pasted_back.rules.keys() == kept.keys()
+  for i, from in kept.keys() {
+    if may_take_more_hops(site.rules, kept[from]) {
+      expect from.ends_with("*")
+      continue
+    }
+
+    expect cleaned_lines(pasted_back).has(cleaned[i])
+    for address in sample_addresses() {
+      if first_match(cleaned, address) == cleaned[i] { expect visit(cleaned, address)?.1 == 1 }
+    }
+  }
+}
+
+test "a pattern loops if a made-up address does, and is then left out or kept as written" (
+  rules: [(Drawn, Drawn); 5],
+) {
+  pasted = lines_of(rules)
+  site = site_from(pasted)
+  (reported, kept) =
+    (Findings(Survey(site)).loops.values().flat_map(all => all), shorten(site.rules))
+  for from, rule in site.rules {
+    is_looping = visit(pasted, from.replace("*", "made-up")) is none
+    expect reported.count(other => other == from) == Int(is_looping)
+    if not kept.has(from) {
+      under = sample_addresses().filter(address => first_match(["{from} /"], address) is not none)
+      expect is_looping and under.all(address => visit(pasted, address) is none)
+    } else if is_looping {
+      expect kept[from] == rule and may_take_more_hops(site.rules, rule)
+    }
+  }
 }
