@@ -12,7 +12,10 @@ views/summary.stet: views/problems.tests views/lists_editor.tests
   if workspace.is_example { return ~> if not workspace.is_example { return
 
 views/redirect_list.stet: views/redirect_list.tests
-  @source.landing(row.from) ~> workspace.today.site.landing(row.from)
+  @source.rule_landing(row.from) ~> workspace.today.site.rule_landing(row.from)
+  @source.rule_landing(row.from) ~> some(@source.landing(row.from))
+  to: cleaned.spelled(rule) ~> to: rule.to
+  if @flagged.has(row.from) ~> if is_pattern(row.from)
   cleaned.write(@source, ~> cleaned.write(workspace.today.site,
   Journey(@source, from) ~> Journey(preview.planned.site, from)
   @wants_plan and @can_use_plan ~> @can_use_plan

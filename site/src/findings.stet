@@ -1,7 +1,7 @@
 // Everything that's wrong with a site.
 import ./redirects { Address, Rules, follow, forwarder, loops }
 import ./survey { Survey, can_reach }
-import ./website { Link, is_broken, is_dead_end, leads_nowhere, leads_to }
+import ./website { Link, is_broken, is_dead_end, is_lost, leads_to }
 
 pub data Findings {
   // The old addresses and patterns that each loop catches, under one that's on its ring.
@@ -33,8 +33,7 @@ pub fn Findings.new(survey: Survey) -> Findings {
     and result.dead_ends.all_distinct(page => page)
 
   claim result.broken_links == survey.site.links.filter(link => is_broken(survey.site, link.to))
-  claim result.lost_redirects
-    == survey.site.rules.keys().filter(from => leads_nowhere(survey.site, from))
+  claim result.lost_redirects == survey.site.rules.keys().filter(from => is_lost(survey.site, from))
   claim result.forwarded_links == survey.site.links.filter(
     link => survey.site.forwards(link.to) and not is_broken(survey.site, link.to)
   )
@@ -56,7 +55,7 @@ pub fn Findings.new(survey: Survey) -> Findings {
     unreachable: survey.unreachable(),
     dead_ends: survey.dead_ends.map(page => page),
     broken_links: site.links.filter(link => site.landing(link.to).is_broken()),
-    lost_redirects: site.rules.keys().filter(from => site.landing(from) is :missing(_)),
+    lost_redirects: site.rules.keys().filter(from => site.rule_landing(from) is some(:missing(_))),
     forwarded_links: site.links.filter(
       link => site.forwards(link.to) and not site.landing(link.to).is_broken()
     ),

@@ -38,3 +38,16 @@ test "a ring or a chain of more than 20 patterns is one loop" {
   expect loops_of(chain) == "/0/* /1/* /2/*"
   expect loops_of("{chain}/23/* /0/*") == List.filled_by(24, n => "/{n}/*").join(" ")
 }
+
+fn lost_in(redirects: Str) -> Text {
+  Findings(Survey(news_site(redirects))).lost_redirects.join(" ")
+}
+
+test lost_in {
+  "/blog/* /news/:splat"                   => ""
+  "/log/* /journal/*, /journal/* /blog/*, /blog/team /about, /blog/* /news/*, /old/* /nws/*" => "/old/*"
+  "/a/* /b/*, /b/* /about/*"               => "/a/* /b/*"
+  "/a/* /gone, /b/* /about, /c /a/c"       => "/a/* /c"
+  "/a/* /gone/*, /gone/b /about"           => ""
+  "/a/* https://shop.example/*, /b/* /b/*" => ""
+}

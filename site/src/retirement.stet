@@ -1,7 +1,8 @@
 // What the site would be like without some of its pages.
-import ./redirects { Address, Rule, ends_at }
+import ./patterns { is_pattern }
+import ./redirects { Address, Rule, ends_at, loops }
 import ./survey { Survey, can_reach, is_depth }
-import ./website { Link, Website, is_broken, is_dead_end }
+import ./website { Link, Website, is_broken, is_dead_end, is_lost }
 
 // The pages to retire, each with the page that its address would forward to, if there's one.
 pub type Plan = Map<Address, Address?>
@@ -96,6 +97,19 @@ spec fn is_newly_broken(before: Website, after: Website, address: Address) -> Bo
     or is_left_dangling(before, after, address)
 }
 
+// Whether a pattern that worked would loop or lead to nothing, or would send all of its visitors to
+// where a page used to be.
+spec fn is_newly_broken_pattern(before: Website, after: Website, from: Address) -> Bool {
+  opaque
+  not loops(before.rules, from)
+    and not is_lost(before, from)
+    and (loops(after.rules, from)
+      or is_lost(after, from)
+      or (after.rules.has(from)
+        and after.rule_landing(from) is some(:off_site(end))
+        and before.pages.has(end)))
+}
+
 pub fn Impact.new(before: Survey, after: Survey) -> Impact {
   claim every page: Address {
     result.stranded.has(page) == is_stranded(before.site, after.site, page)
@@ -113,8 +127,11 @@ pub fn Impact.new(before: Survey, after: Survey) -> Impact {
 
   claim result.broken_links
     == after.site.links.filter(link => is_newly_broken(before.site, after.site, link.to))
-  claim result.broken_redirects
-    == after.site.rules.keys().filter(from => is_newly_broken(before.site, after.site, from))
+  claim result.broken_redirects == after.site.rules.keys().filter(from => if is_pattern(from) {
+    is_newly_broken_pattern(before.site, after.site, from)
+  } else {
+    is_newly_broken(before.site, after.site, from)
+  })
 
   // The editor is told of each link and redirect that's left pointing at a page that has gone.
   claim every link in after.site.links {
@@ -122,7 +139,9 @@ pub fn Impact.new(before: Survey, after: Survey) -> Impact {
   }
 
   claim every from, _ in after.site.rules {
-    if is_left_dangling(before.site, after.site, from) { result.broken_redirects.has(from) }
+    if not is_pattern(from) and is_left_dangling(before.site, after.site, from) {
+      result.broken_redirects.has(from)
+    }
   }
 
   // No page is listed twice, so the lists' sizes are true counts.
@@ -136,7 +155,8 @@ pub fn Impact.new(before: Survey, after: Survey) -> Impact {
     deeper: pages.filter_map(page => setback(before, after, page)),
     dead_ends: pages.filter(page => after.dead_ends.has(page) and not before.dead_ends.has(page)),
     broken_links: after.site.links.filter(link => breaks(before.site, after.site, link.to)),
-    broken_redirects: after.site.rules.keys().filter(from => breaks(before.site, after.site, from)),
+    broken_redirects: after.site.rules.keys()
+      .filter(from => rule_breaks(before.site, after.site, from)),
   }
 }
 
@@ -155,4 +175,19 @@ fn breaks(before: Website, after: Website, address: Address) -> Bool {
   landing = after.landing(address)
   has_gone = landing is :off_site(end) and before.pages.has(end)
   (landing.is_broken() or has_gone) and not before.landing(address).is_broken()
+}
+
+fn rule_breaks(before: Website, after: Website, from: Address) -> Bool {
+  require after.rules.has(from)
+  claim result
+    == if is_pattern(from) {
+      is_newly_broken_pattern(before, after, from)
+    } else {
+      is_newly_broken(before, after, from)
+    }
+
+  if not is_pattern(from) { return breaks(before, after, from) }
+  landing = after.rule_landing(from) else return false
+  has_gone = landing is :off_site(end) and before.pages.has(end)
+  (landing.is_broken() or has_gone) and before.rule_landing(from)?.is_broken() != true
 }

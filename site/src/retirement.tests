@@ -1,4 +1,4 @@
-import ./helpers { site_of }
+import ./helpers { news_site, site_of }
 import ./lists { Lists, read_lists }
 
 const shop = site_of(
@@ -61,4 +61,23 @@ test "retiring a page that's listed on another host breaks what points to it" {
   plan[cart] = none
   impact = Impact(Survey(site), Survey(retire(site, plan)))
   expect impact.broken_links == site.links and impact.broken_redirects == ["/basket"]
+}
+
+fn redirects_broken_by(site: Website, retired: [(Text, Text?)]) -> List<Address> {
+  Impact(Survey(site), Survey(retire(site, Map.of(retired, entry => entry)))).broken_redirects
+}
+
+test "a pattern breaks once the last page that it leads to has gone" {
+  site = news_site("/blog/* /news/*, /2019/* /news/2019/*, /tags/* /news/a, /old/* /nws/*")
+  expect redirects_broken_by(site, [("/news/2019/c", none)]) == ["/2019/*"]
+  expect redirects_broken_by(site, [("/news/a", none), ("/news/b", none)]) == ["/tags/*"]
+  expect redirects_broken_by(site, [("/news/2019/c", "/")]) == []
+  expect redirects_broken_by(site, [("/news/a", "/news/b"), ("/news/b", "/news/a")])
+    == ["/tags/*", "/news/a", "/news/b"]
+}
+
+test "a pattern that sends everyone to a page on another host breaks with it" {
+  cart = "https://shop.example.org/cart"
+  site = site_of("/ {cart}", "", "/basket/*>{cart}")
+  expect redirects_broken_by(site, [(cart, none)]) == ["/basket/*"]
 }

@@ -1,7 +1,7 @@
 // A site's pages, links and redirects, and what makes a link work.
 import ./addresses { Written }
-import ./patterns
-import ./redirects { Address, Rules, ends_at, loops }
+import ./patterns { is_pattern, matches }
+import ./redirects { Address, Rules, ends_at, loops, may_take_more_hops, shortcut }
 
 // Where on its page a link is.
 pub type Placement = menu | text
@@ -34,7 +34,7 @@ pub fn Website.pattern_over(self, address: Str) -> Address? {
 }
 
 pub fn Website.pages_under(self, pattern: Str) -> List<Address> {
-  @pages.keys().filter(page => patterns.matches(pattern, page))
+  @pages.keys().filter(page => matches(pattern, page))
 }
 
 // Whether the lists have an address, which in a preview may be a page that has gone.
@@ -93,6 +93,40 @@ pub fn Website.landing(self, address: Address) -> Landing {
   end = redirects.follow(@rules, address).end else return :looping
   if @pages.has(end) { return :page(end) }
   if addresses.is_on_site(end, @origin) { :missing(end) } else { :off_site(end) }
+}
+
+// Whether a rule is a redirect to nothing. A pattern is judged by its cleaned new address, and only
+// if that's the last hop.
+pub spec fn is_lost(site: Website, from: Address) -> Bool {
+  if not site.rules.has(from) { return false }
+  if not is_pattern(from) { return leads_nowhere(site, from) }
+  rule = shortcut(site.rules, from) else return false
+  if may_take_more_hops(site.rules, rule) { return false }
+  splat = rule.splat else return leads_nowhere(site, from)
+  addresses.is_on_site(rule.to, site.origin) and every to in splat.targets(rule.to) {
+    every page, _ in site.pages { not matches(to, page) }
+  }
+}
+
+// What a rule's visitors get. For a pattern that passes the rest of the path on, any page that it
+// leads to will do. It's none for one that may take more hops, since its visitors part ways.
+pub fn Website.rule_landing(self, from: Address) -> Landing? {
+  require @rules.has(from)
+  claim (result == :looping) == loops(@rules, from)
+  claim (result is some(:missing(_))) == is_lost(self, from)
+  claim if not is_pattern(from) { result == @landing(from) }
+
+  if not is_pattern(from) { return @landing(from) }
+  rule = shortcut(@rules, from) else return :looping
+  if may_take_more_hops(@rules, rule) { return none }
+  splat = rule.splat else return @landing(from)
+  for to in splat.targets(rule.to) {
+    for page, _ in @pages {
+      if matches(to, page) { return :page(page) }
+    }
+  }
+
+  if addresses.is_on_site(rule.to, @origin) { :missing(rule.to) } else { :off_site(rule.to) }
 }
 
 // The pages that are one click from each page.

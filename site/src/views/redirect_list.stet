@@ -6,7 +6,9 @@ import extra/code_view
 import extra/data_table { DataTable }
 import ../cleaned { Format }
 import ../connections { Journey }
+import ../patterns { is_pattern }
 import ../preview
+import ../redirects { Rule, may_take_more_hops, shorten }
 import ../website { Website }
 import ../workspace
 import ./parts { LandingBadge }
@@ -25,19 +27,22 @@ live source: Website = if @wants_plan and @can_use_plan {
   workspace.today.site
 }
 
-live rows = @source.rules.map((from, _) => row_for(Journey(@source, from)))
+live shortcuts = shorten(@source.rules)
+live rows = @source.rules.map((from, _) => row_for(Journey(@source, from), @shortcuts.get(from)))
 
-fn row_for(journey: Journey) -> Row {
-  if journey.landing == :looping {
-    return Row { from: journey.start, skipped: "", to: "", hops: none }
-  }
+live flagged = Set.of(
+  @shortcuts.keys()
+    .filter(from => is_pattern(from) and may_take_more_hops(@source.rules, @shortcuts[from]))
+)
 
-  last = journey.hops.size - 1
+fn row_for(journey: Journey, shortcut: Rule?) -> Row {
+  rule = shortcut else return Row { from: journey.start, skipped: "", to: "", hops: none }
+  last = journey.hops.find(rule.to) else panic("a cleaned rule points along its own chain")
   Row {
     from: journey.start,
     skipped: journey.hops[..last].join(", "),
-    to: journey.hops[last],
-    hops: journey.hops.size,
+    to: cleaned.spelled(rule),
+    hops: last + 1,
   }
 }
 
@@ -49,7 +54,8 @@ pub view RedirectList() {
     <div>
       <h2>"Cleaned redirects"</h2>
       <p>
-        "Each rule now gets to its final destination in one hop. "
+        "Each rule now gets to its final destination in one hop"
+        if @flagged.is_empty() { ". " } else { ", unless it's flagged. " }
         <span id="changes">
           "{@shortened.with_noun("chain", "chains")} shortened, and {@looping.with_noun("looping rule", "looping rules")} left out."
         </span>
@@ -79,12 +85,20 @@ view Chains() {
       view cell(row, field) {
         match field {
           "skipped" => <del class="muted">{row.skipped}</del>
-          "to" => <span>"{row.to} " <LandingBadge landing={@source.landing(row.from)}/></span>
+          "to" => <Destination row={row}/>
           else => "{@table.cell_text(row, field)}"
         }
       }
     </DataTable>
   </section>
+}
+
+view Destination(row: Row) {
+  <span>
+    "{row.to} "
+    if @source.rule_landing(row.from) is some(landing) { <LandingBadge landing={landing}/> }
+    if @flagged.has(row.from) { " " <span class="badge warning">"May take more hops"</span> }
+  </span>
 }
 
 view Output() {

@@ -1,5 +1,5 @@
 import test_tabs { BrowserTab, css }
-import ./steps { open_with }
+import ./steps { open_news, open_with }
 
 with test_tabs
 
@@ -80,4 +80,39 @@ test "once the preview forwards nothing, the list is today's again" {
   tab.click("Redirects")
   expect not tab.is_visible("Add the forwards from the retirement preview")
   expect tab.texts(css("tbody td")) == ["/old", "", "/d", "1"]
+}
+
+fn rows_in(tab: BrowserTab) -> List<Text> {
+  tab.texts(css("tbody td")).chunks(4).list().map(row => row.join("|"))
+}
+
+test "a pattern has one row, which says if it may take more hops or leads to nothing" {
+  tab = open_news(
+    "/log/* /journal/:splat, /journal/* /blog/*, /blog/team /about, /blog/* /news/*, /old/* /nws/*"
+  )
+  tab.click("Redirects")
+  expect tab.texts(css(".intro p")) == [
+    "Each rule now gets to its final destination in one hop, unless it's flagged. 1 chain shortened, and 0 looping rules left out.",
+  ]
+  expect rows_in(tab) == [
+    "/log/*|/journal/*|/blog/:splat May take more hops|2",
+    "/journal/*||/blog/* May take more hops|1",
+    "/blog/team||/about|1",
+    "/blog/*||/news/*|1",
+    "/old/*||/nws/* No such page|1",
+  ]
+  tab.click("Problems")
+  expect tab.texts(css("#lost-redirects li")) == ["/old/* → /nws/*"]
+}
+
+test "a looping pattern that stays is flagged, and isn't counted as left out" {
+  tab = open_news("/y/ok /about, /x/* /y/*, /y/* /x/*, /docs/* /docs/v2/*")
+  tab.click("Redirects")
+  expect tab.texts(css("#changes")) == ["0 chains shortened, and 1 looping rule left out."]
+  expect rows_in(tab) == [
+    "/y/ok||/about|1",
+    "/x/*||/y/* Loops May take more hops|1",
+    "/y/*||/x/* Loops May take more hops|1",
+    "/docs/*||Loops|",
+  ]
 }
