@@ -52,6 +52,12 @@ views/page_panel.stet: views/page_panel.tests views/retire.tests
   preview.strands.get(page) else 0 ~> preview.strands.get(page) else 1
   preview.strands.get(page) ~> preview.strands.get(navigation.address)
 
+views/page_panel.stet: views/finder.tests
+  not workspace.findings.lost_redirects ~> not workspace.findings.unreachable
+
+views/finder.stet: views/finder.tests
+  site.forwards(address) ~> site.rules.has(address)
+
 views/page_table.stet: views/page_table.tests views/retire.tests
   take_inventory(workspace.today ~> take_inventory(if false { workspace.today } else { preview.planned }
   "text_links_in", "Text links in" ~> "text_links_in", "Menu links in"

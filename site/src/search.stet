@@ -6,10 +6,17 @@ import ./website { Website }
 
 const most_matches = 8
 
-// A whole URL that was copied from the browser finds its page too. Exact matches come first.
+// A whole URL that was copied from the browser finds its page too, and any address is found if it's
+// under one of the patterns. Exact matches come first.
 pub fn best_matches(site: Website, among: [Address], typed: Str) -> List<Address> {
   words = typed.trim()
   pasted = addresses.parse(words).map(written => site.destination(written))
+  if pasted is some(address) and not among.has(address) {
+    if redirects.forwarder(site.rules, address) is some(pattern) and among.has(pattern) {
+      return best_matches(site, among + [address], typed)
+    }
+  }
+
   found = among
     .filter(address => address == pasted or text_search.contains(names_of(site, address), words))
     .sorted_by(

@@ -24,7 +24,7 @@ pub view Finder(label: Str, among: [Text], on.pick: Text, placeholder: Str? = no
         <span>
           {workspace.today.site.title(address)} " "
           <span class="hops">
-            if workspace.today.site.rules.has(address) { "Redirect" } else { {address} }
+            if workspace.today.site.forwards(address) { "Redirect" } else { {address} }
           </span>
         </span>
       }

@@ -2,6 +2,7 @@
 import icons { Icon }
 import ../connections { Journey }
 import ../navigation
+import ../patterns { is_pattern }
 import ../preview
 import ../website { Link, Placement }
 import ../workspace
@@ -10,9 +11,15 @@ import ./parts { Count, Hops, LandingBadge, PageLink, ShortList }
 pub view PagePanel(address: Text) {
   live journey = Journey(workspace.today.site, address)
 
+  // No page is at the made-up address that stands for a pattern, however well that works.
+  live is_whole_pattern = is_pattern(address)
+    and workspace.today.site.rules.has(address)
+    and not workspace.findings.lost_redirects.has(address)
+
   <article class="panel" aria-label="Where you stand">
     match @journey.landing {
       :page(page) => <PageDetails page={page} arrival={@journey}/>
+      :missing(_) if @is_whole_pattern => <NoPage journey={@journey} title="This is a pattern"/>
       :missing(_) => <NoPage journey={@journey} title="There's no page here"/>
       :off_site(_) => <NoPage journey={@journey} title="This leads to another site"/>
       :looping => <NoPage journey={@journey} title="This address forwards forever"/>
