@@ -72,12 +72,16 @@ views/parts.stet: views/page_panel.tests views/problems.tests
 
 views/retire.stet: views/retire.tests
   scene.retiring(workspace.today, preview.planned ~> scene.retiring(preview.planned, workspace.today
-  <PageLink page={heir}/> ~> <PageLink page={if heir == "" { heir } else { page }}/>
-  on.click={preview.keep(page)} ~> on.click={preview.set_plan(Plan())}
-  preview.whole_plan ~> preview.plan
+  to " <PageLink page={page}/> ~> to " <PageLink page={if page == "" { page } else { name }}/>
+  on.click={preview.keep(page)} ~> on.click={preview.set_plan(SavedPlan {})}
+  copy preview.whole_plan ~> SavedPlan { heirs: preview.plan }
   preview.bring_back(old_plan) ~> preview.set_plan(old_plan)
   workspace.is_fresh and ~> true and
   workspace.is_fresh and ~> false and
+  filter(page => not matches(section, page)) ~> filter(page => page != section)
+  preview.chosen.get(page) ~> preview.plan.get(page)
+  for page in @lone_pages ~> for page in preview.plan.keys()[..@lone_pages.size]
+  if @kept > 0 ~> if @kept > 1
 
 views/depth_map.stet: views/explore.tests
   group.pages - group.left_out ~> group.left_out
@@ -94,7 +98,7 @@ views/lists_editor.stet: views/lists_editor.tests
   note.list == list ~> note.list != list
   if workspace.is_fresh { ~> if workspace.is_fresh or true {
   text_of(list) == text { ~> text_of(list) == text or true {
-  preview.whole_plan ~> preview.plan
+  copy preview.whole_plan ~> SavedPlan { heirs: preview.plan }
 
 scene.stet: views/explore.tests views/retire.tests
   stroke: :incoming, placement: link.placement ~> stroke: :incoming
@@ -105,3 +109,5 @@ preview.stet: views/retire.tests
   count_dependents(workspace.today) ~> count_dependents(@planned)
   Impact(workspace.today, @planned) ~> Impact(@planned, workspace.today)
   other != page ~> other == page
+  combine(earlier.sections, it.sections) ~> combine(it.sections, it.sections)
+  if not it.sections.has(section) ~> if true

@@ -1,6 +1,7 @@
 // Finding a page by part of its title or address.
 import text_search
 import ./addresses
+import ./patterns { is_pattern }
 import ./redirects { Address }
 import ./website { Website }
 
@@ -23,6 +24,13 @@ pub fn best_matches(site: Website, among: [Address], typed: Str) -> List<Address
       address => address != pasted and not text_search.equals_no_case(site.title(address), words)
     )
   found[..min(found.size, most_matches)]
+}
+
+// The pattern that was typed, if it matches any page. It's forgiven http or www, as a link is.
+pub fn section_typed(site: Website, typed: Str) -> Address? {
+  written = try addresses.parse(typed.trim())
+  spellings = [written.address(site.origin), site.forgive(written).address(site.origin)]
+  spellings.first_where(section => is_pattern(section) and not site.pages_under(section).is_empty())
 }
 
 // An address is shown with its escapes, but people type it without them.

@@ -27,7 +27,6 @@ pub fn retire_all(plan: Plan, site: Website, section: Address) -> Plan {
   more
 }
 
-// Leaves out whatever is in a section, whether that's pages or narrower sections.
 pub fn keep_all(plan: Plan, section: Address) -> Plan {
   claim every page: Address {
     result.get(page) == if matches(section, page) { none } else { plan.get(page) }

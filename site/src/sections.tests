@@ -29,9 +29,10 @@ test "a page whose address ends in /* is never forwarded" {
   expect with_forwards(plan_of([("/news/*", "/")]), Sections()) == plan_of([("/news/*", none)])
 }
 
-test "a section goes with the last of its pages, or with a wider one" {
+test "a section goes with the last of its pages" {
   sections = plan_of([("/news/*", "/"), ("/news/2019/*", none)])
   expect in_use(sections, plan_of([("/news/a", none), ("/news", none)])).keys() == ["/news/*"]
-  expect keep_all(sections, "/news/*").is_empty()
-  expect keep_all(sections, "/news/2019/*").keys() == ["/news/*"]
+  plan = retire_all(plan_of([("/news", none)]), site, "/news/*")
+  expect in_use(sections, keep_all(plan, "/news/*")).is_empty()
+  expect in_use(sections, keep_all(plan, "/news/2019/*")).keys() == ["/news/*"]
 }

@@ -43,8 +43,7 @@ pub fn Website.is_listed(self, address: Str) -> Bool { @knows(address) or @retir
 // Where a link or a redirect points. It's forgiven its query, http or www, unless the lists name it
 // just as it's written.
 pub fn Website.destination(self, written: Written) -> Address {
-  is_own = addresses.is_same_site(written.origin, @origin)
-  forgiven = Written { ..written, origin: if is_own { @origin } else { written.origin } }
+  forgiven = @forgive(written)
   spellings = [
     written.address(@origin),
     written.bare_address(@origin),
@@ -52,6 +51,12 @@ pub fn Website.destination(self, written: Written) -> Address {
     forgiven.bare_address(@origin),
   ]
   spellings.first_where(address => @knows(address)) else forgiven.address(@origin)
+}
+
+// An address without any http or www that the site itself doesn't have.
+pub fn Website.forgive(self, written: Written) -> Written {
+  is_own = addresses.is_same_site(written.origin, @origin)
+  Written { ..written, origin: if is_own { @origin } else { written.origin } }
 }
 
 // What a visitor gets for asking for an address, once its redirects have been followed.

@@ -1,10 +1,13 @@
 import widgets/combobox { Combobox }
-import ../search { best_matches }
+import ../search { best_matches, section_typed }
 import ../workspace
 
-// A field for picking one of some addresses, which empties itself afterward.
-pub view Finder(label: Str, among: [Text], on.pick: Text, placeholder: Str? = none) {
+// A field for picking one of some addresses, which empties itself afterward. One that
+// `offers_sections` takes a pattern too, for all of the pages that it matches.
+pub view Finder(label: Str, among: [Text], on.pick: Text, placeholder: Str? = none, offers_sections: Bool = false) {
   var typed = ""
+  live section = if offers_sections { section_typed(workspace.today.site, @typed) } else { none }
+  live options: List<Text> = if @section is some(pattern) { [pattern] } else { best_matches(workspace.today.site, among, @typed) }
 
   <div>
     <Combobox
@@ -13,7 +16,7 @@ pub view Finder(label: Str, among: [Text], on.pick: Text, placeholder: Str? = no
       mode={:auto_highlight}
       no_options="No page matches."
       text={@typed}
-      options={best_matches(workspace.today.site, among, @typed)}
+      options={@options}
       on.input={@typed = value}
       on.pick={
         @typed = ""
@@ -22,7 +25,12 @@ pub view Finder(label: Str, among: [Text], on.pick: Text, placeholder: Str? = no
     >
       view row(address) {
         <span>
-          {workspace.today.site.title(address)} " "
+          if @section == address {
+            {workspace.today.site.pages_under(address).size.with_noun("page", "pages")}
+          } else {
+            {workspace.today.site.title(address)}
+          }
+          " "
           <span class="hops">
             if workspace.today.site.forwards(address) { "Redirect" } else { {address} }
           </span>

@@ -5,8 +5,7 @@ import widgets/toasts
 import ../example { example_lists }
 import ../lists { ListName, Lists, Note }
 import ../navigation
-import ../preview
-import ../retirement { Plan }
+import ../preview { SavedPlan }
 import ../rows { with_line_feeds }
 import ../workspace
 import ./parts { Count, ShortList }
@@ -28,7 +27,7 @@ action start_over(lists: Lists, message: Text) {
 
   (old_lists, old_plan) = (copy workspace.pasted, copy preview.whole_plan)
   workspace.set_lists(lists)
-  preview.set_plan(Plan())
+  preview.set_plan(SavedPlan {})
   navigation.forget_place()
   if not await toasts.show_with_button(message, "Undo") { return }
   if workspace.is_fresh {

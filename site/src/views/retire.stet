@@ -1,20 +1,20 @@
 // The preview of retiring pages, on the map and in words.
 import widgets/toasts
 import ../dependents
-import ../preview
-import ../retirement { Plan }
+import ../patterns { is_pattern, matches }
+import ../preview { SavedPlan }
 import ../scene
 import ../workspace
 import ./depth_map { DepthMap, LineKey, MarkKey }
 import ./finder { Finder }
 import ./impact_report { ImpactReport }
-import ./parts { PageLink }
+import ./parts { PageLink, ShortList }
 
 action keep_every_page() {
   overlap if running
 
   (old_lists, old_plan) = (copy workspace.pasted, copy preview.whole_plan)
-  preview.set_plan(Plan())
+  preview.set_plan(SavedPlan {})
   if not await toasts.show_with_button("Every page is kept.", "Undo") { return }
   if workspace.is_fresh and workspace.pasted != old_lists {
     toasts.show("The lists have since been changed, so nothing was undone.")
@@ -23,7 +23,13 @@ action keep_every_page() {
   }
 }
 
+live kept_pages = preview.planned.site.pages.keys()
+
 pub view Retire() {
+  live sections = preview.retired_sections.keys()
+  live lone_pages =
+    preview.plan.keys().filter(page => not @sections.any(section => matches(section, page)))
+
   <div class="with-panel">
     <DepthMap
       scene={scene.retiring(workspace.today, preview.planned, preview.impact)}
@@ -44,13 +50,17 @@ pub view Retire() {
       </header>
       <Finder
         label="Find a page to retire"
-        among={preview.planned.site.pages.keys()}
-        on.pick={preview.retire(value)}
+        among={@kept_pages}
+        offers_sections={true}
+        on.pick={
+          if is_pattern(value) { preview.retire_section(value) } else { preview.retire(value) }
+        }
       />
       if preview.plan.is_empty() {
         <Suggestions/>
       } else {
-        for page in preview.plan.keys() { <Retiree page={page}/> }
+        for section in @sections { <Section section={section}/> }
+        for page in @lone_pages { <Retiree page={page}/> }
         <ImpactReport impact={preview.impact}/>
         <button on.click={keep_every_page()}>"Keep every page"</button>
       }
@@ -82,20 +92,60 @@ view Retiree(page: Text) {
       <span>"Retiring " <PageLink page={page}/></span>
       <button class="small" aria-label="Keep {@title}" on.click={preview.keep(page)}>"Keep"</button>
     </p>
-    if preview.plan.get(page) is some(some(heir)) {
-      <p>
-        <span>"Forwarding it to " <PageLink page={heir}/></span>
-        <button class="small" aria-label="Don't forward {@title}" on.click={preview.retire(page)}>
-          "Don't forward"
-        </button>
-      </p>
-    } else {
-      <Finder
-        label="Forward {@title} to"
-        placeholder="Forward its address to… (optional)"
-        among={preview.planned.site.pages.keys()}
-        on.pick={preview.retire(page, heir: value)}
+    if not is_pattern(page) {
+      <Forward
+        name={@title}
+        heir={preview.chosen.get(page) else none}
+        among={@kept_pages}
+        on.choose={preview.retire(page, heir: value)}
       />
     }
   </div>
+}
+
+view Section(section: Text) {
+  live pages = preview.plan.keys().filter(page => matches(section, page))
+  live kept = @kept_pages.count(page => matches(section, page))
+
+  <div class="retiree section">
+    <p>
+      <span>"Retiring " <code>{section}</code></span>
+      <button class="small" aria-label="Keep {section}" on.click={preview.keep_section(section)}>
+        "Keep all"
+      </button>
+    </p>
+    <Forward
+      name={section}
+      heir={preview.retired_sections.get(section) else none}
+      among={@kept_pages.filter(page => not matches(section, page))}
+      on.choose={preview.forward_section(section, value)}
+    />
+    <details class="link-entry">
+      <summary>
+        if @kept > 0 { "{@pages.size.with_commas()} of " }
+        {(@pages.size + @kept).with_noun("page", "pages")}
+      </summary>
+      <ShortList items={@pages}>
+        view row(page) { <Retiree page={page} key={page}/> }
+      </ShortList>
+    </details>
+  </div>
+}
+
+view Forward(name: Str, heir: Text?, among: [Text], on.choose: Text?) {
+  if heir is some(page) {
+    <p>
+      <span>"Forwarding it to " <PageLink page={page}/></span>
+      <button class="small" aria-label="Don't forward {name}" on.click={on.choose(none)}>
+        "Don't forward"
+      </button>
+    </p>
+  } else {
+    <Finder
+      label="Forward {name} to"
+      placeholder="Forward its address to… (optional)"
+      among={among}
+      on.pick={on.choose(value)}
+    />
+  }
 }

@@ -1,6 +1,6 @@
-import test_tabs { BrowserTab, css, open_tab, wait }
+import test_tabs { BrowserTab, css, open_tab, role, wait }
 import ../helpers { five_pages }
-import ./steps { open_with }
+import ./steps { open_news, open_with }
 
 with test_tabs
 
@@ -219,4 +219,91 @@ test "that Undo doesn't put one site's plan on the example" {
   expect tab.is_visible("The lists have since been changed, so nothing was undone.")
   tab.click("Retire")
   expect plan_in(tab) == []
+}
+
+fn open_section() -> BrowserTab {
+  tab = open_news(
+    "/blog/* /news/*",
+    "/ /news, /news /news/a, /news /news/b, /news/a /news/2019/c, /news/b /about",
+  )
+  tab.click("Retire")
+  tab.type("Find a page to retire", "/news/*")
+  expect tab.texts(role(:option)) == ["3 pages /news/*"]
+  tab.press("enter")
+  tab
+}
+
+fn pick(tab: BrowserTab, field: Str, typed: Str) {
+  tab.type(field, typed)
+  tab.press("enter")
+}
+
+test "a section is retired as one entry, which opens to list its pages" {
+  tab = open_section()
+  expect plan_in(tab) == ["Retiring /news/*"] and tab.texts(css(".retiree summary")) == ["3 pages"]
+  expect tab.texts(css("[data-mark=retired] text")) == ["A", "B", "C"]
+  expect tab.texts(css("#stranded li")) == ["About"] and tab.texts(css("#dead-ends li")) == ["News"]
+  expect tab.texts(css("#broken-links li")) == ["News to /news/a", "News to /news/b"]
+  expect tab.texts(css("#broken-redirects li")) == ["/blog/* → /news/*"]
+  tab.click(css(".retiree summary"))
+  expect plan_in(tab) == ["Retiring /news/*", "Retiring A", "Retiring B", "Retiring C"]
+  tab.click("Retire or keep About")
+  tab.click("Keep /news/*")
+  expect plan_in(tab) == ["Retiring About"]
+}
+
+fn expect_forwarded_section(tab: BrowserTab) {
+  tab.click(css(".retiree summary"))
+  expect tab.texts(css(".retiree summary")) == ["2 of 3 pages"]
+  expect plan_in(tab) == [
+    "Retiring /news/*",
+    "Forwarding it to Home",
+    "Retiring A",
+    "Forwarding it to News",
+    "Retiring C",
+  ]
+  expect tab.texts(css("#stranded p")) == ["0 pages would be stranded"]
+  expect tab.count(css("#broken-links, #broken-redirects")) == 0
+}
+
+test "a section and its pages are forwarded or kept, and outlast a reload and an Undo" {
+  set_time_limit(120s)
+  tab = open_section()
+  pick(tab, "Forward /news/* to", "Home")
+  tab.click(css(".retiree summary"))
+  pick(tab, "Forward A to", "News")
+  tab.click("Keep B")
+  tab.click(css(".retiree summary"))
+  expect_forwarded_section(tab)
+  tab.reload()
+  expect_forwarded_section(tab)
+  tab.click("Keep every page")
+  expect plan_in(tab) == []
+  tab.click("Undo")
+  expect_forwarded_section(tab)
+  tab.click("Redirects")
+  tab.click("Add the forwards from the retirement preview")
+  expect tab.texts(css("tbody td"))[..4] == ["/blog/*", "", "/news/* May take more hops", "1"]
+  tab.click("Copy code")
+  expect tab.copied() == "/blog/*\t/news/*\t301\n/news/a\t/news\t301\n/news/2019/c\t/\t301\n"
+}
+
+test "a section can't forward to a page of its own, and keeps its forward if it's picked again" {
+  tab = open_section()
+  tab.click("Retire or keep B")
+  tab.type("Forward /news/* to", "/news")
+  expect tab.texts(role(:option)) == ["News /news"]
+  tab.press("enter")
+  pick(tab, "Find a page to retire", "http://www.example.org/news/*")
+  expect plan_in(tab) == ["Retiring /news/*", "Forwarding it to News"]
+  expect tab.texts(css(".retiree summary")) == ["3 pages"]
+  tab.type("Find a page to retire", "/about/*")
+  expect tab.count(role(:option)) == 0
+}
+
+test "a plan that was saved before there were sections still opens" {
+  tab = open_with(five_pages)
+  tab.store(:local, "plan", `{"heirs":{"/b":"/shop","/c":null}}`)
+  tab.visit("/?view=retire")
+  expect plan_in(tab) == ["Retiring B", "Forwarding it to Shop", "Retiring C"]
 }
