@@ -34,10 +34,8 @@ pub view ImpactReport(impact: Impact) {
   >
     view row(group) {
       <LinkEntry group={group}>
-        <LinkSource group={group}/>
-        <span class="muted">
-          " to {group.to}" if group.placement == :menu { ", in a menu" }
-        </span>
+        if group.placement == :menu { "In a menu on " }
+        <LinkSource group={group}/> <span class="muted">" to {group.to}"</span>
       </LinkEntry>
     }
   </Effect>

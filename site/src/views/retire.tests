@@ -95,7 +95,7 @@ test "a link that would break says if it's in a menu" {
   tab = open_with("/ Home\n/a Ants", "/ /a menu\n/ /a text")
   tab.click("Retire")
   tab.click("Retire or keep Ants")
-  expect tab.texts(css("#broken-links li")) == ["Home to /a, in a menu", "Home to /a"]
+  expect tab.texts(css("#broken-links li")) == ["In a menu on Home to /a", "Home to /a"]
 }
 
 test "a menu link that would break is one entry, which opens to list the pages that are kept" {
@@ -103,7 +103,7 @@ test "a menu link that would break is one entry, which opens to list the pages t
   tab.click("Retire")
   tab.click("Retire or keep Ants")
   expect tab.texts(css("#broken-links h3")) == ["Links that would break 3"]
-  expect tab.texts(css("#broken-links li")) == ["2 pages to /a, in a menu", "Bees to /a"]
+  expect tab.texts(css("#broken-links li")) == ["In a menu on 2 pages to /a", "Bees to /a"]
   tab.click(css("#broken-links summary"))
   expect tab.texts(css("#broken-links details li")) == ["Home", "Bees"]
 }
