@@ -85,6 +85,7 @@ views/retire.stet: views/retire.tests
 
 views/depth_map.stet: views/explore.tests
   group.pages - group.left_out ~> group.left_out
+  site.pages.values() ~> site.pages.keys()
   curve(from, to, ~> curve(to, from,
   workspace.today.dead_ends.has(page) ~> not workspace.today.routes.has(page)
 

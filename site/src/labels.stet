@@ -29,3 +29,21 @@ pub fn fitted(title: Str, room: Int) -> Text {
 
   "{label.trim()}…"
 }
+
+// The ending that more than half of the titles have, from their last " | " on. It's usually the
+// site's name, which tells one page from no other.
+pub fn common_ending(titles: [Text]) -> Text? {
+  var counts = Map<Text, Int>()
+  for title in titles {
+    if ending_of(title) is some(ending) { counts.get_or_insert(ending, 0) += 1 }
+  }
+
+  titled = titles.count(title => not title.is_empty())
+  counts.keys().first_where(ending => 2 * counts[ending] > titled)
+}
+
+fn ending_of(title: Str) -> Text? { " | {try title.cut_last_text(" | ").1}" }
+
+pub fn without_ending(title: Str, ending: Text?) -> Str {
+  if ending_of(title) == ending { title.cut_last_text(" | ").0 } else { title }
+}

@@ -6,6 +6,8 @@ import ../scene { Mark, Scene, Stroke }
 import ../website { Placement }
 import ../workspace
 
+live common_ending = labels.common_ending(workspace.today.site.pages.values())
+
 // `verb` says what picking a page does, and the children are the map's legend.
 pub view DepthMap(scene: Scene, verb: Str, on.pick: Text, children: view()) {
   live map = Layout(workspace.today, Set.of(scene.marks.keys()))
@@ -84,7 +86,7 @@ fn stop_id(point: Point) -> HtmlName { "stop-{point.x}-{point.y}" }
 
 view Stop(page: Text, point: Point, room: Int, mark: Mark?, verb: Str, on.pick, on.focus) {
   live title = workspace.today.site.title(page)
-  live label = labels.fitted(@title, room)
+  live label = labels.fitted(labels.without_ending(@title, @common_ending), room)
   live width = max(labels.width_of(@label), 120.0)
 
   <g

@@ -93,3 +93,23 @@ test "a link is drawn through its redirects, and as a menu's from either end" {
   tab.click("Stand on Ants")
   expect ends_of(tab, ".chart .as-incoming.in-menu") == "Home to Ants"
 }
+
+test "both maps leave off an ending that most titles have, and the table doesn't" {
+  titles: List<Text> = [
+    "Home | Riverside",
+    "Bins | Riverside",
+    "Parks | Trees | Riverside",
+    "Tea | Cake",
+  ]
+  tab = open_with(
+    "/ {titles[0]}\n/a {titles[1]}\n/b {titles[2]}\n/c {titles[3]}",
+    "/ /a\n/ /b\n/ /c",
+  )
+  for screen in ["Explore", "Retire"] {
+    tab.click(screen)
+    expect tab.texts(css(".stop text")) == ["Home", "Bins", "Parks | Trees", "Tea | Cake"]
+  }
+
+  tab.click("Pages")
+  expect tab.texts(css("tbody a")).sorted() == titles.sorted()
+}
