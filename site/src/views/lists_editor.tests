@@ -21,7 +21,7 @@ test "a bad line gets a note under its own list, until it's mended" {
 }
 
 test "notes come in the lines' order, and a line that has two counts once" {
-  tab = open_with("/\n/a", redirects: "/old/* https://example.org/a\n/b")
+  tab = open_with("/\n/a", redirects: "/old* https://example.org/a\n/b")
   expect tab.texts(css("#list-of-redirects .notes strong")) == ["Line 1:", "Line 1:", "Line 2:"]
   tab.click("Problems")
   expect tab.texts(css(".alert")) == ["2 lines couldn't be taken as written. See why"]
@@ -118,7 +118,7 @@ test "opening a file keeps the preview" {
 const newest_undo = css(".toast:first-child button", text: "Undo")
 const oldest_undo = css(".toast:last-child button", text: "Undo")
 
-fn plan_to_retire(page: Str) -> Text { `{"heirs":{"` + page + `":null}}` }
+fn plan_to_retire(page: Str) -> Text { `{"heirs":{"` + page + `":null},"sections":{"/*":null}}` }
 
 fn drop_file(tab: BrowserTab, list: ListName, text: Str) {
   tab.add_file("list.txt", "text/plain", text.bytes)
