@@ -6,7 +6,8 @@ import ./website { Landing, Link, Website, leads_to }
 pub fn incoming(site: Website, page: Address) -> List<Link> {
   claim result == site.links.filter(link => link.from != page and leads_to(site, link.to, page))
 
-  site.links.filter(link => link.from != page and site.landing(link.to) == :page(page))
+  landings = site.landings()
+  site.links.filter(link => link.from != page and landings[link.to] == :page(page))
 }
 
 pub fn outgoing(site: Website, page: Address) -> List<Link> {

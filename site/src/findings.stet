@@ -50,14 +50,15 @@ pub fn Findings.new(survey: Survey) -> Findings {
   }
 
   site = survey.site
+  landings = site.landings()
   Findings {
     loops: find_loops(site.rules),
     unreachable: survey.unreachable(),
     dead_ends: survey.dead_ends.map(page => page),
-    broken_links: site.links.filter(link => site.landing(link.to).is_broken()),
+    broken_links: site.links.filter(link => landings[link.to].is_broken()),
     lost_redirects: site.rules.keys().filter(from => site.rule_landing(from) is some(:missing(_))),
     forwarded_links: site.links.filter(
-      link => site.forwards(link.to) and not site.landing(link.to).is_broken()
+      link => not landings[link.to].is_broken() and site.forwards(link.to)
     ),
   }
 }

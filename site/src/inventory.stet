@@ -63,6 +63,7 @@ pub fn take_inventory(survey: Survey, strands: Map<Address, Int>) -> List<Entry>
     }
   }
 
+  landings = survey.site.landings()
   for at, link in survey.site.links {
     invariant entries.keys() == pages
     invariant every page, entry in entries {
@@ -70,7 +71,7 @@ pub fn take_inventory(survey: Survey, strands: Map<Address, Int>) -> List<Entry>
     }
 
     entries[link.from].links_out += 1
-    if survey.site.landing(link.to) is :page(to) and to != link.from {
+    if landings[link.to] is :page(to) and to != link.from {
       match link.placement {
         :text => entries[to].text_links_in += 1
         :menu => entries[to].menu_links_in += 1

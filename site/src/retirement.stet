@@ -150,11 +150,13 @@ pub fn Impact.new(before: Survey, after: Survey) -> Impact {
     and result.dead_ends.all_distinct(page => page)
 
   pages = after.site.pages.keys()
+  targets = Set.of(after.site.links.map(link => link.to))
+  broken = Set.of(targets.keys().filter(to => breaks(before.site, after.site, to)))
   Impact {
     stranded: after.unreachable().filter(page => before.routes.has(page)),
     deeper: pages.filter_map(page => setback(before, after, page)),
     dead_ends: pages.filter(page => after.dead_ends.has(page) and not before.dead_ends.has(page)),
-    broken_links: after.site.links.filter(link => breaks(before.site, after.site, link.to)),
+    broken_links: after.site.links.filter(link => broken.has(link.to)),
     broken_redirects: after.site.rules.keys()
       .filter(from => rule_breaks(before.site, after.site, from)),
   }

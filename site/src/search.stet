@@ -11,6 +11,9 @@ const most_matches = 8
 // under one of the patterns. Exact matches come first.
 pub fn best_matches(site: Website, among: [Address], typed: Str) -> List<Address> {
   words = typed.trim()
+
+  // An open section has an empty field for each of its pages, and those needn't read every title.
+  if words.is_empty() { return among[..min(among.size, most_matches)] }
   pasted = addresses.parse(words).map(written => site.destination(written))
   if pasted is some(address) and not among.has(address) {
     if redirects.forwarder(site.rules, address) is some(pattern) and among.has(pattern) {

@@ -100,6 +100,18 @@ pub fn Website.landing(self, address: Address) -> Landing {
   if addresses.is_on_site(end, @origin) { :missing(end) } else { :off_site(end) }
 }
 
+// Where each link lands. Many links point to the same address, which is followed just once.
+pub fn Website.landings(self) -> Map<Address, Landing> {
+  claim every link in @links { result.get(link.to) == @landing(link.to) }
+
+  var landings = Map<Address, Landing>()
+  for link in @links {
+    if not landings.has(link.to) { landings[link.to] = @landing(link.to) }
+  }
+
+  landings
+}
+
 // Whether a rule is a redirect to nothing. A pattern is judged by its cleaned new address, and only
 // if that's the last hop.
 pub spec fn is_lost(site: Website, from: Address) -> Bool {
@@ -148,6 +160,7 @@ pub spec fn are_exits(site: Website, exits: Exits) -> Bool {
 pub fn Website.exits(self) -> Exits {
   claim are_exits(self, result)
 
+  landings = @landings()
   var exits = Exits()
   for at, link in @links {
     invariant every from: Address {
@@ -157,7 +170,7 @@ pub fn Website.exits(self) -> Exits {
       }
     }
 
-    if @landing(link.to) is :page(page) { exits.get_or_insert(link.from, Set()).add(page) }
+    if landings[link.to] is :page(page) { exits.get_or_insert(link.from, Set()).add(page) }
   }
 
   exits
