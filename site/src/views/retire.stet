@@ -50,6 +50,7 @@ pub view Retire() {
       </header>
       <Finder
         label="Find a page to retire"
+        placeholder="Find a page to retire, or a section such as /news/*"
         among={@kept_pages}
         offers_sections={true}
         on.pick={
@@ -110,7 +111,11 @@ view Section(section: Text) {
   <div class="retiree section">
     <p>
       <span>"Retiring " <code>{section}</code></span>
-      <button class="small" aria-label="Keep {section}" on.click={preview.keep_section(section)}>
+      <button
+        class="small"
+        aria-label="Keep all of {section}"
+        on.click={preview.keep_section(section)}
+      >
         "Keep all"
       </button>
     </p>
@@ -143,7 +148,7 @@ view Forward(name: Str, heir: Text?, among: [Text], on.choose: Text?) {
   } else {
     <Finder
       label="Forward {name} to"
-      placeholder="Forward its address to… (optional)"
+      placeholder="Forward its {if is_pattern(name) { "pages" } else { "address" }} to… (optional)"
       among={among}
       on.pick={on.choose(value)}
     />
