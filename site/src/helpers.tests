@@ -96,7 +96,11 @@ pub const news_pages = """
 
 // Those pages, with redirects and links whose lines are split by commas.
 pub fn news_lists(redirects: Str, links: Str = "") -> Lists {
-  Lists { pages: news_pages, links: links.replace(", ", "\n"), redirects: redirects.replace(", ", "\n") }
+  Lists {
+    pages: news_pages,
+    links: links.replace(", ", "\n"),
+    redirects: redirects.replace(", ", "\n"),
+  }
 }
 
 pub fn news_site(redirects: Str, links: Str = "") -> Website {

@@ -18,7 +18,7 @@ pub fn has_mark(text: Str) -> Bool { text.has('*') or text.contains(":splat") }
 pub data Splat {
   // Either * or :splat, as it was pasted.
   mark: Text,
-  site_origin: Text = "",
+  site_origin: Text where not it.starts_with("/"),
   // The new address is forgiven http or www, as any is, except where the lists name it just as it
   // was pasted. These are the folder as it was pasted, and what they name in it.
   pasted_folder: Text = "",
@@ -40,6 +40,8 @@ pub spec fn is_filled(splat: Splat, to: Address, rest: [u8], next: Address) -> B
 
 // Where the rest of a path goes, if the rule's new address is `to`.
 pub fn Splat.fill(self, to: Address, rest: Str) -> Address {
+  claim is_filled(self, to, rest.bytes, result)
+
   pasted = @pasted_folder + rest
   if @named.any(name => matches(name, pasted)) { return pasted }
 
@@ -54,7 +56,7 @@ pub fn Splat.is_plain(self, to: Address) -> Bool {
 }
 
 fn Splat.may_double_slash(self, to: Address) -> Bool {
-  not @site_origin.is_empty() and (to == "/*" or to.starts_with("//"))
+  not @site_origin.is_empty() and ("//".starts_with(folder_of(to)) or to.starts_with("//"))
 }
 
 // Patterns that between them match every address that can be filled in.

@@ -33,9 +33,14 @@ pub type Rules = Map<Address, Rule>
 // A browser gives up on a visitor whom patterns forward more often than this.
 const most_pattern_hops = 20
 
+pub spec fn has_rule(rules: Rules, address: Address) -> Bool {
+  any from, _ in rules { matches(from, address) }
+}
+
 // Whether the rule that's filed under `from` is the one that forwards an address. The narrowest
 // that matches is also the first, since a rule that an earlier one covers is skipped as it's read.
 pub spec fn wins(rules: Rules, from: Address, address: Address) -> Bool {
+  opaque
   rules.has(from) and matches(from, address) and every other, _ in rules {
     if is_pattern(from) and matches(other, address) {
       is_pattern(other) and other.size <= from.size
@@ -45,6 +50,7 @@ pub spec fn wins(rules: Rules, from: Address, address: Address) -> Bool {
 
 // Whether a rule sends a visitor who asks for `address` on to `next`.
 pub spec fn sends(from: Address, rule: Rule, address: Address, next: Address) -> Bool {
+  opaque
   splat = rule.splat else return next == rule.to
   if not is_pattern(from) { return next == rule.to }
   rest = address.bytes[min(from.size - 1, address.size)..]
@@ -52,7 +58,7 @@ pub spec fn sends(from: Address, rule: Rule, address: Address, next: Address) ->
 }
 
 pub spec fn is_hop(rules: Rules, from: Address, address: Address, next: Address) -> Bool {
-  wins(rules, from, address) and sends(from, rules[from], address, next)
+  rules.has(from) and wins(rules, from, address) and sends(from, rules[from], address, next)
 }
 
 // Whether a visitor gets to an address that isn't forwarded in no more than `hops` hops, of which
@@ -61,7 +67,7 @@ pub spec fn arrives(rules: Rules, start: Address, end: Address, hops: Int, spare
   decreases max(hops, 0)
 
   if spare < 0 { return false }
-  if not rules.keys().any(from => matches(from, start)) { return start == end }
+  if not has_rule(rules, start) { return start == end }
   hops > 0 and any from, _ in rules {
     any next: Address {
       is_hop(rules, from, start, next)
@@ -73,9 +79,14 @@ pub spec fn arrives(rules: Rules, start: Address, end: Address, hops: Int, spare
 // A number of hops, which has no upper limit.
 pub spec data Hops { count: Int }
 
+pub spec fn gets_to(rules: Rules, start: Address, end: Address, spare: Int) -> Bool {
+  opaque
+  any hops: Hops { arrives(rules, start, end, hops.count, spare) }
+}
+
 // Whether `end` is the final destination of a visitor who asks for `start`.
 pub spec fn ends_at(rules: Rules, start: Address, end: Address) -> Bool {
-  any hops: Hops { arrives(rules, start, end, hops.count, most_pattern_hops) }
+  gets_to(rules, start, end, most_pattern_hops)
 }
 
 // Whether a visitor who asks for `start` is forwarded forever, or until the browser gives up.
@@ -84,9 +95,19 @@ pub spec fn loops(rules: Rules, start: Address) -> Bool {
 }
 
 // The old address or the pattern whose rule forwards an address.
-pub fn forwarder(rules: Rules, address: Str) -> Address? {
-  if rules.has(address) { return address }
+pub fn forwarder(rules: Rules, address: Address) -> Address? {
+  claim (result is none) == not has_rule(rules, address)
+  claim if result is some(from) { rules.has(from) and wins(rules, from, address) }
+
+  if rules.has(address) {
+    proof wins_itself(rules, address)
+    return address
+  }
+
   for at in reverse 0..address.size {
+    // No longer pattern matches.
+    invariant every from, _ in rules { not matches(from, address) or from.size - 2 < at }
+
     if address[at] != '/' { continue }
     pattern = "{address[..at]}/*"
     if rules.has(pattern) and is_pattern(pattern) { return pattern }
@@ -95,9 +116,15 @@ pub fn forwarder(rules: Rules, address: Str) -> Address? {
   none
 }
 
-pub fn is_forwarded(rules: Rules, address: Str) -> Bool { forwarder(rules, address) is not none }
+pub fn is_forwarded(rules: Rules, address: Address) -> Bool {
+  claim result == has_rule(rules, address)
+
+  forwarder(rules, address) is not none
+}
 
 fn next_address(from: Address, rule: Rule, address: Address) -> Address {
+  claim sends(from, rule, address, result)
+
   if rule.splat is some(splat) and is_pattern(from) {
     splat.fill(rule.to, address[folder_of(from).size..])
   } else {
@@ -117,7 +144,7 @@ pub spec fn is_chain(rules: Rules, start: Address, met: [Rule]) -> Bool {
   met.size > 0
     and is_met(rules, start, met[0])
     and (every i in 1..met.size { is_met(rules, met[i - 1].to, met[i]) })
-    and not is_forwarded(rules, met[met.size - 1].to)
+    and not has_rule(rules, met[met.size - 1].to)
 }
 
 // Whether one rule does the work of several in a row.
@@ -182,20 +209,35 @@ pub fn follow(rules: Rules, start: Address) -> Chain {
   claim (result.end is none) == loops(rules, start)
   claim every end: Address { (result.end == end) == ends_at(rules, start, end) }
   claim are_hops(rules, start, result.hops)
-  claim if result.end is some(end) { end == (result.hops.last() else start) }
+  claim if result.end is some(end) {
+    end == (result.hops.last() else start) and not has_rule(rules, end)
+  }
 
   var hops = List<Address>(), passed = Set<Address>(), here = start, spare = most_pattern_hops
   while spare >= 0 and not passed.has(here) {
     decreases spare + 1 + rules.keys().count(address => not passed.has(address))
     invariant are_hops(rules, start, hops) and here == (hops.last() else start)
+    invariant -1 <= spare <= most_pattern_hops
+    invariant every end: Address {
+      ends_at(rules, start, end) == gets_to(rules, here, end, spare)
+    }
 
-    from = forwarder(rules, here) else return Chain { hops, end: here }
+    invariant every address in passed { goes_into(rules, address, passed, here) }
+
+    from = forwarder(rules, here) else {
+      proof has_arrived(rules, here, spare)
+      return Chain { hops, end: here }
+    }
+
+    next = next_address(from, rules[from], here)
+    proof keeps_ends(rules, from, here, next, spare)
     if is_pattern(from) { spare -= 1 }
     passed.add(here)
-    here = next_address(from, rules[from], here)
+    here = next
     hops.push(here)
   }
 
+  proof never_gets_there(rules, here, passed, spare)
   Chain { hops, end: none }
 }
 

@@ -4,10 +4,20 @@ import ../workspace
 
 // A field for picking one of some addresses, which empties itself afterward. One that
 // `offers_sections` takes a pattern too, for all of the pages that it matches.
-pub view Finder(label: Str, among: [Text], on.pick: Text, placeholder: Str? = none, offers_sections: Bool = false) {
+pub view Finder(
+  label: Str,
+  among: [Text],
+  on.pick: Text,
+  placeholder: Str? = none,
+  offers_sections: Bool = false,
+) {
   var typed = ""
   live section = if offers_sections { section_typed(workspace.today.site, @typed) } else { none }
-  live options: List<Text> = if @section is some(pattern) { [pattern] } else { best_matches(workspace.today.site, among, @typed) }
+  live options: List<Text> = if @section is some(pattern) {
+    [pattern]
+  } else {
+    best_matches(workspace.today.site, among, @typed)
+  }
 
   <div>
     <Combobox
