@@ -61,6 +61,15 @@ fn Splat.may_double_slash(self, to: Address) -> Bool {
 
 // Patterns that between them match every address that can be filled in.
 pub fn Splat.targets(self, to: Address) -> List<Address> {
+  claim result.has(to)
+  claim every rest: List<u8> {
+    every next: Address {
+      if is_filled(self, to, rest, next) {
+        result.any(target => next.starts_with(folder_of(target)))
+      }
+    }
+  }
+
   var targets: List<Address> = [to]
   if not @named.is_empty() { targets.push("{@pasted_folder}*") }
   if @may_double_slash(to) { targets.push("{@site_origin}//*") }

@@ -2,6 +2,7 @@
 import ./patterns { Splat, folder_of, has_mark, is_pattern, matches }
 
 part lemmas/redirects
+part lemmas/shortening
 
 // A path on the site, such as /visit, or the whole URL of something elsewhere.
 pub type Address = Text
@@ -134,6 +135,7 @@ fn next_address(from: Address, rule: Rule, address: Address) -> Address {
 
 // Whether `met` is the rule that forwards an address, with the very address that it sends it to.
 pub spec fn is_met(rules: Rules, address: Address, met: Rule) -> Bool {
+  opaque
   any from, rule in rules {
     is_hop(rules, from, address, met.to) and met == Rule { ..rule, to: met.to }
   }
@@ -187,9 +189,14 @@ spec fn suits(status: Status, met: [Rule]) -> Bool {
     }
 }
 
-pub spec fn is_shortcut(rules: Rules, start: Address, shortcut: Rule) -> Bool {
+// Whether one rule does the work of a whole chain. A pattern's may stop short, or stay as it was.
+pub spec fn is_shortcut(rules: Rules, start: Address, cleaned: Rule) -> Bool {
   opaque
-  any met: List<Rule> { is_chain(rules, start, met) and stands_for(shortcut, met) }
+  (is_pattern(start) and rules.get(start) == cleaned) or any met: List<Rule> {
+    is_chain(rules, start, met) and any size in 1..=met.size {
+      stands_for(cleaned, met[..size]) and (size == met.size or is_pattern(start))
+    }
+  }
 }
 
 // `hops` has each address that a visitor is sent on to. A loop has no end, and its hops stop at the
@@ -251,50 +258,134 @@ pub fn shorten(rules: Rules) -> Rules {
     }
   }
 
+  // Only a rule that loops is left out, and only a pattern that loops can stay, as it was written.
   claim every start: Address {
-    if not is_pattern(start) {
-      result.has(start) == (rules.has(start) and not loops(rules, start))
+    if not rules.has(start) {
+      not result.has(start)
+    } else if loops(rules, start) {
+      not result.has(start) or (is_pattern(start) and result[start] == rules[start])
+    } else {
+      result.has(start)
     }
   }
 
-  claim every start, rule in result {
-    if not is_pattern(start) {
-      not is_forwarded(result, rule.to) and is_shortcut(rules, start, rule)
-    }
-  }
+  claim every start, rule in result { is_pattern(start) or is_last_hop(result, start, rule) }
+  claim every start, rule in result { is_shortcut(rules, start, rule) }
 
   doomed = doomed_rules(rules)
   var shortened = Rules()
   for start, rule in rules {
+    // Each rule so far is a safe shortcut, or else is a looping pattern as it was written.
+    invariant every from, cleaned in shortened {
+      rules.has(from)
+        and not doomed.has(from)
+        and is_safe(rules, from, cleaned)
+        and is_shortcut(rules, from, cleaned)
+        and (is_pattern(from) or is_last_hop(rules, from, cleaned))
+        and (not loops(rules, from) or cleaned == rules[from])
+    }
+
+    // The only rules that have been passed over are the doomed ones.
+    invariant every from, _ in rules { _rest.has(from) or shortened.has(from) or doomed.has(from) }
+
+    proof is_safe_as_written(rules, start)
     if not doomed.has(start) { shortened[start] = shortcut(rules, start) else rule }
+  }
+
+  prove every start: Address {
+    every end: Address {
+      every hops: Hops {
+        if arrives(rules, start, end, hops.count, most_pattern_hops) {
+          ends_at(shortened, start, end)
+        }
+      }
+    }
+  } by {
+    keeps_destination(rules, shortened, start, end, hops, most_pattern_hops)
+    shows_way(shortened, start, end, hops, most_pattern_hops)
   }
 
   shortened
 }
 
+// Whether no address that a rule sends anyone to is forwarded again.
+pub spec fn is_last_hop(rules: Rules, from: Address, rule: Rule) -> Bool {
+  every address: Address {
+    every next: Address {
+      if sends(from, rule, address, next) { not has_rule(rules, next) }
+    }
+  }
+}
+
+// Whether a rule could replace the one that's filed under `from`. It sends each visitor who would
+// have arrived to an address from which they still do, and no later.
+pub spec fn is_safe(rules: Rules, from: Address, rule: Rule) -> Bool {
+  opaque
+  every start: Address {
+    every end: Address {
+      every room: Room {
+        if wins(rules, from, start) and arrives(rules, start, end, room.hops, room.spare) {
+          still_arrives(rules, from, rule, start, end, room.hops, room.spare)
+        }
+      }
+    }
+  }
+}
+
+pub spec data Room { hops: Int, spare: Int }
+
+pub spec fn still_arrives(
+  rules: Rules,
+  from: Address,
+  rule: Rule,
+  start: Address,
+  end: Address,
+  hops: Int,
+  spare: Int,
+) -> Bool {
+  any next: Address {
+    sends(from, rule, start, next)
+      and arrives(rules, next, end, hops - 1, spare - Int(is_pattern(from)))
+  }
+}
+
 // The cleaned rule for an old address or a pattern, or none if it loops.
 pub fn shortcut(rules: Rules, start: Address) -> Rule? {
   require rules.has(start)
+  claim (result is none) == loops(rules, start)
+  claim if result is some(rule) {
+    is_safe(rules, start, rule) and is_shortcut(rules, start, rule)
+  }
+
+  claim if result is some(rule) { is_pattern(start) or is_last_hop(rules, start, rule) }
 
   chain = follow(rules, start)
   if chain.end is none { return none }
   met = rules_met(rules, start, chain.hops)
-  if not is_pattern(start) { return Rule { ..merge(met), splat: none } }
-
-  shared = met[..count_shared_hops(rules, met)]
-  if shared.size == 1 { return rules[start] }
-  merged = Rule { ..merge(shared), splat: joint_splat(shared) }
+  count = if is_pattern(start) { count_shared_hops(rules, met) } else { met.size }
+  splat = if is_pattern(start) { joint_splat(met[..count]) } else { none }
+  merged = Rule { ..merge(met[..count]), splat }
 
   // An exact rule's new address may have a *, which would mean something else in a pattern's.
-  is_misread = merged.splat is none and has_mark(merged.to + merged.query + merged.fragment)
-  if is_misread { rules[start] } else { merged }
+  is_misread = splat is none and has_mark(merged.to + merged.query + merged.fragment)
+  if is_pattern(start) and (count == 1 or is_misread) {
+    proof is_safe_as_written(rules, start)
+    return rules[start]
+  }
+
+  proof is_safe_once_merged(rules, start, met, count, merged)
+  prove stands_for(merged, met[..count])
+  merged
 }
 
 // How many of the hops that a pattern's made-up address takes are taken by all of its addresses.
 fn count_shared_hops(rules: Rules, met: [Rule]) -> Int {
   require met.size > 0
+  claim 1 <= result <= met.size and are_shared(rules, met, result)
 
   for at in 1..met.size {
+    invariant are_shared(rules, met, at)
+
     // Without a splat, they've all come to one address.
     splat = met[at - 1].splat else break
     here = met[at - 1].to
@@ -307,12 +398,18 @@ fn count_shared_hops(rules: Rules, met: [Rule]) -> Int {
 
 // Whether some rule, apart from the exceptions, is for just a part of what a pattern matches.
 fn singles_out(rules: Rules, pattern: Address, exceptions: Set<Address>) -> Bool {
+  claim result == any from, _ in rules { is_within(from, pattern) and not exceptions.has(from) }
+
   folder = folder_of(pattern)
   rules.any((from, _) => from.starts_with(folder) and from != pattern and not exceptions.has(from))
 }
 
 // The rest of the path gets to the end only if every hop passes it on.
 fn joint_splat(met: [Rule]) -> Splat? {
+  require met.size > 0
+  claim (result is none) == not passes_rest_on(met, met.size)
+  claim if result is some(splat) { fills_alike(splat, met[met.size - 1]) }
+
   if met.any(rule => rule.splat is none) { return none }
   (first, last) = (try met.first()?.splat, try met.last()?.splat)
   Splat { ..last, mark: first.mark }
@@ -321,11 +418,26 @@ fn joint_splat(met: [Rule]) -> Splat? {
 // The rules that get nobody anywhere. A looping pattern is one, unless on the way round some of its
 // addresses may be singled out by a rule that isn't.
 fn doomed_rules(rules: Rules) -> Set<Address> {
+  claim every from in result { rules.has(from) and loops(rules, from) }
+  claim every from, _ in rules { is_pattern(from) or result.has(from) == loops(rules, from) }
+  claim every from in result {
+    every address: Address {
+      if wins(rules, from, address) { loops(rules, address) }
+    }
+  }
+
   var doomed = Set.of(rules.keys().filter(from => follow(rules, from).end is none))
   loop {
+    invariant every from in doomed { rules.has(from) and loops(rules, from) }
+    invariant every from, _ in rules { is_pattern(from) or doomed.has(from) == loops(rules, from) }
+
     spared = doomed.keys()
       .filter(from => is_pattern(from) and not go_together(rules, from, doomed, most_pattern_hops))
-    if spared.is_empty() { return doomed }
+    if spared.is_empty() {
+      proof all_loop(rules, doomed)
+      return doomed
+    }
+
     for from in spared { _ = doomed.swap_remove(from) }
   }
 }
@@ -333,6 +445,8 @@ fn doomed_rules(rules: Rules) -> Set<Address> {
 // Whether a pattern's addresses all go the way of its made-up one until a browser gives up, apart
 // from those that meet a doomed rule.
 fn go_together(rules: Rules, pattern: Address, doomed: Set<Address>, spare: Int) -> Bool {
+  claim if result { stay_together(rules, pattern, doomed, spare) }
+
   if spare < 0 { return true }
   if singles_out(rules, pattern, doomed) { return false }
   from = forwarder(rules, pattern) else return false
@@ -343,15 +457,32 @@ fn go_together(rules: Rules, pattern: Address, doomed: Set<Address>, spare: Int)
 
 // Whether some of the addresses that a cleaned rule sends its visitors to may be forwarded again.
 pub fn may_take_more_hops(rules: Rules, rule: Rule) -> Bool {
+  claim every from: Address { result or is_last_hop(rules, from, rule) }
+
   splat = rule.splat else return is_forwarded(rules, rule.to)
   splat.targets(rule.to).any(to => is_forwarded(rules, to) or singles_out(rules, to, Set()))
 }
 
 fn rules_met(rules: Rules, start: Address, hops: [Address]) -> List<Rule> {
-  List.filled_by(hops.size, i => {
-    from = forwarder(rules, if i == 0 { start } else { hops[i - 1] }) else panic("a hop has a rule")
-    Rule { ..rules[from], to: hops[i] }
-  })
+  proved require are_hops(rules, start, hops)
+  proved require hops.last() is some(end) and not has_rule(rules, end)
+  claim is_chain(rules, start, result)
+
+  List.filled_by(hops.size, i => rule_met(rules, if i == 0 { start } else { hops[i - 1] }, hops[i]))
+}
+
+fn rule_met(rules: Rules, address: Address, next: Address) -> Rule {
+  proved require any from, _ in rules { is_hop(rules, from, address, next) }
+  claim is_met(rules, address, result) and result.to == next
+
+  from = forwarder(rules, address) else panic("a hop has a rule")
+  prove every other, _ in rules {
+    if wins(rules, other, address) { other == from }
+  } by {
+    has_one_winner(rules, address, from, other)
+  }
+
+  Rule { ..rules[from], to: next }
 }
 
 fn merge(met: [Rule]) -> Rule {
