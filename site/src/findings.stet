@@ -1,5 +1,5 @@
 // Everything that's wrong with a site.
-import ./redirects { Address, Rules, follow, forwarder, loops }
+import ./redirects { Address, Rules, follow, forwarder, has_rule, loops }
 import ./survey { Survey, can_reach }
 import ./website { Link, is_broken, is_dead_end, is_lost, leads_to }
 
@@ -35,7 +35,7 @@ pub fn Findings.new(survey: Survey) -> Findings {
   claim result.broken_links == survey.site.links.filter(link => is_broken(survey.site, link.to))
   claim result.lost_redirects == survey.site.rules.keys().filter(from => is_lost(survey.site, from))
   claim result.forwarded_links == survey.site.links.filter(
-    link => survey.site.forwards(link.to) and not is_broken(survey.site, link.to)
+    link => has_rule(survey.site.rules, link.to) and not is_broken(survey.site, link.to)
   )
 
   // The editor is never told that a looping link works, or sent to mend one that gets to a page.

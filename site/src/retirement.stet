@@ -150,13 +150,11 @@ pub fn Impact.new(before: Survey, after: Survey) -> Impact {
     and result.dead_ends.all_distinct(page => page)
 
   pages = after.site.pages.keys()
-  targets = Set.of(after.site.links.map(link => link.to))
-  broken = Set.of(targets.keys().filter(to => breaks(before.site, after.site, to)))
   Impact {
     stranded: after.unreachable().filter(page => before.routes.has(page)),
     deeper: pages.filter_map(page => setback(before, after, page)),
     dead_ends: pages.filter(page => after.dead_ends.has(page) and not before.dead_ends.has(page)),
-    broken_links: after.site.links.filter(link => broken.has(link.to)),
+    broken_links: links_that_break(before.site, after.site),
     broken_redirects: after.site.rules.keys()
       .filter(from => rule_breaks(before.site, after.site, from)),
   }
@@ -169,6 +167,21 @@ fn setback(before: Survey, after: Survey, page: Address) -> Setback? {
 
   change = Setback { page, before: try before.clicks(page), after: try after.clicks(page) }
   if change.after > change.before { change } else { none }
+}
+
+// Many links point to the same address, which is judged just once.
+fn links_that_break(before: Website, after: Website) -> List<Link> {
+  claim result == after.links.filter(link => is_newly_broken(before, after, link.to))
+
+  var verdicts = Map<Address, Bool>()
+  for at, link in after.links {
+    invariant every done in after.links[..at] { verdicts.has(done.to) }
+    invariant every to, verdict in verdicts { verdict == is_newly_broken(before, after, to) }
+
+    if not verdicts.has(link.to) { verdicts[link.to] = breaks(before, after, link.to) }
+  }
+
+  after.links.filter(link => verdicts[link.to])
 }
 
 fn breaks(before: Website, after: Website, address: Address) -> Bool {

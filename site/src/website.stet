@@ -25,7 +25,7 @@ pub fn Website.knows(self, address: Str) -> Bool {
   @pages.has(address) or if address.has('?') { @rules.has(address) } else { @forwards(address) }
 }
 
-pub fn Website.forwards(self, address: Str) -> Bool { redirects.is_forwarded(@rules, address) }
+pub fn Website.forwards(self, address: Address) -> Bool { redirects.is_forwarded(@rules, address) }
 
 // The narrowest pattern that matches an address, whatever its query.
 pub fn Website.pattern_over(self, address: Str) -> Address? {
@@ -37,8 +37,10 @@ pub fn Website.pages_under(self, pattern: Str) -> List<Address> {
   @pages.keys().filter(page => matches(pattern, page))
 }
 
-// Whether the lists have an address, which in a preview may be a page that has gone.
-pub fn Website.is_listed(self, address: Str) -> Bool { @knows(address) or @retired.has(address) }
+// Whether the lists have this very address, which in a preview may be a page that has gone.
+pub fn Website.is_listed(self, address: Str) -> Bool {
+  @pages.has(address) or @rules.has(address) or @retired.has(address)
+}
 
 // Where a link or a redirect points. It's forgiven its query, http or www, unless the lists name it
 // just as it's written.
@@ -100,12 +102,23 @@ pub fn Website.landing(self, address: Address) -> Landing {
   if addresses.is_on_site(end, @origin) { :missing(end) } else { :off_site(end) }
 }
 
+pub spec fn is_landing(site: Website, address: Address, landing: Landing) -> Bool {
+  (landing == :looping) == loops(site.rules, address)
+    and (every page: Address { (landing == :page(page)) == leads_to(site, address, page) })
+    and (landing is :missing(_)) == leads_nowhere(site, address)
+}
+
 // Where each link lands. Many links point to the same address, which is followed just once.
 pub fn Website.landings(self) -> Map<Address, Landing> {
-  claim every link in @links { result.get(link.to) == @landing(link.to) }
+  claim every link in @links {
+    result.has(link.to) and is_landing(self, link.to, result[link.to])
+  }
 
   var landings = Map<Address, Landing>()
-  for link in @links {
+  for at, link in @links {
+    invariant every done in @links[..at] { landings.has(done.to) }
+    invariant every address, landing in landings { is_landing(self, address, landing) }
+
     if not landings.has(link.to) { landings[link.to] = @landing(link.to) }
   }
 
@@ -115,6 +128,7 @@ pub fn Website.landings(self) -> Map<Address, Landing> {
 // Whether a rule is a redirect to nothing. A pattern is judged by its cleaned new address, and only
 // if that's the last hop.
 pub spec fn is_lost(site: Website, from: Address) -> Bool {
+  opaque
   if not site.rules.has(from) { return false }
   if not is_pattern(from) { return leads_nowhere(site, from) }
   rule = shortcut(site.rules, from) else return false
