@@ -62,6 +62,9 @@ pub spec fn is_hop(rules: Rules, from: Address, address: Address, next: Address)
   rules.has(from) and wins(rules, from, address) and sends(from, rules[from], address, next)
 }
 
+// A number of hops, which has no upper limit.
+pub spec data Hops { count: Int }
+
 // Whether a visitor gets to an address that isn't forwarded in no more than `hops` hops, of which
 // no more than `spare` are by patterns.
 pub spec fn arrives(rules: Rules, start: Address, end: Address, hops: Int, spare: Int) -> Bool {
@@ -77,9 +80,7 @@ pub spec fn arrives(rules: Rules, start: Address, end: Address, hops: Int, spare
   }
 }
 
-// A number of hops, which has no upper limit.
-pub spec data Hops { count: Int }
-
+// The same, after any number of hops.
 pub spec fn gets_to(rules: Rules, start: Address, end: Address, spare: Int) -> Bool {
   opaque
   any hops: Hops { arrives(rules, start, end, hops.count, spare) }
@@ -100,13 +101,9 @@ pub fn forwarder(rules: Rules, address: Address) -> Address? {
   claim (result is none) == not has_rule(rules, address)
   claim if result is some(from) { rules.has(from) and wins(rules, from, address) }
 
-  if rules.has(address) {
-    proof wins_itself(rules, address)
-    return address
-  }
-
+  if rules.has(address) { return address }
   for at in reverse 0..address.size {
-    // No longer pattern matches.
+    // None of the longer patterns matches.
     invariant every from, _ in rules { not matches(from, address) or from.size - 2 < at }
 
     if address[at] != '/' { continue }
@@ -223,12 +220,13 @@ pub fn follow(rules: Rules, start: Address) -> Chain {
   var hops = List<Address>(), passed = Set<Address>(), here = start, spare = most_pattern_hops
   while spare >= 0 and not passed.has(here) {
     decreases spare + 1 + rules.keys().count(address => not passed.has(address))
-    invariant are_hops(rules, start, hops) and here == (hops.last() else start)
-    invariant -1 <= spare <= most_pattern_hops
+
+    // The visitor ends wherever the hops that are left would take them from here.
     invariant every end: Address {
       ends_at(rules, start, end) == gets_to(rules, here, end, spare)
     }
 
+    // If they come back to an address that they've passed, there's no way out.
     invariant every address in passed { goes_into(rules, address, passed, here) }
 
     from = forwarder(rules, here) else {
@@ -332,6 +330,7 @@ pub spec fn is_safe(rules: Rules, from: Address, rule: Rule) -> Bool {
   }
 }
 
+// How many hops a visitor may take, and how many of those may be by patterns.
 pub spec data Room { hops: Int, spare: Int }
 
 pub spec fn still_arrives(
@@ -384,8 +383,6 @@ fn count_shared_hops(rules: Rules, met: [Rule]) -> Int {
   claim 1 <= result <= met.size and are_shared(rules, met, result)
 
   for at in 1..met.size {
-    invariant are_shared(rules, met, at)
-
     // Without a splat, they've all come to one address.
     splat = met[at - 1].splat else break
     here = met[at - 1].to
@@ -429,7 +426,6 @@ fn doomed_rules(rules: Rules) -> Set<Address> {
   var doomed = Set.of(rules.keys().filter(from => follow(rules, from).end is none))
   loop {
     invariant every from in doomed { rules.has(from) and loops(rules, from) }
-    invariant every from, _ in rules { is_pattern(from) or doomed.has(from) == loops(rules, from) }
 
     spared = doomed.keys()
       .filter(from => is_pattern(from) and not go_together(rules, from, doomed, most_pattern_hops))
@@ -476,12 +472,6 @@ fn rule_met(rules: Rules, address: Address, next: Address) -> Rule {
   claim is_met(rules, address, result) and result.to == next
 
   from = forwarder(rules, address) else panic("a hop has a rule")
-  prove every other, _ in rules {
-    if wins(rules, other, address) { other == from }
-  } by {
-    has_one_winner(rules, address, from, other)
-  }
-
   Rule { ..rules[from], to: next }
 }
 

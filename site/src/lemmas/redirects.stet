@@ -1,10 +1,5 @@
 part of redirects
 
-proof fn wins_itself(rules: Rules, from: Address) {
-  require rules.has(from)
-  claim wins(rules, from, from)
-}
-
 proof fn has_one_winner(rules: Rules, address: Address, from: Address, other: Address) {
   require wins(rules, from, address) and wins(rules, other, address)
   claim from == other
@@ -23,14 +18,6 @@ proof fn takes_hop(
   require is_hop(rules, from, address, next)
   claim arrives(rules, address, end, hops, spare)
     == (hops > 0 and arrives(rules, next, end, hops - 1, spare - Int(is_pattern(from))))
-
-  prove every other, _ in rules {
-    every to: Address {
-      if is_hop(rules, other, address, to) { other == from and to == next }
-    }
-  } by {
-    has_one_winner(rules, address, from, other)
-  }
 }
 
 proof fn shows_way(rules: Rules, start: Address, end: Address, hops: Hops, spare: Int) {
@@ -86,9 +73,7 @@ proof fn has_room(
     }
   } by {
     cost = Int(is_pattern(from))
-    takes_hop(rules, from, start, next, end, hops, spare)
     has_room(rules, next, end, hops - 1, spare - cost, more_hops - 1, more_spare - cost)
-    takes_hop(rules, from, start, next, end, more_hops, more_spare)
   }
 }
 
@@ -96,8 +81,6 @@ proof fn has_room(
 proof fn has_arrived(rules: Rules, address: Address, spare: Int) {
   require not has_rule(rules, address) and spare >= 0
   claim every end: Address { gets_to(rules, address, end, spare) == (end == address) }
-
-  shows_way(rules, address, address, Hops { count: 0 }, spare)
 }
 
 pub proof fn has_one_end(rules: Rules, start: Address, end: Address, other: Address) {
@@ -135,7 +118,6 @@ proof fn arrives_once(
     }
   } by {
     takes_hop(rules, from, start, next, end, hops, spare)
-    takes_hop(rules, from, start, next, other, others, spare)
     arrives_once(rules, next, end, other, hops - 1, others - 1, spare - Int(is_pattern(from)))
   }
 }
@@ -171,7 +153,6 @@ proof fn never_escapes(
       }
     }
   } by {
-    takes_hop(rules, from, start, next, end, hops, spare)
     if hops > 0 {
       never_escapes(rules, next, ring, last, end, hops - 1, spare - Int(is_pattern(from)))
     }

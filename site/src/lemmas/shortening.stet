@@ -23,10 +23,6 @@ proof fn meets_the_same(
   require is_under(address, pattern, rest)
   require wins(rules, from, pattern) and wins(rules, other, address)
   claim other == from or is_within(other, pattern)
-
-  prove is_pattern(from) and from.size <= pattern.size
-  prove matches(from, address)
-  prove matches(other, pattern) or is_within(other, pattern)
 }
 
 // That rule then keeps them side by side.
@@ -45,20 +41,8 @@ proof fn moves_alike(
   require sends(from, rule, pattern, next_pattern) and sends(from, rule, address, next)
   claim patterns.is_filled(splat, next_pattern, rest, next)
 
-  prove is_pattern(from) and from.size <= pattern.size
-
   between = pattern.bytes[from.size - 1..pattern.size - 1]
-  folder = folder_of(rule.to).bytes + between
-  prove pattern.bytes[from.size - 1..] == between + "*".bytes
   prove address.bytes[from.size - 1..] == between + rest
-  if "//".bytes.is_prefix_of(folder) {
-    prove next_pattern.bytes == splat.site_origin.bytes + folder + "*".bytes
-    prove folder_of(next_pattern).bytes == splat.site_origin.bytes + folder
-    prove next.bytes == splat.site_origin.bytes + folder + rest
-  } else {
-    prove next_pattern.bytes == folder + "*".bytes
-    prove folder_of(next_pattern).bytes == folder
-  }
 }
 
 proof fn stays_under(splat: Splat, pattern: Address, rest: [u8], address: Address) {
@@ -131,7 +115,6 @@ proof fn follows_hop(
     if is_hop(rules, from, here, hop.to) and hop.splat == rule.splat { goes_on }
   } by {
     prove matches(from, visitor)
-    prove is_pattern(from) or not is_pattern(here)
     prove every other, _ in rules {
       every next: Address {
         if is_hop(rules, other, visitor, next) { goes_on }
@@ -142,11 +125,8 @@ proof fn follows_hop(
         if rule.splat is some(splat) {
           moves_alike(from, rule, splat, here, visitor, rest, hop.to, next)
         }
-      } else {
-        has_one_winner(rules, here, from, other)
       }
 
-      prove is_beside(hop, has_rest, rest, next)
       takes_hop(rules, other, visitor, next, end, hops, spare)
       has_room(rules, next, end, hops - 1, spare - Int(is_pattern(other)), hops - 1, left)
     }
@@ -184,19 +164,11 @@ proof fn follows_chain(
   decreases count
 
   if count == 1 {
-    prove every from, _ in rules {
-      if wins(rules, from, visitor) { from == start }
-    } by {
-      has_one_winner(rules, visitor, from, start)
-    }
-
     follows_hop(rules, start, met[0], has_rest, rest, visitor, end, hops, spare)
   } else {
     follows_chain(rules, start, met, count - 1, rest, visitor, end, hops, spare)
     (before, hop) = (met[count - 2], met[count - 1])
     had_rest = is_pattern(start) and passes_rest_on(met, count - 2)
-    prove has_rest == (had_rest and before.splat is not none)
-    prove if has_rest { is_shared(rules, before, hop) }
     prove every address: Address {
       if is_beside(before, had_rest, rest, address)
           and arrives(rules, address, end, hops - 1, left) {
@@ -229,7 +201,6 @@ proof fn is_safe_once_merged(rules: Rules, start: Address, met: [Rule], count: I
 
   claim is_safe(rules, start, merged)
 
-  prove if is_pattern(start) and met[0].splat is not none { is_shared(rules, met[0], met[1]) }
   prove every visitor: Address {
     every end: Address {
       every room: Room {
@@ -240,25 +211,13 @@ proof fn is_safe_once_merged(rules: Rules, start: Address, met: [Rule], count: I
     }
   } by {
     rest = visitor.bytes[min(max(start.size - 1, 0), visitor.size)..]
-    has_rest = is_pattern(start) and passes_rest_on(met, count - 1)
     follows_chain(rules, start, met, count, rest, visitor, end, room.hops, room.spare)
-    prove every next: Address {
-      if is_beside(met[count - 1], has_rest, rest, next) { sends(start, merged, visitor, next) }
-    }
   }
 }
 
 proof fn is_safe_as_written(rules: Rules, from: Address) {
   require rules.has(from)
   claim is_safe(rules, from, rules[from])
-
-  prove every visitor: Address {
-    every other, _ in rules {
-      if wins(rules, from, visitor) and wins(rules, other, visitor) { other == from }
-    }
-  } by {
-    has_one_winner(rules, visitor, from, other)
-  }
 }
 
 // Whether a pattern's addresses go the way of its made-up one for `spare` more hops, or until they
@@ -390,7 +349,6 @@ proof fn never_arrive(rules: Rules, doomed: Set<Address>, end: Address, hops: Ho
     }
   } by {
     if arrives(rules, address, end, hops.count, most_pattern_hops) {
-      prove hops.count > 0
       if is_pattern(from) {
         arrives_too(
           rules,
@@ -403,8 +361,6 @@ proof fn never_arrive(rules: Rules, doomed: Set<Address>, end: Address, hops: Ho
           most_pattern_hops,
         )
       }
-
-      shows_way(rules, from, end, hops, most_pattern_hops)
     }
   }
 }
@@ -459,7 +415,6 @@ proof fn keeps_destination(
       }
     } by {
       keeps_destination(rules, shortened, next, end, Hops { count: hops.count - 1 }, left)
-      takes_hop(shortened, from, start, next, end, hops.count, spare)
     }
   }
 }
