@@ -16,7 +16,7 @@ After changing a screen or its tests, run `slow/plant_mistakes.py`. It takes sev
 It opens on an invented aquarium's site.
 
 - **Explore** maps the pages by depth. Click one to stand on it, and see its shortest route and its links in and out, with menu links set apart from those in the text. Back retraces your steps. If this map or the preview's is zoomed, Tab brings each page into view.
-- **Retire** previews removing some pages, with or without forwarding their addresses. It shows what would be stranded, lie deeper or break. "Keep every page" can be undone for ten seconds, which brings back each retired page with its forward.
+- **Retire** previews removing some pages or a whole section, with or without forwarding their addresses. It shows what would be stranded, lie deeper or break. "Keep every page" can be undone for ten seconds, which brings back each retired page with its forward.
 - **Pages** is a table of every page's figures.
 - **Problems** lists forwarding loops, unreachable pages, dead ends and broken links.
 - **Redirects** has the cleaned list, to copy or download.
@@ -26,7 +26,7 @@ It opens on an invented aquarium's site.
 |-|-|-|
 | Pages | an address and its title | `/about About us` |
 | Links | the page that it's on, where it points, and `menu` or `text` | `/ /about menu` |
-| Redirects | the old address, the new one, and a status if it isn't 301 | `/about.html /about 302` |
+| Redirects | the old address, the new one, and a status if it isn't 301 | `/about.html /about 302` or `/blog/* /news/*` |
 
 ### Patterns
 
@@ -37,7 +37,7 @@ An old address that ends in `/*`, with no query, is a pattern. It matches every 
 - Every screen follows patterns, and the search finds any address that one matches. Counts and lists of redirects have each pattern once.
 - A visitor whom patterns forward more than 20 times is in a loop. Exact hops don't count. A pattern is reported as a loop if a made-up address under it would loop.
 - The cleaned list keeps the pasted order. An exact rule is shortened all the way. A pattern stays one rule, with its own `*` or `:splat`, and is shortened as far as all of its addresses take the same hops. If some would then be forwarded again, it's flagged "May take more hops".
-- A looping pattern is left out if all of its addresses loop. Otherwise it stays as written, flagged.
+- A looping pattern is left out if all of its addresses loop, even those that an earlier rule takes. Otherwise it stays as written, flagged.
 - An unflagged pattern is a redirect to nothing if its cleaned new address is on your site and matches no page. The preview reports one that would become so.
 
 ### Sections
@@ -46,15 +46,16 @@ Typing `/news/*` in "Find a page to retire" offers the listed pages that it matc
 
 ## The rules
 
-These are proved for any set of pages, links and redirects, in the files of site/src that are named.
+These are proved for any set of pages, links and redirects, patterns included, in the files of site/src that are named.
 
 - **Click depth is the fewest working links from home, and redirects add no clicks.** A page's route works, and no route is shorter (depth.stet, survey.stet).
-- **Shortening a chain never changes its final destination.** Each cleaned rule gets there in one hop, and only the rules that loop are left out (redirects.stet).
-- **A looping redirect is reported, and never counts as a working link.** Nothing else is reported as a loop. A link that loops is always among the broken links, and never among those that get there (findings.stet, website.stet).
-- A shortened rule has the latest fragment on its chain, and the latest query, unless a hop whose old address names that query uses it up. It's permanent just when every hop was, and sends a posted form on (307 or 308) just when every hop did. If its hops agree on a status, it has that one (redirects.stet). The cleaned list has a row for each such rule, with all of those in its cells. It leaves out a query just when the lists name the final address with it as another page or an old address, even a page that the preview retires (cleaned.stet, retirement.stet).
+- **Shortening a chain never changes its final destination.** That holds for every address, even one that no list mentions. Each cleaned rule gets there in one hop, unless it's a flagged pattern. Only rules that loop are left out, and one that loops and stays is a pattern, as it was written (redirects.stet).
+- **A looping redirect is reported, and never counts as a working link.** Nothing else is reported as a loop. More than 20 hops by patterns count as one. A link that loops is always among the broken links, and never among those that get there (findings.stet, website.stet).
+- A shortened rule has the latest fragment on its chain, or for a pattern on the hops that it replaces, and the latest query, unless a hop whose old address names that query uses it up. It's permanent just when every hop was, and sends a posted form on (307 or 308) just when every hop did. If its hops agree on a status, it has that one (redirects.stet). The cleaned list has a row for each such rule, with all of those in its cells. It leaves out a query just when the lists name the final address with it as another page or an old address, even a page that the preview retires (cleaned.stet, retirement.stet).
 - The unreachable pages are just those with no route, and the dead ends are just those with no working link to another page. Neither list has a page twice (findings.stet).
-- The broken links are just those that loop, or end at an address on the site that has no page. The redirects to nothing are just those that end at such an address, and the links to old addresses are just the forwarded ones that aren't broken (findings.stet).
-- In a preview, a page is stranded just when it's kept, could be reached before, and can't be afterward. Its other lists have just the pages that would lie deeper, with both depths, and the dead ends, broken links and broken redirects that would be new. A link or a redirect that's left pointing at a retired page counts as broken, even if that page was on another host (retirement.stet).
+- The broken links are just those that loop, or end at an address on the site that has no page. The redirects to nothing are just those that end at such an address, and the unflagged patterns whose cleaned new address is on the site and matches no page. The links to old addresses are just the forwarded ones that aren't broken (findings.stet).
+- In a preview, a page is stranded just when it's kept, could be reached before, and can't be afterward. Its other lists have just the pages that would lie deeper, with both depths, and the dead ends, broken links and broken redirects that would be new. A link or an exact rule that's left pointing at a retired page counts as broken, even if that page was on another host. So does a pattern that would newly loop or lead to nothing (retirement.stet).
+- **Retiring a section makes the same plan as retiring its pages one by one.** It adds just the listed pages that it matches, and keeping it takes out just those that it matches. Each has its own forward, or else that of the narrowest section over it that has one (sections.stet).
 - Bringing back a plan retires just its pages and those retired since. Each has its forward again, unless another has been chosen since (retirement.stet). Which plan Undo brings back is only tested.
 - The "would strand" count beside a page, which a faster method finds, is the number that the preview strands if that page alone is retired and isn't forwarded (dependents.stet, gates.stet).
 - A page's incoming links are just those on other pages that end up there, and its outgoing links are just those on it (connections.stet). The table has a row for each page, with its own depth and counts of links (inventory.stet).
@@ -63,13 +64,17 @@ The proofs stop here:
 
 - They begin once the text has been read, and end at the values that the screens are given.
 - They're about the answers that are given, and don't rule out a panic. Following a redirect is proved to finish, and so are the search for routes and the one behind "would strand".
-- The claims share two things with the code: whether a whole URL is on your site, and which statuses are permanent or send a form on. It's proved that a path is never taken for another site's.
+- The claims share three things with the code: whether a whole URL is on your site, which statuses are permanent or send a form on, and whether a pattern matches an address. It's proved that a path is never taken for another site's.
+- They have the narrowest rule win. That's also the first only because a covered rule is skipped as the text is read.
+- Whether a pattern leads to nothing is judged by the code's own cleaned rule and flag.
 
 These are only tested:
 
-- Those two shared things, on generated lists.
+- Those three shared things, on generated lists.
+- That a pattern is shortened as far as it can be, isn't flagged without cause, and is left out if all of its addresses loop. That one which sends everyone to a retired page on another host counts as broken.
+- Reading and writing patterns. On generated lists, a model of a server, in which the first rule that matches wins, sends each address to the same place as the page does, by the pasted list and by the cleaned one.
 - Reading the pasted text. Generated lists give the site and titles that they were written from, whether they're split by spaces, tabs or commas, and a remark after a link or a rule doesn't change it. Apart from those that are passed over, as said below, each line adds to the site, repeats a link, or has a note that it was skipped. A rule with a condition always has one, and changes nothing about the site or the cleaned list. An address leads to the same place from a link as from a redirect, and a loop is a loop however its hops spell the site's name. The spellings of an address that are given below are read as one, and pages on your subdomains or on unrelated hosts don't change which site is yours.
-- Joining the cleaned list's cells into plain text or CSV. A model of a browser, and of a server that passes queries on, gets the same address, query, fragment, caching and form from the written list as from the pasted one. A destination's query and fragment come out as they were pasted, apart from what has to be escaped. Two queries are never joined. Pasted back in, the list has no loop or chain, each rule ends where it did, and it cleans to itself.
+- Joining the cleaned list's cells into plain text or CSV. A model of a browser, and of a server that passes queries on, gets the same address, query, fragment, caching and form from the written list as from the pasted one. A destination's query and fragment come out as they were pasted, apart from what has to be escaped. Two queries are never joined. Pasted back in, each rule ends where it did. Apart from flagged patterns, the list has no loop or chain, and cleans to itself.
 - How looping addresses and menu links are grouped, and so the number of loops. The order of the cleaned list, and the pages that are suggested for retiring.
 - Everything that's drawn, searched or saved, including whether a screen shows today's site or the preview's. slow/mistakes.txt has mistakes to plant in the screens, and their tests catch each one.
 
@@ -85,6 +90,11 @@ No rule relies on a check at run time.
 - Each line is split in its own way. A title keeps its slashes and arrows, and a run of spaces in it is one space. An arrow just after an address only separates it from what follows.
 - Some lines could mean two things. Among pages, `/a,b Tea` is the page `/a`, unless a link or a redirect mentions `/a,b`. Anywhere, `/a b.pdf` is two cells, and after a tab or a comma, `/b 302` is one address. For an address with a comma or a space, or a title that begins with an arrow, split the list by tabs, or write the line as CSV with quotes.
 - A redirect wins over a page at the same address, and the first rule for an address wins over later ones.
+- A pattern stands for its own made-up address, as in `/x/* → /y/* → /x/*`. If a browser would give up before an address comes round again, just the first three hops are shown.
+- A pattern's addresses are taken to part ways at any rule for something under its new address. That holds even if the rule names a query, which a server may pass on, or an earlier rule takes the only address that would meet it.
+- A pattern's new address keeps `http` or `www` in the cleaned list if the lists name anything under it that way. A pattern isn't shortened to an exact rule's new address that has `*` or `:splat` in it, and is flagged instead.
+- Only a pattern may end in `/*` in the cleaned list's first column. So `Redirect /blog/* /b` is read as a rule for `/blog/%2A`, and a page whose address ends in `/*` can be retired but not forwarded.
+- A section retires the pages that are listed when it's picked. Picking it again retires any that have been kept or added since. It goes once all of its pages are kept, and keeping it keeps those that were retired singly too.
 - A rule has a condition if a cell after its status begins with letters and then `=`, as `Language=mi` does. It's skipped with a note, and has to be put back on the server by hand. A later rule for its address then applies. Any other remark after a status is ignored, with a note.
 - Capitals and a final slash matter in a path. A fragment doesn't, and a query matters only if the lists name it. The usual port (`:443`, or `:80` with `http`), a segment such as `/../` and a needless escape such as `%7E` for `~` don't make another address.
 - A link, or a redirect's new address, is forgiven `http` or `www`: it means your site's own address, unless the lists name it just as written, as a page or as an old address. The cleaned list writes it as any other on the site, with its query and fragment. Old addresses are read as written. Any other host, even a subdomain, is another site.
@@ -99,13 +109,14 @@ No rule relies on a check at run time.
 
 ## Limits
 
+- The pattern `/*` doesn't match a path on your site that begins with two slashes, so no other pattern is shortened through it.
 - Any other `*` in an old address is read as part of it, with a note. So is `/blog/:slug`, with none.
-- A query that's passed on doesn't change which hops are followed. With `/ad /sale?id=5`, `/sale /shop` and `/shop?id=5 /c`, a server would end at `/c`, but `/ad` is cleaned to `/shop`. A page such as `/shop?ids=1,2` only holds a query back if it was read whole, so give it a tab or quotes.
+- A query that's passed on doesn't change which hops are followed. With `/ad /sale?id=5`, `/sale /shop` and `/shop?id=5 /c`, a server would end at `/c`, but `/ad` is cleaned to `/shop`. Likewise `/blog/* /news/*` takes `/blog/a?p=2` to `/news/a`, even if `/news/a?p=2` is listed. A page such as `/shop?ids=1,2` only holds a query back if it was read whole, so give it a tab or quotes.
 - A link or a redirect with no tabs is split at its commas if the first comes before any space, and a path or a whole URL begins straight after it. So `/a,/b /c` is a rule from `/a` to `/b /c`, with no note, and an address such as `/a,/b` needs tabs or quotes. If anything else follows that comma, a remark can still be taken for the destination, as in `/a,b.html,301,was /c`.
 - These are skipped with a note: a relative link such as `about.html`, a host with accents, quotes in an Apache rule, and a comment after a rule with no status. Semicolons don't split a line, and a CSV cell can't have a line break.
 - The map draws up to 16 pages in a column, favoring those that concern the page you're on, and says how many it left out. On a phone it needs zooming.
 - A title on the map is cut to its column's width, or an unreachable page's to its cell's. That goes by an estimate of each letter's width, so a wide font may overrun a little.
-- With 2,000 pages and 30,000 links, pasting the links or opening the lists took up to two seconds in Chromium, and every other step about half a second or less. Lists over the browser's 5 MB or so can be explored, but aren't saved.
+- With 2,000 pages and 30,000 links, pasting the links or opening the lists took up to two seconds in Chromium, and every other step about half a second or less. That holds with 200 patterns, or a section of 500 pages retired. If a third of the links run away as with `/docs/* /docs/v2/*`, a step of the preview takes up to a second. Lists over the browser's 5 MB or so can be explored, but aren't saved.
 
 ## Stet's parts
 
