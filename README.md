@@ -116,7 +116,7 @@ No rule relies on a check at run time.
 - These are skipped with a note: a relative link such as `about.html`, a host with accents, quotes in an Apache rule, and a comment after a rule with no status. Semicolons don't split a line, and a CSV cell can't have a line break.
 - The map draws up to 16 pages in a column, favoring those that concern the page you're on, and says how many it left out. On a phone it needs zooming.
 - A title on the map is cut to its column's width, or an unreachable page's to its cell's. That goes by an estimate of each letter's width, so a wide font may overrun a little.
-- With 2,000 pages and 30,000 links, pasting the links or opening the lists took up to two seconds in Chromium, and every other step about half a second or less. That holds with 200 patterns, or a section of 500 pages retired. If a third of the links run away as with `/docs/* /docs/v2/*`, a step of the preview takes up to a second. Lists over the browser's 5 MB or so can be explored, but aren't saved.
+- With 2,000 pages and 30,000 links, pasting the links or opening the lists took up to two seconds in Chromium, and every other step about half a second or less. That holds with 200 patterns, or a section of 500 pages retired. If a third of the links run away as with `/docs/* /docs/v2/*`, a step of the preview takes about a second. Lists over the browser's 5 MB or so can be explored, but aren't saved.
 
 ## Stet's parts
 

@@ -51,9 +51,14 @@ pub fn shortest_routes(site: Website) -> Routes {
     invariant every page, _ in routes { ring.has(page) or is_explored(site, routes, page) }
     invariant are_in_order_of_depth(routes)
 
+    spec last_ring = ring
     ring = next_ring(exits, ring, routes)
     spec known = routes
     add_all(edit routes, ring)
+
+    // The last ring's links have now been tried, and the new routes undo no earlier page's.
+    prove every page, _ in last_ring { is_explored(site, routes, page) }
+    prove every page, _ in known { last_ring.has(page) or is_explored(site, routes, page) }
 
     // Each new ring takes at least one page from those that are left.
     prove ring.is_empty() or site.pages.has(ring.key_at(0))
