@@ -17,7 +17,8 @@ views/redirect_list.stet: views/redirect_list.tests
   to: cleaned.spelled(rule) ~> to: rule.to
   if @flagged.has(row.from) ~> if is_pattern(row.from)
   cleaned.write(@source, ~> cleaned.write(workspace.today.site,
-  Journey(@source, from) ~> Journey(preview.planned.site, from)
+  Journey(@source, from) ~> Journey(workspace.today.site, from)
+  shorten(@source.rules) ~> shorten(preview.planned.site.rules)
   @wants_plan and @can_use_plan ~> @can_use_plan
   @wants_plan and @can_use_plan ~> @wants_plan
   preview.plan.any((_, heir) => heir is not none) ~> not preview.plan.is_empty()

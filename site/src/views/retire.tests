@@ -248,6 +248,7 @@ test "a section is retired as one entry, which opens to list its pages" {
   tab.click(css(".retiree summary"))
   expect plan_in(tab) == ["Retiring /news/*", "Retiring A", "Retiring B", "Retiring C"]
   tab.click("Retire or keep About")
+  expect plan_in(tab)[4..] == ["Retiring About"]
   tab.click("Keep all of /news/*")
   expect plan_in(tab) == ["Retiring About"]
 }
