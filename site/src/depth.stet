@@ -53,6 +53,9 @@ pub fn shortest_routes(site: Website) -> Routes {
 
     spec last_ring = ring
     ring = next_ring(exits, ring, routes)
+
+    // Each new route is one that works, and then a click.
+    prove every page, route in ring { is_route(site, route, page) and route.size == size + 1 }
     spec known = routes
     add_all(edit routes, ring)
 
