@@ -19,7 +19,7 @@ It opens on an invented aquarium's site.
 - **Retire** previews removing some pages or a whole section, with or without forwarding their addresses. It shows what would be stranded, lie deeper or break. "Keep every page" can be undone for ten seconds, which brings back each retired page with its forward.
 - **Pages** is a table of every page's figures.
 - **Problems** lists forwarding loops, unreachable pages, dead ends and broken links.
-- **Redirects** has the cleaned list, to copy or download.
+- **Redirects** has the cleaned list, to copy or download, in the pasted order or from A to Z.
 - **Your lists** is where you paste or drop your own, one item to a line, split by spaces, tabs or commas. A line that can't be used gets a note that says why. Opening a file, clearing the lists and loading the example can each be undone for ten seconds.
 
 | List | A line has | For example |
@@ -36,13 +36,23 @@ An old address that ends in `/*`, with no query, is a pattern. It matches every 
 - The first rule that matches wins, and a rule that one earlier pattern wholly covers is skipped with a note. A pattern wins over a page.
 - Every screen follows patterns, and the search finds any address that one matches. Counts and lists of redirects have each pattern once.
 - A visitor whom patterns forward more than 20 times is in a loop. Exact hops don't count. A pattern is reported as a loop if a made-up address under it would loop.
-- The cleaned list keeps the pasted order. An exact rule is shortened all the way. A pattern stays one rule, with its own `*` or `:splat`, and is shortened as far as all of its addresses take the same hops. If some would then be forwarded again, it's flagged "May take more hops".
+- The cleaned list keeps the pasted order, unless you sort it. An exact rule is shortened all the way. A pattern stays one rule, with its own `*` or `:splat`, and is shortened as far as all of its addresses take the same hops. If some would then be forwarded again, it's flagged "May take more hops".
 - A looping pattern is left out if all of its addresses loop, even those that an earlier rule takes. Otherwise it stays as written, flagged.
 - An unflagged pattern is a redirect to nothing if its cleaned new address is on your site and matches no page. The preview reports one that would become so.
 
 ### Sections
 
 Typing `/news/*` in "Find a page to retire" offers the listed pages that it matches, with their number. Picking that retires them all, as one entry that opens to list them. You can keep the whole section, or forward it to one page outside it. You can still keep or forward any of its pages, and a page's own forward wins. The cleaned list gets an exact rule for each forwarded page. A section survives a reload, and Undo brings it back.
+
+### Sorting
+
+"Sort A to Z" orders the cleaned list by old address, with any forwards from the preview among the rest. It applies to what's shown, copied and downloaded, below the CSV's headings, and not to the table of chains. It's off whenever the page opens.
+
+- Paths come first, and then whole URLs, which are compared from their `http` or `https` on. An address is sorted as the list writes it, so `é` counts as `%C3%A9`, and one of your own that's written whole, as with `www`, is among the whole URLs.
+- Capitals count as small letters, and a run of digits counts as a number.
+- Where two addresses first differ, the order is `?`, the end of the address, `/`, other punctuation in ASCII order, numbers, letters, and last a pattern's `*`.
+- **So a pattern comes after every rule that's under it,** as in `/blog/2019/*`, `/blog/team`, `/blog/*`. The first rule that matches wins, and a pattern above them would take their visitors. Likewise `/shop?id=5` comes before `/shop`, which a server may take to match any query.
+- If that leaves a tie, a capital goes before its small letter, at the first place where they differ. After that the addresses go in ASCII order, so `/page02` comes before `/page2`.
 
 ## The rules
 
