@@ -2,6 +2,7 @@
 import csv
 import ./patterns { folder_of }
 import ./redirects { Address, Rule, Rules, shorten }
+import ./sorting { a_to_z }
 import ./website { Website }
 
 pub table Format | label: Str   | file_name: Str {
@@ -50,8 +51,8 @@ spec fn are_rows(rows: [List<Text>], site: Website, rules: Rules) -> Bool {
 }
 
 // Either format can be pasted back in as the list of redirects.
-pub fn write(site: Website, format: Format) -> Text {
-  rows = cleaned_rows(site)
+pub fn write(site: Website, format: Format, is_sorted: Bool = false) -> Text {
+  rows = if is_sorted { a_to_z(cleaned_rows(site)) } else { cleaned_rows(site) }
   match format {
     :plain => rows.map(row => row.join("\t") + "\n").join("")
     :csv => {

@@ -350,3 +350,31 @@ test clean_news {
   "/b/c/* /a/c/*, /a/* /b/*"                      => "/a/* /b/* !"
   "/docs/ok /about, /docs/* /docs/v2/*"           => "/docs/ok /about, /docs/* /docs/v2/* !"
 }
+
+fn sort_news(redirects: Str) -> Text {
+  cleaned_lines(news_site(redirects), is_sorted: true).join(", ")
+}
+
+test "capitals and numbers sort the same way, whichever order they were pasted in" {
+  pasted = ["/page10", "/team", "/page2", "/Team", "/apply"].map(from => "{from} /about")
+  for rules in [pasted, pasted.reversed()] {
+    expect sort_news(rules.join(", "))
+      == "/apply /about, /page2 /about, /page10 /about, /Team /about, /team /about"
+  }
+}
+
+test "paths are sorted before other hosts, even if they were pasted as whole URLs" {
+  expect sort_news(
+    "https://old.example/a /about, /zoo /about, https://archive.example/b /news, "
+      + "https://example.org/jobs /news"
+  )
+    == "/jobs /news, /zoo /about, https://archive.example/b https://example.org/news, "
+      + "https://old.example/a https://example.org/about"
+}
+
+test "a pattern is sorted after its exceptions, so they still apply" {
+  sorted = sort_news("/blog/team /about, /blog/2019/* /news, /blog/* /news/*, /a /about")
+  expect sorted == "/a /about, /blog/2019/* /news, /blog/team /about, /blog/* /news/*"
+  expect news_site(sorted).landing("/blog/team") == :page("/about")
+  expect news_site(sorted).landing("/blog/2019/a") == :page("/news")
+}

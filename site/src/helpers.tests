@@ -81,8 +81,9 @@ pub fn pasted_rules(rules: [(Spelling, Spelling)]) -> Text {
 pub const five_pages = "https://example.org/ Home\n/shop Shop\n/b B\n/c C\n/nz NZ"
 
 // The cleaned list, with spaces for its tabs and without the status 301.
-pub fn cleaned_lines(site: Website) -> List<Text> {
-  cleaned.write(site, :plain).lines().map(line => line.trim_suffix("\t301").replace("\t", " "))
+pub fn cleaned_lines(site: Website, is_sorted: Bool = false) -> List<Text> {
+  text = cleaned.write(site, :plain, is_sorted)
+  text.lines().map(line => line.trim_suffix("\t301").replace("\t", " "))
 }
 
 pub const news_pages = """

@@ -183,6 +183,19 @@ test "every address ends where a server would send it, by the pasted list or the
   }
 }
 
+test "a server takes each address by the same line, whether or not the list is sorted" (
+  rules: [(Drawn, Drawn); 5],
+) {
+  site = site_from(lines_of(rules))
+  (cleaned, sorted) = (cleaned_lines(site), cleaned_lines(site, is_sorted: true))
+  expect sorted.sorted() == cleaned.sorted()
+  expect site_from(sorted).rules.size == sorted.size
+  for address in sample_addresses() {
+    asked = as_served(cleaned, address)
+    expect first_match(sorted, asked) == first_match(cleaned, asked)
+  }
+}
+
 test "a cleaned rule that isn't flagged takes one hop, and cleans to itself" (
   rules: [(Drawn, Drawn); 5],
 ) {
