@@ -17,6 +17,10 @@ views/redirect_list.stet: views/redirect_list.tests
   to: cleaned.spelled(rule) ~> to: rule.to
   if @flagged.has(row.from) ~> if is_pattern(row.from)
   cleaned.write(@source, ~> cleaned.write(workspace.today.site,
+  var is_sorted = false ~> var is_sorted = true
+  @format, @is_sorted) ~> @format, @is_sorted and @format == :plain)
+  @format, @is_sorted) ~> @format, @is_sorted and not @wants_plan)
+  File([@text], ~> File([cleaned.write(@source, @format)],
   Journey(@source, from) ~> Journey(workspace.today.site, from)
   shorten(@source.rules) ~> shorten(preview.planned.site.rules)
   @wants_plan and @can_use_plan ~> @can_use_plan

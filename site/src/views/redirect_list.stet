@@ -17,6 +17,7 @@ data Row { from: Text, skipped: Text, to: Text, hops: Int? }
 Row is fields.Fields
 
 var format = Format.plain
+var is_sorted = false
 var wants_plan = false
 
 live can_use_plan = preview.plan.any((_, heir) => heir is not none)
@@ -102,7 +103,7 @@ view Destination(row: Row) {
 }
 
 view Output() {
-  live text = cleaned.write(@source, @format)
+  live text = cleaned.write(@source, @format, @is_sorted)
 
   <section class="panel" aria-label="The cleaned list">
     <div class="row">
@@ -113,6 +114,7 @@ view Output() {
           </button>
         }
       </div>
+      <label><input type="checkbox" role="switch" checked={edit @is_sorted}/>"Sort A to Z"</label>
       <button class="primary end" on.click={Files.download(File([@text], @format.file_name))}>
         <Icon name={icons.download}/>"Download"
       </button>

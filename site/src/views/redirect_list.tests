@@ -116,3 +116,67 @@ test "a looping pattern that stays is flagged, and isn't counted as left out" {
     "/docs/*||Loops|",
   ]
 }
+
+// The cleaned list, with spaces for its tabs. What's copied has to be what's shown.
+fn lines_in(tab: BrowserTab) -> List<Text> {
+  tab.click(css("[aria-label='Copy code']"))
+  copied = tab.copied() else panic("the list was copied")
+  expect tab.texts(css("pre")).join(" ").words().list() == copied.words().list()
+  copied.lines().map(line => line.replace("\t", " "))
+}
+
+const three_rules = "/zoo /about, /contact /zoo 302, /jobs /news"
+
+test "the switch sorts the list but not the table, and is off when the page opens" {
+  as_pasted: List<Text> = ["/zoo /about 301", "/contact /about 302", "/jobs /news 301"]
+  tab = open_news(three_rules)
+  tab.click("Redirects")
+  expect not tab.is_checked("Sort A to Z") and lines_in(tab) == as_pasted
+  tab.click("Sort A to Z")
+  expect lines_in(tab) == ["/contact /about 302", "/jobs /news 301", "/zoo /about 301"]
+  expect rows_in(tab) == ["/zoo||/about|1", "/contact|/zoo|/about|2", "/jobs||/news|1"]
+  tab.click("Sort A to Z")
+  expect lines_in(tab) == as_pasted
+  tab.click("Sort A to Z")
+  tab.reload()
+  expect not tab.is_checked("Sort A to Z") and lines_in(tab) == as_pasted
+}
+
+test "sorted CSV keeps its headings on top, and is downloaded as it's shown" {
+  tab = open_news(three_rules)
+  tab.click("Redirects")
+  tab.click("Sort A to Z")
+  tab.click("CSV")
+  expect lines_in(tab)
+    == ["From,To,Status", "/contact,/about,302", "/jobs,/news,301", "/zoo,/about,301"]
+  tab.click("Download")
+  expect tab.downloads().map(file => file.text()) == [tab.copied() else ""]
+}
+
+test "patterns are sorted among the rest, and the counts don't change" {
+  tab = open_news("/tags/* /news, /flyer /blog/a?utm=1#top, /loop /loop, /blog/* /news/:splat")
+  tab.click("Redirects")
+  tab.click("Sort A to Z")
+  expect lines_in(tab)
+    == ["/blog/* /news/:splat 301", "/flyer /news/a?utm=1#top 301", "/tags/* /news 301"]
+  expect tab.texts(css("#changes")) == ["1 chain shortened, and 1 looping rule left out."]
+}
+
+test "the preview's forwards are sorted among the rest" {
+  tab = open_news("/zoo /about, /jobs /news")
+  tab.click("Retire")
+  for title in ["B", "A"] {
+    tab.type("Find a page to retire", "/news/{title.lower_ascii()}")
+    tab.press("enter")
+    tab.type("Forward {title} to", "News")
+    tab.press("enter")
+  }
+
+  tab.click("Redirects")
+  tab.click("Add the forwards from the retirement preview")
+  expect lines_in(tab)
+    == ["/zoo /about 301", "/jobs /news 301", "/news/b /news 301", "/news/a /news 301"]
+  tab.click("Sort A to Z")
+  expect lines_in(tab)
+    == ["/jobs /news 301", "/news/a /news 301", "/news/b /news 301", "/zoo /about 301"]
+}
