@@ -35,7 +35,7 @@ fn Drawn.text(self) -> Text {
 }
 
 // README.md's order, as a weight for each character or number. It shares no code with the page.
-fn weights(address: Str) -> List<Int> {
+fn model_key(address: Str) -> List<Int> {
   var found = List<Int>(), at = 0
   while at < address.size {
     after = address.bytes.skip(at, ascii_set("0123456789"))
@@ -58,6 +58,6 @@ fn weights(address: Str) -> List<Int> {
 test "the order is the one that README.md gives" (drawn: List<Drawn>) {
   addresses = drawn.map(address => address.text())
   expect in_order(addresses) == addresses.sorted_by(
-    from => (from.starts_with("http"), weights(from.lower_ascii()), weights(from), from)
+    from => (from.starts_with("http"), model_key(from.lower_ascii()), model_key(from), from)
   )
 }
