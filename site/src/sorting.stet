@@ -54,11 +54,7 @@ pub proof fn pasted_order_is_ignored(rows: List<List<Text>>, others: List<List<T
   }
 
   if a_to_z(rows) returns sorted {
-    if a_to_z(others) returns also_sorted {
-      permutation_transitive(sorted, rows, others)
-      permutation_transitive(sorted, others, also_sorted)
-      one_order(sorted, also_sorted)
-    }
+    if a_to_z(others) returns also_sorted { one_order(sorted, also_sorted) }
   }
 }
 

@@ -30,17 +30,9 @@ proof fn are_ordered(keys: [Key]) {
   claim is_strict_weak_order(keys, (a, b) => a < b)
 
   prove every a in keys {
-    every b in keys { not (a < b and b < a) }
-  } by {
-    keys_compare(a, b, b)
-  }
-
-  prove every a in keys {
     every b in keys {
       every c in keys { not a < c or a < b or b < c }
     }
-  } by {
-    keys_compare(a, b, c)
   }
 }
 
@@ -51,7 +43,7 @@ proof fn does_not_hide(earlier: Key, later: Key) {
   if hides(earlier.3[0], later.3[0]) { outweighs(earlier.3[0], later.3[0], earlier.1, later.1) }
 }
 
-// A pattern and an address under it have the same names, as far as the pattern's *.
+// A pattern sorts after each other address that it matches.
 proof fn outweighs(pattern: Str, address: Str, wide: Weights, narrow: Weights) {
   require hides(pattern, address)
   require are_weights(pattern, true, wide) and are_weights(address, true, narrow)
@@ -60,15 +52,13 @@ proof fn outweighs(pattern: Str, address: Str, wide: Weights, narrow: Weights) {
 
   folder = pattern.bytes[..pattern.size - 2]
   rest = address.bytes[pattern.size - 1..]
-  prove pattern.bytes == folder + ['/'] + ['*']
-  prove address.bytes == folder + ['/'] + rest
   parts_join(folder, '/', ['*'])
   parts_join(folder, '/', rest)
   depth = folder.parts('/').size
   prove wide.size == depth + 1 and narrow.size > depth
-  prove if is_pattern(address) { rest.parts('/').size > 1 }
+
+  // They tie as far as the folder, and then the * weighs more than any name.
   prove every i in 0..depth { narrow[i] == wide[i] }
-  prove narrow[depth][0] < wide[depth][0]
   prove narrow[depth] < wide[depth]
 }
 
@@ -90,16 +80,9 @@ proof fn one_order(a: List<List<Text>>, b: List<List<Text>>) {
   claim a == b
 
   (first, second) = (a.map(row => sort_key(row)), b.map(row => sort_key(row)))
-  permutation_map(a, b, row => sort_key(row))
-  are_ordered(first)
-  prove every later in 0..first.size {
-    every earlier in 0..later { not (first[later] < first[earlier]) }
-  }
-
   prove every i in 1..second.size { second[i - 1] < second[i] or second[i - 1] == second[i] } by {
     keys_compare(second[i - 1], second[i], second[i])
   }
 
   permutation_sorted(first, second, (x, y) => x < y)
-  prove every i in 0..a.size { a[i] == first[i].3 and b[i] == second[i].3 }
 }
