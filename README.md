@@ -62,6 +62,7 @@ These are proved for any set of pages, links and redirects, patterns included, i
 - **Shortening a chain never changes its final destination.** That holds for every address, even one that no list mentions. Each cleaned rule gets there in one hop, unless it's a flagged pattern. Only rules that loop are left out, and one that loops and stays is a pattern, as it was written (redirects.stet).
 - **A looping redirect is reported, and never counts as a working link.** Nothing else is reported as a loop. More than 20 hops by patterns count as one. A link that loops is always among the broken links, and never among those that get there (findings.stet, website.stet).
 - A shortened rule has the latest fragment on its chain, or for a pattern on the hops that it replaces, and the latest query, unless a hop whose old address names that query uses it up. It's permanent just when every hop was, and sends a posted form on (307 or 308) just when every hop did. If its hops agree on a status, it has that one (redirects.stet). The cleaned list has a row for each such rule, with all of those in its cells. It leaves out a query just when the lists name the final address with it as another page or an old address, even a page that the preview retires (cleaned.stet, retirement.stet).
+- **The sorted list has the same rows as the unsorted one, each once, and two lists with the same rows come out the same.** Paths come before whole URLs. No rule is below a pattern that matches its old address, so sorting never lets a pattern take a narrower rule's visitors (sorting.stet).
 - The unreachable pages are just those with no route, and the dead ends are just those with no working link to another page. Neither list has a page twice (findings.stet).
 - The broken links are just those that loop, or end at an address on the site that has no page. The redirects to nothing are just those that end at such an address, and the unflagged patterns whose cleaned new address is on the site and matches no page. The links to old addresses are just the forwarded ones that aren't broken (findings.stet).
 - In a preview, a page is stranded just when it's kept, could be reached before, and can't be afterward. Its other lists have just the pages that would lie deeper, with both depths, and the dead ends, broken links and broken redirects that would be new. A link or an exact rule that's left pointing at a retired page counts as broken, even if that page was on another host. So does a pattern that would newly loop or lead to nothing (retirement.stet).
@@ -85,7 +86,8 @@ These are only tested:
 - Reading and writing patterns. On generated lists, a model of a server, in which the first rule that matches wins, sends each address to the same place as the page does, by the pasted list and by the cleaned one.
 - Reading the pasted text. Generated lists give the site and titles that they were written from, whether they're split by spaces, tabs or commas, and a remark after a link or a rule doesn't change it. Apart from those that are passed over, as said below, each line adds to the site, repeats a link, or has a note that it was skipped. A rule with a condition always has one, and changes nothing about the site or the cleaned list. An address leads to the same place from a link as from a redirect, and a loop is a loop however its hops spell the site's name. The spellings of an address that are given below are read as one, and pages on your subdomains or on unrelated hosts don't change which site is yours.
 - Joining the cleaned list's cells into plain text or CSV. A model of a browser, and of a server that passes queries on, gets the same address, query, fragment, caching and form from the written list as from the pasted one. A destination's query and fragment come out as they were pasted, apart from what has to be escaped. Two queries are never joined. Pasted back in, each rule ends where it did. Apart from flagged patterns, the list has no loop or chain, and cleans to itself.
-- How looping addresses and menu links are grouped, and so the number of loops. The order of the cleaned list, and the pages that are suggested for retiring.
+- The rest of the order from A to Z: capitals, numbers, punctuation and ties. It's compared with a plain model on generated addresses. A model of a server takes each address by the same line whether or not the list is sorted.
+- How looping addresses and menu links are grouped, and so the number of loops. The order of the unsorted list, and the pages that are suggested for retiring.
 - Everything that's drawn, searched or saved, including whether a screen shows today's site or the preview's. slow/mistakes.txt has mistakes to plant in the screens, and their tests catch each one.
 
 No rule relies on a check at run time.
@@ -119,14 +121,14 @@ No rule relies on a check at run time.
 
 ## Limits
 
-- The pattern `/*` doesn't match a path on your site that begins with two slashes, so no other pattern is shortened through it.
+- The pattern `/*` doesn't match a path on your site that begins with two slashes, so no other pattern is shortened through it. A rule for such a path is written whole, so it's sorted below `/*`.
 - Any other `*` in an old address is read as part of it, with a note. So is `/blog/:slug`, with none.
 - A query that's passed on doesn't change which hops are followed. With `/ad /sale?id=5`, `/sale /shop` and `/shop?id=5 /c`, a server would end at `/c`, but `/ad` is cleaned to `/shop`. Likewise `/blog/* /news/*` takes `/blog/a?p=2` to `/news/a`, even if `/news/a?p=2` is listed. A page such as `/shop?ids=1,2` only holds a query back if it was read whole, so give it a tab or quotes.
 - A link or a redirect with no tabs is split at its commas if the first comes before any space, and a path or a whole URL begins straight after it. So `/a,/b /c` is a rule from `/a` to `/b /c`, with no note, and an address such as `/a,/b` needs tabs or quotes. If anything else follows that comma, a remark can still be taken for the destination, as in `/a,b.html,301,was /c`.
 - These are skipped with a note: a relative link such as `about.html`, a host with accents, quotes in an Apache rule, and a comment after a rule with no status. Semicolons don't split a line, and a CSV cell can't have a line break.
 - The map draws up to 16 pages in a column, favoring those that concern the page you're on, and says how many it left out. On a phone it needs zooming.
 - A title on the map is cut to its column's width, or an unreachable page's to its cell's. That goes by an estimate of each letter's width, so a wide font may overrun a little.
-- With 2,000 pages and 30,000 links, pasting the links or opening the lists took up to two seconds in Chromium, and every other step about half a second or less. That holds with 200 patterns, or a section of 500 pages retired. If a third of the links run away as with `/docs/* /docs/v2/*`, a step of the preview takes about a second. Lists over the browser's 5 MB or so can be explored, but aren't saved.
+- With 2,000 pages and 30,000 links, pasting the links or opening the lists took up to two seconds in Chromium, and every other step about half a second or less. That holds with 200 patterns, or a section of 500 pages retired. If a third of the links run away as with `/docs/* /docs/v2/*`, a step of the preview takes about a second. Sorting 20,000 redirects takes about 0.4 seconds. Lists over the browser's 5 MB or so can be explored, but aren't saved.
 
 ## Stet's parts
 
