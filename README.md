@@ -59,29 +59,33 @@ Typing `/news/*` in "Find a page to retire" offers the listed pages that it matc
 These are proved for any set of pages, links and redirects, patterns included, in the files of site/src that are named.
 
 - **Click depth is the fewest working links from home, and redirects add no clicks.** A page's route works, and no route is shorter (depth.stet, survey.stet).
-- **Shortening a chain never changes its final destination.** That holds for every address, even one that no list mentions. Each cleaned rule gets there in one hop, unless it's a flagged pattern. Only rules that loop are left out, and one that loops and stays is a pattern, as it was written (redirects.stet).
-- **A looping redirect is reported, and never counts as a working link.** Nothing else is reported as a loop. More than 20 hops by patterns count as one. A link that loops is always among the broken links, and never among those that get there (findings.stet, website.stet).
-- A shortened rule has the latest fragment on its chain, or for a pattern on the hops that it replaces, and the latest query, unless a hop whose old address names that query uses it up. It's permanent just when every hop was, and sends a posted form on (307 or 308) just when every hop did. If its hops agree on a status, it has that one (redirects.stet). The cleaned list has a row for each such rule, with all of those in its cells. It leaves out a query just when the lists name the final address with it as another page or an old address, even a page that the preview retires (cleaned.stet, retirement.stet).
-- **The sorted list has the same rows as the unsorted one, each once, and two lists with the same rows come out the same.** Paths come before whole URLs. No rule is below a pattern that matches its old address, so sorting never lets a pattern take a narrower rule's visitors (sorting.stet).
+- **Shortening a chain never changes its final destination.** That holds for every address that doesn't loop, even one that no list mentions, but see the gap about queries below. Each cleaned rule gets there in one hop, unless it's a flagged pattern. Only rules that loop are left out. A looping rule that stays is a pattern, and is unchanged (redirects.stet).
+- **A looping redirect is reported, and never counts as a working link.** Nothing else is reported as a loop. More than 20 hops by patterns count as a loop. A link that loops is always among the broken links, and never among those that get there (findings.stet, website.stet).
+- A shortened rule is permanent just when every hop that it replaces was, and sends a posted form on (307 or 308) just when every one did. If they agree on a status, it has that one (redirects.stet).
+- A shortened rule has the last fragment and the last query that those hops give. It drops the query if a later hop's old address names it, or if the lists name the final address with that query as another page or an old address, even a page that the preview retires. The cleaned list has a row for each rule, with its addresses, query, fragment and status (redirects.stet, cleaned.stet, retirement.stet).
+- **The sorted list has the same rows as the unsorted one, each once, and two lists with the same rows come out the same.** Paths come before whole URLs. No rule is below a `/*` pattern that matches its old address. That doesn't cover a server's other wildcards, so `/blog/:slug`, or Apache's `/blog`, can be sorted above `/blog/team` and take its visitors (sorting.stet).
 - The unreachable pages are just those with no route, and the dead ends are just those with no working link to another page. Neither list has a page twice (findings.stet).
-- The broken links are just those that loop, or end at an address on the site that has no page. The redirects to nothing are just those that end at such an address, and the unflagged patterns whose cleaned new address is on the site and matches no page. The links to old addresses are just the forwarded ones that aren't broken (findings.stet).
-- In a preview, a page is stranded just when it's kept, could be reached before, and can't be afterward. Its other lists have just the pages that would lie deeper, with both depths, and the dead ends, broken links and broken redirects that would be new. A link or an exact rule that's left pointing at a retired page counts as broken, even if that page was on another host. So does a pattern that would newly loop or lead to nothing (retirement.stet).
-- **Retiring a section makes the same plan as retiring its pages one by one.** It adds just the listed pages that it matches, and keeping it takes out just those that it matches. Each has its own forward, or else that of the narrowest section over it that has one (sections.stet).
-- Bringing back a plan retires just its pages and those retired since. Each has its forward again, unless another has been chosen since (retirement.stet). Which plan Undo brings back is only tested.
-- The "would strand" count beside a page, which a faster method finds, is the number that the preview strands if that page alone is retired and isn't forwarded (dependents.stet, gates.stet).
+- The broken links are just those that loop, or end at an address on the site that has no page. The redirects to nothing are just the exact rules that end at such an address, and the patterns whose cleaned new address is on the site and matches no page. The links to old addresses are just the forwarded ones that aren't broken (findings.stet).
+- In a preview, a page is stranded just when it's kept, could be reached before, and can't be afterward. The preview also lists just the pages that would lie deeper, with both depths, and the dead ends, broken links and broken redirects that would be new. A link or an exact rule that's left pointing at a retired page counts as broken, even if that page was on another host. A pattern counts as broken if it would newly loop or be a redirect to nothing (retirement.stet).
+- **Retiring a section makes the same plan as retiring its pages one by one.** It retires just the listed pages that it matches, and keeping it keeps just the pages that it matches. Each page has its own forward, or else that of the narrowest section over it that has one (sections.stet).
+- Undoing "Keep every page" retires just the earlier pages and those retired since. Each has its forward again, unless another has been chosen since (retirement.stet).
+- The "would strand" count beside a page is the number that the preview strands if that page alone is retired and isn't forwarded (dependents.stet, gates.stet).
 - A page's incoming links are just those on other pages that end up there, and its outgoing links are just those on it (connections.stet). The table has a row for each page, with its own depth and counts of links (inventory.stet).
 
 The proofs stop here:
 
-- They begin once the text has been read, and end at the values that the screens are given.
+- They begin once the text has been read, and end at the values that the screens are given. Reading is what forgives `http` and `www`, and decides whether a query is part of an address.
+- **They don't follow a query that a server passes on.** So if a query picks the page, a depth or a cleaned rule can be wrong. With `/old /store?id=5` and `/store /shop`, such a server ends at `/shop?id=5`. If that's a listed page, `/old` is still cleaned to `/shop`. The same happens through a pattern, even one from `http` to `https`.
+- They take every path to be on your own site. If the lists don't name your site, a cleaned rule from another host ends in a bare path, which a browser looks for on that host.
+- A pattern that's flagged "May take more hops" is never a redirect to nothing, today or in a preview, even if all of its pages have gone. The claims take the flag and the cleaned rule from the code. Nor is a pattern reported when only some of its pages go.
 - They're about the answers that are given, and don't rule out a panic. Following a redirect is proved to finish, and so are the search for routes and the one behind "would strand".
 - The claims share three things with the code: whether a whole URL is on your site, which statuses are permanent or send a form on, and whether a pattern matches an address. It's proved that a path is never taken for another site's.
-- They have the narrowest rule win. That's also the first only because a covered rule is skipped as the text is read.
-- Whether a pattern leads to nothing is judged by the code's own cleaned rule and flag.
+- In the proofs, the narrowest rule that matches wins, while on a server the first does. Those agree only because a rule that an earlier pattern covers is skipped as the text is read.
 
 These are only tested:
 
-- Those three shared things, on generated lists.
+- The three things that the claims share with the code, on generated lists.
+- Which plan Undo brings back, and how long a section and its forward last.
 - That a pattern is shortened as far as it can be, isn't flagged without cause, and is left out if all of its addresses loop. That one which sends everyone to a retired page on another host counts as broken.
 - Reading and writing patterns. On generated lists, a model of a server, in which the first rule that matches wins, sends each address to the same place as the page does, by the pasted list and by the cleaned one.
 - Reading the pasted text. Generated lists give the site and titles that they were written from, whether they're split by spaces, tabs or commas, and a remark after a link or a rule doesn't change it. Apart from those that are passed over, as said below, each line adds to the site, repeats a link, or has a note that it was skipped. A rule with a condition always has one, and changes nothing about the site or the cleaned list. An address leads to the same place from a link as from a redirect, and a loop is a loop however its hops spell the site's name. The spellings of an address that are given below are read as one, and pages on your subdomains or on unrelated hosts don't change which site is yours.
