@@ -29,3 +29,37 @@ These are deliberate, or follow from a limit in README.md. I saw each one, and e
 7. **A section that has gone from the preview can come back.** Retire `/news/*` and forward it to About. Then replace its pages in the list with `/news/z`, which leaves the preview empty, even after a reload. Retiring just `/news/z` brings back the section, and puts `/news/z /about` among the forwards.
 8. **An Undo that's refused is used up.** Open one file over a list, and then another. The older Undo says that nothing was undone, and goes. The newer one brings back the first file, and the original list is lost.
 9. **A title can be lost with no note.** `/about`, two tabs and `About us` is a page with no title, and `/b,Tea, coffee` is titled "Tea".
+
+## 2027-01-08, at b7ecaec
+
+I looked where the review above didn't, and drove the built page in Chromium. I found two bugs, of which the second is small. The code hasn't changed since that review, so its findings stand.
+
+- I generated about 600 sites with queries, fragments, statuses, patterns, `http`, `www` and a subdomain, and passed over those with a loop. Pasting the cleaned list back in changed no page's figures. Carrying out a preview, by pasting in the sorted list with its forwards, stranded just the pages that it had named. Nothing panicked. These compare the page with itself, and I ran no server.
+- By hand I tried catch-all patterns, mixed separators, escapes, addresses with `+`, `%` and `&` across a reload, Tab and Ctrl+Z in a list, turning the preview's forwards off under a sorted table, and copying and downloading 600 rules. I opened files that were empty, cut short, in UTF-16 or Windows-1252, or had a byte-order mark or bare carriage returns.
+- Nothing took minutes. I tried 10,000 posts with links to the previous and the next, all retired and forwarded at once, 50,000 lines that are all skipped, and 1,000 looping patterns among 11,000 rules, where no step took 7 seconds. The slowest was 20,000 rules that all end in one runaway pattern, which took 12 seconds to open, and up to 11 to change screens.
+
+Below, a semicolon separates the lines of a list.
+
+### Bug: a pattern that covers every page hides all the loops, and the cleaned list
+
+- **Input.** The pages are `/ Home; /about About`, the link is `/ /about`, and the redirects are `/a /b; /b /a; /* /`. The last is the common rule that sends unknown addresses to home. Open Problems.
+- **Right answer.** Two forwarding loops, `/a → /b → /a` and `/* → / → /`, and the warnings that home leads to no page and that lines were skipped. SPEC.md says that a looping redirect is reported, and README.md calls that proved. All of these do appear if the page `https://shop.example.org/ Shop` is added.
+- **What it did.** Problems says "There are no pages yet", and asks for the lists to be pasted, with no warning. So do Explore, Retire, Pages and Redirects. No loop is reported anywhere. The only sign is on Your lists, where each page and link is skipped because "A redirect forwards" it. Those notes don't name the rule, and the redirects have none.
+- `/* /en/:splat` does the same, and so does `http://example.org/* https://example.org/:splat` on a site that's listed with `http`. So does a move to another domain, which has no loop: with `/old /older; /older /about; /* https://new.example/:splat`, there's no way to get the cleaned list.
+
+### Bug: Undo can put one site's retirement plan on another site
+
+- **Input.** The pages are `/ Home; /about About; /team Team`. Retire About, forward it to Team, and click "Keep every page". Within ten seconds, click "Clear all" on Your lists, paste the pages `https://other.example/ Other; /about Other about`, and click the Undo beside "Every page is kept."
+- **Right answer.** Nothing is retired. README.md says that this Undo "does nothing, and says so, if the lists have since been cleared".
+- **What it did.** It gave no message. The new site's `/about` is retired and forwarded to `/team`, which that site doesn't have. With the preview's forwards, the cleaned list has `/about /team 301`, flagged "No such page".
+
+### For the owner to decide
+
+These follow from rules in README.md. I saw each one, and each could hurt. What a server would do is my reasoning. The worst is first.
+
+1. **A fallback pattern empties its section, and takes working rules out of the cleaned list.** The pages are `/ Home; /news/ News; /news/a A`, and the redirects are `/old /news/a; /news/* /news/`. A pattern wins over a page, so both pages are skipped with notes, both rules are shown as loops, and the cleaned list is empty. On a host that serves an existing page before it tries a pattern, both rules work.
+2. **A home page that's listed without the others' `www` isn't home, and nothing says so.** The pages are `https://www.example.org/about About; https://www.example.org/news News; https://example.org/ Home`, and Home links to both. About is put at 0 clicks, and Home and News are "Unreachable", with no note or warning.
+3. **A preview's forward can take a kept page's visitors.** With the pages `/shop Shop` and `/shop?id=5 Five`, retire Shop and forward it to About. The preview reports no harm, and the list has `/shop /about`. README.md says that a server may take that to match any query, which would forward Five too.
+4. **`$1` in a pattern's new address is copied into other rules.** `/blog/* https://blog.example/$1; /flyer /blog/x` gives `/flyer https://blog.example/$1`, with no note. A server that fills in `$1` took `/flyer` to `https://blog.example/x`.
+5. **The cleaned list escapes old addresses that a browser doesn't.** `/d?x=a|b` becomes `/d?x=a%7Cb`, and `/50%-off` becomes `/50%25-off`, with no note. Chromium leaves both as they were pasted, so a server that compares them as text would stop matching.
+6. **An odd separator can become part of an address, with no note.** `/a https://other.example/x,302` is a 301 to `https://other.example/x,302`. `/about`, a full-width space and a Japanese title are read as one address, so links to `/about` are broken.
