@@ -117,3 +117,68 @@ test "among bare paths, a whole URL that may be the site's own gets a note" {
   expect tab.texts(css(".notes li")) == [apache_note]
   expect depth_of_tickets(tab) == "1 click from home"
 }
+
+const home_and_about = "/ Home\n/about About"
+
+test "a catch-all hides no loop, and the screens that need pages name it" {
+  tab = open_with(home_and_about, "/ /about", "/a /b\n/b /a\n/* /")
+  expect tab.texts(css(".notes li")) == [
+    "Line 1: Skipped. A pattern, /*, forwards /, so nobody sees this page.",
+    "Line 2: Skipped. A pattern, /*, forwards /about, so nobody sees this page.",
+    "Line 1: Skipped. A pattern, /*, forwards /, so nobody sees its links.",
+  ]
+  warnings: List<Text> = [
+    "The home address doesn't lead to a listed page, so nothing can be reached.",
+    "3 lines couldn't be taken as written. See why",
+  ]
+  tab.click("Problems")
+  expect tab.texts(css("#loops li")) == ["/a → /b → /a", "/* → / → /"]
+  expect tab.texts(css(".alert")) == warnings
+  tab.click("Redirects")
+  expect tab.texts(css("#changes")) == ["0 chains shortened, and 3 looping rules left out."]
+  expect tab.texts(css(".alert")) == warnings
+  for screen in ["Explore", "Retire", "Pages"] {
+    tab.click(screen)
+    expect tab.texts(css("main h2")) == ["Every page is forwarded"]
+    expect tab.texts(css("main code")) == ["/*"]
+  }
+}
+
+test "the rule that's named is the one that forwards the first page" {
+  (pages, rule) = each(
+    ("/blog/team\n/blog/a\n/a", "/blog/team"),
+    ("/blog/a?p=2\n/blog/team", "/blog/*"),
+    ("Our site\n/a\n/blog/a", "/*"),
+  )
+  tab = open_with(pages, redirects: "/blog/team /x\n/blog/* /x\n/* https://new.example/")
+  tab.click("Explore")
+  expect tab.texts(css("main code")) == [rule]
+}
+
+test "a move to another domain has its cleaned list" {
+  tab = open_with(
+    home_and_about,
+    "/ /about",
+    "/old /older\n/older /about\n/* https://new.example/:splat",
+  )
+  expect cleaned_list(tab)
+    == "/old\thttps://new.example/about\t301\n/older\thttps://new.example/about\t301\n"
+      + "/*\thttps://new.example/:splat\t301\n"
+}
+
+test "redirects are cleaned even if no page was pasted" {
+  tab = open_with("", redirects: "/old /older\n/older /about")
+  expect cleaned_list(tab) == "/old\t/about\t301\n/older\t/about\t301\n"
+  for screen in ["Explore", "Retire", "Pages"] {
+    tab.click(screen)
+    expect tab.texts(css("main h2")) == ["There are no pages yet"]
+  }
+}
+
+test "with all three lists empty, each screen asks for them" {
+  tab = open_with("")
+  for screen in Screen.all.filter(screen => screen != :lists) {
+    tab.click(screen.label)
+    expect tab.texts(css("main h2")) == ["There are no pages yet"] and tab.count(css(".alert")) == 0
+  }
+}
