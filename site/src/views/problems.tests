@@ -1,4 +1,6 @@
+import json
 import test_tabs { css, open_tab }
+import ../lists { Lists, read_lists }
 import ./steps { open_news, open_with }
 
 with test_tabs
@@ -112,4 +114,33 @@ test "looping patterns are reported, and a link through them is broken" {
     "On Home Loops /docs/a → /docs/v2/a → /docs/v2/v2/a → /docs/v2/v2/v2/a → and on, until the browser gives up",
   ]
   expect tab.texts(css("#forwarded-links li")) == ["On Home /en/en/about → /en/about → /about"]
+}
+
+// There are so few of these that generated rules often loop, and often forward every page.
+table Place  | text: Str {
+  home       | "/"
+  page       | "/a"
+  post       | "/b/c"
+  section    | "/b/*"
+  everything | "/*"
+}
+
+type Places = List<Place> where it.size <= 3
+
+test "whatever pages are listed, each looping rule is reported" (
+  pages: Places,
+  rules: [(Place, Place); 3],
+) {
+  lists = Lists {
+    pages: pages.map(page => page.text).join("\n"),
+    redirects: rules.map(((from, to)) => "{from.text} {to.text}").join("\n"),
+  }
+
+  site = read_lists(lists).site
+  tab = open_tab("/?view=problems")
+  tab.store(:local, "lists", json.encode(lists))
+  reported = tab.texts(css("#loops li")).join(" ").replace(",", "")
+  for from, _ in site.rules {
+    if site.landing(from) == :looping { expect reported.words().list().has(from) }
+  }
 }

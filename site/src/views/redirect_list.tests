@@ -180,3 +180,16 @@ test "the preview's forwards are sorted among the rest" {
   expect lines_in(tab)
     == ["/jobs /news 301", "/news/a /news 301", "/news/b /news 301", "/zoo /about 301"]
 }
+
+test "whatever pages are listed, the cleaned list is there" {
+  tab = open_with("", redirects: "/a /b/c\n/b/* /d\n/ /")
+  pages: List<Text> = ["", "nonsense", "/", "/a", "/b/c", "/d"]
+  for at, first in pages {
+    for second in pages[at..] {
+      tab.click("Your lists")
+      tab.type("List of pages", "{first}\n{second}")
+      tab.click("Redirects")
+      expect lines_in(tab) == ["/a /d 301", "/b/* /d 301"]
+    }
+  }
+}
