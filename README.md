@@ -22,6 +22,8 @@ It opens on an invented aquarium's site.
 - **Redirects** has the cleaned list, to copy or download, in the pasted order or from A to Z.
 - **Your lists** is where you paste or drop your own, one item to a line, split by spaces, tabs or commas. A line that can't be used gets a note that says why. Opening a file, clearing the lists and loading the example can each be undone for ten seconds.
 
+Problems and Redirects work whenever there's a redirect, even with no pages. If redirects forward every pasted page, Explore, Retire and Pages say so, and name the rule that forwards the first.
+
 | List | A line has | For example |
 |-|-|-|
 | Pages | an address and its title | `/about About us` |
@@ -33,7 +35,7 @@ It opens on an invented aquarium's site.
 An old address that ends in `/*`, with no query, is a pattern. It matches every path on its host that begins with what's before the `*`, whatever the query, so `/blog/*` matches `/blog/` and `/blog/a/b`, but not `/blog`.
 
 - If its new address ends in `/*` or `/:splat`, the rest of the path goes there. With neither, everything goes to that one address. With `*` or `:splat` anywhere else in it, even before a query or a fragment, the pattern is skipped with a note.
-- The first rule that matches wins, and a rule that one earlier pattern wholly covers is skipped with a note. A pattern wins over a page.
+- The first rule that matches wins, and a rule that one earlier pattern wholly covers is skipped with a note. A pattern wins over a page, and the note on that page or its links names the pattern.
 - Every screen follows patterns, and the search finds any address that one matches. Counts and lists of redirects have each pattern once.
 - A visitor whom patterns forward more than 20 times is in a loop. Exact hops don't count. A pattern is reported as a loop if a made-up address under it would loop.
 - The cleaned list keeps the pasted order, unless you sort it. An exact rule is shortened all the way. A pattern stays one rule, with its own `*` or `:splat`, and is shortened as far as all of its addresses take the same hops. If some would then be forwarded again, it's flagged "May take more hops".
@@ -92,6 +94,7 @@ These are only tested:
 - Joining the cleaned list's cells into plain text or CSV. A model of a browser, and of a server that passes queries on, gets the same address, query, fragment, caching and form from the written list as from the pasted one. A destination's query and fragment come out as they were pasted, apart from what has to be escaped. Two queries are never joined. Pasted back in, each rule ends where it did. Apart from flagged patterns, the list has no loop or chain, and cleans to itself.
 - The rest of the order from A to Z: capitals, numbers, punctuation and ties. It's compared with a plain model on generated addresses. A model of a server takes each address by the same line whether or not the list is sorted.
 - How looping addresses and menu links are grouped, and so the number of loops. The order of the unsorted list, and the pages that are suggested for retiring.
+- That Problems shows every looping rule, on generated lists with any pages or none, and that Redirects then has the cleaned list.
 - Everything that's drawn, searched or saved, including whether a screen shows today's site or the preview's. slow/mistakes.txt has mistakes to plant in the screens, and their tests catch each one.
 
 No rule relies on a check at run time.

@@ -2,6 +2,11 @@
 # the tests that have to catch its mistakes. Each line under that is: right code ~> wrong code
 # Some are roundabout, since code that leaves a name unused doesn't compile.
 
+app.stet: app.tests
+  is :problems | :redirects and ~> is :problems and
+  is :problems | :redirects and ~> is :problems | :redirects | :pages and
+  not workspace.today.site.rules.is_empty() ~> workspace.first_hiding_rule is not none
+
 views/summary.stet: views/problems.tests views/lists_editor.tests
   # The first here and in the next two groups are those that c62262c added tests for.
   findings.dead_ends.size ~> findings.loops.size

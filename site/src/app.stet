@@ -44,12 +44,14 @@ view Page() {
 }
 
 view CurrentScreen() {
-  live has_pages = not workspace.today.site.pages.is_empty()
+  // Loops and the cleaned list come from the redirects alone.
+  live has_content = not workspace.today.site.pages.is_empty()
+    or (navigation.screen is :problems | :redirects and not workspace.today.site.rules.is_empty())
 
-  if @has_pages and navigation.screen != :lists { <Warnings/> }
+  if @has_content and navigation.screen != :lists { <Warnings/> }
   match navigation.screen {
     :lists => <ListsEditor/>
-    _ if not @has_pages => <NoPages/>
+    _ if not @has_content => <NoPages/>
     :explore => <Explore/>
     :retire => <Retire/>
     :pages => <PageTable/>
@@ -60,8 +62,17 @@ view CurrentScreen() {
 
 view NoPages() {
   <div class="empty">
-    <h2>"There are no pages yet"</h2>
-    <p>"Paste a site's pages, links and redirects to see how far each page is from home."</p>
-    <a class="button primary" href={navigation.to_screen(:lists)}>"Paste your lists"</a>
+    if workspace.first_hiding_rule is some(rule) {
+      <h2>"Every page is forwarded"</h2>
+      <p>
+        "A redirect wins over a page, and the rule for " <code>{rule}</code>
+        " forwards the first one that you listed."
+      </p>
+      <a class="button primary" href={navigation.to_screen(:lists)}>"See your lists"</a>
+    } else {
+      <h2>"There are no pages yet"</h2>
+      <p>"Paste a site's pages, links and redirects to see how far each page is from home."</p>
+      <a class="button primary" href={navigation.to_screen(:lists)}>"Paste your lists"</a>
+    }
   </div>
 }

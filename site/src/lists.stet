@@ -3,7 +3,7 @@ import json { Json }
 import unicode
 import ./addresses { Written }
 import ./patterns { Splat, folder_of, has_mark, is_pattern }
-import ./redirects { Address, Rule, Status }
+import ./redirects { Address, Rule, Status, forwarder }
 import ./rows { Row, addresses_with_commas, read_rows }
 import ./website { Link, Placement, Website }
 
@@ -32,6 +32,8 @@ type Caveat = doubtful_url | apache_folder | path_from_other_host
 pub type Reading {
   pub site: Website,
   pub notes: List<Note> = [],
+  // The old address or the pattern whose rule hides the first page that's forwarded.
+  pub first_hiding_rule: Address? = none,
   noted: Set<(ListName, Caveat)> = Set(),
 }
 
@@ -133,15 +135,17 @@ fn parse(cell: Str) -> Written {
     else fail skipped("“{cell}” isn't an address such as /about or https://example.org/about.")
 }
 
-// Whether a redirect hides a page that's listed at an address.
-fn Reading.is_hidden(self, page: Address) -> Bool {
-  @site.rules.has(page) or @site.pattern_over(page) is not none
+// An exact rule's old address is the page's own, so only a pattern has to be named.
+fn hidden_by(rule: Address, page: Address, what: Str) -> Remark {
+  culprit = if is_pattern(rule) { "A pattern, {rule}," } else { "A redirect" }
+  skipped("{culprit} forwards {page}, so nobody sees {what}.")
 }
 
 fn Reading.add_page(edit self, row: Row) {
   page = parse(row.cell(0)).address(@site.origin)
-  if @is_hidden(page) {
-    fail skipped("A redirect forwards {page}, so nobody sees this page.")
+  if forwarder(@site.rules, page) is some(rule) {
+    if @first_hiding_rule is none { @first_hiding_rule = rule }
+    fail hidden_by(rule, page, "this page")
   }
 
   if @site.pages.has(page) { fail skipped("{page} is already listed.") }
@@ -275,10 +279,7 @@ fn Reading.add_link(edit self, row: Row) {
   (source, target) = (parse(row.cell(0)), parse(row.cell(1)))
   from = source.address(@site.origin)
   if not @site.pages.has(from) {
-    if @is_hidden(from) {
-      fail skipped("A redirect forwards {from}, so nobody sees its links.")
-    }
-
+    if forwarder(@site.rules, from) is some(rule) { fail hidden_by(rule, from, "its links") }
     fail skipped("{from} isn't in the list of pages.")
   }
 

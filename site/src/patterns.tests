@@ -46,9 +46,9 @@ test "the first rule that matches wins, and a pattern wins over a page" {
     "redirects 3: Skipped. An earlier pattern, /blog/*, already forwards /blog/b.",
     "redirects 4: Skipped. An earlier pattern, /blog/*, already forwards /blog/2019/*.",
     "redirects 5: {misplaced_mark}",
-    "pages 7: Skipped. A redirect forwards /blog/z, so nobody sees this page.",
-    "pages 8: Skipped. A redirect forwards /blog/?page=2, so nobody sees this page.",
-    "links 3: Skipped. A redirect forwards /blog/z, so nobody sees its links.",
+    "pages 7: Skipped. A pattern, /blog/*, forwards /blog/z, so nobody sees this page.",
+    "pages 8: Skipped. A pattern, /blog/*, forwards /blog/?page=2, so nobody sees this page.",
+    "links 3: Skipped. A pattern, /blog/*, forwards /blog/z, so nobody sees its links.",
   ]
 }
 
