@@ -200,10 +200,10 @@ test "a shortened rule keeps the latest query on its chain" {
     == ["/flyer /shop?utm_source=flyer", "/sale /shop", "/p /shop?b=2#top", "/q /shop?b=2"]
 }
 
-test "a query isn't kept if a hop uses it up, or it would lead elsewhere" {
+test "a query is dropped if a hop uses it up, and stops the shortening if it leads elsewhere" {
   expect clean([
     "/x /item?id=7", "/item?id=7 /shop", "/ad /sale?id=5", "/sale /shop", "/shop?id=5 /c",
-  ]) == ["/x /shop", "/item?id=7 /shop", "/ad /shop", "/sale /shop", "/shop?id=5 /c"]
+  ]) == ["/x /shop", "/item?id=7 /shop", "/ad /sale?id=5", "/sale /shop", "/shop?id=5 /c"]
 }
 
 test "a query is kept through the preview's forwards" {
@@ -214,7 +214,7 @@ test "a query is kept through the preview's forwards" {
   expect cleaned_lines(retire(site, plan)) == ["/flyer /shop?utm_source=flyer", "/b /shop"]
 }
 
-test "a query isn't kept if it would lead to a page that the preview retires" {
+test "a rule isn't shortened if its query picks a page that the preview retires" {
   site = read_lists(Lists {
     pages: "{five_pages}\n/shop?id=5",
     redirects: "/ad /sale?id=5\n/sale /shop",
@@ -222,7 +222,7 @@ test "a query isn't kept if it would lead to a page that the preview retires" {
 
   var plan = Plan()
   plan["/shop?id=5"] = none
-  expect cleaned_lines(retire(site, plan)) == ["/ad /shop", "/sale /shop"]
+  expect cleaned_lines(retire(site, plan)) == ["/ad /sale?id=5", "/sale /shop"]
 }
 
 // There are only twelve of these, so a query on a chain is often one that the lists name.

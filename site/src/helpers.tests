@@ -80,6 +80,8 @@ pub fn pasted_rules(rules: [(Spelling, Spelling)]) -> Text {
 
 pub const five_pages = "https://example.org/ Home\n/shop Shop\n/b B\n/c C\n/nz NZ"
 
+pub const shop_pages = "https://example.org/ Home\n/shop Shop\n/shop?id=5 Five\n/b B"
+
 // The cleaned list, with spaces for its tabs and without the status 301.
 pub fn cleaned_lines(site: Website, is_sorted: Bool = false) -> List<Text> {
   text = cleaned.write(site, :plain, is_sorted)

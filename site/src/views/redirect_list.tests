@@ -1,4 +1,5 @@
 import test_tabs { BrowserTab, css }
+import ../helpers { shop_pages }
 import ./steps { open_news, open_with }
 
 with test_tabs
@@ -192,4 +193,70 @@ test "whatever pages are listed, the cleaned list is there" {
       expect lines_in(tab) == ["/a /d 301", "/b/* /d 301"]
     }
   }
+}
+
+const query_flag = "Not shortened: its query picks the page"
+
+fn open_shop(redirects: Str) -> BrowserTab {
+  tab = open_with(shop_pages, redirects: redirects.replace(", ", "\n"))
+  tab.click("Redirects")
+  tab
+}
+
+test "a rule whose query picks the page isn't shortened through a move to https" {
+  tab = open_shop(
+    "/old http://example.org/shop?id=5, http://example.org/* https://example.org/:splat"
+  )
+  expect lines_in(tab) == [
+    "/old http://example.org/shop?id=5 301",
+    "http://example.org/* https://example.org/:splat 301",
+  ]
+  expect rows_in(tab)[0] == "/old||http://example.org/shop {query_flag}|1"
+  expect tab.texts(css(".intro p")) == [
+    "Each rule now gets to its final destination in one hop, unless it's flagged. 0 chains shortened, and 0 looping rules left out.",
+  ]
+}
+
+test "each rule that leads to such a query stays as it is, and the rest are shortened" {
+  tab = open_shop("/older /ad, /ad /sale?id=5 302, /sale /x, /x /shop, /flyer /sale?id=6")
+  expect lines_in(tab) == [
+    "/older /ad 301",
+    "/ad /sale?id=5 302",
+    "/sale /shop 301",
+    "/x /shop 301",
+    "/flyer /shop?id=6 301",
+  ]
+  expect rows_in(tab) == [
+    "/older||/ad {query_flag}|1",
+    "/ad||/sale {query_flag}|1",
+    "/sale|/x|/shop|2",
+    "/x||/shop|1",
+    "/flyer|/sale, /x|/shop|3",
+  ]
+}
+
+test "a rule whose query picks an old address isn't shortened" {
+  tab = open_shop("/ad /sale?id=7, /sale /shop, /shop?id=7 /b")
+  expect lines_in(tab) == ["/ad /sale?id=7 301", "/sale /shop 301", "/shop?id=7 /b 301"]
+  expect rows_in(tab) == ["/ad||/sale {query_flag}|1", "/sale||/shop|1", "/shop?id=7||/b|1"]
+}
+
+test "a pattern whose query picks the page isn't shortened, and has just that flag" {
+  tab = open_shop("/p/* /q/:splat 308, /q/* /sale?id=5#top, /sale /shop#end 302")
+  expect lines_in(tab) == ["/p/* /q/:splat 308", "/q/* /sale?id=5#top 301", "/sale /shop#end 302"]
+  expect rows_in(tab)
+    == ["/p/*||/q/:splat {query_flag}|1", "/q/*||/sale {query_flag}|1", "/sale||/shop|1"]
+}
+
+test "a query that picks the page by way of the preview's forward is kept too" {
+  tab = open_shop("/flyer /b?id=5")
+  tab.click("Retire")
+  tab.click("Retire or keep B")
+  tab.type("Forward B to", "Shop")
+  tab.press("enter")
+  tab.click("Redirects")
+  expect lines_in(tab) == ["/flyer /b?id=5 301"] and rows_in(tab) == ["/flyer||/b|1"]
+  tab.click("Add the forwards from the retirement preview")
+  expect lines_in(tab) == ["/flyer /b?id=5 301", "/b /shop 301"]
+  expect rows_in(tab) == ["/flyer||/b {query_flag}|1", "/b||/shop|1"]
 }
