@@ -10,15 +10,6 @@ pub table Format | label: Str   | file_name: Str {
   csv            | "CSV"        | "redirects.csv"
 }
 
-// Whether a rule's query would take its visitors to another page, or to an old address.
-spec fn leads_elsewhere(site: Website, rule: Rule) -> Bool {
-  any other: Address {
-    (site.pages.has(other) or site.retired.has(other) or site.rules.has(other))
-      and other != rule.to
-      and other.bytes == rule.to.bytes + rule.query.bytes
-  }
-}
-
 // A new address is written whole if its rule is for another host.
 spec fn new_address(site: Website, from: Address, rule: Rule) -> [u8] {
   to = match rule.splat {
@@ -27,12 +18,7 @@ spec fn new_address(site: Website, from: Address, rule: Rule) -> [u8] {
     some(splat) => splat.pasted_folder.bytes + splat.mark.bytes
   }
 
-  address = if leads_elsewhere(site, rule) {
-    to + rule.fragment.bytes
-  } else {
-    to + rule.query.bytes + rule.fragment.bytes
-  }
-
+  address = to + rule.query.bytes + rule.fragment.bytes
   if from.starts_with("/") or not to.starts_with("/") {
     address
   } else {

@@ -237,7 +237,12 @@ fn expected_target(targets: Map<Text, Text>, named: [Text], from: Text) -> Text?
   var here = from, query = ""
   for _ in 0..20 {
     target = targets.get(here) else {
-      return if here.has('?') or named.has(here + query) { here } else { here + query }
+      if here.has('?') { return here }
+      return if not query.is_empty() and named.has(here + query) {
+        targets[from]
+      } else {
+        here + query
+      }
     }
 
     if here.has('?') { query = "" }
@@ -249,7 +254,7 @@ fn expected_target(targets: Map<Text, Text>, named: [Text], from: Text) -> Text?
   none
 }
 
-test "a query goes as far as it can without leading elsewhere, whatever is listed or retired" (
+test "a rule is shortened unless its query picks the page, whatever is listed or retired" (
   pages: List<Queried>,
   hops: [Queried?; 4],
   others: List<(Queried, Queried)>,
@@ -291,6 +296,63 @@ test "a query goes as far as it can without leading elsewhere, whatever is liste
   pasted_back = read_lists(Lists { ..lists, redirects: write(planned, :plain) }).site
   expect cleaned_lines(pasted_back) == expected
   expect pasted_back.rules.all((_, rule) => not pasted_back.rules.has(rule.to))
+}
+
+// The first four are always forwarded. The lists only name the last two with a query, since one
+// that's passed on isn't followed partway along a chain.
+data Stop { path: Place, query: Choice }
+
+fn Stop.text(self) -> Text {
+  ["/a", "/b", "/s/a", "http://example.org/p", "/p", "/q"][@path] + ["", "?x", "?y"][@query]
+}
+
+// Where a server that passes queries on sends a visitor. It shares no code with the page.
+fn served(lines: [Text], typed: Str) -> Text? {
+  var here = Text(typed)
+  for _ in 0..20 {
+    (path, query) = here.cut('?')
+    line = lines.first_where(line => {
+      from = line.cut(' ').0
+      from == here
+        or from == path
+        or (from.ends_with("*") and path.starts_with(from.trim_suffix("*")))
+    }) else return here
+
+    (from, some(to)) = line.cut(' ') else panic("a line has two addresses")
+    passed_on = if query is some(text) and from != here and not to.has('?') {
+      "?{text}"
+    } else {
+      ""
+    }
+
+    rest = if from.ends_with("*") { path[from.size - 1..] } else { "" }
+    here = to.replace("https://example.org", "").replace("*", rest) + passed_on
+  }
+
+  none
+}
+
+test "a server that passes queries on ends at the same address by either list" (
+  hops: [Stop; 3],
+  rules_with_queries: [Stop?; 2],
+) {
+  var pasted: List<Text> = [
+    "/a {hops[0].text()}",
+    "/b {hops[1].text()}",
+    "/s/* {hops[2].text()}",
+    "/t/* /s/*",
+    "http://example.org/* https://example.org/*",
+  ]
+
+  for at, rule in rules_with_queries {
+    if rule is some(to) { pasted.push("{["/p?y", "/q?x"][at]} {to.text()}") }
+  }
+
+  lists = Lists { pages: "https://example.org/\n/p\n/p?x", redirects: pasted.join("\n") }
+  cleaned = cleaned_lines(read_lists(lists).site)
+  for typed in ["/a", "/b", "/s/c", "/t/c", "/p?y", "/q?x", "/a?x"] {
+    if served(pasted, typed) is some(end) { expect served(cleaned, typed) == end }
+  }
 }
 
 test "a query is passed on to a missing page or another site, but never joined to another" {
