@@ -38,9 +38,15 @@ An old address that ends in `/*`, with no query, is a pattern. It matches every 
 - The first rule that matches wins, and a rule that one earlier pattern wholly covers is skipped with a note. A pattern wins over a page, and the note on that page or its links names the pattern.
 - Every screen follows patterns, and the search finds any address that one matches. Counts and lists of redirects have each pattern once.
 - A visitor whom patterns forward more than 20 times is in a loop. Exact hops don't count. A pattern is reported as a loop if a made-up address under it would loop.
-- The cleaned list keeps the pasted order, unless you sort it. An exact rule is shortened all the way. A pattern stays one rule, with its own `*` or `:splat`, and is shortened as far as all of its addresses take the same hops. If some would then be forwarded again, it's flagged "May take more hops".
+- The cleaned list keeps the pasted order, unless you sort it. An exact rule is shortened all the way, unless its query picks the page. A pattern stays one rule, with its own `*` or `:splat`, and is shortened as far as all of its addresses take the same hops. If some would then be forwarded again, it's flagged "May take more hops".
 - A looping pattern is left out if all of its addresses loop, even those that an earlier rule takes. Otherwise it stays as written, flagged.
 - An unflagged pattern is a redirect to nothing if its cleaned new address is on your site and matches no page. The preview reports one that would become so.
+
+### Queries
+
+A shortened rule keeps the last query on its chain. But if the lists name the final address with that query, as a page or an old address, the rule isn't shortened at all. It keeps its own new address, query, fragment and status, and is flagged "Not shortened: its query picks the page". So with the page `/shop?id=5`, `/ad /sale?id=5` stays as it is beside `/sale /shop`.
+
+That goes for a pattern too, which then has just this flag, and with the preview's forwards, where a retired page still counts as named. As for any flagged rule, its row in the table of chains goes only as far as the cleaned rule does. Whether it leads to nothing still goes by where its chain ends without the query.
 
 ### Sections
 
@@ -61,10 +67,11 @@ Typing `/news/*` in "Find a page to retire" offers the listed pages that it matc
 These are proved for any set of pages, links and redirects, patterns included, in the files of site/src that are named.
 
 - **Click depth is the fewest working links from home, and redirects add no clicks.** A page's route works, and no route is shorter (depth.stet, survey.stet).
-- **Shortening a chain never changes its final destination.** That holds for every address that doesn't loop, even one that no list mentions, but see the gap about queries below. Each cleaned rule gets there in one hop, unless it's a flagged pattern. Only rules that loop are left out. A looping rule that stays is a pattern, and is unchanged (redirects.stet).
+- **Shortening a chain never changes its final destination.** That holds for every address that doesn't loop, even one that no list mentions, but see the gap about queries below. Each cleaned rule gets there in one hop, unless it's flagged. Only rules that loop are left out. A looping rule that stays is a pattern, and is unchanged (redirects.stet, cleaned.stet).
 - **A looping redirect is reported, and never counts as a working link.** Nothing else is reported as a loop. More than 20 hops by patterns count as a loop. A link that loops is always among the broken links, and never among those that get there (findings.stet, website.stet).
 - A shortened rule is permanent just when every hop that it replaces was, and sends a posted form on (307 or 308) just when every one did. If they agree on a status, it has that one (redirects.stet).
-- A shortened rule has the last fragment and the last query that those hops give. It drops the query if a later hop's old address names it, or if the lists name the final address with that query as another page or an old address, even a page that the preview retires. The cleaned list has a row for each rule, with its addresses, query, fragment and status (redirects.stet, cleaned.stet, retirement.stet).
+- A shortened rule has the last fragment and the last query that those hops give. It drops the query only if a later hop's old address names it. The cleaned list has a row for each rule, with its addresses, query, fragment and status (redirects.stet, cleaned.stet).
+- **Shortening never drops a query that picks the page or old address where its chain ends,** even a page that the preview retires. An exact rule with such a query stays just as it was, and every other is shortened all the way (redirects.stet, website.stet, retirement.stet).
 - **The sorted list has the same rows as the unsorted one, each once, and two lists with the same rows come out the same.** Paths come before whole URLs. No rule is below a `/*` pattern that matches its old address. That doesn't cover a server's other wildcards, so `/blog/:slug`, or Apache's `/blog`, can be sorted above `/blog/team` and take its visitors (sorting.stet).
 - The unreachable pages are just those with no route, and the dead ends are just those with no working link to another page. Neither list has a page twice (findings.stet).
 - The broken links are just those that loop, or end at an address on the site that has no page. The redirects to nothing are just the exact rules that end at such an address, and the patterns whose cleaned new address is on the site and matches no page. The links to old addresses are just the forwarded ones that aren't broken (findings.stet).
@@ -77,7 +84,7 @@ These are proved for any set of pages, links and redirects, patterns included, i
 The proofs stop here:
 
 - They begin once the text has been read, and end at the values that the screens are given. Reading is what forgives `http` and `www`, and decides whether a query is part of an address.
-- **They don't follow a query that a server passes on.** So if a query picks the page, a depth or a cleaned rule can be wrong. With `/old /store?id=5` and `/store /shop`, such a server ends at `/shop?id=5`. If that's a listed page, `/old` is still cleaned to `/shop`. The same happens through a pattern, even one from `http` to `https`.
+- **They don't follow a query that a server passes on.** So if a query picks the page, a depth, a problem or a preview can be wrong, and so can a cleaned rule if it picks a hop partway along. Limits has examples.
 - They take every path to be on your own site. If the lists don't name your site, a cleaned rule from another host ends in a bare path, which a browser looks for on that host.
 - A pattern that's flagged "May take more hops" is never a redirect to nothing, today or in a preview, even if all of its pages have gone. The claims take the flag and the cleaned rule from the code. Nor is a pattern reported when only some of its pages go.
 - They're about the answers that are given, and don't rule out a panic. Following a redirect is proved to finish, and so are the search for routes and the one behind "would strand".
@@ -91,7 +98,8 @@ These are only tested:
 - That a pattern is shortened as far as it can be, isn't flagged without cause, and is left out if all of its addresses loop. That one which sends everyone to a retired page on another host counts as broken.
 - Reading and writing patterns. On generated lists, a model of a server, in which the first rule that matches wins, sends each address to the same place as the page does, by the pasted list and by the cleaned one.
 - Reading the pasted text. Generated lists give the site and titles that they were written from, whether they're split by spaces, tabs or commas, and a remark after a link or a rule doesn't change it. Apart from those that are passed over, as said below, each line adds to the site, repeats a link, or has a note that it was skipped. A rule with a condition always has one, and changes nothing about the site or the cleaned list. An address leads to the same place from a link as from a redirect, and a loop is a loop however its hops spell the site's name. The spellings of an address that are given below are read as one, and pages on your subdomains or on unrelated hosts don't change which site is yours.
-- Joining the cleaned list's cells into plain text or CSV. A model of a browser, and of a server that passes queries on, gets the same address, query, fragment, caching and form from the written list as from the pasted one. A destination's query and fragment come out as they were pasted, apart from what has to be escaped. Two queries are never joined. Pasted back in, each rule ends where it did. Apart from flagged patterns, the list has no loop or chain, and cleans to itself.
+- Joining the cleaned list's cells into plain text or CSV. A model of a browser, and of a server that passes queries on, gets the same address, query, fragment, caching and form from the written list as from the pasted one. A destination's query and fragment come out as they were pasted, apart from what has to be escaped. Two queries are never joined. Pasted back in, each rule ends where it did. Apart from flagged rules, the list has no loop or chain, and cleans to itself.
+- Which of the two flags a rule gets, and that a pattern whose query picks the page isn't shortened partway. That a server which passes queries on ends at the same page by either list, on generated chains through patterns and from `http` to `https`.
 - The rest of the order from A to Z: capitals, numbers, punctuation and ties. It's compared with a plain model on generated addresses. A model of a server takes each address by the same line whether or not the list is sorted.
 - How looping addresses and menu links are grouped, and so the number of loops. The order of the unsorted list, and the pages that are suggested for retiring.
 - That Problems shows every looping rule, on generated lists with any pages or none, and that Redirects then has the cleaned list.
@@ -130,7 +138,8 @@ No rule relies on a check at run time.
 
 - The pattern `/*` doesn't match a path on your site that begins with two slashes, so no other pattern is shortened through it. A rule for such a path is written whole, so it's sorted below `/*`.
 - Any other `*` in an old address is read as part of it, with a note. So is `/blog/:slug`, with none.
-- A query that's passed on doesn't change which hops are followed. With `/ad /sale?id=5`, `/sale /shop` and `/shop?id=5 /c`, a server would end at `/c`, but `/ad` is cleaned to `/shop`. Likewise `/blog/* /news/*` takes `/blog/a?p=2` to `/news/a`, even if `/news/a?p=2` is listed. A page such as `/shop?ids=1,2` only holds a query back if it was read whole, so give it a tab or quotes.
+- A query that's passed on changes no depth, problem or preview. With `/ad /sale?id=5` and `/sale /shop`, a link to `/ad` counts as one to `/shop`, even if `/shop?id=5` is listed, which may then be called unreachable. The same happens through a pattern, even one from `http` to `https`.
+- Nor does such a query change which hops are skipped, unless it picks the last. With `/p /q?a=1`, `/q /r`, `/r /shop` and `/r?a=1 /c`, a server would end at `/c`, but `/p` is cleaned to `/shop?a=1`. And once `/x /item?id=7` and `/item?id=7 /shop` are cleaned to `/x /shop`, a visitor's own query gets through to `/shop`. A page such as `/shop?ids=1,2` only keeps a rule from being shortened if it was read whole, so give it a tab or quotes.
 - A link or a redirect with no tabs is split at its commas if the first comes before any space, and a path or a whole URL begins straight after it. So `/a,/b /c` is a rule from `/a` to `/b /c`, with no note, and an address such as `/a,/b` needs tabs or quotes. If anything else follows that comma, a remark can still be taken for the destination, as in `/a,b.html,301,was /c`.
 - These are skipped with a note: a relative link such as `about.html`, a host with accents, quotes in an Apache rule, and a comment after a rule with no status. Semicolons don't split a line, and a CSV cell can't have a line break.
 - The map draws up to 16 pages in a column, favoring those that concern the page you're on, and says how many it left out. On a phone it needs zooming.

@@ -20,14 +20,15 @@ views/redirect_list.stet: views/redirect_list.tests
   @source.rule_landing(row.from) ~> workspace.today.site.rule_landing(row.from)
   @source.rule_landing(row.from) ~> some(@source.landing(row.from))
   to: cleaned.spelled(rule) ~> to: rule.to
-  if @flagged.has(row.from) ~> if is_pattern(row.from)
+  {flag.label} ~> {if flag == :more_hops { flag.label } else { "" }}
+  cleaned.flags(@source, @shortcuts) ~> cleaned.flags(@source, if @wants_plan { Map() } else { @shortcuts })
   cleaned.write(@source, ~> cleaned.write(workspace.today.site,
   var is_sorted = false ~> var is_sorted = true
   @format, @is_sorted) ~> @format, @is_sorted and @format == :plain)
   @format, @is_sorted) ~> @format, @is_sorted and not @wants_plan)
   File([@text], ~> File([cleaned.write(@source, @format)],
   Journey(@source, from) ~> Journey(workspace.today.site, from)
-  shorten(@source.rules) ~> shorten(preview.planned.site.rules)
+  cleaned_rules(@source) ~> cleaned_rules(preview.planned.site)
   @wants_plan and @can_use_plan ~> @can_use_plan
   @wants_plan and @can_use_plan ~> @wants_plan
   preview.plan.any((_, heir) => heir is not none) ~> not preview.plan.is_empty()

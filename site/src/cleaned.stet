@@ -1,13 +1,41 @@
 // Writes out the cleaned list of redirects.
 import csv
 import ./patterns { folder_of }
-import ./redirects { Address, Rule, Rules, shorten }
+import ./redirects { Address, Rule, Rules, may_take_more_hops, query_picks_page, shortcut, shorten }
 import ./sorting { a_to_z }
 import ./website { Website }
 
 pub table Format | label: Str   | file_name: Str {
   plain          | "Plain text" | "redirects.txt"
   csv            | "CSV"        | "redirects.csv"
+}
+
+// Why a cleaned rule's visitors may be forwarded again.
+pub table Flag     | label: Str {
+  more_hops        | "May take more hops"
+  query_picks_page | "Not shortened: its query picks the page"
+}
+
+pub fn cleaned_rules(site: Website) -> Rules { shorten(site.rules, site.listed_pages()) }
+
+pub fn flags(site: Website, cleaned: Rules) -> Map<Address, Flag> {
+  require every from, _ in cleaned { site.rules.has(from) }
+
+  // Each rule that isn't flagged takes one hop.
+  claim every from, rule in cleaned {
+    result.has(from) or redirects.is_last_hop(cleaned, from, rule)
+  }
+
+  pages = site.listed_pages()
+  var found = Map<Address, Flag>()
+  for from, rule in cleaned {
+    if not may_take_more_hops(site.rules, rule) { continue }
+    is_held_back =
+      shortcut(site.rules, from) is some(whole) and query_picks_page(site.rules, pages, whole)
+    found[from] = if is_held_back { :query_picks_page } else { :more_hops }
+  }
+
+  found
 }
 
 // A new address is written whole if its rule is for another host.
@@ -52,9 +80,9 @@ pub fn write(site: Website, format: Format, is_sorted: Bool = false) -> Text {
 }
 
 fn cleaned_rows(site: Website) -> List<List<Text>> {
-  claim are_rows(result, site, shorten(site.rules))
+  claim are_rows(result, site, cleaned_rules(site))
 
-  shorten(site.rules).map((from, rule) => cells(site, from, rule))
+  cleaned_rules(site).map((from, rule) => cells(site, from, rule))
 }
 
 fn cells(site: Website, from: Address, rule: Rule) -> List<Text> {
@@ -62,10 +90,7 @@ fn cells(site: Website, from: Address, rule: Rule) -> List<Text> {
 
   // In a rule for another host, a bare path would leave the visitor on that host.
   host = if to.starts_with("/") and not from.starts_with("/") { site.origin } else { "" }
-
-  // A query from an earlier hop may make the address of another page, or an old address.
-  query = if site.is_listed(rule.to + rule.query) { "" } else { rule.query }
-  [from, "{host}{to}{query}{rule.fragment}", "{rule.status.code}"]
+  [from, "{host}{to}{rule.query}{rule.fragment}", "{rule.status.code}"]
 }
 
 // A rule's new address, with a pattern's own * or :splat. It keeps http or www if the lists name

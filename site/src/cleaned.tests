@@ -2,7 +2,6 @@ import ./helpers {
   Spelling, Spot, cleaned_lines, five_pages, news_site, pasted_pages, pasted_rules,
 }
 import ./lists { Lists, read_lists }
-import ./redirects { may_take_more_hops }
 import ./retirement { Plan, retire }
 import ./website { Landing }
 
@@ -43,17 +42,29 @@ fn without_unlisted_query(landing: Landing) -> Landing {
 fn expect_to_read_back(lists: Lists, format: Format) {
   before = read_lists(lists).site
   after = read_lists(Lists { ..lists, redirects: write(before, format) }).site
+  flagged = flags(before, cleaned_rules(before))
   for from, _ in before.rules {
     if before.landing(from) == :looping {
       expect not after.rules.has(from)
     } else {
       landing = after.landing(from)
       expect [landing, without_unlisted_query(landing)].has(before.landing(from))
-      expect redirects.follow(after.rules, from).hops.size == 1
+      expect (redirects.follow(after.rules, from).hops.size == 1) == not flagged.has(from)
     }
   }
 
-  expect write(after, format) == write(before, format)
+  expect_to_clean_to_itself(before, after)
+}
+
+// A flagged rule's query may have picked a looping rule, which isn't there the second time.
+fn expect_to_clean_to_itself(before: Website, after: Website) {
+  (first, second) = (cleaned_lines(before), cleaned_lines(after))
+  flagged = flags(before, cleaned_rules(before))
+  expect second.size == first.size
+  for at, line in first {
+    may_change = flagged.has(line.cut(' ').0) and first.size < before.rules.size
+    expect second[at] == line or may_change
+  }
 }
 
 test "the written list, read back in, sends everyone to the same place in one hop" (
@@ -232,17 +243,14 @@ fn Queried.text(self) -> Text {
   ["/a", "/b", "/c", "https://shop.example/d"][@path] + ["", "?x", "?y"][@query]
 }
 
-// Where the cleaned list should send `from`, or none if it loops. It works from the lines' text.
-fn expected_target(targets: Map<Text, Text>, named: [Text], from: Text) -> Text? {
+// Where the cleaned list should send `from` and whether that's flagged, or none if it loops. It
+// works from the lines' text.
+fn expected_target(targets: Map<Text, Text>, named: [Text], from: Text) -> (Text, Bool)? {
   var here = from, query = ""
   for _ in 0..20 {
     target = targets.get(here) else {
-      if here.has('?') { return here }
-      return if not query.is_empty() and named.has(here + query) {
-        targets[from]
-      } else {
-        here + query
-      }
+      end = if here.has('?') { here } else { here + query }
+      return if end != here and named.has(end) { (targets[from], true) } else { (end, false) }
     }
 
     if here.has('?') { query = "" }
@@ -286,16 +294,21 @@ test "a rule is shortened unless its query picks the page, whatever is listed or
 
   planned = retire(site, plan)
   expected = targets.keys().filter_map(from => {
-    to = try expected_target(targets, named, from)
+    (to, _) = try expected_target(targets, named, from)
     is_back_home = to.starts_with("/") and not from.starts_with("/")
     "{from} {if is_back_home { "https://example.org" } else { "" }}{to}"
   })
 
+  held_back = targets.keys().filter(from => expected_target(targets, named, from)?.1 == true)
   expect cleaned_lines(planned) == expected
+  expect flags(planned, cleaned_rules(planned))
+    == Map.of(held_back, from => (from, Flag.query_picks_page))
 
   pasted_back = read_lists(Lists { ..lists, redirects: write(planned, :plain) }).site
-  expect cleaned_lines(pasted_back) == expected
-  expect pasted_back.rules.all((_, rule) => not pasted_back.rules.has(rule.to))
+  expect_to_clean_to_itself(planned, pasted_back)
+  expect pasted_back.rules.all(
+    (from, rule) => pasted_back.rules.has(rule.to) == held_back.has(from)
+  )
 }
 
 // The first four are always forwarded. The lists only name the last two with a query, since one
@@ -350,9 +363,20 @@ test "a server that passes queries on ends at the same address by either list" (
 
   lists = Lists { pages: "https://example.org/\n/p\n/p?x", redirects: pasted.join("\n") }
   cleaned = cleaned_lines(read_lists(lists).site)
-  for typed in ["/a", "/b", "/s/c", "/t/c", "/p?y", "/q?x", "/a?x"] {
+  for typed in ["/a", "/b", "/s/c", "/t/c", "/p?y", "/q?x"] {
     if served(pasted, typed) is some(end) { expect served(cleaned, typed) == end }
   }
+
+  // The next test shows what a rule for a query does to the visitor's own.
+  if rules_with_queries.all(rule => rule is none) and served(pasted, "/a?x") is some(end) {
+    expect served(cleaned, "/a?x") == end
+  }
+}
+
+test "a visitor's own query gets past a hop that would have used it up, as README.md warns" {
+  pasted: List<Text> = ["/x /item?id=7", "/item?id=7 /shop"]
+  expect served(pasted, "/x?id=5") == "/shop"
+  expect served(clean(["/x /item?id=7", "/item?id=7 /shop"]), "/x?id=5") == "/shop?id=5"
 }
 
 test "a query is passed on to a missing page or another site, but never joined to another" {
@@ -368,9 +392,10 @@ test "a query that's passed on doesn't change which hops are followed" {
 // The cleaned list on one line, with a ! after each rule that's flagged.
 fn clean_news(redirects: Str) -> Text {
   site = news_site(redirects)
-  flags = shorten(site.rules).map((_, rule) => may_take_more_hops(site.rules, rule))
-  lines = cleaned_lines(site)
-  List.filled_by(lines.size, i => lines[i] + if flags[i] { " !" } else { "" }).join(", ")
+  flagged = flags(site, cleaned_rules(site))
+  cleaned_lines(site)
+    .map(line => line + if flagged.get(line.cut(' ').0) == :more_hops { " !" } else { "" })
+    .join(", ")
 }
 
 test "a pattern is shortened with its own spelling, and an exact rule through patterns" {

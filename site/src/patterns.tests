@@ -1,8 +1,9 @@
+import ./cleaned { cleaned_rules }
 import ./connections { Journey }
 import ./findings { Findings }
 import ./helpers { cleaned_lines, news_lists, news_pages, news_site }
 import ./lists { Lists, read_lists }
-import ./redirects { may_take_more_hops, shorten }
+import ./redirects { may_take_more_hops }
 import ./survey { Survey }
 import ./website { Landing, Website }
 import ./addresses
@@ -200,7 +201,7 @@ test "a cleaned rule that isn't flagged takes one hop, and cleans to itself" (
   rules: [(Drawn, Drawn); 5],
 ) {
   site = site_from(lines_of(rules))
-  (kept, cleaned) = (shorten(site.rules), cleaned_lines(site))
+  (kept, cleaned) = (cleaned_rules(site), cleaned_lines(site))
   pasted_back = site_from(cleaned)
   expect kept.keys() == site.rules.keys().filter(from => kept.has(from))
   expect pasted_back.rules.keys() == kept.keys()
@@ -223,7 +224,7 @@ test "a pattern loops if a made-up address does, and is then left out or kept as
   pasted = lines_of(rules)
   site = site_from(pasted)
   (reported, kept) =
-    (Findings(Survey(site)).loops.values().flat_map(all => all), shorten(site.rules))
+    (Findings(Survey(site)).loops.values().flat_map(all => all), cleaned_rules(site))
   for from, rule in site.rules {
     is_looping = visit(pasted, from.replace("*", "made-up")) is none
     expect reported.count(other => other == from) == Int(is_looping)

@@ -246,9 +246,38 @@ pub fn follow(rules: Rules, start: Address) -> Chain {
   Chain { hops, end: none }
 }
 
+// Whether a query from an earlier hop makes a shortcut's address that of another page, or an old
+// address.
+spec fn leads_elsewhere(rules: Rules, pages: Set<Address>, shortcut: Rule) -> Bool {
+  any other: Address {
+    (pages.has(other) or rules.has(other))
+      and other != shortcut.to
+      and other.bytes == shortcut.to.bytes + shortcut.query.bytes
+  }
+}
+
+pub fn query_picks_page(rules: Rules, pages: Set<Address>, shortcut: Rule) -> Bool {
+  claim result == leads_elsewhere(rules, pages, shortcut)
+
+  address = shortcut.to + shortcut.query
+  not shortcut.query.is_empty() and (pages.has(address) or rules.has(address))
+}
+
+// Whether a rule has been shortened, or else left as it was because its query picks the page.
+spec fn is_cleaned(rules: Rules, pages: Set<Address>, start: Address, cleaned: Rule) -> Bool {
+  opaque
+  any whole: Rule {
+    is_shortcut(rules, start, whole)
+      and (is_pattern(start) or is_last_hop(rules, start, whole))
+      and rules.has(start)
+      and cleaned == if leads_elsewhere(rules, pages, whole) { rules[start] } else { whole }
+  }
+}
+
 // Points each rule as far along its chain as all of its visitors go together, which for an exact
-// rule is its final destination. A rule is left out if all of its visitors loop.
-pub fn shorten(rules: Rules) -> Rules {
+// rule is its final destination. A rule is left out if all of its visitors loop. One whose query
+// picks the page stays as it is, since only the server knows whether that's passed on.
+pub fn shorten(rules: Rules, pages: Set<Address>) -> Rules {
   // Nobody who used to arrive somewhere now arrives anywhere else.
   claim every start: Address {
     every end: Address {
@@ -267,19 +296,17 @@ pub fn shorten(rules: Rules) -> Rules {
     }
   }
 
-  claim every start, rule in result { is_pattern(start) or is_last_hop(result, start, rule) }
-  claim every start, rule in result { is_shortcut(rules, start, rule) }
+  claim every start, rule in result { is_cleaned(rules, pages, start, rule) }
 
   doomed = doomed_rules(rules)
   var shortened = Rules()
   for start, rule in rules {
-    // Each rule so far is a safe shortcut, or else is a looping pattern as it was written.
+    // Each rule so far is a safe shortcut, or else is as it was written.
     invariant every from, cleaned in shortened {
       rules.has(from)
         and not doomed.has(from)
         and is_safe(rules, from, cleaned)
-        and is_shortcut(rules, from, cleaned)
-        and (is_pattern(from) or is_last_hop(rules, from, cleaned))
+        and is_cleaned(rules, pages, from, cleaned)
         and (not loops(rules, from) or cleaned == rules[from])
     }
 
@@ -287,7 +314,9 @@ pub fn shorten(rules: Rules) -> Rules {
     invariant every from, _ in rules { _rest.has(from) or shortened.has(from) or doomed.has(from) }
 
     proof is_safe_as_written(rules, start)
-    if not doomed.has(start) { shortened[start] = shortcut(rules, start) else rule }
+    if doomed.has(start) { continue }
+    whole = shortcut(rules, start) else rule
+    shortened[start] = if query_picks_page(rules, pages, whole) { rule } else { whole }
   }
 
   prove every start: Address {
@@ -348,7 +377,7 @@ pub spec fn still_arrives(
   }
 }
 
-// The cleaned rule for an old address or a pattern, or none if it loops.
+// The rule that skips an old address's or a pattern's hops, or none if it loops.
 pub fn shortcut(rules: Rules, start: Address) -> Rule? {
   require rules.has(start)
   claim (result is none) == loops(rules, start)

@@ -37,9 +37,11 @@ pub fn Website.pages_under(self, pattern: Str) -> List<Address> {
   @pages.keys().filter(page => matches(pattern, page))
 }
 
-// Whether the lists have this very address, which in a preview may be a page that has gone.
-pub fn Website.is_listed(self, address: Str) -> Bool {
-  @pages.has(address) or @rules.has(address) or @retired.has(address)
+// In a preview, these include the pages that have gone.
+pub fn Website.listed_pages(self) -> Set<Address> {
+  claim every page: Address { result.has(page) == (@pages.has(page) or @retired.has(page)) }
+
+  Set.of(@pages.keys() + @retired.keys())
 }
 
 // Where a link or a redirect points. It's forgiven its query, http or www, unless the lists name it

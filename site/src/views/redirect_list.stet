@@ -6,9 +6,8 @@ import extra/code_view
 import extra/data_table { DataTable }
 import ../cleaned { Format }
 import ../connections { Journey }
-import ../patterns { is_pattern }
 import ../preview
-import ../redirects { Rule, may_take_more_hops, shorten }
+import ../redirects { Rule }
 import ../website { Website }
 import ../workspace
 import ./parts { LandingBadge }
@@ -28,13 +27,9 @@ live source: Website = if @wants_plan and @can_use_plan {
   workspace.today.site
 }
 
-live shortcuts = shorten(@source.rules)
+live shortcuts = cleaned.cleaned_rules(@source)
 live rows = @source.rules.map((from, _) => row_for(Journey(@source, from), @shortcuts.get(from)))
-
-live flagged = Set.of(
-  @shortcuts.keys()
-    .filter(from => is_pattern(from) and may_take_more_hops(@source.rules, @shortcuts[from]))
-)
+live flags = cleaned.flags(@source, @shortcuts)
 
 fn row_for(journey: Journey, shortcut: Rule?) -> Row {
   rule = shortcut else return Row { from: journey.start, skipped: "", to: "", hops: none }
@@ -56,7 +51,7 @@ pub view RedirectList() {
       <h2>"Cleaned redirects"</h2>
       <p>
         "Each rule now gets to its final destination in one hop"
-        if @flagged.is_empty() { ". " } else { ", unless it's flagged. " }
+        if @flags.is_empty() { ". " } else { ", unless it's flagged. " }
         <span id="changes">
           "{@shortened.with_noun("chain", "chains")} shortened, and {@looping.with_noun("looping rule", "looping rules")} left out."
         </span>
@@ -98,7 +93,7 @@ view Destination(row: Row) {
   <span>
     "{row.to} "
     if @source.rule_landing(row.from) is some(landing) { <LandingBadge landing={landing}/> }
-    if @flagged.has(row.from) { " " <span class="badge warning">"May take more hops"</span> }
+    if @flags.get(row.from) is some(flag) { " " <span class="badge warning">{flag.label}</span> }
   </span>
 }
 

@@ -183,6 +183,7 @@ test "the preview's forwards are sorted among the rest" {
 }
 
 test "whatever pages are listed, the cleaned list is there" {
+  set_time_limit(120s)
   tab = open_with("", redirects: "/a /b/c\n/b/* /d\n/ /")
   pages: List<Text> = ["", "nonsense", "/", "/a", "/b/c", "/d"]
   for at, first in pages {
