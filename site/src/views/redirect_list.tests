@@ -261,3 +261,45 @@ test "a query that picks the page by way of the preview's forward is kept too" {
   expect lines_in(tab) == ["/flyer /b?id=5 301", "/b /shop 301"]
   expect rows_in(tab) == ["/flyer||/b {query_flag}|1", "/b||/shop|1"]
 }
+
+fn warnings_in(tab: BrowserTab) -> List<Text> { tab.texts(css(".panel .alert")) }
+
+fn host_warning(from: Str) -> Text {
+  "After the rule for {from}, a browser would look on the wrong host, since your lists don't "
+    + "name your site. Write your first page as a whole URL."
+}
+
+const about_twice = "/about About\nhttps://shop.example.org/about Shop info"
+
+fn name_the_site(tab: BrowserTab) {
+  tab.click("Your lists")
+  tab.type("List of pages", "https://example.org/ Home\n{about_twice}")
+  tab.click("Redirects")
+}
+
+test "a preview's forward from another host is warned of, until the site is named" {
+  tab = open_with("/ Home\n{about_twice}")
+  tab.click("Retire")
+  tab.click("Retire or keep Shop info")
+  tab.type("Forward Shop info to", "About")
+  tab.press("enter")
+  tab.click("Redirects")
+  expect warnings_in(tab) == []
+  tab.click("Add the forwards from the retirement preview")
+  expect lines_in(tab) == ["https://shop.example.org/about /about 301"]
+  expect warnings_in(tab) == [host_warning("https://shop.example.org/about")]
+  name_the_site(tab)
+  expect lines_in(tab) == ["https://shop.example.org/about https://example.org/about 301"]
+  expect warnings_in(tab) == []
+}
+
+test "a new address that begins with two slashes is warned of, until the site is named" {
+  tab = open_with("/ Home\n{about_twice}", redirects: "/en/* /*\n/x /en//about\n/a /en//b")
+  tab.click("Redirects")
+  expect lines_in(tab) == ["/en/* /* 301", "/x //about 301", "/a //b 301"]
+  expect warnings_in(tab) == [host_warning("/x")]
+  tab.click("Sort A to Z")
+  expect warnings_in(tab) == [host_warning("/x")]
+  name_the_site(tab)
+  expect lines_in(tab)[2] == "/x https://example.org//about 301" and warnings_in(tab) == []
+}
