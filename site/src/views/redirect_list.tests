@@ -1,5 +1,7 @@
-import test_tabs { BrowserTab, css }
+import json
+import test_tabs { BrowserTab, css, open_tab }
 import ../helpers { shop_pages }
+import ../lists { Lists }
 import ./steps { open_news, open_with }
 
 with test_tabs
@@ -302,4 +304,26 @@ test "a new address that begins with two slashes is warned of, until the site is
   expect warnings_in(tab) == [host_warning("/x")]
   name_the_site(tab)
   expect lines_in(tab)[2] == "/x https://example.org//about 301" and warnings_in(tab) == []
+}
+
+// The host that a browser on `current` asks for an address.
+fn host_for(address: Str, current: Str) -> Text {
+  if address.starts_with("/") and not address.starts_with("//") { return current }
+  (address.cut_text("//").1 else panic("it has a host")).cut('/').0
+}
+
+test "there's a warning just when a browser would look on another host than was meant" {
+  set_time_limit(120s)
+  home = each("/", "https://example.org/")
+  tab = open_tab("/?view=redirects")
+  for from in ["/x", "/x/*", "https://shop.example/x", "http://www.example.org/x/*"] {
+    for to in ["/a", "/en/a", "/en//a", "/en//*", "/away", "https://example.org//a"] {
+      redirects = "{from} {to}\n/en/* /*\n/away https://cdn.example/a"
+      tab.store(:local, "lists", json.encode(Lists { pages: home, redirects }))
+      written = lines_in(tab)[0].split(' ').list()[1]
+      asked = host_for(written, host_for(from, "example.org"))
+      meant = if to == "/away" { "cdn.example" } else { "example.org" }
+      expect warnings_in(tab).has(host_warning(from)) == (asked != meant)
+    }
+  }
 }
