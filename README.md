@@ -85,7 +85,7 @@ The proofs stop here:
 
 - They begin once the text has been read, and end at the values that the screens are given. Reading is what forgives `http` and `www`, and decides whether a query is part of an address.
 - **They don't follow a query that a server passes on.** So if a query picks the page, a depth, a problem or a preview can be wrong, and so can a cleaned rule if it picks a hop partway along. Limits has examples.
-- They take every path to be on your own site. If the lists don't name your site, a cleaned rule from another host ends in a bare path, which a browser looks for on that host.
+- They take every path to be on your own site. If the lists don't name your site, a browser may look for one on another host, and the warning about that is only tested.
 - A pattern that's flagged "May take more hops" is never a redirect to nothing, today or in a preview, even if all of its pages have gone. The claims take the flag and the cleaned rule from the code. Nor is a pattern reported when only some of its pages go.
 - They're about the answers that are given, and don't rule out a panic. Following a redirect is proved to finish, and so are the search for routes and the one behind "would strand".
 - The claims share three things with the code: whether a whole URL is on your site, which statuses are permanent or send a form on, and whether a pattern matches an address. It's proved that a path is never taken for another site's.
@@ -127,6 +127,7 @@ No rule relies on a check at run time.
 - A link, or a redirect's new address, is forgiven `http` or `www`: it means your site's own address, unless the lists name it just as written, as a page or as an old address. The cleaned list writes it as any other on the site, with its query and fragment. Old addresses are read as written. Any other host, even a subdomain, is another site.
 - The site is the one that the first page is on, however many pages other hosts have. But if that's a subdomain, as in a sorted list, and its main domain has more of the pages, it's the main domain. If the first page is a path, the links name the site when most of the pages that they're on are written whole there, and listed as paths.
 - Paths and whole URLs can be mixed. If the lists don't say which site they're on, whole URLs in links and redirects count as another site's. To name your own, write the first page as a whole URL. A note says so on the first line of each list where such a URL's path is an old address, or a listed page other than `/`, and on the first page if most of the pages are on one such host.
+- If the lists don't name your site, a cleaned rule may go from a whole URL to a path, or to one that begins with two slashes, and a browser would look on the wrong host. The list stays as it is, under a warning that names the first such rule in the pasted order, and says to write your first page as a whole URL.
 - Each of these gets one note, on the first line of each list that it concerns. A link or a rule that's skipped doesn't count.
   - Apache's `Redirect` is a rule for one address, here and in the cleaned list, though Apache also forwards everything under it.
   - A path means your own site, even in a rule or a link from another host. A whole URL would stay on that host. Your own site with `http` or `www` isn't another host.

@@ -33,6 +33,7 @@ views/redirect_list.stet: views/redirect_list.tests
   @wants_plan and @can_use_plan ~> @wants_plan
   preview.plan.any((_, heir) => heir is not none) ~> not preview.plan.is_empty()
   row => row.hops is none ~> row => row.hops == 2
+  first_on_wrong_host(@source, @shortcuts) ~> first_on_wrong_host(@source, @source.rules)
   note.list == :redirects ~> note.line > 0
 
 views/impact_report.stet: views/retire.tests

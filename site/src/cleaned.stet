@@ -99,3 +99,13 @@ pub fn spelled(rule: Rule) -> Text {
   splat = rule.splat else return rule.to
   "{if splat.named.is_empty() { folder_of(rule.to) } else { splat.pasted_folder }}{splat.mark}"
 }
+
+// The first cleaned rule whose new address is a path that a browser wouldn't look for on the site.
+// It would stay on the rule's own host, or take what follows two slashes for another.
+pub fn first_on_wrong_host(site: Website, cleaned: Rules) -> Address? {
+  if not site.origin.is_empty() { return none }
+  cleaned.keys().first_where(from => {
+    to = spelled(cleaned[from])
+    to.starts_with("//") or (to.starts_with("/") and not from.starts_with("/"))
+  })
+}

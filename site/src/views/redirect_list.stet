@@ -99,6 +99,7 @@ view Destination(row: Row) {
 
 view Output() {
   live text = cleaned.write(@source, @format, @is_sorted)
+  live on_wrong_host = cleaned.first_on_wrong_host(@source, @shortcuts)
 
   <section class="panel" aria-label="The cleaned list">
     <div class="row">
@@ -117,6 +118,15 @@ view Output() {
     if workspace.notes.any(note => note.list == :redirects) {
       <p class="alert warning">
         "Check the notes on your list of redirects first. A line that was skipped isn't in this list."
+      </p>
+    }
+    if @on_wrong_host is some(from) {
+      <p class="alert danger">
+        <span>
+          "After the rule for " <code>{from}</code>
+          ", a browser would look on the wrong host, since your lists don't name your site. "
+          "Write your first page as a whole URL."
+        </span>
       </p>
     }
     <code_view.Code text={@text} title={@format.file_name} line_numbers={false}/>
