@@ -327,3 +327,48 @@ test "there's a warning just when a browser would look on another host than was 
     }
   }
 }
+
+fn order_warning(from: Str) -> Text {
+  "Your server may need the pasted order, because of the rule for {from}. "
+    + "In this order, one rule may take another's visitors."
+}
+
+fn order_warnings_in(tab: BrowserTab) -> List<Text> {
+  warnings_in(tab).filter(warning => warning.contains("order"))
+}
+
+test "a sorted list is warned of if a server may need the pasted order" {
+  (redirects, named) = each(
+    ("/blog/team /about, /blog/:slug /news/:slug", some("/blog/:slug")),
+    ("/a.html /about, /*.html /", some("/*.html")),
+    ("Redirect 301 /blog/team /about, Redirect 301 /blog /news", some("/blog")),
+    (
+      "https://www.example.org/blog/team /about, /blog/* /news",
+      some("https://www.example.org/blog/team"),
+    ),
+    ("/blog/team /about, /blog/* /news", none),
+    ("Redirect 301 /blogs /about, Redirect 301 /blog /news", none),
+  )
+  tab = open_news(redirects)
+  tab.click("Redirects")
+  as_pasted = lines_in(tab)
+  expect order_warnings_in(tab) == []
+  tab.click("Sort A to Z")
+  expect order_warnings_in(tab) == if named is some(from) { [order_warning(from)] } else { [] }
+  expect lines_in(tab).sorted() == as_pasted.sorted()
+  tab.click("Sort A to Z")
+  expect order_warnings_in(tab) == []
+}
+
+test "a preview's forward can be what's under one of Apache's rules" {
+  tab = open_with("/ Home\n/blog/team Team", redirects: "Redirect 301 /blog /")
+  tab.click("Retire")
+  tab.click("Retire or keep Team")
+  tab.type("Forward Team to", "Home")
+  tab.press("enter")
+  tab.click("Redirects")
+  tab.click("Sort A to Z")
+  expect order_warnings_in(tab) == []
+  tab.click("Add the forwards from the retirement preview")
+  expect order_warnings_in(tab) == [order_warning("/blog")]
+}
