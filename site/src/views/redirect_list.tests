@@ -372,3 +372,33 @@ test "a preview's forward can be what's under one of Apache's rules" {
   tab.click("Add the forwards from the retirement preview")
   expect order_warnings_in(tab) == [order_warning("/blog")]
 }
+
+// Rules as they're pasted, and the addresses that a server with wildcards of its own gives each.
+table Wild    | pasted: Str                         | takes: Str {
+  exact       | "/blog/team"                        | "/blog/team"
+  beside      | "/blogs"                            | "/blogs"
+  with_www    | "https://www.example.org/blog/team" | "www/blog/team"
+  section     | "/blog/*"                           | "/blog/team /blog/a www/blog/team"
+  everything  | "/*"                                | "/blog /blog/team /blog/a /blogs www/blog/team"
+  placeholder | "/blog/:slug"                       | "/blog/team /blog/a"
+  star        | "/blog*"                            | "/blog /blog/team /blog/a /blogs"
+  apache      | "Redirect 301 /blog"                | "/blog /blog/team /blog/a"
+}
+
+test "if sorting swaps two rules that a server gives the same address, there's a warning" {
+  set_time_limit(120s)
+  tab = open_tab("/?view=redirects")
+  tab.click("Sort A to Z")
+  for first in Wild.all {
+    for second in Wild.all {
+      if not first.takes.words().list().any(address => second.takes.words().list().has(address)) {
+        continue
+      }
+
+      redirects = "{first.pasted} https://cdn.example/1\n{second.pasted} https://cdn.example/2"
+      tab.store(:local, "lists", json.encode(Lists { pages: "https://example.org/", redirects }))
+      is_swapped = lines_in(tab)[0].contains("cdn.example/2")
+      if is_swapped { expect order_warnings_in(tab).size == 1 }
+    }
+  }
+}
