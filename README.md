@@ -62,6 +62,14 @@ Typing `/news/*` in "Find a page to retire" offers the listed pages that it matc
 - **So a pattern comes after every rule that's under it,** as in `/blog/2019/*`, `/blog/team`, `/blog/*`. The first rule that matches wins, and a pattern above them would take their visitors. Likewise `/shop?id=5` comes before `/shop`, which a server may take to match any query.
 - If that leaves a tie, a capital goes before its small letter, at the first place where they differ. After that the addresses go in ASCII order, so `/page02` comes before `/page2`.
 
+A server may match more than this page does, and then sorting can put a rule above its exception. So while the list is sorted, a warning says that your server may need the pasted order, and names the first old address, in that order, that:
+
+- has a path segment that begins with `:`, or a `*` in its path that isn't a pattern's, as `/blog/:slug` and `/*.html` do;
+- came from Apache's `Redirect`, and has another old address under it, as `/blog` has `/blog/team`, but not `/blogs` or `/blog?p=2`;
+- or is on your own site but for `http` or `www`, at a path that a pattern with no host matches, as `https://www.example.org/blog/team` is beside `/blog/*`.
+
+That goes by the rules in the cleaned list, as it writes them. **Other rules may depend on order too,** with no warning. For instance, a server may take the exact rule `/a` to match `https://www.example.org/a`.
+
 ## The rules
 
 These are proved for any set of pages, links and redirects, patterns included, in the files of site/src that are named.
@@ -72,7 +80,7 @@ These are proved for any set of pages, links and redirects, patterns included, i
 - A shortened rule is permanent just when every hop that it replaces was, and sends a posted form on (307 or 308) just when every one did. If they agree on a status, it has that one (redirects.stet).
 - A shortened rule has the last fragment and the last query that those hops give. It drops the query only if a later hop's old address names it. The cleaned list has a row for each rule, with its addresses, query, fragment and status (redirects.stet, cleaned.stet).
 - **Shortening never drops a query that picks the page or old address where its chain ends,** even a page that the preview retires. An exact rule with such a query stays just as it was, and every other is shortened all the way (redirects.stet, website.stet, retirement.stet).
-- **The sorted list has the same rows as the unsorted one, each once, and two lists with the same rows come out the same.** Paths come before whole URLs. No rule is below a `/*` pattern that matches its old address. That doesn't cover a server's other wildcards, so `/blog/:slug`, or Apache's `/blog`, can be sorted above `/blog/team` and take its visitors (sorting.stet).
+- **The sorted list has the same rows as the unsorted one, each once, and two lists with the same rows come out the same.** Paths come before whole URLs. No rule is below a `/*` pattern that matches its old address. That doesn't cover a server's other wildcards, so `/blog/:slug`, or Apache's `/blog`, can be sorted above `/blog/team` and take its visitors. The warning about that is only tested (sorting.stet).
 - The unreachable pages are just those with no route, and the dead ends are just those with no working link to another page. Neither list has a page twice (findings.stet).
 - The broken links are just those that loop, or end at an address on the site that has no page. The redirects to nothing are just the exact rules that end at such an address, and the patterns whose cleaned new address is on the site and matches no page. The links to old addresses are just the forwarded ones that aren't broken (findings.stet).
 - In a preview, a page is stranded just when it's kept, could be reached before, and can't be afterward. The preview also lists just the pages that would lie deeper, with both depths, and the dead ends, broken links and broken redirects that would be new. A link or an exact rule that's left pointing at a retired page counts as broken, even if that page was on another host. A pattern counts as broken if it would newly loop or be a redirect to nothing (retirement.stet).

@@ -34,6 +34,8 @@ views/redirect_list.stet: views/redirect_list.tests
   preview.plan.any((_, heir) => heir is not none) ~> not preview.plan.is_empty()
   row => row.hops is none ~> row => row.hops == 2
   first_on_wrong_host(@source, @shortcuts) ~> first_on_wrong_host(@source, @source.rules)
+  needs_order = if @is_sorted ~> needs_order = if true
+  first_to_need_it(@shortcuts, ~> first_to_need_it(workspace.today.site.rules,
   note.list == :redirects ~> note.line > 0
 
 views/impact_report.stet: views/retire.tests

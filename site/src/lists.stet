@@ -3,7 +3,7 @@ import json { Json }
 import unicode
 import ./addresses { Written }
 import ./patterns { Splat, folder_of, has_mark, is_pattern }
-import ./redirects { Address, Rule, Status, forwarder }
+import ./redirects { Address, Rule, Status, forwarder, pattern_over }
 import ./rows { Row, addresses_with_commas, read_rows }
 import ./website { Link, Placement, Website }
 
@@ -34,6 +34,8 @@ pub type Reading {
   pub notes: List<Note> = [],
   // The old address or the pattern whose rule hides the first page that's forwarded.
   pub first_hiding_rule: Address? = none,
+  // The old addresses of the rules that were written as Apache's Redirect.
+  pub from_apache: Set<Address> = Set(),
   noted: Set<(ListName, Caveat)> = Set(),
 }
 
@@ -172,7 +174,7 @@ fn Reading.add_redirect(edit self, listed: Row, edit new_addresses: List<NewAddr
 
   if not old_address.fragment.is_empty() { fail skipped("A server never sees the part after #.") }
   if @site.rules.has(from) { fail skipped("An earlier rule already forwards {from}.") }
-  if @site.pattern_over(from) is some(pattern) {
+  if pattern_over(@site.rules, from) is some(pattern) {
     fail skipped("An earlier pattern, {pattern}, already forwards {from}.")
   }
 
@@ -192,6 +194,7 @@ fn Reading.add_redirect(edit self, listed: Row, edit new_addresses: List<NewAddr
 
   @note_if_path_leaves_host(:redirects, row, old_address, new_address)
   if is_apache(listed) {
+    @from_apache.add(from)
     message = "Apache's Redirect also forwards everything under {from}. "
       + "This page and the cleaned list don't, since they take each Redirect for one address."
     @note_once(:apache_folder, :redirects, row, Remark { message })

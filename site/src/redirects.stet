@@ -120,6 +120,12 @@ pub fn is_forwarded(rules: Rules, address: Address) -> Bool {
   forwarder(rules, address) is not none
 }
 
+// The narrowest pattern that matches an address, whatever its query.
+pub fn pattern_over(rules: Rules, address: Str) -> Address? {
+  (folder, _) = address.cut('?').0.cut_last('/')
+  forwarder(rules, "{folder}/*")
+}
+
 fn next_address(from: Address, rule: Rule, address: Address) -> Address {
   claim sends(from, rule, address, result)
 

@@ -27,12 +27,6 @@ pub fn Website.knows(self, address: Str) -> Bool {
 
 pub fn Website.forwards(self, address: Address) -> Bool { redirects.is_forwarded(@rules, address) }
 
-// The narrowest pattern that matches an address, whatever its query.
-pub fn Website.pattern_over(self, address: Str) -> Address? {
-  (folder, _) = address.cut('?').0.cut_last('/')
-  redirects.forwarder(@rules, "{folder}/*")
-}
-
 pub fn Website.pages_under(self, pattern: Str) -> List<Address> {
   @pages.keys().filter(page => matches(pattern, page))
 }

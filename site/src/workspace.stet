@@ -15,6 +15,7 @@ pub live today = Survey(@reading.site)
 pub live findings = Findings(@today)
 pub live notes: List<Note> = @reading.notes
 pub live first_hiding_rule: Text? = @reading.first_hiding_rule
+pub live from_apache: Set<Text> = @reading.from_apache
 pub live is_example = @pasted == example_lists
 
 // Whether the lists are as starting over leaves them.

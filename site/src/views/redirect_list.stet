@@ -6,6 +6,7 @@ import extra/code_view
 import extra/data_table { DataTable }
 import ../cleaned { Format }
 import ../connections { Journey }
+import ../pasted_order
 import ../preview
 import ../redirects { Rule }
 import ../website { Website }
@@ -100,6 +101,11 @@ view Destination(row: Row) {
 view Output() {
   live text = cleaned.write(@source, @format, @is_sorted)
   live on_wrong_host = cleaned.first_on_wrong_host(@source, @shortcuts)
+  live needs_order = if @is_sorted {
+    pasted_order.first_to_need_it(@shortcuts, workspace.from_apache, @source.origin)
+  } else {
+    none
+  }
 
   <section class="panel" aria-label="The cleaned list">
     <div class="row">
@@ -126,6 +132,14 @@ view Output() {
           "After the rule for " <code>{from}</code>
           ", a browser would look on the wrong host, since your lists don't name your site. "
           "Write your first page as a whole URL."
+        </span>
+      </p>
+    }
+    if @needs_order is some(from) {
+      <p class="alert warning">
+        <span>
+          "Your server may need the pasted order, because of the rule for " <code>{from}</code>
+          ". In this order, one rule may take another's visitors."
         </span>
       </p>
     }
