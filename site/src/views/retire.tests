@@ -202,7 +202,7 @@ test "each plan has its own Undo, which covers a page that isn't listed just now
   tab.click("Keep every page")
   other = open_tab("/?view=lists")
   other.type("List of pages", "/ Home\n/a Ants\n/b Bees\n/c Crows")
-  tab.click(css(".toast:last-child button", text: "Undo"))
+  tab.click(oldest_undo)
   tab.click("Undo")
   expect plan_in(tab)
     == ["Retiring Bees", "Retiring Ants", "Retiring Crows", "Forwarding it to Home"]
@@ -215,10 +215,42 @@ test "that Undo doesn't put one site's plan on the example" {
   tab.click("Keep every page")
   tab.click("Your lists")
   tab.click("Load the example")
-  tab.click(css(".toast:last-child button", text: "Undo"))
-  expect tab.is_visible("The lists have since been changed, so nothing was undone.")
+  tab.click(oldest_undo)
+  expect tab.is_visible(refusal)
   tab.click("Retire")
   expect plan_in(tab) == []
+}
+
+const oldest_undo = css(".toast:last-child button", text: "Undo")
+const newest_undo = css(".toast:first-child button", text: "Undo")
+const refusal = "The lists have since been changed, so nothing was undone."
+const other_site = "https://other.example/ Other\n/about Other about"
+
+fn keep_about_and_clear() -> BrowserTab {
+  tab = open_with("/ Home\n/about About\n/team Team")
+  tab.click("Retire")
+  retire_to(tab, "About", "Team")
+  tab.click("Keep every page")
+  tab.click("Your lists")
+  tab.click("Clear all")
+  tab
+}
+
+test "that Undo doesn't put one site's plan on another that's pasted after clearing" {
+  tab = keep_about_and_clear()
+  tab.type("List of pages", other_site)
+  tab.click("Undo")
+  expect tab.is_visible(refusal)
+  tab.click("Retire")
+  expect plan_in(tab) == []
+}
+
+test "that Undo still works once the clearing has been undone" {
+  tab = keep_about_and_clear()
+  tab.click(newest_undo)
+  tab.click("Undo")
+  tab.click("Retire")
+  expect plan_in(tab) == ["Retiring About", "Forwarding it to Team"]
 }
 
 fn open_section() -> BrowserTab {
