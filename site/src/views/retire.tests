@@ -253,6 +253,55 @@ test "that Undo still works once the clearing has been undone" {
   expect plan_in(tab) == ["Retiring About", "Forwarding it to Team"]
 }
 
+type Step = clear | example | clear_in_another_tab | paste | undo
+
+// The plan is made on the example, which is site 1, while loading that can still be undone.
+fn expect_plan_to_stay_with_its_site(tab: BrowserTab, other: BrowserTab, steps: [Step]) {
+  tab.store(:local, "plan", none)
+  tab.click("Load the example")
+  tab.store(:local, "plan", `{"heirs":{"/about":null}}`)
+  tab.click("Retire")
+  tab.click("Keep every page")
+  tab.click("Your lists")
+  var site = 1, sites_to_undo: List<Int> = [0]
+  for at, step in steps {
+    if step == :paste {
+      tab.type("List of pages", other_site)
+      sites_to_undo.clear()
+    } else if step == :undo {
+      site = sites_to_undo.pop() else continue
+      tab.click(if site == 0 { oldest_undo } else { newest_undo })
+    } else {
+      button = if step == :example { "Load the example" } else { "Clear all" }
+      if tab.is_disabled(button) { continue }
+      if step == :clear_in_another_tab {
+        other.click(button)
+      } else {
+        tab.click(button)
+        sites_to_undo.push(site)
+      }
+
+      site = at + 2
+    }
+  }
+
+  tab.click("Undo")
+  expect tab.is_visible(refusal) == (site != 1)
+  tab.click("Retire")
+  expect plan_in(tab) == if site == 1 { [Text("Retiring Other about")] } else { [] }
+}
+
+test "that Undo works just if the lists come down from those that the plan was made for" {
+  set_time_limit(120s)
+  first = each(Step.all)
+  tab = open_with("/ Mine")
+  other = open_tab("/?view=lists")
+  for second in Step.all {
+    expect_plan_to_stay_with_its_site(tab, other, [first, second, :paste])
+    tab.visit("/?view=lists")
+  }
+}
+
 fn open_section() -> BrowserTab {
   tab = open_news(
     "/blog/* /news/*",
