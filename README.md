@@ -140,7 +140,7 @@ No rule relies on a check at run time.
   - Apache's `Redirect` is a rule for one address, here and in the cleaned list, though Apache also forwards everything under it.
   - A path means your own site, even in a rule or a link from another host. A whole URL would stay on that host. Your own site with `http` or `www` isn't another host.
   - The first page names the site even if more than half of the pages are on one other host, with or without `http` or `www`.
-- Undoing "Keep every page" leaves any page that has been retired since, and any forward that has been chosen since. It does nothing, and says so, if the lists have since been cleared or replaced by the example.
+- Undoing "Keep every page" leaves any page that has been retired since, and any forward that has been chosen since. It does nothing, and says so, if the lists have since been cleared or replaced by the example, in any tab, whatever has been entered after that. It works again if that's undone first, but not if the plan was made on an example whose loading has been undone. Editing a list or opening a file doesn't make another site, though it's also refused while all three lists are empty.
 - A shortened rule is temporary if any of its hops was, and doesn't send a form on unless they all did, so a 301 and a 307 make a 302. A chain that ends at a missing page stays in the cleaned list, and is flagged. A query is passed on to a missing page or another site too.
 
 ## Limits

@@ -90,12 +90,17 @@ views/retire.stet: views/retire.tests
   on.click={preview.keep(page)} ~> on.click={preview.set_plan(SavedPlan {})}
   copy preview.whole_plan ~> SavedPlan { heirs: preview.plan }
   preview.bring_back(old_plan) ~> preview.set_plan(old_plan)
+  workspace.site_number != old_site ~> workspace.site_number > old_site
   workspace.is_fresh and ~> true and
   workspace.is_fresh and ~> false and
   filter(page => not matches(section, page)) ~> filter(page => page != section)
   preview.chosen.get(page) ~> preview.plan.get(page)
   for page in @lone_pages ~> for page in preview.plan.keys()[..@lone_pages.size]
   if @kept > 0 ~> if @kept > 1
+
+workspace.stet: views/retire.tests
+  it.highest += 1 ~> it.highest = it.current + 1
+  it.current = number ~> it.current = max(it.current, number)
 
 views/depth_map.stet: views/explore.tests
   group.pages - group.left_out ~> group.left_out

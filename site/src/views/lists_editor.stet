@@ -26,12 +26,13 @@ action start_over(lists: Lists, message: Text) {
   overlap if running
 
   (old_lists, old_plan) = (copy workspace.pasted, copy preview.whole_plan)
-  workspace.set_lists(lists)
+  old_site = workspace.site_number
+  workspace.begin_site(lists)
   preview.set_plan(SavedPlan {})
   navigation.forget_place()
   if not await toasts.show_with_button(message, "Undo") { return }
   if workspace.is_fresh {
-    workspace.set_lists(old_lists)
+    workspace.return_to_site(old_site, old_lists)
     preview.set_plan(old_plan)
   } else {
     toasts.show("The lists have since been changed, so nothing was undone.")

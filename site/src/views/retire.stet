@@ -14,9 +14,11 @@ action keep_every_page() {
   overlap if running
 
   (old_lists, old_plan) = (copy workspace.pasted, copy preview.whole_plan)
+  old_site = workspace.site_number
   preview.set_plan(SavedPlan {})
   if not await toasts.show_with_button("Every page is kept.", "Undo") { return }
-  if workspace.is_fresh and workspace.pasted != old_lists {
+  is_cleared_by_hand = workspace.is_fresh and workspace.pasted != old_lists
+  if workspace.site_number != old_site or is_cleared_by_hand {
     toasts.show("The lists have since been changed, so nothing was undone.")
   } else {
     preview.bring_back(old_plan)

@@ -253,6 +253,33 @@ test "that Undo still works once the clearing has been undone" {
   expect plan_in(tab) == ["Retiring About", "Forwarding it to Team"]
 }
 
+test "that Undo does nothing while the lists are empty, even if they were erased by hand" {
+  tab = open_with("/ Home")
+  tab.click("Retire")
+  tab.click("Retire or keep Home")
+  tab.click("Keep every page")
+  tab.click("Your lists")
+  tab.type("List of pages", "")
+  tab.click("Undo")
+  expect tab.is_visible(refusal)
+}
+
+test "that Undo knows its own site even if nothing can be saved" {
+  is_clearing_undone = each(true, false)
+  tab = open_with("/ Home\n/about About")
+  tab.set_storage_full(true)
+  tab.click("Retire")
+  tab.click("Retire or keep About")
+  tab.click("Keep every page")
+  tab.click("Your lists")
+  tab.click("Clear all")
+  if is_clearing_undone { tab.click(newest_undo) }
+  tab.type("List of pages", other_site)
+  tab.click("Undo")
+  tab.click("Retire")
+  expect plan_in(tab).size == Int(is_clearing_undone)
+}
+
 type Step = clear | example | clear_in_another_tab | paste | undo
 
 // The plan is made on the example, which is site 1, while loading that can still be undone.
