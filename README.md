@@ -149,6 +149,18 @@ No rule relies on a check at run time.
 - Any other `*` in an old address is read as part of it, with a note. So is `/blog/:slug`, with none.
 - A query that's passed on changes no depth, problem or preview. With `/ad /sale?id=5` and `/sale /shop`, a link to `/ad` counts as one to `/shop`, even if `/shop?id=5` is listed, which may then be called unreachable. The same happens through a pattern, even one from `http` to `https`.
 - Nor does such a query change which hops are skipped, unless it picks the last. With `/p /q?a=1`, `/q /r`, `/r /shop` and `/r?a=1 /c`, a server would end at `/c`, but `/p` is cleaned to `/shop?a=1`. And once `/x /item?id=7` and `/item?id=7 /shop` are cleaned to `/x /shop`, a visitor's own query gets through to `/shop`. A page such as `/shop?ids=1,2` only keeps a rule from being shortened if it was read whole, so give it a tab or quotes.
+- A forward for an address with no query may take more than its page, on a server that ignores queries, and nothing flags that. Forwarding `/shop` to `/about` would take the visitors of a kept `/shop?id=5` too, and forwarding it to `/shop?id=5` would loop.
+- A pattern wins over a page, though some hosts serve a page that exists first. So a fallback such as `/news/* /news/` hides its section's pages, and it and the rules that lead there, such as `/old /news/a`, are called loops and left out of the cleaned list.
+- The preview says nothing of a pattern that "May take more hops". With `/blog/* /news/*`, retiring `/news/*` doesn't report that the pattern would break if `/news/old /about` is a rule too, or once one of the retired pages is forwarded.
+- A chain is shortened past a rule that has a condition. `/old /x`, `/x /news 302 Language=mi` and `/x /about 302` give `/old /about 302`, so putting the second back by hand no longer takes visitors from `/old` to `/news`.
+- A site that's listed with `http` loses its moves to `https`. `http://example.org/login https://example.org/login` is called a loop and left out, and `/pay https://example.org/checkout` becomes `/pay /checkout`, with no note.
+- A home page that's listed without the other pages' `www` isn't taken for home. The first page is, with no note, so the depths are wrong.
+- `$1` in a pattern's new address is read as part of it, and copied into other rules with no note. `/blog/* https://blog.example/$1` and `/flyer /blog/x` give `/flyer https://blog.example/$1`.
+- The cleaned list escapes some old addresses that a browser doesn't, with no note. `/d?x=a|b` becomes `/d?x=a%7Cb`, and `/50%-off` becomes `/50%25-off`, which a server that compares them as text would stop matching.
+- A section can come back after it has gone from the preview. If `/news/*` is retired and forwarded, and its pages are then replaced in the list by `/news/z`, retiring just that page brings back the section and its forward.
+- An Undo that's refused is used up. If two files are opened over a list, and the older Undo is clicked first, the list that was there before them is lost.
+- A title can be lost with no note. `/about`, two tabs and `About us` is a page with no title, and `/b,Tea, coffee` is titled "Tea".
+- An odd separator can become part of an address, with no note. `/a https://other.example/x,302` is a 301 to `https://other.example/x,302`, and `/about`, a full-width space and a title are read as one address.
 - A link or a redirect with no tabs is split at its commas if the first comes before any space, and a path or a whole URL begins straight after it. So `/a,/b /c` is a rule from `/a` to `/b /c`, with no note, and an address such as `/a,/b` needs tabs or quotes. If anything else follows that comma, a remark can still be taken for the destination, as in `/a,b.html,301,was /c`.
 - These are skipped with a note: a relative link such as `about.html`, a host with accents, quotes in an Apache rule, and a comment after a rule with no status. Semicolons don't split a line, and a CSV cell can't have a line break.
 - The map draws up to 16 pages in a column, favoring those that concern the page you're on, and says how many it left out. On a phone it needs zooming.
