@@ -102,7 +102,8 @@ The proofs stop here:
 These are only tested:
 
 - The three things that the claims share with the code, on generated lists.
-- Which plan Undo brings back, and how long a section and its forward last.
+- The warnings above the cleaned list. Each kind of rule is followed as a browser would, to see if it gets to the wrong host. If sorting swaps two rules that match the same address by one of the wildcards that Sorting gives, there's a warning.
+- Which plan Undo brings back and on which site, and how long a section and its forward last.
 - That a pattern is shortened as far as it can be, isn't flagged without cause, and is left out if all of its addresses loop. That one which sends everyone to a retired page on another host counts as broken.
 - Reading and writing patterns. On generated lists, a model of a server, in which the first rule that matches wins, sends each address to the same place as the page does, by the pasted list and by the cleaned one.
 - Reading the pasted text. Generated lists give the site and titles that they were written from, whether they're split by spaces, tabs or commas, and a remark after a link or a rule doesn't change it. Apart from those that are passed over, as said below, each line adds to the site, repeats a link, or has a note that it was skipped. A rule with a condition always has one, and changes nothing about the site or the cleaned list. An address leads to the same place from a link as from a redirect, and a loop is a loop however its hops spell the site's name. The spellings of an address that are given below are read as one, and pages on your subdomains or on unrelated hosts don't change which site is yours.
@@ -140,7 +141,7 @@ No rule relies on a check at run time.
   - Apache's `Redirect` is a rule for one address, here and in the cleaned list, though Apache also forwards everything under it.
   - A path means your own site, even in a rule or a link from another host. A whole URL would stay on that host. Your own site with `http` or `www` isn't another host.
   - The first page names the site even if more than half of the pages are on one other host, with or without `http` or `www`.
-- Undoing "Keep every page" leaves any page that has been retired since, and any forward that has been chosen since. It does nothing, and says so, if the lists have since been cleared or replaced by the example, in any tab, whatever has been entered after that. It works again if that's undone first, but not if the plan was made on an example whose loading has been undone. Editing a list or opening a file doesn't make another site, though it's also refused while all three lists are empty.
+- Undoing "Keep every page" leaves any page that has been retired since, and any forward that has been chosen since. It does nothing, and says so, if the lists have since been cleared or replaced by the example, in any tab, whatever has been entered after that. If that's undone first, it still works. Likewise a plan that was made after clearing or loading the example doesn't come back once that's undone. Editing a list or opening a file doesn't stop it, unless that leaves all three lists empty, or just like the example.
 - A shortened rule is temporary if any of its hops was, and doesn't send a form on unless they all did, so a 301 and a 307 make a 302. A chain that ends at a missing page stays in the cleaned list, and is flagged. A query is passed on to a missing page or another site too.
 
 ## Limits
