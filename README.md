@@ -79,7 +79,7 @@ These are proved for any set of pages, links and redirects, patterns included, i
 - **A looping redirect is reported, and never counts as a working link.** Nothing else is reported as a loop. More than 20 hops by patterns count as a loop. A link that loops is always among the broken links, and never among those that get there (findings.stet, website.stet).
 - A shortened rule is permanent just when every hop that it replaces was, and sends a posted form on (307 or 308) just when every one did. If they agree on a status, it has that one (redirects.stet).
 - A shortened rule has the last fragment and the last query that those hops give. It drops the query only if a later hop's old address names it. The cleaned list has a row for each rule, with its addresses, query, fragment and status (redirects.stet, cleaned.stet).
-- **Shortening never drops a query that picks the page or old address where its chain ends,** even a page that the preview retires. An exact rule with such a query stays just as it was, and every other is shortened all the way (redirects.stet, website.stet, retirement.stet).
+- **Shortening never drops a query that picks the page or old address where its chain ends,** even a page that the preview retires. One that a hop has used up doesn't get that far. An exact rule with such a query stays just as it was, and every other is shortened all the way (redirects.stet, website.stet, retirement.stet).
 - **The sorted list has the same rows as the unsorted one, each once, and two lists with the same rows come out the same.** Paths come before whole URLs. No rule is below a `/*` pattern that matches its old address. That doesn't cover a server's other wildcards, so `/blog/:slug`, or Apache's `/blog`, can be sorted above `/blog/team` and take its visitors. The warning about that is only tested (sorting.stet).
 - The unreachable pages are just those with no route, and the dead ends are just those with no working link to another page. Neither list has a page twice (findings.stet).
 - The broken links are just those that loop, or end at an address on the site that has no page. The redirects to nothing are just the exact rules that end at such an address, and the patterns whose cleaned new address is on the site and matches no page. The links to old addresses are just the forwarded ones that aren't broken (findings.stet).

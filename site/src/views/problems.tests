@@ -116,6 +116,12 @@ test "looping patterns are reported, and a link through them is broken" {
   expect tab.texts(css("#forwarded-links li")) == ["On Home /en/en/about → /en/about → /about"]
 }
 
+test "a loop is reported even if no page was pasted" {
+  tab = open_with("", redirects: "/ /")
+  tab.click("Problems")
+  expect tab.texts(css("#loops li")) == ["/ → /"]
+}
+
 // There are so few of these that generated rules often loop, and often forward every page.
 table Place  | text: Str {
   home       | "/"
