@@ -182,3 +182,28 @@ test "with all three lists empty, each screen asks for them" {
     expect tab.texts(css("main h2")) == ["There are no pages yet"] and tab.count(css(".alert")) == 0
   }
 }
+
+test "README.md's example runs as it's shown" {
+  set_time_limit(120s)
+  tab = open_with(
+    "/ Home\n/visit Plan a visit\n/tickets Tickets",
+    "/ /visit.html menu\n/visit /tickets text\n/tickets /join text",
+    "/visit.html /plan\n/plan /visit\n/join /members\n/members /join",
+  )
+  expect tab.count(css(".notes li")) == 0
+  tab.click("Explore")
+  tab.click("Stand on Tickets")
+  expect tab.texts(css(".depth p")) == ["2 clicks from home"]
+  expect tab.texts(css(".route li")) == ["Home", "Plan a visit", "Tickets"]
+  tab.click("Problems")
+  expect tab.texts(css("#loops li")) == ["/join → /members → /join"]
+  expect tab.texts(css("#dead-ends a")) == ["Tickets"]
+  expect tab.texts(css("#broken-links li")) == ["On Tickets Loops /join → /members → /join"]
+  expect tab.texts(css("#forwarded-links li")) == ["In a menu on Home /visit.html → /plan → /visit"]
+  tab.click("Retire")
+  tab.click("Retire or keep Plan a visit")
+  expect tab.texts(css("#stranded p")) == ["1 page would be stranded"]
+  expect tab.texts(css("#stranded li")) == ["Tickets"]
+  expect cleaned_list(tab) == "/visit.html\t/visit\t301\n/plan\t/visit\t301\n"
+  expect tab.texts(css("#changes")) == ["1 chain shortened, and 2 looping rules left out."]
+}

@@ -465,3 +465,32 @@ test "a pattern is sorted after its exceptions, so they still apply" {
   expect news_site(sorted).landing("/blog/team") == :page("/about")
   expect news_site(sorted).landing("/blog/2019/a") == :page("/news")
 }
+
+test "$1 is copied and some old addresses are escaped, with no note, as README.md warns" {
+  reading = read_lists(Lists {
+    pages: "https://example.org/ Home\n/about About",
+    redirects: "/blog/* https://blog.example/$1\n/flyer /blog/x\n/d?x=a|b /about\n/50%-off /about",
+  })
+
+  expect reading.notes == []
+  expect cleaned_lines(reading.site) == [
+    "/blog/* https://blog.example/$1",
+    "/flyer https://blog.example/$1",
+    "/d?x=a%7Cb /about",
+    "/50%25-off /about",
+  ]
+}
+
+test "a site that's listed with http loses its moves to https, as README.md warns" {
+  reading = read_lists(Lists {
+    pages: "http://example.org/ Home\n/checkout Checkout",
+    redirects: """
+      http://example.org/login https://example.org/login
+      /pay https://example.org/checkout
+      """,
+  })
+
+  expect reading.notes == [] and reading.site.rules.keys() == ["/login", "/pay"]
+  expect reading.site.landing("/login") == :looping
+  expect cleaned_lines(reading.site) == ["/pay /checkout"]
+}

@@ -727,3 +727,32 @@ test "that note comes just when more than half of the pages are on one other hos
   is_outnumbered = counts.any(count => count > 1 + own.size + others.size - count)
   expect lines_noted(Lists { pages }, "taken for") == if is_outnumbered { "pages 1" } else { "" }
 }
+
+test "a rule's notes come in order, and the one on its remark hides the one on its *" {
+  lists = Lists {
+    pages: "https://example.org/ Home\n/about About",
+    redirects: "Redirect 301 https://shop.example.org/a /about moved\n/b* /about 301 moved",
+  }
+
+  expect notes_of(lists) == [
+    "redirects 1: /about was taken for a path on your own site, example.org. A whole URL, such as https://shop.example.org/about, would stay on the other host.",
+    "redirects 1: Apache's Redirect also forwards everything under https://shop.example.org/a. This page and the cleaned list don't, since they take each Redirect for one address.",
+    "redirects 1: {remark_note}",
+    "redirects 2: {remark_note}",
+  ]
+  expect cleaned_lines(read_lists(lists).site)
+    == ["https://shop.example.org/a https://example.org/about", "/b* /about"]
+}
+
+test "a placement or a status may be given by another word" {
+  reading = read_lists(Lists {
+    pages: "/ Home\n/a A",
+    links: "/ /a Sidebar\n/a / body",
+    redirects: "/x /a temp\n/y /x permanent\n/z /a 303",
+  })
+
+  expect reading.notes == []
+  expect reading.site.links
+    == [Link { from: "/", to: "/a", placement: :menu }, Link { from: "/a", to: "/" }]
+  expect cleaned_lines(reading.site) == ["/x /a 302", "/y /a 302", "/z /a 303"]
+}

@@ -38,6 +38,7 @@ pub fn begin_site(lists: Lists) {
     it.highest += 1
     it.current = it.highest
   })
+
   @saved_lists.set(lists)
 }
 

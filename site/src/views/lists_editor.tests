@@ -101,7 +101,8 @@ test "Undo can't erase what another tab has pasted since" {
   first.click("Clear all")
   second.type("List of pages", "/ Theirs")
   first.click("Undo")
-  expect first.value("List of pages") == "/ Theirs"
+  expect first.is_visible("The lists have since been changed, so nothing was undone.")
+  expect first.value("List of pages") == "/ Theirs" and second.value("List of pages") == "/ Theirs"
 }
 
 test "opening a file keeps the preview" {
@@ -214,4 +215,24 @@ test "undoing a file keeps whatever has been typed or planned since" {
   expected[Int(typed)] = "/typed /"
   expected[3] = plan_to_retire("/")
   expect work_in(tab) == expected
+}
+
+test "an Undo that's refused is used up, as README.md warns" {
+  tab = open_with("/ Mine")
+  drop_file(tab, :pages, "/ First")
+  drop_file(tab, :pages, "/ Second")
+  tab.click(oldest_undo)
+  expect tab.is_visible("That list has since been changed, so nothing was undone.")
+  expect tab.value("List of pages") == "/ Second"
+  tab.click("Undo")
+  expect tab.value("List of pages") == "/ First" and tab.count("Undo") == 0
+}
+
+test "clearing the lists can be undone after another tab loads the example" {
+  first = open_with("/ Mine")
+  second = open_tab("/?view=lists")
+  first.click("Clear all")
+  second.click("Load the example")
+  first.click("Undo")
+  expect first.value("List of pages") == "/ Mine" and second.value("List of pages") == "/ Mine"
 }

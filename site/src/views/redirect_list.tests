@@ -402,3 +402,15 @@ test "if sorting swaps two rules that a server gives the same address, there's a
     }
   }
 }
+
+test "the warnings are of the notes, then the host, and then the order" {
+  from = "https://old.example/:slug"
+  tab = open_with("/ Home\n/about About", redirects: "{from} /about\nnonsense")
+  tab.click("Redirects")
+  tab.click("Sort A to Z")
+  expect warnings_in(tab) == [
+    "Check the notes on your list of redirects first. A line that was skipped isn't in this list.",
+    host_warning(from),
+    order_warning(from),
+  ]
+}
