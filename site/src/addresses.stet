@@ -1,6 +1,8 @@
-// Reads an address as it was pasted, so that two spellings of one address are the same.
+// Reads an address as it was pasted, so that two spellings of one are the same, and takes it apart.
 import url
-import ./redirects { Address }
+
+// A path on the site, such as /visit, or the whole URL of something elsewhere.
+pub type Address = Text
 
 // The origin is empty for a bare path. The query and the fragment have their ? and #.
 pub data Written { origin: Text, path: Text, query: Text, fragment: Text, has_login: Bool }
@@ -11,7 +13,7 @@ pub fn parse(text: Str) -> Written? {
   escaped = upper_escapes(try url.repair(text))
   parts = try url.parse(escaped)
   origin = try origin_of(parts)
-  if origin.is_empty() and not parts.path.starts_with("/") { return none }
+  if origin.is_empty() and not is_path(parts.path) { return none }
   path = url.remove_dot_segments(without_needless_escapes(parts.path))
   if origin.is_empty() and path.starts_with("//") { return none }
 
@@ -95,21 +97,37 @@ pub fn Written.bare_address(self, site_origin: Str) -> Address {
 
 pub fn Written.address(self, site_origin: Str) -> Address { @bare_address(site_origin) + @query }
 
-// Whether two origins differ by no more than http or https, and www.
-pub fn is_same_site(origin: Str, other: Str) -> Bool { domain(origin) == domain(other) }
+// Any other address is a whole URL.
+pub fn is_path(address: Str) -> Bool { address.starts_with("/") }
 
-// Whether an origin is on another's site, or on a subdomain of it.
-pub fn is_within(origin: Str, other: Str) -> Bool {
-  is_same_site(origin, other) or domain(origin).ends_with(".{domain(other)}")
+// A whole URL's host, and whatever follows it. It may be just an origin.
+fn cut_host(whole: Str) -> (Str, Str) {
+  after_scheme = whole.cut_text("://").1 else whole
+  host = after_scheme.cut('/').0
+  (host, after_scheme[host.size..])
+}
+
+// The host of a whole URL or an origin, without any www.
+pub fn domain_of(whole: Str) -> Str {
+  host = cut_host(whole).0
+  host.strip_prefix("www.") else host
+}
+
+// An address without its origin or its query.
+pub fn path_of(address: Str) -> Str {
+  bare = address.cut('?').0
+  if is_path(bare) { bare } else { cut_host(bare).1 }
+}
+
+// Whether two origins differ by no more than http or https, and www.
+pub fn is_same_site(origin: Str, other: Str) -> Bool { domain_of(origin) == domain_of(other) }
+
+pub fn is_same_site_or_subdomain(origin: Str, main: Str) -> Bool {
+  is_same_site(origin, main) or domain_of(origin).ends_with(".{domain_of(main)}")
 }
 
 // One of the site's own addresses is a whole URL if it's listed with http or www, or has a doubled
 // slash.
 pub fn is_on_site(address: Str, site_origin: Str) -> Bool {
-  address.starts_with("/") or domain(address).cut('/').0 == domain(site_origin)
-}
-
-pub fn domain(origin: Str) -> Str {
-  host = origin.cut_text("://").1 else origin
-  host.strip_prefix("www.") else host
+  is_path(address) or domain_of(address) == domain_of(site_origin)
 }

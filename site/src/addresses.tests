@@ -27,6 +27,13 @@ test "an address reads back as itself" (text: Text) {
   if address_in("/{text}") is some(address) { expect address_in(address) == address }
 }
 
+test "an address has a domain and a path, whatever its query" {
+  whole = each("https://example.org/a/b", "http://www.example.org/a/b?to=https://other.example/c")
+  expect not is_path(whole) and domain_of(whole) == "example.org" and path_of(whole) == "/a/b"
+  expect domain_of("https://shop.example.org:8443") == "shop.example.org:8443"
+  expect is_path("/a?b=/c") and path_of("/a?b=/c") == "/a"
+}
+
 // These are the ways that RFC 3986 gives, in section 6.2, to write one address differently.
 type Escape = plain | upper | lower
 

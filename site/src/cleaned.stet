@@ -1,7 +1,8 @@
 // Writes out the cleaned list of redirects.
 import csv
+import ./addresses { Address, is_path }
 import ./patterns { folder_of }
-import ./redirects { Address, Rule, Rules, may_take_more_hops, query_picks_page, shortcut, shorten }
+import ./redirects { Rule, Rules, may_take_more_hops, query_picks_page, shortcut, shorten }
 import ./sorting { a_to_z }
 import ./website { Website }
 
@@ -87,11 +88,12 @@ fn cleaned_rows(site: Website) -> List<List<Text>> {
 
 fn cells(site: Website, from: Address, rule: Rule) -> List<Text> {
   to = spelled(rule)
-
-  // In a rule for another host, a bare path would leave the visitor on that host.
-  host = if to.starts_with("/") and not from.starts_with("/") { site.origin } else { "" }
+  host = if would_stay_on_host(from, to) { site.origin } else { "" }
   [from, "{host}{to}{rule.query}{rule.fragment}", "{rule.status.code}"]
 }
+
+// In a rule for another host, a bare path would leave the visitor on that host.
+fn would_stay_on_host(from: Address, to: Str) -> Bool { is_path(to) and not is_path(from) }
 
 // A rule's new address, with a pattern's own * or :splat. It keeps http or www if the lists name
 // anything under it that way.
@@ -106,6 +108,6 @@ pub fn first_on_wrong_host(site: Website, cleaned: Rules) -> Address? {
   if not site.origin.is_empty() { return none }
   cleaned.keys().first_where(from => {
     to = spelled(cleaned[from])
-    to.starts_with("//") or (to.starts_with("/") and not from.starts_with("/"))
+    to.starts_with("//") or would_stay_on_host(from, to)
   })
 }

@@ -1,5 +1,6 @@
 // The links into and out of a page, each with the redirects that it goes through.
-import ./redirects { Address }
+import ./addresses { Address }
+import ./redirects
 import ./website { Landing, Link, Website, leads_to }
 
 // The links on other pages that end up at this one, directly or by redirects.

@@ -1,14 +1,14 @@
 // How many pages each page would strand if it alone were retired. Trying each in turn is too slow
 // for a large site, so this builds the tree of dominators instead.
+import ./addresses { Address }
+import ./depth { is_route }
 import ./gates { count_behind, is_tree, passes, passes_on, shared_gate }
-import ./redirects { Address }
+import ./redirects
 import ./retirement { Impact, Plan, is_stranded, retire }
 import ./survey { Survey, can_reach }
 import ./website { Link, Website, is_click }
 
 part lemmas/dependents
-
-import ./depth { is_route }
 
 spec fn can_avoid(site: Website, gate: Address, page: Address) -> Bool {
   opaque

@@ -1,6 +1,6 @@
 // Click depth, which is the fewest working links from the home page.
-import ./redirects { Address }
-import ./website { Exits, Website, are_exits, is_click, leads_to }
+import ./addresses { Address }
+import ./website { Exits, Website, is_click, leads_to }
 
 // A shortest route to each page that can be reached. It lists every page on the way, from the home
 // page to that one, so it takes one click fewer than it has pages.

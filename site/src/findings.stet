@@ -1,5 +1,6 @@
 // Everything that's wrong with a site.
-import ./redirects { Address, Rules, follow, forwarder, has_rule, loops }
+import ./addresses { Address }
+import ./redirects { Rules, follow, forwarder, has_rule, loops }
 import ./survey { Survey, can_reach }
 import ./website { Link, is_broken, is_dead_end, is_lost, leads_to }
 

@@ -1,6 +1,6 @@
 // A row of figures for each page.
 import fields
-import ./redirects { Address }
+import ./addresses { Address }
 import ./survey { Survey }
 import ./website { Link, Placement, Website, leads_to }
 

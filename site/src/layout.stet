@@ -1,6 +1,6 @@
 // Where each page goes on the map. There's a column for each depth, and a tray below them for the
 // pages that can't be reached.
-import ./redirects { Address }
+import ./addresses { Address }
 import ./survey { Survey }
 
 // The last column also takes every page that's deeper.

@@ -1,5 +1,5 @@
 // Gathers the copies of a menu link, which may be on every page, so that they bury no other link.
-import ./redirects { Address }
+import ./addresses { Address }
 import ./website { Link, Placement }
 
 // One link in a page's text, or all of the menu links to an address.

@@ -1,9 +1,9 @@
 // Turns the three pasted lists into a site, with a note for each line that can't be taken as it is.
 import json { Json }
 import unicode
-import ./addresses { Written }
+import ./addresses { Address, Written }
 import ./patterns { Splat, folder_of, has_mark, is_pattern }
-import ./redirects { Address, Rule, Status, forwarder, pattern_over }
+import ./redirects { Rule, Status, forwarder, pattern_over }
 import ./rows { Row, addresses_with_commas, read_rows }
 import ./website { Link, Placement, Website }
 
@@ -109,7 +109,7 @@ fn origin_from_pages(pages: [Written]) -> Text? {
   first = try pages.first()
   if first.origin.is_empty() { return none }
   own = pages.filter(
-    page => page.origin.is_empty() or addresses.is_within(first.origin, page.origin)
+    page => page.origin.is_empty() or addresses.is_same_site_or_subdomain(first.origin, page.origin)
   )
   usual_origin(own) else first.origin
 }
@@ -328,14 +328,14 @@ fn Reading.note_if_outnumbered(edit self, rows: [Row]) {
   var counts = Map<Text, Int>()
   for page, _ in @site.pages {
     if not addresses.is_on_site(page, @site.origin) {
-      counts.get_or_insert(addresses.domain(page).cut('/').0, 0) += 1
+      counts.get_or_insert(addresses.domain_of(page), 0) += 1
     }
   }
 
   host = counts.keys().first_where(host => 2 * counts[host] > @site.pages.size) else return
   first = rows.first_where(row => addresses.parse(row.cell(0)) is not none)
     else panic("each page has a row")
-  own = addresses.domain(@site.origin)
+  own = addresses.domain_of(@site.origin)
   message = "{own} was taken for your site, but most of the pages are on {host}. "
     + "If that's wrong, put one of your own pages first, as a whole URL."
   @note(:pages, first, Remark { message })
@@ -352,7 +352,7 @@ fn Reading.note_if_path_leaves_host(
   if from.origin.is_empty() or not to.origin.is_empty() { return }
   if addresses.is_same_site(from.origin, @site.origin) { return }
 
-  name = if @site.origin.is_empty() { "" } else { ", {addresses.domain(@site.origin)}" }
+  name = if @site.origin.is_empty() { "" } else { ", {addresses.domain_of(@site.origin)}" }
   message = "{to.path} was taken for a path on your own site{name}. "
     + "A whole URL, such as {from.origin}{to.path}, would stay on the other host."
   @note_once(:path_from_other_host, list, row, Remark { message })

@@ -1,8 +1,8 @@
 // Old addresses that a server may match more widely than this page does, so that sorting could put
 // a rule above its exception.
-import ./addresses
+import ./addresses { Address, is_on_site, is_path, path_of }
 import ./patterns { folder_of, is_pattern }
-import ./redirects { Address, Rules, pattern_over }
+import ./redirects { Rules, pattern_over }
 
 // The first of the cleaned list's old addresses for which a server may need the pasted order.
 pub fn first_to_need_it(cleaned: Rules, from_apache: Set<Address>, site_origin: Str) -> Address? {
@@ -35,14 +35,7 @@ fn parents_of(rules: Rules) -> Set<Address> {
 
 // Such a pattern may apply with http or www too, and it's sorted above every whole URL.
 fn is_under_hostless_pattern(rules: Rules, from: Address, site_origin: Str) -> Bool {
-  if from.starts_with("/") or not addresses.is_on_site(from, site_origin) { return false }
+  if is_path(from) or not is_on_site(from, site_origin) { return false }
   path = path_of(from)
   not path.starts_with("//") and pattern_over(rules, path) is not none
-}
-
-fn path_of(address: Str) -> Str {
-  bare = address.cut('?').0
-  if bare.starts_with("/") { return bare }
-  host_and_path = addresses.domain(bare)
-  host_and_path[host_and_path.cut('/').0.size..]
 }

@@ -1,5 +1,5 @@
 // Patterns, such as /blog/*, which stand for every address in a folder.
-import ./redirects { Address }
+import ./addresses { Address }
 
 pub fn is_pattern(address: Str) -> Bool { address.ends_with("/*") and not address.has('?') }
 

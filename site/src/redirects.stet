@@ -1,11 +1,9 @@
 // Following redirects, and shortening their chains.
+import ./addresses { Address }
 import ./patterns { Splat, folder_of, has_mark, is_pattern, matches }
 
 part lemmas/redirects
 part lemmas/shortening
-
-// A path on the site, such as /visit, or the whole URL of something elsewhere.
-pub type Address = Text
 
 // After a 307 or a 308, a browser posts a form again at the new address. After the others it only
 // asks for the page.
@@ -122,6 +120,8 @@ pub fn is_forwarded(rules: Rules, address: Address) -> Bool {
 
 // The narrowest pattern that matches an address, whatever its query.
 pub fn pattern_over(rules: Rules, address: Str) -> Address? {
+  // The address may have an exact rule, which would win. So this asks about a made-up one in the
+  // same folder, which the same patterns match, and no exact rule can.
   (folder, _) = address.cut('?').0.cut_last('/')
   forwarder(rules, "{folder}/*")
 }
@@ -430,7 +430,7 @@ fn count_shared_hops(rules: Rules, met: [Rule]) -> Int {
 
 // Whether some rule, apart from the exceptions, is for just a part of what a pattern matches.
 fn singles_out(rules: Rules, pattern: Address, exceptions: Set<Address>) -> Bool {
-  claim result == any from, _ in rules { is_within(from, pattern) and not exceptions.has(from) }
+  claim result == any from, _ in rules { is_part_of(from, pattern) and not exceptions.has(from) }
 
   folder = folder_of(pattern)
   rules.any((from, _) => from.starts_with(folder) and from != pattern and not exceptions.has(from))

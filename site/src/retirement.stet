@@ -1,6 +1,7 @@
 // What the site would be like without some of its pages.
+import ./addresses { Address }
 import ./patterns { is_pattern }
-import ./redirects { Address, Rule, ends_at, loops }
+import ./redirects { Rule, ends_at, loops }
 import ./survey { Survey, can_reach, is_depth }
 import ./website { Link, Website, is_broken, is_dead_end, is_lost }
 

@@ -1,6 +1,6 @@
 // What the map picks out: which lines it draws, and how it marks each page.
+import ./addresses { Address }
 import ./connections
-import ./redirects { Address }
 import ./retirement { Impact }
 import ./survey { Survey }
 import ./website { Placement }

@@ -1,8 +1,8 @@
 // Finding a page by part of its title or address.
 import text_search
-import ./addresses
+import ./addresses { Address }
 import ./patterns { is_pattern }
-import ./redirects { Address }
+import ./redirects
 import ./website { Website }
 
 const most_matches = 8

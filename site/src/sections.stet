@@ -1,7 +1,7 @@
 // Retiring every page under a pattern at once. Those pages join the plan as any others do, so a
 // section only gathers them into one entry, and gives them a forward.
+import ./addresses { Address }
 import ./patterns { is_pattern, matches }
-import ./redirects { Address }
 import ./retirement { Plan }
 import ./website { Website }
 

@@ -1,4 +1,5 @@
 // Sorts the cleaned list from A to Z.
+import ./addresses { is_path }
 import ./patterns { is_pattern, matches }
 
 part lemmas/sorting
@@ -68,7 +69,7 @@ fn sort_key(row: List<Text>) -> Key {
   claim is_key(result) and result.3 == row
 
   from = row[0]
-  (not from.starts_with("/"), weigh(from, ignores_case: true), weigh(from), row)
+  (not is_path(from), weigh(from, ignores_case: true), weigh(from), row)
 }
 
 // These are in the order that they sort. A server may take /shop to match any query, so /shop?id=5

@@ -1,6 +1,6 @@
 // A site with its measurements, which are taken once and then shared by every view.
+import ./addresses { Address }
 import ./depth { Routes, is_route }
-import ./redirects { Address }
 import ./website { Website, is_dead_end, leads_to }
 
 pub spec fn can_reach(site: Website, page: Address) -> Bool {

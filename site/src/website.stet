@@ -1,7 +1,7 @@
 // A site's pages, links and redirects, and what makes a link work.
-import ./addresses { Written }
+import ./addresses { Address, Written }
 import ./patterns { is_pattern, matches }
-import ./redirects { Address, Rules, ends_at, loops, may_take_more_hops, shortcut }
+import ./redirects { Rules, ends_at, loops, may_take_more_hops, shortcut }
 
 // Where on its page a link is.
 pub type Placement = menu | text

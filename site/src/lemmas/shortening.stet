@@ -1,7 +1,7 @@
 part of redirects
 
 // Whether a rule is for just a part of what a pattern matches.
-spec fn is_within(from: Address, pattern: Address) -> Bool {
+spec fn is_part_of(from: Address, pattern: Address) -> Bool {
   from.starts_with(folder_of(pattern)) and from != pattern
 }
 
@@ -22,7 +22,7 @@ proof fn meets_the_same(
 ) {
   require is_under(address, pattern, rest)
   require wins(rules, from, pattern) and wins(rules, other, address)
-  claim other == from or is_within(other, pattern)
+  claim other == from or is_part_of(other, pattern)
 }
 
 // That rule then keeps them side by side.
@@ -59,7 +59,7 @@ spec fn is_shared(rules: Rules, before: Rule, next: Rule) -> Bool {
   opaque
   (before.splat is some(splat) and splat.is_plain(before.to))
     and (next.splat is none or (next.splat is some(its) and its.named.is_empty()))
-    and every from, _ in rules { not is_within(from, before.to) }
+    and every from, _ in rules { not is_part_of(from, before.to) }
 }
 
 spec fn are_shared(rules: Rules, met: [Rule], count: Int) -> Bool {
@@ -100,7 +100,7 @@ proof fn follows_hop(
     is_under(visitor, here, rest)
       and (hop.splat is none or (hop.splat is some(its) and its.named.is_empty()))
       and every from, _ in rules {
-        if wins(rules, from, visitor) { not is_within(from, here) }
+        if wins(rules, from, visitor) { not is_part_of(from, here) }
       }
   }
 
@@ -226,7 +226,7 @@ spec fn stay_together(rules: Rules, pattern: Address, doomed: Set<Address>, spar
   decreases max(spare + 1, 0)
 
   if spare < 0 { return true }
-  (every from, _ in rules { doomed.has(from) or not is_within(from, pattern) })
+  (every from, _ in rules { doomed.has(from) or not is_part_of(from, pattern) })
     and any from, rule in rules {
       wins(rules, from, pattern)
         and (rule.splat is none or any next: Address {

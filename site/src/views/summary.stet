@@ -31,7 +31,7 @@ pub view Summary() {
 fn site_name() -> Text {
   if workspace.is_example { return "Saltmarsh Aquarium" }
   origin = workspace.today.site.origin
-  if origin.is_empty() { "Your site" } else { addresses.domain(origin) }
+  if origin.is_empty() { "Your site" } else { addresses.domain_of(origin) }
 }
 
 fn sizes() -> Text {
