@@ -2,9 +2,10 @@
 import json { Json }
 import unicode
 import ./addresses { Address, Written }
+import ./own_site
 import ./patterns { Splat, folder_of, has_mark, is_pattern }
 import ./redirects { Rule, Status, forwarder, pattern_over }
-import ./rows { Row, addresses_with_commas, read_rows }
+import ./rows { Row, addresses_with_commas, leading_addresses, read_rows }
 import ./website { Link, Placement, Website }
 
 pub data Lists { pages: Text = "", links: Text = "", redirects: Text = "" }
@@ -47,7 +48,7 @@ pub fn read_lists(lists: Lists) -> Reading {
   known = Set.of(addresses_with_commas(links) + addresses_with_commas(for_everyone))
   pages = read_rows(lists.pages, has_titles: true, known: known)
   listed = leading_addresses(pages)
-  origin = origin_from_pages(listed) else origin_from_links(links, listed) else ""
+  origin = own_site.origin_of(listed, links)
   var reading = Reading { site: Website { origin } }
 
   // The redirects come first, because a server applies them before it looks for a page.
@@ -62,11 +63,8 @@ pub fn read_lists(lists: Lists) -> Reading {
     reading.add_page(row) catch remark { reading.note(:pages, row, remark) }
   }
 
-  // A host that has most of the pages may be the site, or may only keep its files.
-  if origin.is_empty() and usual_origin(listed) is some(host) {
-    reading.note(:pages, pages[0], taken_for_another_site(host))
-  } else if not origin.is_empty() {
-    reading.note_if_outnumbered(pages)
+  if own_site.doubt_about_pages(reading.site, pages, listed) is some((row, message)) {
+    reading.note(:pages, row, Remark { message })
   }
 
   // Where a redirect or a link points depends on all of the pages and old addresses.
@@ -98,37 +96,21 @@ fn Reading.note_once(edit self, caveat: Caveat, list: ListName, row: Row, remark
   @note(list, row, remark)
 }
 
-// The addresses that the rows begin with.
-fn leading_addresses(rows: [Row]) -> List<Written> {
-  Set.of(rows.map(row => row.cell(0))).keys().filter_map(cell => addresses.parse(cell))
+fn Reading.note_if_doubtful(edit self, list: ListName, row: Row, written: Written) {
+  if @noted.has((list, :doubtful_url)) { return }
+  message = own_site.doubt_about_url(@site, written) else return
+  @note_once(:doubtful_url, list, row, Remark { message })
 }
 
-// A whole URL for the first page names the site. The other pages can only settle whether that has
-// http or www, or show that the first is on a subdomain of it, as in a sorted list.
-fn origin_from_pages(pages: [Written]) -> Text? {
-  first = try pages.first()
-  if first.origin.is_empty() { return none }
-  own = pages.filter(
-    page => page.origin.is_empty() or addresses.is_same_site_or_subdomain(first.origin, page.origin)
-  )
-  usual_origin(own) else first.origin
-}
-
-// The links name the site if they're on whole URLs for pages that are listed only as paths.
-fn origin_from_links(links: [Row], pages: [Written]) -> Text? {
-  listed = Set.of(pages.map(page => page.address("")))
-  usual_origin(leading_addresses(links).filter(from => {
-    is_listed_whole = not from.origin.is_empty() and listed.has(from.address(""))
-    listed.has(from.address(from.origin)) and not is_listed_whole
-  }))
-}
-
-// The commonest origin, or none if bare paths are commoner.
-fn usual_origin(among: [Written]) -> Text? {
-  var counts = Map<Text, Int>()
-  for written in among { counts.get_or_insert(written.origin, 0) += 1 }
-  origin = try counts.keys().min_by(origin => -counts[origin])
-  if origin.is_empty() { none } else { origin }
+fn Reading.note_if_path_leaves_host(
+  edit self,
+  list: ListName,
+  row: Row,
+  from: Written,
+  to: Written,
+) {
+  message = own_site.doubt_about_path(@site.origin, from, to) else return
+  @note_once(:path_from_other_host, list, row, Remark { message })
 }
 
 fn parse(cell: Str) -> Written {
@@ -299,63 +281,6 @@ fn Reading.add_link(edit self, row: Row) {
   if placement == :text and placement_named(word.lower_ascii()) == :menu {
     fail Remark { message: "“{word}” isn't in the third column, so this counts as text." }
   }
-}
-
-// If the lists don't name their site, a whole URL is another site's, since anything else is a
-// guess. But a path that they list suggests otherwise, except for a page at /, which every site
-// has.
-fn Reading.note_if_doubtful(edit self, list: ListName, row: Row, written: Written) {
-  if not @site.origin.is_empty() or written.origin.is_empty() { return }
-  if @noted.has((list, :doubtful_url)) { return }
-  to = @site.destination(written)
-  paths = [written.address(written.origin), written.bare_address(written.origin)]
-  is_familiar = paths.any(path => {
-    if path == "/" or path == "/*" { return @site.forwards(path) }
-    @site.knows(path) or (is_pattern(path) and not @site.pages_under(path).is_empty())
-  })
-
-  if @site.knows(to) or not is_familiar { return }
-
-  @note_once(:doubtful_url, list, row, taken_for_another_site(to))
-}
-
-fn taken_for_another_site(address: Str) -> Remark {
-  advice = "To name your own, write the first page as a whole URL."
-  Remark { message: "{address} was taken for another site. {advice}" }
-}
-
-fn Reading.note_if_outnumbered(edit self, rows: [Row]) {
-  var counts = Map<Text, Int>()
-  for page, _ in @site.pages {
-    if not addresses.is_on_site(page, @site.origin) {
-      counts.get_or_insert(addresses.domain_of(page), 0) += 1
-    }
-  }
-
-  host = counts.keys().first_where(host => 2 * counts[host] > @site.pages.size) else return
-  first = rows.first_where(row => addresses.parse(row.cell(0)) is not none)
-    else panic("each page has a row")
-  own = addresses.domain_of(@site.origin)
-  message = "{own} was taken for your site, but most of the pages are on {host}. "
-    + "If that's wrong, put one of your own pages first, as a whole URL."
-  @note(:pages, first, Remark { message })
-}
-
-// A browser would look for the path on the host that it came from.
-fn Reading.note_if_path_leaves_host(
-  edit self,
-  list: ListName,
-  row: Row,
-  from: Written,
-  to: Written,
-) {
-  if from.origin.is_empty() or not to.origin.is_empty() { return }
-  if addresses.is_same_site(from.origin, @site.origin) { return }
-
-  name = if @site.origin.is_empty() { "" } else { ", {addresses.domain_of(@site.origin)}" }
-  message = "{to.path} was taken for a path on your own site{name}. "
-    + "A whole URL, such as {from.origin}{to.path}, would stay on the other host."
-  @note_once(:path_from_other_host, list, row, Remark { message })
 }
 
 fn placement_named(word: Str) -> Placement? {

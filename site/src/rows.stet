@@ -1,7 +1,7 @@
 // Splits a pasted list into rows and cells, whether it was typed or came from a spreadsheet.
 import csv
 import unicode
-import ./addresses
+import ./addresses { Written }
 
 pub data Row { line: Size, cells: List<Text>, is_words: Bool = false }
 
@@ -41,6 +41,11 @@ pub fn read_rows(text: Str, has_titles: Bool = false, known: Set<Text> = Set()) 
 
   if rows.first() is some(first) and is_heading(first) { _ = rows.remove(0) }
   rows
+}
+
+// The addresses that the rows begin with.
+pub fn leading_addresses(rows: [Row]) -> List<Written> {
+  Set.of(rows.map(row => row.cell(0))).keys().filter_map(cell => addresses.parse(cell))
 }
 
 // The addresses in some rows that have a comma inside them, without their hosts.
