@@ -97,6 +97,11 @@ pub fn Written.bare_address(self, site_origin: Str) -> Address {
 
 pub fn Written.address(self, site_origin: Str) -> Address { @bare_address(site_origin) + @query }
 
+// The address without any http or www that the site itself doesn't have.
+pub fn Written.forgiven(self, site_origin: Str) -> Written {
+  Written { ..self, origin: if is_same_site(@origin, site_origin) { site_origin } else { @origin } }
+}
+
 // Any other address is a whole URL.
 pub fn is_path(address: Str) -> Bool { address.starts_with("/") }
 

@@ -63,7 +63,7 @@ pub fn read_lists(lists: Lists) -> Reading {
     reading.add_page(row) catch remark { reading.note(:pages, row, remark) }
   }
 
-  if own_site.doubt_about_pages(reading.site, pages, listed) is some((row, message)) {
+  if own_site.doubt_about_pages(reading.site.names(), pages, listed) is some((row, message)) {
     reading.note(:pages, row, Remark { message })
   }
 
@@ -74,8 +74,8 @@ pub fn read_lists(lists: Lists) -> Reading {
   }
 
   reading.site.links = Set.of(reading.site.links).map(link => link)
-  if not reading.site.knows("/") and listed.first() is some(first) {
-    reading.site.home = reading.site.destination(first)
+  if not reading.site.names().knows("/") and listed.first() is some(first) {
+    reading.site.home = reading.site.names().destination(first)
   }
 
   reading
@@ -98,7 +98,7 @@ fn Reading.note_once(edit self, caveat: Caveat, list: ListName, row: Row, remark
 
 fn Reading.note_if_doubtful(edit self, list: ListName, row: Row, written: Written) {
   if @noted.has((list, :doubtful_url)) { return }
-  message = own_site.doubt_about_url(@site, written) else return
+  message = own_site.doubt_about_url(@site.names(), written) else return
   @note_once(:doubtful_url, list, row, Remark { message })
 }
 
@@ -239,10 +239,10 @@ fn status_named(word: Str) -> Status? {
 
 fn Reading.aim_redirect(edit self, new_address: NewAddress) {
   @note_if_doubtful(:redirects, new_address.row, new_address.written)
-  to = @site.destination(new_address.written)
+  to = @site.names().destination(new_address.written)
   pasted = new_address.written.address(@site.origin)
   is_forgiven = @site.rules[new_address.from].splat is not none and to != pasted
-  named = if is_forgiven { @named_under(pasted) } else { [] }
+  named = if is_forgiven { @site.names().all_under(pasted) } else { [] }
   edit rule = @site.rules[new_address.from]
   if edit rule.splat is some(splat) and not named.is_empty() {
     splat.pasted_folder = folder_of(pasted)
@@ -252,10 +252,6 @@ fn Reading.aim_redirect(edit self, new_address: NewAddress) {
   // A query that was forgiven is set aside for the cleaned list.
   if not to.has('?') { rule.query = new_address.written.query }
   rule.to = to
-}
-
-fn Reading.named_under(self, pattern: Address) -> List<Address> {
-  @site.pages_under(pattern) + @site.rules.keys().filter(from => patterns.matches(pattern, from))
 }
 
 fn Reading.add_link(edit self, row: Row) {
@@ -271,7 +267,12 @@ fn Reading.add_link(edit self, row: Row) {
   @note_if_doubtful(:links, row, target)
   @note_if_path_leaves_host(:links, row, source, target)
   placement = placement_named(row.cell(2).lower_ascii())
-  @site.links.push(Link { from, to: @site.destination(target), placement: placement else :text })
+  @site.links.push(Link {
+    from,
+    to: @site.names().destination(target),
+    placement: placement else :text,
+  })
+
   if placement is none {
     fail Remark { message: "“{row.cell(2)}” isn't menu or text, so this counts as text." }
   }

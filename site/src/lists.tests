@@ -195,8 +195,8 @@ test "among bare paths, the note is on the first line that naming the site would
     redirects.add("/{index} {to.text()}\n")
     unnamed = read_lists(Lists { ..lists, links: link })
     named = read_lists(Lists { ..lists, links: link, pages: "{to.host.origin}{lists.pages}" })
-    if named.site.knows(named.site.links[0].to)
-        and not unnamed.site.knows(unnamed.site.links[0].to) {
+    if named.site.names().knows(named.site.links[0].to)
+        and not unnamed.site.names().knows(unnamed.site.links[0].to) {
       lines.push(index + 1)
     }
   }

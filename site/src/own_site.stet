@@ -1,8 +1,8 @@
 // Decides which site is the editor's, and words a note for each sign that this may be wrong.
 import ./addresses { Written, domain_of, is_on_site, is_same_site, is_same_site_or_subdomain }
+import ./names { Names }
 import ./patterns { is_pattern }
 import ./rows { Row, leading_addresses }
-import ./website { Website }
 
 // What comes before each of the site's paths. It's empty if the lists don't name their site.
 pub fn origin_of(pages: [Written], links: [Row]) -> Text {
@@ -39,44 +39,44 @@ fn usual_origin(among: [Written]) -> Text? {
 
 // A host that has most of the pages may be the site, or may only keep its files. This gives the row
 // that would have to change, and its note.
-pub fn doubt_about_pages(site: Website, rows: [Row], listed: [Written]) -> (Row, Text)? {
-  if site.origin.is_empty() {
+pub fn doubt_about_pages<R>(names: Names<R>, rows: [Row], listed: [Written]) -> (Row, Text)? {
+  if names.origin.is_empty() {
     origin = try usual_origin(listed)
     return (rows[0], taken_for_another_site(origin))
   }
 
-  host = try outnumbering_host(site)
+  host = try outnumbering_host(names)
   first = rows.first_where(row => addresses.parse(row.cell(0)) is not none)
     else panic("each page has a row")
-  own = domain_of(site.origin)
+  own = domain_of(names.origin)
   message = "{own} was taken for your site, but most of the pages are on {host}. "
     + "If that's wrong, put one of your own pages first, as a whole URL."
   (first, message)
 }
 
 // The other host that more than half of the pages are on, if there's one.
-fn outnumbering_host(site: Website) -> Text? {
+fn outnumbering_host<R>(names: Names<R>) -> Text? {
   var counts = Map<Text, Int>()
-  for page, _ in site.pages {
-    if not is_on_site(page, site.origin) { counts.get_or_insert(domain_of(page), 0) += 1 }
+  for page, _ in names.pages {
+    if not is_on_site(page, names.origin) { counts.get_or_insert(domain_of(page), 0) += 1 }
   }
 
-  counts.keys().first_where(host => 2 * counts[host] > site.pages.size)
+  counts.keys().first_where(host => 2 * counts[host] > names.pages.size)
 }
 
 // If the lists don't name their site, a whole URL is another site's, since anything else is a
 // guess. But a path that they list suggests otherwise, except for a page at /, which every site
 // has.
-pub fn doubt_about_url(site: Website, written: Written) -> Text? {
-  if not site.origin.is_empty() or written.origin.is_empty() { return none }
-  to = site.destination(written)
+pub fn doubt_about_url<R>(names: Names<R>, written: Written) -> Text? {
+  if not names.origin.is_empty() or written.origin.is_empty() { return none }
+  to = names.destination(written)
   paths = [written.address(written.origin), written.bare_address(written.origin)]
   is_familiar = paths.any(path => {
-    if path == "/" or path == "/*" { return site.forwards(path) }
-    site.knows(path) or (is_pattern(path) and not site.pages_under(path).is_empty())
+    if path == "/" or path == "/*" { return names.forwards(path) }
+    names.knows(path) or (is_pattern(path) and not names.pages_under(path).is_empty())
   })
 
-  if is_familiar and not site.knows(to) { taken_for_another_site(to) } else { none }
+  if is_familiar and not names.knows(to) { taken_for_another_site(to) } else { none }
 }
 
 fn taken_for_another_site(address: Str) -> Text {

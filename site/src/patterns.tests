@@ -178,7 +178,7 @@ test "every address ends where a server would send it, by the pasted list or the
   cleaned = cleaned_lines(site)
   for address in sample_addresses() {
     end = visit(pasted, address)?.0
-    linked = site.destination(addresses.parse(address) else panic("it's an address"))
+    linked = site.names().destination(addresses.parse(address) else panic("it's an address"))
     expect redirects.follow(site.rules, linked).end == end
     if end is not none { expect visit(cleaned, address)?.0 == end }
   }

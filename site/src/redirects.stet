@@ -32,13 +32,13 @@ pub type Rules = Map<Address, Rule>
 // A browser gives up on a visitor whom patterns forward more often than this.
 const most_pattern_hops = 20
 
-pub spec fn has_rule(rules: Rules, address: Address) -> Bool {
+pub spec fn has_rule<R>(rules: Map<Address, R>, address: Address) -> Bool {
   any from, _ in rules { matches(from, address) }
 }
 
 // Whether the rule that's filed under `from` is the one that forwards an address. The narrowest
 // that matches is also the first, since a rule that an earlier one covers is skipped as it's read.
-pub spec fn wins(rules: Rules, from: Address, address: Address) -> Bool {
+pub spec fn wins<R>(rules: Map<Address, R>, from: Address, address: Address) -> Bool {
   opaque
   rules.has(from) and matches(from, address) and every other, _ in rules {
     if is_pattern(from) and matches(other, address) {
@@ -94,8 +94,9 @@ pub spec fn loops(rules: Rules, start: Address) -> Bool {
   every end: Address { not ends_at(rules, start, end) }
 }
 
-// The old address or the pattern whose rule forwards an address.
-pub fn forwarder(rules: Rules, address: Address) -> Address? {
+// The old address or the pattern whose rule forwards an address. That doesn't depend on where the
+// rules lead, so it can be asked of those that are still being read.
+pub fn forwarder<R>(rules: Map<Address, R>, address: Address) -> Address? {
   claim (result is none) == not has_rule(rules, address)
   claim if result is some(from) { rules.has(from) and wins(rules, from, address) }
 
@@ -119,7 +120,7 @@ pub fn is_forwarded(rules: Rules, address: Address) -> Bool {
 }
 
 // The narrowest pattern that matches an address, whatever its query.
-pub fn pattern_over(rules: Rules, address: Str) -> Address? {
+pub fn pattern_over<R>(rules: Map<Address, R>, address: Str) -> Address? {
   // The address may have an exact rule, which would win. So this asks about a made-up one in the
   // same folder, which the same patterns match, and no exact rule can.
   (folder, _) = address.cut('?').0.cut_last('/')

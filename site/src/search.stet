@@ -14,7 +14,7 @@ pub fn best_matches(site: Website, among: [Address], typed: Str) -> List<Address
 
   // An open section has an empty field for each of its pages, and those needn't read every title.
   if words.is_empty() { return among[..min(among.size, most_matches)] }
-  pasted = addresses.parse(words).map(written => site.destination(written))
+  pasted = addresses.parse(words).map(written => site.names().destination(written))
   if pasted is some(address) and not among.has(address) {
     if redirects.forwarder(site.rules, address) is some(pattern) and among.has(pattern) {
       return best_matches(site, among + [address], typed)
@@ -32,8 +32,10 @@ pub fn best_matches(site: Website, among: [Address], typed: Str) -> List<Address
 // The pattern that was typed, if it matches any page. It's forgiven http or www, as a link is.
 pub fn section_typed(site: Website, typed: Str) -> Address? {
   written = try addresses.parse(typed.trim())
-  spellings = [written.address(site.origin), site.forgive(written).address(site.origin)]
-  spellings.first_where(section => is_pattern(section) and not site.pages_under(section).is_empty())
+  spellings = [written.address(site.origin), written.forgiven(site.origin).address(site.origin)]
+  spellings.first_where(
+    section => is_pattern(section) and not site.names().pages_under(section).is_empty()
+  )
 }
 
 // An address is shown with its escapes, but people type it without them.

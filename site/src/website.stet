@@ -1,7 +1,8 @@
 // A site's pages, links and redirects, and what makes a link work.
-import ./addresses { Address, Written }
+import ./addresses { Address }
+import ./names { Names }
 import ./patterns { is_pattern, matches }
-import ./redirects { Rules, ends_at, loops, may_take_more_hops, shortcut }
+import ./redirects { Rule, Rules, ends_at, loops, may_take_more_hops, shortcut }
 
 // Where on its page a link is.
 pub type Placement = menu | text
@@ -20,41 +21,17 @@ pub data Website {
   retired: Set<Address> = Set(),
 }
 
-// A pattern doesn't name any query, so it only knows an address once that has been set aside.
-pub fn Website.knows(self, address: Str) -> Bool {
-  @pages.has(address) or if address.has('?') { @rules.has(address) } else { @forwards(address) }
+pub fn Website.names(self) -> Names<Rule> {
+  Names { origin: @origin, pages: @pages, rules: @rules }
 }
 
 pub fn Website.forwards(self, address: Address) -> Bool { redirects.is_forwarded(@rules, address) }
-
-pub fn Website.pages_under(self, pattern: Str) -> List<Address> {
-  @pages.keys().filter(page => matches(pattern, page))
-}
 
 // In a preview, these include the pages that have gone.
 pub fn Website.listed_pages(self) -> Set<Address> {
   claim every page: Address { result.has(page) == (@pages.has(page) or @retired.has(page)) }
 
   Set.of(@pages.keys() + @retired.keys())
-}
-
-// Where a link or a redirect points. It's forgiven its query, http or www, unless the lists name it
-// just as it's written.
-pub fn Website.destination(self, written: Written) -> Address {
-  forgiven = @forgive(written)
-  spellings = [
-    written.address(@origin),
-    written.bare_address(@origin),
-    forgiven.address(@origin),
-    forgiven.bare_address(@origin),
-  ]
-  spellings.first_where(address => @knows(address)) else forgiven.address(@origin)
-}
-
-// An address without any http or www that the site itself doesn't have.
-pub fn Website.forgive(self, written: Written) -> Written {
-  is_own = addresses.is_same_site(written.origin, @origin)
-  Written { ..written, origin: if is_own { @origin } else { written.origin } }
 }
 
 // What a visitor gets for asking for an address, once its redirects have been followed.

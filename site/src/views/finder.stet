@@ -36,7 +36,7 @@ pub view Finder(
       view row(address) {
         <span>
           if @section == address {
-            {workspace.today.site.pages_under(address).size.with_noun("page", "pages")}
+            {workspace.today.site.names().pages_under(address).size.with_noun("page", "pages")}
           } else {
             {workspace.today.site.title(address)}
           }
