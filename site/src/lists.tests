@@ -1,6 +1,7 @@
 import ./helpers {
   Host, Spelling, Spot, Tail, cleaned_lines, five_pages, pasted_pages, pasted_rules,
 }
+import ./redirects { Rule, Status }
 import ./retirement { Plan, retire }
 import ./survey { Survey }
 

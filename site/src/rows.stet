@@ -8,6 +8,17 @@ pub data Row { line: Size, cells: List<Text>, is_words: Bool = false }
 // A cell that the row doesn't have is blank.
 pub fn Row.cell(self, column: Int) -> Text { @cells.get(column) else "" }
 
+// Why a row is left out. One that's kept never fails, even if it gets a note.
+pub data Skipped { reason: Text }
+
+pub fn Row.address_in(self, column: Int) -> Written {
+  cell = @cell(column)
+  if cell.is_empty() { fail Skipped { reason: "An address is missing." } }
+  addresses.parse(cell) else fail Skipped {
+    reason: "“{cell}” isn't an address such as /about or https://example.org/about.",
+  }
+}
+
 // The second cell's words, or all the other words of a row that was split at its spaces.
 pub fn Row.label(self) -> Text {
   if @is_words { @cells[1..].join(" ") } else { @cell(1).words().list().join(" ") }
