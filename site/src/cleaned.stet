@@ -2,7 +2,8 @@
 import csv
 import ./addresses { Address, is_path }
 import ./patterns { folder_of }
-import ./redirects { Rule, Rules, may_take_more_hops, query_picks_page, shortcut, shorten }
+import ./redirects { Rule, Rules }
+import ./shortening { may_take_more_hops, query_picks_page, shortcut, shorten }
 import ./sorting { a_to_z }
 import ./website { Website }
 
@@ -24,7 +25,7 @@ pub fn flags(site: Website, cleaned: Rules) -> Map<Address, Flag> {
 
   // Each rule that isn't flagged takes one hop.
   claim every from, rule in cleaned {
-    result.has(from) or redirects.is_last_hop(cleaned, from, rule)
+    result.has(from) or shortening.is_last_hop(cleaned, from, rule)
   }
 
   pages = site.listed_pages()

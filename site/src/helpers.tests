@@ -1,7 +1,7 @@
 // Small sites for the rules' tests.
 import ./cleaned
 import ./lists { Lists, read_lists }
-import ./redirects { Rule }
+import ./redirects { Rule, Rules }
 import ./website { Link, Website }
 
 // Builds a site from lists such as "/ /a /b" for its pages, and "/>/a /a>/b" for links or rules.
@@ -21,6 +21,12 @@ fn pairs(list: Str) -> List<(Text, Text)> {
   }
 
   found
+}
+
+pub fn rules_of(pairs: [(Str, Str)]) -> Rules {
+  var rules = Rules()
+  for (from, to) in pairs { rules[from] = Rule { to } }
+  rules
 }
 
 // With so few addresses, generated links and rules often meet. The first six are pages.

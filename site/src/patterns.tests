@@ -1,12 +1,13 @@
+import ./addresses
 import ./cleaned { cleaned_rules }
 import ./connections { Journey }
 import ./findings { Findings }
 import ./helpers { cleaned_lines, news_lists, news_pages, news_site }
 import ./lists { Lists, read_lists }
-import ./redirects { may_take_more_hops }
+import ./redirects
+import ./shortening { may_take_more_hops }
 import ./survey { Survey }
 import ./website { Landing, Website }
-import ./addresses
 
 fn notes_of(lists: Lists) -> List<Text> {
   read_lists(lists).notes.map(note => "{note.list.name} {note.line}: {note.message}")

@@ -2,7 +2,8 @@
 import ./addresses { Address }
 import ./names { Names }
 import ./patterns { is_pattern, matches }
-import ./redirects { Rule, Rules, ends_at, loops, may_take_more_hops, shortcut }
+import ./redirects { Rule, Rules, ends_at, loops }
+import ./shortening { may_take_more_hops, shortcut }
 
 // Where on its page a link is.
 pub type Placement = menu | text

@@ -1,12 +1,12 @@
 part of redirects
 
-proof fn has_one_winner(rules: Rules, address: Address, from: Address, other: Address) {
+internal proof fn has_one_winner(rules: Rules, address: Address, from: Address, other: Address) {
   require wins(rules, from, address) and wins(rules, other, address)
   claim from == other
 }
 
 // A visitor who's forwarded arrives just where the next address does.
-proof fn takes_hop(
+internal proof fn takes_hop(
   rules: Rules,
   from: Address,
   address: Address,
@@ -20,7 +20,7 @@ proof fn takes_hop(
     == (hops > 0 and arrives(rules, next, end, hops - 1, spare - Int(is_pattern(from))))
 }
 
-proof fn shows_way(rules: Rules, start: Address, end: Address, hops: Hops, spare: Int) {
+internal proof fn shows_way(rules: Rules, start: Address, end: Address, hops: Hops, spare: Int) {
   require arrives(rules, start, end, hops.count, spare)
   claim gets_to(rules, start, end, spare)
 }
@@ -54,7 +54,7 @@ proof fn keeps_ends(rules: Rules, from: Address, address: Address, next: Address
 }
 
 // Allowing more hops makes no difference to a visitor who arrives.
-proof fn has_room(
+internal proof fn has_room(
   rules: Rules,
   start: Address,
   end: Address,

@@ -1,4 +1,4 @@
-part of redirects
+part of shortening
 
 // Whether a rule is for just a part of what a pattern matches.
 spec fn is_part_of(from: Address, pattern: Address) -> Bool {
