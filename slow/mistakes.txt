@@ -21,21 +21,21 @@ views/redirect_list.stet: views/redirect_list.tests
   @source.rule_landing(row.from) ~> some(@source.landing(row.from))
   to: cleaned.spelled(rule) ~> to: rule.to
   {flag.label} ~> {if flag == :more_hops { flag.label } else { "" }}
-  cleaned.flags(@source, @shortcuts) ~> cleaned.flags(@source, if @wants_plan { Map() } else { @shortcuts })
-  cleaned.write(@source, ~> cleaned.write(workspace.today.site,
+  @list.flags.get(row.from) ~> @list.flags.get(if @wants_plan { "" } else { row.from })
+  @list.write( ~> CleanedList(workspace.today.site).write(
   var is_sorted = false ~> var is_sorted = true
   @format, @is_sorted) ~> @format, @is_sorted and @format == :plain)
   @format, @is_sorted) ~> @format, @is_sorted and not @wants_plan)
-  File([@text], ~> File([cleaned.write(@source, @format)],
+  File([@text], ~> File([@list.write(@format)],
   Journey(@source, from) ~> Journey(workspace.today.site, from)
-  cleaned_rules(@source) ~> cleaned_rules(preview.planned.site)
+  CleanedList(@source) ~> CleanedList(preview.planned.site)
   @wants_plan and @can_use_plan ~> @can_use_plan
   @wants_plan and @can_use_plan ~> @wants_plan
   preview.plan.any((_, heir) => heir is not none) ~> not preview.plan.is_empty()
   row => row.hops is none ~> row => row.hops == 2
-  first_on_wrong_host(@source, @shortcuts) ~> first_on_wrong_host(@source, @source.rules)
+  @list.first_on_wrong_host() ~> CleanedList { ..@list, rules: @source.rules }.first_on_wrong_host()
   needs_order = if @is_sorted ~> needs_order = if true
-  first_to_need_it(@shortcuts, ~> first_to_need_it(workspace.today.site.rules,
+  first_to_need_it(@list.rules, ~> first_to_need_it(workspace.today.site.rules,
   note.list == :redirects ~> note.line > 0
 
 views/impact_report.stet: views/retire.tests

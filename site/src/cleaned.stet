@@ -1,9 +1,9 @@
-// Writes out the cleaned list of redirects.
+// The cleaned list of redirects, with its flags, and how it's written out.
 import csv
 import ./addresses { Address, is_path }
 import ./patterns { folder_of }
 import ./redirects { Rule, Rules }
-import ./shortening { may_take_more_hops, query_picks_page, shortcut, shorten }
+import ./shortening { Shortened, is_last_hop, may_take_more_hops, shorten }
 import ./sorting { a_to_z }
 import ./website { Website }
 
@@ -18,30 +18,29 @@ pub table Flag     | label: Str {
   query_picks_page | "Not shortened: its query picks the page"
 }
 
-pub fn cleaned_rules(site: Website) -> Rules { shorten(site.rules, site.listed_pages()) }
+pub data CleanedList { site_origin: Text, rules: Rules, flags: Map<Address, Flag> }
 
-pub fn flags(site: Website, cleaned: Rules) -> Map<Address, Flag> {
-  require every from, _ in cleaned { site.rules.has(from) }
+pub fn CleanedList.new(site: Website) -> CleanedList {
+  claim result.site_origin == site.origin
+  claim identical(result.rules, shorten(site.rules, site.listed_pages()).rules)
 
   // Each rule that isn't flagged takes one hop.
-  claim every from, rule in cleaned {
-    result.has(from) or shortening.is_last_hop(cleaned, from, rule)
+  claim every from, rule in result.rules {
+    result.flags.has(from) or is_last_hop(result.rules, from, rule)
   }
 
-  pages = site.listed_pages()
-  var found = Map<Address, Flag>()
-  for from, rule in cleaned {
+  Shortened { rules, held_back } = shorten(site.rules, site.listed_pages())
+  var flags = Map<Address, Flag>()
+  for from, rule in rules {
     if not may_take_more_hops(site.rules, rule) { continue }
-    is_held_back =
-      shortcut(site.rules, from) is some(whole) and query_picks_page(site.rules, pages, whole)
-    found[from] = if is_held_back { :query_picks_page } else { :more_hops }
+    flags[from] = if held_back.has(from) { :query_picks_page } else { :more_hops }
   }
 
-  found
+  CleanedList { site_origin: site.origin, rules, flags }
 }
 
 // A new address is written whole if its rule is for another host.
-spec fn new_address(site: Website, from: Address, rule: Rule) -> [u8] {
+spec fn new_address(site_origin: Str, from: Address, rule: Rule) -> [u8] {
   to = match rule.splat {
     none => rule.to.bytes
     some(splat) if splat.named.is_empty() => folder_of(rule.to).bytes + splat.mark.bytes
@@ -52,23 +51,23 @@ spec fn new_address(site: Website, from: Address, rule: Rule) -> [u8] {
   if from.starts_with("/") or not to.starts_with("/") {
     address
   } else {
-    site.origin.bytes + address
+    site_origin.bytes + address
   }
 }
 
 // Whether there's a row for each of some rules, with its old address, its new one and its status.
-spec fn are_rows(rows: [List<Text>], site: Website, rules: Rules) -> Bool {
+spec fn are_rows(rows: [List<Text>], site_origin: Str, rules: Rules) -> Bool {
   rows.size == rules.size and every i, entry in rules.entry_list() {
     rows[i] is [from, to, code]
       and from == entry.key
-      and to.bytes == new_address(site, entry.key, entry.value)
+      and to.bytes == new_address(site_origin, entry.key, entry.value)
       and code.bytes == signed_decimal(entry.value.status.code)
   }
 }
 
 // Either format can be pasted back in as the list of redirects.
-pub fn write(site: Website, format: Format, is_sorted: Bool = false) -> Text {
-  rows = if is_sorted { a_to_z(cleaned_rows(site)) } else { cleaned_rows(site) }
+pub fn CleanedList.write(self, format: Format, is_sorted: Bool = false) -> Text {
+  rows = if is_sorted { a_to_z(@rows()) } else { @rows() }
   match format {
     :plain => rows.map(row => row.join("\t") + "\n").join("")
     :csv => {
@@ -81,15 +80,15 @@ pub fn write(site: Website, format: Format, is_sorted: Bool = false) -> Text {
   }
 }
 
-fn cleaned_rows(site: Website) -> List<List<Text>> {
-  claim are_rows(result, site, cleaned_rules(site))
+fn CleanedList.rows(self) -> List<List<Text>> {
+  claim are_rows(result, @site_origin, @rules)
 
-  cleaned_rules(site).map((from, rule) => cells(site, from, rule))
+  @rules.map((from, rule) => cells(@site_origin, from, rule))
 }
 
-fn cells(site: Website, from: Address, rule: Rule) -> List<Text> {
+fn cells(site_origin: Str, from: Address, rule: Rule) -> List<Text> {
   to = spelled(rule)
-  host = if would_stay_on_host(from, to) { site.origin } else { "" }
+  host = if would_stay_on_host(from, to) { site_origin } else { "" }
   [from, "{host}{to}{rule.query}{rule.fragment}", "{rule.status.code}"]
 }
 
@@ -105,10 +104,10 @@ pub fn spelled(rule: Rule) -> Text {
 
 // The first cleaned rule whose new address is a path that a browser wouldn't look for on the site.
 // It would stay on the rule's own host, or take what follows two slashes for another.
-pub fn first_on_wrong_host(site: Website, cleaned: Rules) -> Address? {
-  if not site.origin.is_empty() { return none }
-  cleaned.keys().first_where(from => {
-    to = spelled(cleaned[from])
+pub fn CleanedList.first_on_wrong_host(self) -> Address? {
+  if not @site_origin.is_empty() { return none }
+  @rules.keys().first_where(from => {
+    to = spelled(@rules[from])
     to.starts_with("//") or would_stay_on_host(from, to)
   })
 }

@@ -11,7 +11,7 @@ fn site_with(redirects: Str) -> Website { read_lists(Lists { pages: two_pages, r
 
 test "a rule for another host names the site's own" {
   site = site_with("http://old.example/a https://example.org/b\n/b /new?from=b#top 302")
-  expect write(site, :plain)
+  expect CleanedList(site).write(:plain)
     == "http://old.example/a\thttps://example.org/new?from=b#top\t302\n/b\t/new?from=b#top\t302\n"
 }
 
@@ -22,7 +22,7 @@ test "a destination with http or www is written as any other on the site" {
     ("/old http://example.org/gone?from=old#top", "/old\t/gone?from=old#top\t301\n"),
     ("/old http://example.org/old", ""),
   )
-  expect write(site_with(rule), :plain) == cleaned
+  expect CleanedList(site_with(rule)).write(:plain) == cleaned
 }
 
 const spellings: List<Text> = [
@@ -41,8 +41,8 @@ fn without_unlisted_query(landing: Landing) -> Landing {
 
 fn expect_to_read_back(lists: Lists, format: Format) {
   before = read_lists(lists).site
-  after = read_lists(Lists { ..lists, redirects: write(before, format) }).site
-  flagged = flags(before, cleaned_rules(before))
+  after = read_lists(Lists { ..lists, redirects: CleanedList(before).write(format) }).site
+  flagged = CleanedList(before).flags
   for from, _ in before.rules {
     if before.landing(from) == :looping {
       expect not after.rules.has(from)
@@ -59,7 +59,7 @@ fn expect_to_read_back(lists: Lists, format: Format) {
 // A flagged rule's query may have picked a looping rule, which isn't there the second time.
 fn expect_to_clean_to_itself(before: Website, after: Website) {
   (first, second) = (cleaned_lines(before), cleaned_lines(after))
-  flagged = flags(before, cleaned_rules(before))
+  flagged = CleanedList(before).flags
   expect second.size == first.size
   for at, line in first {
     may_change = flagged.has(line.cut(' ').0) and first.size < before.rules.size
@@ -124,7 +124,7 @@ test "a browser gets the same from the written list as from the pasted one" (
   format: Format,
 ) {
   pasted = List.filled_by(5, from => line_for(from, hops[from]))
-  text = write(site_with(pasted.map(line => line.join(" ")).join("\n")), format)
+  text = CleanedList(site_with(pasted.map(line => line.join(" ")).join("\n"))).write(format)
   written: List<List<Text>> = match format {
     :plain => csv.rows(text, '\t')
     :csv => csv.rows(text, ',')[1..]
@@ -141,7 +141,7 @@ test "a browser gets the same from the written list as from the pasted one" (
 
 test "a stray % or a second # in a destination is left as it is" {
   to = each("/new?code=50%off", "/new#50%off", "https://app.example/#/help#fees")
-  expect write(site_with("/old {to}"), :plain) == "/old\t{to}\t301\n"
+  expect CleanedList(site_with("/old {to}")).write(:plain) == "/old\t{to}\t301\n"
 }
 
 test "a destination's user name and password aren't dropped in silence" {
@@ -178,7 +178,7 @@ test "a rule with one hop is written as it was pasted, or has a note" (
   tail = pieces.map(piece => piece.pasted).join("")
   reading = read_lists(Lists { pages: two_pages, redirects: "/old\t{pasted}{mark}{tail}" })
   sent = pieces.map(piece => piece.sent).join("")
-  expect write(reading.site, :plain) == "/old\t{address}{mark}{sent}\t301\n"
+  expect CleanedList(reading.site).write(:plain) == "/old\t{address}{mark}{sent}\t301\n"
   expect reading.notes.size == Int(pasted != address)
 }
 
@@ -189,7 +189,7 @@ test "a host isn't taken for the site because it has more of the pages" {
     redirects: "/old https://cdn.example/1.pdf",
   }).site
 
-  expect write(site, :plain) == "/old\thttps://cdn.example/1.pdf\t301\n"
+  expect CleanedList(site).write(:plain) == "/old\thttps://cdn.example/1.pdf\t301\n"
 }
 
 test "a host isn't taken for the site because it has more of the links" {
@@ -199,7 +199,7 @@ test "a host isn't taken for the site because it has more of the links" {
     redirects: "/old https://shop.example/",
   }).site
 
-  expect write(site, :plain) == "/old\thttps://shop.example/\t301\n"
+  expect CleanedList(site).write(:plain) == "/old\thttps://shop.example/\t301\n"
 }
 
 fn clean(rules: [Str]) -> List<Text> {
@@ -301,10 +301,9 @@ test "a rule is shortened unless its query picks the page, whatever is listed or
 
   held_back = targets.keys().filter(from => expected_target(targets, named, from)?.1 == true)
   expect cleaned_lines(planned) == expected
-  expect flags(planned, cleaned_rules(planned))
-    == Map.of(held_back, from => (from, Flag.query_picks_page))
+  expect CleanedList(planned).flags == Map.of(held_back, from => (from, Flag.query_picks_page))
 
-  pasted_back = read_lists(Lists { ..lists, redirects: write(planned, :plain) }).site
+  pasted_back = read_lists(Lists { ..lists, redirects: CleanedList(planned).write(:plain) }).site
   expect_to_clean_to_itself(planned, pasted_back)
   expect pasted_back.rules.all(
     (from, rule) => pasted_back.rules.has(rule.to) == held_back.has(from)
@@ -392,7 +391,7 @@ test "a query that's passed on doesn't change which hops are followed" {
 // The cleaned list on one line, with a ! after each rule that's flagged.
 fn clean_news(redirects: Str) -> Text {
   site = news_site(redirects)
-  flagged = flags(site, cleaned_rules(site))
+  flagged = CleanedList(site).flags
   cleaned_lines(site)
     .map(line => line + if flagged.get(line.cut(' ').0) == :more_hops { " !" } else { "" })
     .join(", ")

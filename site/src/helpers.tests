@@ -1,5 +1,5 @@
 // Small sites for the rules' tests.
-import ./cleaned
+import ./cleaned { CleanedList }
 import ./lists { Lists, read_lists }
 import ./redirects { Rule, Rules }
 import ./website { Link, Website }
@@ -90,7 +90,7 @@ pub const shop_pages = "https://example.org/ Home\n/shop Shop\n/shop?id=5 Five\n
 
 // The cleaned list, with spaces for its tabs and without the status 301.
 pub fn cleaned_lines(site: Website, is_sorted: Bool = false) -> List<Text> {
-  text = cleaned.write(site, :plain, is_sorted)
+  text = CleanedList(site).write(:plain, is_sorted)
   text.lines().map(line => line.trim_suffix("\t301").replace("\t", " "))
 }
 

@@ -1,4 +1,4 @@
-import ./cleaned { cleaned_rules }
+import ./cleaned { CleanedList }
 import ./lists { Lists, read_lists }
 
 // Each of the old addresses, which are split by commas, goes to another site.
@@ -9,7 +9,7 @@ fn named_among(old_addresses: Str, home: Str = "https://example.org/") -> Text? 
 
 fn named_in(lists: Lists) -> Text? {
   reading = read_lists(lists)
-  first_to_need_it(cleaned_rules(reading.site), reading.from_apache, reading.site.origin)
+  first_to_need_it(CleanedList(reading.site).rules, reading.from_apache, reading.site.origin)
 }
 
 test "a : counts at the start of a path's segment, and a * anywhere in a path but a pattern's end" {

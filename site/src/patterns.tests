@@ -1,5 +1,5 @@
 import ./addresses
-import ./cleaned { cleaned_rules }
+import ./cleaned { CleanedList }
 import ./connections { Journey }
 import ./findings { Findings }
 import ./helpers { cleaned_lines, news_lists, news_pages, news_site }
@@ -202,7 +202,7 @@ test "a cleaned rule that isn't flagged takes one hop, and cleans to itself" (
   rules: [(Drawn, Drawn); 5],
 ) {
   site = site_from(lines_of(rules))
-  (kept, cleaned) = (cleaned_rules(site), cleaned_lines(site))
+  (kept, cleaned) = (CleanedList(site).rules, cleaned_lines(site))
   pasted_back = site_from(cleaned)
   expect kept.keys() == site.rules.keys().filter(from => kept.has(from))
   expect pasted_back.rules.keys() == kept.keys()
@@ -225,7 +225,7 @@ test "a pattern loops if a made-up address does, and is then left out or kept as
   pasted = lines_of(rules)
   site = site_from(pasted)
   (reported, kept) =
-    (Findings(Survey(site)).loops.values().flat_map(all => all), cleaned_rules(site))
+    (Findings(Survey(site)).loops.values().flat_map(all => all), CleanedList(site).rules)
   for from, rule in site.rules {
     is_looping = visit(pasted, from.replace("*", "made-up")) is none
     expect reported.count(other => other == from) == Int(is_looping)

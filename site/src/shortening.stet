@@ -85,7 +85,7 @@ spec fn is_page_picked_by_query(rules: Rules, pages: Set<Address>, shortcut: Rul
   }
 }
 
-pub fn query_picks_page(rules: Rules, pages: Set<Address>, shortcut: Rule) -> Bool {
+fn query_picks_page(rules: Rules, pages: Set<Address>, shortcut: Rule) -> Bool {
   claim result == is_page_picked_by_query(rules, pages, shortcut)
 
   address = shortcut.to + shortcut.query
@@ -103,32 +103,38 @@ spec fn is_cleaned(rules: Rules, pages: Set<Address>, start: Address, cleaned: R
   }
 }
 
+pub data Shortened {
+  rules: Rules,
+  // The old addresses of those that stay as they were, because their query picks the page.
+  held_back: Set<Address>,
+}
+
 // Points each rule as far along its chain as all of its visitors go together, which for an exact
 // rule is its final destination. A rule is left out if all of its visitors loop. One whose query
 // picks the page stays as it is, since only the server knows whether that's passed on.
-pub fn shorten(rules: Rules, pages: Set<Address>) -> Rules {
+pub fn shorten(rules: Rules, pages: Set<Address>) -> Shortened {
   // Nobody who used to arrive somewhere now arrives anywhere else.
   claim every start: Address {
     every end: Address {
-      if ends_at(rules, start, end) { ends_at(result, start, end) }
+      if ends_at(rules, start, end) { ends_at(result.rules, start, end) }
     }
   }
 
   // Only a rule that loops is left out, and only a pattern that loops can stay, as it was written.
   claim every start: Address {
     if not rules.has(start) {
-      not result.has(start)
+      not result.rules.has(start)
     } else if loops(rules, start) {
-      not result.has(start) or (is_pattern(start) and result[start] == rules[start])
+      not result.rules.has(start) or (is_pattern(start) and result.rules[start] == rules[start])
     } else {
-      result.has(start)
+      result.rules.has(start)
     }
   }
 
-  claim every start, rule in result { is_cleaned(rules, pages, start, rule) }
+  claim every start, rule in result.rules { is_cleaned(rules, pages, start, rule) }
 
   doomed = doomed_rules(rules)
-  var shortened = Rules()
+  var shortened = Rules(), held_back = Set<Address>()
   for start, rule in rules {
     // Each rule so far is a safe shortcut, or else is as it was written.
     invariant every from, cleaned in shortened {
@@ -144,8 +150,10 @@ pub fn shorten(rules: Rules, pages: Set<Address>) -> Rules {
 
     proof is_safe_as_written(rules, start)
     if doomed.has(start) { continue }
-    whole = shortcut(rules, start) else rule
-    shortened[start] = if query_picks_page(rules, pages, whole) { rule } else { whole }
+    whole = shortcut(rules, start)
+    is_held_back = whole is some(its) and query_picks_page(rules, pages, its)
+    if is_held_back { held_back.add(start) }
+    shortened[start] = if is_held_back { rule } else { whole else rule }
   }
 
   prove every start: Address {
@@ -161,7 +169,7 @@ pub fn shorten(rules: Rules, pages: Set<Address>) -> Rules {
     shows_way(shortened, start, end, hops, most_pattern_hops)
   }
 
-  shortened
+  Shortened { rules: shortened, held_back }
 }
 
 // Whether no address that a rule sends anyone to is forwarded again.

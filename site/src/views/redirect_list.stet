@@ -4,7 +4,7 @@ import fields
 import icons { Icon }
 import extra/code_view
 import extra/data_table { DataTable }
-import ../cleaned { Format }
+import ../cleaned { CleanedList, Format }
 import ../connections { Journey }
 import ../pasted_order
 import ../preview
@@ -28,12 +28,11 @@ live source: Website = if @wants_plan and @can_use_plan {
   workspace.today.site
 }
 
-live shortcuts = cleaned.cleaned_rules(@source)
-live rows = @source.rules.map((from, _) => row_for(Journey(@source, from), @shortcuts.get(from)))
-live flags = cleaned.flags(@source, @shortcuts)
+live list = CleanedList(@source)
+live rows = @source.rules.map((from, _) => row_for(Journey(@source, from), @list.rules.get(from)))
 
-fn row_for(journey: Journey, shortcut: Rule?) -> Row {
-  rule = shortcut else return Row { from: journey.start, skipped: "", to: "", hops: none }
+fn row_for(journey: Journey, cleaned_rule: Rule?) -> Row {
+  rule = cleaned_rule else return Row { from: journey.start, skipped: "", to: "", hops: none }
   last = journey.hops.find(rule.to) else panic("a cleaned rule points along its own chain")
   Row {
     from: journey.start,
@@ -52,7 +51,7 @@ pub view RedirectList() {
       <h2>"Cleaned redirects"</h2>
       <p>
         "Each rule now gets to its final destination in one hop"
-        if @flags.is_empty() { ". " } else { ", unless it's flagged. " }
+        if @list.flags.is_empty() { ". " } else { ", unless it's flagged. " }
         <span id="changes">
           "{@shortened.with_noun("chain", "chains")} shortened, and {@looping.with_noun("looping rule", "looping rules")} left out."
         </span>
@@ -94,15 +93,17 @@ view Destination(row: Row) {
   <span>
     "{row.to} "
     if @source.rule_landing(row.from) is some(landing) { <LandingBadge landing={landing}/> }
-    if @flags.get(row.from) is some(flag) { " " <span class="badge warning">{flag.label}</span> }
+    if @list.flags.get(row.from) is some(flag) {
+      " " <span class="badge warning">{flag.label}</span>
+    }
   </span>
 }
 
 view Output() {
-  live text = cleaned.write(@source, @format, @is_sorted)
-  live on_wrong_host = cleaned.first_on_wrong_host(@source, @shortcuts)
+  live text = @list.write(@format, @is_sorted)
+  live on_wrong_host = @list.first_on_wrong_host()
   live needs_order = if @is_sorted {
-    pasted_order.first_to_need_it(@shortcuts, workspace.from_apache, @source.origin)
+    pasted_order.first_to_need_it(@list.rules, workspace.from_apache, @list.site_origin)
   } else {
     none
   }
