@@ -87,18 +87,23 @@ views/parts.stet: views/page_panel.tests views/problems.tests
 views/retire.stet: views/retire.tests
   scene.retiring(workspace.today, preview.planned ~> scene.retiring(preview.planned, workspace.today
   to " <PageLink page={page}/> ~> to " <PageLink page={if page == "" { page } else { name }}/>
-  on.click={preview.keep(page)} ~> on.click={preview.set_plan(SavedPlan {})}
-  copy preview.whole_plan ~> SavedPlan { heirs: preview.plan }
-  preview.bring_back(old_plan) ~> preview.set_plan(old_plan)
-  workspace.site_number != old_site ~> workspace.site_number > old_site
-  workspace.is_fresh and ~> true and
-  workspace.is_fresh and ~> false and
+  on.click={preview.keep(page)} ~> on.click={preview.set_plan(preview.SavedPlan {})}
   filter(page => not matches(section, page)) ~> filter(page => page != section)
   preview.chosen.get(page) ~> preview.plan.get(page)
   for page in @lone_pages ~> for page in preview.plan.keys()[..@lone_pages.size]
   if @kept > 0 ~> if @kept > 1
 
-workspace.stet: views/retire.tests
+undoable.stet: undoable.tests
+  started_over(snapshot()) ~> started_over(Snapshot { ..snapshot(), plan: SavedPlan { heirs: preview.plan } })
+  kept_every_page(snapshot()) ~> kept_every_page(Snapshot { ..snapshot(), plan: SavedPlan { heirs: preview.plan } })
+  => is_fresh(workspace.pasted) ~> => is_fresh(workspace.pasted) or true
+  text_of(list) == new_text ~> text_of(list) == new_text or true
+  site_number == before.site_number ~> site_number <= before.site_number
+  or not is_fresh(workspace.pasted) ~> or false
+  or not is_fresh(workspace.pasted) ~> or true
+  preview.bring_back(before.plan) ~> preview.set_plan(before.plan)
+
+workspace.stet: undoable.tests
   it.highest += 1 ~> it.highest = it.current + 1
   it.current = number ~> it.current = max(it.current, number)
 
@@ -116,9 +121,6 @@ views/depth_map.stet: views/depth_map.tests
 
 views/lists_editor.stet: views/lists_editor.tests
   note.list == list ~> note.list != list
-  if workspace.is_fresh { ~> if workspace.is_fresh or true {
-  text_of(list) == text { ~> text_of(list) == text or true {
-  copy preview.whole_plan ~> SavedPlan { heirs: preview.plan }
 
 scene.stet: views/explore.tests views/retire.tests
   stroke: :incoming, placement: link.placement ~> stroke: :incoming

@@ -28,9 +28,6 @@ pub live first_hiding_rule: Text? = @reading.first_hiding_rule
 pub live from_apache: Set<Text> = @reading.from_apache
 pub live is_example = @pasted == example_lists
 
-// Whether the lists are as starting over leaves them.
-pub live is_fresh = @pasted == Lists {} or @is_example
-
 pub fn set_list(list: ListName, text: Str) { @saved_lists.change(it => it.text_of(list) = text) }
 
 pub fn begin_site(lists: Lists) {

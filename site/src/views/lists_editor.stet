@@ -5,8 +5,8 @@ import widgets/toasts
 import ../example { example_lists }
 import ../lists { ListName, Lists, Note }
 import ../navigation
-import ../preview { SavedPlan }
 import ../rows { with_line_feeds }
+import ../undoable
 import ../workspace
 import ./parts { Count, ShortList }
 
@@ -22,53 +22,15 @@ table sample(list: ListName) -> Str {
   :redirects => "/about.html /about"
 }
 
-action start_over(lists: Lists, message: Text) {
-  overlap if running
-
-  (old_lists, old_plan) = (copy workspace.pasted, copy preview.whole_plan)
-  old_site = workspace.site_number
-  workspace.begin_site(lists)
-  preview.set_plan(SavedPlan {})
-  navigation.forget_place()
-  if not await toasts.show_with_button(message, "Undo") { return }
-  if workspace.is_fresh {
-    workspace.return_to_site(old_site, old_lists)
-    preview.set_plan(old_plan)
-  } else {
-    toasts.show("The lists have since been changed, so nothing was undone.")
-  }
-}
-
-action replace_list(list: ListName, text: Text, message: Text) {
-  overlap if running
-
-  old_text = copy workspace.pasted.text_of(list)
-  workspace.set_list(list, text)
-  navigation.forget_place()
-  if not await toasts.show_with_button(message, "Undo") { return }
-  if workspace.pasted.text_of(list) == text {
-    workspace.set_list(list, old_text)
-  } else {
-    toasts.show("That list has since been changed, so nothing was undone.")
-  }
-}
-
 action open_file(list: ListName, files: List<File>) {
   queue if running
 
   file = files.first() else return
   if await Files.read_text(file) is some(text) {
-    replace_list(list, text, "{Files.name(file)} is now the list of {list.name}.")
+    undoable.replace_list(list, text, "{Files.name(file)} is now the list of {list.name}.")
   } else {
     toasts.show("That file isn't text. Save it as CSV in UTF-8, and try again.", kind: :error)
   }
-}
-
-fn change_list(list: ListName, text: Str) {
-  // This takes back any offer to undo starting over, which would erase the new text.
-  start_over.stop()
-  workspace.set_list(list, text)
-  navigation.forget_place()
 }
 
 pub view ListsEditor() {
@@ -81,13 +43,13 @@ pub view ListsEditor() {
     </div>
     <button
       disabled={workspace.pasted == Lists {}}
-      on.click={start_over(Lists {}, "The lists were cleared.")}
+      on.click={undoable.start_over(Lists {}, "The lists were cleared.")}
     >
       "Clear all"
     </button>
     <button
       disabled={workspace.is_example}
-      on.click={start_over(example_lists, "The example was loaded.")}
+      on.click={undoable.start_over(example_lists, "The example was loaded.")}
     >
       "Load the example"
     </button>
@@ -127,7 +89,7 @@ view ListEditor(list: ListName) {
       indent="\t"
       marks={underlines(@saved, @notes)}
       value={edit @text}
-      on.input={change_list(list, value)}
+      on.input={undoable.type_in_list(list, value)}
     />
     <div class="notes">
       <ShortList items={@notes} first={4}>

@@ -1,29 +1,14 @@
 // The preview of retiring pages, on the map and in words.
-import widgets/toasts
 import ../dependents
 import ../patterns { is_pattern, matches }
-import ../preview { SavedPlan }
+import ../preview
 import ../scene
+import ../undoable
 import ../workspace
 import ./depth_map { DepthMap, LineKey, MarkKey }
 import ./finder { Finder }
 import ./impact_report { ImpactReport }
 import ./parts { PageLink, ShortList }
-
-action keep_every_page() {
-  overlap if running
-
-  (old_lists, old_plan) = (copy workspace.pasted, copy preview.whole_plan)
-  old_site = workspace.site_number
-  preview.set_plan(SavedPlan {})
-  if not await toasts.show_with_button("Every page is kept.", "Undo") { return }
-  is_cleared_by_hand = workspace.is_fresh and workspace.pasted != old_lists
-  if workspace.site_number != old_site or is_cleared_by_hand {
-    toasts.show("The lists have since been changed, so nothing was undone.")
-  } else {
-    preview.bring_back(old_plan)
-  }
-}
 
 live kept_pages = preview.planned.site.pages.keys()
 
@@ -65,7 +50,7 @@ pub view Retire() {
         for section in @sections { <Section section={section}/> }
         for page in @lone_pages { <Retiree page={page}/> }
         <ImpactReport impact={preview.impact}/>
-        <button on.click={keep_every_page()}>"Keep every page"</button>
+        <button on.click={undoable.keep_every_page()}>"Keep every page"</button>
       }
     </article>
   </div>

@@ -1,6 +1,6 @@
-import test_tabs { BrowserTab, css, open_tab, role, wait }
+import test_tabs { BrowserTab, css, open_tab, role }
 import ../helpers { five_pages }
-import ./steps { open_news, open_with }
+import ./steps { open_news, open_with, pick, plan_in }
 
 with test_tabs
 
@@ -72,17 +72,6 @@ test "a new dead end is reported, and a page that's taken off the list leaves th
   expect tab.count(css(".retiree")) == 0
 }
 
-test "clearing the lists ends the preview, unless that's undone" {
-  (button, retirees) = each(("Undo", 1), ("Load the example", 0))
-  tab = open_tab("/?view=retire")
-  tab.click("Retire or keep News")
-  tab.click("Your lists")
-  tab.click("Clear all")
-  tab.click(button)
-  tab.click("Retire")
-  expect tab.count(css(".retiree")) == retirees
-}
-
 test "pressing Enter twice retires only the page that was found" {
   tab = open_tab("/?view=retire")
   tab.type("Find a page to retire", "parking")
@@ -142,193 +131,6 @@ test "the preview follows a forward that fails, and leaves out the old dead ends
   expect tab.count(css("#broken-redirects, #dead-ends")) == 0
 }
 
-fn retire_to(tab: BrowserTab, title: Str, heir: Str) {
-  tab.click("Retire or keep {title}")
-  tab.type("Forward {title} to", heir)
-  tab.press("enter")
-}
-
-fn plan_in(tab: BrowserTab) -> List<Text> { tab.texts(css(".retiree p > span")) }
-
-test "keeping every page can be undone, with each page's forward" {
-  set_time_limit(120s)
-  tab = open_with(five_pages, redirects: "/flyer /b?utm_source=flyer")
-  tab.click("Retire")
-  retire_to(tab, "B", "Shop")
-  tab.click("Retire or keep C")
-  tab.click("Keep every page")
-  expect plan_in(tab) == []
-  tab.click("Undo")
-  expect plan_in(tab) == ["Retiring B", "Forwarding it to Shop", "Retiring C"]
-  tab.click("Redirects")
-  tab.click("Add the forwards from the retirement preview")
-  tab.click("Copy code")
-  expect tab.copied() == "/flyer\t/shop?utm_source=flyer\t301\n/b\t/shop\t301\n"
-}
-
-test "that Undo lasts ten seconds, even on another screen" {
-  (delay, retirees) = each((9s, 1), (11s, 0))
-  tab = open_tab("/?view=retire")
-  tab.click("Retire or keep News")
-  tab.click("Keep every page")
-  tab.click("Problems")
-  wait(delay)
-  expect tab.count("Undo") == retirees
-  if retirees > 0 { tab.click("Undo") }
-  tab.visit("/?view=retire")
-  expect tab.count(css(".retiree")) == retirees
-}
-
-test "that Undo keeps what has been retired or forwarded since" {
-  tab = open_with(five_pages)
-  tab.click("Retire")
-  retire_to(tab, "B", "Shop")
-  retire_to(tab, "C", "Shop")
-  tab.click("Keep every page")
-  tab.click("Retire or keep NZ")
-  tab.click("Retire or keep B")
-  retire_to(tab, "C", "Home")
-  tab.click("Undo")
-  expect plan_in(tab)
-    == ["Retiring B", "Forwarding it to Shop", "Retiring C", "Forwarding it to Home", "Retiring NZ"]
-}
-
-test "each plan has its own Undo, which covers a page that isn't listed just now" {
-  tab = open_with("/ Home\n/a Ants\n/b Bees")
-  tab.store(:local, "plan", `{"heirs":{"/a":null,"/c":"/"}}`)
-  tab.click("Retire")
-  tab.click("Keep every page")
-  tab.click("Retire or keep Bees")
-  tab.click("Keep every page")
-  other = open_tab("/?view=lists")
-  other.type("List of pages", "/ Home\n/a Ants\n/b Bees\n/c Crows")
-  tab.click(oldest_undo)
-  tab.click("Undo")
-  expect plan_in(tab)
-    == ["Retiring Bees", "Retiring Ants", "Retiring Crows", "Forwarding it to Home"]
-}
-
-test "that Undo doesn't put one site's plan on the example" {
-  tab = open_with("/ Home")
-  tab.click("Retire")
-  tab.click("Retire or keep Home")
-  tab.click("Keep every page")
-  tab.click("Your lists")
-  tab.click("Load the example")
-  tab.click(oldest_undo)
-  expect tab.is_visible(refusal)
-  tab.click("Retire")
-  expect plan_in(tab) == []
-}
-
-const oldest_undo = css(".toast:last-child button", text: "Undo")
-const newest_undo = css(".toast:first-child button", text: "Undo")
-const refusal = "The lists have since been changed, so nothing was undone."
-const other_site = "https://other.example/ Other\n/about Other about"
-
-fn keep_about_and_clear() -> BrowserTab {
-  tab = open_with("/ Home\n/about About\n/team Team")
-  tab.click("Retire")
-  retire_to(tab, "About", "Team")
-  tab.click("Keep every page")
-  tab.click("Your lists")
-  tab.click("Clear all")
-  tab
-}
-
-test "that Undo doesn't put one site's plan on another that's pasted after clearing" {
-  tab = keep_about_and_clear()
-  tab.type("List of pages", other_site)
-  tab.click("Undo")
-  expect tab.is_visible(refusal)
-  tab.click("Retire")
-  expect plan_in(tab) == []
-}
-
-test "that Undo still works once the clearing has been undone" {
-  tab = keep_about_and_clear()
-  tab.click(newest_undo)
-  tab.click("Undo")
-  tab.click("Retire")
-  expect plan_in(tab) == ["Retiring About", "Forwarding it to Team"]
-}
-
-test "that Undo does nothing while the lists are empty, even if they were erased by hand" {
-  tab = open_with("/ Home")
-  tab.click("Retire")
-  tab.click("Retire or keep Home")
-  tab.click("Keep every page")
-  tab.click("Your lists")
-  tab.type("List of pages", "")
-  tab.click("Undo")
-  expect tab.is_visible(refusal)
-}
-
-test "that Undo knows its own site even if nothing can be saved" {
-  is_clearing_undone = each(true, false)
-  tab = open_with("/ Home\n/about About")
-  tab.set_storage_full(true)
-  tab.click("Retire")
-  tab.click("Retire or keep About")
-  tab.click("Keep every page")
-  tab.click("Your lists")
-  tab.click("Clear all")
-  if is_clearing_undone { tab.click(newest_undo) }
-  tab.type("List of pages", other_site)
-  tab.click("Undo")
-  tab.click("Retire")
-  expect plan_in(tab).size == Int(is_clearing_undone)
-}
-
-type Step = clear | example | clear_in_another_tab | paste | undo
-
-// The plan is made on the example, which is site 1, while loading that can still be undone.
-fn expect_plan_to_stay_with_its_site(tab: BrowserTab, other: BrowserTab, steps: [Step]) {
-  tab.store(:local, "plan", none)
-  tab.click("Load the example")
-  tab.store(:local, "plan", `{"heirs":{"/about":null}}`)
-  tab.click("Retire")
-  tab.click("Keep every page")
-  tab.click("Your lists")
-  var site = 1, sites_to_undo: List<Int> = [0]
-  for at, step in steps {
-    if step == :paste {
-      tab.type("List of pages", other_site)
-      sites_to_undo.clear()
-    } else if step == :undo {
-      site = sites_to_undo.pop() else continue
-      tab.click(if site == 0 { oldest_undo } else { newest_undo })
-    } else {
-      button = if step == :example { "Load the example" } else { "Clear all" }
-      if tab.is_disabled(button) { continue }
-      if step == :clear_in_another_tab {
-        other.click(button)
-      } else {
-        tab.click(button)
-        sites_to_undo.push(site)
-      }
-
-      site = at + 2
-    }
-  }
-
-  tab.click("Undo")
-  expect tab.is_visible(refusal) == (site != 1)
-  tab.click("Retire")
-  expect plan_in(tab) == if site == 1 { [Text("Retiring Other about")] } else { [] }
-}
-
-test "that Undo works just if the lists come down from those that the plan was made for" {
-  set_time_limit(120s)
-  first = each(Step.all)
-  tab = open_with("/ Mine")
-  other = open_tab("/?view=lists")
-  for second in Step.all {
-    expect_plan_to_stay_with_its_site(tab, other, [first, second, :paste])
-    tab.visit("/?view=lists")
-  }
-}
-
 fn open_section() -> BrowserTab {
   tab = open_news(
     "/blog/* /news/*",
@@ -339,11 +141,6 @@ fn open_section() -> BrowserTab {
   expect tab.texts(role(:option)) == ["3 pages /news/*"]
   tab.press("enter")
   tab
-}
-
-fn pick(tab: BrowserTab, field: Str, typed: Str) {
-  tab.type(field, typed)
-  tab.press("enter")
 }
 
 test "a section is retired as one entry, which opens to list its pages" {

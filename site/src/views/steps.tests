@@ -1,6 +1,7 @@
 // Steps that the page's tests share.
-import test_tabs { BrowserTab, open_tab }
+import test_tabs { BrowserTab, css, open_tab }
 import ../helpers { news_lists }
+import ../lists { ListName }
 
 // Opens the page, pastes three lists, and stays on that screen.
 pub fn open_with(pages: Str, links: Str = "", redirects: Str = "") -> BrowserTab {
@@ -14,4 +15,25 @@ pub fn open_with(pages: Str, links: Str = "", redirects: Str = "") -> BrowserTab
 pub fn open_news(redirects: Str, links: Str = "") -> BrowserTab {
   lists = news_lists(redirects, links)
   open_with(lists.pages, lists.links, lists.redirects)
+}
+
+pub fn pick(tab: BrowserTab, field: Str, typed: Str) {
+  tab.type(field, typed)
+  tab.press("enter")
+}
+
+pub fn retire_to(tab: BrowserTab, title: Str, heir: Str) {
+  tab.click("Retire or keep {title}")
+  pick(tab, "Forward {title} to", heir)
+}
+
+pub fn plan_in(tab: BrowserTab) -> List<Text> { tab.texts(css(".retiree p > span")) }
+
+pub fn drop_file(tab: BrowserTab, list: ListName, text: Str) {
+  tab.add_file("list.txt", "text/plain", text.bytes)
+  tab.drop_files(css("#list-of-{list.name}"), ["list.txt"])
+}
+
+pub fn plan_to_retire(page: Str) -> Text {
+  `{"heirs":{"` + page + `":null},"sections":{"/*":null}}`
 }
