@@ -28,7 +28,7 @@ views/redirect_list.stet: views/redirect_list.tests
   @format, @is_sorted) ~> @format, @is_sorted and not @wants_plan)
   File([@text], ~> File([@list.write(@format)],
   Journey(@source, from) ~> Journey(workspace.today.site, from)
-  CleanedList(@source) ~> CleanedList(preview.planned.site)
+  CleanedList(@source) ~> CleanedList(preview.afterward.site)
   @wants_plan and @can_use_plan ~> @can_use_plan
   @wants_plan and @can_use_plan ~> @wants_plan
   preview.plan.any((_, heir) => heir is not none) ~> not preview.plan.is_empty()
@@ -41,9 +41,9 @@ views/redirect_list.stet: views/redirect_list.tests
 views/impact_report.stet: views/retire.tests
   group.placement == :menu ~> group.pages.size > 1
   from {setback.before} to {setback.after} ~> from {setback.after} to {setback.before}
-  items={impact.dead_ends} ~> items={preview.planned.dead_ends.keys()}
+  items={impact.dead_ends} ~> items={preview.afterward.dead_ends.keys()}
   total={impact.broken_links.size} ~> total={none}
-  Journey(preview.planned.site, address) ~> Journey { ..Journey(preview.planned.site, address), hops: [] }
+  Journey(preview.afterward.site, address) ~> Journey { ..Journey(preview.afterward.site, address), hops: [] }
   @stranded > 0 ~> @stranded > 1
 
 views/problems.stet: views/problems.tests
@@ -58,11 +58,11 @@ views/problems.stet: views/problems.tests
 views/page_panel.stet: views/page_panel.tests views/retire.tests
   links={@incoming} ~> links={@incoming.filter(link => link.to == page)}
   link.placement == placement ~> link.placement != placement
-  connections.incoming(workspace.today.site ~> connections.incoming(preview.planned.site
-  connections.outgoing(workspace.today.site ~> connections.outgoing(preview.planned.site
-  workspace.today.dead_ends ~> preview.planned.dead_ends
-  workspace.today.clicks(page) ~> preview.planned.clicks(page)
-  workspace.today.routes.has(link.from) ~> preview.planned.routes.has(link.from)
+  connections.incoming(workspace.today.site ~> connections.incoming(preview.afterward.site
+  connections.outgoing(workspace.today.site ~> connections.outgoing(preview.afterward.site
+  workspace.today.dead_ends ~> preview.afterward.dead_ends
+  workspace.today.clicks(page) ~> preview.afterward.clicks(page)
+  workspace.today.routes.has(link.from) ~> preview.afterward.routes.has(link.from)
   preview.strands.get(page) else 0 ~> preview.strands.get(page) else 1
   preview.strands.get(page) ~> preview.strands.get(navigation.address)
 
@@ -73,7 +73,7 @@ views/finder.stet: views/finder.tests
   site.forwards(address) ~> site.rules.has(address)
 
 views/page_table.stet: views/page_table.tests views/retire.tests
-  take_inventory(workspace.today ~> take_inventory(if false { workspace.today } else { preview.planned }
+  take_inventory(workspace.today ~> take_inventory(if false { workspace.today } else { preview.afterward }
   "text_links_in", "Text links in" ~> "text_links_in", "Menu links in"
   if entry.is_dead_end ~> if entry.links_out == 0
   "-clicks" ~> "clicks"
@@ -85,11 +85,11 @@ views/parts.stet: views/page_panel.tests views/problems.tests
   href={navigation.to_page(page)} ~> href={navigation.to_page("/")}
 
 views/retire.stet: views/retire.tests
-  scene.retiring(workspace.today, preview.planned ~> scene.retiring(preview.planned, workspace.today
+  scene.retiring(workspace.today, preview.afterward ~> scene.retiring(preview.afterward, workspace.today
   to " <PageLink page={page}/> ~> to " <PageLink page={if page == "" { page } else { name }}/>
   on.click={preview.keep(page)} ~> on.click={preview.set_plan(preview.SavedPlan {})}
   filter(page => not matches(section, page)) ~> filter(page => page != section)
-  preview.chosen.get(page) ~> preview.plan.get(page)
+  preview.own_forwards.get(page) ~> preview.plan.get(page)
   for page in @lone_pages ~> for page in preview.plan.keys()[..@lone_pages.size]
   if @kept > 0 ~> if @kept > 1
 
@@ -128,8 +128,8 @@ scene.stet: views/explore.tests views/retire.tests
   add_last_click(planned, page, :detour) ~> add_last_click(today, page, :detour)
 
 preview.stet: views/retire.tests
-  count_dependents(workspace.today) ~> count_dependents(@planned)
-  Impact(workspace.today, @planned) ~> Impact(@planned, workspace.today)
+  count_dependents(workspace.today) ~> count_dependents(@afterward)
+  Impact(workspace.today, @afterward) ~> Impact(@afterward, workspace.today)
   other != page ~> other == page
   combine(earlier.sections, it.sections) ~> combine(it.sections, it.sections)
   if not it.sections.has(section) ~> if true

@@ -5,23 +5,29 @@ import ./redirects { Rule, ends_at, loops }
 import ./survey { Survey, can_reach, is_depth }
 import ./website { Link, Website, is_broken, is_dead_end, is_lost }
 
-// The pages to retire, each with the page that its address would forward to, if there's one.
-pub type Plan = Map<Address, Address?>
+// Pages or sections to retire, each with the page that it would forward to, if there's one.
+pub type Retirees = Map<Address, Address?>
 
-// Retires the pages of both plans. If both forward a page, the later one says where.
-pub fn combine(earlier: Plan, later: Plan) -> Plan {
-  claim every page: Address { result.has(page) == (earlier.has(page) or later.has(page)) }
-  claim every page, heir in later {
-    if heir is not none or not earlier.has(page) { result.get(page) == some(heir) }
+// The pages to retire.
+pub type Plan = Retirees
+
+// Retires whatever either does. If both forward a page or a section, the later one says where.
+pub fn combine(earlier: Retirees, later: Retirees) -> Retirees {
+  claim every retiree: Address {
+    result.has(retiree) == (earlier.has(retiree) or later.has(retiree))
   }
 
-  claim every page, heir in earlier {
-    if later.get(page) is not some(some(_)) { result.get(page) == some(heir) }
+  claim every retiree, heir in later {
+    if heir is not none or not earlier.has(retiree) { result.get(retiree) == some(heir) }
+  }
+
+  claim every retiree, heir in earlier {
+    if later.get(retiree) is not some(some(_)) { result.get(retiree) == some(heir) }
   }
 
   var both = copy earlier
-  for page, heir in later {
-    if heir is not none or not earlier.has(page) { both[page] = heir }
+  for retiree, heir in later {
+    if heir is not none or not earlier.has(retiree) { both[retiree] = heir }
   }
 
   both

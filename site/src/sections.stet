@@ -2,11 +2,11 @@
 // section only gathers them into one entry, and gives them a forward.
 import ./addresses { Address }
 import ./patterns { is_pattern, matches }
-import ./retirement { Plan }
+import ./retirement { Plan, Retirees }
 import ./website { Website }
 
-// Each section's pattern, with the page that it would forward to, if there's one.
-pub type Sections = Map<Address, Address?>
+// The sections to retire, each by its pattern.
+pub type Sections = Retirees
 
 // A page that's already retired keeps its forward.
 pub fn retire_all(plan: Plan, site: Website, section: Address) -> Plan {

@@ -10,7 +10,7 @@ import ./workspace
 data Snapshot { site_number: Int, lists: Lists, plan: SavedPlan }
 
 fn snapshot() -> Snapshot {
-  Snapshot { site_number: workspace.site_number, lists: workspace.pasted, plan: preview.whole_plan }
+  Snapshot { site_number: workspace.site_number, lists: workspace.pasted, plan: preview.saved }
 }
 
 type Step =

@@ -40,7 +40,7 @@ pub view ImpactReport(impact: Impact) {
     }
   </Effect>
   <Effect id="broken-redirects" title="Redirects that would break" items={impact.broken_redirects}>
-    view row(address) { <Hops journey={Journey(preview.planned.site, address)}/> }
+    view row(address) { <Hops journey={Journey(preview.afterward.site, address)}/> }
   </Effect>
 }
 

@@ -23,7 +23,7 @@ var wants_plan = false
 live can_use_plan = preview.plan.any((_, heir) => heir is not none)
 
 live source: Website = if @wants_plan and @can_use_plan {
-  preview.planned.site
+  preview.afterward.site
 } else {
   workspace.today.site
 }

@@ -10,7 +10,7 @@ import ./finder { Finder }
 import ./impact_report { ImpactReport }
 import ./parts { PageLink, ShortList }
 
-live kept_pages = preview.planned.site.pages.keys()
+live kept_pages = preview.afterward.site.pages.keys()
 
 pub view Retire() {
   live sections = preview.retired_sections.keys()
@@ -19,7 +19,7 @@ pub view Retire() {
 
   <div class="with-panel">
     <DepthMap
-      scene={scene.retiring(workspace.today, preview.planned, preview.impact)}
+      scene={scene.retiring(workspace.today, preview.afterward, preview.impact)}
       verb="Retire or keep"
       on.pick={preview.toggle(value)}
     >
@@ -83,7 +83,7 @@ view Retiree(page: Text) {
     if not is_pattern(page) {
       <Forward
         name={@title}
-        heir={preview.chosen.get(page) else none}
+        heir={preview.own_forwards.get(page) else none}
         among={@kept_pages}
         on.choose={preview.retire(page, heir: value)}
       />
