@@ -1,5 +1,5 @@
 import test_tabs { BrowserTab, css, open_tab }
-import ./views/steps { open_with }
+import ./views/steps { copied_lines, open_with }
 
 with test_tabs
 
@@ -44,12 +44,6 @@ fn depth_of_tickets(tab: BrowserTab) -> Text {
   tab.texts(css(".depth p"))[0]
 }
 
-fn cleaned_list(tab: BrowserTab) -> Text? {
-  tab.click("Redirects")
-  tab.click("Copy code")
-  tab.copied()
-}
-
 test "a redirect that says http or www stays on the site, on every screen" {
   tab = open_with(
     home_and_tickets,
@@ -66,7 +60,8 @@ test "a redirect that says http or www stays on the site, on every screen" {
   expect tab.texts(css("#loops li")) == ["/join → /members → /join"]
   expect tab.texts(css("#broken-links li")) == ["On Home Loops /join → /members → /join"]
   expect tab.texts(css("#forwarded-links li")) == ["On Home /prices.html → /admission → /tickets"]
-  expect cleaned_list(tab) == "/prices.html\t/tickets\t301\n/admission\t/tickets\t301\n"
+  tab.click("Redirects")
+  expect copied_lines(tab) == ["/prices.html /tickets 301", "/admission /tickets 301"]
   tab.click("Retire")
   tab.click("Retire or keep Tickets")
   expect tab.texts(css("#broken-redirects li"))
@@ -80,8 +75,9 @@ test "a redirect to an old address with http goes by way of that address's rule"
     "/old http://example.org/tickets\nhttp://example.org/tickets https://example.org/tickets",
   )
   expect depth_of_tickets(tab) == "1 click from home"
-  expect cleaned_list(tab)
-    == "/old\t/tickets\t301\nhttp://example.org/tickets\thttps://example.org/tickets\t301\n"
+  tab.click("Redirects")
+  expect copied_lines(tab)
+    == ["/old /tickets 301", "http://example.org/tickets https://example.org/tickets 301"]
   expect tab.texts(css("tbody td"))[..4] == ["/old", "http://example.org/tickets", "/tickets", "2"]
 }
 
@@ -96,7 +92,8 @@ test "a subdomain is another site" {
   tab = open_with(home_and_tickets, "/ /old", "/old https://shop.example.org/tickets")
   expect tab.count(css(".notes li")) == 0
   expect depth_of_tickets(tab) == "Unreachable"
-  expect cleaned_list(tab) == "/old\thttps://shop.example.org/tickets\t301\n"
+  tab.click("Redirects")
+  expect copied_lines(tab) == ["/old https://shop.example.org/tickets 301"]
   expect tab.is_visible("Another site")
 }
 
@@ -161,14 +158,18 @@ test "a move to another domain has its cleaned list" {
     "/ /about",
     "/old /older\n/older /about\n/* https://new.example/:splat",
   )
-  expect cleaned_list(tab)
-    == "/old\thttps://new.example/about\t301\n/older\thttps://new.example/about\t301\n"
-      + "/*\thttps://new.example/:splat\t301\n"
+  tab.click("Redirects")
+  expect copied_lines(tab) == [
+    "/old https://new.example/about 301",
+    "/older https://new.example/about 301",
+    "/* https://new.example/:splat 301",
+  ]
 }
 
 test "redirects are cleaned even if no page was pasted" {
   tab = open_with("", redirects: "/old /older\n/older /about")
-  expect cleaned_list(tab) == "/old\t/about\t301\n/older\t/about\t301\n"
+  tab.click("Redirects")
+  expect copied_lines(tab) == ["/old /about 301", "/older /about 301"]
   for screen in ["Explore", "Retire", "Pages"] {
     tab.click(screen)
     expect tab.texts(css("main h2")) == ["There are no pages yet"]
@@ -204,6 +205,7 @@ test "README.md's example runs as it's shown" {
   tab.click("Retire or keep Plan a visit")
   expect tab.texts(css("#stranded p")) == ["1 page would be stranded"]
   expect tab.texts(css("#stranded li")) == ["Tickets"]
-  expect cleaned_list(tab) == "/visit.html\t/visit\t301\n/plan\t/visit\t301\n"
+  tab.click("Redirects")
+  expect copied_lines(tab) == ["/visit.html /visit 301", "/plan /visit 301"]
   expect tab.texts(css("#changes")) == ["1 chain shortened, and 2 looping rules left out."]
 }

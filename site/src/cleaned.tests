@@ -1,8 +1,8 @@
 import ./helpers {
-  Spelling, Spot, cleaned_lines, five_pages, news_site, pasted_pages, pasted_rules,
+  Spelling, Spot, cleaned_lines, five_pages, news_site, pasted_pages, pasted_rules, plan_of,
 }
 import ./lists { Lists, read_lists }
-import ./retirement { Plan, retire }
+import ./retirement { retire }
 import ./website { Landing }
 
 const two_pages = "https://example.org/\nhttps://example.org/new"
@@ -219,9 +219,7 @@ test "a query is dropped if a hop uses it up, and stops the shortening if it lea
 
 test "a query is kept through the preview's forwards" {
   site = read_lists(Lists { pages: five_pages, redirects: "/flyer /b?utm_source=flyer" }).site
-  var plan = Plan()
-  plan["/b"] = "/shop"
-  plan["/c"] = none
+  plan = plan_of([("/b", "/shop"), ("/c", none)])
   expect cleaned_lines(retire(site, plan)) == ["/flyer /shop?utm_source=flyer", "/b /shop"]
 }
 
@@ -231,8 +229,7 @@ test "a rule isn't shortened if its query picks a page that the preview retires"
     redirects: "/ad /sale?id=5\n/sale /shop",
   }).site
 
-  var plan = Plan()
-  plan["/shop?id=5"] = none
+  plan = plan_of([("/shop?id=5", none)])
   expect cleaned_lines(retire(site, plan)) == ["/ad /sale?id=5", "/sale /shop"]
 }
 
@@ -283,10 +280,11 @@ test "a rule is shortened unless its query picks the page, whatever is listed or
 
   site = read_lists(lists).site
   shown = site.pages.keys().reversed()
-  var plan = Plan()
-  for (page, heir) in retired {
-    plan[shown[page % shown.size]] = heir.map(spot => shown[spot % shown.size])
-  }
+  plan = plan_of(
+    retired.map(
+      ((page, heir)) => (shown[page % shown.size], heir.map(spot => shown[spot % shown.size]))
+    )
+  )
 
   for page, heir in plan {
     if heir is some(to) { targets[page] = to }

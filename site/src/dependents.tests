@@ -1,5 +1,5 @@
-import ./helpers { Spot, generated_site, site_of }
-import ./retirement { Impact, Plan }
+import ./helpers { Spot, generated_site, plan_of, site_of }
+import ./retirement { Impact }
 
 test "a page with a way round it has no dependents" {
   site = site_of("/ /a /b /c /d /e /orphan", "/>/a />/b /a>/c /b>/c /c>/d /d>/e /orphan>/e")
@@ -14,8 +14,7 @@ test "each count is what retiring that page strands" (
   before = Survey(generated_site(links, rules))
   counts = count_dependents(before)
   for page, _ in before.site.pages {
-    var plan = Plan()
-    plan[page] = none
+    plan = plan_of([(page, none)])
     impact = Impact(before, Survey(retirement.retire(before.site, plan)))
     expect (counts.get(page) else 0) == impact.stranded.size
   }

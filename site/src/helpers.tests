@@ -1,8 +1,11 @@
-// Small sites for the rules' tests.
+// Small sites and lists for the rules' tests, and ways to read the answers.
 import ./cleaned { CleanedList }
 import ./lists { Lists, read_lists }
 import ./redirects { Rule, Rules }
+import ./retirement { Plan }
 import ./website { Link, Website }
+
+// Sites and plans that are built without reading any text.
 
 // Builds a site from lists such as "/ /a /b" for its pages, and "/>/a /a>/b" for links or rules.
 pub fn site_of(pages: Str, links: Str, rules: Str = "") -> Website {
@@ -28,6 +31,38 @@ pub fn rules_of(pairs: [(Str, Str)]) -> Rules {
   for (from, to) in pairs { rules[from] = Rule { to } }
   rules
 }
+
+pub fn plan_of(entries: [(Text, Text?)]) -> Plan { Map.of(entries, entry => entry) }
+
+// Lists to paste.
+
+pub const five_pages = "https://example.org/ Home\n/shop Shop\n/b B\n/c C\n/nz NZ"
+
+pub const shop_pages = "https://example.org/ Home\n/shop Shop\n/shop?id=5 Five\n/b B"
+
+pub const news_pages = """
+  https://example.org/ Home
+  /about About
+  /news News
+  /news/a A
+  /news/b B
+  /news/2019/c C
+  """
+
+// Those pages, with redirects and links whose lines are split by commas.
+pub fn news_lists(redirects: Str, links: Str = "") -> Lists {
+  Lists {
+    pages: news_pages,
+    links: links.replace(", ", "\n"),
+    redirects: redirects.replace(", ", "\n"),
+  }
+}
+
+pub fn news_site(redirects: Str, links: Str = "") -> Website {
+  read_lists(news_lists(redirects, links)).site
+}
+
+// Generated sites and lists.
 
 // With so few addresses, generated links and rules often meet. The first six are pages.
 pub type Spot = Int where 0 <= it <= 9
@@ -84,34 +119,19 @@ pub fn pasted_rules(rules: [(Spelling, Spelling)]) -> Text {
   rules.map(((from, to)) => "{from.text()} {to.text()}\n").join("")
 }
 
-pub const five_pages = "https://example.org/ Home\n/shop Shop\n/b B\n/c C\n/nz NZ"
+// The answers, as text.
 
-pub const shop_pages = "https://example.org/ Home\n/shop Shop\n/shop?id=5 Five\n/b B"
+pub fn notes_of(lists: Lists) -> List<Text> {
+  read_lists(lists).notes.map(note => "{note.list.name} {note.line}: {note.message}")
+}
+
+pub fn lines_noted(lists: Lists, words: Str) -> Text {
+  notes = read_lists(lists).notes.filter(note => note.message.contains(words))
+  notes.map(note => "{note.list.name} {note.line}").join(", ")
+}
 
 // The cleaned list, with spaces for its tabs and without the status 301.
 pub fn cleaned_lines(site: Website, is_sorted: Bool = false) -> List<Text> {
   text = CleanedList(site).write(:plain, is_sorted)
   text.lines().map(line => line.trim_suffix("\t301").replace("\t", " "))
-}
-
-pub const news_pages = """
-  https://example.org/ Home
-  /about About
-  /news News
-  /news/a A
-  /news/b B
-  /news/2019/c C
-  """
-
-// Those pages, with redirects and links whose lines are split by commas.
-pub fn news_lists(redirects: Str, links: Str = "") -> Lists {
-  Lists {
-    pages: news_pages,
-    links: links.replace(", ", "\n"),
-    redirects: redirects.replace(", ", "\n"),
-  }
-}
-
-pub fn news_site(redirects: Str, links: Str = "") -> Website {
-  read_lists(news_lists(redirects, links)).site
 }

@@ -1,13 +1,10 @@
 import ./helpers {
-  Host, Spelling, Spot, Tail, cleaned_lines, five_pages, pasted_pages, pasted_rules,
+  Host, Spelling, Spot, Tail, cleaned_lines, five_pages, lines_noted, notes_of, pasted_pages,
+  pasted_rules, plan_of,
 }
 import ./redirects { Rule, Status }
-import ./retirement { Plan, retire }
+import ./retirement { retire }
 import ./survey { Survey }
-
-fn notes_of(lists: Lists) -> List<Text> {
-  read_lists(lists).notes.map(note => "{note.list.name} {note.line}: {note.message}")
-}
 
 test "three lists make a site" {
   reading = read_lists(Lists {
@@ -173,8 +170,7 @@ test "just another host is another site, even once pages are retired" (
   targets = [pages[0], pages[1], pages[2], unlisted]
   for to in targets {
     site = read_lists(Lists { pages: pasted_pages(pages), links: "/ {to.text()}" }).site
-    var plan = Plan()
-    for page, _ in site.pages { plan[page] = none }
+    plan = plan_of(site.pages.map((page, _) => (page, none)))
     expect (retire(site, plan).landing(site.links[0].to) is :off_site(_)) == not to.host.is_own
   }
 }
@@ -663,11 +659,6 @@ test "the first of Apache's rules gets a note, and so does the first path from a
     "http://www.example.org/x https://example.org/b",
     "https://shop.example.org/a https://example.org/b",
   ]
-}
-
-fn lines_noted(lists: Lists, words: Str) -> Text {
-  notes = read_lists(lists).notes.filter(note => note.message.contains(words))
-  notes.map(note => "{note.list.name} {note.line}").join(", ")
 }
 
 test "a skipped line doesn't use up a list's one note, and nor does a note of another kind" {

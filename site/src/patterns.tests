@@ -2,16 +2,12 @@ import ./addresses
 import ./cleaned { CleanedList }
 import ./connections { Journey }
 import ./findings { Findings }
-import ./helpers { cleaned_lines, news_lists, news_pages, news_site }
+import ./helpers { cleaned_lines, news_lists, news_pages, news_site, notes_of }
 import ./lists { Lists, read_lists }
 import ./redirects
 import ./shortening { may_take_more_hops }
 import ./survey { Survey }
 import ./website { Landing, Website }
-
-fn notes_of(lists: Lists) -> List<Text> {
-  read_lists(lists).notes.map(note => "{note.list.name} {note.line}: {note.message}")
-}
 
 // The addresses that a link from home goes by.
 fn hops_of(redirects: Str, link: Str) -> Text {

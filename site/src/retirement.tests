@@ -1,4 +1,4 @@
-import ./helpers { news_site, site_of }
+import ./helpers { news_site, plan_of, site_of }
 import ./lists { Lists, read_lists }
 
 const shop = site_of(
@@ -8,7 +8,7 @@ const shop = site_of(
 )
 
 fn impact_of(retired: [(Text, Text?)]) -> Impact {
-  Impact(Survey(shop), Survey(retire(shop, Map.of(retired, entry => entry))))
+  Impact(Survey(shop), Survey(retire(shop, plan_of(retired))))
 }
 
 test "retiring a page reports the new harm, and not the old" {
@@ -36,8 +36,7 @@ test "retired pages that forward to each other are broken redirects" {
 }
 
 test "a plan for pages that aren't listed changes nothing" {
-  var plan = Plan()
-  plan["/old-hub"] = "/side"
+  plan = plan_of([("/old-hub", "/side")])
   expect retire(shop, plan) == shop
 }
 
@@ -48,8 +47,7 @@ test "retiring a page that's listed with www breaks what points to it" {
     redirects: "/old https://www.example.org/a",
   }).site
 
-  var plan = Plan()
-  plan["https://www.example.org/a"] = none
+  plan = plan_of([("https://www.example.org/a", none)])
   impact = Impact(Survey(site), Survey(retire(site, plan)))
   expect impact.broken_links == site.links and impact.broken_redirects == ["/old"]
 }
@@ -57,14 +55,13 @@ test "retiring a page that's listed with www breaks what points to it" {
 test "retiring a page that's listed on another host breaks what points to it" {
   cart = "https://shop.example.org/cart"
   site = site_of("/ {cart}", "/>{cart}", "/basket>{cart}")
-  var plan = Plan()
-  plan[cart] = none
+  plan = plan_of([(cart, none)])
   impact = Impact(Survey(site), Survey(retire(site, plan)))
   expect impact.broken_links == site.links and impact.broken_redirects == ["/basket"]
 }
 
 fn redirects_broken_by(site: Website, retired: [(Text, Text?)]) -> List<Address> {
-  Impact(Survey(site), Survey(retire(site, Map.of(retired, entry => entry)))).broken_redirects
+  Impact(Survey(site), Survey(retire(site, plan_of(retired)))).broken_redirects
 }
 
 test "a pattern breaks once the last page that it leads to has gone" {

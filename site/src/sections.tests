@@ -1,4 +1,4 @@
-import ./helpers { news_site }
+import ./helpers { news_site, plan_of }
 import ./retirement { Impact, retire }
 import ./survey { Survey }
 
@@ -6,8 +6,6 @@ const site = news_site(
   "/blog/* /news/*",
   "/ /news, /news /news/a, /news /blog/b, /news/a /news/2019/c, /news/b /about",
 )
-
-fn plan_of(entries: [(Text, Text?)]) -> Plan { Map.of(entries, entry => entry) }
 
 test "a section gives the same answers as its pages, one by one" {
   heir: Text? = each(none, some("/"), some("/about"))

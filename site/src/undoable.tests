@@ -1,6 +1,6 @@
 import test_tabs { BrowserTab, css, open_tab, wait }
 import ./helpers { five_pages }
-import ./views/steps { drop_file, open_with, plan_in, plan_to_retire, retire_to }
+import ./views/steps { copied_lines, drop_file, open_with, plan_in, plan_to_retire, retire_to }
 
 with test_tabs
 
@@ -169,8 +169,7 @@ test "keeping every page can be undone, with each page's forward" {
   expect plan_in(tab) == ["Retiring B", "Forwarding it to Shop", "Retiring C"]
   tab.click("Redirects")
   tab.click("Add the forwards from the retirement preview")
-  tab.click("Copy code")
-  expect tab.copied() == "/flyer\t/shop?utm_source=flyer\t301\n/b\t/shop\t301\n"
+  expect copied_lines(tab) == ["/flyer /shop?utm_source=flyer 301", "/b /shop 301"]
 }
 
 test "that Undo lasts ten seconds, even on another screen" {

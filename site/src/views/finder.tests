@@ -1,5 +1,5 @@
 import test_tabs { css, open_tab, role }
-import ./steps { open_news, open_with }
+import ./steps { open_news, open_with, pick }
 
 with test_tabs
 
@@ -19,8 +19,7 @@ test "a whole URL or an exact address picks that very page" {
   tab = open_with(
     "https://example.org/ Home\nhttps://example.org/a/b Bees\nhttps://example.org/a Ants"
   )
-  tab.type("Find a page or an old address", each("https://example.org/a#top", "/a"))
-  tab.press("enter")
+  pick(tab, "Find a page or an old address", each("https://example.org/a#top", "/a"))
   expect tab.texts(css(".panel h2")) == ["Ants"]
 }
 

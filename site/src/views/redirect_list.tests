@@ -2,7 +2,7 @@ import json
 import test_tabs { BrowserTab, css, open_tab }
 import ../helpers { shop_pages }
 import ../lists { Lists }
-import ./steps { open_news, open_with }
+import ./steps { copied_lines, open_news, open_with, pick, retire_to }
 
 with test_tabs
 
@@ -15,14 +15,13 @@ fn open_redirects() -> BrowserTab {
 test "each chain is shown with the hops that it skips" {
   tab = open_redirects()
   expect tab.texts(css("#changes")) == ["2 chains shortened, and 1 looping rule left out."]
-  expect tab.texts(css("tbody td")).chunks(4).list().map(row => row.join("|"))
+  expect rows_in(tab)
     == ["/a|/b, /c|/d|3", "/b|/c|/d|2", "/c||/d|1", "/x||Loops|", "/lost||/gone No such page|1"]
 }
 
 test "the cleaned list can be copied, or downloaded as CSV" {
   tab = open_redirects()
-  tab.click("Copy code")
-  expect tab.copied() == "/a\t/d\t302\n/b\t/d\t302\n/c\t/d\t301\n/lost\t/gone\t301\n"
+  expect copied_lines(tab) == ["/a /d 302", "/b /d 302", "/c /d 301", "/lost /gone 301"]
   tab.click("CSV")
   tab.click("Download")
   [file] = tab.downloads() else panic("there's one download")
@@ -34,14 +33,11 @@ test "the cleaned list can be copied, or downloaded as CSV" {
 test "a preview's forwards only join the list on request" {
   tab = open_redirects()
   tab.click("Retire")
-  tab.click("Retire or keep Ducks")
-  tab.type("Forward Ducks to", "Home")
-  tab.press("enter")
+  retire_to(tab, "Ducks", "Home")
   tab.click("Redirects")
   expect tab.texts(css("#changes")) == ["2 chains shortened, and 1 looping rule left out."]
   tab.click("Add the forwards from the retirement preview")
-  tab.click("Copy code")
-  expect tab.copied() == "/a\t/\t302\n/b\t/\t302\n/c\t/\t301\n/lost\t/gone\t301\n/d\t/\t301\n"
+  expect copied_lines(tab) == ["/a / 302", "/b / 302", "/c / 301", "/lost /gone 301", "/d / 301"]
 }
 
 test "a rule that couldn't be read isn't dropped in silence" {
@@ -54,9 +50,7 @@ test "a rule that couldn't be read isn't dropped in silence" {
 test "a forward to a page that's also being retired is flagged" {
   tab = open_with("/ Home\n/a Ants\n/b Bees")
   tab.click("Retire")
-  tab.click("Retire or keep Ants")
-  tab.type("Forward Ants to", "Bees")
-  tab.press("enter")
+  retire_to(tab, "Ants", "Bees")
   tab.click("Retire or keep Bees")
   tab.click("Redirects")
   tab.click("Add the forwards from the retirement preview")
@@ -73,9 +67,7 @@ test "every rule that runs into a loop is counted, and only notes on redirects a
 test "once the preview forwards nothing, the list is today's again" {
   tab = open_with("/ Home\n/d Ducks", redirects: "/old /d")
   tab.click("Retire")
-  tab.click("Retire or keep Ducks")
-  tab.type("Forward Ducks to", "Home")
-  tab.press("enter")
+  retire_to(tab, "Ducks", "Home")
   tab.click("Redirects")
   tab.click("Add the forwards from the retirement preview")
   tab.click("Retire")
@@ -120,29 +112,21 @@ test "a looping pattern that stays is flagged, and isn't counted as left out" {
   ]
 }
 
-// The cleaned list, with spaces for its tabs. What's copied has to be what's shown.
-fn lines_in(tab: BrowserTab) -> List<Text> {
-  tab.click(css("[aria-label='Copy code']"))
-  copied = tab.copied() else panic("the list was copied")
-  expect tab.texts(css("pre")).join(" ").words().list() == copied.words().list()
-  copied.lines().map(line => line.replace("\t", " "))
-}
-
 const three_rules = "/zoo /about, /contact /zoo 302, /jobs /news"
 
 test "the switch sorts the list but not the table, and is off when the page opens" {
   as_pasted: List<Text> = ["/zoo /about 301", "/contact /about 302", "/jobs /news 301"]
   tab = open_news(three_rules)
   tab.click("Redirects")
-  expect not tab.is_checked("Sort A to Z") and lines_in(tab) == as_pasted
+  expect not tab.is_checked("Sort A to Z") and copied_lines(tab) == as_pasted
   tab.click("Sort A to Z")
-  expect lines_in(tab) == ["/contact /about 302", "/jobs /news 301", "/zoo /about 301"]
+  expect copied_lines(tab) == ["/contact /about 302", "/jobs /news 301", "/zoo /about 301"]
   expect rows_in(tab) == ["/zoo||/about|1", "/contact|/zoo|/about|2", "/jobs||/news|1"]
   tab.click("Sort A to Z")
-  expect lines_in(tab) == as_pasted
+  expect copied_lines(tab) == as_pasted
   tab.click("Sort A to Z")
   tab.reload()
-  expect not tab.is_checked("Sort A to Z") and lines_in(tab) == as_pasted
+  expect not tab.is_checked("Sort A to Z") and copied_lines(tab) == as_pasted
 }
 
 test "sorted CSV keeps its headings on top, and is downloaded as it's shown" {
@@ -150,7 +134,7 @@ test "sorted CSV keeps its headings on top, and is downloaded as it's shown" {
   tab.click("Redirects")
   tab.click("Sort A to Z")
   tab.click("CSV")
-  expect lines_in(tab)
+  expect copied_lines(tab)
     == ["From,To,Status", "/contact,/about,302", "/jobs,/news,301", "/zoo,/about,301"]
   tab.click("Download")
   expect tab.downloads().map(file => file.text()) == [tab.copied() else ""]
@@ -160,7 +144,7 @@ test "patterns are sorted among the rest, and the counts don't change" {
   tab = open_news("/tags/* /news, /flyer /blog/a?utm=1#top, /loop /loop, /blog/* /news/:splat")
   tab.click("Redirects")
   tab.click("Sort A to Z")
-  expect lines_in(tab)
+  expect copied_lines(tab)
     == ["/blog/* /news/:splat 301", "/flyer /news/a?utm=1#top 301", "/tags/* /news 301"]
   expect tab.texts(css("#changes")) == ["1 chain shortened, and 1 looping rule left out."]
 }
@@ -169,18 +153,16 @@ test "the preview's forwards are sorted among the rest" {
   tab = open_news("/zoo /about, /jobs /news")
   tab.click("Retire")
   for title in ["B", "A"] {
-    tab.type("Find a page to retire", "/news/{title.lower_ascii()}")
-    tab.press("enter")
-    tab.type("Forward {title} to", "News")
-    tab.press("enter")
+    pick(tab, "Find a page to retire", "/news/{title.lower_ascii()}")
+    pick(tab, "Forward {title} to", "News")
   }
 
   tab.click("Redirects")
   tab.click("Add the forwards from the retirement preview")
-  expect lines_in(tab)
+  expect copied_lines(tab)
     == ["/zoo /about 301", "/jobs /news 301", "/news/b /news 301", "/news/a /news 301"]
   tab.click("Sort A to Z")
-  expect lines_in(tab)
+  expect copied_lines(tab)
     == ["/jobs /news 301", "/news/a /news 301", "/news/b /news 301", "/zoo /about 301"]
 }
 
@@ -193,7 +175,7 @@ test "whatever pages are listed, the cleaned list is there" {
       tab.click("Your lists")
       tab.type("List of pages", "{first}\n{second}")
       tab.click("Redirects")
-      expect lines_in(tab) == ["/a /d 301", "/b/* /d 301"]
+      expect copied_lines(tab) == ["/a /d 301", "/b/* /d 301"]
     }
   }
 }
@@ -210,7 +192,7 @@ test "a rule whose query picks the page isn't shortened through a move to https"
   tab = open_shop(
     "/old http://example.org/shop?id=5, http://example.org/* https://example.org/:splat"
   )
-  expect lines_in(tab) == [
+  expect copied_lines(tab) == [
     "/old http://example.org/shop?id=5 301",
     "http://example.org/* https://example.org/:splat 301",
   ]
@@ -222,7 +204,7 @@ test "a rule whose query picks the page isn't shortened through a move to https"
 
 test "each rule that leads to such a query stays as it is, and the rest are shortened" {
   tab = open_shop("/older /ad, /ad /sale?id=5 302, /sale /x, /x /shop, /flyer /sale?id=6")
-  expect lines_in(tab) == [
+  expect copied_lines(tab) == [
     "/older /ad 301",
     "/ad /sale?id=5 302",
     "/sale /shop 301",
@@ -240,13 +222,14 @@ test "each rule that leads to such a query stays as it is, and the rest are shor
 
 test "a rule whose query picks an old address isn't shortened" {
   tab = open_shop("/ad /sale?id=7, /sale /shop, /shop?id=7 /b")
-  expect lines_in(tab) == ["/ad /sale?id=7 301", "/sale /shop 301", "/shop?id=7 /b 301"]
+  expect copied_lines(tab) == ["/ad /sale?id=7 301", "/sale /shop 301", "/shop?id=7 /b 301"]
   expect rows_in(tab) == ["/ad||/sale {query_flag}|1", "/sale||/shop|1", "/shop?id=7||/b|1"]
 }
 
 test "a pattern whose query picks the page isn't shortened, and has just that flag" {
   tab = open_shop("/p/* /q/:splat 308, /q/* /sale?id=5#top, /sale /shop#end 302")
-  expect lines_in(tab) == ["/p/* /q/:splat 308", "/q/* /sale?id=5#top 301", "/sale /shop#end 302"]
+  expect copied_lines(tab)
+    == ["/p/* /q/:splat 308", "/q/* /sale?id=5#top 301", "/sale /shop#end 302"]
   expect rows_in(tab)
     == ["/p/*||/q/:splat {query_flag}|1", "/q/*||/sale {query_flag}|1", "/sale||/shop|1"]
 }
@@ -254,13 +237,11 @@ test "a pattern whose query picks the page isn't shortened, and has just that fl
 test "a query that picks the page by way of the preview's forward is kept too" {
   tab = open_shop("/flyer /b?id=5")
   tab.click("Retire")
-  tab.click("Retire or keep B")
-  tab.type("Forward B to", "Shop")
-  tab.press("enter")
+  retire_to(tab, "B", "Shop")
   tab.click("Redirects")
-  expect lines_in(tab) == ["/flyer /b?id=5 301"] and rows_in(tab) == ["/flyer||/b|1"]
+  expect copied_lines(tab) == ["/flyer /b?id=5 301"] and rows_in(tab) == ["/flyer||/b|1"]
   tab.click("Add the forwards from the retirement preview")
-  expect lines_in(tab) == ["/flyer /b?id=5 301", "/b /shop 301"]
+  expect copied_lines(tab) == ["/flyer /b?id=5 301", "/b /shop 301"]
   expect rows_in(tab) == ["/flyer||/b {query_flag}|1", "/b||/shop|1"]
 }
 
@@ -282,28 +263,26 @@ fn name_the_site(tab: BrowserTab) {
 test "a preview's forward from another host is warned of, until the site is named" {
   tab = open_with("/ Home\n{about_twice}")
   tab.click("Retire")
-  tab.click("Retire or keep Shop info")
-  tab.type("Forward Shop info to", "About")
-  tab.press("enter")
+  retire_to(tab, "Shop info", "About")
   tab.click("Redirects")
   expect warnings_in(tab) == []
   tab.click("Add the forwards from the retirement preview")
-  expect lines_in(tab) == ["https://shop.example.org/about /about 301"]
+  expect copied_lines(tab) == ["https://shop.example.org/about /about 301"]
   expect warnings_in(tab) == [host_warning("https://shop.example.org/about")]
   name_the_site(tab)
-  expect lines_in(tab) == ["https://shop.example.org/about https://example.org/about 301"]
+  expect copied_lines(tab) == ["https://shop.example.org/about https://example.org/about 301"]
   expect warnings_in(tab) == []
 }
 
 test "a new address that begins with two slashes is warned of, until the site is named" {
   tab = open_with("/ Home\n{about_twice}", redirects: "/en/* /*\n/x /en//about\n/a /en//b")
   tab.click("Redirects")
-  expect lines_in(tab) == ["/en/* /* 301", "/x //about 301", "/a //b 301"]
+  expect copied_lines(tab) == ["/en/* /* 301", "/x //about 301", "/a //b 301"]
   expect warnings_in(tab) == [host_warning("/x")]
   tab.click("Sort A to Z")
   expect warnings_in(tab) == [host_warning("/x")]
   name_the_site(tab)
-  expect lines_in(tab)[2] == "/x https://example.org//about 301" and warnings_in(tab) == []
+  expect copied_lines(tab)[2] == "/x https://example.org//about 301" and warnings_in(tab) == []
 }
 
 // The host that a browser on `current` asks for an address.
@@ -320,7 +299,7 @@ test "there's a warning just when a browser would look on another host than was 
     for to in ["/a", "/en/a", "/en//a", "/en//*", "/away", "https://example.org//a"] {
       redirects = "{from} {to}\n/en/* /*\n/away https://cdn.example/a"
       tab.store(:local, "lists", json.encode(Lists { pages: home, redirects }))
-      written = lines_in(tab)[0].split(' ').list()[1]
+      written = copied_lines(tab)[0].split(' ').list()[1]
       asked = host_for(written, host_for(from, "example.org"))
       meant = if to == "/away" { "cdn.example" } else { "example.org" }
       expect warnings_in(tab).has(host_warning(from)) == (asked != meant)
@@ -351,11 +330,11 @@ test "a sorted list is warned of if a server may need the pasted order" {
   )
   tab = open_news(redirects)
   tab.click("Redirects")
-  as_pasted = lines_in(tab)
+  as_pasted = copied_lines(tab)
   expect order_warnings_in(tab) == []
   tab.click("Sort A to Z")
   expect order_warnings_in(tab) == if named is some(from) { [order_warning(from)] } else { [] }
-  expect lines_in(tab).sorted() == as_pasted.sorted()
+  expect copied_lines(tab).sorted() == as_pasted.sorted()
   tab.click("Sort A to Z")
   expect order_warnings_in(tab) == []
 }
@@ -363,9 +342,7 @@ test "a sorted list is warned of if a server may need the pasted order" {
 test "a preview's forward can be what's under one of Apache's rules" {
   tab = open_with("/ Home\n/blog/team Team", redirects: "Redirect 301 /blog /")
   tab.click("Retire")
-  tab.click("Retire or keep Team")
-  tab.type("Forward Team to", "Home")
-  tab.press("enter")
+  retire_to(tab, "Team", "Home")
   tab.click("Redirects")
   tab.click("Sort A to Z")
   expect order_warnings_in(tab) == []
@@ -397,7 +374,7 @@ test "if sorting swaps two rules that a server gives the same address, there's a
 
       redirects = "{first.pasted} https://cdn.example/1\n{second.pasted} https://cdn.example/2"
       tab.store(:local, "lists", json.encode(Lists { pages: "https://example.org/", redirects }))
-      is_swapped = lines_in(tab)[0].contains("cdn.example/2")
+      is_swapped = copied_lines(tab)[0].contains("cdn.example/2")
       if is_swapped { expect order_warnings_in(tab).size == 1 }
     }
   }

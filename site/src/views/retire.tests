@@ -1,6 +1,6 @@
 import test_tabs { BrowserTab, css, open_tab, role }
 import ../helpers { five_pages }
-import ./steps { open_news, open_with, pick, plan_in }
+import ./steps { copied_lines, open_news, open_with, pick, plan_in, retire_to }
 
 with test_tabs
 
@@ -22,8 +22,7 @@ test "retiring a page shows what it strands, in the panel and on the map" {
 test "forwarding the address rescues pages, and previewing it again keeps that" {
   tab = open_tab("/?view=retire&at=/news/archive")
   tab.click("News archive strands 5")
-  tab.type("Forward News archive to", "2019")
-  tab.press("enter")
+  pick(tab, "Forward News archive to", "2019")
   expect tab.texts(css("#stranded li")) == ["News of 2021", "The reef opens"]
   tab.click("Explore")
   tab.click("Preview")
@@ -63,8 +62,7 @@ test "a preview leaves the site as it is" {
 test "a new dead end is reported, and a page that's taken off the list leaves the preview" {
   tab = open_with("/ Home\n/a Ants", "/ /a")
   tab.click("Retire")
-  tab.type("Find a page to retire", "ants")
-  tab.press("enter")
+  pick(tab, "Find a page to retire", "ants")
   expect tab.texts(css("#dead-ends li")) == ["Home"] and tab.count(css(".retiree")) == 1
   tab.click("Your lists")
   tab.type("List of pages", "/ Home")
@@ -74,8 +72,7 @@ test "a new dead end is reported, and a page that's taken off the list leaves th
 
 test "pressing Enter twice retires only the page that was found" {
   tab = open_tab("/?view=retire")
-  tab.type("Find a page to retire", "parking")
-  tab.press("enter")
+  pick(tab, "Find a page to retire", "parking")
   tab.press("enter")
   expect tab.texts(css(".retiree a")) == ["Parking"]
 }
@@ -120,9 +117,7 @@ test "a preview changes no figure or list on the other screens" {
 test "the preview follows a forward that fails, and leaves out the old dead ends" {
   tab = open_with("/ Home\n/a Ants\n/b Bees\n/c Crows", "/ /a\n/ /b")
   tab.click("Retire")
-  tab.click("Retire or keep Ants")
-  tab.type("Forward Ants to", "Bees")
-  tab.press("enter")
+  retire_to(tab, "Ants", "Bees")
   tab.click("Retire or keep Bees")
   expect tab.texts(css("#broken-redirects li")) == ["/a → /b"]
   expect tab.texts(css("#dead-ends li")) == ["Home"]
@@ -190,8 +185,7 @@ test "a section and its pages are forwarded or kept, and outlast a reload and an
   tab.click("Redirects")
   tab.click("Add the forwards from the retirement preview")
   expect tab.texts(css("tbody td"))[..4] == ["/blog/*", "", "/news/* May take more hops", "1"]
-  tab.click("Copy code")
-  expect tab.copied() == "/blog/*\t/news/*\t301\n/news/a\t/news\t301\n/news/2019/c\t/\t301\n"
+  expect copied_lines(tab) == ["/blog/* /news/* 301", "/news/a /news 301", "/news/2019/c / 301"]
 }
 
 test "a section can't forward to a page of its own, and keeps its forward if it's picked again" {

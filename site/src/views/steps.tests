@@ -17,6 +17,12 @@ pub fn open_news(redirects: Str, links: Str = "") -> BrowserTab {
   open_with(lists.pages, lists.links, lists.redirects)
 }
 
+pub fn drop_file(tab: BrowserTab, list: ListName, text: Str) {
+  tab.add_file("list.txt", "text/plain", text.bytes)
+  tab.drop_files(css("#list-of-{list.name}"), ["list.txt"])
+}
+
+// Types in a field that finds pages, and takes its first match.
 pub fn pick(tab: BrowserTab, field: Str, typed: Str) {
   tab.type(field, typed)
   tab.press("enter")
@@ -29,11 +35,18 @@ pub fn retire_to(tab: BrowserTab, title: Str, heir: Str) {
 
 pub fn plan_in(tab: BrowserTab) -> List<Text> { tab.texts(css(".retiree p > span")) }
 
-pub fn drop_file(tab: BrowserTab, list: ListName, text: Str) {
-  tab.add_file("list.txt", "text/plain", text.bytes)
-  tab.drop_files(css("#list-of-{list.name}"), ["list.txt"])
-}
-
+// A saved plan, to put straight into storage.
 pub fn plan_to_retire(page: Str) -> Text {
   `{"heirs":{"` + page + `":null},"sections":{"/*":null}}`
+}
+
+// The cleaned list as Redirects copies it, with spaces for its tabs. That has to be what's shown,
+// and has to end each line as its format does.
+pub fn copied_lines(tab: BrowserTab) -> List<Text> {
+  tab.click(css("[aria-label='Copy code']"))
+  copied = tab.copied() else panic("the list was copied")
+  expect tab.texts(css("pre")).join(" ").words().list() == copied.words().list()
+  ending = if copied.starts_with("From,") { "\r\n" } else { "\n" }
+  expect copied == copied.lines().map(line => line + ending).join("") and not copied.has(' ')
+  copied.lines().map(line => line.replace("\t", " "))
 }
