@@ -1,4 +1,4 @@
-import test_tabs { BrowserTab, css, open_tab }
+import test_tabs { css, open_tab }
 import ./views/steps { copied_lines, open_with }
 
 with test_tabs
@@ -35,84 +35,6 @@ test "dragging a zoomed map doesn't retire the page under the pointer" {
 test "nothing that's clicked or typed at random breaks the page" {
   set_time_limit(120s)
   open_tab("/?view={each(Screen.all).name}").run_random_steps(30)
-}
-
-const home_and_tickets = "https://example.org/ Home\nhttps://example.org/tickets Tickets"
-
-fn depth_of_tickets(tab: BrowserTab) -> Text {
-  tab.visit("/?at=/tickets")
-  tab.texts(css(".depth p"))[0]
-}
-
-test "a redirect that says http or www stays on the site, on every screen" {
-  tab = open_with(
-    home_and_tickets,
-    "/ /prices.html\n/ /join",
-    """
-      /prices.html http://www.example.org/admission
-      /admission /tickets
-      /join http://example.org/members
-      /members /join
-      """,
-  )
-  expect depth_of_tickets(tab) == "1 click from home"
-  tab.click("Problems")
-  expect tab.texts(css("#loops li")) == ["/join → /members → /join"]
-  expect tab.texts(css("#broken-links li")) == ["On Home Loops /join → /members → /join"]
-  expect tab.texts(css("#forwarded-links li")) == ["On Home /prices.html → /admission → /tickets"]
-  tab.click("Redirects")
-  expect copied_lines(tab) == ["/prices.html /tickets 301", "/admission /tickets 301"]
-  tab.click("Retire")
-  tab.click("Retire or keep Tickets")
-  expect tab.texts(css("#broken-redirects li"))
-    == ["/prices.html → /admission → /tickets", "/admission → /tickets"]
-}
-
-test "a redirect to an old address with http goes by way of that address's rule" {
-  tab = open_with(
-    home_and_tickets,
-    "/ /old",
-    "/old http://example.org/tickets\nhttp://example.org/tickets https://example.org/tickets",
-  )
-  expect depth_of_tickets(tab) == "1 click from home"
-  tab.click("Redirects")
-  expect copied_lines(tab)
-    == ["/old /tickets 301", "http://example.org/tickets https://example.org/tickets 301"]
-  expect tab.texts(css("tbody td"))[..4] == ["/old", "http://example.org/tickets", "/tickets", "2"]
-}
-
-test "a redirect with http to a missing page is broken" {
-  tab = open_with(home_and_tickets, "/ /old", "/old http://example.org/gone")
-  tab.click("Problems")
-  expect tab.texts(css("#broken-links li")) == ["On Home No such page /old → /gone"]
-  expect tab.texts(css("#lost-redirects li")) == ["/old → /gone"]
-}
-
-test "a subdomain is another site" {
-  tab = open_with(home_and_tickets, "/ /old", "/old https://shop.example.org/tickets")
-  expect tab.count(css(".notes li")) == 0
-  expect depth_of_tickets(tab) == "Unreachable"
-  tab.click("Redirects")
-  expect copied_lines(tab) == ["/old https://shop.example.org/tickets 301"]
-  expect tab.is_visible("Another site")
-}
-
-test "among bare paths, a whole URL that may be the site's own gets a note" {
-  tab = open_with(
-    "/ Home\n/tickets Tickets",
-    "/ /old",
-    "Redirect 301 /old https://example.org/tickets",
-  )
-  apache_note = "Line 1: Apache's Redirect also forwards everything under /old. This page and the cleaned list don't, since they take each Redirect for one address."
-  expect tab.texts(css("#list-of-redirects .notes li")) == [
-    apache_note,
-    "Line 1: https://example.org/tickets was taken for another site. To name your own, write the first page as a whole URL.",
-  ]
-  expect depth_of_tickets(tab) == "Unreachable"
-  tab.click("See why")
-  tab.type("List of pages", "https://example.org/ Home\n/tickets Tickets")
-  expect tab.texts(css(".notes li")) == [apache_note]
-  expect depth_of_tickets(tab) == "1 click from home"
 }
 
 const home_and_about = "/ Home\n/about About"

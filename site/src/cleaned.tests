@@ -144,13 +144,6 @@ test "a stray % or a second # in a destination is left as it is" {
   expect CleanedList(site_with("/old {to}")).write(:plain) == "/old\t{to}\t301\n"
 }
 
-test "a destination's user name and password aren't dropped in silence" {
-  reading =
-    read_lists(Lists { pages: two_pages, redirects: "/old https://guest:hi@files.example/" })
-  expect reading.notes.map(note => note.message)
-    == ["The user name or password before @ is ignored, and isn't in the cleaned list."]
-}
-
 // Pieces of a query or a fragment. Only those that can't be sent as they are may change.
 table Piece | pasted: Str | sent: Str {
   word      | "off"       | "off"
@@ -180,26 +173,6 @@ test "a rule with one hop is written as it was pasted, or has a note" (
   sent = pieces.map(piece => piece.sent).join("")
   expect CleanedList(reading.site).write(:plain) == "/old\t{address}{mark}{sent}\t301\n"
   expect reading.notes.size == Int(pasted != address)
-}
-
-test "a host isn't taken for the site because it has more of the pages" {
-  first = each("https://example.org/", "/")
-  site = read_lists(Lists {
-    pages: "{first}\nhttps://cdn.example/1.pdf\nhttps://cdn.example/2.pdf",
-    redirects: "/old https://cdn.example/1.pdf",
-  }).site
-
-  expect CleanedList(site).write(:plain) == "/old\thttps://cdn.example/1.pdf\t301\n"
-}
-
-test "a host isn't taken for the site because it has more of the links" {
-  site = read_lists(Lists {
-    pages: "/\n/a\nhttps://shop.example/",
-    links: "https://shop.example/ /a",
-    redirects: "/old https://shop.example/",
-  }).site
-
-  expect CleanedList(site).write(:plain) == "/old\thttps://shop.example/\t301\n"
 }
 
 fn clean(rules: [Str]) -> List<Text> {

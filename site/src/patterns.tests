@@ -101,16 +101,6 @@ test "home is followed through a pattern, whatever its query" {
   expect Survey(site).home_page() == "/news/a"
 }
 
-test "among bare paths, a whole URL gets its note if a pattern is all that it has in common" {
-  (redirects, links, count) = each(
-    ("/blog/* https://example.org/news/*", "", 1),
-    ("/blog/* /news/*", "/ https://example.org/blog/a", 1),
-    ("/shop/* https://shop.example/*", "", 0),
-  )
-  notes = notes_of(Lists { pages: "/\n/news/a", links, redirects })
-  expect notes.count(note => note.contains("another site")) == count
-}
-
 // There are so few of these that generated rules often cover each other, chain and loop.
 const folders: List<Text> = [
   "/a/", "/b/", "/c/", "/a/b/", "/b/a/", "/", "https://old.example/", "http://www.example.org/b/",

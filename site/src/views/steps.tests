@@ -50,3 +50,9 @@ pub fn copied_lines(tab: BrowserTab) -> List<Text> {
   expect copied == copied.lines().map(line => line + ending).join("") and not copied.has(' ')
   copied.lines().map(line => line.replace("\t", " "))
 }
+
+// Stands on a page, and reads how far it is from home.
+pub fn depth_of(tab: BrowserTab, page: Str) -> Text {
+  tab.visit("/?at={page}")
+  tab.texts(css(".depth p"))[0]
+}
