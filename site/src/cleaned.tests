@@ -3,6 +3,7 @@ import ./helpers {
 }
 import ./lists { Lists, read_lists }
 import ./retirement { retire }
+import ./servers { follow_exact_rules, follow_passing_queries_on }
 import ./website { Landing }
 
 const two_pages = "https://example.org/\nhttps://example.org/new"
@@ -96,29 +97,6 @@ fn line_for(from: Int, hop: Hop) -> List<Text> {
   ["/{from}", "/{hop.to}{query}{fragment}", ["301", "302", "303", "307", "308"][hop.code]]
 }
 
-// What a browser has once it has followed some redirects.
-data Arrival { address_bar: Text, is_cached_for_good: Bool = true, has_form: Bool = true }
-
-// A browser and a server, which work from the lines' text and share no code with the page.
-fn browse(lines: [List<Text>], typed: Str) -> Arrival? {
-  var arrival = Arrival { address_bar: typed }
-  for _ in 0..20 {
-    (asked, fragment) = arrival.address_bar.cut('#')
-    (path, query) = asked.cut('?')
-    line = lines.first_where(line => line[0] == path) else return arrival
-    to = line[1].cut('#').0
-    passed_on = if query is some(text) and not to.has('?') { "?{text}" } else { "" }
-    kept = if fragment is some(name) and not line[1].has('#') { "#{name}" } else { "" }
-    arrival = Arrival {
-      address_bar: "{to}{passed_on}{line[1][to.size..]}{kept}",
-      is_cached_for_good: arrival.is_cached_for_good and line[2] is "301" | "308",
-      has_form: arrival.has_form and line[2] is "307" | "308",
-    }
-  }
-
-  none
-}
-
 test "a browser gets the same from the written list as from the pasted one" (
   hops: [Hop; 5],
   format: Format,
@@ -130,11 +108,11 @@ test "a browser gets the same from the written list as from the pasted one" (
     :csv => csv.rows(text, ',')[1..]
   }
 
-  working = pasted.map(line => line[0]).filter(from => browse(pasted, from) is not none)
+  working = pasted.map(line => line[0]).filter(from => follow_exact_rules(pasted, from) is not none)
   expect written.map(line => line[0]) == working
   for line in written {
     for typed in [line[0], "{line[0]}#bookmark", "{line[0]}?typed"] {
-      expect browse([line], typed) == browse(pasted, typed)
+      expect follow_exact_rules([line], typed) == follow_exact_rules(pasted, typed)
     }
   }
 }
@@ -289,32 +267,6 @@ fn Stop.text(self) -> Text {
   ["/a", "/b", "/s/a", "http://example.org/p", "/p", "/q"][@path] + ["", "?x", "?y"][@query]
 }
 
-// Where a server that passes queries on sends a visitor. It shares no code with the page.
-fn served(lines: [Text], typed: Str) -> Text? {
-  var here = Text(typed)
-  for _ in 0..20 {
-    (path, query) = here.cut('?')
-    line = lines.first_where(line => {
-      from = line.cut(' ').0
-      from == here
-        or from == path
-        or (from.ends_with("*") and path.starts_with(from.trim_suffix("*")))
-    }) else return here
-
-    (from, some(to)) = line.cut(' ') else panic("a line has two addresses")
-    passed_on = if query is some(text) and from != here and not to.has('?') {
-      "?{text}"
-    } else {
-      ""
-    }
-
-    rest = if from.ends_with("*") { path[from.size - 1..] } else { "" }
-    here = to.replace("https://example.org", "").replace("*", rest) + passed_on
-  }
-
-  none
-}
-
 test "a server that passes queries on ends at the same address by either list" (
   hops: [Stop; 3],
   rules_with_queries: [Stop?; 2],
@@ -334,19 +286,23 @@ test "a server that passes queries on ends at the same address by either list" (
   lists = Lists { pages: "https://example.org/\n/p\n/p?x", redirects: pasted.join("\n") }
   cleaned = cleaned_lines(read_lists(lists).site)
   for typed in ["/a", "/b", "/s/c", "/t/c", "/p?y", "/q?x"] {
-    if served(pasted, typed) is some(end) { expect served(cleaned, typed) == end }
+    if follow_passing_queries_on(pasted, typed) is some(end) {
+      expect follow_passing_queries_on(cleaned, typed) == end
+    }
   }
 
   // The next test shows what a rule for a query does to the visitor's own.
-  if rules_with_queries.all(rule => rule is none) and served(pasted, "/a?x") is some(end) {
-    expect served(cleaned, "/a?x") == end
+  if rules_with_queries.all(rule => rule is none)
+      and follow_passing_queries_on(pasted, "/a?x") is some(end) {
+    expect follow_passing_queries_on(cleaned, "/a?x") == end
   }
 }
 
 test "a visitor's own query gets past a hop that would have used it up, as README.md warns" {
   pasted: List<Text> = ["/x /item?id=7", "/item?id=7 /shop"]
-  expect served(pasted, "/x?id=5") == "/shop"
-  expect served(clean(["/x /item?id=7", "/item?id=7 /shop"]), "/x?id=5") == "/shop?id=5"
+  expect follow_passing_queries_on(pasted, "/x?id=5") == "/shop"
+  expect follow_passing_queries_on(clean(["/x /item?id=7", "/item?id=7 /shop"]), "/x?id=5")
+    == "/shop?id=5"
 }
 
 test "a query is passed on to a missing page or another site, but never joined to another" {

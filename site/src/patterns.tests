@@ -5,6 +5,7 @@ import ./findings { Findings }
 import ./helpers { cleaned_lines, news_lists, news_pages, news_site, notes_of }
 import ./lists { Lists, read_lists }
 import ./redirects
+import ./servers { first_match, follow_patterns_to_limit, forgive_host, model_pages }
 import ./shortening { may_take_more_hops }
 import ./survey { Survey }
 import ./website { Landing, Website }
@@ -117,40 +118,9 @@ fn lines_of(rules: [(Drawn, Drawn)]) -> List<Text> {
   })
 }
 
-const model_pages = "https://example.org/\n/c/x\n/a/y\nhttp://www.example.org/b/y"
-
 fn sample_addresses() -> List<Text> {
   rests: List<Text> = ["", "x", "y", "z", "a/x", "a/z", "b/x", "b/z", "a/b/x", "b/a/x", "c/x"]
   folders.flat_map(folder => rests.map(rest => folder + rest))
-}
-
-// A server, which works from the lines' text and shares no code with the page.
-fn first_match(lines: [Text], address: Str) -> Text? {
-  lines.first_where(line => {
-    from = line.cut(' ').0
-    from == address or (from.ends_with("*") and address.starts_with(from[..from.size - 1]))
-  })
-}
-
-fn as_served(lines: [Text], address: Str) -> Text {
-  is_named = model_pages.lines().has(address) or first_match(lines, address) is not none
-  path = address.replace("https://example.org", "")
-  if is_named { path } else { path.replace("http://www.example.org", "") }
-}
-
-// Where a browser ends up, and after how many hops. It's none if the browser gives up.
-fn visit(lines: [Text], start: Str) -> (Text, Int)? {
-  var here = as_served(lines, start), by_patterns = 0
-  for hops in 0..300 {
-    line = first_match(lines, here) else return (here, hops)
-    (from, some(to)) = line.cut(' ') else panic("a line has two addresses")
-    rest = if from.ends_with("*") { here[from.size - 1..] } else { "" }
-    here = as_served(lines, to.replace(":splat", "*").replace("*", rest))
-    by_patterns += Int(from.ends_with("*"))
-    if by_patterns > 20 { return none }
-  }
-
-  none
 }
 
 fn site_from(lines: [Text]) -> Website {
@@ -164,10 +134,10 @@ test "every address ends where a server would send it, by the pasted list or the
   site = site_from(pasted)
   cleaned = cleaned_lines(site)
   for address in sample_addresses() {
-    end = visit(pasted, address)?.0
+    end = follow_patterns_to_limit(pasted, address)?.0
     linked = site.names().destination(addresses.parse(address) else panic("it's an address"))
     expect redirects.follow(site.rules, linked).end == end
-    if end is not none { expect visit(cleaned, address)?.0 == end }
+    if end is not none { expect follow_patterns_to_limit(cleaned, address)?.0 == end }
   }
 }
 
@@ -179,7 +149,7 @@ test "a server takes each address by the same line, whether or not the list is s
   expect sorted.sorted() == cleaned.sorted()
   expect site_from(sorted).rules.size == sorted.size
   for address in sample_addresses() {
-    asked = as_served(cleaned, address)
+    asked = forgive_host(cleaned, address)
     expect first_match(sorted, asked) == first_match(cleaned, asked)
   }
 }
@@ -200,7 +170,9 @@ test "a cleaned rule that isn't flagged takes one hop, and cleans to itself" (
 
     expect cleaned_lines(pasted_back).has(cleaned[i])
     for address in sample_addresses() {
-      if first_match(cleaned, address) == cleaned[i] { expect visit(cleaned, address)?.1 == 1 }
+      if first_match(cleaned, address) == cleaned[i] {
+        expect follow_patterns_to_limit(cleaned, address)?.1 == 1
+      }
     }
   }
 }
@@ -213,11 +185,11 @@ test "a pattern loops if a made-up address does, and is then left out or kept as
   (reported, kept) =
     (Findings(Survey(site)).loops.values().flat_map(all => all), CleanedList(site).rules)
   for from, rule in site.rules {
-    is_looping = visit(pasted, from.replace("*", "made-up")) is none
+    is_looping = follow_patterns_to_limit(pasted, from.replace("*", "made-up")) is none
     expect reported.count(other => other == from) == Int(is_looping)
     if not kept.has(from) {
       under = sample_addresses().filter(address => first_match(["{from} /"], address) is not none)
-      expect is_looping and under.all(address => visit(pasted, address) is none)
+      expect is_looping and under.all(address => follow_patterns_to_limit(pasted, address) is none)
     } else if is_looping {
       expect kept[from] == rule and may_take_more_hops(site.rules, rule)
     }
