@@ -36,6 +36,8 @@ pub fn plan_of(entries: [(Text, Text?)]) -> Plan { Map.of(entries, entry => entr
 
 // Lists to paste.
 
+pub const two_pages = "https://example.org/\nhttps://example.org/new"
+
 pub const five_pages = "https://example.org/ Home\n/shop Shop\n/b B\n/c C\n/nz NZ"
 
 pub const shop_pages = "https://example.org/ Home\n/shop Shop\n/shop?id=5 Five\n/b B"
@@ -63,6 +65,9 @@ pub fn news_site(redirects: Str, links: Str = "") -> Website {
 }
 
 // Generated sites and lists.
+
+// One of three, such as no query and two others.
+pub type Choice = Int where 0 <= it <= 2
 
 // With so few addresses, generated links and rules often meet. The first six are pages.
 pub type Spot = Int where 0 <= it <= 9
@@ -134,4 +139,15 @@ pub fn lines_noted(lists: Lists, words: Str) -> Text {
 pub fn cleaned_lines(site: Website, is_sorted: Bool = false) -> List<Text> {
   text = CleanedList(site).write(:plain, is_sorted)
   text.lines().map(line => line.trim_suffix("\t301").replace("\t", " "))
+}
+
+// A flagged rule's query may have picked a looping rule, which isn't there the second time.
+pub fn expect_to_clean_to_itself(before: Website, after: Website) {
+  (first, second) = (cleaned_lines(before), cleaned_lines(after))
+  flagged = CleanedList(before).flags
+  expect second.size == first.size
+  for at, line in first {
+    may_change = flagged.has(line.cut(' ').0) and first.size < before.rules.size
+    expect second[at] == line or may_change
+  }
 }

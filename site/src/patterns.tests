@@ -1,14 +1,13 @@
 import ./addresses
-import ./cleaned { CleanedList }
 import ./connections { Journey }
+import ./drawn_patterns { DrawnAddress, lines_of, sample_addresses, site_from }
 import ./findings { Findings }
 import ./helpers { cleaned_lines, news_lists, news_pages, news_site, notes_of }
 import ./lists { Lists, read_lists }
 import ./redirects
-import ./servers { first_match, follow_patterns_to_limit, forgive_host, model_pages }
-import ./shortening { may_take_more_hops }
+import ./servers { follow_patterns_to_limit }
 import ./survey { Survey }
-import ./website { Landing, Website }
+import ./website { Landing }
 
 // The addresses that a link from home goes by.
 fn hops_of(redirects: Str, link: Str) -> Text {
@@ -17,19 +16,7 @@ fn hops_of(redirects: Str, link: Str) -> Text {
   ([journey.start] + journey.hops).join(" ")
 }
 
-test "a pattern forwards a whole section, and adds no clicks" {
-  lists = news_lists(
-    "/blog/* /news/:splat",
-    "/ /blog/a, /news/a /blog/2019/c, / /blog/gone, / /blog, / /blogroll",
-  )
-  survey = Survey(read_lists(lists).site)
-  findings = Findings(survey)
-  expect survey.clicks("/news/a") == 1 and survey.clicks("/news/2019/c") == 2
-  expect findings.forwarded_links == survey.site.links[..2]
-  expect findings.broken_links == survey.site.links[2..]
-  expect notes_of(lists) == [] and survey.site.rules.size == 1
-  expect cleaned_lines(survey.site) == ["/blog/* /news/:splat"]
-}
+// Reading a pattern.
 
 const mixed_rules =
   "/blog/a /about, /blog/* /news/*, /blog/b /about, /blog/2019/* /about, /tag/* /news?tag=:splat"
@@ -49,6 +36,36 @@ test "the first rule that matches wins, and a pattern wins over a page" {
     "pages 8: Skipped. A pattern, /blog/*, forwards /blog/?page=2, so nobody sees this page.",
     "links 3: Skipped. A pattern, /blog/*, forwards /blog/z, so nobody sees its links.",
   ]
+}
+
+test "a * or :splat anywhere but at the end of a pattern's new address has it skipped" {
+  to = each("/news*", "/*/a", "/*/:splat", "/:splat.html", "/*?a=1", "/*#top", "/?a=/*", "/#/*")
+  expect notes_of(news_lists("/blog/* {to}")) == ["redirects 1: {misplaced_mark}"]
+}
+
+test "any other * is part of an address, even at the end of one of Apache's" {
+  rule = each("/blog* /news/*", "/blog/*?a=1 /news/*", "Redirect 301 /blog/* /news/*")
+  expect notes_of(news_lists(rule)).last()
+    == "redirects 1: The * is read as part of the address, and not as a pattern."
+  for rules in [Text(rule), cleaned_lines(news_site(rule))[0]] {
+    expect news_site(rules).rules.size == 1 and hops_of(rules, "/blog/a") == "/blog/a"
+  }
+}
+
+// Following one.
+
+test "a pattern forwards a whole section, and adds no clicks" {
+  lists = news_lists(
+    "/blog/* /news/:splat",
+    "/ /blog/a, /news/a /blog/2019/c, / /blog/gone, / /blog, / /blogroll",
+  )
+  survey = Survey(read_lists(lists).site)
+  findings = Findings(survey)
+  expect survey.clicks("/news/a") == 1 and survey.clicks("/news/2019/c") == 2
+  expect findings.forwarded_links == survey.site.links[..2]
+  expect findings.broken_links == survey.site.links[2..]
+  expect notes_of(lists) == [] and survey.site.rules.size == 1
+  expect cleaned_lines(survey.site) == ["/blog/* /news/:splat"]
 }
 
 test hops_of {
@@ -77,20 +94,6 @@ test "a pattern's new address keeps http or www just where the lists name it so"
   expect cleaned_lines(news_site("{rule}, {www}/news/b /about"))[0] == rule
 }
 
-test "a * or :splat anywhere but at the end of a pattern's new address has it skipped" {
-  to = each("/news*", "/*/a", "/*/:splat", "/:splat.html", "/*?a=1", "/*#top", "/?a=/*", "/#/*")
-  expect notes_of(news_lists("/blog/* {to}")) == ["redirects 1: {misplaced_mark}"]
-}
-
-test "any other * is part of an address, even at the end of one of Apache's" {
-  rule = each("/blog* /news/*", "/blog/*?a=1 /news/*", "Redirect 301 /blog/* /news/*")
-  expect notes_of(news_lists(rule)).last()
-    == "redirects 1: The * is read as part of the address, and not as a pattern."
-  for rules in [Text(rule), cleaned_lines(news_site(rule))[0]] {
-    expect news_site(rules).rules.size == 1 and hops_of(rules, "/blog/a") == "/blog/a"
-  }
-}
-
 test "patterns may forward a visitor 20 times, however many exact hops there are" {
   rules = "/en/* /*, " + List.filled_by(30, n => "/{n} /{n + 1}, ").join("")
   expect news_site("{rules}/30 {"/en".repeat(20)}/about").landing("/0") == :page("/about")
@@ -102,33 +105,8 @@ test "home is followed through a pattern, whatever its query" {
   expect Survey(site).home_page() == "/news/a"
 }
 
-// There are so few of these that generated rules often cover each other, chain and loop.
-const folders: List<Text> = [
-  "/a/", "/b/", "/c/", "/a/b/", "/b/a/", "/", "https://old.example/", "http://www.example.org/b/",
-]
-
-data Drawn { folder: Int where 0 <= it <= 7, name: Int where 0 <= it <= 3 }
-
-fn lines_of(rules: [(Drawn, Drawn)]) -> List<Text> {
-  rules.map(((from, to)) => {
-    old_name = ["*", "*", "*", "x"][from.name]
-    new_name =
-      ["*", ":splat", "x", "y"][to.name + if old_name == "x" and to.name < 2 { 2 } else { 0 }]
-    "{folders[from.folder]}{old_name} {folders[to.folder]}{new_name}"
-  })
-}
-
-fn sample_addresses() -> List<Text> {
-  rests: List<Text> = ["", "x", "y", "z", "a/x", "a/z", "b/x", "b/z", "a/b/x", "b/a/x", "c/x"]
-  folders.flat_map(folder => rests.map(rest => folder + rest))
-}
-
-fn site_from(lines: [Text]) -> Website {
-  read_lists(Lists { pages: model_pages, redirects: lines.join("\n") }).site
-}
-
 test "every address ends where a server would send it, by the pasted list or the cleaned one" (
-  rules: [(Drawn, Drawn); 5],
+  rules: [(DrawnAddress, DrawnAddress); 5],
 ) {
   pasted = lines_of(rules)
   site = site_from(pasted)
@@ -138,60 +116,5 @@ test "every address ends where a server would send it, by the pasted list or the
     linked = site.names().destination(addresses.parse(address) else panic("it's an address"))
     expect redirects.follow(site.rules, linked).end == end
     if end is not none { expect follow_patterns_to_limit(cleaned, address)?.0 == end }
-  }
-}
-
-test "a server takes each address by the same line, whether or not the list is sorted" (
-  rules: [(Drawn, Drawn); 5],
-) {
-  site = site_from(lines_of(rules))
-  (cleaned, sorted) = (cleaned_lines(site), cleaned_lines(site, is_sorted: true))
-  expect sorted.sorted() == cleaned.sorted()
-  expect site_from(sorted).rules.size == sorted.size
-  for address in sample_addresses() {
-    asked = forgive_host(cleaned, address)
-    expect first_match(sorted, asked) == first_match(cleaned, asked)
-  }
-}
-
-test "a cleaned rule that isn't flagged takes one hop, and cleans to itself" (
-  rules: [(Drawn, Drawn); 5],
-) {
-  site = site_from(lines_of(rules))
-  (kept, cleaned) = (CleanedList(site).rules, cleaned_lines(site))
-  pasted_back = site_from(cleaned)
-  expect kept.keys() == site.rules.keys().filter(from => kept.has(from))
-  expect pasted_back.rules.keys() == kept.keys()
-  for i, from in kept.keys() {
-    if may_take_more_hops(site.rules, kept[from]) {
-      expect from.ends_with("*")
-      continue
-    }
-
-    expect cleaned_lines(pasted_back).has(cleaned[i])
-    for address in sample_addresses() {
-      if first_match(cleaned, address) == cleaned[i] {
-        expect follow_patterns_to_limit(cleaned, address)?.1 == 1
-      }
-    }
-  }
-}
-
-test "a pattern loops if a made-up address does, and is then left out or kept as written" (
-  rules: [(Drawn, Drawn); 5],
-) {
-  pasted = lines_of(rules)
-  site = site_from(pasted)
-  (reported, kept) =
-    (Findings(Survey(site)).loops.values().flat_map(all => all), CleanedList(site).rules)
-  for from, rule in site.rules {
-    is_looping = follow_patterns_to_limit(pasted, from.replace("*", "made-up")) is none
-    expect reported.count(other => other == from) == Int(is_looping)
-    if not kept.has(from) {
-      under = sample_addresses().filter(address => first_match(["{from} /"], address) is not none)
-      expect is_looping and under.all(address => follow_patterns_to_limit(pasted, address) is none)
-    } else if is_looping {
-      expect kept[from] == rule and may_take_more_hops(site.rules, rule)
-    }
   }
 }

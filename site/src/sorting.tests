@@ -1,6 +1,16 @@
+import ./drawn_patterns { DrawnAddress, lines_of, sample_addresses, site_from }
+import ./helpers { cleaned_lines, news_site }
+import ./servers { first_match, forgive_host }
+
 fn in_order(addresses: [Text]) -> List<Text> {
   a_to_z(addresses.map(from => [from, "/about", "301"])).map(row => row[0])
 }
+
+fn sort_news(redirects: Str) -> Text {
+  cleaned_lines(news_site(redirects), is_sorted: true).join(", ")
+}
+
+// The order.
 
 test "addresses come out in this order, whichever way round they went in" {
   listed = each(
@@ -21,6 +31,23 @@ test "addresses come out in this order, whichever way round they went in" {
   )
   expected: List<Text> = listed.words().list().map(word => Text(word))
   expect in_order(expected) == expected and in_order(expected.reversed()) == expected
+}
+
+test "capitals and numbers sort the same way, whichever order they were pasted in" {
+  pasted = ["/page10", "/team", "/page2", "/Team", "/apply"].map(from => "{from} /about")
+  for rules in [pasted, pasted.reversed()] {
+    expect sort_news(rules.join(", "))
+      == "/apply /about, /page2 /about, /page10 /about, /Team /about, /team /about"
+  }
+}
+
+test "paths are sorted before other hosts, even if they were pasted as whole URLs" {
+  expect sort_news(
+    "https://old.example/a /about, /zoo /about, https://archive.example/b /news, "
+      + "https://example.org/jobs /news"
+  )
+    == "/jobs /news, /zoo /about, https://archive.example/b https://example.org/news, "
+      + "https://old.example/a https://example.org/about"
 }
 
 // There are few of these, so that generated addresses often tie or begin alike.
@@ -60,4 +87,26 @@ test "the order is the one that README.md gives" (drawn: List<Drawn>) {
   expect in_order(addresses) == addresses.sorted_by(
     from => (from.starts_with("http"), model_key(from.lower_ascii()), model_key(from), from)
   )
+}
+
+// Sorting hides no rule.
+
+test "a pattern is sorted after its exceptions, so they still apply" {
+  sorted = sort_news("/blog/team /about, /blog/2019/* /news, /blog/* /news/*, /a /about")
+  expect sorted == "/a /about, /blog/2019/* /news, /blog/team /about, /blog/* /news/*"
+  expect news_site(sorted).landing("/blog/team") == :page("/about")
+  expect news_site(sorted).landing("/blog/2019/a") == :page("/news")
+}
+
+test "a server takes each address by the same line, whether or not the list is sorted" (
+  rules: [(DrawnAddress, DrawnAddress); 5],
+) {
+  site = site_from(lines_of(rules))
+  (cleaned, sorted) = (cleaned_lines(site), cleaned_lines(site, is_sorted: true))
+  expect sorted.sorted() == cleaned.sorted()
+  expect site_from(sorted).rules.size == sorted.size
+  for address in sample_addresses() {
+    asked = forgive_host(cleaned, address)
+    expect first_match(sorted, asked) == first_match(cleaned, asked)
+  }
 }
