@@ -2,7 +2,7 @@
 # the tests that have to catch its mistakes. Each line under that is: right code ~> wrong code
 # Some are roundabout, since code that leaves a name unused doesn't compile.
 
-app.stet: app.tests
+app.stet: app.tests views/redirect_list.tests
   is :problems | :redirects and ~> is :problems and
   is :problems | :redirects and ~> is :problems | :redirects | :pages and
   not workspace.today.site.rules.is_empty() ~> workspace.first_hiding_rule is not none

@@ -3,6 +3,39 @@ import ./views/steps { copied_lines, open_with }
 
 with test_tabs
 
+test "README.md's example runs as it's shown" {
+  set_time_limit(120s)
+  tab = open_with(
+    "/ Home\n/visit Plan a visit\n/tickets Tickets",
+    "/ /visit.html menu\n/visit /tickets text\n/tickets /join text",
+    "/visit.html /plan\n/plan /visit\n/join /members\n/members /join",
+  )
+  expect tab.count(css(".notes li")) == 0
+  tab.click("Explore")
+  tab.click("Stand on Tickets")
+  expect tab.texts(css(".depth p")) == ["2 clicks from home"]
+  expect tab.texts(css(".route li")) == ["Home", "Plan a visit", "Tickets"]
+  tab.click("Problems")
+  expect tab.texts(css("#loops li")) == ["/join → /members → /join"]
+  expect tab.texts(css("#dead-ends a")) == ["Tickets"]
+  expect tab.texts(css("#broken-links li")) == ["On Tickets Loops /join → /members → /join"]
+  expect tab.texts(css("#forwarded-links li")) == ["In a menu on Home /visit.html → /plan → /visit"]
+  tab.click("Retire")
+  tab.click("Retire or keep Plan a visit")
+  expect tab.texts(css("#stranded p")) == ["1 page would be stranded"]
+  expect tab.texts(css("#stranded li")) == ["Tickets"]
+  tab.click("Redirects")
+  expect copied_lines(tab) == ["/visit.html /visit 301", "/plan /visit 301"]
+  expect tab.texts(css("#changes")) == ["1 chain shortened, and 2 looping rules left out."]
+}
+
+test "nothing that's clicked or typed at random breaks the page" {
+  set_time_limit(120s)
+  open_tab("/?view={each(Screen.all).name}").run_random_steps(30)
+}
+
+// On a phone.
+
 test "every screen fits a phone" {
   tab = open_tab("/")
   tab.resize(375, 700)
@@ -22,25 +55,18 @@ test "on a phone, following a link brings the new page's panel into view" {
   expect 0.0 <= tab.bounding_box(css("#here")).y < 600.0
 }
 
-test "dragging a zoomed map doesn't retire the page under the pointer" {
-  tab = open_tab("/?view=retire")
-  tab.click("Zoom in")
-  test_tabs.wait(1s)
-  tab.drag("Retire or keep Anglerfish", "Retire or keep The deep sea")
-  expect tab.count(css(".retiree")) == 0
-  tab.click("Retire or keep Anglerfish")
-  expect tab.count(css(".retiree")) == 1
-}
+// When there are no pages to show.
 
-test "nothing that's clicked or typed at random breaks the page" {
-  set_time_limit(120s)
-  open_tab("/?view={each(Screen.all).name}").run_random_steps(30)
+test "with all three lists empty, each screen asks for them" {
+  tab = open_with("")
+  for screen in Screen.all.filter(screen => screen != :lists) {
+    tab.click(screen.label)
+    expect tab.texts(css("main h2")) == ["There are no pages yet"] and tab.count(css(".alert")) == 0
+  }
 }
-
-const home_and_about = "/ Home\n/about About"
 
 test "a catch-all hides no loop, and the screens that need pages name it" {
-  tab = open_with(home_and_about, "/ /about", "/a /b\n/b /a\n/* /")
+  tab = open_with("/ Home\n/about About", "/ /about", "/a /b\n/b /a\n/* /")
   expect tab.texts(css(".notes li")) == [
     "Line 1: Skipped. A pattern, /*, forwards /, so nobody sees this page.",
     "Line 2: Skipped. A pattern, /*, forwards /about, so nobody sees this page.",
@@ -72,62 +98,4 @@ test "the rule that's named is the one that forwards the first page" {
   tab = open_with(pages, redirects: "/blog/team /x\n/blog/* /x\n/* https://new.example/")
   tab.click("Explore")
   expect tab.texts(css("main code")) == [rule]
-}
-
-test "a move to another domain has its cleaned list" {
-  tab = open_with(
-    home_and_about,
-    "/ /about",
-    "/old /older\n/older /about\n/* https://new.example/:splat",
-  )
-  tab.click("Redirects")
-  expect copied_lines(tab) == [
-    "/old https://new.example/about 301",
-    "/older https://new.example/about 301",
-    "/* https://new.example/:splat 301",
-  ]
-}
-
-test "redirects are cleaned even if no page was pasted" {
-  tab = open_with("", redirects: "/old /older\n/older /about")
-  tab.click("Redirects")
-  expect copied_lines(tab) == ["/old /about 301", "/older /about 301"]
-  for screen in ["Explore", "Retire", "Pages"] {
-    tab.click(screen)
-    expect tab.texts(css("main h2")) == ["There are no pages yet"]
-  }
-}
-
-test "with all three lists empty, each screen asks for them" {
-  tab = open_with("")
-  for screen in Screen.all.filter(screen => screen != :lists) {
-    tab.click(screen.label)
-    expect tab.texts(css("main h2")) == ["There are no pages yet"] and tab.count(css(".alert")) == 0
-  }
-}
-
-test "README.md's example runs as it's shown" {
-  set_time_limit(120s)
-  tab = open_with(
-    "/ Home\n/visit Plan a visit\n/tickets Tickets",
-    "/ /visit.html menu\n/visit /tickets text\n/tickets /join text",
-    "/visit.html /plan\n/plan /visit\n/join /members\n/members /join",
-  )
-  expect tab.count(css(".notes li")) == 0
-  tab.click("Explore")
-  tab.click("Stand on Tickets")
-  expect tab.texts(css(".depth p")) == ["2 clicks from home"]
-  expect tab.texts(css(".route li")) == ["Home", "Plan a visit", "Tickets"]
-  tab.click("Problems")
-  expect tab.texts(css("#loops li")) == ["/join → /members → /join"]
-  expect tab.texts(css("#dead-ends a")) == ["Tickets"]
-  expect tab.texts(css("#broken-links li")) == ["On Tickets Loops /join → /members → /join"]
-  expect tab.texts(css("#forwarded-links li")) == ["In a menu on Home /visit.html → /plan → /visit"]
-  tab.click("Retire")
-  tab.click("Retire or keep Plan a visit")
-  expect tab.texts(css("#stranded p")) == ["1 page would be stranded"]
-  expect tab.texts(css("#stranded li")) == ["Tickets"]
-  tab.click("Redirects")
-  expect copied_lines(tab) == ["/visit.html /visit 301", "/plan /visit 301"]
-  expect tab.texts(css("#changes")) == ["1 chain shortened, and 2 looping rules left out."]
 }

@@ -3,6 +3,8 @@ import ./steps { drop_file, open_with, plan_to_retire }
 
 with test_tabs
 
+// Pasting and saving.
+
 test "pasted lists are counted, explored and kept after a reload" {
   tab = open_with("/start Start\n/a Apples\n/b Berries", "/start /old menu\n/a /b", "/old /a")
   expect tab.texts(css(".panel h3")) == ["Pages 3", "Links 2", "Redirects 1"]
@@ -10,28 +12,6 @@ test "pasted lists are counted, explored and kept after a reload" {
   tab.click("Explore this site")
   tab.click("Stand on Berries")
   expect tab.texts(css(".route li")) == ["Start", "Apples", "Berries"]
-}
-
-test "a bad line gets a note under its own list, until it's mended" {
-  tab = open_with("/ Home", "/ /a\n/a /")
-  expect tab.texts(css("#list-of-links .notes li"))
-    == ["Line 2: Skipped. /a isn't in the list of pages."]
-  tab.type("List of pages", "/ Home\n/a")
-  expect tab.count(css(".notes li")) == 0
-}
-
-test "notes come in the lines' order, and a line that has two counts once" {
-  tab = open_with("/\n/a", redirects: "/old* https://example.org/a\n/b")
-  expect tab.texts(css("#list-of-redirects .notes strong")) == ["Line 1:", "Line 1:", "Line 2:"]
-  tab.click("Problems")
-  expect tab.texts(css(".alert")) == ["2 lines couldn't be taken as written. See why"]
-}
-
-test "the example can be brought back" {
-  tab = open_with("/ Mine")
-  tab.click("Load the example")
-  expect tab.texts(css(".panel h3")) == ["Pages 34", "Links 217", "Redirects 14"]
-  expect tab.count(css(".notes li")) == 0
 }
 
 test "new lists are explored from their own home page" {
@@ -42,22 +22,11 @@ test "new lists are explored from their own home page" {
   expect tab.texts(css(".panel h2")) == ["Start"]
 }
 
-test "a dropped file replaces its list, unless it isn't text" {
-  tab = open_with("")
-  tab.add_file("pages.csv", "text/csv", "URL,Title\n/,Home\n".bytes)
-  tab.add_file("pages.xlsx", "application/zip", [0x50, 0xff, 0xfe])
-  tab.drop_files(css("#list-of-pages"), ["pages.csv"])
-  tab.drop_files(css("#list-of-pages"), ["pages.xlsx"])
-  expect tab.has_text(css(".toast"), "That file isn't text.")
-  expect tab.value("List of pages") == "URL,Title\n/,Home\n"
-}
-
-test "a file whose lines end in carriage returns loses none of them" {
-  tab = open_with("")
-  tab.add_file("pages.csv", "text/csv", "# Exported\r/,Home\r/a,Ants\rbees,Bees\r".bytes)
-  tab.drop_files(css("#list-of-pages"), ["pages.csv"])
-  expect tab.texts(css("#list-of-pages h3")) == ["Pages 2"]
-  expect tab.texts(css(".notes strong")) == ["Line 4:"]
+test "the example can be brought back" {
+  tab = open_with("/ Mine")
+  tab.click("Load the example")
+  expect tab.texts(css(".panel h3")) == ["Pages 34", "Links 217", "Redirects 14"]
+  expect tab.count(css(".notes li")) == 0
 }
 
 test "two tabs that edit different lists keep each other's work" {
@@ -75,6 +44,43 @@ test "lists that are too large to save can still be explored" {
   tab.type("List of links", "/ /a")
   tab.click("Explore")
   expect tab.texts(css("#outgoing li")) == ["Apples"]
+}
+
+// Notes.
+
+test "a bad line gets a note under its own list, until it's mended" {
+  tab = open_with("/ Home", "/ /a\n/a /")
+  expect tab.texts(css("#list-of-links .notes li"))
+    == ["Line 2: Skipped. /a isn't in the list of pages."]
+  tab.type("List of pages", "/ Home\n/a")
+  expect tab.count(css(".notes li")) == 0
+}
+
+test "notes come in the lines' order, and a line that has two counts once" {
+  tab = open_with("/\n/a", redirects: "/old* https://example.org/a\n/b")
+  expect tab.texts(css("#list-of-redirects .notes strong")) == ["Line 1:", "Line 1:", "Line 2:"]
+  tab.click("Problems")
+  expect tab.texts(css(".alert")) == ["2 lines couldn't be taken as written. See why"]
+}
+
+// Files.
+
+test "a dropped file replaces its list, unless it isn't text" {
+  tab = open_with("")
+  tab.add_file("pages.csv", "text/csv", "URL,Title\n/,Home\n".bytes)
+  tab.add_file("pages.xlsx", "application/zip", [0x50, 0xff, 0xfe])
+  tab.drop_files(css("#list-of-pages"), ["pages.csv"])
+  tab.drop_files(css("#list-of-pages"), ["pages.xlsx"])
+  expect tab.has_text(css(".toast"), "That file isn't text.")
+  expect tab.value("List of pages") == "URL,Title\n/,Home\n"
+}
+
+test "a file whose lines end in carriage returns loses none of them" {
+  tab = open_with("")
+  tab.add_file("pages.csv", "text/csv", "# Exported\r/,Home\r/a,Ants\rbees,Bees\r".bytes)
+  tab.drop_files(css("#list-of-pages"), ["pages.csv"])
+  expect tab.texts(css("#list-of-pages h3")) == ["Pages 2"]
+  expect tab.texts(css(".notes strong")) == ["Line 4:"]
 }
 
 test "opening a file keeps the preview" {

@@ -12,6 +12,20 @@ fn open_redirects() -> BrowserTab {
   tab
 }
 
+fn open_shop(redirects: Str) -> BrowserTab {
+  tab = open_with(shop_pages, redirects: redirects.replace(", ", "\n"))
+  tab.click("Redirects")
+  tab
+}
+
+fn rows_in(tab: BrowserTab) -> List<Text> {
+  tab.texts(css("tbody td")).chunks(4).list().map(row => row.join("|"))
+}
+
+fn warnings_in(tab: BrowserTab) -> List<Text> { tab.texts(css(".panel .alert")) }
+
+// The table and the list.
+
 test "each chain is shown with the hops that it skips" {
   tab = open_redirects()
   expect tab.texts(css("#changes")) == ["2 chains shortened, and 1 looping rule left out."]
@@ -30,6 +44,55 @@ test "the cleaned list can be copied, or downloaded as CSV" {
     == "From,To,Status\r\n/a,/d,302\r\n/b,/d,302\r\n/c,/d,301\r\n/lost,/gone,301\r\n"
 }
 
+test "every rule that runs into a loop is counted, and only notes on redirects are warned of" {
+  tab = open_with("/ Home\nants", redirects: "/in /x\n/x /y\n/y /x\n/old /")
+  tab.click("Redirects")
+  expect tab.texts(css("#changes")) == ["0 chains shortened, and 3 looping rules left out."]
+  expect tab.count(css(".panel .alert")) == 0
+}
+
+// With any pages, or none.
+
+test "redirects are cleaned even if no page was pasted" {
+  tab = open_with("", redirects: "/old /older\n/older /about")
+  tab.click("Redirects")
+  expect copied_lines(tab) == ["/old /about 301", "/older /about 301"]
+  for screen in ["Explore", "Retire", "Pages"] {
+    tab.click(screen)
+    expect tab.texts(css("main h2")) == ["There are no pages yet"]
+  }
+}
+
+test "a move to another domain has its cleaned list" {
+  tab = open_with(
+    "/ Home\n/about About",
+    "/ /about",
+    "/old /older\n/older /about\n/* https://new.example/:splat",
+  )
+  tab.click("Redirects")
+  expect copied_lines(tab) == [
+    "/old https://new.example/about 301",
+    "/older https://new.example/about 301",
+    "/* https://new.example/:splat 301",
+  ]
+}
+
+test "whatever pages are listed, the cleaned list is there" {
+  set_time_limit(120s)
+  tab = open_with("", redirects: "/a /b/c\n/b/* /d\n/ /")
+  pages: List<Text> = ["", "nonsense", "/", "/a", "/b/c", "/d"]
+  for at, first in pages {
+    for second in pages[at..] {
+      tab.click("Your lists")
+      tab.type("List of pages", "{first}\n{second}")
+      tab.click("Redirects")
+      expect copied_lines(tab) == ["/a /d 301", "/b/* /d 301"]
+    }
+  }
+}
+
+// The preview's forwards.
+
 test "a preview's forwards only join the list on request" {
   tab = open_redirects()
   tab.click("Retire")
@@ -40,13 +103,6 @@ test "a preview's forwards only join the list on request" {
   expect copied_lines(tab) == ["/a / 302", "/b / 302", "/c / 301", "/lost /gone 301", "/d / 301"]
 }
 
-test "a rule that couldn't be read isn't dropped in silence" {
-  tab = open_with("/ Home", redirects: "RewriteRule ^a$ /b")
-  tab.click("Redirects")
-  expect tab.is_visible("There are no redirects in your lists.")
-  expect tab.has_text(css(".panel .alert"), "A line that was skipped isn't in this list.")
-}
-
 test "a forward to a page that's also being retired is flagged" {
   tab = open_with("/ Home\n/a Ants\n/b Bees")
   tab.click("Retire")
@@ -55,13 +111,6 @@ test "a forward to a page that's also being retired is flagged" {
   tab.click("Redirects")
   tab.click("Add the forwards from the retirement preview")
   expect tab.texts(css("tbody td")) == ["/a", "", "/b No such page", "1"]
-}
-
-test "every rule that runs into a loop is counted, and only notes on redirects are warned of" {
-  tab = open_with("/ Home\nants", redirects: "/in /x\n/x /y\n/y /x\n/old /")
-  tab.click("Redirects")
-  expect tab.texts(css("#changes")) == ["0 chains shortened, and 3 looping rules left out."]
-  expect tab.count(css(".panel .alert")) == 0
 }
 
 test "once the preview forwards nothing, the list is today's again" {
@@ -77,9 +126,7 @@ test "once the preview forwards nothing, the list is today's again" {
   expect tab.texts(css("tbody td")) == ["/old", "", "/d", "1"]
 }
 
-fn rows_in(tab: BrowserTab) -> List<Text> {
-  tab.texts(css("tbody td")).chunks(4).list().map(row => row.join("|"))
-}
+// The flag "May take more hops".
 
 test "a pattern has one row, which says if it may take more hops or leads to nothing" {
   tab = open_news(
@@ -112,81 +159,9 @@ test "a looping pattern that stays is flagged, and isn't counted as left out" {
   ]
 }
 
-const three_rules = "/zoo /about, /contact /zoo 302, /jobs /news"
-
-test "the switch sorts the list but not the table, and is off when the page opens" {
-  as_pasted: List<Text> = ["/zoo /about 301", "/contact /about 302", "/jobs /news 301"]
-  tab = open_news(three_rules)
-  tab.click("Redirects")
-  expect not tab.is_checked("Sort A to Z") and copied_lines(tab) == as_pasted
-  tab.click("Sort A to Z")
-  expect copied_lines(tab) == ["/contact /about 302", "/jobs /news 301", "/zoo /about 301"]
-  expect rows_in(tab) == ["/zoo||/about|1", "/contact|/zoo|/about|2", "/jobs||/news|1"]
-  tab.click("Sort A to Z")
-  expect copied_lines(tab) == as_pasted
-  tab.click("Sort A to Z")
-  tab.reload()
-  expect not tab.is_checked("Sort A to Z") and copied_lines(tab) == as_pasted
-}
-
-test "sorted CSV keeps its headings on top, and is downloaded as it's shown" {
-  tab = open_news(three_rules)
-  tab.click("Redirects")
-  tab.click("Sort A to Z")
-  tab.click("CSV")
-  expect copied_lines(tab)
-    == ["From,To,Status", "/contact,/about,302", "/jobs,/news,301", "/zoo,/about,301"]
-  tab.click("Download")
-  expect tab.downloads().map(file => file.text()) == [tab.copied() else ""]
-}
-
-test "patterns are sorted among the rest, and the counts don't change" {
-  tab = open_news("/tags/* /news, /flyer /blog/a?utm=1#top, /loop /loop, /blog/* /news/:splat")
-  tab.click("Redirects")
-  tab.click("Sort A to Z")
-  expect copied_lines(tab)
-    == ["/blog/* /news/:splat 301", "/flyer /news/a?utm=1#top 301", "/tags/* /news 301"]
-  expect tab.texts(css("#changes")) == ["1 chain shortened, and 1 looping rule left out."]
-}
-
-test "the preview's forwards are sorted among the rest" {
-  tab = open_news("/zoo /about, /jobs /news")
-  tab.click("Retire")
-  for title in ["B", "A"] {
-    pick(tab, "Find a page to retire", "/news/{title.lower_ascii()}")
-    pick(tab, "Forward {title} to", "News")
-  }
-
-  tab.click("Redirects")
-  tab.click("Add the forwards from the retirement preview")
-  expect copied_lines(tab)
-    == ["/zoo /about 301", "/jobs /news 301", "/news/b /news 301", "/news/a /news 301"]
-  tab.click("Sort A to Z")
-  expect copied_lines(tab)
-    == ["/jobs /news 301", "/news/a /news 301", "/news/b /news 301", "/zoo /about 301"]
-}
-
-test "whatever pages are listed, the cleaned list is there" {
-  set_time_limit(120s)
-  tab = open_with("", redirects: "/a /b/c\n/b/* /d\n/ /")
-  pages: List<Text> = ["", "nonsense", "/", "/a", "/b/c", "/d"]
-  for at, first in pages {
-    for second in pages[at..] {
-      tab.click("Your lists")
-      tab.type("List of pages", "{first}\n{second}")
-      tab.click("Redirects")
-      expect copied_lines(tab) == ["/a /d 301", "/b/* /d 301"]
-    }
-  }
-}
+// The flag for a query that picks the page.
 
 const query_flag = "Not shortened: its query picks the page"
-
-fn open_shop(redirects: Str) -> BrowserTab {
-  tab = open_with(shop_pages, redirects: redirects.replace(", ", "\n"))
-  tab.click("Redirects")
-  tab
-}
 
 test "a rule whose query picks the page isn't shortened through a move to https" {
   tab = open_shop(
@@ -245,12 +220,94 @@ test "a query that picks the page by way of the preview's forward is kept too" {
   expect rows_in(tab) == ["/flyer||/b {query_flag}|1", "/b||/shop|1"]
 }
 
-fn warnings_in(tab: BrowserTab) -> List<Text> { tab.texts(css(".panel .alert")) }
+// Sorting.
+
+const three_rules = "/zoo /about, /contact /zoo 302, /jobs /news"
+
+test "the switch sorts the list but not the table, and is off when the page opens" {
+  as_pasted: List<Text> = ["/zoo /about 301", "/contact /about 302", "/jobs /news 301"]
+  tab = open_news(three_rules)
+  tab.click("Redirects")
+  expect not tab.is_checked("Sort A to Z") and copied_lines(tab) == as_pasted
+  tab.click("Sort A to Z")
+  expect copied_lines(tab) == ["/contact /about 302", "/jobs /news 301", "/zoo /about 301"]
+  expect rows_in(tab) == ["/zoo||/about|1", "/contact|/zoo|/about|2", "/jobs||/news|1"]
+  tab.click("Sort A to Z")
+  expect copied_lines(tab) == as_pasted
+  tab.click("Sort A to Z")
+  tab.reload()
+  expect not tab.is_checked("Sort A to Z") and copied_lines(tab) == as_pasted
+}
+
+test "sorted CSV keeps its headings on top, and is downloaded as it's shown" {
+  tab = open_news(three_rules)
+  tab.click("Redirects")
+  tab.click("Sort A to Z")
+  tab.click("CSV")
+  expect copied_lines(tab)
+    == ["From,To,Status", "/contact,/about,302", "/jobs,/news,301", "/zoo,/about,301"]
+  tab.click("Download")
+  expect tab.downloads().map(file => file.text()) == [tab.copied() else ""]
+}
+
+test "patterns are sorted among the rest, and the counts don't change" {
+  tab = open_news("/tags/* /news, /flyer /blog/a?utm=1#top, /loop /loop, /blog/* /news/:splat")
+  tab.click("Redirects")
+  tab.click("Sort A to Z")
+  expect copied_lines(tab)
+    == ["/blog/* /news/:splat 301", "/flyer /news/a?utm=1#top 301", "/tags/* /news 301"]
+  expect tab.texts(css("#changes")) == ["1 chain shortened, and 1 looping rule left out."]
+}
+
+test "the preview's forwards are sorted among the rest" {
+  tab = open_news("/zoo /about, /jobs /news")
+  tab.click("Retire")
+  for title in ["B", "A"] {
+    pick(tab, "Find a page to retire", "/news/{title.lower_ascii()}")
+    pick(tab, "Forward {title} to", "News")
+  }
+
+  tab.click("Redirects")
+  tab.click("Add the forwards from the retirement preview")
+  expect copied_lines(tab)
+    == ["/zoo /about 301", "/jobs /news 301", "/news/b /news 301", "/news/a /news 301"]
+  tab.click("Sort A to Z")
+  expect copied_lines(tab)
+    == ["/jobs /news 301", "/news/a /news 301", "/news/b /news 301", "/zoo /about 301"]
+}
+
+// The warnings above the list.
 
 fn host_warning(from: Str) -> Text {
   "After the rule for {from}, a browser would look on the wrong host, since your lists don't "
     + "name your site. Write your first page as a whole URL."
 }
+
+fn order_warning(from: Str) -> Text {
+  "Your server may need the pasted order, because of the rule for {from}. "
+    + "In this order, one rule may take another's visitors."
+}
+
+test "a rule that couldn't be read isn't dropped in silence" {
+  tab = open_with("/ Home", redirects: "RewriteRule ^a$ /b")
+  tab.click("Redirects")
+  expect tab.is_visible("There are no redirects in your lists.")
+  expect tab.has_text(css(".panel .alert"), "A line that was skipped isn't in this list.")
+}
+
+test "the warnings are of the notes, then the host, and then the order" {
+  from = "https://old.example/:slug"
+  tab = open_with("/ Home\n/about About", redirects: "{from} /about\nnonsense")
+  tab.click("Redirects")
+  tab.click("Sort A to Z")
+  expect warnings_in(tab) == [
+    "Check the notes on your list of redirects first. A line that was skipped isn't in this list.",
+    host_warning(from),
+    order_warning(from),
+  ]
+}
+
+// The warning of the wrong host.
 
 const about_twice = "/about About\nhttps://shop.example.org/about Shop info"
 
@@ -307,10 +364,7 @@ test "there's a warning just when a browser would look on another host than was 
   }
 }
 
-fn order_warning(from: Str) -> Text {
-  "Your server may need the pasted order, because of the rule for {from}. "
-    + "In this order, one rule may take another's visitors."
-}
+// The warning that a server may need the pasted order.
 
 fn order_warnings_in(tab: BrowserTab) -> List<Text> {
   warnings_in(tab).filter(warning => warning.contains("order"))
@@ -378,16 +432,4 @@ test "if sorting swaps two rules that a server gives the same address, there's a
       if is_swapped { expect order_warnings_in(tab).size == 1 }
     }
   }
-}
-
-test "the warnings are of the notes, then the host, and then the order" {
-  from = "https://old.example/:slug"
-  tab = open_with("/ Home\n/about About", redirects: "{from} /about\nnonsense")
-  tab.click("Redirects")
-  tab.click("Sort A to Z")
-  expect warnings_in(tab) == [
-    "Check the notes on your list of redirects first. A line that was skipped isn't in this list.",
-    host_warning(from),
-    order_warning(from),
-  ]
 }

@@ -1,35 +1,10 @@
-import test_tabs { BrowserTab, css, open_tab, role }
+import test_tabs { BrowserTab, css, open_tab, role, wait }
 import ../helpers { five_pages }
 import ./steps { copied_lines, open_news, open_with, pick, plan_in, retire_to }
 
 with test_tabs
 
-test "retiring a page shows what it strands, in the panel and on the map" {
-  tab = open_tab("/?at=/animals/deep-sea")
-  expect tab.is_visible("Retiring just this page would strand 2 pages.")
-  tab.click("Preview")
-  expect tab.texts(css("#stranded p")) == ["2 pages would be stranded"]
-  expect tab.texts(css("#stranded li")) == ["Anglerfish", "Glow lab"]
-  expect tab.texts(css("#deeper li")) == ["Moon jellies from 3 to 5 clicks"]
-  expect tab.texts(css("#broken-links li")) == ["Our animals to /exhibits/abyss"]
-  expect tab.texts(css("#broken-redirects li")) == ["/exhibits/abyss → /animals/deep-sea"]
-  expect tab.texts(css("[data-mark=retired] text")) == ["The deep sea"]
-  expect tab.texts(css("[data-mark=stranded] text")) == ["Anglerfish", "Glow lab"]
-  expect tab.texts(css("[data-mark=deeper] text")) == ["Moon jellies"]
-  expect tab.count(css(".chart .as-lost")) == 4 and tab.count(css(".chart .as-detour")) == 1
-}
-
-test "forwarding the address rescues pages, and previewing it again keeps that" {
-  tab = open_tab("/?view=retire&at=/news/archive")
-  tab.click("News archive strands 5")
-  pick(tab, "Forward News archive to", "2019")
-  expect tab.texts(css("#stranded li")) == ["News of 2021", "The reef opens"]
-  tab.click("Explore")
-  tab.click("Preview")
-  expect tab.texts(css("#stranded p")) == ["2 pages would be stranded"]
-  tab.click("Don't forward News archive")
-  expect tab.texts(css("#stranded p")) == ["5 pages would be stranded"]
-}
+// Choosing pages and forwards.
 
 test "pages are retired together, and a second click keeps one" {
   tab = open_tab("/?view=retire")
@@ -50,13 +25,57 @@ test "pages are retired together, and a second click keeps one" {
   ]
 }
 
-test "a preview leaves the site as it is" {
-  tab = open_tab("/?view=retire&at=/news/2019")
-  tab.click("Retire or keep Home")
-  expect tab.texts(css("#stranded p")) == ["30 pages would be stranded"]
+test "pressing Enter twice retires only the page that was found" {
+  tab = open_tab("/?view=retire")
+  pick(tab, "Find a page to retire", "parking")
+  tab.press("enter")
+  expect tab.texts(css(".retiree a")) == ["Parking"]
+}
+
+test "dragging a zoomed map doesn't retire the page under the pointer" {
+  tab = open_tab("/?view=retire")
+  tab.click("Zoom in")
+  wait(1s)
+  tab.drag("Retire or keep Anglerfish", "Retire or keep The deep sea")
+  expect tab.count(css(".retiree")) == 0
+  tab.click("Retire or keep Anglerfish")
+  expect tab.count(css(".retiree")) == 1
+}
+
+test "forwarding the address rescues pages, and previewing it again keeps that" {
+  tab = open_tab("/?view=retire&at=/news/archive")
+  tab.click("News archive strands 5")
+  pick(tab, "Forward News archive to", "2019")
+  expect tab.texts(css("#stranded li")) == ["News of 2021", "The reef opens"]
   tab.click("Explore")
-  expect tab.texts(css(".depth p")) == ["3 clicks from home"]
-  expect tab.is_visible("Add to the preview")
+  tab.click("Preview")
+  expect tab.texts(css("#stranded p")) == ["2 pages would be stranded"]
+  tab.click("Don't forward News archive")
+  expect tab.texts(css("#stranded p")) == ["5 pages would be stranded"]
+}
+
+test "a plan that was saved before there were sections still opens" {
+  tab = open_with(five_pages)
+  tab.store(:local, "plan", `{"heirs":{"/b":"/shop","/c":null}}`)
+  tab.visit("/?view=retire")
+  expect plan_in(tab) == ["Retiring B", "Forwarding it to Shop", "Retiring C"]
+}
+
+// What the preview reports.
+
+test "retiring a page shows what it strands, in the panel and on the map" {
+  tab = open_tab("/?at=/animals/deep-sea")
+  expect tab.is_visible("Retiring just this page would strand 2 pages.")
+  tab.click("Preview")
+  expect tab.texts(css("#stranded p")) == ["2 pages would be stranded"]
+  expect tab.texts(css("#stranded li")) == ["Anglerfish", "Glow lab"]
+  expect tab.texts(css("#deeper li")) == ["Moon jellies from 3 to 5 clicks"]
+  expect tab.texts(css("#broken-links li")) == ["Our animals to /exhibits/abyss"]
+  expect tab.texts(css("#broken-redirects li")) == ["/exhibits/abyss → /animals/deep-sea"]
+  expect tab.texts(css("[data-mark=retired] text")) == ["The deep sea"]
+  expect tab.texts(css("[data-mark=stranded] text")) == ["Anglerfish", "Glow lab"]
+  expect tab.texts(css("[data-mark=deeper] text")) == ["Moon jellies"]
+  expect tab.count(css(".chart .as-lost")) == 4 and tab.count(css(".chart .as-detour")) == 1
 }
 
 test "a new dead end is reported, and a page that's taken off the list leaves the preview" {
@@ -70,11 +89,16 @@ test "a new dead end is reported, and a page that's taken off the list leaves th
   expect tab.count(css(".retiree")) == 0
 }
 
-test "pressing Enter twice retires only the page that was found" {
-  tab = open_tab("/?view=retire")
-  pick(tab, "Find a page to retire", "parking")
-  tab.press("enter")
-  expect tab.texts(css(".retiree a")) == ["Parking"]
+test "the preview follows a forward that fails, and leaves out the old dead ends" {
+  tab = open_with("/ Home\n/a Ants\n/b Bees\n/c Crows", "/ /a\n/ /b")
+  tab.click("Retire")
+  retire_to(tab, "Ants", "Bees")
+  tab.click("Retire or keep Bees")
+  expect tab.texts(css("#broken-redirects li")) == ["/a → /b"]
+  expect tab.texts(css("#dead-ends li")) == ["Home"]
+  tab.click("Keep Bees")
+  expect tab.texts(css(".retiree p > span")) == ["Retiring Ants", "Forwarding it to Bees"]
+  expect tab.count(css("#broken-redirects, #dead-ends")) == 0
 }
 
 test "a link that would break says if it's in a menu" {
@@ -92,6 +116,17 @@ test "a menu link that would break is one entry, which opens to list the pages t
   expect tab.texts(css("#broken-links li")) == ["In a menu on 2 pages to /a", "Bees to /a"]
   tab.click(css("#broken-links summary"))
   expect tab.texts(css("#broken-links details li")) == ["Home", "Bees"]
+}
+
+// The other screens stay as they are.
+
+test "a preview leaves the site as it is" {
+  tab = open_tab("/?view=retire&at=/news/2019")
+  tab.click("Retire or keep Home")
+  expect tab.texts(css("#stranded p")) == ["30 pages would be stranded"]
+  tab.click("Explore")
+  expect tab.texts(css(".depth p")) == ["3 clicks from home"]
+  expect tab.is_visible("Add to the preview")
 }
 
 fn todays_figures(tab: BrowserTab) -> List<Text> {
@@ -114,17 +149,7 @@ test "a preview changes no figure or list on the other screens" {
   expect todays_figures(tab) == before
 }
 
-test "the preview follows a forward that fails, and leaves out the old dead ends" {
-  tab = open_with("/ Home\n/a Ants\n/b Bees\n/c Crows", "/ /a\n/ /b")
-  tab.click("Retire")
-  retire_to(tab, "Ants", "Bees")
-  tab.click("Retire or keep Bees")
-  expect tab.texts(css("#broken-redirects li")) == ["/a → /b"]
-  expect tab.texts(css("#dead-ends li")) == ["Home"]
-  tab.click("Keep Bees")
-  expect tab.texts(css(".retiree p > span")) == ["Retiring Ants", "Forwarding it to Bees"]
-  expect tab.count(css("#broken-redirects, #dead-ends")) == 0
-}
+// Sections.
 
 fn open_section() -> BrowserTab {
   tab = open_news(
@@ -199,11 +224,4 @@ test "a section can't forward to a page of its own, and keeps its forward if it'
   expect tab.texts(css(".retiree summary")) == ["3 pages"]
   tab.type("Find a page to retire", "/about/*")
   expect tab.count(role(:option)) == 0
-}
-
-test "a plan that was saved before there were sections still opens" {
-  tab = open_with(five_pages)
-  tab.store(:local, "plan", `{"heirs":{"/b":"/shop","/c":null}}`)
-  tab.visit("/?view=retire")
-  expect plan_in(tab) == ["Retiring B", "Forwarding it to Shop", "Retiring C"]
 }
