@@ -75,7 +75,6 @@ fn find_gates(survey: Survey) -> List<Int> {
 
   clicks = numbered_clicks(survey)
   var gates = List.filled_by(survey.routes.size, page => first_guess(survey, page))
-  proof first_guesses_are_fair(survey, gates)
   loop {
     decreases gates.sum()
 

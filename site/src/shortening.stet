@@ -239,7 +239,6 @@ pub fn shortcut(rules: Rules, start: Address) -> Rule? {
   }
 
   proof is_safe_once_merged(rules, start, met, count, merged)
-  prove stands_for(merged, met[..count])
   merged
 }
 

@@ -113,16 +113,6 @@ proof fn home_needs_no_other(survey: Survey, gate: Int) {
   only_home_is_first(survey, 0)
 }
 
-proof fn first_guesses_are_fair(survey: Survey, gates: [Int]) {
-  require is_tree(gates) and gates.size == survey.routes.size
-  require every page in 1..gates.size { is_numbered_click(survey, gates[page], page) }
-  claim are_fair_guesses(survey, gates)
-
-  prove every page in 1..gates.size { is_fair(survey, page, gates[page]) } by {
-    a_click_is_fair(survey, gates[page], page)
-  }
-}
-
 // A page passes each gate that it needs, and the pages that it passes first need that gate too.
 proof fn passes_what_it_needs(survey: Survey, gates: [Int], page: Int, gate: Int, between: Int) {
   require are_fair_guesses(survey, gates) and needs(survey, page, gate)

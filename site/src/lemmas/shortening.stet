@@ -40,9 +40,6 @@ proof fn moves_alike(
   require rule.splat == splat and splat.named.is_empty()
   require sends(from, rule, pattern, next_pattern) and sends(from, rule, address, next)
   claim patterns.is_filled(splat, next_pattern, rest, next)
-
-  between = pattern.bytes[from.size - 1..pattern.size - 1]
-  prove address.bytes[from.size - 1..] == between + rest
 }
 
 proof fn stays_under(splat: Splat, pattern: Address, rest: [u8], address: Address) {

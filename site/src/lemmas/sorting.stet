@@ -26,15 +26,7 @@ proof fn keys_compare(a: Key, b: Key, c: Key) {
   claim not a < c or a < b or b < c
 }
 
-proof fn are_ordered(keys: [Key]) {
-  claim is_strict_weak_order(keys, (a, b) => a < b)
-
-  prove every a in keys {
-    every b in keys {
-      every c in keys { not a < c or a < b or b < c }
-    }
-  }
-}
+proof fn are_ordered(keys: [Key]) { claim is_strict_weak_order(keys, (a, b) => a < b) }
 
 proof fn does_not_hide(earlier: Key, later: Key) {
   require is_key(earlier) and is_key(later) and not (later < earlier)
@@ -57,8 +49,10 @@ proof fn outweighs(pattern: Str, address: Str, wide: Weights, narrow: Weights) {
   depth = folder.parts('/').size
   prove wide.size == depth + 1 and narrow.size > depth
 
-  // They tie as far as the folder, and then the * weighs more than any name.
+  // They tie as far as the folder.
   prove every i in 0..depth { narrow[i] == wide[i] }
+
+  // Then the * weighs more than any name.
   prove narrow[depth] < wide[depth]
 }
 
