@@ -99,7 +99,9 @@ pub fn Written.address(self, site_origin: Str) -> Address { @bare_address(site_o
 
 // The address without any http or www that the site itself doesn't have.
 pub fn Written.forgiven(self, site_origin: Str) -> Written {
-  Written { ..self, origin: if is_same_site(@origin, site_origin) { site_origin } else { @origin } }
+  // Most links are bare paths, which have nothing to forgive.
+  is_own_url = not @origin.is_empty() and is_same_site(@origin, site_origin)
+  if is_own_url { Written { ..self, origin: site_origin } } else { self }
 }
 
 // Any other address is a whole URL.

@@ -137,7 +137,7 @@ fn hidden_by(rule: Address, page: Address, what: Str) -> Skipped {
 
 // Repeats of a link count once.
 fn read_links(rows: [Row], names: Names<PastedRule>, edit notes: Notes) -> List<Link> {
-  var links = Set<Link>()
+  var links = List<Link>()
   for row in rows {
     if addresses.is_not_a_page(row.cell(1)) { continue }
     link = read_link(row, names, edit notes) catch skipped {
@@ -145,10 +145,10 @@ fn read_links(rows: [Row], names: Names<PastedRule>, edit notes: Notes) -> List<
       continue
     }
 
-    links.add(link)
+    links.push(link)
   }
 
-  links.keys()
+  Set.of(links).keys()
 }
 
 fn read_link(row: Row, names: Names<PastedRule>, edit notes: Notes) -> Link {
@@ -194,7 +194,7 @@ fn placement_note(row: Row, placement: Placement?) -> Text? {
 // Each of these may concern many lines of a list, but only the first gets a note.
 type Caveat = doubtful_url | apache_folder | path_from_other_host
 
-type Notes { all: List<Note> = [], given: Set<(ListName, Caveat)> = Set() }
+type Notes { all: List<Note> = [], given: List<(ListName, Caveat)> = [] }
 
 fn Notes.skip(edit self, list: ListName, line: Size, skipped: Skipped) {
   @add(list, line, "Skipped. {skipped.reason}")
@@ -207,7 +207,7 @@ fn Notes.add(edit self, list: ListName, line: Size, take message: Text?) {
 
 fn Notes.add_once(edit self, caveat: Caveat, list: ListName, line: Size, take message: Text?) {
   if message is none or @given.has((list, caveat)) { return }
-  @given.add((list, caveat))
+  @given.push((list, caveat))
   @add(list, line, message)
 }
 
