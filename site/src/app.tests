@@ -15,7 +15,10 @@ test "README.md's example runs as it's shown" {
   tab.click("Stand on Tickets")
   expect tab.texts(css(".depth p")) == ["2 clicks from home"]
   expect tab.texts(css(".route li")) == ["Home", "Plan a visit", "Tickets"]
+  tab.click("Pages")
+  expect tab.texts(css("tbody a")) == ["Tickets", "Plan a visit", "Home"]
   tab.click("Problems")
+  expect tab.count(css("#unreachable li")) == 0
   expect tab.texts(css("#loops li")) == ["/join → /members → /join"]
   expect tab.texts(css("#dead-ends a")) == ["Tickets"]
   expect tab.texts(css("#broken-links li")) == ["On Tickets Loops /join → /members → /join"]
