@@ -15,9 +15,9 @@ pub table Status    | code: Int | is_permanent: Bool | resends_form: Bool {
 }
 
 // Where a rule sends its visitors. Only `to` is followed. The fragment, and a query that was left
-// off to find that address, as in #prices and ?from=old, are set aside for the cleaned list to keep.
-// A server may pass such a query on, and then it can pick the page at the end of the chain, so
-// shortening has to look out for that.
+// off to find that address, as in #prices and ?from=old, are set aside for the cleaned list to
+// keep. A server may pass such a query on, and then it can pick the page at the end of the chain,
+// so shortening has to look out for that.
 pub data Rule {
   to: Address,
   query: Text = "",
